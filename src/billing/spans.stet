@@ -1,0 +1,11 @@
+// Time, in whole seconds.
+
+// Seconds since 1970, up to the end of the year 9999.
+pub type Second = Int where 0 <= it <= 253_402_300_799
+
+// The seconds from `from` up to, but not including, `to`.
+pub data Span { from: Second, to: Second } where from <= to
+
+pub fn Span.seconds(self) -> Int { @to - @from }
+
+pub fn Span.has(self, second: Int) -> Bool { @from <= second < @to }
