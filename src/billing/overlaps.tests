@@ -19,3 +19,7 @@ test "time outside the window and empty timers are left out" {
   expect shown([run("a", 0, 100), run("b", 15, 15), run("c", 20, 30)], 10, 20) == "10-20:a"
   expect shown([], 5, 5) == ""
 }
+
+test "a restart leaves no seam" {
+  expect shown([run("a", 0, 17), run("b", 10, 30), run("a", 17, 30)], 0, 30) == "0-10:a 10-30:ab"
+}
