@@ -9,3 +9,11 @@ pub data Span { from: Second, to: Second } where from <= to
 pub fn Span.seconds(self) -> Int { @to - @from }
 
 pub fn Span.has(self, second: Int) -> Bool { @from <= second < @to }
+
+// The seconds that both have, or none if there aren't any.
+pub fn Span.overlap(self, other: Span) -> Span? {
+  (from, to) = (max(@from, other.from), min(@to, other.to))
+  if from < to { Span { from, to } } else { none }
+}
+
+pub fn between(from: Moment, to: Moment) -> Span { Span { from: from.seconds(), to: to.seconds() } }

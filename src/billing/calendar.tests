@@ -1,0 +1,31 @@
+import tzdata
+
+fn zone_named(name: Str) -> Zone { tzdata.load(name) else panic("no such zone") }
+
+const march = YearMonth { year: 2027, month: 3 }
+
+fn shown(span: Span) -> Text { "{Moment.from_seconds(span.from)} {span.seconds() / 60}" }
+
+fn clock(text: Str) -> TimeOfDay { TimeOfDay.parse(text) else panic("not a time") }
+
+test "a month follows the client's clocks" {
+  berlin = zone_named("Europe/Berlin")
+  span = span_of(berlin, march)
+  expect shown(span) == "2027-02-28T23:00:00.000Z {(31 * 24 - 1) * 60}"
+  expect month_at(berlin, Moment.from_seconds(span.from)) == march
+  expect month_at(berlin, Moment.from_seconds(span.to)).month == 4
+}
+
+test "the office is open on weekdays that aren't holidays, by local time" {
+  office = OfficeHours { holidays: [Date { year: 2027, month: 3, day: 1 }] }
+  open = office.spans_in(zone_named("Europe/Berlin"), march)
+  expect open.size == 22
+  expect shown(open[0]) == "2027-03-02T08:00:00.000Z 480"
+  expect shown(open[21]) == "2027-03-31T07:00:00.000Z 480"
+}
+
+test "an opening time that the clocks skip comes when they jump" {
+  office = OfficeHours { days: [:sun], opens: clock("02:30"), closes: clock("03:10") }
+  expect shown(office.spans_in(zone_named("Europe/Berlin"), march)[3])
+    == "2027-03-28T01:00:00.000Z 10"
+}
