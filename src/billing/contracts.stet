@@ -1,0 +1,72 @@
+// A contract's terms, and how they turn time worked into time charged.
+import json { Json }
+import ./calendar { OfficeHours }
+
+pub type Minutes = Int where 0 <= it <= 10_000_000
+pub type MinutesOfDay = Int where 0 <= it <= 1_440
+pub type Increment = Int where 1 <= it <= 1_440
+
+// How many minutes are charged for every 100 that are worked.
+pub type Rate = Int where 100 <= it <= 1_000
+
+pub type Rounding = up | nearest | down
+
+// Whether the client's part of a fix that's shared with other clients is rounded like any other
+// work, or charged to the minute with no minimum.
+pub type SharedWork = rounded | exact
+
+pub data Contract {
+  retainer_minutes: Minutes,
+  hard_cap_minutes: Minutes? = none,
+  join_gap_minutes: MinutesOfDay = 10,
+  increment_minutes: Increment = 15,
+  rounding: Rounding = :up,
+  minimum_minutes: MinutesOfDay = 0,
+  shared_work: SharedWork = :rounded,
+  rush_percent: Rate = 100,
+  after_hours_percent: Rate = 100,
+  office_hours: OfficeHours = OfficeHours {},
+}
+  where (hard_cap_minutes else retainer_minutes) >= retainer_minutes,
+    "can't have a hard cap below its retainer"
+
+pub Contract is Json
+
+// Rounds a block of work. It goes to the nearest minute first, so that a stray second doesn't cost
+// a whole increment, and a timer that was started by mistake costs nothing.
+pub fn Contract.round(self, seconds: Size, is_shared: Bool) -> Size {
+  spec worked = (seconds + 30) / 60
+  spec is_exact = worked == 0 or (is_shared and @shared_work is :exact)
+  claim if is_exact { result == worked } else { result >= @minimum_minutes }
+  claim is_exact or result == @minimum_minutes or result % @increment_minutes == 0
+
+  // Apart from the minimum, neither side gains as much as one increment.
+  claim result > worked - @increment_minutes
+  claim result < worked + @increment_minutes or result == @minimum_minutes
+
+  minutes = (seconds + 30) / 60
+  if minutes == 0 or (is_shared and @shared_work is :exact) { return minutes }
+  step = @increment_minutes
+  steps = match @rounding {
+    :up => minutes.ceil_div(step)
+    :nearest => (minutes + step / 2) / step
+    :down => minutes / step
+  }
+
+  max(steps * step, @minimum_minutes)
+}
+
+pub data Rates { office: Rate, after_hours: Rate }
+
+pub fn Contract.rates(self, is_rush: Bool) -> Rates {
+  office: Rate = if is_rush { @rush_percent } else { 100 }
+  Rates { office, after_hours: max(office, @after_hours_percent) }
+}
+
+// A fraction of a minute is dropped, in the client's favor.
+pub fn Rates.charge(self, office_minutes: Size, after_hours_minutes: Size) -> Size {
+  spec minutes = office_minutes + after_hours_minutes
+  claim minutes <= result and result * 100 <= minutes * max(@office, @after_hours)
+
+  (office_minutes * @office + after_hours_minutes * @after_hours) / 100
+}
