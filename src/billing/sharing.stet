@@ -10,6 +10,8 @@ import ./spans { Second, Span }
 // The seats from..to at a table that has `of` seats in all.
 pub data Seats { from: Size, to: Size, of: Size } where from <= to <= of and of > 0
 
+pub fn Seats.is_shared(self) -> Bool { @to - @from < @of }
+
 // How many of the first `cards` go to the seats before `seat`.
 fn dealt_below(cards: Second, seat: Size, of: Size) -> Int {
   require seat <= of and of > 0

@@ -1,0 +1,87 @@
+// Joins a person's scraps of work on one ticket into blocks, and prices each block for a client.
+import json { Json }
+import ./contracts { Contract, Rates }
+import ./sharing { Scrap, Seats, site_seconds }
+import ./spans { Span }
+
+// Each step from one block's raw time to its charge.
+pub data Charge {
+  from: Moment,
+  to: Moment,
+  timer_seconds: Size,        // how long the ticket had a timer running, without the gaps
+  overlap_seconds: Size,      // the part of that which went to other tickets
+  shared_seconds: Size,       // the part which went to other clients of this ticket
+  worked_seconds: Size,       // the rest, which is this client's
+  after_hours_seconds: Size,  // how much of the rest was outside office hours
+  rounded_minutes: Size,
+  after_hours_minutes: Size,  // the same fraction of the rounded minutes
+  percent: Rates,
+  charged_minutes: Size,
+}
+
+pub Charge is Json
+
+// What one client pays for one ticket in one month.
+pub data Tariff { contract: read Contract, office: [Span], sites: Seats, is_rush: Bool }
+
+// `scraps` are one person's, in order of time.
+pub fn Tariff.charges(self, scraps: [Scrap]) -> List<Charge> {
+  // Joining neither loses a second nor charges for a gap.
+  claim result.sum(charge => charge.worked_seconds)
+    == scraps.sum(scrap => site_seconds(scrap, @sites))
+
+  gap = @contract.join_gap_minutes * 60
+  var charges = List<Charge>(), first = 0
+  for i, scrap in scraps {
+    invariant 0 <= first <= i and (first == i or i < scraps.size)
+    invariant charges.sum(charge => charge.worked_seconds)
+      == scraps[..first].sum(each => site_seconds(each, @sites))
+
+    if scraps.get(i + 1) is some(next) and next.span.from - scrap.span.to <= gap { continue }
+    charges.push(@price(scraps[first..i + 1]))
+    first = i + 1
+  }
+
+  charges
+}
+
+fn Tariff.price(self, block: [Scrap]) -> Charge {
+  require block.size > 0
+  claim result.worked_seconds == block.sum(scrap => site_seconds(scrap, @sites))
+  claim result.timer_seconds
+    == result.overlap_seconds + result.shared_seconds + result.worked_seconds
+
+  timer_seconds = block.sum(scrap => scrap.span.seconds())
+  ticket_seconds = block.sum(scrap => scrap.seconds())
+  worked_seconds = block.sum(scrap => scrap.seconds_for(@sites))
+  after_hours_seconds = worked_seconds - block.sum(scrap => @office_seconds(scrap))
+  rounded_minutes = @contract.round(worked_seconds, @sites.is_shared())
+  after_hours_minutes = if worked_seconds == 0 {
+    0
+  } else {
+    rounded_minutes * after_hours_seconds / worked_seconds
+  }
+
+  percent = @contract.rates(@is_rush)
+
+  Charge {
+    from: Moment.from_seconds(block[0].span.from),
+    to: Moment.from_seconds(block[block.size - 1].span.to),
+    timer_seconds,
+    overlap_seconds: timer_seconds - ticket_seconds,
+    shared_seconds: ticket_seconds - worked_seconds,
+    worked_seconds,
+    after_hours_seconds,
+    rounded_minutes,
+    after_hours_minutes,
+    percent,
+    charged_minutes: percent.charge(rounded_minutes - after_hours_minutes, after_hours_minutes),
+  }
+}
+
+fn Tariff.office_seconds(self, scrap: Scrap) -> Int {
+  @office.sum(open => {
+    span = scrap.span.overlap(open) else return 0
+    Scrap { ..scrap, span }.seconds_for(@sites)
+  })
+}

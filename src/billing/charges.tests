@@ -1,0 +1,35 @@
+const alone = Seats { from: 0, to: 1, of: 1 }
+const half = Seats { from: 0, to: 1, of: 2 }
+const contract = Contract { retainer_minutes: 600, after_hours_percent: 150, rush_percent: 200 }
+const office: List<Span> = [Span { from: 0, to: 100 * 60 }]
+
+fn tariff() -> Tariff { Tariff { contract, office, sites: alone, is_rush: false } }
+
+fn minutes(from: u16, to: u16, seat: Seats = alone) -> Scrap {
+  Scrap { span: Span { from: Int(from) * 60, to: Int(to) * 60 }, seat }
+}
+
+fn charged(scraps: [Scrap]) -> List<Size> {
+  tariff().charges(scraps).map(each => each.charged_minutes)
+}
+
+test "scraps within the gap are rounded once, and the gap isn't charged" {
+  expect charged([minutes(0, 4), minutes(14, 18), minutes(28, 32)]) == [15]
+  expect charged([minutes(0, 4), minutes(15, 19), minutes(28, 32)]) == [15, 15]
+  expect charged([]).is_empty()
+}
+
+test "a block that runs past closing time is rounded once, and charged in proportion" {
+  [charge] = tariff().charges([minutes(92, 108)]) else panic("that's one block")
+  expect (charge.after_hours_seconds, charge.rounded_minutes) == (480, 30)
+  expect (charge.after_hours_minutes, charge.charged_minutes) == (15, 37)
+}
+
+test "a charge shows what went to other tickets and other clients" {
+  shared_rush = Tariff { ..tariff(), sites: half, is_rush: true }
+  [charge] =
+    shared_rush.charges([minutes(0, 20), minutes(20, 60, half)]) else panic("that's one block")
+  expect (charge.timer_seconds, charge.overlap_seconds, charge.shared_seconds)
+    == (3_600, 1_200, 1_200)
+  expect (charge.worked_seconds, charge.rounded_minutes, charge.charged_minutes) == (1_200, 30, 60)
+}
