@@ -1,5 +1,6 @@
 // The cast and the steps that the scenario tests share. A scene begins on Monday 2027-03-01, just
 // after 09:00 UTC.
+import json
 import server/scenarios { Reply, TestClient, anonymous, as_user }
 import ./main
 
@@ -15,4 +16,16 @@ pub fn sign_up(name: Str) -> TestClient {
 pub fn log_in(name: Str) -> TestClient {
   as_user(name)
     .with_login(anonymous().post("/login", "name={name}&password={name}+password", :form))
+}
+
+pub fn id_of(person: TestClient) -> Text { person.get("/me").text_at("id") }
+
+pub fn set_role(manager: TestClient, person: TestClient, role: Str) -> Reply {
+  manager.put("/people/{id_of(person)}/role", json.object().put("role", role).finish())
+}
+
+pub fn hire(manager: TestClient, name: Str) -> TestClient {
+  person = sign_up(name)
+  expect set_role(manager, person, "staff").status() == 200
+  person
 }

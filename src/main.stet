@@ -11,11 +11,13 @@ import server/saved_state
 import ./access { Role }
 import ./accounts
 import ./clients
+import ./people
 import ./state { database }
 
 fn add_routes(edit router: http.Router<Text>) {
   accounts.add_routes(edit router)
   clients.add_routes(edit router)
+  people.add_routes(edit router)
   router.health("/healthz", () => true)
 }
 
@@ -31,7 +33,7 @@ pub fn main() {
   http_config = http.Config {
     max_body: 65_536,
     staff_role: Role.staff.rank,
-    logged_params: ["id"],  // The log shows each write's :id, so it mustn't be a secret.
+    logged_params: ["person", "client", "ticket", "timer", "month"],
   }
 
   // Check the settings first, since opening the data may upgrade it, and that can't be undone.
