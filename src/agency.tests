@@ -29,3 +29,16 @@ pub fn hire(manager: TestClient, name: Str) -> TestClient {
   expect set_role(manager, person, "staff").status() == 200
   person
 }
+
+// Returns the new client's id.
+pub fn add_client(manager: TestClient, name: Str, contract: Str, time_zone: Str = "UTC") -> Text {
+  terms = json.decode<json.RawJson>(contract) catch _ { panic("the contract isn't JSON") }
+  body = json.object().put("name", name).put("time_zone", time_zone).put("contract", terms)
+  manager.post("/clients", body.finish()).text_at("id")
+}
+
+pub fn contact_of(manager: TestClient, client: Str, name: Str) -> TestClient {
+  person = sign_up(name)
+  expect manager.put("/clients/{client}/contacts/{id_of(person)}", "").status() == 204
+  person
+}

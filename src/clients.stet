@@ -1,19 +1,133 @@
-// The routes for clients.
+// The routes for clients, their contracts and their contacts.
+import error
 import json { Json }
-import server/http { Created, Reply, Request, Response }
+import server/http { Created, Reply, Request, Response, SignedIn }
 import server/verbs { Verbs }
 import ./access { Manager }
-import ./state { Client, database, Name }
+import ./billing/calendar { Month }
+import ./billing/contracts { Contract }
+import ./paging { Page, Paging }
+import ./state { Client, Contact, database, Name, State, ZoneName }
 
-pub fn add_routes(edit router: http.Router<Text>) { router.write("POST /clients", create) }
+pub fn add_routes(edit router: http.Router<Text>) {
+  router.write("POST /clients", create)
+  router.read("GET /clients", list)
+  router.read("GET /clients/:client", show)
+  router.write("PATCH /clients/:client", change)
+  router.write("PUT /clients/:client/contracts/:month", amend_contract)
+  router.write("PUT /clients/:client/contacts/:person", add_contact)
+  router.write("DELETE /clients/:client/contacts/:person", remove_contact)
+}
 
-data NewClient is Json { name: Name }
-data ClientView is Json { id: Text, name: Text, account_manager: Text }
+data Amendment { from: Month, contract: Contract }
+
+data ClientView is Json {
+  id: Text,
+  name: Text,
+  account_manager: Text,
+  time_zone: Text,
+  contract: Contract,
+  amendments: List<Amendment>,
+  contacts: List<Text>,
+}
+
+fn view_of(state: State, id: Str, client: Client) -> ClientView {
+  ClientView {
+    id,
+    name: client.name,
+    account_manager: client.account_manager,
+    time_zone: client.time_zone,
+    contract: client.first_contract,
+    amendments: state.amendments.all().under(id).map(row => {
+      Amendment { from: row.key().1.year_month(), contract: row.value() }
+    }),
+    contacts: state.contacts.all().under(id).map(row => row.key().1),
+  }
+}
+
+data NewClient is Json { name: Name, time_zone: ZoneName = "UTC", contract: Contract }
 
 fn create(manager: Manager, request: Request, new: NewClient) -> Response {
   database.write(request, manager.caller, (state, tx) => {
     id = tx.new_id()
-    state.clients.insert(id, Client { name: new.name, account_manager: tx.user_id })
-    Created(ClientView { id, name: new.name, account_manager: tx.user_id }).respond()
+    client = Client {
+      name: new.name,
+      account_manager: tx.user_id,
+      time_zone: new.time_zone,
+      first_contract: new.contract,
+    }
+
+    state.clients.insert(id, client)
+    Created(view_of(state, id, client)).respond()
+  })
+}
+
+fn list(caller: SignedIn<Text>, request: Request, wanted: Paging) -> Page<ClientView> {
+  database.read(request, state => {
+    page = state.clients.all().page(wanted.cursor, wanted.limit, (id, client) => {
+      if access.may_see(state, caller, id) { some(view_of(state, id, client)) } else { none }
+    })
+
+    Page { items: page.items, next: page.next }
+  })
+}
+
+fn show(caller: SignedIn<Text>, request: Request, client: Str) -> ClientView {
+  database.read(request, state => view_of(state, client, access.client(state, caller, client)))
+}
+
+data Changes is Json { name: Name?, account_manager: Text? }
+
+fn change(manager: Manager, request: Request, client: Str, changes: Changes) -> Response {
+  database.write(request, manager.caller, (state, tx) => {
+    var row = access.client(state, manager.caller, client)
+    if changes.name is some(name) { row.name = name }
+    if changes.account_manager is some(person) {
+      error.check(
+        access.is_manager(tx, person),
+        "that person isn't a manager",
+        code: "not_a_manager",
+      )
+      row.account_manager = person
+    }
+
+    state.clients.put(client, row)
+    http.json_of(200, view_of(state, client, row))
+  })
+}
+
+// Changing a month that has begun would reprice its work, and could lift its cap without consent.
+fn amend_contract(
+  manager: Manager,
+  request: Request,
+  client: Str,
+  month: Month,
+  contract: Contract,
+) -> Response {
+  database.write(request, manager.caller, (state, tx) => {
+    row = access.client(state, manager.caller, client)
+    if row.has_begun(month.first_day(), tx.now) {
+      fail error.conflict("a contract can only change from a future month", code: "month_begun")
+    }
+
+    state.amendments.put((client, month.first_day()), contract)
+    http.json_of(200, view_of(state, client, row))
+  })
+}
+
+fn add_contact(manager: Manager, request: Request, client: Str, person: Str) -> Response {
+  database.write(request, manager.caller, (state, tx) => {
+    _ = access.client(state, manager.caller, client)
+    _ = error.found(tx.members.get(person))
+    state.contacts.put((client, person), Contact { added_by: tx.user_id })
+    http.empty(204)
+  })
+}
+
+fn remove_contact(manager: Manager, request: Request, client: Str, person: Str) -> Response {
+  database.write(request, manager.caller, (state, _) => {
+    _ = error.found(state.contacts.get((client, person)))
+    state.contacts.remove((client, person))
+    http.empty(204)
   })
 }

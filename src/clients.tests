@@ -1,11 +1,62 @@
 import server/scenarios { anonymous }
-import ./agency { log_in, sign_up, with_server }
+import ./agency { add_client, contact_of, hire, id_of, log_in, sign_up, with_server }
 
-test "only a manager adds a client" with scenarios {
+with scenarios
+
+const terms = `{"retainer_minutes":600}`
+
+test "only a manager adds a client" {
   with_server(() => {
-    body = `{"name":"Acme"}`
+    body = `{"name":"Acme","contract":{"retainer_minutes":600}}`
     expect anonymous().post("/clients", body).status() == 401
     expect sign_up("eve").post("/clients", body).status() == 403
     expect log_in("mia").post("/clients", body).text_at("name") == "Acme"
+  })
+}
+
+test "terms that make no sense are refused" {
+  with_server(() => {
+    mia = log_in("mia")
+    for body in [
+      `{"name":"A","time_zone":"Mars/Olympus","contract":{"retainer_minutes":60}}`,
+      `{"name":"A","contract":{"retainer_minutes":60,"hard_cap_minutes":59}}`,
+      `{"name":"A","contract":{"retainer_minutes":60,"increment_minutes":0}}`,
+      `{"name":"A","contract":{"retainer_minutes":60,"office_hours":{"opens":"18:00"}}}`,
+    ] {
+      expect mia.post("/clients", body).status() == 400
+    }
+  })
+}
+
+test "a contact sees only their own client, until they're removed" {
+  with_server(() => {
+    mia = log_in("mia")
+    (acme, bolt) = (add_client(mia, "Acme", terms), add_client(mia, "Bolt", terms))
+    ann = contact_of(mia, acme, "ann")
+    expect ann.get("/clients").int_at("items.size") == 1
+    expect ann.get("/clients/{acme}").text_at("name") == "Acme"
+    expect ann.get("/clients/{bolt}").status() == 404
+    expect mia.delete("/clients/{acme}/contacts/{id_of(ann)}").status() == 204
+    expect ann.get("/clients/{acme}").status() == 404
+  })
+}
+
+test "an account manager has to be a manager" {
+  with_server(() => {
+    mia = log_in("mia")
+    acme = add_client(mia, "Acme", terms)
+    body = json.object().put("account_manager", id_of(hire(mia, "sam"))).finish()
+    expect mia.patch("/clients/{acme}", body).text_at("error") == "not_a_manager"
+    expect mia.patch("/clients/{acme}", `{"name":"Apex"}`).text_at("name") == "Apex"
+  })
+}
+
+test "a contract changes only from a month that hasn't begun" {
+  with_server(() => {
+    mia = log_in("mia")
+    path = "/clients/{add_client(mia, "Acme", terms)}/contracts"
+    expect mia.put("{path}/2027-03", terms).text_at("error") == "month_begun"
+    expect mia.put("{path}/2027-04", terms).text_at("amendments.0.from") == "2027-04"
+    expect mia.put("{path}/9999-12", terms).status() == 404
   })
 }
