@@ -2,6 +2,7 @@
 // after 09:00 UTC.
 import json
 import server/scenarios { Reply, TestClient, anonymous, as_user }
+import ./billing/sharing { Share }
 import ./main
 
 pub fn with_server(scene: fn()) {
@@ -41,4 +42,13 @@ pub fn contact_of(manager: TestClient, client: Str, name: Str) -> TestClient {
   person = sign_up(name)
   expect manager.put("/clients/{client}/contacts/{id_of(person)}", "").status() == 204
   person
+}
+
+pub fn ticket_body(title: Str, clients: [Text]) -> Text {
+  json.object().put("title", title).put("shares", clients.map(client => Share { client })).finish()
+}
+
+// Returns the id of a new ticket, which benefits one site of each client.
+pub fn add_ticket(person: TestClient, title: Str, clients: [Text]) -> Text {
+  person.post("/tickets", ticket_body(title, clients)).text_at("id")
 }

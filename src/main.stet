@@ -12,12 +12,14 @@ import ./access { Role }
 import ./accounts
 import ./clients
 import ./people
+import ./tickets
 import ./state { database }
 
 fn add_routes(edit router: http.Router<Text>) {
   accounts.add_routes(edit router)
   clients.add_routes(edit router)
   people.add_routes(edit router)
+  tickets.add_routes(edit router)
   router.health("/healthz", () => true)
 }
 

@@ -1,11 +1,13 @@
 // The stored data, and the rules that every change to it has to pass.
+import json { Json }
 import time { Date }
 import tzdata
 import zone { Zone }
 import server/saved_state { Tx }
 import server/store
 import ./access { Role }
-import ./billing/contracts { Contract }
+import ./billing/contracts { Contract, Minutes }
+import ./billing/sharing { Share }
 
 pub type Name = Text where not it.is_blank() and it.size <= 200, "must be 1 to 200 bytes"
 
@@ -23,6 +25,28 @@ pub fn Client.has_begun(self, date: Date, now: Moment) -> Bool { @zone().start_o
 // Someone who speaks for a client.
 pub data Contact { added_by: Text }
 
+pub type Shares = List<Share>
+  where 1 <= it.size <= 200 and Set.of(it.map(share => share.client)).size == it.size,
+    "must name 1 to 200 clients, each once"
+
+pub data Ticket {
+  title: Name,
+  shares: Shares,
+  is_rush: Bool = false,
+  estimate_minutes: Minutes = 0,  // for the whole job, before rounding and rates
+  is_done: Bool = false,
+}
+
+pub Ticket is Json
+
+pub data TicketIndexes { client: store.Index<Text> }
+
+pub TicketIndexes is store.Indexes<Text, Ticket> {
+  fn add_keys(edit self, _id: Text, ticket: Ticket) {
+    for share in ticket.shares { @client.add(share.client) }
+  }
+}
+
 // A client's id, and the first day of a month.
 pub type MonthKey = (Text, Date)
 
@@ -30,6 +54,7 @@ pub data State {
   clients: store.Table<Text, Client> = store.Table(),
   amendments: store.Table<MonthKey, Contract> = store.Table(),   // the terms from that month on
   contacts: store.Table<(Text, Text), Contact> = store.Table(),  // by client and person
+  tickets: store.Table<Text, Ticket, store.InMemory, TicketIndexes> = store.Table(),
 }
 
 pub State is store.Tables
@@ -40,7 +65,7 @@ pub State is saved_state.Stored {
   keeps_members = true
 
   fn rules(before: State, after: State, edit tx: Tx) {
-    State { clients, amendments, contacts } = after
+    State { clients, amendments, contacts, tickets: _ } = after
     is_manager = tx.role >= Role.manager.rank
 
     tx.guard_rule(
