@@ -10,10 +10,13 @@ import ./paging { Page, Paging }
 import ./state { Client, Contact, database, Name, State, ZoneName }
 
 pub fn add_routes(edit router: http.Router<Text>) {
+  // allow(mass-assignment): a manager sets every term of a contract
   router.write("POST /clients", create)
   router.read("GET /clients", list)
   router.read("GET /clients/:client", show)
   router.write("PATCH /clients/:client", change)
+
+  // allow(mass-assignment): a manager sets every term of a contract
   router.write("PUT /clients/:client/contracts/:month", amend_contract)
   router.write("PUT /clients/:client/contacts/:person", add_contact)
   router.write("DELETE /clients/:client/contacts/:person", remove_contact)

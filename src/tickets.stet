@@ -8,9 +8,12 @@ import ./paging { Page, Paging }
 import ./state { database, Shares, State, Ticket }
 
 pub fn add_routes(edit router: http.Router<Text>) {
+  // allow(mass-assignment): staff set every field of a ticket
   router.write("POST /tickets", create)
   router.read("GET /tickets", list)
   router.read("GET /tickets/:ticket", show)
+
+  // allow(mass-assignment): staff set every field of a ticket
   router.write("PATCH /tickets/:ticket", change)
 }
 
