@@ -1,9 +1,9 @@
 // Who may do what. A handler's first parameter names the least role that may call it.
 import error
-import server/http { SignedIn }
+import server/http { SignedIn, Staff }
 import server/saved_state { Tx }
 import server/verbs
-import ./state { Client, State }
+import ./state { Client, State, Timer }
 
 // An `outsider` doesn't work for the agency. `rank` is the role that the account library stores.
 pub table Role | rank: Int {
@@ -23,4 +23,15 @@ pub fn may_see(state: State, caller: SignedIn<Text>, client_id: Str) -> Bool {
 // A client that the caller may not see gets 404, as if it didn't exist.
 pub fn client(state: State, caller: SignedIn<Text>, id: Str) -> Client {
   error.found(if may_see(state, caller, id) { state.clients.get(id) } else { none })
+}
+
+// Whether the caller may see and change this person's timers.
+pub fn keeps_time_for(caller: Staff<Text>, person: Str) -> Bool {
+  caller.id == person or caller.role >= Role.manager.rank
+}
+
+pub fn timer(state: State, caller: Staff<Text>, id: Str) -> Timer {
+  found = error.found(state.timers.get(id))
+  if not keeps_time_for(caller, found.person) { fail error.not_found() }
+  found
 }

@@ -1,6 +1,7 @@
 // The cast and the steps that the scenario tests share. A scene begins on Monday 2027-03-01, just
 // after 09:00 UTC.
 import json
+import time
 import server/scenarios { Reply, TestClient, anonymous, as_user }
 import ./billing/sharing { Share }
 import ./main
@@ -51,4 +52,51 @@ pub fn ticket_body(title: Str, clients: [Text]) -> Text {
 // Returns the id of a new ticket, which benefits one site of each client.
 pub fn add_ticket(person: TestClient, title: Str, clients: [Text]) -> Text {
   person.post("/tickets", ticket_body(title, clients)).text_at("id")
+}
+
+// A client, with a ticket of their own.
+pub data Account { id: Text, ticket: Text }
+
+// Mia is the manager, Sam is on the staff, and Ann is Acme's contact.
+pub data Agency { mia: TestClient, sam: TestClient, ann: TestClient, acme: Account, bolt: Account }
+
+pub fn add_account(
+  manager: TestClient,
+  name: Str,
+  contract: Str,
+  time_zone: Str = "UTC",
+) -> Account {
+  id = add_client(manager, name, contract, time_zone)
+  Account { id, ticket: add_ticket(manager, "{name}'s site", [id]) }
+}
+
+const acme_terms =
+  `{"retainer_minutes":120,"hard_cap_minutes":180,"after_hours_percent":150,"rush_percent":200}`
+
+const bolt_terms = `{"retainer_minutes":600,"increment_minutes":6,"shared_work":"exact"}`
+
+pub fn with_agency(scene: fn(Agency)) {
+  with_server(() => {
+    mia = log_in("mia")
+    (acme, bolt) = (add_account(mia, "Acme", acme_terms), add_account(mia, "Bolt", bolt_terms))
+    scene(Agency { mia, sam: hire(mia, "sam"), ann: contact_of(mia, acme.id, "ann"), acme, bolt })
+  })
+}
+
+pub fn start_timer(person: TestClient, ticket: Str) -> Reply {
+  person.post("/tickets/{ticket}/start", "")
+}
+
+pub fn stop_timer(person: TestClient, started: Reply) -> Reply {
+  person.post("/timers/{started.text_at("id")}/stop", "")
+}
+
+// `start` is a time in 2027, in UTC, such as "02-01T09:00".
+pub fn past_work(ticket: Str, start: Str, minutes: Int) -> Text {
+  from = time.parse("2027-{start}:00Z") else panic("that isn't a time")
+  json.object().put("ticket", ticket).put("from", from).put("to", from + 1m * minutes).finish()
+}
+
+pub fn log_work(person: TestClient, ticket: Str, start: Str, minutes: Int) -> Reply {
+  person.post("/timers", past_work(ticket, start, minutes))
 }

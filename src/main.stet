@@ -13,6 +13,7 @@ import ./accounts
 import ./clients
 import ./people
 import ./tickets
+import ./timers
 import ./state { database }
 
 fn add_routes(edit router: http.Router<Text>) {
@@ -20,6 +21,7 @@ fn add_routes(edit router: http.Router<Text>) {
   clients.add_routes(edit router)
   people.add_routes(edit router)
   tickets.add_routes(edit router)
+  timers.add_routes(edit router)
   router.health("/healthz", () => true)
 }
 

@@ -8,6 +8,7 @@ import server/store
 import ./access { Role }
 import ./billing/contracts { Contract, Minutes }
 import ./billing/sharing { Share }
+import ./billing/spans { Second, Span }
 
 pub type Name = Text where not it.is_blank() and it.size <= 200, "must be 1 to 200 bytes"
 
@@ -39,11 +40,40 @@ pub data Ticket {
 
 pub Ticket is Json
 
+pub fn Ticket.is_priced_like(self, other: Ticket) -> Bool {
+  @shares == other.shares and @is_rush == other.is_rush
+}
+
 pub data TicketIndexes { client: store.Index<Text> }
 
 pub TicketIndexes is store.Indexes<Text, Ticket> {
   fn add_keys(edit self, _id: Text, ticket: Ticket) {
     for share in ticket.shares { @client.add(share.client) }
+  }
+}
+
+// A timer that's any longer was forgotten, and isn't a record of work.
+pub const longest_timer = spans.day_seconds
+
+// `to` is none while it runs.
+pub data Timer { person: Text, ticket: Text, from: Second, to: Second? }
+  where from <= (to else from) <= from + longest_timer
+
+// The time that it has run so far, which is none at all if the clock was set back past its start.
+pub fn Timer.span(self, now: Second) -> Span { Span { from: @from, to: @to else max(now, @from) } }
+
+// The first two are in order of the timers' starts, and `running` is by person.
+pub data TimerIndexes {
+  person: store.Index<(Text, Int)>,
+  ticket: store.Index<(Text, Int)>,
+  running: store.Index<Text>,
+}
+
+pub TimerIndexes is store.Indexes<Text, Timer> {
+  fn add_keys(edit self, _id: Text, timer: Timer) {
+    @person.add((timer.person, timer.from))
+    @ticket.add((timer.ticket, timer.from))
+    if timer.to is none { @running.add(timer.person) }
   }
 }
 
@@ -55,17 +85,30 @@ pub data State {
   amendments: store.Table<MonthKey, Contract> = store.Table(),   // the terms from that month on
   contacts: store.Table<(Text, Text), Contact> = store.Table(),  // by client and person
   tickets: store.Table<Text, Ticket, store.InMemory, TicketIndexes> = store.Table(),
+  timers: store.Table<Text, Timer, store.InMemory, TimerIndexes> = store.Table(),
 }
 
 pub State is store.Tables
 
 pub const database = saved_state.Database<State>.new()
 
+// Returns each of the person's timers that ran at any time in from..=to, and maybe some others.
+pub fn State.timers_near(self, person: Str, from: Int, to: Int) -> List<Timer> {
+  started =
+    @timers.all_by(it => it.person).from((person, from - longest_timer)).through((person, to))
+  started.values().filter(timer => timer.to is not none)
+    + @timers.all_with_key(it => it.running, person).values()
+}
+
+pub fn State.has_timers(self, ticket: Str) -> Bool {
+  @timers.all_by(it => it.ticket).under(ticket).count() > 0
+}
+
 pub State is saved_state.Stored {
   keeps_members = true
 
   fn rules(before: State, after: State, edit tx: Tx) {
-    State { clients, amendments, contacts, tickets: _ } = after
+    State { clients, amendments, contacts, tickets, timers } = after
     is_manager = tx.role >= Role.manager.rank
 
     tx.guard_rule(
@@ -75,6 +118,27 @@ pub State is saved_state.Stored {
         and contacts.all_changes(before.contacts, (_, _, _) => is_manager),
     )
     tx.guard_rule("a month's terms are fixed once it begins", keeps_terms(before, after, tx.now))
+    tx.guard_rule(
+      "a ticket's clients and rate are fixed once it has timers",
+      tickets.all_changes(before.tickets, (id, was, row) => {
+        not before.has_timers(id) or (was is some(a) and row is some(b) and a.is_priced_like(b))
+      }),
+    )
+    tx.guard_rule(
+      "only its owner or a manager changes a timer",
+      is_manager or timers.all_changes(before.timers, (_, was, row) => {
+        [was, row].all(timer => timer is none or timer?.person == tx.user_id)
+      }),
+    )
+    tx.guard_rule(
+      "a person's timers are within their quota",
+      timers.all_new_values(
+        before.timers,
+        timer => (timer.person, timer.from),
+        ((person, from)) => is_within_quota(after, person, from),
+      ),
+      message: "A person may start 200 timers a day, and have 50 running.",
+    )
   }
 }
 
@@ -86,4 +150,10 @@ fn keeps_terms(before: State, after: State, now: Moment) -> Bool {
   keeps_first and after.amendments.all_changes(before.amendments, ((id, first_day), _, _) => {
     after.clients.get(id) is some(client) and not client.has_begun(first_day, now)
   })
+}
+
+fn is_within_quota(state: State, person: Str, started: Second) -> Bool {
+  day = spans.day_at(started)
+  that_day = state.timers.all_by(it => it.person).from((person, day.from)).before((person, day.to))
+  that_day.count() <= 200 and state.timers.count_by(it => it.running, person) <= 50
 }

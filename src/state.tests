@@ -14,7 +14,15 @@ fn sample() -> State {
     first_contract: terms,
   })
 
+  state.tickets.insert("logo", Ticket { title: "Logo", shares: [Share { client: "acme" }] })
+  state.timers.insert("sam's", hour_of("sam", "logo", 2))
   state
+}
+
+// A timer for the first hour of a month.
+fn hour_of(person: Str, ticket: Str, month: time.Month) -> Timer {
+  from = first_of(month).start_of_day().seconds()
+  Timer { person, ticket, from, to: from + 3_600 }
 }
 
 // Whether the rules let this person make this edit to the sample, as March begins.
@@ -46,4 +54,27 @@ test "a month's terms are fixed once it begins" {
   expect not is_allowed("mia", :manager, state => {
     _ = state.clients.update("acme", client => client.first_contract = uncapped)
   })
+}
+
+test "a ticket's clients and rate are fixed once it has timers" {
+  expect not is_allowed("mia", :manager, state => {
+    _ = state.tickets.update("logo", ticket => ticket.is_rush = true)
+  })
+}
+
+test "only its owner or a manager changes a timer" {
+  expect is_allowed("sam", :staff, state => state.timers.remove("sam's"))
+  expect not is_allowed("tia", :staff, state => state.timers.remove("sam's"))
+  expect not is_allowed("tia", :staff, state => state.timers.put("new", hour_of("sam", "logo", 2)))
+}
+
+fn may_add(count: Int, timer: Timer) -> Bool {
+  is_allowed("tia", :staff, state => for i in 0..count { state.timers.put("{i}", timer) })
+}
+
+test "a person's timers are within their quota" {
+  stopped = hour_of("tia", "logo", 2)
+  running = Timer { ..stopped, to: none }
+  expect may_add(200, stopped) and not may_add(201, stopped)
+  expect may_add(50, running) and not may_add(51, running)
 }

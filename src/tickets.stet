@@ -67,6 +67,10 @@ fn change(
     was = error.found(state.tickets.get(ticket))
     row = patch.applied_to(was)
     check_clients(state, row.shares)
+    if state.has_timers(ticket) and not row.is_priced_like(was) {
+      fail error.conflict("its clients and rate are fixed, since it has timers", code: "work_begun")
+    }
+
     state.tickets.put(ticket, row)
     http.json_of(200, view_of(ticket, row))
   })

@@ -17,3 +17,11 @@ pub fn Span.overlap(self, other: Span) -> Span? {
 }
 
 pub fn between(from: Moment, to: Moment) -> Span { Span { from: from.seconds(), to: to.seconds() } }
+
+pub const day_seconds = 86_400
+
+// The day in UTC that has this second.
+pub fn day_at(second: Second) -> Span {
+  from = second - second % day_seconds
+  Span { from, to: from + day_seconds }
+}

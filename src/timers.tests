@@ -1,0 +1,77 @@
+import tasks
+import server/scenarios { hour, wait }
+import ./agency { hire, id_of, log_work, past_work, start_timer, stop_timer, with_agency }
+
+with scenarios
+
+test "a restart within a minute carries on from the stop, and a later one doesn't" {
+  with_agency(cast => {
+    (sam, logo) = (cast.sam, cast.acme.ticket)
+    first = start_timer(sam, logo)
+    wait(90s)
+    stopped = stop_timer(sam, first)
+    pause = each(0s, 59s, 61s)
+    wait(pause)
+    expect (start_timer(sam, logo).text_at("from") == stopped.text_at("to")) == (pause < 60s)
+    expect stop_timer(sam, first).body == stopped.body
+  })
+}
+
+test "of two starts at once on one ticket, only one runs" {
+  with_agency(cast => {
+    statuses = simulate(
+      only: [],
+      () => tasks.map_index(2, _ => start_timer(cast.sam, cast.acme.ticket).status()),
+    )
+    expect statuses.sorted() == [201, 409]
+  })
+}
+
+test "a timer that was forgotten for over a day has to be corrected" {
+  with_agency(cast => {
+    (sam, logo) = (cast.sam, cast.acme.ticket)
+    timer = start_timer(sam, logo)
+    wait(hour * 25)
+    expect stop_timer(sam, timer).text_at("error") == "too_long"
+    expect sam.put("/timers/{timer.text_at("id")}", past_work(logo, "03-01T09:00", 60)).status()
+      == 200
+    expect sam.get("/timers/running").int_at("items.size") == 0
+  })
+}
+
+test "work that can't have happened is refused" {
+  with_agency(cast => {
+    (sam, logo) = (cast.sam, cast.acme.ticket)
+    expect log_work(sam, logo, "03-01T09:00", 60).text_at("error") == "in_future"
+    expect log_work(sam, logo, "02-01T09:00", -5).text_at("error") == "out_of_order"
+    expect log_work(sam, logo, "02-01T09:00", 1_441).text_at("error") == "too_long"
+    expect log_work(sam, "nothing", "02-01T09:00", 5).text_at("error") == "unknown_ticket"
+    expect sam.post("/timers", past_work(logo, "02-01T09:00", 5).replace("2027", "1969")).status()
+      == 400
+  })
+}
+
+test "a timer is for its owner and the managers" {
+  with_agency(cast => {
+    (mia, sam) = (cast.mia, cast.sam)
+    tia = hire(mia, "tia")
+    timer = start_timer(sam, cast.acme.ticket)
+    expect [mia, sam, tia].map(each => each.get("/timers/running").int_at("items.size"))
+      == [1, 1, 0]
+    expect tia.get("/people/{id_of(sam)}/timers").status() == 403
+    expect stop_timer(tia, timer).status() == 404
+    expect stop_timer(mia, timer).text_at("person") == id_of(sam)
+    expect sam.get("/people/{id_of(sam)}/timers").int_at("items.size") == 1
+    expect sam.delete("/timers/{timer.text_at("id")}").status() == 204
+  })
+}
+
+test "once a ticket has timers, its clients and its rate are fixed" {
+  with_agency(cast => {
+    (sam, path) = (cast.sam, "/tickets/{cast.acme.ticket}")
+    expect sam.patch(path, `{"is_rush":true}`).status() == 200
+    _ = start_timer(sam, cast.acme.ticket)
+    expect sam.patch(path, `{"is_rush":false}`).text_at("error") == "work_begun"
+    expect sam.patch(path, `{"is_done":true}`).status() == 200
+  })
+}
