@@ -14,6 +14,7 @@ import ./clients
 import ./people
 import ./tickets
 import ./timers
+import ./timesheets
 import ./state { database }
 
 fn add_routes(edit router: http.Router<Text>) {
@@ -22,6 +23,7 @@ fn add_routes(edit router: http.Router<Text>) {
   people.add_routes(edit router)
   tickets.add_routes(edit router)
   timers.add_routes(edit router)
+  timesheets.add_routes(edit router)
   router.health("/healthz", () => true)
 }
 

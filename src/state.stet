@@ -100,6 +100,21 @@ pub fn State.timers_near(self, person: Str, from: Int, to: Int) -> List<Timer> {
     + @timers.all_with_key(it => it.running, person).values()
 }
 
+// Returns each of the ticket's stopped timers that ran in the window, and maybe some others.
+pub fn State.stopped_timers_near(self, ticket: Str, window: Span) -> List<Timer> {
+  started = @timers
+    .all_by(it => it.ticket)
+    .from((ticket, window.from - longest_timer))
+    .before((ticket, window.to))
+  started.values().filter(timer => timer.to is not none)
+}
+
+pub fn State.running_timers(self) -> List<Timer> { @timers.all_by(it => it.running).values() }
+
+pub fn State.ticket(self, id: Str) -> Ticket {
+  @tickets.get(id) else panic("no ticket is ever removed")
+}
+
 pub fn State.has_timers(self, ticket: Str) -> Bool {
   @timers.all_by(it => it.ticket).under(ticket).count() > 0
 }

@@ -65,6 +65,8 @@ fn change(
 ) -> Response {
   database.write(request, caller, (state, _) => {
     was = error.found(state.tickets.get(ticket))
+
+    // allow(mass-assignment): staff set every field of a ticket
     row = patch.applied_to(was)
     check_clients(state, row.shares)
     if state.has_timers(ticket) and not row.is_priced_like(was) {

@@ -25,3 +25,15 @@ pub fn day_at(second: Second) -> Span {
   from = second - second % day_seconds
   Span { from, to: from + day_seconds }
 }
+
+// The whole days in UTC that have any of these seconds.
+pub fn Span.days(self) -> List<Span> {
+  var days = List<Span>(), at = @from
+  while at < @to {
+    day = day_at(at)
+    days.push(day)
+    at = day.to
+  }
+
+  days
+}

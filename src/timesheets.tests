@@ -1,0 +1,30 @@
+import server/scenarios { wait }
+import ./agency { add_ticket, hire, id_of, log_work, start_timer, with_agency }
+
+with scenarios
+
+test "the time assigned to clients is the time worked, however the timers overlap" {
+  with_agency(cast => {
+    (sam, acme, bolt) = (cast.sam, cast.acme, cast.bolt)
+    _ = log_work(sam, acme.ticket, "02-01T23:00", 120)
+    _ = log_work(sam, acme.ticket, "02-01T23:10", 20)
+    _ = log_work(sam, bolt.ticket, "02-01T23:30", 60)
+    _ = log_work(sam, add_ticket(sam, "Upgrade", [acme.id, bolt.id]), "02-02T00:00", 30)
+
+    path = "/people/{id_of(sam)}/timesheets/2027-02"
+    sheet = sam.get(path)
+    expect sheet.int_at("worked_seconds") == 120 * 60
+    expect sheet.int_at("seconds_by_client.{acme.id}") == (30 + 15 + 10 + 5 + 30) * 60
+    expect sheet.int_at("seconds_by_client.{bolt.id}") == (15 + 10 + 5) * 60
+    expect hire(cast.mia, "tia").get(path).status() == 403
+  })
+}
+
+test "a running timer counts up to now, however old it is" {
+  with_agency(cast => {
+    _ = start_timer(cast.sam, cast.acme.ticket)
+    wait(72h)
+    sheet = cast.sam.get("/people/{id_of(cast.sam)}/timesheets/2027-03")
+    expect sheet.int_at("worked_seconds") / 60 == 72 * 60
+  })
+}
