@@ -15,6 +15,7 @@ import ./people
 import ./tickets
 import ./timers
 import ./timesheets
+import ./statements
 import ./state { database }
 
 fn add_routes(edit router: http.Router<Text>) {
@@ -24,6 +25,7 @@ fn add_routes(edit router: http.Router<Text>) {
   tickets.add_routes(edit router)
   timers.add_routes(edit router)
   timesheets.add_routes(edit router)
+  statements.add_routes(edit router)
   router.health("/healthz", () => true)
 }
 

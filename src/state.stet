@@ -6,6 +6,8 @@ import zone { Zone }
 import server/saved_state { Tx }
 import server/store
 import ./access { Role }
+import ./billing/calendar { Month }
+import ./billing/charges { Charge }
 import ./billing/contracts { Contract, Minutes }
 import ./billing/sharing { Share }
 import ./billing/spans { Second, Span }
@@ -44,6 +46,12 @@ pub fn Ticket.is_priced_like(self, other: Ticket) -> Bool {
   @shares == other.shares and @is_rush == other.is_rush
 }
 
+pub fn Ticket.sites_of(self, client: Str) -> sharing.Seats {
+  at = @shares.find_where(share => share.client == client)
+    else panic("it isn't this client's ticket")
+  sharing.seats_of(@shares)[at]
+}
+
 pub data TicketIndexes { client: store.Index<Text> }
 
 pub TicketIndexes is store.Indexes<Text, Ticket> {
@@ -76,6 +84,9 @@ pub TimerIndexes is store.Indexes<Text, Timer> {
     if timer.to is none { @running.add(timer.person) }
   }
 }
+
+// One block of one person's work, as a client is charged for it.
+pub data Line { ticket: Text, title: Text, person: Text, charge: Charge }
 
 // A client's id, and the first day of a month.
 pub type MonthKey = (Text, Date)
@@ -113,6 +124,19 @@ pub fn State.running_timers(self) -> List<Timer> { @timers.all_by(it => it.runni
 
 pub fn State.ticket(self, id: Str) -> Ticket {
   @tickets.get(id) else panic("no ticket is ever removed")
+}
+
+pub fn State.client(self, id: Str) -> Client {
+  @clients.get(id) else panic("no client is ever removed")
+}
+
+pub fn State.tickets_of(self, client: Str) -> List<Text> {
+  @tickets.all_with_key(it => it.client, client).keys()
+}
+
+pub fn State.contract(self, client: Str, month: Month) -> Contract {
+  amended = @amendments.all().under(client).through((client, month.first_day())).values()
+  amended.last() else @client(client).first_contract
 }
 
 pub fn State.has_timers(self, ticket: Str) -> Bool {

@@ -1,0 +1,76 @@
+import server/scenarios { Reply, wait }
+import ./agency { add_account, add_ticket, hire, log_work, start_timer, stop_timer, with_agency }
+
+with scenarios
+
+fn february(client: Str) -> Text { "/clients/{client}/statements/2027-02" }
+
+fn march(client: Str) -> Text { "/clients/{client}/statements/2027-03" }
+
+// One field of each line.
+fn column(reply: Reply, field: Str) -> List<Int> {
+  List.filled_by(reply.int_at("lines.size"), i => reply.int_at("lines.{i}.{field}"))
+}
+
+test "a client sees how raw time became billed time, and nothing of other clients" {
+  with_agency(cast => {
+    (sam, acme, bolt) = (cast.sam, cast.acme, cast.bolt)
+    upgrade = add_ticket(sam, "Upgrade", [acme.id, bolt.id])
+    _ = sam.patch("/tickets/{upgrade}", `{"is_rush":true}`)
+    _ = log_work(sam, acme.ticket, "02-01T10:00", 20)
+    _ = log_work(sam, bolt.ticket, "02-01T10:10", 15)
+    _ = log_work(sam, acme.ticket, "02-01T10:25", 5)
+    _ = log_work(sam, upgrade, "02-01T14:00", 14)
+    _ = log_work(sam, acme.ticket, "02-01T16:45", 30)
+
+    reply = cast.ann.get(february(acme.id))
+    expect column(reply, "timer_seconds") == [1_500, 840, 1_800]
+    expect column(reply, "overlap_seconds") == [300, 0, 0]
+    expect column(reply, "shared_seconds") == [0, 420, 0]
+    expect column(reply, "rounded_minutes") == [30, 15, 30]
+    expect column(reply, "after_hours_minutes") == [0, 0, 15]
+    expect column(reply, "charged_minutes") == [30, 30, 37]
+    expect reply.int_at("billed_minutes") == 97
+    expect not reply.contains(bolt.id) and not reply.contains(bolt.ticket)
+
+    expect cast.ann.get(february(bolt.id)).status() == 404
+    expect column(sam.get(february(bolt.id)), "charged_minutes") == [12, 7]
+  })
+}
+
+test "work is divided between months at the client's midnight" {
+  with_agency(cast => {
+    kobe = add_account(cast.mia, "Kobe", `{"retainer_minutes":600}`, "Asia/Tokyo")
+    _ = log_work(cast.sam, kobe.ticket, "02-28T14:45", 60)
+    expect cast.sam.get(february(kobe.id)).int_at("billed_minutes") == 15
+    expect cast.sam.get(march(kobe.id)).int_at("billed_minutes") == 45
+  })
+}
+
+test "an amendment applies from its month on" {
+  with_agency(cast => {
+    path = "/clients/{cast.acme.id}"
+    _ = cast.mia.put("{path}/contracts/2027-04", `{"retainer_minutes":4}`)
+    _ = cast.mia.put("{path}/contracts/2027-06", `{"retainer_minutes":6}`)
+    replies = [3, 4, 5, 6, 7].map(month => cast.ann.get("{path}/statements/2027-0{month}"))
+    expect replies.map(reply => reply.int_at("contract.retainer_minutes")) == [120, 4, 4, 6, 6]
+  })
+}
+
+test "restarting a timer again and again raises nobody's charge" {
+  with_agency(cast => {
+    (sam, acme, bolt) = (cast.sam, cast.acme, cast.bolt)
+    _ = start_timer(sam, bolt.ticket)
+    var timer = start_timer(sam, acme.ticket)
+    restarts = each(false, true)
+    for _ in 0..10 {
+      wait(310s)
+      if restarts { _ = stop_timer(sam, timer) }
+      wait(50s)
+      if restarts { timer = start_timer(sam, acme.ticket) }
+    }
+
+    expect column(sam.get(march(acme.id)), "charged_minutes") == [30]
+    expect column(sam.get(march(bolt.id)), "charged_minutes") == [30]
+  })
+}
