@@ -35,3 +35,8 @@ pub fn timer(state: State, caller: Staff<Text>, id: Str) -> Timer {
   if not keeps_time_for(caller, found.person) { fail error.not_found() }
   found
 }
+
+// Nobody who works for the agency may consent, even if they're listed as a contact.
+pub fn may_consent(state: State, tx: Tx, client_id: Str) -> Bool {
+  tx.role == Role.outsider.rank and state.contacts.has((client_id, tx.user_id))
+}

@@ -88,6 +88,10 @@ pub TimerIndexes is store.Indexes<Text, Timer> {
 // One block of one person's work, as a client is charged for it.
 pub data Line { ticket: Text, title: Text, person: Text, charge: Charge }
 
+// A contact's agreement to be billed up to this total for a month, despite the hard cap.
+pub data Consent { up_to_minutes: Minutes, given_by: Text, given_at: Moment }
+pub Consent is Json
+
 // A client's id, and the first day of a month.
 pub type MonthKey = (Text, Date)
 
@@ -97,6 +101,7 @@ pub data State {
   contacts: store.Table<(Text, Text), Contact> = store.Table(),  // by client and person
   tickets: store.Table<Text, Ticket, store.InMemory, TicketIndexes> = store.Table(),
   timers: store.Table<Text, Timer, store.InMemory, TimerIndexes> = store.Table(),
+  consents: store.Table<MonthKey, Consent> = store.Table(),
 }
 
 pub State is store.Tables
@@ -147,7 +152,7 @@ pub State is saved_state.Stored {
   keeps_members = true
 
   fn rules(before: State, after: State, edit tx: Tx) {
-    State { clients, amendments, contacts, tickets, timers } = after
+    State { clients, amendments, contacts, tickets, timers, consents } = after
     is_manager = tx.role >= Role.manager.rank
 
     tx.guard_rule(
@@ -157,6 +162,24 @@ pub State is saved_state.Stored {
         and contacts.all_changes(before.contacts, (_, _, _) => is_manager),
     )
     tx.guard_rule("a month's terms are fixed once it begins", keeps_terms(before, after, tx.now))
+
+    // Nobody who works for the agency counts, even if they're listed as a contact.
+    by_contact = consents.all_changes(before.consents, ((client, _), _, row) => {
+      tx.role == Role.outsider.rank
+        and before.contacts.has((client, tx.user_id))
+        and row?.given_by == tx.user_id
+    })
+
+    kept_by_contact = tx.keeps_rule("only a client's own contact gives consent", by_contact)
+    proved require kept_by_contact
+
+    only_rises = consents.all_changes(before.consents, (_, was, row) => {
+      row is some(consent) and consent.up_to_minutes >= (was?.up_to_minutes else 0)
+    })
+
+    kept_only_rises = tx.keeps_rule("consent is never taken back", only_rises)
+    proved require kept_only_rises
+
     tx.guard_rule(
       "a ticket's clients and rate are fixed once it has timers",
       tickets.all_changes(before.tickets, (id, was, row) => {

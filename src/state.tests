@@ -16,7 +16,20 @@ fn sample() -> State {
 
   state.tickets.insert("logo", Ticket { title: "Logo", shares: [Share { client: "acme" }] })
   state.timers.insert("sam's", hour_of("sam", "logo", 2))
+  for person in ["ann", "mia"] {
+    state.contacts.insert(("acme", person), Contact { added_by: "mia" })
+  }
+
+  consent(edit state, "ann", 90)
   state
+}
+
+fn consent(edit state: State, given_by: Str, up_to_minutes: Minutes) {
+  state.consents.put(("acme", first_of(2)), Consent {
+    up_to_minutes,
+    given_by,
+    given_at: Moment.epoch(),
+  })
 }
 
 // A timer for the first hour of a month.
@@ -77,4 +90,12 @@ test "a person's timers are within their quota" {
   running = Timer { ..stopped, to: none }
   expect may_add(200, stopped) and not may_add(201, stopped)
   expect may_add(50, running) and not may_add(51, running)
+}
+
+test "only a client's own contact gives consent, and it's never taken back" {
+  expect is_allowed("ann", :outsider, state => consent(edit state, "ann", 91))
+  expect not is_allowed("ann", :outsider, state => consent(edit state, "ann", 89))
+  expect not is_allowed("ann", :outsider, state => consent(edit state, "bob", 91))
+  expect not is_allowed("bob", :outsider, state => consent(edit state, "bob", 91))
+  expect not is_allowed("mia", :manager, state => consent(edit state, "mia", 91))
 }

@@ -1,18 +1,20 @@
 // The routes for a client's month, which show how raw time became billed time.
+import error
 import format { Flat }
 import json { Json }
-import server/http { Request, SignedIn }
+import server/http { Request, Response, SignedIn }
 import server/verbs { Verbs }
 import ./access
 import ./billing/calendar { Month }
 import ./billing/caps { Split }
 import ./billing/charges { Charge }
-import ./billing/contracts { Contract }
+import ./billing/contracts { Contract, Minutes }
 import ./ledger
-import ./state { database, Line, State }
+import ./state { Consent, database, Line, MonthKey, State }
 
 pub fn add_routes(edit router: http.Router<Text>) {
   router.read("GET /clients/:client/statements/:month", show)
+  router.write("PUT /clients/:client/statements/:month/consent", give_consent)
 }
 
 data LineView { ticket: Text, title: Text, person: Text, charge: Flat<Charge>, split: Flat<Split> }
@@ -20,6 +22,7 @@ data LineView { ticket: Text, title: Text, person: Text, charge: Flat<Charge>, s
 data Statement is Json {
   month: Month,
   contract: Contract,
+  consent: Consent?,
   charged_minutes: Int,
   split: Flat<Split>,
   billed_minutes: Int,
@@ -35,15 +38,25 @@ fn show(caller: SignedIn<Text>, request: Request, client: Str, month: Month) -> 
 }
 
 fn statement(state: State, client: Str, month: Month, now: Moment) -> Statement {
+  // Whatever the timers say, nothing beyond the cap is billed unless the client has consented to
+  // it.
+  claim if result.contract.hard_cap_minutes is some(cap) and result.billed_minutes > cap {
+    state.consents.row((client, month.first_day())) is some(given)
+      and result.billed_minutes <= given.up_to_minutes
+  }
+
   contract = state.contract(client, month)
+  consent = state.consents.get((client, month.first_day()))
+  consented = consent?.up_to_minutes else 0
   lines = ledger.lines(state, client, month, now.seconds())
   charged = lines.map(line => line.charge.charged_minutes)
-  total = caps.split(charged.sum(), contract, 0)
-  splits = caps.split_each(charged, contract, 0)
+  total = caps.split(charged.sum(), contract, consented)
+  splits = caps.split_each(charged, contract, consented)
 
   Statement {
     month,
     contract,
+    consent,
     charged_minutes: charged.sum(),
     split: Flat(total),
     billed_minutes: total.billed_minutes(),
@@ -52,4 +65,33 @@ fn statement(state: State, client: Str, month: Month, now: Moment) -> Statement 
       LineView { ticket, title, person, charge: Flat(charge), split: Flat(splits[i]) }
     }),
   }
+}
+
+data NewConsent is Json { up_to_minutes: Minutes }
+
+// Consent names a total, so it can't be stretched by a repeated request, or by work that was logged
+// after the contact looked. It can't be lowered, since work may have been done on the strength of
+// it.
+fn give_consent(
+  caller: SignedIn<Text>,
+  request: Request,
+  client: Str,
+  month: Month,
+  new: NewConsent,
+) -> Response {
+  database.write(request, caller, (state, tx) => {
+    _ = access.client(state, caller, client)
+    if not access.may_consent(state, tx, client) {
+      fail error.forbidden("only the client can consent", code: "not_a_contact")
+    }
+
+    key: MonthKey = (client, month.first_day())
+    if state.consents.get(key) is some(earlier) and new.up_to_minutes < earlier.up_to_minutes {
+      fail error.conflict("consent has already been given for more", code: "already_given")
+    }
+
+    consent = Consent { up_to_minutes: new.up_to_minutes, given_by: tx.user_id, given_at: tx.now }
+    state.consents.put(key, consent)
+    http.json_of(200, consent)
+  })
 }

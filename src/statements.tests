@@ -1,5 +1,7 @@
 import server/scenarios { Reply, wait }
-import ./agency { add_account, add_ticket, hire, log_work, start_timer, stop_timer, with_agency }
+import ./agency {
+  add_account, add_ticket, contact_of, id_of, hire, log_work, start_timer, stop_timer, with_agency,
+}
 
 with scenarios
 
@@ -72,5 +74,38 @@ test "restarting a timer again and again raises nobody's charge" {
 
     expect column(sam.get(march(acme.id)), "charged_minutes") == [30]
     expect column(sam.get(march(bolt.id)), "charged_minutes") == [30]
+  })
+}
+
+fn billed_and_held(reply: Reply) -> (Int, Int) {
+  (reply.int_at("billed_minutes"), reply.int_at("held_minutes"))
+}
+
+fn up_to(minutes: Int) -> Text { json.object().put("up_to_minutes", minutes).finish() }
+
+test "work beyond the cap is held, and consent releases only what it names" {
+  with_agency(cast => {
+    (ann, path) = (cast.ann, february(cast.acme.id))
+    _ = log_work(cast.sam, cast.acme.ticket, "02-01T09:00", 240)
+    expect billed_and_held(ann.get(path)) == (180, 60)
+
+    _ = ann.put("{march(cast.acme.id)}/consent", up_to(1_000))
+    expect billed_and_held(ann.get(path)) == (180, 60)
+
+    for _ in 0..2 { expect ann.put("{path}/consent", up_to(240)).status() == 200 }
+    expect billed_and_held(ann.get(path)) == (240, 0)
+
+    _ = log_work(cast.sam, cast.acme.ticket, "02-02T09:00", 30)
+    expect column(ann.get(path), "held_minutes") == [0, 30]
+    expect ann.put("{path}/consent", up_to(239)).text_at("error") == "already_given"
+  })
+}
+
+test "neither the agency nor another client can consent" {
+  with_agency(cast => {
+    (mia, path) = (cast.mia, "{february(cast.acme.id)}/consent")
+    _ = mia.put("/clients/{cast.acme.id}/contacts/{id_of(mia)}", "")
+    callers = [mia, cast.sam, contact_of(mia, cast.bolt.id, "bob")]
+    expect callers.map(each => each.put(path, up_to(500)).status()) == [403, 403, 404]
   })
 }
