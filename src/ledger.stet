@@ -7,6 +7,7 @@ import ./worklog { Work }
 
 // The month's lines, from the earliest to the latest.
 pub fn lines(state: State, client: Str, month: Month, now: Second) -> List<Line> {
+  if state.closed_lines.get((client, month.first_day())) is some(saved) { return saved }
   window = calendar.span_of(state.client(client).zone(), month)
   work = worklog.work_on(state, Set.of(state.tickets_of(client)), window, now)
   price(state, client, month, work)

@@ -63,6 +63,9 @@ pub TicketIndexes is store.Indexes<Text, Ticket> {
 // A timer that's any longer was forgotten, and isn't a record of work.
 pub const longest_timer = spans.day_seconds
 
+// A restart within this many seconds of a stop counts as immediate.
+pub const restart_grace = 60
+
 // `to` is none while it runs.
 pub data Timer { person: Text, ticket: Text, from: Second, to: Second? }
   where from <= (to else from) <= from + longest_timer
@@ -92,6 +95,15 @@ pub data Line { ticket: Text, title: Text, person: Text, charge: Charge }
 pub data Consent { up_to_minutes: Minutes, given_by: Text, given_at: Moment }
 pub Consent is Json
 
+// A manager's word that a client's month, which is `span`, is final.
+pub data Closing { span: Span, closed_by: Text, closed_at: Moment }
+
+pub data ClosingIndexes { end: store.Index<(Text, Int)> }
+
+pub ClosingIndexes is store.Indexes<MonthKey, Closing> {
+  fn add_keys(edit self, key: MonthKey, closing: Closing) { @end.add((key.0, closing.span.to)) }
+}
+
 // A client's id, and the first day of a month.
 pub type MonthKey = (Text, Date)
 
@@ -102,6 +114,10 @@ pub data State {
   tickets: store.Table<Text, Ticket, store.InMemory, TicketIndexes> = store.Table(),
   timers: store.Table<Text, Timer, store.InMemory, TimerIndexes> = store.Table(),
   consents: store.Table<MonthKey, Consent> = store.Table(),
+  closings: store.Table<MonthKey, Closing, store.InMemory, ClosingIndexes> = store.Table(),
+
+  // These are saved so that not even a later release, or new time zone data, reprices a month.
+  closed_lines: store.Table<MonthKey, List<Line>> = store.Table(),
 }
 
 pub State is store.Tables
@@ -148,11 +164,26 @@ pub fn State.has_timers(self, ticket: Str) -> Bool {
   @timers.all_by(it => it.ticket).under(ticket).count() > 0
 }
 
+// Whether the timer has a part in any closed month, by its own ticket or one that it overlaps.
+pub fn State.touches_closed_month(self, timer: Timer, now: Second) -> Bool {
+  span = timer.span(now)
+  (@timers_near(timer.person, span.from, span.to) + [timer]).any(other => {
+    both = other.span(now).overlap(span) else return false
+    @ticket(other.ticket).shares.any(share => @is_closed_during(share.client, both))
+  })
+}
+
+fn State.is_closed_during(self, client: Str, span: Span) -> Bool {
+  next_to_end = @closings.all_by(it => it.end).under(client).after((client, span.from)).limit(1)
+  next_to_end.values().any(closing => closing.span.from < span.to)
+}
+
 pub State is saved_state.Stored {
   keeps_members = true
 
   fn rules(before: State, after: State, edit tx: Tx) {
-    State { clients, amendments, contacts, tickets, timers, consents } = after
+    State { clients, amendments, contacts, tickets, timers, consents, closings, closed_lines } =
+      after
     is_manager = tx.role >= Role.manager.rank
 
     tx.guard_rule(
@@ -179,6 +210,22 @@ pub State is saved_state.Stored {
 
     kept_only_rises = tx.keeps_rule("consent is never taken back", only_rises)
     proved require kept_only_rises
+
+    stays_closed = closings.all_old_rows(before.closings, _ => false)
+      and closed_lines.all_old_rows(before.closed_lines, _ => false)
+    kept_stays_closed = tx.keeps_rule("a closed month's charges never change", stays_closed)
+    proved require kept_stays_closed
+
+    // Otherwise time that one client has been billed for could be assigned again to another.
+    tx.guard_rule(
+      "the timers behind a closed month never change",
+      timers.all_changes(before.timers, (_, was, row) => {
+        not [was, row].any(
+          each => each is some(timer) and after.touches_closed_month(timer, tx.now.seconds())
+        )
+      }),
+      message: "That would change the work in a month that has been closed.",
+    )
 
     tx.guard_rule(
       "a ticket's clients and rate are fixed once it has timers",

@@ -21,6 +21,14 @@ fn sample() -> State {
   }
 
   consent(edit state, "ann", 90)
+  span = calendar.span_of(Zone.new_utc(), first_of(1).year_month())
+  state.closings.insert(("acme", first_of(1)), Closing {
+    span,
+    closed_by: "mia",
+    closed_at: Moment.epoch(),
+  })
+
+  state.closed_lines.insert(("acme", first_of(1)), [])
   state
 }
 
@@ -98,4 +106,14 @@ test "only a client's own contact gives consent, and it's never taken back" {
   expect not is_allowed("ann", :outsider, state => consent(edit state, "bob", 91))
   expect not is_allowed("bob", :outsider, state => consent(edit state, "bob", 91))
   expect not is_allowed("mia", :manager, state => consent(edit state, "mia", 91))
+}
+
+test "a closed month and its timers never change" {
+  expect not is_allowed("mia", :manager, state => state.closings.remove(("acme", first_of(1))))
+  expect not is_allowed("mia", :manager, state => state.closed_lines.remove(("acme", first_of(1))))
+  expect not is_allowed(
+    "mia",
+    :manager,
+    state => state.timers.put("new", hour_of("mia", "logo", 1)),
+  )
 }

@@ -4,23 +4,25 @@ import format { Flat }
 import json { Json }
 import server/http { Request, Response, SignedIn }
 import server/verbs { Verbs }
-import ./access
+import ./access { Manager }
 import ./billing/calendar { Month }
 import ./billing/caps { Split }
 import ./billing/charges { Charge }
 import ./billing/contracts { Contract, Minutes }
 import ./ledger
-import ./state { Consent, database, Line, MonthKey, State }
+import ./state { Closing, Consent, database, Line, MonthKey, restart_grace, State }
 
 pub fn add_routes(edit router: http.Router<Text>) {
   router.read("GET /clients/:client/statements/:month", show)
   router.write("PUT /clients/:client/statements/:month/consent", give_consent)
+  router.write("POST /clients/:client/statements/:month/close", close)
 }
 
 data LineView { ticket: Text, title: Text, person: Text, charge: Flat<Charge>, split: Flat<Split> }
 
 data Statement is Json {
   month: Month,
+  closed_at: Moment?,
   contract: Contract,
   consent: Consent?,
   charged_minutes: Int,
@@ -55,6 +57,7 @@ fn statement(state: State, client: Str, month: Month, now: Moment) -> Statement 
 
   Statement {
     month,
+    closed_at: state.closings.get((client, month.first_day()))?.closed_at,
     contract,
     consent,
     charged_minutes: charged.sum(),
@@ -93,5 +96,28 @@ fn give_consent(
     consent = Consent { up_to_minutes: new.up_to_minutes, given_by: tx.user_id, given_at: tx.now }
     state.consents.put(key, consent)
     http.json_of(200, consent)
+  })
+}
+
+// Makes the month's charges final. What's held stays held, and the client can still consent to it.
+fn close(manager: Manager, request: Request, client: Str, month: Month) -> Response {
+  database.write(request, manager.caller, (state, tx) => {
+    span = calendar.span_of(access.client(state, manager.caller, client).zone(), month)
+    key: MonthKey = (client, month.first_day())
+    if state.closings.has(key) { return http.empty(204) }
+
+    // Until then, a restart could reach back into the month.
+    now = tx.now.seconds()
+    if now < span.to + restart_grace {
+      fail error.conflict("the month isn't over", code: "month_not_over")
+    }
+
+    state.closed_lines.insert(key, ledger.lines(state, client, month, now))
+    state.closings.insert(key, Closing { span, closed_by: tx.user_id, closed_at: tx.now })
+    if state.running_timers().any(timer => state.touches_closed_month(timer, now)) {
+      fail error.conflict("a timer from that month is still running", code: "timer_running")
+    }
+
+    http.empty(204)
   })
 }

@@ -1,6 +1,8 @@
-import server/scenarios { Reply, wait }
+import tasks
+import server/scenarios { Reply, TestClient, wait }
 import ./agency {
-  add_account, add_ticket, contact_of, id_of, hire, log_work, start_timer, stop_timer, with_agency,
+  add_account, add_ticket, contact_of, id_of, hire, log_in, log_work, past_work, start_timer,
+  stop_timer, with_agency,
 }
 
 with scenarios
@@ -107,5 +109,73 @@ test "neither the agency nor another client can consent" {
     _ = mia.put("/clients/{cast.acme.id}/contacts/{id_of(mia)}", "")
     callers = [mia, cast.sam, contact_of(mia, cast.bolt.id, "bob")]
     expect callers.map(each => each.put(path, up_to(500)).status()) == [403, 403, 404]
+  })
+}
+
+fn close_month(manager: TestClient, path: Str) -> Reply { manager.post("{path}/close", "") }
+
+test "closing a month bills nothing that's held, and consent can still follow" {
+  with_agency(cast => {
+    (ann, path) = (cast.ann, february(cast.acme.id))
+    _ = log_work(cast.sam, cast.acme.ticket, "02-01T09:00", 240)
+    expect close_month(cast.sam, path).status() == 403
+    for _ in 0..2 { expect close_month(cast.mia, path).status() == 204 }
+    expect ann.get(path).contains("closed_at") and billed_and_held(ann.get(path)) == (180, 60)
+    expect billed_and_held(ann.get(march(cast.acme.id))) == (0, 0)
+    _ = ann.put("{path}/consent", up_to(200))
+    expect billed_and_held(ann.get(path)) == (200, 40)
+  })
+}
+
+test "time in a closed month can't be changed, or assigned again to another client" {
+  with_agency(cast => {
+    (sam, acme, bolt) = (cast.sam, cast.acme, cast.bolt)
+    billed = log_work(sam, acme.ticket, "02-01T09:00", 60).text_at("id")
+    overlapping = log_work(sam, bolt.ticket, "02-01T09:00", 10).text_at("id")
+    _ = close_month(cast.mia, february(acme.id))
+    closed = sam.get(february(acme.id))
+
+    expect log_work(sam, acme.ticket, "02-28T23:59", 60).status() == 409
+    expect log_work(sam, bolt.ticket, "02-01T09:59", 60).status() == 409
+    expect sam.put("/timers/{billed}", past_work(acme.ticket, "03-01T01:00", 60)).status() == 409
+    expect sam.delete("/timers/{overlapping}").status() == 409
+
+    expect log_work(sam, bolt.ticket, "02-01T10:00", 60).status() == 201
+    expect log_work(sam, acme.ticket, "01-31T23:00", 60).status() == 201
+    expect log_work(sam, acme.ticket, "03-01T00:00", 60).status() == 201
+    expect sam.patch("/tickets/{acme.ticket}", `{"title":"Renamed"}`).status() == 200
+    expect sam.get(february(acme.id)).body == closed.body
+  })
+}
+
+test "a month can't be closed until it's over, and the timers that affect it have stopped" {
+  with_agency(cast => {
+    path = march(cast.acme.id)
+    expect close_month(cast.mia, path).text_at("error") == "month_not_over"
+    forgotten = start_timer(cast.sam, each(cast.acme.ticket, cast.bolt.ticket)).text_at("id")
+    wait(1h)
+    _ = log_work(cast.sam, cast.acme.ticket, "03-01T09:30", 15)
+    wait(24h * 31)
+    mia = log_in("mia")
+    expect close_month(mia, path).text_at("error") == "timer_running"
+    _ = mia.delete("/timers/{forgotten}")
+    expect close_month(mia, path).status() == 204
+  })
+}
+
+test "work that's logged as the month closes is either charged or refused" {
+  with_agency(cast => {
+    path = february(cast.acme.id)
+    replies = simulate(only: [], () => tasks.map_index(2, i => {
+      if i == 0 {
+        close_month(cast.mia, path)
+      } else {
+        log_work(cast.sam, cast.acme.ticket, "02-01T09:00", 60)
+      }
+    }))
+
+    expect replies[0].status() == 204
+    expect (replies[1].status(), cast.ann.get(path).int_at("billed_minutes")) is (201, 60)
+      | (409, 0)
   })
 }

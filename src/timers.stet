@@ -6,7 +6,7 @@ import server/verbs { Verbs }
 import ./access
 import ./billing/spans { Second }
 import ./paging { Page, Paging }
-import ./state { database, longest_timer, State, Timer }
+import ./state { database, longest_timer, restart_grace, State, Timer }
 
 pub fn add_routes(edit router: http.Router<Text>) {
   router.write("POST /tickets/:ticket/start", start)
@@ -17,9 +17,6 @@ pub fn add_routes(edit router: http.Router<Text>) {
   router.read("GET /people/:person/timers", list)
   router.read("GET /timers/running", list_running)
 }
-
-// A restart within this many seconds of a stop counts as immediate.
-const restart_grace = 60
 
 data TimerView { id: Text, person: Text, ticket: Text, from: Moment, to: Moment? }
 TimerView is Json { writes_null = true }
