@@ -15,6 +15,7 @@ import ./people
 import ./tickets
 import ./timers
 import ./timesheets
+import ./forecasts
 import ./statements
 import ./state { database }
 
@@ -26,6 +27,7 @@ fn add_routes(edit router: http.Router<Text>) {
   timers.add_routes(edit router)
   timesheets.add_routes(edit router)
   statements.add_routes(edit router)
+  forecasts.add_routes(edit router)
   router.health("/healthz", () => true)
 }
 

@@ -160,6 +160,10 @@ pub fn State.contract(self, client: Str, month: Month) -> Contract {
   amended.last() else @client(client).first_contract
 }
 
+pub fn State.consented(self, client: Str, month: Month) -> Minutes {
+  @consents.get((client, month.first_day()))?.up_to_minutes else 0
+}
+
 pub fn State.has_timers(self, ticket: Str) -> Bool {
   @timers.all_by(it => it.ticket).under(ticket).count() > 0
 }

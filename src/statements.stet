@@ -48,8 +48,7 @@ fn statement(state: State, client: Str, month: Month, now: Moment) -> Statement 
   }
 
   contract = state.contract(client, month)
-  consent = state.consents.get((client, month.first_day()))
-  consented = consent?.up_to_minutes else 0
+  consented = state.consented(client, month)
   lines = ledger.lines(state, client, month, now.seconds())
   charged = lines.map(line => line.charge.charged_minutes)
   total = caps.split(charged.sum(), contract, consented)
@@ -59,7 +58,7 @@ fn statement(state: State, client: Str, month: Month, now: Moment) -> Statement 
     month,
     closed_at: state.closings.get((client, month.first_day()))?.closed_at,
     contract,
-    consent,
+    consent: state.consents.get((client, month.first_day())),
     charged_minutes: charged.sum(),
     split: Flat(total),
     billed_minutes: total.billed_minutes(),

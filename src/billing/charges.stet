@@ -85,3 +85,9 @@ fn Tariff.office_seconds(self, scrap: Scrap) -> Int {
     Scrap { ..scrap, span }.seconds_for(@sites)
   })
 }
+
+// The charge for these sites' part of some work, if it were done in one block, in office hours.
+pub fn estimate(seconds: Size, contract: Contract, sites: Seats, is_rush: Bool) -> Size {
+  part = seconds * (sites.to - sites.from) / sites.of
+  contract.rates(is_rush).charge(contract.round(part, sites.is_shared()), 0)
+}
