@@ -3,7 +3,7 @@ import error
 import json { Json }
 import server/http { Created, Reply, Request, Response, SignedIn }
 import server/verbs { Verbs }
-import ./access { Manager }
+import ./access { Manager, Role }
 import ./billing/calendar { Month }
 import ./billing/contracts { Contract }
 import ./paging { Page, Paging }
@@ -121,7 +121,10 @@ fn amend_contract(
 fn add_contact(manager: Manager, request: Request, client: Str, person: Str) -> Response {
   database.write(request, manager.caller, (state, tx) => {
     _ = access.client(state, manager.caller, client)
-    _ = error.found(tx.members.get(person))
+    if error.found(tx.members.get(person)).role != Role.outsider.rank {
+      fail error.conflict("the agency's own people can't be contacts", code: "on_both_sides")
+    }
+
     state.contacts.put((client, person), Contact { added_by: tx.user_id })
     http.empty(204)
   })

@@ -1,5 +1,5 @@
 import server/scenarios { anonymous }
-import ./agency { add_client, contact_of, hire, id_of, log_in, sign_up, with_server }
+import ./agency { add_client, contact_of, hire, id_of, log_in, set_role, sign_up, with_server }
 
 with scenarios
 
@@ -58,5 +58,14 @@ test "a contract changes only from a month that hasn't begun" {
     expect mia.put("{path}/2027-03", terms).text_at("error") == "month_begun"
     expect mia.put("{path}/2027-04", terms).text_at("amendments.0.from") == "2027-04"
     expect mia.put("{path}/9999-12", terms).status() == 404
+  })
+}
+
+test "nobody both speaks for a client and works for the agency" {
+  with_server(() => {
+    mia = log_in("mia")
+    acme = add_client(mia, "Acme", terms)
+    expect set_role(mia, contact_of(mia, acme, "ann"), "staff").text_at("error") == "on_both_sides"
+    expect mia.put("/clients/{acme}/contacts/{id_of(mia)}", "").text_at("error") == "on_both_sides"
   })
 }

@@ -34,12 +34,17 @@ fn list(_: Manager, wanted: Paging) -> Page<PersonView> {
 data NewRole is Json { role: Role }
 
 fn change_role(manager: Manager, request: Request, person: Str, new: NewRole) -> Response {
-  database.write(request, manager.caller, (_, tx) => {
+  database.write(request, manager.caller, (state, tx) => {
     member = error.found(tx.members.get(person))
 
     // This way the agency always has a manager left.
     if person == tx.user_id {
       fail error.conflict("you can't change your own role", code: "own_role")
+    }
+
+    // A role would show them every other client.
+    if new.role is not :outsider and state.contacts.count_by(it => it.person, person) > 0 {
+      fail error.conflict("a client's contact can't work for the agency", code: "on_both_sides")
     }
 
     members.set_role(edit tx, person, new.role.rank, members.allowed_by_app(), database)

@@ -25,8 +25,14 @@ pub fn Client.zone(self) -> Zone {
 
 pub fn Client.has_begun(self, date: Date, now: Moment) -> Bool { @zone().start_of_day(date) <= now }
 
-// Someone who speaks for a client.
+// Someone who speaks for a client. The key is the client's id and the person's.
 pub data Contact { added_by: Text }
+
+pub data ContactIndexes { person: store.Index<Text> }
+
+pub ContactIndexes is store.Indexes<(Text, Text), Contact> {
+  fn add_keys(edit self, key: (Text, Text), _contact: Contact) { @person.add(key.1) }
+}
 
 pub type Shares = List<Share>
   where 1 <= it.size <= 200 and Set.of(it.map(share => share.client)).size == it.size,
@@ -109,8 +115,8 @@ pub type MonthKey = (Text, Date)
 
 pub data State {
   clients: store.Table<Text, Client> = store.Table(),
-  amendments: store.Table<MonthKey, Contract> = store.Table(),   // the terms from that month on
-  contacts: store.Table<(Text, Text), Contact> = store.Table(),  // by client and person
+  amendments: store.Table<MonthKey, Contract> = store.Table(),  // the terms from that month on
+  contacts: store.Table<(Text, Text), Contact, store.InMemory, ContactIndexes> = store.Table(),
   tickets: store.Table<Text, Ticket, store.InMemory, TicketIndexes> = store.Table(),
   timers: store.Table<Text, Timer, store.InMemory, TimerIndexes> = store.Table(),
   consents: store.Table<MonthKey, Consent> = store.Table(),
