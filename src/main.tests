@@ -1,0 +1,91 @@
+// Tests of the whole server: what survives a fault, and what any request at all can do.
+import json
+import tasks
+import server/access_test { Customer }
+import server/request_search
+import server/scenarios { Reply }
+import ./agency {
+  add_account, Agency, contact_of, hire, id_of, log_in, log_work, past_work, sign_up, start_timer,
+  stop_timer, with_agency, with_server,
+}
+
+fn log_hour(cast: Agency, i: Int) -> Reply {
+  log_work(
+    cast.sam.with_header("idempotency-key", "key-{i}"),
+    cast.acme.ticket,
+    "02-0{i + 1}T09:00",
+    60,
+  )
+}
+
+test "whatever fails, acknowledged work is kept and a retry doesn't save it twice" with scenarios {
+  with_agency(cast => {
+    path = "/people/{id_of(cast.sam)}/timers"
+    replies = simulate(() => tasks.map_index(3, i => log_hour(cast, i)))
+    saved = cast.sam.get(path)
+    for reply in replies {
+      if reply.end is :status(201) { expect saved.contains(reply.text_at("id")) }
+    }
+
+    expect tasks.map_index(3, i => log_hour(cast, i)).all(reply => reply.status() == 201)
+    expect cast.sam.get(path).int_at("items.size") == 3
+    expect cast.ann.get("/clients/{cast.acme.id}/statements/2027-02").int_at("billed_minutes")
+      == 180
+  })
+}
+
+// A client with two contacts, a closed month, held work and a running timer.
+fn set_up_customer(name: Str) -> Customer {
+  mia = log_in("mia")
+  worker = hire(mia, "{name}-worker")
+  terms = `{"retainer_minutes":30,"hard_cap_minutes":30}`
+  account = add_account(mia, name, terms)
+  path = "/clients/{account.id}"
+  (contact, spare) =
+    (contact_of(mia, account.id, name), contact_of(mia, account.id, "{name}-spare"))
+
+  _ = sign_up("{name}-outsider").put(
+    "/me/password",
+    json.object()
+      .put("password", "{name}-outsider password")
+      .put("new_password", "a longer secret")
+      .finish(),
+  )
+  _ = mia.put("{path}/contracts/2027-06", terms)
+  timer = log_work(worker, account.ticket, "02-01T09:00", 90).text_at("id")
+  _ = worker.put("/timers/{timer}", past_work(account.ticket, "02-01T09:00", 60))
+  _ = stop_timer(worker, start_timer(worker, account.ticket))
+  _ = start_timer(worker, account.ticket)
+  _ = mia.post("{path}/statements/2027-01/close", "")
+  _ = mia.get("/people/{id_of(worker)}/timesheets/2027-02")
+  _ = contact.get("{path}/statements/2027-02")
+  _ = contact.put("{path}/statements/2027-02/consent", `{"up_to_minutes":45}`)
+
+  Customer {
+    people: [contact],
+    staff: [mia, worker],
+    staff_only: [
+      "/people/*",
+      "/tickets/*",
+      "/timers/*",
+      "/warnings",
+      "POST /clients",
+      "PATCH /clients/:client",
+      "/clients/:client/contracts/*",
+      "/clients/:client/contacts/*",
+      "/clients/:client/forecast",
+      "/clients/:client/statements/:month/close",
+    ],
+    refused: [(worker, "POST PUT PATCH DELETE /clients/*"), (worker, "PUT /people/*")],
+    leavers: [(spare, mia.new_request("DELETE", "{path}/contacts/{id_of(spare)}", ""))],
+  }
+}
+
+test "each route keeps clients apart" with scenarios {
+  set_time_limit(5m)
+  access_test.run(with_server, set_up_customer)
+}
+
+test "no sequence of requests breaks a rule" (seed: request_search.Seed) with scenarios {
+  request_search.run(with_server, seed, set_up_customer)
+}
