@@ -15,7 +15,11 @@ import ./state { Closing, Consent, database, Line, MonthKey, restart_grace, Stat
 pub fn add_routes(edit router: http.Router<Text>) {
   router.read("GET /clients/:client/statements/:month", show)
   router.write("PUT /clients/:client/statements/:month/consent", give_consent)
-  router.write("POST /clients/:client/statements/:month/close", close)
+
+  // This prices a whole month inside its change, so that no timer can slip in between.
+  router.with(http.Options { cpu: 10s }, group => {
+    group.write("POST /clients/:client/statements/:month/close", close)
+  })
 }
 
 data LineView { ticket: Text, title: Text, person: Text, charge: Flat<Charge>, split: Flat<Split> }

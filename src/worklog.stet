@@ -21,35 +21,43 @@ fn stretches_on(state: State, person: Str, day: Span, window: Span, now: Second)
 }
 
 // One person's scraps on one ticket, in order of time.
-pub data Work { ticket: Text, person: Text, scraps: List<Scrap> = [] }
+pub data Work { ticket: Text, person: Text, scraps: List<Scrap> }
 
 // Everyone's work on these tickets in the window.
 pub fn work_on(state: State, tickets: Set<Text>, window: Span, now: Second) -> List<Work> {
-  var found = Map<(Text, Text), Work>()
-  for (person, day) in days_worked(state, tickets, window, now) {
-    for stretch in stretches_on(state, person, day, window, now) {
-      for i, scrap in sharing.scraps_of(stretch) {
-        ticket = stretch.tickets[i]
-        if tickets.has(ticket) {
-          found.get_or_insert_by((ticket, person), () => Work { ticket, person }).scraps.push(scrap)
+  var found = List<Work>()
+  for person, days in days_worked(state, tickets, window, now) {
+    var by_ticket = Map<Text, List<Scrap>>()
+    for day in days.keys().sorted_by(each => each.from) {
+      for stretch in stretches_on(state, person, day, window, now) {
+        for i, scrap in sharing.scraps_of(stretch) {
+          ticket = stretch.tickets[i]
+          if tickets.has(ticket) { by_ticket.get_or_insert(ticket, []).push(scrap) }
         }
       }
     }
+
+    for ticket, scraps in take by_ticket { found.push(Work { ticket, person, scraps }) }
   }
 
-  found.values()
+  found
 }
 
-// Who worked on these tickets on which days, from the earliest day to the latest.
-fn days_worked(state: State, tickets: Set<Text>, window: Span, now: Second) -> List<(Text, Span)> {
+// The days on which each person worked on these tickets.
+fn days_worked(
+  state: State,
+  tickets: Set<Text>,
+  window: Span,
+  now: Second,
+) -> Map<Text, Set<Span>> {
   var timers = state.running_timers().filter(timer => tickets.has(timer.ticket))
   for ticket in tickets { timers.append(state.stopped_timers_near(ticket, window)) }
 
-  var days = Set<(Text, Span)>()
+  var days = Map<Text, Set<Span>>()
   for timer in timers {
     inside = timer.span(now).overlap(window) else continue
-    for day in inside.days() { days.add((timer.person, day)) }
+    for day in inside.days() { days.get_or_insert(timer.person, Set()).add(day) }
   }
 
-  days.keys().sorted_by(((_, day)) => day.from)
+  days
 }
