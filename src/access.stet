@@ -1,6 +1,7 @@
 // Who may do what. A handler's first parameter names the least role that may call it.
 import error
 import server/http { SignedIn, Staff }
+import server/members { Members }
 import server/saved_state { Tx }
 import server/verbs
 import ./state { Client, State, Timer }
@@ -14,7 +15,9 @@ pub table Role | rank: Int {
 
 pub type Manager = verbs.HasRole<Text, 2>
 
-pub fn is_manager(tx: Tx, person: Str) -> Bool { tx.members.get(person)?.role == Role.manager.rank }
+pub fn is_manager(people: Members, person: Str) -> Bool {
+  people.get(person)?.role == Role.manager.rank
+}
 
 pub fn may_see(state: State, caller: SignedIn<Text>, client_id: Str) -> Bool {
   caller.role >= Role.staff.rank or state.contacts.has((client_id, caller.id))

@@ -87,7 +87,7 @@ fn change(manager: Manager, request: Request, client: Str, changes: Changes) -> 
     if changes.name is some(name) { row.name = name }
     if changes.account_manager is some(person) {
       error.check(
-        access.is_manager(tx, person),
+        access.is_manager(tx.members, person),
         "that person isn't a manager",
         code: "not_a_manager",
       )

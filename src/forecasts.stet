@@ -39,12 +39,15 @@ fn show(_: Staff<Text>, request: Request, client: Str) -> Forecast {
   })
 }
 
-// The forecasts that need attention, among the caller's own accounts.
+// The forecasts that need attention, among the caller's own accounts. If an account's manager is no
+// longer a manager, its warnings go to them all.
 fn list_warnings(manager: Manager, request: Request, wanted: Paging) -> Page<Forecast> {
   now = Clock.now()
+  people = database.members()
   database.read(request, state => {
     page = state.clients.all().page(wanted.cursor, wanted.limit, (id, client) => {
-      if client.account_manager != manager.caller.id { return none }
+      owner = client.account_manager
+      if owner != manager.caller.id and access.is_manager(people, owner) { return none }
       found = forecast(state, id, now)
       if found.outlook is :on_track { none } else { some(found) }
     })

@@ -24,8 +24,11 @@ test "the account manager is warned by an estimate, before any work is done" {
     )
     expect [mia, ned].map(each => each.get("/warnings").int_at("items.size")) == [0, 1]
 
+    _ = set_role(mia, ned, "outsider")
+    expect mia.get("/warnings").int_at("items.size") == 1
+
     _ = cast.sam.patch(ticket, `{"is_done":true}`)
-    expect ned.get("/warnings").int_at("items.size") == 0
+    expect mia.get("/warnings").int_at("items.size") == 0
   })
 }
 
