@@ -1,0 +1,91 @@
+// The rules that every change to the stored data has to pass, whichever route makes it.
+part of state
+
+pub State is saved_state.Stored {
+  keeps_members = true
+
+  fn rules(before: State, after: State, edit tx: Tx) {
+    State { clients, amendments, contacts, tickets, timers, consents, closings, closed_lines } =
+      after
+    is_manager = tx.role >= Role.manager.rank
+
+    tx.guard_rule(
+      "only a manager changes a client",
+      clients.all_changes(before.clients, (_, _, _) => is_manager)
+        and amendments.all_changes(before.amendments, (_, _, _) => is_manager)
+        and contacts.all_changes(before.contacts, (_, _, _) => is_manager),
+    )
+    tx.guard_rule("a month's terms are fixed once it begins", keeps_terms(before, after, tx.now))
+
+    // Nobody who works for the agency counts, even if they're listed as a contact.
+    by_contact = consents.all_changes(before.consents, ((client, _), _, row) => {
+      tx.role == Role.outsider.rank
+        and before.contacts.has((client, tx.user_id))
+        and row?.given_by == tx.user_id
+    })
+
+    kept_by_contact = tx.keeps_rule("only a client's own contact gives consent", by_contact)
+    proved require kept_by_contact
+
+    only_rises = consents.all_changes(before.consents, (_, was, row) => {
+      row is some(consent) and consent.up_to_minutes >= (was?.up_to_minutes else 0)
+    })
+
+    kept_only_rises = tx.keeps_rule("consent is never taken back", only_rises)
+    proved require kept_only_rises
+
+    stays_closed = closings.all_old_rows(before.closings, _ => false)
+      and closed_lines.all_old_rows(before.closed_lines, _ => false)
+    kept_stays_closed = tx.keeps_rule("a closed month's charges never change", stays_closed)
+    proved require kept_stays_closed
+
+    // Otherwise time that one client has been billed for could be assigned again to another.
+    tx.guard_rule(
+      "the timers behind a closed month never change",
+      timers.all_changes(before.timers, (_, was, row) => {
+        not [was, row].any(
+          each => each is some(timer) and after.touches_closed_month(timer, tx.now.seconds())
+        )
+      }),
+      message: "That would change the work in a month that has been closed.",
+    )
+
+    tx.guard_rule(
+      "a ticket's clients and rate are fixed once it has timers",
+      tickets.all_changes(before.tickets, (id, was, row) => {
+        not before.has_timers(id) or (was is some(a) and row is some(b) and a.is_priced_like(b))
+      }),
+    )
+    tx.guard_rule(
+      "only its owner or a manager changes a timer",
+      is_manager or timers.all_changes(before.timers, (_, was, row) => {
+        [was, row].all(timer => timer is none or timer?.person == tx.user_id)
+      }),
+    )
+    tx.guard_rule(
+      "a person's timers are within their quota",
+      timers.all_new_values(
+        before.timers,
+        timer => (timer.person, timer.from),
+        ((person, from)) => is_within_quota(after, person, from),
+      ),
+      message: "A person may start 200 timers a day, and have 50 running.",
+    )
+  }
+}
+
+fn keeps_terms(before: State, after: State, now: Moment) -> Bool {
+  keeps_first = after.clients.all_changes(before.clients, (_, was, row) => {
+    was is none or (row?.first_contract == was?.first_contract and row?.time_zone == was?.time_zone)
+  })
+
+  keeps_first and after.amendments.all_changes(before.amendments, ((id, first_day), _, _) => {
+    after.clients.get(id) is some(client) and not client.has_begun(first_day, now)
+  })
+}
+
+fn is_within_quota(state: State, person: Str, started: Second) -> Bool {
+  day = spans.day_at(started)
+  that_day = state.timers.all_by(it => it.person).from((person, day.from)).before((person, day.to))
+  that_day.count() <= 200 and state.timers.count_by(it => it.running, person) <= 50
+}
