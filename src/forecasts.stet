@@ -15,8 +15,10 @@ import ./state { database, State }
 import ./worklog
 
 pub fn add_routes(edit router: http.Router<Text>) {
-  router.read("GET /clients/:client/forecast", show)
-  router.read("GET /warnings", list_warnings)
+  router.with(worklog.long_read, group => {
+    group.read("GET /clients/:client/forecast", show)
+    group.read("GET /warnings", list_warnings)
+  })
 }
 
 data Forecast is Json {

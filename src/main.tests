@@ -5,8 +5,8 @@ import server/access_test { Customer }
 import server/request_search
 import server/scenarios { Reply }
 import ./agency {
-  add_account, Agency, contact_of, hire, id_of, log_in, log_work, past_work, sign_up, start_timer,
-  stop_timer, with_agency, with_server,
+  add_account, Agency, add_ticket, contact_of, hire, id_of, log_in, log_work, past_work, sign_up,
+  start_timer, stop_timer, with_agency, with_server,
 }
 
 fn log_hour(cast: Agency, i: Int) -> Reply {
@@ -50,6 +50,10 @@ fn set_up_customer(name: Str) -> Customer {
       .put("password", "{name}-outsider password")
       .put("new_password", "a longer secret")
       .finish(),
+  )
+  _ = worker.patch(
+    "/tickets/{add_ticket(worker, "{name}'s logo", [account.id])}",
+    `{"is_rush":true}`,
   )
   _ = mia.put("{path}/contracts/2027-06", terms)
   timer = log_work(worker, account.ticket, "02-01T09:00", 90).text_at("id")

@@ -11,9 +11,13 @@ import ./billing/charges { Charge }
 import ./billing/contracts { Contract, Minutes }
 import ./ledger
 import ./state { Closing, Consent, database, Line, MonthKey, restart_grace, State }
+import ./worklog
 
 pub fn add_routes(edit router: http.Router<Text>) {
-  router.read("GET /clients/:client/statements/:month", show)
+  router.with(worklog.long_read, group => {
+    group.read("GET /clients/:client/statements/:month", show)
+  })
+
   router.write("PUT /clients/:client/statements/:month/consent", give_consent)
 
   // This prices a whole month inside its change, so that no timer can slip in between.

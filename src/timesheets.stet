@@ -12,7 +12,9 @@ import ./state { database, State }
 import ./worklog
 
 pub fn add_routes(edit router: http.Router<Text>) {
-  router.read("GET /people/:person/timesheets/:month", show)
+  router.with(worklog.long_read, group => {
+    group.read("GET /people/:person/timesheets/:month", show)
+  })
 }
 
 // `seconds_by_client` adds up to `worked_seconds`.

@@ -1,10 +1,14 @@
 // Reads stored timers as untangled work. A running timer counts up to `now`.
 //
 // Untangling takes time by the square of the number of timers, so it's done a day at a time.
+import server/http
 import ./billing/overlaps { Run, Stretch }
 import ./billing/sharing { Scrap }
 import ./billing/spans { Second, Span }
 import ./state { State }
+
+// For routes that untangle whole months. On a busy server, they wait their turn and don't fail.
+pub const long_read = http.Options { slow: :finish }
 
 // What the person was doing throughout the window.
 pub fn stretches(state: State, person: Str, window: Span, now: Second) -> List<Stretch> {
