@@ -6,11 +6,30 @@
 - **What did a person "really work"?** Every second in which at least one of their timers ran.
 - **Do rush and after-hours rates multiply?** No. The higher one applies.
 - **What does a hard cap count?** Charged minutes, after rounding and rates.
+- **How does a warning reach a manager?** They ask for it, at `GET /warnings`. The service sends no mail.
+- **Who vouches for a client's contact?** A manager. The service can't tell if that's really the manager's own second account, so it records who added each contact and who gave each consent.
 
 ## Rules that must always hold
 1. Before rounding, the time assigned to clients equals the time that the person really worked.
 2. Stopping and immediately restarting a timer never raises a charge.
-3. Work beyond my hard cap is held until I consent, and nobody at the agency can consent for me.
+3. Work beyond my hard cap is held until I consent, and no staff or manager's account can consent for me.
 4. Once my month is closed, its charges don't change.
 5. My account manager is warned before estimates outrun my retainer.
 6. No other client sees my contract, my work or my charges.
+
+## Other rules
+- Times count in whole seconds. Two of a person's timers on one ticket count once.
+- Work that's entered or corrected by hand is taken as written, so a gap in it stays a gap. It can't end in the future.
+- A running timer counts up to now. After 24 hours it can't just be stopped, and has to be corrected or deleted.
+- A person may start 200 timers in a UTC day, and have 50 running, one for each ticket.
+- A block goes to the nearest minute before the contract's rounding, so one under 30 seconds is free.
+- A block that's partly after hours has its rounded minutes divided in the same proportion. Fractions of a minute go to the client.
+- Months begin at midnight in the client's time zone, which can't be changed. A block that crosses into a new month is rounded in each. A timesheet's month is in UTC.
+- Unused retainer minutes don't roll over, and held minutes stay in their own month.
+- A client's first contract covers all time before its first amendment.
+- A ticket's clients and its rush flag are fixed while it has timers. To mend one, move its timers to a new ticket.
+- The latest work is what's held. Consent may come before the work or after the month has closed.
+- A month can be closed a minute after it ends, once no running timer affects it, and can't be reopened. After that, a timer that has a part in it, or overlaps work that has, can't be added, changed or deleted.
+- A forecast supposes that what's left of every open estimate is worked this month, in office hours. The first warning comes at 80% of the retainer.
+- Whoever adds a client is its first account manager. If an account manager loses their role, every manager gets their warnings.
+- Nobody is both a contact and on the agency's staff. Nobody changes their own role, and no account is deleted.

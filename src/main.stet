@@ -1,4 +1,16 @@
 // Turns an agency's staff timers into charges against its clients' monthly hours.
+// src/billing has the arithmetic, worklog.stet and ledger.stet apply it to the data in state.stet,
+// and access.stet says who may do what.
+//
+// What must never happen, and what stops it:
+// - Time is lost or assigned twice. See the claims in billing's overlaps, sharing and charges.
+// - A restart raises a charge. See `a_restart_changes_nothing`, and `starting_second` in
+//   timers.stet.
+// - Work beyond a cap is billed without consent. See the claim on `statement`, and `State.rules`.
+// - A closed month changes. `State.rules` refuses that, whichever route tries.
+// - A retainer is used up with no warning. See the claim on `outlook`.
+// - A contact sees another client. Their routes go through access.stet, and main.tests tries them
+//   all.
 
 import cores
 import settings
