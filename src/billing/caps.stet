@@ -44,16 +44,11 @@ pub fn split_each(charges: [Size], contract: Contract, consented: Minutes) -> Li
   claim if contract.hard_cap_minutes is some(cap) { billed <= cap or billed <= consented }
 
   var splits = List<Split>(), total = 0, before = split(0, contract, consented)
-  for i, minutes in charges {
-    invariant splits.size == i
+  for minutes in charges {
     invariant before.billed_minutes() + before.held_minutes == total
-    invariant if contract.hard_cap_minutes is some(cap) {
-      before.billed_minutes() <= max(cap, consented)
-    }
 
     invariant splits.sum(each => each.included_minutes + each.overage_minutes)
       == before.billed_minutes()
-    invariant every j, each in splits { each.billed_minutes() + each.held_minutes == charges[j] }
 
     total += minutes
     after = split(total, contract, consented)

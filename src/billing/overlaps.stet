@@ -15,7 +15,6 @@ pub fn untangle(runs: [Run], window: Span) -> List<Stretch> {
 
   var stretches = List<Stretch>(), at = window.from
   while at < window.to {
-    invariant window.from <= at <= window.to
     invariant is_untangling(stretches, runs, window.from, at)
     invariant busy_seconds(stretches) == seconds_worked(runs, window.from, at)
 
@@ -156,12 +155,10 @@ proof fn untanglings_agree(a: [Stretch], b: [Stretch], runs: [Run], window: Span
   if count > 0 {
     untanglings_agree(a, b, runs, window, count - 1)
     (x, y) = (a[count - 1], b[count - 1])
-    prove x.span.from == y.span.from
     running_tickets_agree(x.tickets, y.tickets, runs, x.span.from)
 
     // If one ended sooner, the stretch after it would have the same tickets, which isn't allowed.
     ends_in_window(a, runs, window, count - 1)
-    ends_in_window(b, runs, window, count - 1)
     if x.span.to < y.span.to {
       running_tickets_agree(a[count].tickets, y.tickets, runs, x.span.to)
     }
@@ -175,8 +172,6 @@ proof fn untanglings_agree(a: [Stretch], b: [Stretch], runs: [Run], window: Span
 proof fn running_tickets_agree(a: [Text], b: [Text], runs: [Run], second: Int) {
   require are_running(a, runs, second), are_running(b, runs, second)
   claim identical(a, b)
-
-  same_members_sorted(a, b, (x, y) => x < y)
 }
 
 proof fn ends_in_window(stretches: [Stretch], runs: [Run], window: Span, i: Int) {

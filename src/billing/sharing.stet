@@ -37,7 +37,6 @@ pub fn scraps_of(stretch: Stretch) -> List<Scrap> {
   (span, of) = (stretch.span, stretch.tickets.size)
   var scraps = List<Scrap>()
   for i in 0..of {
-    invariant scraps.size == i
     invariant if of > 0 {
       scraps.sum(ticket_seconds) == below(span.to, i, of) - below(span.from, i, of)
     }
@@ -85,7 +84,6 @@ pub fn seats_of(shares: [Share]) -> List<Seats> {
   var seats = List<Seats>(), from = 0
   for i, share in shares {
     invariant seats.size == i and from == shares[..i].sum(each => each.sites)
-    invariant every j, each in seats { each.to - each.from == shares[j].sites and each.of == of }
     invariant if of > 0 {
       every scrap: Scrap {
         seats.sum(sites => site_seconds(scrap, sites)) == seconds_below(scrap, from, of)
