@@ -29,6 +29,12 @@ pub fn Tariff.charges(self, scraps: [Scrap]) -> List<Charge> {
   // Joining neither loses a second nor charges for a gap.
   claim result.sum(charge => charge.worked_seconds)
     == scraps.sum(scrap => site_seconds(scrap, @sites))
+  claim every charge in result { @is_priced_right(charge) }
+
+  // Work is only rounded separately if it's further apart than the contract's gap.
+  claim every i in 1..result.size {
+    result[i].from.seconds() - result[i - 1].to.seconds() > @contract.join_gap_minutes * 60
+  }
 
   gap = @contract.join_gap_minutes * 60
   var charges = List<Charge>(), first = 0
@@ -36,6 +42,9 @@ pub fn Tariff.charges(self, scraps: [Scrap]) -> List<Charge> {
     invariant 0 <= first <= i and (first == i or i < scraps.size)
     invariant charges.sum(charge => charge.worked_seconds)
       == scraps[..first].sum(each => site_seconds(each, @sites))
+    invariant if charges.last() is some(last) and first < scraps.size {
+      scraps[first].span.from - last.to.seconds() > gap
+    }
 
     if scraps.get(i + 1) is some(next) and next.span.from - scrap.span.to <= gap { continue }
     charges.push(@price(scraps[first..i + 1]))
@@ -45,11 +54,24 @@ pub fn Tariff.charges(self, scraps: [Scrap]) -> List<Charge> {
   charges
 }
 
+// Whether each figure follows from those before it, by this contract's rounding and rates.
+pub spec fn Tariff.is_priced_right(self, charge: Charge) -> Bool {
+  Charge { worked_seconds, rounded_minutes, after_hours_minutes, percent, .. } = charge
+  office_minutes = rounded_minutes - after_hours_minutes
+  charge.timer_seconds == charge.overlap_seconds + charge.shared_seconds + worked_seconds
+    and rounded_minutes == @contract.round(worked_seconds, @sites.is_shared())
+    and after_hours_minutes == rounded_minutes * charge.after_hours_seconds / max(worked_seconds, 1)
+    and percent == @contract.rates(@is_rush)
+    and charge.charged_minutes
+      == (office_minutes * percent.office + after_hours_minutes * percent.after_hours) / 100
+}
+
 fn Tariff.price(self, block: [Scrap]) -> Charge {
   require block.size > 0
   claim result.worked_seconds == block.sum(scrap => site_seconds(scrap, @sites))
-  claim result.timer_seconds
-    == result.overlap_seconds + result.shared_seconds + result.worked_seconds
+  claim result.from.seconds() == block[0].span.from
+  claim result.to.seconds() == block[block.size - 1].span.to
+  claim @is_priced_right(result)
 
   timer_seconds = block.sum(scrap => scrap.span.seconds())
   ticket_seconds = block.sum(scrap => scrap.seconds())

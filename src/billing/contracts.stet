@@ -44,6 +44,16 @@ pub fn Contract.round(self, seconds: Size, is_shared: Bool) -> Size {
   claim result > worked - @increment_minutes
   claim result < worked + @increment_minutes or result == @minimum_minutes
 
+  // Rounding goes the contract's way. With `nearest`, a tie goes up.
+  claim match @rounding {
+    :up => result >= worked
+    :down => result <= worked or result == @minimum_minutes
+    :nearest => 2 * (worked - result) < @increment_minutes
+      and (2 * (result - worked) <= @increment_minutes or result == @minimum_minutes)
+  }
+
+  claim is_exact or result == max(@to_increment(worked), @minimum_minutes)
+
   minutes = (seconds + 30) / 60
   if minutes == 0 or (is_shared and @shared_work is :exact) { return minutes }
   step = @increment_minutes
@@ -56,9 +66,37 @@ pub fn Contract.round(self, seconds: Size, is_shared: Bool) -> Size {
   max(steps * step, @minimum_minutes)
 }
 
+// The multiple of the increment just below these minutes, or the one just above.
+spec fn Contract.to_increment(self, minutes: Int) -> Int {
+  over = minutes % @increment_minutes
+  goes_up = match @rounding {
+    :up => over > 0
+    :nearest => 2 * over >= @increment_minutes
+    :down => false
+  }
+
+  minutes - over + if goes_up { @increment_minutes } else { 0 }
+}
+
+pub proof fn less_work_never_rounds_to_more(
+  contract: Contract,
+  less: Size,
+  more: Size,
+  is_shared: Bool,
+) {
+  require less <= more
+  claim contract.round(less, is_shared) <= contract.round(more, is_shared)
+}
+
 pub data Rates { office: Rate, after_hours: Rate }
 
 pub fn Contract.rates(self, is_rush: Bool) -> Rates {
+  claim result.office == if is_rush { @rush_percent } else { 100 }
+
+  // After hours, the higher rate applies, and not both.
+  claim result.after_hours
+    == if is_rush { max(@rush_percent, @after_hours_percent) } else { @after_hours_percent }
+
   office: Rate = if is_rush { @rush_percent } else { 100 }
   Rates { office, after_hours: max(office, @after_hours_percent) }
 }
@@ -67,6 +105,9 @@ pub fn Contract.rates(self, is_rush: Bool) -> Rates {
 pub fn Rates.charge(self, office_minutes: Size, after_hours_minutes: Size) -> Size {
   spec minutes = office_minutes + after_hours_minutes
   claim minutes <= result and result * 100 <= minutes * max(@office, @after_hours)
+
+  spec hundredths = office_minutes * @office + after_hours_minutes * @after_hours
+  claim hundredths - 100 < result * 100 <= hundredths
 
   (office_minutes * @office + after_hours_minutes * @after_hours) / 100
 }
