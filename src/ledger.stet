@@ -7,6 +7,9 @@ import ./worklog { Work }
 
 // The month's lines, from the earliest to the latest.
 pub fn lines(state: State, client: Str, month: Month, now: Second) -> List<Line> {
+  // A closed month shows what was saved, whatever has happened since.
+  claim if state.closed_lines.row((client, month.first_day())) is some(saved) { result == saved }
+
   if state.closed_lines.get((client, month.first_day())) is some(saved) { return saved }
   window = calendar.span_of(state.client(client).zone(), month)
   work = worklog.work_on(state, Set.of(state.tickets_of(client)), window, now)

@@ -64,6 +64,10 @@ pub data TicketIndexes { client: store.Index<Text> }
 
 pub TicketIndexes is store.Indexes<Text, Ticket> {
   fn add_keys(edit self, _id: Text, ticket: Ticket) {
+    claim every id: Text {
+      @client.has(id) == ((old @client).has(id) or ticket.shares.any(share => share.client == id))
+    }
+
     for share in ticket.shares { @client.add(share.client) }
   }
 }
@@ -134,14 +138,54 @@ pub const database = saved_state.Database<State>.new()
 
 // Returns each of the person's timers that ran at any time in from..=to, and maybe some others.
 pub fn State.timers_near(self, person: Str, from: Int, to: Int) -> List<Timer> {
-  started =
-    @timers.all_by(it => it.person).from((person, from - longest_timer)).through((person, to))
-  started.values().filter(timer => timer.to is not none)
-    + @timers.all_with_key(it => it.running, person).values()
+  claim every timer in result { timer.person == person and @has_timer(timer) }
+  claim every id: Text {
+    if @timers.row(id) is some(timer)
+        and timer.person == person
+        and timer.from <= to
+        and from <= (timer.to else from) {
+      result.has(timer)
+    }
+  }
+
+  started = @timers
+    .all_by(it => it.person)
+    .from((person, from - longest_timer))
+    .before((person, to + 1))
+    .values()
+  running = @timers.all_with_key(it => it.running, person).values()
+  prove every timer in running { timer.person == person and @has_timer(timer) }
+  prove every timer in started { @has_timer(timer) }
+  prove every id: Text {
+    if @timers.row(id) is some(timer) and timer.person == person and timer.to is none {
+      running.has(timer)
+    }
+  }
+
+  prove every id: Text {
+    if @timers.row(id) is some(timer)
+        and timer.person == person
+        and from - longest_timer <= timer.from <= to {
+      started.has(timer)
+    }
+  }
+
+  prove every timer in started { timer.person == person }
+  started.filter(timer => timer.to is not none) + running
 }
 
 // Returns each of the ticket's stopped timers that ran in the window, and maybe some others.
 pub fn State.stopped_timers_near(self, ticket: Str, window: Span) -> List<Timer> {
+  claim every id: Text {
+    if @timers.row(id) is some(timer)
+        and timer.ticket == ticket
+        and timer.to is some(end)
+        and timer.from < window.to
+        and window.from < end {
+      result.has(timer)
+    }
+  }
+
   started = @timers
     .all_by(it => it.ticket)
     .from((ticket, window.from - longest_timer))
@@ -149,7 +193,17 @@ pub fn State.stopped_timers_near(self, ticket: Str, window: Span) -> List<Timer>
   started.values().filter(timer => timer.to is not none)
 }
 
-pub fn State.running_timers(self) -> List<Timer> { @timers.all_by(it => it.running).values() }
+pub fn State.running_timers(self) -> List<Timer> {
+  claim every id: Text {
+    if @timers.row(id) is some(timer) and timer.to is none { result.has(timer) }
+  }
+
+  @timers.all_by(it => it.running).values()
+}
+
+pub spec fn State.has_timer(self, timer: Timer) -> Bool {
+  any id: Text { @timers.row(id) == timer }
+}
 
 pub fn State.ticket(self, id: Str) -> Ticket {
   @tickets.get(id) else panic("no ticket is ever removed")
@@ -160,12 +214,47 @@ pub fn State.client(self, id: Str) -> Client {
 }
 
 pub fn State.tickets_of(self, client: Str) -> List<Text> {
+  claim every id: Text {
+    result.has(id)
+      == (@tickets.row(id) is some(ticket) and ticket.shares.any(share => share.client == client))
+  }
+
   @tickets.all_with_key(it => it.client, client).keys()
 }
 
 pub fn State.contract(self, client: Str, month: Month) -> Contract {
-  amended = @amendments.all().under(client).through((client, month.first_day())).values()
-  amended.last() else @client(client).first_contract
+  claim @is_contract_for(client, month, result)
+
+  // The dates are compared here, since a proof doesn't know what order a table keeps them in.
+  amended = @amendments.all().under(client).to_list()
+  prove every (key, _) in amended { key.0 == client }
+  prove every (key, terms) in amended { @amendments.row((client, key.1)) == terms }
+  prove every day: Date {
+    if @amendments.row((client, day)) is not none {
+      any each in amended { each.0 == (client, day) }
+    }
+  }
+
+  begun = amended.filter(((key, _)) => key.1 <= month.first_day())
+  latest = begun.max_by(((key, _)) => key.1) else return @client(client).first_contract
+  prove @amendments.row((client, latest.0.1)) == latest.1 and latest.0.1 <= month.first_day()
+  prove every each in begun { each.0.1 <= latest.0.1 }
+  latest.1
+}
+
+// A month gets the client's latest amendment that isn't from a later month, or else their first
+// contract.
+pub spec fn State.is_contract_for(self, client: Str, month: Month, contract: Contract) -> Bool {
+  begins = month.first_day()
+  if every day: Date { day > begins or @amendments.row((client, day)) is none } {
+    return @clients.row(client)?.first_contract == contract
+  }
+
+  any from: Date {
+    from <= begins and @amendments.row((client, from)) == contract and every day: Date {
+      if from < day <= begins { @amendments.row((client, day)) is none }
+    }
+  }
 }
 
 pub fn State.consented(self, client: Str, month: Month) -> Minutes {

@@ -28,6 +28,10 @@ pub fn add_routes(edit router: http.Router<Text>) {
 
 data LineView { ticket: Text, title: Text, person: Text, charge: Flat<Charge>, split: Flat<Split> }
 
+spec fn LineView.unsplit(self) -> Line {
+  Line { ticket: @ticket, title: @title, person: @person, charge: @charge.value }
+}
+
 data Statement is Json {
   month: Month,
   closed_at: Moment?,
@@ -48,12 +52,34 @@ fn show(caller: SignedIn<Text>, request: Request, client: Str, month: Month) -> 
 }
 
 fn statement(state: State, client: Str, month: Month, now: Moment) -> Statement {
+  claim result.month == month and state.is_contract_for(client, month, result.contract)
+  claim result.consent == state.consents.row((client, month.first_day()))
+
   // Whatever the timers say, nothing beyond the cap is billed unless the client has consented to
   // it.
   claim if result.contract.hard_cap_minutes is some(cap) and result.billed_minutes > cap {
     state.consents.row((client, month.first_day())) is some(given)
       and result.billed_minutes <= given.up_to_minutes
   }
+
+  // Nothing is held that could be billed.
+  spec whole = result.split.value
+  claim if whole.held_minutes > 0 {
+    result.contract.hard_cap_minutes is some(cap)
+      and result.billed_minutes == max(cap, result.consent?.up_to_minutes else 0)
+  }
+
+  claim whole.included_minutes == min(result.charged_minutes, result.contract.retainer_minutes)
+  claim result.billed_minutes == whole.included_minutes + whole.overage_minutes
+  claim result.charged_minutes == result.billed_minutes + whole.held_minutes
+
+  // The lines are the ledger's, and add up to the totals.
+  claim result.lines.map(line => line.unsplit())
+    == ledger.lines(state, client, month, now.seconds())
+  claim result.lines.sum(line => line.charge.value.charged_minutes) == result.charged_minutes
+  claim result.lines.sum(line => line.split.value.included_minutes) == whole.included_minutes
+  claim result.lines.sum(line => line.split.value.overage_minutes) == whole.overage_minutes
+  claim result.lines.sum(line => line.split.value.held_minutes) == whole.held_minutes
 
   contract = state.contract(client, month)
   consented = state.consented(client, month)

@@ -43,8 +43,21 @@ pub fn split_each(charges: [Size], contract: Contract, consented: Minutes) -> Li
 
   claim if contract.hard_cap_minutes is some(cap) { billed <= cap or billed <= consented }
 
+  // Together they're split as their total would be.
+  spec charged = charges.sum()
+  claim result.sum(each => each.included_minutes) == min(charged, contract.retainer_minutes)
+  claim result.sum(each => each.overage_minutes)
+    == billable_of(charged, contract, consented) - min(charged, contract.retainer_minutes)
+  claim result.sum(each => each.held_minutes) == charged - billable_of(charged, contract, consented)
+
   var splits = List<Split>(), total = 0, before = split(0, contract, consented)
-  for minutes in charges {
+  for i, minutes in charges {
+    invariant total == charges[..i].sum()
+    invariant before.included_minutes == min(total, contract.retainer_minutes)
+    invariant before.billed_minutes() == billable_of(total, contract, consented)
+    invariant splits.sum(each => each.included_minutes) == before.included_minutes
+    invariant splits.sum(each => each.overage_minutes) == before.overage_minutes
+    invariant splits.sum(each => each.held_minutes) == before.held_minutes
     invariant before.billed_minutes() + before.held_minutes == total
 
     invariant splits.sum(each => each.included_minutes + each.overage_minutes)
@@ -62,4 +75,8 @@ pub fn split_each(charges: [Size], contract: Contract, consented: Minutes) -> Li
   }
 
   splits
+}
+
+spec fn billable_of(charged: Int, contract: Contract, consented: Minutes) -> Int {
+  if contract.hard_cap_minutes is some(cap) { min(charged, max(cap, consented)) } else { charged }
 }
