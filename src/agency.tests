@@ -3,7 +3,7 @@
 import json
 import time
 import server/scenarios { Reply, TestClient, anonymous, as_user }
-import ./billing/sharing { Share }
+import ./billing/stakes { Share }
 import ./main
 
 pub fn with_server(scene: fn()) {

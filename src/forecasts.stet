@@ -93,6 +93,6 @@ fn remaining_estimates(state: State, client: Str, contract: Contract, now: Secon
   }
 
   open.sum(((id, ticket)) => {
-    charges.estimate(max(seconds_left[id], 0), contract, ticket.sites_of(client), ticket.is_rush)
+    charges.estimate(max(seconds_left[id], 0), contract, ticket.stake_of(client), ticket.is_rush)
   })
 }

@@ -21,7 +21,7 @@ fn price(state: State, client: Str, month: Month, work: [Work]) -> List<Line> {
   office = contract.office_hours.spans_in(state.client(client).zone(), month)
   priced = work.flat_map(each => {
     ticket = state.ticket(each.ticket)
-    tariff = Tariff { contract, office, sites: ticket.sites_of(client), is_rush: ticket.is_rush }
+    tariff = Tariff { contract, office, stake: ticket.stake_of(client), is_rush: ticket.is_rush }
     tariff.charges(each.scraps).map(charge => {
       Line { ticket: each.ticket, title: ticket.title, person: each.person, charge }
     })

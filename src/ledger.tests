@@ -3,7 +3,7 @@
 import time { TimeOfDay, YearMonth }
 import ./billing/calendar { OfficeHours }
 import ./billing/contracts { Contract }
-import ./billing/sharing { Share }
+import ./billing/stakes { Share }
 import ./state { Client, Ticket, Timer }
 
 const february = YearMonth { year: 2027, month: 2 }
@@ -90,8 +90,9 @@ fn model_charges(entries: [Entry], customer: Customer, person: Person, job: Job)
     edit block = blocks[blocks.size - 1]
     block.end = at + 1
 
-    site = (origin + at) / jobs.size % (job.acme_sites + job.bolt_sites)
-    if jobs[(origin + at) % jobs.size] == job and (site < job.acme_sites) == (customer is :acme) {
+    (card, sites) = ((origin + at) / jobs.size, job.acme_sites + job.bolt_sites)
+    is_acmes = card * job.acme_sites % sites + job.acme_sites >= sites
+    if jobs[(origin + at) % jobs.size] == job and is_acmes == (customer is :acme) {
       block.seconds += 1
       if not (600 <= at < 900) { block.late_seconds += 1 }
     }

@@ -11,8 +11,8 @@ import ./access { Role }
 import ./billing/calendar { Month }
 import ./billing/charges { Charge }
 import ./billing/contracts { Contract, Minutes }
-import ./billing/sharing { Share }
 import ./billing/spans { Second, Span }
+import ./billing/stakes { Share, Stake }
 
 pub type Name = Text where not it.is_blank() and it.size <= 200, "must be 1 to 200 bytes"
 
@@ -54,10 +54,10 @@ pub fn Ticket.is_priced_like(self, other: Ticket) -> Bool {
   @shares == other.shares and @is_rush == other.is_rush
 }
 
-pub fn Ticket.sites_of(self, client: Str) -> sharing.Seats {
+pub fn Ticket.stake_of(self, client: Str) -> Stake {
   at = @shares.find_where(share => share.client == client)
     else panic("it isn't this client's ticket")
-  sharing.seats_of(@shares)[at]
+  Stake { shares: @shares, at }
 }
 
 pub data TicketIndexes { client: store.Index<Text> }

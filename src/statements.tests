@@ -4,6 +4,7 @@ import ./agency {
   add_account, add_ticket, contact_of, id_of, hire, log_in, log_work, past_work, start_timer,
   stop_timer, with_agency,
 }
+import ./billing/stakes { Share }
 
 with scenarios
 
@@ -39,6 +40,19 @@ test "a client sees how raw time became billed time, and nothing of other client
 
     expect cast.ann.get(february(bolt.id)).status() == 404
     expect column(sam.get(february(bolt.id)), "charged_minutes") == [12, 7]
+  })
+}
+
+test "a short fix for many sites is divided in proportion, whenever it's done" {
+  with_agency(cast => {
+    (sam, clients) = (cast.sam, [cast.acme.id, cast.bolt.id])
+    shares = clients.map(client => Share { client, sites: 900 })
+    ticket =
+      sam.post("/tickets", json.object().put("title", "Patch").put("shares", shares).finish())
+    _ = log_work(sam, ticket.text_at("id"), each("02-01T10:00", "02-01T10:15"), 15)
+    for client in clients {
+      expect column(sam.get(february(client)), "worked_seconds") == [450]
+    }
   })
 }
 

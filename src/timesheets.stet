@@ -8,6 +8,7 @@ import ./access
 import ./billing/calendar { Month }
 import ./billing/sharing
 import ./billing/spans { Second, Span }
+import ./billing/stakes { Stake }
 import ./state { database, State }
 import ./worklog
 
@@ -34,8 +35,11 @@ fn timesheet(state: State, person: Str, window: Span, now: Second) -> Timesheet 
     if not stretch.tickets.is_empty() { sheet.worked_seconds += stretch.span.seconds() }
     for i, scrap in sharing.scraps_of(stretch) {
       shares = state.ticket(stretch.tickets[i]).shares
-      for j, sites in sharing.seats_of(shares) {
-        sheet.seconds_by_client.get_or_insert(shares[j].client, 0) += scrap.seconds_for(sites)
+      for at, share in shares {
+        sheet.seconds_by_client.get_or_insert(share.client, 0) += scrap.seconds_for(Stake {
+          shares,
+          at,
+        })
       }
     }
   }

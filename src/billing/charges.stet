@@ -1,8 +1,9 @@
 // Joins a person's scraps of work on one ticket into blocks, and prices each block for a client.
 import json { Json }
 import ./contracts { Contract, Rates }
-import ./sharing { Scrap, Seats, site_seconds }
+import ./sharing { client_seconds, Scrap }
 import ./spans { Span }
+import ./stakes { Stake }
 
 // Each step from one block's raw time to its charge.
 pub data Charge {
@@ -22,13 +23,13 @@ pub data Charge {
 pub Charge is Json
 
 // What one client pays for one ticket in one month.
-pub data Tariff { contract: read Contract, office: [Span], sites: Seats, is_rush: Bool }
+pub data Tariff { contract: read Contract, office: [Span], stake: Stake, is_rush: Bool }
 
 // `scraps` are one person's, in order of time.
 pub fn Tariff.charges(self, scraps: [Scrap]) -> List<Charge> {
   // Joining neither loses a second nor charges for a gap.
   claim result.sum(charge => charge.worked_seconds)
-    == scraps.sum(scrap => site_seconds(scrap, @sites))
+    == scraps.sum(scrap => client_seconds(scrap, @stake.shares, @stake.at))
   claim every charge in result { @is_priced_right(charge) }
 
   // Work is only rounded separately if it's further apart than the contract's gap.
@@ -41,7 +42,7 @@ pub fn Tariff.charges(self, scraps: [Scrap]) -> List<Charge> {
   for i, scrap in scraps {
     invariant 0 <= first <= i and (first == i or i < scraps.size)
     invariant charges.sum(charge => charge.worked_seconds)
-      == scraps[..first].sum(each => site_seconds(each, @sites))
+      == scraps[..first].sum(each => client_seconds(each, @stake.shares, @stake.at))
     invariant if charges.last() is some(last) and first < scraps.size {
       scraps[first].span.from - last.to.seconds() > gap
     }
@@ -59,7 +60,7 @@ pub spec fn Tariff.is_priced_right(self, charge: Charge) -> Bool {
   Charge { worked_seconds, rounded_minutes, after_hours_minutes, percent, .. } = charge
   office_minutes = rounded_minutes - after_hours_minutes
   charge.timer_seconds == charge.overlap_seconds + charge.shared_seconds + worked_seconds
-    and rounded_minutes == @contract.round(worked_seconds, @sites.is_shared())
+    and rounded_minutes == @contract.round(worked_seconds, @stake.is_shared())
     and after_hours_minutes == rounded_minutes * charge.after_hours_seconds / max(worked_seconds, 1)
     and percent == @contract.rates(@is_rush)
     and charge.charged_minutes
@@ -68,16 +69,16 @@ pub spec fn Tariff.is_priced_right(self, charge: Charge) -> Bool {
 
 fn Tariff.price(self, block: [Scrap]) -> Charge {
   require block.size > 0
-  claim result.worked_seconds == block.sum(scrap => site_seconds(scrap, @sites))
+  claim result.worked_seconds == block.sum(scrap => client_seconds(scrap, @stake.shares, @stake.at))
   claim result.from.seconds() == block[0].span.from
   claim result.to.seconds() == block[block.size - 1].span.to
   claim @is_priced_right(result)
 
   timer_seconds = block.sum(scrap => scrap.span.seconds())
   ticket_seconds = block.sum(scrap => scrap.seconds())
-  worked_seconds = block.sum(scrap => scrap.seconds_for(@sites))
+  worked_seconds = block.sum(scrap => scrap.seconds_for(@stake))
   after_hours_seconds = worked_seconds - block.sum(scrap => @office_seconds(scrap))
-  rounded_minutes = @contract.round(worked_seconds, @sites.is_shared())
+  rounded_minutes = @contract.round(worked_seconds, @stake.is_shared())
   after_hours_minutes = if worked_seconds == 0 {
     0
   } else {
@@ -104,12 +105,11 @@ fn Tariff.price(self, block: [Scrap]) -> Charge {
 fn Tariff.office_seconds(self, scrap: Scrap) -> Int {
   @office.sum(open => {
     span = scrap.span.overlap(open) else return 0
-    Scrap { ..scrap, span }.seconds_for(@sites)
+    Scrap { ..scrap, span }.seconds_for(@stake)
   })
 }
 
-// The charge for these sites' part of some work, if it were done in one block, in office hours.
-pub fn estimate(seconds: Size, contract: Contract, sites: Seats, is_rush: Bool) -> Size {
-  part = seconds * (sites.to - sites.from) / sites.of
-  contract.rates(is_rush).charge(contract.round(part, sites.is_shared()), 0)
+// The charge for a client's part of some work, if it were done in one block, in office hours.
+pub fn estimate(seconds: Size, contract: Contract, stake: Stake, is_rush: Bool) -> Size {
+  contract.rates(is_rush).charge(contract.round(stake.part_of(seconds), stake.is_shared()), 0)
 }

@@ -1,9 +1,15 @@
+import ./sharing { Seats }
+import ./stakes { Share }
+
+const shares: List<Share> = [Share { client: "a" }, Share { client: "b" }]
 const alone = Seats { from: 0, to: 1, of: 1 }
 const half = Seats { from: 0, to: 1, of: 2 }
 const contract = Contract { retainer_minutes: 600, after_hours_percent: 150, rush_percent: 200 }
 const office: List<Span> = [Span { from: 0, to: 100 * 60 }]
 
-fn tariff() -> Tariff { Tariff { contract, office, sites: alone, is_rush: false } }
+fn tariff() -> Tariff {
+  Tariff { contract, office, stake: Stake { shares: shares[..1], at: 0 }, is_rush: false }
+}
 
 fn minutes(from: u16, to: u16, seat: Seats = alone) -> Scrap {
   Scrap { span: Span { from: Int(from) * 60, to: Int(to) * 60 }, seat }
@@ -26,7 +32,7 @@ test "a block that runs past closing time is rounded once, and charged in propor
 }
 
 test "a charge shows what went to other tickets and other clients" {
-  shared_rush = Tariff { ..tariff(), sites: half, is_rush: true }
+  shared_rush = Tariff { ..tariff(), stake: Stake { shares, at: 0 }, is_rush: true }
   [charge] =
     shared_rush.charges([minutes(0, 20), minutes(20, 60, half)]) else panic("that's one block")
   expect (charge.timer_seconds, charge.overlap_seconds, charge.shared_seconds)

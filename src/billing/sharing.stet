@@ -1,16 +1,14 @@
-// Divides a stretch among its tickets, and a ticket's time among the sites that it benefits.
+// Divides a stretch among its tickets, and a ticket's time among the clients that it benefits.
 //
-// Seconds are dealt round a table like cards, counting from 1970 and not from the start of the
-// stretch. So there's never a remainder to hand out, and cutting a stretch in two, at midnight or
-// at closing time, doesn't move a second from one client to another.
-import json { Json }
+// Seconds are dealt out like cards, counting from 1970 and not from the start of the stretch. So
+// there's never a remainder to hand out, and cutting a stretch in two, at midnight or at closing
+// time, doesn't move a second from one client to another.
 import ./overlaps { Stretch }
 import ./spans { Second, Span }
+import ./stakes { cards_for, Share, Stake }
 
 // The seats from..to at a table that has `of` seats in all.
 pub data Seats { from: Size, to: Size, of: Size } where from <= to <= of and of > 0
-
-pub fn Seats.is_shared(self) -> Bool { @to - @from < @of }
 
 // How many of the first `cards` go to the seats before `seat`.
 fn dealt_below(cards: Second, seat: Size, of: Size) -> Int {
@@ -34,6 +32,11 @@ pub fn scraps_of(stretch: Stretch) -> List<Scrap> {
     result.sum(ticket_seconds) == stretch.span.to - stretch.span.from
   }
 
+  // Each ticket's part is within a second of an equal one.
+  claim every scrap in result {
+    (ticket_seconds(scrap) * result.size - stretch.span.seconds()).abs() < result.size
+  }
+
   (span, of) = (stretch.span, stretch.tickets.size)
   var scraps = List<Scrap>()
   for i in 0..of {
@@ -41,6 +44,7 @@ pub fn scraps_of(stretch: Stretch) -> List<Scrap> {
       scraps.sum(ticket_seconds) == below(span.to, i, of) - below(span.from, i, of)
     }
 
+    proof a_seat_is_fair(span.from, span.to, i, of)
     scraps.push(Scrap { span, seat: Seats { from: i, to: i + 1, of } })
   }
 
@@ -54,47 +58,30 @@ pub fn Scrap.seconds(self) -> Int {
   @seat.dealt(@span.to) - @seat.dealt(@span.from)
 }
 
-// Those of the ticket's seconds that go to these sites.
-pub fn Scrap.seconds_for(self, sites: Seats) -> Int {
-  claim result == site_seconds(self, sites)
+// Those of the ticket's seconds that go to one client.
+pub fn Scrap.seconds_for(self, stake: Stake) -> Int {
+  claim result == client_seconds(self, stake.shares, stake.at)
 
-  sites.dealt(@seat.dealt(@span.to)) - sites.dealt(@seat.dealt(@span.from))
+  stake.dealt(@seat.dealt(@span.to)) - stake.dealt(@seat.dealt(@span.from))
 }
 
-pub type SiteCount = Int where 1 <= it <= 1_000
+// A ticket's clients get all of its seconds, and each is within 8 of their exact proportion, or
+// within 1 if there are just two of them.
+pub proof fn sharing_is_fair(scrap: Scrap, shares: [Share], at: Size) {
+  require at < shares.size <= 200
+  claim range_list(0, shares.size).sum(i => client_seconds(scrap, shares, i))
+    == ticket_seconds(scrap)
 
-// How many of a client's sites benefit from a ticket.
-pub data Share { client: Text, sites: SiteCount = 1 }
-pub Share is Json
+  spec sites = shares.sum(share => share.sites)
+  spec error = client_seconds(scrap, shares, at) * sites - ticket_seconds(scrap) * shares[at].sites
+  claim error.abs() <= 8 * sites
+  claim if shares.size <= 2 { error.abs() <= sites }
 
-// Returns the seats of each share's sites, in their order.
-pub fn seats_of(shares: [Share]) -> List<Seats> {
-  claim result.size == shares.size
-  claim every i, seats in result {
-    seats.to - seats.from == shares[i].sites and seats.of == shares.sum(share => share.sites)
-  }
-
-  claim if shares.size > 0 {
-    every scrap: Scrap {
-      result.sum(sites => site_seconds(scrap, sites)) == ticket_seconds(scrap)
-    }
-  }
-
-  of = shares.sum(share => share.sites)
-  var seats = List<Seats>(), from = 0
-  for i, share in shares {
-    invariant seats.size == i and from == shares[..i].sum(each => each.sites)
-    invariant if of > 0 {
-      every scrap: Scrap {
-        seats.sum(sites => site_seconds(scrap, sites)) == seconds_below(scrap, from, of)
-      }
-    }
-
-    seats.push(Seats { from, to: from + share.sites, of })
-    from += share.sites
-  }
-
-  seats
+  (from, to) = (ticket_turns(scrap, scrap.span.from), ticket_turns(scrap, scrap.span.to))
+  stakes.all_are_dealt(from, shares)
+  stakes.all_are_dealt(to, shares)
+  stakes.dealing_is_fair(from, to, shares, at, 8)
+  if shares.size <= 2 { stakes.dealing_is_fair(from, to, shares, at, 1) }
 }
 
 // The same amounts in exact arithmetic, so that claims can add them up.
@@ -112,11 +99,17 @@ spec fn ticket_seconds(scrap: Scrap) -> Int {
   ticket_turns(scrap, scrap.span.to) - ticket_turns(scrap, scrap.span.from)
 }
 
-spec fn seconds_below(scrap: Scrap, seat: Int, of: Int) -> Int {
-  below(ticket_turns(scrap, scrap.span.to), seat, of)
-    - below(ticket_turns(scrap, scrap.span.from), seat, of)
+pub spec fn client_seconds(scrap: Scrap, shares: [Share], at: Int) -> Int {
+  cards_for(ticket_turns(scrap, scrap.span.to), shares, at)
+    - cards_for(ticket_turns(scrap, scrap.span.from), shares, at)
 }
 
-pub spec fn site_seconds(scrap: Scrap, sites: Seats) -> Int {
-  seconds_below(scrap, sites.to, sites.of) - seconds_below(scrap, sites.from, sites.of)
+proof fn a_seat_is_fair(from: Second, to: Second, seat: Int, of: Int) {
+  require 0 <= seat < of
+
+  spec dealt = below(to, seat + 1, of)
+    - below(to, seat, of)
+    - below(from, seat + 1, of)
+    + below(from, seat, of)
+  claim (dealt * of - (to - from)).abs() < of
 }

@@ -1,3 +1,5 @@
+import ./stakes { SiteCount }
+
 fn stretch(from: Second, seconds: Second, tickets: Size) -> Stretch {
   Stretch { span: Span { from, to: from + seconds }, tickets: List.filled_by(tickets, i => "t{i}") }
 }
@@ -7,31 +9,41 @@ test "an hour on three tickets gives each twenty minutes, whenever it starts" {
   expect scraps_of(hour).map(scrap => scrap.seconds()) == [1_200, 1_200, 1_200]
 }
 
+fn parts(scrap: Scrap, sites: [SiteCount]) -> List<Int> {
+  shares = sites.map(count => Share { client: "", sites: count })
+  List.filled_by(shares.size, at => scrap.seconds_for(Stake { shares, at }))
+}
+
 test "a shared fix is divided by the number of sites" {
-  seats = seats_of([Share { client: "a", sites: 2 }, Share { client: "b" }])
   scrap = scraps_of(stretch(1_800_000_001, 3_600, 2))[1]
-  expect seats.map(sites => scrap.seconds_for(sites)) == [1_200, 600]
+  expect parts(scrap, [2, 1]) == [1_200, 600]
+  expect parts(scrap, [1_000, 500]) == [1_200, 600]
+}
+
+test "an hour for the most clients and sites is shared by them all" {
+  hour = scraps_of(stretch(1_800_000_000 + each(0..20) * 997, 3_600, 1))[0]
+  expect parts(hour, List.filled(200, SiteCount(1_000))).all(seconds => seconds == 18)
 }
 
 type Few = Int where 1 <= it <= 9
+type Sites = List<SiteCount> where 1 <= it.size <= 200
 
-test "each second goes to one ticket and one site, in turn" (
+test "each second goes to one ticket in turn, and to one of its clients" (
   from: u32,
   seconds: u8,
   tickets: Few,
-  first: Few,
-  second: Few,
+  sites: Sites,
 ) {
-  seats = seats_of([Share { client: "a", sites: first }, Share { client: "b", sites: second }])
   for i, scrap in scraps_of(stretch(from, seconds, tickets)) {
-    var dealt = [0, 0]
+    var dealt = List.filled(sites.size, 0)
     for at in Int(from)..Int(from) + seconds {
-      if at % tickets == i {
-        dealt[if at / tickets % (first + second) < first { 0 } else { 1 }] += 1
-      }
+      second = parts(scraps_of(stretch(at, 1, tickets))[i], sites)
+      expect second.filter(part => part != 0)
+        == List.filled(if at % tickets == i { 1 } else { 0 }, 1)
+      for client, part in second { dealt[client] += part }
     }
 
-    expect seats.map(sites => scrap.seconds_for(sites)) == dealt
+    expect parts(scrap, sites) == dealt
     expect (scrap.seconds() * tickets - seconds).abs() < tickets  // within a second of equal
   }
 }

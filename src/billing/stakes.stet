@@ -1,0 +1,150 @@
+// Deals a ticket's seconds among its clients, in proportion to their sites.
+//
+// The clients are halved again and again, and each halving deals its cards as evenly as whole cards
+// allow. Giving each site a seat at one table would deal a client with many sites a long run of
+// cards, which could be the whole of a short fix.
+import json { Json }
+import ./spans { Second }
+
+pub type SiteCount = Int where 1 <= it <= 1_000
+
+// How many of a client's sites benefit from a ticket.
+pub data Share { client: Text, sites: SiteCount = 1 }
+pub Share is Json
+
+// One client's place among a ticket's shares.
+pub data Stake { shares: [Share], at: Size } where at < shares.size
+
+pub fn Stake.is_shared(self) -> Bool { @shares.size > 1 }
+
+// The client's proportion of some seconds, rounded down.
+pub fn Stake.part_of(self, seconds: Size) -> Size {
+  seconds * @shares[@at].sites / @shares.sum(share => share.sites)
+}
+
+// How many of the first `cards` go to this client.
+pub fn Stake.dealt(self, cards: Second) -> Second {
+  claim result == cards_for(cards, @shares, @at)
+
+  var left = cards, from = 0, to = @shares.size, sites = @shares.sum(share => share.sites)
+  while to - from > 1 {
+    invariant 0 <= from <= @at < to <= @shares.size and sites == sites_in(@shares[from..to])
+    invariant cards_for(left, @shares[from..to], @at - from) == cards_for(cards, @shares, @at)
+
+    middle = from + (to - from) / 2
+    first_sites = @shares[from..middle].sum(share => share.sites)
+    first_cards = left * first_sites / sites
+    if @at < middle {
+      (left, sites, to) = (first_cards, first_sites, middle)
+    } else {
+      (left, sites, from) = (left - first_cards, sites - first_sites, middle)
+    }
+  }
+
+  left
+}
+
+spec fn sites_in(shares: [Share]) -> Int {
+  claim result >= shares.size
+
+  shares.sum(share => share.sites)
+}
+
+spec fn to_first_half(cards: Int, shares: [Share]) -> Int {
+  if shares.is_empty() {
+    0
+  } else {
+    cards * sites_in(shares[..shares.size / 2]) / sites_in(shares)
+  }
+}
+
+pub spec fn cards_for(cards: Int, shares: [Share], at: Int) -> Int {
+  decreases shares.size
+
+  if shares.size <= 1 { return cards }
+  (half, first) = (shares.size / 2, to_first_half(cards, shares))
+  if at < half {
+    cards_for(first, shares[..half], at)
+  } else {
+    cards_for(cards - first, shares[half..], at - half)
+  }
+}
+
+pub proof fn all_are_dealt(cards: Int, shares: [Share]) {
+  require shares.size > 0
+  decreases shares.size
+  claim range_list(0, shares.size).sum(at => cards_for(cards, shares, at)) == cards
+
+  if shares.size > 1 {
+    (half, first) = (shares.size / 2, to_first_half(cards, shares))
+    all_are_dealt(first, shares[..half])
+    all_are_dealt(cards - first, shares[half..])
+    prove range_list(0, half).sum(at => cards_for(cards, shares, at)) == first
+    prove range_list(half, shares.size).sum(at => cards_for(cards, shares, at)) == cards - first
+  }
+}
+
+// Of the cards from..to, a client gets their proportion, to within one for each halving.
+pub proof fn dealing_is_fair(from: Int, to: Int, shares: [Share], at: Int, halvings: Int) {
+  require from >= 0, to >= 0, halvings >= 0, 0 <= at < shares.size <= 1 << halvings
+  decreases shares.size
+
+  spec dealt = cards_for(to, shares, at) - cards_for(from, shares, at)
+  claim is_near(dealt, to - from, shares[at].sites, sites_in(shares), halvings)
+
+  if shares.size > 1 {
+    (half, all) = (shares.size / 2, sites_in(shares))
+    (first, second) = (shares[..half], shares[half..])
+    (low, high) = (to_first_half(from, shares), to_first_half(to, shares))
+    prove all == sites_in(first) + sites_in(second)
+    a_halving_is_fair(from, to, sites_in(first), all)
+    if at < half {
+      dealing_is_fair(low, high, first, at, halvings - 1)
+      errors_add(dealt, high - low, to - from, shares[at].sites, sites_in(first), all, halvings - 1)
+    } else {
+      dealing_is_fair(from - low, to - high, second, at - half, halvings - 1)
+      errors_add(
+        dealt,
+        to - from - (high - low),
+        to - from,
+        shares[at].sites,
+        sites_in(second),
+        all,
+        halvings - 1,
+      )
+    }
+  }
+}
+
+// Whether `dealt` is within `error` of cards * sites / of.
+spec fn is_near(dealt: Int, cards: Int, sites: Int, of: Int, error: Int) -> Bool {
+  -error * of <= dealt * of - cards * sites <= error * of
+}
+
+proof fn a_halving_is_fair(from: Int, to: Int, sites: Int, of: Int) {
+  require from >= 0, to >= 0, 0 < sites < of
+
+  spec low = from * sites / of
+  spec high = to * sites / of
+  claim 0 <= low <= from and 0 <= high <= to
+  claim is_near(high - low, to - from, sites, of, 1)
+  claim is_near(to - from - (high - low), to - from, of - sites, of, 1)
+}
+
+proof fn errors_add(
+  dealt: Int,
+  passed_on: Int,
+  cards: Int,
+  own: Int,
+  half: Int,
+  all: Int,
+  error: Int,
+) {
+  require 0 < own <= half <= all
+  require is_near(passed_on, cards, half, all, 1), is_near(dealt, passed_on, own, half, error)
+  claim is_near(dealt, cards, own, all, error + 1)
+
+  prove -error * half * all <= (dealt * half - passed_on * own) * all <= error * half * all
+  prove -half * all <= (passed_on * all - cards * half) * own <= half * all
+  prove -(error + 1) * all * half <= (dealt * all - cards * own) * half <= (error + 1) * all * half
+}
