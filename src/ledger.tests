@@ -4,6 +4,7 @@ import time { TimeOfDay, YearMonth }
 import ./billing/calendar { OfficeHours }
 import ./billing/contracts { Contract }
 import ./billing/stakes { Share }
+import ./model { World }
 import ./state { Client, Ticket, Timer }
 
 const february = YearMonth { year: 2027, month: 2 }
@@ -142,4 +143,40 @@ test "a restart changes nothing on anyone's statement" (
   for customer in Customer.all {
     expect lines_for(restarted, customer) == lines_for(timers + [whole], customer)
   }
+}
+
+test "every figure agrees with the model, across months, time zones and contracts" (
+  world: World,
+  customer: model.Customer,
+) {
+  set_time_limit(120s)
+  for month in [model.october, model.november] {
+    expect lines(world.state(), customer.name, month, model.origin + world.now.at())
+      == world.lines(customer, month)
+  }
+}
+
+test "each second worked is on one statement, though the clients' months end at different times" (
+  world: World,
+  person: model.Person,
+) {
+  set_time_limit(120s)
+  found = model.Customer.all.flat_map(
+    customer => [model.october, model.november].flat_map(month => {
+      lines(world.state(), customer.name, month, model.origin + world.now.at())
+    })
+  )
+
+  expect found.filter(line => line.person == person.name).sum(line => line.charge.worked_seconds)
+    == world.ticks(person).size
+}
+
+test "a day-long timer counts, though only its last second is in the next day or month" {
+  start = model.Instant { landmark: each(model.Landmark.all), offset: 1 }
+  terms = model.Terms { first: Contract { retainer_minutes: 10 }, amendment: none }
+  entry = model.Entry { person: :sam, job: :b, start, length: :a_day_less(0) }
+  state = World { entries: [entry], terms: [terms, terms, terms], now: start }.state()
+  found =
+    [model.october, model.november].flat_map(month => lines(state, "bolt", month, model.origin))
+  expect found.sum(line => line.charge.worked_seconds) == 86_400
 }

@@ -1,9 +1,8 @@
 import server/scenarios { wait }
 import ./agency { add_ticket, hire, id_of, log_work, start_timer, with_agency }
+import ./model { Customer, Person, World }
 
-with scenarios
-
-test "the time assigned to clients is the time worked, however the timers overlap" {
+test "the time assigned to clients is the time worked, however the timers overlap" with scenarios {
   with_agency(cast => {
     (sam, acme, bolt) = (cast.sam, cast.acme, cast.bolt)
     _ = log_work(sam, acme.ticket, "02-01T23:00", 120)
@@ -20,11 +19,24 @@ test "the time assigned to clients is the time worked, however the timers overla
   })
 }
 
-test "a running timer counts up to now, however old it is" {
+test "a running timer counts up to now, however old it is" with scenarios {
   with_agency(cast => {
     _ = start_timer(cast.sam, cast.acme.ticket)
     wait(72h)
     sheet = cast.sam.get("/people/{id_of(cast.sam)}/timesheets/2027-03")
     expect sheet.int_at("worked_seconds") / 60 == 72 * 60
   })
+}
+
+test "a timesheet agrees with the model" (world: World, person: Person, is_november: Bool) {
+  set_time_limit(120s)
+  month = if is_november { model.november } else { model.october }
+  window = calendar.span_of(Zone.new_utc(), month)
+  sheet = timesheet(world.state(), person.name, window, model.origin + world.now.at())
+  ticks = world.ticks(person).filter(tick => model.month_of(tick.at) == month)
+  expect sheet.worked_seconds == ticks.size
+  for customer in Customer.all {
+    expect (sheet.seconds_by_client.get(customer.name) else 0)
+      == ticks.count(tick => tick.payer == customer)
+  }
 }
