@@ -205,6 +205,12 @@ pub spec fn State.has_timer(self, timer: Timer) -> Bool {
   any id: Text { @timers.row(id) == timer }
 }
 
+pub spec fn State.has_every_timers_ticket(self) -> Bool {
+  every id: Text {
+    if @timers.row(id) is some(timer) { @tickets.row(timer.ticket) is not none }
+  }
+}
+
 pub fn State.ticket(self, id: Str) -> Ticket {
   @tickets.get(id) else panic("no ticket is ever removed")
 }

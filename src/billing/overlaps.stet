@@ -61,7 +61,7 @@ fn tickets_at(runs: [Run], second: Second) -> List<Text> {
 }
 
 // Whether these are the tickets that have a timer running in that second, in order and each once.
-spec fn are_running(tickets: [Text], runs: [Run], second: Int) -> Bool {
+pub spec fn are_running(tickets: [Text], runs: [Run], second: Int) -> Bool {
   tickets.strictly_sorted((a, b) => a < b)
     and every run in runs {
       if run.span.from <= second < run.span.to { tickets.has(run.ticket) }
@@ -74,7 +74,7 @@ spec fn are_running(tickets: [Text], runs: [Run], second: Int) -> Bool {
 }
 
 // Whether the stretches cover from..to end to end, each with the right tickets, in as few as can.
-spec fn is_untangling(stretches: [Stretch], runs: [Run], from: Int, to: Int) -> Bool {
+pub spec fn is_untangling(stretches: [Stretch], runs: [Run], from: Int, to: Int) -> Bool {
   if stretches.is_empty() { return from == to }
   stretches[0].span.from == from
     and stretches[stretches.size - 1].span.to == to
@@ -87,6 +87,20 @@ spec fn is_untangling(stretches: [Stretch], runs: [Run], from: Int, to: Int) -> 
         are_running(stretch.tickets, runs, second)
       }
     }
+}
+
+// Whether the stretches cover the window end to end, with different tickets in each from the next.
+pub spec fn are_end_to_end(stretches: [Stretch], window: Span) -> Bool {
+  reached(stretches, stretches.size, window) == window.to and every i, stretch in stretches {
+    stretch.span.from == reached(stretches, i, window)
+      and window.from <= stretch.span.from < stretch.span.to <= window.to
+      and (i == 0 or stretches[i - 1].tickets != stretch.tickets)
+  }
+}
+
+// Where the first `count` of them end.
+pub spec fn reached(stretches: [Stretch], count: Int, window: Span) -> Second {
+  stretches.get(count - 1)?.span.to else window.from
 }
 
 spec fn busy_seconds(stretches: [Stretch]) -> Int {
@@ -181,4 +195,15 @@ proof fn ends_in_window(stretches: [Stretch], runs: [Run], window: Span, i: Int)
   claim if i < stretches.size - 1 { stretches[i].span.to < window.to }
 
   if i < stretches.size - 1 { ends_in_window(stretches, runs, window, i + 1) }
+}
+
+pub proof fn untangling_is_end_to_end(stretches: [Stretch], runs: [Run], window: Span) {
+  require is_untangling(stretches, runs, window.from, window.to)
+  claim are_end_to_end(stretches, window)
+
+  prove every i in 0..stretches.size { stretches[i].span.to <= window.to } by {
+    ends_in_window(stretches, runs, window, i)
+  }
+
+  prove every i in 0..stretches.size { stretches[i].span.from >= window.from }
 }

@@ -28,6 +28,7 @@ pub data Scrap { span: Span, seat: Seats }
 // Returns a scrap for each of the stretch's tickets, in their order.
 pub fn scraps_of(stretch: Stretch) -> List<Scrap> {
   claim result.size == stretch.tickets.size
+  claim every i, scrap in result { scrap.is_at(stretch.span, i, result.size) }
   claim if result.size > 0 {
     result.sum(ticket_seconds) == stretch.span.to - stretch.span.from
   }
@@ -95,13 +96,42 @@ spec fn ticket_turns(scrap: Scrap, second: Second) -> Int {
   below(second, scrap.seat.to, scrap.seat.of) - below(second, scrap.seat.from, scrap.seat.of)
 }
 
-spec fn ticket_seconds(scrap: Scrap) -> Int {
+pub spec fn ticket_seconds(scrap: Scrap) -> Int {
   ticket_turns(scrap, scrap.span.to) - ticket_turns(scrap, scrap.span.from)
 }
 
 pub spec fn client_seconds(scrap: Scrap, shares: [Share], at: Int) -> Int {
   cards_for(ticket_turns(scrap, scrap.span.to), shares, at)
     - cards_for(ticket_turns(scrap, scrap.span.from), shares, at)
+}
+
+pub spec fn Scrap.is_at(self, span: Span, seat: Int, of: Int) -> Bool {
+  @span == span and @seat.from == seat and @seat.to == seat + 1 and @seat.of == of
+}
+
+// How many of the seconds before this one would go to one client of the ticket in `seat`.
+pub spec fn dealt_before(second: Int, seat: Int, of: Int, shares: [Share], at: Int) -> Int {
+  cards_for(below(second, seat + 1, of) - below(second, seat, of), shares, at)
+}
+
+pub proof fn a_second_goes_to_one_client(
+  second: Int,
+  seat: Int,
+  of: Int,
+  shares: [Share],
+  at: Int,
+) {
+  require second >= 0, 0 <= seat < of, 0 <= at < shares.size
+
+  spec is_theirs = second % of == seat and stakes.holder_of(second / of, shares) == at
+  claim dealt_before(second + 1, seat, of, shares, at)
+    == dealt_before(second, seat, of, shares, at) + if is_theirs { 1 } else { 0 }
+
+  turns = below(second, seat + 1, of) - below(second, seat, of)
+  prove turns == second / of + if second % of > seat { 1 } else { 0 }
+  prove below(second + 1, seat + 1, of) - below(second + 1, seat, of)
+    == turns + if second % of == seat { 1 } else { 0 }
+  stakes.a_card_goes_to_its_holder(second / of, shares, at)
 }
 
 proof fn a_seat_is_fair(from: Second, to: Second, seat: Int, of: Int) {

@@ -26,14 +26,17 @@ pub fn day_at(second: Second) -> Span {
   Span { from, to: from + day_seconds }
 }
 
-// The whole days in UTC that have any of these seconds.
-pub fn Span.days(self) -> List<Span> {
-  var days = List<Span>(), at = @from
-  while at < @to {
-    day = day_at(at)
-    days.push(day)
-    at = day.to
-  }
+// Days in UTC since 1970.
+pub type Day = Second
 
-  days
+// The span's seconds are in first_day()..end_day().
+pub fn Span.first_day(self) -> Day { @from / day_seconds }
+
+pub fn Span.end_day(self) -> Day { @to.ceil_div(day_seconds) }
+
+// Where the day begins in the span, or else the span's nearer end.
+pub fn Span.start_of_day(self, day: Day) -> Second { (day * day_seconds).clamp(@from, @to) }
+
+pub fn Span.on_day(self, day: Day) -> Span {
+  Span { from: @start_of_day(day), to: @start_of_day(day + 1) }
 }

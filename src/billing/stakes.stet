@@ -70,6 +70,39 @@ pub spec fn cards_for(cards: Int, shares: [Share], at: Int) -> Int {
   }
 }
 
+// The place among the shares of the client who gets this card.
+pub spec fn holder_of(card: Int, shares: [Share]) -> Int {
+  decreases shares.size
+  claim 0 <= result < max(shares.size, 1)
+
+  if shares.size <= 1 { return 0 }
+  (half, first) = (shares.size / 2, to_first_half(card, shares))
+  if to_first_half(card + 1, shares) > first {
+    holder_of(first, shares[..half])
+  } else {
+    half + holder_of(card - first, shares[half..])
+  }
+}
+
+pub proof fn a_card_goes_to_its_holder(card: Int, shares: [Share], at: Int) {
+  require card >= 0, 0 <= at < shares.size
+  decreases shares.size
+  claim cards_for(card + 1, shares, at)
+    == cards_for(card, shares, at) + if holder_of(card, shares) == at { 1 } else { 0 }
+
+  if shares.size > 1 {
+    (half, first) = (shares.size / 2, to_first_half(card, shares))
+    prove sites_in(shares) == sites_in(shares[..half]) + sites_in(shares[half..])
+    a_halving_is_fair(card, card + 1, sites_in(shares[..half]), sites_in(shares))
+    prove first <= to_first_half(card + 1, shares) <= first + 1
+    if at < half {
+      a_card_goes_to_its_holder(first, shares[..half], at)
+    } else {
+      a_card_goes_to_its_holder(card - first, shares[half..], at - half)
+    }
+  }
+}
+
 pub proof fn all_are_dealt(cards: Int, shares: [Share]) {
   require shares.size > 0
   decreases shares.size
