@@ -4,7 +4,7 @@ import ./billing/overlaps { Stretch }
 import ./billing/sharing { client_seconds, Scrap, Seats }
 import ./billing/spans { day_seconds, Second, Span }
 import ./billing/stakes
-import ./state { State, Timer }
+import ./state { Shares, State, Timer }
 
 pub spec fn covers(timer: Timer, second: Int, now: Second) -> Bool {
   timer.from <= second < (timer.to else now)
@@ -216,5 +216,150 @@ pub proof fn steady_work_adds_up(
     prove running_at(state, person, to - 1, now) == tickets
     prove if tickets.size > 0 { is_timing(state, person, tickets[0], to - 1, now) }
     prove is_working(state, person, to - 1, now) == not tickets.is_empty()
+  }
+}
+
+// The person's scraps on the ticket in from..to, put together a second at a time.
+pub spec fn scraps_on(
+  state: State,
+  person: Str,
+  ticket: Str,
+  from: Second,
+  to: Second,
+  now: Second,
+) -> [Scrap] {
+  decreases to
+  claim if result.last() is some(last) { last.span.to <= to }
+
+  if to <= from { return [] }
+  earlier = scraps_on(state, person, ticket, from, to - 1, now)
+  running = running_at(state, person, to - 1, now)
+  at = running.find_where(each => each == ticket) else return earlier
+  seat = Seats { from: at, to: at + 1, of: running.size }
+  if earlier.last() is some(last) and not is_cut(state, person, from, to - 1, now) {
+    return earlier[..earlier.size - 1] + [Scrap { span: Span { from: last.span.from, to }, seat }]
+  }
+
+  earlier + [Scrap { span: Span { from: to - 1, to }, seat }]
+}
+
+// A new scrap begins with the window, at midnight in UTC, and when the running tickets change.
+pub spec fn is_cut(state: State, person: Str, start: Second, second: Int, now: Second) -> Bool {
+  second == start
+    or second % day_seconds == 0
+    or running_at(state, person, second - 1, now) != running_at(state, person, second, now)
+}
+
+// Whether the stretch is what the person did from one cut until, at most, the next.
+pub spec fn is_stretch(
+  state: State,
+  person: Str,
+  stretch: Stretch,
+  start: Second,
+  now: Second,
+) -> Bool {
+  Span { from, to } = stretch.span
+  start <= from < to
+    and from / day_seconds == (to - 1) / day_seconds
+    and is_steady(state, person, stretch.tickets, from, to, now)
+    and is_cut(state, person, start, from, now)
+}
+
+// The ticket's scrap of the stretch up to `until`, if it has one.
+pub spec fn scrap_in(stretch: Stretch, ticket: Str, until: Second) -> [Scrap] {
+  at = stretch.tickets.find_where(each => each == ticket) else return []
+  span = Span { from: min(stretch.span.from, until), to: until }
+  [Scrap { span, seat: Seats { from: at, to: at + 1, of: stretch.tickets.size } }]
+}
+
+pub proof fn a_stretch_adds_its_scrap(
+  state: State,
+  person: Str,
+  ticket: Str,
+  stretch: Stretch,
+  start: Second,
+  until: Second,
+  now: Second,
+) {
+  require is_stretch(state, person, stretch, start, now),
+    stretch.span.from < until <= stretch.span.to
+  decreases until
+  claim scraps_on(state, person, ticket, start, until, now)
+    == scraps_on(state, person, ticket, start, stretch.span.from, now)
+      + scrap_in(stretch, ticket, until)
+
+  prove running_at(state, person, until - 1, now) == stretch.tickets
+
+  if until - 1 > stretch.span.from {
+    a_stretch_adds_its_scrap(state, person, ticket, stretch, start, until - 1, now)
+    prove running_at(state, person, until - 2, now) == stretch.tickets
+    prove not is_cut(state, person, start, until - 1, now)
+  }
+}
+
+pub proof fn idle_time_adds_no_scrap(
+  state: State,
+  person: Str,
+  ticket: Str,
+  start: Second,
+  from: Second,
+  to: Second,
+  now: Second,
+) {
+  require start <= from <= to,
+    every second in from..to { not is_timing(state, person, ticket, second, now) }
+  decreases to
+  claim scraps_on(state, person, ticket, start, to, now)
+    == scraps_on(state, person, ticket, start, from, now)
+
+  if from < to {
+    idle_time_adds_no_scrap(state, person, ticket, start, from, to - 1, now)
+    prove not running_at(state, person, to - 1, now).has(ticket)
+  }
+}
+
+// A client's part of a ticket's scraps is just the seconds that they're the payer of.
+pub proof fn scraps_hold_the_payers_seconds(
+  state: State,
+  person: Str,
+  ticket: Str,
+  shares: Shares,
+  at: Size,
+  from: Second,
+  to: Second,
+  now: Second,
+) {
+  require state.tickets.row(ticket)?.shares == shares, at < shares.size
+  decreases to
+  claim scraps_on(state, person, ticket, from, to, now)
+      .sum(scrap => client_seconds(scrap, shares, at))
+    == seconds_for_payer(state, person, Payer { client: shares[at].client, ticket }, from, to, now)
+
+  if from < to {
+    scraps_hold_the_payers_seconds(state, person, ticket, shares, at, from, to - 1, now)
+    running = running_at(state, person, to - 1, now)
+    wanted = Payer { client: shares[at].client, ticket }
+    prove seconds_for_payer(state, person, wanted, from, to, now)
+      == seconds_for_payer(state, person, wanted, from, to - 1, now)
+        + if payer(state, person, to - 1, now) == wanted { 1 } else { 0 }
+    if running.find_where(each => each == ticket) is some(seat) {
+      prove shares.all_distinct(share => share.client)
+      prove (payer(state, person, to - 1, now) == wanted)
+        == ((to - 1) % running.size == seat
+          and stakes.holder_of((to - 1) / running.size, shares) == at)
+      sharing.a_second_goes_to_one_client(to - 1, seat, running.size, shares, at)
+      prove is_cut(state, person, from, to - 1, now)
+        or (scraps_on(state, person, ticket, from, to - 1, now).last() is some(last)
+          and last.span.to == to - 1
+          and last.is_at(last.span, seat, running.size))
+      prove scraps_on(state, person, ticket, from, to, now)
+          .sum(scrap => client_seconds(scrap, shares, at))
+        == scraps_on(state, person, ticket, from, to - 1, now)
+            .sum(scrap => client_seconds(scrap, shares, at))
+          + sharing.dealt_before(to, seat, running.size, shares, at)
+          - sharing.dealt_before(to - 1, seat, running.size, shares, at)
+    } else {
+      prove payer(state, person, to - 1, now) != wanted
+    }
   }
 }

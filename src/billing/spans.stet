@@ -38,5 +38,5 @@ pub fn Span.end_day(self) -> Day { @to.ceil_div(day_seconds) }
 pub fn Span.start_of_day(self, day: Day) -> Second { (day * day_seconds).clamp(@from, @to) }
 
 pub fn Span.on_day(self, day: Day) -> Span {
-  Span { from: @start_of_day(day), to: @start_of_day(day + 1) }
+  Span { from: @start_of_day(day), to: ((day + 1) * day_seconds).clamp(@from, @to) }
 }
