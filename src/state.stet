@@ -119,6 +119,8 @@ pub ClosingIndexes is store.Indexes<MonthKey, Closing> {
 // A client's id, and the first day of a month.
 pub type MonthKey = (Text, Date)
 
+pub type Tickets = store.Table<Text, Ticket, store.InMemory, TicketIndexes>
+
 pub data State {
   clients: store.Table<Text, Client> = store.Table(),
   amendments: store.Table<MonthKey, Contract> = store.Table(),  // the terms from that month on

@@ -48,3 +48,9 @@ fn first_reached(local: Zone, date: Date, clock: TimeOfDay) -> Moment {
     :skipped(earlier, _) => local.next_change(earlier) else panic("the clocks jump after this")
   }
 }
+
+// No second falls between two months, or in both.
+pub proof fn months_meet(local: Zone, month: Month, next: Month) {
+  require month.plus_months(1) == next
+  claim span_of(local, month).to == span_of(local, next).from
+}

@@ -30,7 +30,9 @@ pub fn Tariff.charges(self, scraps: [Scrap]) -> List<Charge> {
   // Joining neither loses a second nor charges for a gap.
   claim result.sum(charge => charge.worked_seconds)
     == scraps.sum(scrap => client_seconds(scrap, @stake.shares, @stake.at))
-  claim every charge in result { @is_priced_right(charge) }
+  claim every charge in result {
+    is_priced_right(charge, @contract, @stake.shares.size > 1, @is_rush)
+  }
 
   // Work is only rounded separately if it's further apart than the contract's gap.
   claim every i in 1..result.size {
@@ -56,13 +58,18 @@ pub fn Tariff.charges(self, scraps: [Scrap]) -> List<Charge> {
 }
 
 // Whether each figure follows from those before it, by this contract's rounding and rates.
-pub spec fn Tariff.is_priced_right(self, charge: Charge) -> Bool {
+pub spec fn is_priced_right(
+  charge: Charge,
+  contract: Contract,
+  is_shared: Bool,
+  is_rush: Bool,
+) -> Bool {
   Charge { worked_seconds, rounded_minutes, after_hours_minutes, percent, .. } = charge
   office_minutes = rounded_minutes - after_hours_minutes
   charge.timer_seconds == charge.overlap_seconds + charge.shared_seconds + worked_seconds
-    and rounded_minutes == @contract.round(worked_seconds, @stake.is_shared())
+    and rounded_minutes == contract.round(worked_seconds, is_shared)
     and after_hours_minutes == rounded_minutes * charge.after_hours_seconds / max(worked_seconds, 1)
-    and percent == @contract.rates(@is_rush)
+    and percent == contract.rates(is_rush)
     and charge.charged_minutes
       == (office_minutes * percent.office + after_hours_minutes * percent.after_hours) / 100
 }
@@ -72,7 +79,7 @@ fn Tariff.price(self, block: [Scrap]) -> Charge {
   claim result.worked_seconds == block.sum(scrap => client_seconds(scrap, @stake.shares, @stake.at))
   claim result.from.seconds() == block[0].span.from
   claim result.to.seconds() == block[block.size - 1].span.to
-  claim @is_priced_right(result)
+  claim is_priced_right(result, @contract, @stake.shares.size > 1, @is_rush)
 
   timer_seconds = block.sum(scrap => scrap.span.seconds())
   ticket_seconds = block.sum(scrap => scrap.seconds())
