@@ -4,7 +4,7 @@ import ./billing/charges { is_priced_right, Tariff }
 import ./billing/contracts { Contract }
 import ./billing/sharing { client_seconds }
 import ./billing/spans { Second, Span }
-import ./state { Line, State, Tickets }
+import ./state { Line, State, Ticket }
 import ./worklog { Work }
 import ./worktime { Payer, seconds_for_payer }
 
@@ -21,18 +21,18 @@ pub fn lines(state: State, client: Str, month: Month, now: Second) -> List<Line>
 
   // They're rounded and rated by the client's contract for the month.
   claim if closed is none {
-    every line in result { follows(line, state.tickets, state.contract(client, month)) }
+    every line in result { follows(line, state, state.contract(client, month)) }
   }
 
   claim if closed is none {
     every i in 1..result.size { result[i - 1].charge.from <= result[i].charge.from }
   }
 
+  claim if closed is none { lines_by_work(state, client, month, now) returns _ }
+  claim if closed is none { result == merged(lines_by_work(state, client, month, now)) }
+
   if state.closed_lines.get((client, month.first_day())) is some(saved) { return saved }
-  (zone, contract) = (state.client(client).zone(), state.contract(client, month))
-  window = calendar.span_of(zone, month)
-  work = work_for(state, client, window, now)
-  price(state.tickets, client, contract, contract.office_hours.spans_in(zone, month), work)
+  merged(lines_by_work(state, client, month, now))
 }
 
 spec fn has_seconds(found: [Line], state: State, client: Str, window: Span, now: Second) -> Bool {
@@ -52,25 +52,32 @@ spec fn seconds_on(found: [Line], person: Str, ticket: Str) -> Int {
   })
 }
 
-spec fn follows(line: Line, tickets: Tickets, contract: Contract) -> Bool {
-  tickets.row(line.ticket) is some(ticket)
+spec fn follows(line: Line, state: State, contract: Contract) -> Bool {
+  state.tickets.row(line.ticket) is some(ticket)
     and is_priced_right(line.charge, contract, ticket.shares.size > 1, ticket.is_rush)
 }
 
+fn ticket_ids(state: State, client: Str) -> Set<Text> {
+  claim every id: Text { result.has(id) == state.is_ticket_of(client, id) }
+
+  Set.of(state.tickets_of(client))
+}
+
 fn work_for(state: State, client: Str, window: Span, now: Second) -> List<Work> {
-  claim worklog.is_all_work(result, state, Set.of(state.tickets_of(client)), window, now)
+  claim ticket_ids(state, client) returns _
+  claim worklog.is_all_work(result, state, ticket_ids(state, client), window, now)
   claim every person: Text {
     every ticket: Text {
-      part_of_all(result, state.tickets, client, person, ticket)
+      part_of_all(result, state, client, person, ticket)
         == seconds_for_payer(state, person, Payer { client, ticket }, window.from, window.to, now)
     }
   }
 
-  tickets = Set.of(state.tickets_of(client))
+  tickets = ticket_ids(state, client)
   work = worklog.work_on(state, tickets, window, now)
   prove every person: Text {
     every ticket: Text {
-      part_of_all(work, state.tickets, client, person, ticket)
+      part_of_all(work, state, client, person, ticket)
         == seconds_for_payer(state, person, Payer { client, ticket }, window.from, window.to, now)
     }
   } by {
@@ -80,60 +87,78 @@ fn work_for(state: State, client: Str, window: Span, now: Second) -> List<Work> 
   work
 }
 
-// This isn't given the State, so a charge depends on the timers only through `work`.
-fn price(
-  tickets: Tickets,
-  client: Str,
-  contract: Contract,
-  office: [Span],
-  work: [Work],
-) -> List<Line> {
+// The lines for each person's work on each ticket.
+fn lines_by_work(state: State, client: Str, month: Month, now: Second) -> List<List<Line>> {
+  spec span = calendar.span_of(state.client(client).zone(), month)
+  spec terms = state.contract(client, month)
+  spec open = terms.office_hours.spans_in(state.client(client).zone(), month)
+  claim calendar.span_of(state.client(client).zone(), month) returns _
+  claim work_for(state, client, span, now) returns _
+  claim result.size == work_for(state, client, span, now).size
+  claim every i, each in work_for(state, client, span, now) {
+    state.tickets.row(each.ticket) is some(row)
+      and result[i] == price(each, row, client, terms, open)
+  }
+
+  claim every part in result {
+    every line in part { follows(line, state, state.contract(client, month)) }
+  }
+
   claim every person: Text {
     every ticket: Text {
-      seconds_on(result, person, ticket) == part_of_all(work, tickets, client, person, ticket)
+      result.sum(part => seconds_on(part, person, ticket))
+        == seconds_for_payer(state, person, Payer { client, ticket }, span.from, span.to, now)
     }
   }
 
-  claim every line in result { follows(line, tickets, contract) }
-  claim every i in 1..result.size { result[i - 1].charge.from <= result[i].charge.from }
-
-  var priced = List<Line>()
-  for i, each in work {
-    invariant every line in priced { follows(line, tickets, contract) }
-    invariant every person: Text {
-      every ticket: Text {
-        seconds_on(priced, person, ticket)
-          == part_of_all(work[..i], tickets, client, person, ticket)
-      }
+  (zone, contract) = (state.client(client).zone(), state.contract(client, month))
+  office = contract.office_hours.spans_in(zone, month)
+  work = work_for(state, client, calendar.span_of(zone, month), now)
+  parts = work.map(each => price(each, state.ticket(each.ticket), client, contract, office))
+  prove every person: Text {
+    every ticket: Text {
+      parts.sum(part => seconds_on(part, person, ticket))
+        == part_of_all(work, state, client, person, ticket)
     }
-
-    priced.append(lines_of(each, tickets, client, contract, office))
   }
 
-  priced.sort_by(line => (line.charge.from, line.ticket[..], line.person[..]))
-  priced
+  parts
 }
 
-fn lines_of(
-  work: Work,
-  tickets: Tickets,
-  client: Str,
-  contract: Contract,
-  office: [Span],
-) -> List<Line> {
-  claim every line in result { follows(line, tickets, contract) }
+fn merged(parts: [List<Line>]) -> List<Line> {
+  claim every line in result {
+    any part in parts { part.has(line) }
+  }
+
+  claim every i in 1..result.size { result[i - 1].charge.from <= result[i].charge.from }
+  claim every person: Text {
+    every ticket: Text {
+      seconds_on(result, person, ticket) == parts.sum(part => seconds_on(part, person, ticket))
+    }
+  }
+
+  parts
+    .flat_map(part => part)
+    .sorted_by(line => (line.charge.from, line.ticket[..], line.person[..]))
+}
+
+fn price(work: Work, row: Ticket, client: Str, contract: Contract, office: [Span]) -> List<Line> {
+  claim every line in result {
+    line.ticket == work.ticket
+      and is_priced_right(line.charge, contract, row.shares.size > 1, row.is_rush)
+  }
+
   claim every person: Text {
     every ticket: Text {
       seconds_on(result, person, ticket)
         == if work.person == person and work.ticket == ticket {
-          part_of(work, tickets, client)
+          part_of(work, row, client)
         } else {
           0
         }
     }
   }
 
-  row = tickets.get(work.ticket) else panic("no ticket is ever removed")
   tariff = Tariff { contract, office, stake: row.stake_of(client), is_rush: row.is_rush }
   tariff.charges(work.scraps).map(charge => {
     Line { ticket: work.ticket, title: row.title, person: work.person, charge }
@@ -141,15 +166,15 @@ fn lines_of(
 }
 
 // The client's seconds of this work.
-spec fn part_of(work: Work, tickets: Tickets, client: Str) -> Int {
-  shares = tickets.row(work.ticket)?.shares else return 0
+spec fn part_of(work: Work, ticket: Ticket?, client: Str) -> Int {
+  shares = ticket?.shares else return 0
   at = shares.find_where(share => share.client == client) else return 0
   work.scraps.sum(scrap => client_seconds(scrap, shares, at))
 }
 
-spec fn part_of_all(work: [Work], tickets: Tickets, client: Str, person: Str, ticket: Str) -> Int {
+spec fn part_of_all(work: [Work], state: State, client: Str, person: Str, ticket: Str) -> Int {
   work.sum(each => if each.person == person and each.ticket == ticket {
-    part_of(each, tickets, client)
+    part_of(each, state.tickets.row(ticket), client)
   } else {
     0
   })
@@ -168,7 +193,7 @@ proof fn work_has_the_payers_seconds(
   require worklog.is_all_work(work, state, tickets, window, now)
   require tickets.has(ticket)
     == (state.tickets.row(ticket) is some(row) and row.shares.any(share => share.client == client))
-  claim part_of_all(work, state.tickets, client, person, ticket)
+  claim part_of_all(work, state, client, person, ticket)
     == seconds_for_payer(state, person, Payer { client, ticket }, window.from, window.to, now)
 
   if state.tickets.row(ticket) is some(row)
@@ -190,11 +215,48 @@ proof fn work_has_the_payers_seconds(
       j == i or not (each.person == person and each.ticket == ticket)
     }
 
-    prove part_of_all(work[..i], state.tickets, client, person, ticket) == 0
-    prove part_of_all(work[i + 1..], state.tickets, client, person, ticket) == 0
-    prove part_of_all(work, state.tickets, client, person, ticket)
-      == part_of(work[i], state.tickets, client)
+    prove part_of_all(work[..i], state, client, person, ticket) == 0
+    prove part_of_all(work[i + 1..], state, client, person, ticket) == 0
+    prove part_of_all(work, state, client, person, ticket)
+      == part_of(work[i], state.tickets.row(ticket), client)
   } else {
-    prove part_of_all(work, state.tickets, client, person, ticket) == 0
+    prove part_of_all(work, state, client, person, ticket) == 0
+  }
+}
+
+// Whether both have the same tickets for this client, and the same ones running alongside those.
+pub spec fn has_same_work(a: State, b: State, client: Str, now: Second) -> Bool {
+  every id: Text {
+    if a.is_ticket_of(client, id) or b.is_ticket_of(client, id) {
+      a.tickets.row(id) == b.tickets.row(id)
+        and every person: Text { worktime.overlaps_alike(a, b, person, id, now) }
+    }
+  }
+}
+
+pub proof fn lines_agree(a: State, b: State, client: Str, month: Month, now: Second) {
+  require a.clients.row(client) is not none
+  require a.has_same_account(b, client), has_same_work(a, b, client, now)
+  require lines(a, client, month, now) returns _, lines(b, client, month, now) returns _
+  claim lines(a, client, month, now) == lines(b, client, month, now)
+
+  if a.closed_lines.row((client, month.first_day())) is none {
+    prove lines_by_work(a, client, month, now) returns _
+    prove lines_by_work(b, client, month, now) returns _
+    prove a.client(client) == b.client(client)
+    state.contracts_agree(a, b, client, month)
+    window = calendar.span_of(a.client(client).zone(), month)
+    (in_a, in_b) = (work_for(a, client, window, now), work_for(b, client, window, now))
+    tickets = ticket_ids(a, client)
+    prove every id: Text { tickets.has(id) == ticket_ids(b, client).has(id) }
+    prove worklog.is_all_work(in_a, a, tickets, window, now)
+    prove worklog.is_all_work(in_b, b, ticket_ids(b, client), window, now)
+    prove worklog.is_all_work(in_b, b, tickets, window, now)
+    worklog.work_agrees(a, b, in_a, in_b, tickets, window, now)
+    prove every work in in_a { a.tickets.row(work.ticket) == b.tickets.row(work.ticket) }
+    (from_a, from_b) = (lines_by_work(a, client, month, now), lines_by_work(b, client, month, now))
+    prove from_a.size == from_b.size
+    prove every i in 0..from_a.size { from_a[i] == from_b[i] }
+    prove from_a == from_b
   }
 }

@@ -119,8 +119,6 @@ pub ClosingIndexes is store.Indexes<MonthKey, Closing> {
 // A client's id, and the first day of a month.
 pub type MonthKey = (Text, Date)
 
-pub type Tickets = store.Table<Text, Ticket, store.InMemory, TicketIndexes>
-
 pub data State {
   clients: store.Table<Text, Client> = store.Table(),
   amendments: store.Table<MonthKey, Contract> = store.Table(),  // the terms from that month on
@@ -221,11 +219,12 @@ pub fn State.client(self, id: Str) -> Client {
   @clients.get(id) else panic("no client is ever removed")
 }
 
+pub spec fn State.is_ticket_of(self, client: Str, id: Str) -> Bool {
+  @tickets.row(id) is some(ticket) and ticket.shares.any(share => share.client == client)
+}
+
 pub fn State.tickets_of(self, client: Str) -> List<Text> {
-  claim every id: Text {
-    result.has(id)
-      == (@tickets.row(id) is some(ticket) and ticket.shares.any(share => share.client == client))
-  }
+  claim every id: Text { result.has(id) == @is_ticket_of(client, id) }
 
   @tickets.all_with_key(it => it.client, client).keys()
 }
@@ -263,6 +262,22 @@ pub spec fn State.is_contract_for(self, client: Str, month: Month, contract: Con
       if from < day <= begins { @amendments.row((client, day)) is none }
     }
   }
+}
+
+// Whether both have the same contracts, consents and closed months for this client.
+pub spec fn State.has_same_account(self, other: State, client: Str) -> Bool {
+  @clients.row(client) == other.clients.row(client) and every day: Date {
+    @amendments.row((client, day)) == other.amendments.row((client, day))
+      and @consents.row((client, day)) == other.consents.row((client, day))
+      and @closings.row((client, day)) == other.closings.row((client, day))
+      and @closed_lines.row((client, day)) == other.closed_lines.row((client, day))
+  }
+}
+
+pub proof fn contracts_agree(a: State, b: State, client: Str, month: Month) {
+  require a.has_same_account(b, client)
+  require a.contract(client, month) returns _, b.contract(client, month) returns _
+  claim a.contract(client, month) == b.contract(client, month)
 }
 
 pub fn State.consented(self, client: Str, month: Month) -> Minutes {

@@ -9,6 +9,7 @@ import ./billing/calendar { Month }
 import ./billing/caps { Split }
 import ./billing/charges { Charge }
 import ./billing/contracts { Contract, Minutes }
+import ./billing/spans { Second }
 import ./ledger
 import ./state { Closing, Consent, database, Line, MonthKey, restart_grace, State }
 import ./worklog
@@ -26,13 +27,19 @@ pub fn add_routes(edit router: http.Router<Text>) {
   })
 }
 
-data LineView { ticket: Text, title: Text, person: Text, charge: Flat<Charge>, split: Flat<Split> }
+pub data LineView {
+  ticket: Text,
+  title: Text,
+  person: Text,
+  charge: Flat<Charge>,
+  split: Flat<Split>,
+}
 
 spec fn LineView.unsplit(self) -> Line {
   Line { ticket: @ticket, title: @title, person: @person, charge: @charge.value }
 }
 
-data Statement is Json {
+pub data Statement is Json {
   month: Month,
   closed_at: Moment?,
   contract: Contract,
@@ -44,14 +51,14 @@ data Statement is Json {
 }
 
 fn show(caller: SignedIn<Text>, request: Request, client: Str, month: Month) -> Statement {
-  now = Clock.now()
+  now = Clock.now().seconds()
   database.read(request, state => {
     _ = access.client(state, caller, client)
     statement(state, client, month, now)
   })
 }
 
-fn statement(state: State, client: Str, month: Month, now: Moment) -> Statement {
+pub fn statement(state: State, client: Str, month: Month, now: Second) -> Statement {
   claim result.month == month and state.is_contract_for(client, month, result.contract)
   claim result.consent == state.consents.row((client, month.first_day()))
 
@@ -74,8 +81,7 @@ fn statement(state: State, client: Str, month: Month, now: Moment) -> Statement 
   claim result.charged_minutes == result.billed_minutes + whole.held_minutes
 
   // The lines are the ledger's, and add up to the totals.
-  claim result.lines.map(line => line.unsplit())
-    == ledger.lines(state, client, month, now.seconds())
+  claim result.lines.map(line => line.unsplit()) == ledger.lines(state, client, month, now)
   claim result.lines.sum(line => line.charge.value.charged_minutes) == result.charged_minutes
   claim result.lines.sum(line => line.split.value.included_minutes) == whole.included_minutes
   claim result.lines.sum(line => line.split.value.overage_minutes) == whole.overage_minutes
@@ -83,7 +89,7 @@ fn statement(state: State, client: Str, month: Month, now: Moment) -> Statement 
 
   contract = state.contract(client, month)
   consented = state.consented(client, month)
-  lines = ledger.lines(state, client, month, now.seconds())
+  lines = ledger.lines(state, client, month, now)
   charged = lines.map(line => line.charge.charged_minutes)
   total = caps.split(charged.sum(), contract, consented)
   splits = caps.split_each(charged, contract, consented)
@@ -101,6 +107,18 @@ fn statement(state: State, client: Str, month: Month, now: Moment) -> Statement 
       LineView { ticket, title, person, charge: Flat(charge), split: Flat(splits[i]) }
     }),
   }
+}
+
+// A statement depends only on the client's own account and tickets, and on which other tickets a
+// person had running while they were on one of those. So it shows nothing else of other clients.
+pub proof fn statements_agree(a: State, b: State, client: Str, month: Month, now: Second) {
+  require a.clients.row(client) is not none
+  require a.has_same_account(b, client), ledger.has_same_work(a, b, client, now)
+  require statement(a, client, month, now) returns _, statement(b, client, month, now) returns _
+  claim statement(a, client, month, now) == statement(b, client, month, now)
+
+  state.contracts_agree(a, b, client, month)
+  ledger.lines_agree(a, b, client, month, now)
 }
 
 data NewConsent is Json { up_to_minutes: Minutes }

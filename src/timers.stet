@@ -35,16 +35,36 @@ fn view_of(id: Str, timer: Timer) -> TimerView {
 fn start(caller: Staff<Text>, request: Request, ticket: Str) -> Response {
   database.write(request, caller, (state, tx) => {
     _ = error.found(state.tickets.get(ticket))
-    from = starting_second(state, tx.user_id, ticket, tx.now.seconds())
-    (id, timer) = (tx.new_id(), Timer { person: tx.user_id, ticket, from, to: none })
-    state.timers.insert(id, timer)
+    id = tx.new_id()
+    timer = save_start(edit state, id, tx.user_id, ticket, tx.now.seconds())
     Created(view_of(id, timer)).respond()
   })
+}
+
+pub fn save_start(edit state: State, id: Str, person: Str, ticket: Str, now: Second) -> Timer {
+  timer = Timer { person, ticket, from: starting_second(state, person, ticket, now), to: none }
+  state.timers.insert(id, timer)
+  timer
 }
 
 // An immediate restart begins where the last timer stopped. If it left a gap, however short, the
 // person's other running tickets would get all of that time, and their charges could rise.
 fn starting_second(state: State, person: Str, ticket: Str, now: Second) -> Second {
+  claim fails == has_timer_to(state, person, ticket, none)
+
+  // It's the latest stop in the last minute, or else now.
+  claim if succeeds {
+    result == now or (now - 60 <= result <= now and has_timer_to(state, person, ticket, result))
+  }
+
+  claim if succeeds {
+    every second: Second {
+      if now - 60 <= second <= now and has_timer_to(state, person, ticket, second) {
+        second <= result and has_timer_to(state, person, ticket, result)
+      }
+    }
+  }
+
   recent =
     state.timers_near(person, now - restart_grace, now).filter(timer => timer.ticket == ticket)
   if recent.any(timer => timer.to is none) {
@@ -52,25 +72,46 @@ fn starting_second(state: State, person: Str, ticket: Str, now: Second) -> Secon
   }
 
   stops = recent.filter_map(timer => timer.to)
+  prove every second: Second {
+    if now - 60 <= second <= now and has_timer_to(state, person, ticket, second) {
+      stops.has(second)
+    }
+  }
+
+  prove every second in stops { has_timer_to(state, person, ticket, second) }
   stops.filter(second => now - restart_grace <= second <= now).max() else now
+}
+
+// Whether the person has a timer on the ticket that stopped then, or with none, that's running.
+pub spec fn has_timer_to(state: State, person: Str, ticket: Str, to: Second?) -> Bool {
+  any id: Text {
+    state.timers.row(id) is some(timer)
+      and timer.person == person
+      and timer.ticket == ticket
+      and timer.to == to
+  }
 }
 
 // Stopping a timer again changes nothing.
 fn stop(caller: Staff<Text>, request: Request, timer: Str) -> Response {
   database.write(request, caller, (state, tx) => {
     was = access.timer(state, caller, timer)
-    span = was.span(tx.now.seconds())
-    if span.seconds() > longest_timer {
-      fail error.conflict(
-        "this timer has run for over a day, so correct it to when the work ended",
-        code: "too_long",
-      )
-    }
-
-    stopped = Timer { ..was, to: span.to }
-    state.timers.put(timer, stopped)
-    http.json_of(200, view_of(timer, stopped))
+    http.json_of(200, view_of(timer, save_stop(edit state, timer, was, tx.now.seconds())))
   })
+}
+
+pub fn save_stop(edit state: State, id: Str, was: Timer, now: Second) -> Timer {
+  span = was.span(now)
+  if span.seconds() > longest_timer {
+    fail error.conflict(
+      "this timer has run for over a day, so correct it to when the work ended",
+      code: "too_long",
+    )
+  }
+
+  stopped = Timer { ..was, to: span.to }
+  state.timers.put(id, stopped)
+  stopped
 }
 
 data PastWork is Json { ticket: Text, from: Moment, to: Moment }

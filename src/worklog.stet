@@ -419,3 +419,39 @@ spec fn has_timers_of(timers: [Timer], ticket: Str, state: State, window: Span) 
     }
   }
 }
+
+// The work on some tickets depends only on what was running while they were.
+pub proof fn work_agrees(
+  a: State,
+  b: State,
+  in_a: [Work],
+  in_b: [Work],
+  tickets: Set<Text>,
+  window: Span,
+  now: Second,
+) {
+  require is_all_work(in_a, a, tickets, window, now), is_all_work(in_b, b, tickets, window, now)
+  require every person: Text {
+    every ticket: Text {
+      if tickets.has(ticket) { worktime.overlaps_alike(a, b, person, ticket, now) }
+    }
+  }
+
+  claim in_a == in_b
+
+  prove every person: Text {
+    every ticket: Text {
+      if tickets.has(ticket) {
+        scraps_on(a, person, ticket, window.from, window.to, now)
+          == scraps_on(b, person, ticket, window.from, window.to, now)
+      }
+    }
+  } by {
+    worktime.scraps_agree(a, b, person, ticket, window.from, window.to, now)
+  }
+
+  prove every work in in_a { in_b.has(work) }
+  prove every work in in_b { in_a.has(work) }
+
+  same_members_sorted(in_a, in_b, precedes)
+}

@@ -363,3 +363,44 @@ pub proof fn scraps_hold_the_payers_seconds(
     }
   }
 }
+
+// Whether the person had the same tickets running in both, whenever this one was among them.
+pub spec fn overlaps_alike(a: State, b: State, person: Str, ticket: Str, now: Second) -> Bool {
+  every second: Second {
+    if is_timing(a, person, ticket, second, now) or is_timing(b, person, ticket, second, now) {
+      every other: Text {
+        is_timing(a, person, other, second, now) == is_timing(b, person, other, second, now)
+      }
+    }
+  }
+}
+
+pub proof fn scraps_agree(
+  a: State,
+  b: State,
+  person: Str,
+  ticket: Str,
+  from: Second,
+  to: Second,
+  now: Second,
+) {
+  require overlaps_alike(a, b, person, ticket, now)
+  decreases to
+  claim scraps_on(a, person, ticket, from, to, now) == scraps_on(b, person, ticket, from, to, now)
+
+  if from < to {
+    scraps_agree(a, b, person, ticket, from, to - 1, now)
+    running_agrees(a, b, person, ticket, to - 1, now)
+    if from < to - 1 { running_agrees(a, b, person, ticket, to - 2, now) }
+  }
+}
+
+proof fn running_agrees(a: State, b: State, person: Str, ticket: Str, second: Second, now: Second) {
+  require overlaps_alike(a, b, person, ticket, now)
+
+  spec in_a = running_at(a, person, second, now)
+  spec in_b = running_at(b, person, second, now)
+  claim if in_a.has(ticket) or in_b.has(ticket) { in_a == in_b }
+
+  if in_a.has(ticket) or in_b.has(ticket) { same_members_sorted(in_a, in_b, (x, y) => x < y) }
+}
