@@ -1,9 +1,10 @@
-import server/scenarios
-import ./agency { add_ticket, id_of, log_work, set_role, sign_up, with_agency }
+import server/scenarios { TestClient }
+import ./agency {
+  add_account, add_ticket, id_of, log_in, log_work, set_role, sign_up, with_agency, with_server,
+}
+import ./model { Customer, Job, Person, World }
 
-with scenarios
-
-test "the account manager is warned by an estimate, before any work is done" {
+test "the account manager is warned by an estimate, before any work is done" with scenarios {
   with_agency(cast => {
     (mia, ticket) = (cast.mia, "/tickets/{cast.acme.ticket}")
     expect mia.get("/warnings").int_at("items.size") == 0
@@ -32,7 +33,7 @@ test "the account manager is warned by an estimate, before any work is done" {
   })
 }
 
-test "a forecast counts the client's share of what's left of each estimate" {
+test "a forecast counts the client's share of what's left of each estimate" with scenarios {
   with_agency(cast => {
     (sam, acme) = (cast.sam, cast.acme)
     upgrade = add_ticket(sam, "Upgrade", [acme.id, cast.bolt.id])
@@ -46,5 +47,73 @@ test "a forecast counts the client's share of what's left of each estimate" {
     expect reply.int_at("charged_minutes") == 22 + 45  // 15 and 30 minutes, after hours
     expect reply.int_at("estimated_minutes") == (180 - 60 - 30) / 2
     expect reply.text_at("outlook") == "near_retainer"
+  })
+}
+
+type Estimate = Int where 0 <= it <= 3_000
+data Plan { minutes: Estimate, is_done: Bool }
+
+test "a forecast agrees with the model" (world: World, plans: [Plan; 4], customer: Customer) {
+  set_time_limit(120s)
+  (now, ticks) = (world.now.at(), Person.all.flat_map(person => world.ticks(person)))
+  month = customer.month_at(now)
+  contract = world.contract(customer, month)
+  var state = world.state(), estimated = 0
+  for job in Job.all {
+    Plan { minutes, is_done } = plans[Int(job)]
+    _ = state.tickets.update(job.name, ticket => {
+      (ticket.estimate_minutes, ticket.is_done) = (minutes, is_done)
+    })
+
+    if is_done { continue }
+    left = max(minutes * 60 - ticks.count(tick => tick.job == job and tick.at < now), 0)
+    part = left * job.sites[Int(customer)] / job.sites.sum()
+    estimated += job.rounded_minutes(part, contract) * job.percent(contract) / 100
+  }
+
+  charged = world.lines(customer, month).sum(line => line.charge.charged_minutes)
+  found = forecast(state, customer.name, Moment.from_seconds(model.origin + now))
+  expect (found.month, found.charged_minutes, found.estimated_minutes)
+    == (month, charged, estimated)
+  expect found.outlook == outlooks.outlook(charged + estimated, contract, 0)
+}
+
+// The clients that this manager is warned of, fetched one to a page.
+fn warned_of(manager: TestClient) -> List<Text> {
+  var clients = List<Text>(), cursor = ""
+  loop {
+    page = manager.get("/warnings?limit=1&cursor={cursor.percent_encode()}")
+    if page.int_at("items.size") > 0 { clients.push(page.text_at("items.0.client")) }
+    if page.json_at("next") == "null" { return clients }
+    cursor = page.text_at("next")
+  }
+}
+
+type Owner = mia | ned | dismissed
+data Situation { owner: Owner, is_over: Bool }
+type Situations = List<Situation> where it.size <= 5
+
+test "each warning reaches its account's manager, or else every manager" (situations: Situations)
+    with scenarios {
+  with_server(() => {
+    managers = [log_in("mia"), sign_up("ned"), sign_up("oli")]
+    mia = managers[0]
+    for other in managers[1..] { _ = set_role(mia, other, "manager") }
+    var expected: [List<Text>; 2] = [[], []]
+    for situation in situations {
+      Situation { owner, is_over } = situation
+      account = add_account(mia, "Acme", `{"retainer_minutes":60}`)
+      _ = mia.patch(
+        "/clients/{account.id}",
+        json.object().put("account_manager", id_of(managers[Int(owner)])).finish(),
+      )
+      if not is_over { continue }
+      _ = mia.patch("/tickets/{account.ticket}", `{"estimate_minutes":61}`)
+      if owner is not :ned { expected[0].push(account.id) }
+      if owner is not :mia { expected[1].push(account.id) }
+    }
+
+    _ = set_role(mia, managers[2], "staff")
+    expect managers[..2].map(manager => warned_of(manager)) == expected
   })
 }

@@ -225,6 +225,7 @@ pub spec fn State.is_ticket_of(self, client: Str, id: Str) -> Bool {
 
 pub fn State.tickets_of(self, client: Str) -> List<Text> {
   claim every id: Text { result.has(id) == @is_ticket_of(client, id) }
+  claim result.all_distinct(id => id)
 
   @tickets.all_with_key(it => it.client, client).keys()
 }

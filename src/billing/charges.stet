@@ -3,7 +3,7 @@ import json { Json }
 import ./contracts { Contract, Rates }
 import ./sharing { client_seconds, Scrap }
 import ./spans { Span }
-import ./stakes { Stake }
+import ./stakes { Share, Stake }
 
 // Each step from one block's raw time to its charge.
 pub data Charge {
@@ -118,5 +118,20 @@ fn Tariff.office_seconds(self, scrap: Scrap) -> Int {
 
 // The charge for a client's part of some work, if it were done in one block, in office hours.
 pub fn estimate(seconds: Size, contract: Contract, stake: Stake, is_rush: Bool) -> Size {
+  claim result
+    == estimated_minutes(seconds, contract, stake.shares, stake.shares[stake.at].sites, is_rush)
+
   contract.rates(is_rush).charge(contract.round(stake.part_of(seconds), stake.is_shared()), 0)
+}
+
+pub spec fn estimated_minutes(
+  seconds: Int,
+  contract: Contract,
+  shares: [Share],
+  sites: Int,
+  is_rush: Bool,
+) -> Int {
+  part = seconds * sites / max(shares.sum(share => share.sites), 1)
+  contract.rounded(part, shares.size > 1) * (if is_rush { contract.rush_percent } else { 100 })
+    / 100
 }

@@ -52,7 +52,7 @@ pub fn Contract.round(self, seconds: Size, is_shared: Bool) -> Size {
       and (2 * (result - worked) <= @increment_minutes or result == @minimum_minutes)
   }
 
-  claim is_exact or result == max(@to_increment(worked), @minimum_minutes)
+  claim result == @rounded(seconds, is_shared)
 
   minutes = (seconds + 30) / 60
   if minutes == 0 or (is_shared and @shared_work is :exact) { return minutes }
@@ -66,8 +66,10 @@ pub fn Contract.round(self, seconds: Size, is_shared: Bool) -> Size {
   max(steps * step, @minimum_minutes)
 }
 
-// The multiple of the increment just below these minutes, or the one just above.
-spec fn Contract.to_increment(self, minutes: Int) -> Int {
+// The same rule in exact arithmetic, by what's over the last whole increment.
+pub spec fn Contract.rounded(self, seconds: Int, is_shared: Bool) -> Int {
+  minutes = (seconds + 30) / 60
+  if minutes == 0 or (is_shared and @shared_work is :exact) { return minutes }
   over = minutes % @increment_minutes
   goes_up = match @rounding {
     :up => over > 0
@@ -75,7 +77,7 @@ spec fn Contract.to_increment(self, minutes: Int) -> Int {
     :down => false
   }
 
-  minutes - over + if goes_up { @increment_minutes } else { 0 }
+  max(minutes - over + if goes_up { @increment_minutes } else { 0 }, @minimum_minutes)
 }
 
 pub proof fn less_work_never_rounds_to_more(

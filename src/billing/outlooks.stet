@@ -9,6 +9,10 @@ const warning_percent = 80
 pub fn outlook(projected: Size, contract: Contract, consented: Minutes) -> Outlook {
   // The warning comes no later than the retainer is used up.
   claim if projected > 0 and projected >= contract.retainer_minutes { result is not :on_track }
+  claim (result is :on_track) == (projected == 0 or projected * 5 < contract.retainer_minutes * 4)
+  claim (result is :over_retainer | :over_cap) == (projected > contract.retainer_minutes)
+  claim (result is :over_cap)
+    == (contract.hard_cap_minutes is some(cap) and projected > max(cap, consented))
 
   split = caps.split(projected, contract, consented)
   if split.held_minutes > 0 { return :over_cap }
