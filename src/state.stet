@@ -290,10 +290,12 @@ pub fn State.has_timers(self, ticket: Str) -> Bool {
 }
 
 // Whether the timer has a part in any closed month, by its own ticket or one that it overlaps.
-pub fn State.touches_closed_month(self, timer: Timer, now: Second) -> Bool {
-  span = timer.span(now)
+// A running one is taken to run forever, since it would grow into a month that the clock has been
+// set back past.
+pub fn State.touches_closed_month(self, timer: Timer) -> Bool {
+  span = timer.span(spans.last_second)
   (@timers_near(timer.person, span.from, span.to) + [timer]).any(other => {
-    both = other.span(now).overlap(span) else return false
+    both = other.span(spans.last_second).overlap(span) else return false
     @ticket(other.ticket).shares.any(share => @is_closed_during(share.client, both))
   })
 }

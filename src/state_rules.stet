@@ -43,9 +43,7 @@ pub State is saved_state.Stored {
     tx.guard_rule(
       "the timers behind a closed month never change",
       timers.all_changes(before.timers, (_, was, row) => {
-        not [was, row].any(
-          each => each is some(timer) and after.touches_closed_month(timer, tx.now.seconds())
-        )
+        not [was, row].any(each => each is some(timer) and after.touches_closed_month(timer))
       }),
       message: "That would change the work in a month that has been closed.",
     )

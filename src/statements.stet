@@ -165,7 +165,7 @@ fn close(manager: Manager, request: Request, client: Str, month: Month) -> Respo
 
     state.closed_lines.insert(key, ledger.lines(state, client, month, now))
     state.closings.insert(key, Closing { span, closed_by: tx.user_id, closed_at: tx.now })
-    if state.running_timers().any(timer => state.touches_closed_month(timer, now)) {
+    if state.running_timers().any(timer => state.touches_closed_month(timer)) {
       fail error.conflict("a timer from that month is still running", code: "timer_running")
     }
 

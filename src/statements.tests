@@ -1,5 +1,5 @@
 import tasks
-import server/scenarios { Reply, TestClient, wait }
+import server/scenarios { move_clock, Reply, TestClient, wait }
 import ./agency {
   add_account, add_ticket, contact_of, id_of, hire, log_in, log_work, past_work, start_timer,
   stop_timer, with_agency,
@@ -191,5 +191,16 @@ test "work that's logged as the month closes is either charged or refused" {
     expect replies[0].status() == 204
     expect (replies[1].status(), cast.ann.get(path).int_at("billed_minutes")) is (201, 60)
       | (409, 0)
+  })
+}
+
+test "a timer can't start in a closed month, even if the clock is set back" {
+  with_agency(cast => {
+    _ = close_month(cast.mia, february(cast.acme.id))
+    move_clock(0s - 10h)
+    expect start_timer(cast.sam, cast.acme.ticket).status() == 409
+    expect start_timer(cast.sam, cast.bolt.ticket).status() == 201
+    move_clock(10h)
+    expect start_timer(cast.sam, cast.acme.ticket).status() == 201
   })
 }

@@ -4,6 +4,7 @@ import json { Json }
 import server/http { Created, Reply, Request, Response, Staff }
 import server/verbs { Verbs }
 import ./access
+import ./billing/calendar
 import ./billing/spans { Second }
 import ./paging { Page, Paging }
 import ./state { database, longest_timer, restart_grace, State, Timer }
@@ -120,6 +121,11 @@ fn PastWork.to_timer(self, state: State, person: Str, now: Moment) -> Timer {
   error.check(state.tickets.has(@ticket), "there's no such ticket", code: "unknown_ticket")
   from = error.check_field("from", Second.of(@from.seconds()), "is out of range")
   to = error.check_field("to", Second.of(@to.seconds()), "is out of range")
+  error.check(
+    from >= calendar.first_billable_second,
+    "no statement goes back that far",
+    code: "too_early",
+  )
   error.check(from < to, "work has to end after it begins", code: "out_of_order")
   error.check(to <= now.seconds(), "work can't end in the future", code: "in_future")
   error.check(to - from <= longest_timer, "a timer can't be longer than a day", code: "too_long")

@@ -75,3 +75,16 @@ test "once a ticket has timers, its clients and its rate are fixed" {
     expect sam.patch(path, `{"is_done":true}`).status() == 200
   })
 }
+
+test "work is refused if it's too early for any statement to show" {
+  with_agency(cast => {
+    work = past_work(cast.acme.ticket, "01-01T09:00", 15).replace("2027", each("1970", "1971"))
+    expect cast.sam.post("/timers", work).status() == 400
+
+    first = past_work(cast.acme.ticket, "01-02T00:00", 15).replace("2027", "1971")
+    expect cast.sam.post("/timers", first).status() == 201
+    expect cast.ann.get("/clients/{cast.acme.id}/statements/1971-01")
+        .int_at("lines.0.worked_seconds")
+      == 900
+  })
+}

@@ -7,6 +7,9 @@ import ./spans { Span }
 // The years at each end are left out, so that a month is all Seconds in any time zone.
 pub type Month = YearMonth where 1971 <= it.year <= 9998
 
+// 1971-01-02 in UTC, by when the first Month has begun in every time zone.
+pub const first_billable_second = 366 * spans.day_seconds
+
 pub type Weekday = mon | tue | wed | thu | fri | sat | sun
 
 type Weekdays = List<Weekday> where it.size <= 7

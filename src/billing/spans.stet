@@ -3,6 +3,8 @@
 // Seconds since 1970, up to the end of the year 9999.
 pub type Second = Int where 0 <= it <= 253_402_300_799
 
+pub const last_second: Second = 253_402_300_799
+
 // The seconds from `from` up to, but not including, `to`.
 pub data Span { from: Second, to: Second } where from <= to
 
