@@ -15,6 +15,7 @@ fn sample() -> State {
   })
 
   state.tickets.insert("logo", Ticket { title: "Logo", shares: [Share { client: "acme" }] })
+  state.tickets.insert("spare", Ticket { title: "Spare", shares: [Share { client: "acme" }] })
   state.timers.insert("sam's", hour_of("sam", "logo", 2))
   for person in ["ann", "mia"] {
     state.contacts.insert(("acme", person), Contact { added_by: "mia" })
@@ -116,4 +117,34 @@ test "a closed month and its timers never change" {
     :manager,
     state => state.timers.put("new", hour_of("mia", "logo", 1)),
   )
+}
+
+test "a timer always has its ticket, and a ticket its clients" {
+  stray = Ticket { title: "Stray", shares: [Share { client: "nobody" }] }
+  expect not is_allowed("mia", :manager, state => state.tickets.put("new", stray))
+  expect not is_allowed("mia", :manager, state => state.tickets.remove("spare"))
+  expect not is_allowed("mia", :manager, state => state.clients.remove("acme"))
+
+  ticket = each("spare", "nothing")
+  timer = hour_of("mia", ticket, 2)
+  expect is_allowed("mia", :manager, state => state.timers.put("new", Timer {
+    ..timer,
+    to: timer.from,
+  })) == (ticket == "spare")
+}
+
+test "a month's charges are saved just as it closes" {
+  (closes, saves) = (each(false, true), each(false, true))
+  span = calendar.span_of(Zone.new_utc(), first_of(2).year_month())
+  expect (closes == saves) == is_allowed("mia", :manager, state => {
+    if closes {
+      state.closings.put(("acme", first_of(2)), Closing {
+        span,
+        closed_by: "mia",
+        closed_at: Moment.epoch(),
+      })
+    }
+
+    if saves { state.closed_lines.put(("acme", first_of(2)), []) }
+  })
 }

@@ -15,7 +15,19 @@ pub State is saved_state.Stored {
         and amendments.all_changes(before.amendments, (_, _, _) => is_manager)
         and contacts.all_changes(before.contacts, (_, _, _) => is_manager),
     )
-    tx.guard_rule("a month's terms are fixed once it begins", keeps_terms(before, after, tx.now))
+
+    kept_terms =
+      tx.keeps_rule("a month's terms are fixed once it begins", keeps_terms(before, after, tx.now))
+    proved require kept_terms
+
+    // Otherwise a person's time could be assigned to nobody. `keeps_terms` keeps every client.
+    is_linked = tickets.all_changes(before.tickets, (_, _, row) => {
+      row is some(ticket) and ticket.shares.all(share => clients.has(share.client))
+    }) and timers.all_new_values(before.timers, timer => timer.ticket, id => tickets.has(id))
+
+    kept_linked =
+      tx.keeps_rule("a timer always has its ticket, and a ticket its clients", is_linked)
+    proved require kept_linked
 
     // Nobody who works for the agency counts, even if they're listed as a contact.
     by_contact = consents.all_changes(before.consents, ((client, _), _, row) => {
@@ -38,6 +50,11 @@ pub State is saved_state.Stored {
       and closed_lines.all_old_rows(before.closed_lines, _ => false)
     kept_stays_closed = tx.keeps_rule("a closed month's charges never change", stays_closed)
     proved require kept_stays_closed
+
+    is_saved = closings.all_changes(before.closings, (key, _, _) => closed_lines.has(key))
+      and closed_lines.all_changes(before.closed_lines, (key, _, _) => closings.has(key))
+    kept_saved = tx.keeps_rule("a month's charges are saved just as it closes", is_saved)
+    proved require kept_saved
 
     // Otherwise time that one client has been billed for could be assigned again to another.
     tx.guard_rule(

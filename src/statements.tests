@@ -133,7 +133,9 @@ test "closing a month bills nothing that's held, and consent can still follow" {
     (ann, path) = (cast.ann, february(cast.acme.id))
     _ = log_work(cast.sam, cast.acme.ticket, "02-01T09:00", 240)
     expect close_month(cast.sam, path).status() == 403
+    open = ann.get(path)
     for _ in 0..2 { expect close_month(cast.mia, path).status() == 204 }
+    expect ann.get(path).json_at("lines") == open.json_at("lines")
     expect ann.get(path).contains("closed_at") and billed_and_held(ann.get(path)) == (180, 60)
     expect billed_and_held(ann.get(march(cast.acme.id))) == (0, 0)
     _ = ann.put("{path}/consent", up_to(200))
