@@ -25,6 +25,9 @@ pub fn may_see(state: State, caller: SignedIn<Text>, client_id: Str) -> Bool {
 
 // A client that the caller may not see gets 404, as if it didn't exist.
 pub fn client(state: State, caller: SignedIn<Text>, id: Str) -> Client {
+  claim succeeds
+    == (state.clients.has(id) and (caller.role >= 1 or state.contacts.has((id, caller.id))))
+
   error.found(if may_see(state, caller, id) { state.clients.get(id) } else { none })
 }
 

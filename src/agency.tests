@@ -75,13 +75,13 @@ const acme_terms =
 
 const bolt_terms = `{"retainer_minutes":600,"increment_minutes":6,"shared_work":"exact"}`
 
-pub fn with_agency(scene: fn(Agency)) {
-  with_server(() => {
-    mia = log_in("mia")
-    (acme, bolt) = (add_account(mia, "Acme", acme_terms), add_account(mia, "Bolt", bolt_terms))
-    scene(Agency { mia, sam: hire(mia, "sam"), ann: contact_of(mia, acme.id, "ann"), acme, bolt })
-  })
+pub fn new_agency() -> Agency {
+  mia = log_in("mia")
+  (acme, bolt) = (add_account(mia, "Acme", acme_terms), add_account(mia, "Bolt", bolt_terms))
+  Agency { mia, sam: hire(mia, "sam"), ann: contact_of(mia, acme.id, "ann"), acme, bolt }
 }
+
+pub fn with_agency(scene: fn(Agency)) { with_server(() => scene(new_agency())) }
 
 pub fn start_timer(person: TestClient, ticket: Str) -> Reply {
   person.post("/tickets/{ticket}/start", "")

@@ -24,6 +24,7 @@ import ./access { Role }
 import ./accounts
 import ./clients
 import ./people
+import ./privacy
 import ./restarts
 import ./tickets
 import ./timers

@@ -5,8 +5,8 @@ import server/access_test { Customer }
 import server/request_search
 import server/scenarios { Reply }
 import ./agency {
-  add_account, Agency, add_ticket, contact_of, hire, id_of, log_in, log_work, past_work, sign_up,
-  start_timer, stop_timer, with_agency, with_server,
+  add_account, add_client, Agency, add_ticket, contact_of, hire, id_of, log_in, log_work, past_work,
+  sign_up, start_timer, stop_timer, ticket_body, with_agency, with_server,
 }
 
 fn log_hour(cast: Agency, i: Int) -> Reply {
@@ -51,10 +51,12 @@ fn set_up_customer(name: Str) -> Customer {
       .put("new_password", "a longer secret")
       .finish(),
   )
-  _ = worker.patch(
-    "/tickets/{add_ticket(worker, "{name}'s logo", [account.id])}",
-    `{"is_rush":true}`,
-  )
+  logo = "/tickets/{add_ticket(worker, "{name}'s logo", [account.id])}"
+  _ = worker.patch(logo, `{"is_rush":true}`)
+  _ = worker.patch(logo, ticket_body("{name}'s logo", [
+    account.id,
+    add_client(mia, "{name}'s shop", terms),
+  ]))
   _ = mia.put("{path}/contracts/2027-06", terms)
   timer = log_work(worker, account.ticket, "02-01T09:00", 90).text_at("id")
   _ = worker.put("/timers/{timer}", past_work(account.ticket, "02-01T09:00", 60))

@@ -52,10 +52,19 @@ pub data Statement is Json {
 
 fn show(caller: SignedIn<Text>, request: Request, client: Str, month: Month) -> Statement {
   now = Clock.now().seconds()
-  database.read(request, state => {
-    _ = access.client(state, caller, client)
-    statement(state, client, month, now)
-  })
+  database.read(request, state => statement_for(caller, state, client, month, now))
+}
+
+// privacy.stet proves what this gives away, so put any new logic here, and not in `show`.
+pub fn statement_for(
+  caller: SignedIn<Text>,
+  state: State,
+  client: Str,
+  month: Month,
+  now: Second,
+) -> Statement {
+  _ = access.client(state, caller, client)
+  statement(state, client, month, now)
 }
 
 pub fn statement(state: State, client: Str, month: Month, now: Second) -> Statement {

@@ -1,0 +1,76 @@
+// Each scene is played in two worlds, and Acme's contact has to get the same replies in both, from
+// every route.
+import server/scenarios { anonymous, Reply, TestClient }
+import server/two_worlds
+import ./agency {
+  add_account, add_ticket, id_of, log_work, new_agency, sign_up, start_timer, with_server,
+}
+
+with scenarios
+
+// Adds the requests that two_worlds wouldn't find by itself.
+fn pry(edit worlds: two_worlds.Worlds, contact: TestClient, clients: [Text]) {
+  _ = contact.put("/me/password", `{"password":"a wrong one","new_password":"something longer"}`)
+  worlds.also_get(["/clients?limit=1"])
+  for client in clients {
+    _ = contact.put("/clients/{client}/contracts/2027-04", `{"retainer_minutes":77}`)
+    worlds.also_get(["2027-02", "2027-03"].map(month => "/clients/{client}/statements/{month}"))
+  }
+}
+
+test "a contact can't tell that another client exists, or has work, consent or a closed month" {
+  set_time_limit(5m)
+  two_worlds.run(with_server, worlds => {
+    cast = new_agency()
+    (mia, sam) = (cast.mia, cast.sam)
+    cy = sign_up("cy")  // That a name is taken is no secret, but whose contact it is has to be.
+    _ = log_work(sam, cast.acme.ticket, "02-01T09:00", 20)
+    cora = worlds.secretly(owner: mia, outsiders: [cast.ann, anonymous()], () => {
+      account = add_account(mia, "Cora", `{"retainer_minutes":0,"hard_cap_minutes":0}`)
+      path = "/clients/{account.id}"
+      replies = [
+        log_work(sam, account.ticket, "02-01T09:20", 5),
+        mia.put("{path}/contracts/2027-04", `{"retainer_minutes":77}`),
+        mia.put("{path}/contacts/{id_of(cy)}", ""),
+        cy.put("{path}/statements/2027-02/consent", `{"up_to_minutes":999}`),
+        mia.post("{path}/statements/2027-02/close", ""),
+        start_timer(sam, account.ticket),
+      ]
+
+      expect replies.all(reply => reply.status() < 300)
+      mia.get(path)
+    })
+
+    _ = log_work(sam, cast.acme.ticket, "02-01T09:25", 240)
+    _ = log_work(sam, add_ticket(sam, "Logo", [cast.acme.id]), "03-01T08:00", 15)
+    pry(edit worlds, cast.ann, [cast.acme.id, cora.text_at("id")])
+  })
+}
+
+test "a contact can't tell who had the overlapping time, or the rest of a shared fix" {
+  set_time_limit(5m)
+  two_worlds.run(with_server, worlds => {
+    cast = new_agency()
+    (sam, acme) = (cast.sam, cast.acme)
+    cora =
+      add_account(cast.mia, "Cora", `{"retainer_minutes":5,"minimum_minutes":90}`, "Asia/Tokyo")
+    fix = add_ticket(sam, "Upgrade", [acme.id])
+    _ = log_work(sam, acme.ticket, "02-01T09:00", 60)
+    _ = worlds.secretly_either(
+      owner: cast.mia,
+      outsiders: [cast.ann],
+      () => work_alongside(cast, fix, cast.bolt),
+      () => work_alongside(cast, fix, cora),
+    )
+    reply = cast.ann.get("/clients/{acme.id}/statements/2027-02")
+    expect (reply.int_at("lines.0.overlap_seconds"), reply.int_at("lines.1.shared_seconds"))
+      == (900, 600)
+    pry(edit worlds, cast.ann, [acme.id, cast.bolt.id, cora.id])
+  })
+}
+
+fn work_alongside(cast: agency.Agency, fix: Str, other: agency.Account) -> Reply {
+  _ = cast.sam.patch("/tickets/{fix}", agency.ticket_body("Upgrade", [cast.acme.id, other.id]))
+  _ = log_work(cast.sam, fix, "02-02T09:00", 20)
+  log_work(cast.sam, other.ticket, "02-01T09:30", 60)
+}
