@@ -29,3 +29,25 @@ test "an opening time that the clocks skip comes when they jump" {
   expect shown(office.spans_in(zone_named("Europe/Berlin"), march)[3])
     == "2027-03-28T01:00:00.000Z 10"
 }
+
+// The claims take a month's span as given, and pricing supposes that office hours never overlap.
+test "in every time zone, a month has just its own seconds and its own office hours" {
+  set_time_limit(120s)
+  office = OfficeHours { days: Weekday.all, opens: clock("00:00"), closes: clock("23:59") }
+  for name in tzdata.names() {
+    local = zone_named(name)
+    for number in 1..=12 {
+      month = YearMonth { year: 2027, month: number }
+      span = span_of(local, month)
+      edges = [span.from - 1, span.from, span.to - 1, span.to]
+      expect edges.map(at => month_at(local, Moment.from_seconds(at)) == month)
+        == [false, true, true, false]
+
+      var reached = span.from
+      for open in office.spans_in(local, month) {
+        expect reached <= open.from and open.to <= span.to
+        reached = open.to
+      }
+    }
+  }
+}
