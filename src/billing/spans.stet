@@ -39,6 +39,7 @@ pub fn Span.end_day(self) -> Day { @to.ceil_div(day_seconds) }
 // Where the day begins in the span, or else the span's nearer end.
 pub fn Span.start_of_day(self, day: Day) -> Second { (day * day_seconds).clamp(@from, @to) }
 
+// The part of the span that's on this day, which may be empty.
 pub fn Span.on_day(self, day: Day) -> Span {
   Span { from: @start_of_day(day), to: ((day + 1) * day_seconds).clamp(@from, @to) }
 }

@@ -1,0 +1,73 @@
+// Lemmas that tie a month's lines to the work behind them.
+part of ledger
+
+proof fn work_has_the_payers_seconds(
+  work: [Work],
+  state: State,
+  tickets: Set<Text>,
+  client: Str,
+  person: Str,
+  ticket: Str,
+  window: Span,
+  now: Second,
+) {
+  require worklog.is_all_work(work, state, tickets, window, now)
+  require tickets.has(ticket)
+    == (state.tickets.row(ticket) is some(row) and row.shares.any(share => share.client == client))
+  claim part_of_all(work, state, client, person, ticket)
+    == seconds_for_payer(state, person, Payer { client, ticket }, window.from, window.to, now)
+
+  if state.tickets.row(ticket) is some(row)
+      and row.shares.find_where(share => share.client == client) is some(at) {
+    worktime.scraps_hold_the_payers_seconds(
+      state, person, ticket, row.shares, at, window.from, window.to, now,
+    )
+  } else {
+    prove every second in window.from..window.to {
+      worktime.payer(state, person, second, now) != Payer { client, ticket }
+    }
+
+    prove seconds_for_payer(state, person, Payer { client, ticket }, window.from, window.to, now)
+      == 0
+  }
+
+  if work.find_where(each => each.person == person and each.ticket == ticket) is some(i) {
+    prove every j, each in work {
+      j == i or not (each.person == person and each.ticket == ticket)
+    }
+
+    prove part_of_all(work[..i], state, client, person, ticket) == 0
+    prove part_of_all(work[i + 1..], state, client, person, ticket) == 0
+    prove part_of_all(work, state, client, person, ticket)
+      == part_of(work[i], state.tickets.row(ticket), client)
+  } else {
+    prove part_of_all(work, state, client, person, ticket) == 0
+  }
+}
+
+pub proof fn lines_agree(a: State, b: State, client: Str, month: Month, now: Second) {
+  require a.clients.row(client) is not none
+  require a.has_same_account(b, client), has_same_work(a, b, client, now)
+  require lines(a, client, month, now) returns _, lines(b, client, month, now) returns _
+  claim lines(a, client, month, now) == lines(b, client, month, now)
+
+  if a.closed_lines.row((client, month.first_day())) is none {
+    prove lines_by_work(a, client, month, now) returns _
+    prove lines_by_work(b, client, month, now) returns _
+    prove a.client(client) == b.client(client)
+    state.contracts_agree(a, b, client, month)
+    window = calendar.span_of(a.client(client).zone(), month)
+    (in_a, in_b) = (work_for(a, client, window, now), work_for(b, client, window, now))
+    tickets = ticket_ids(a, client)
+    prove every id: Text { tickets.has(id) == ticket_ids(b, client).has(id) }
+    prove worklog.is_all_work(in_a, a, tickets, window, now)
+    prove worklog.is_all_work(in_b, b, ticket_ids(b, client), window, now)
+    prove worklog.is_all_work(in_b, b, tickets, window, now)
+    worklog.work_agrees(a, b, in_a, in_b, tickets, window, now)
+    prove every work in in_a { a.tickets.row(work.ticket) == b.tickets.row(work.ticket) }
+    (from_a, from_b) = (lines_by_work(a, client, month, now), lines_by_work(b, client, month, now))
+    prove from_a.size == from_b.size
+    prove every i in 0..from_a.size { from_a[i] == from_b[i] }
+    prove from_a == from_b
+  }
+}
