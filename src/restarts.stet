@@ -29,6 +29,8 @@ pub fn a_restart_changes_no_statement(
   prove state.timers.row(restart.id) == first and first.to == restart.stop
   prove timers.has_timer_to(state, was.person, was.ticket, restart.stop)
   rest = timers.save_start(edit state, restart.new_id, was.person, was.ticket, restart.start)
+
+  // The two timers meet, so between them they cover the same seconds as the unbroken one.
   prove rest.from == restart.stop
   prove state.timers.row(restart.id) == first and state.timers.row(restart.new_id) == rest
   prove every person: Text {

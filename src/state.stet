@@ -236,7 +236,6 @@ pub fn State.contract(self, client: Str, month: Month) -> Contract {
   // The dates are compared here, since a proof doesn't know what order a table keeps them in.
   amended = @amendments.all().under(client).to_list()
   prove every (key, _) in amended { key.0 == client }
-  prove every (key, terms) in amended { @amendments.row((client, key.1)) == terms }
   prove every day: Date {
     if @amendments.row((client, day)) is not none {
       any each in amended { each.0 == (client, day) }
@@ -246,7 +245,6 @@ pub fn State.contract(self, client: Str, month: Month) -> Contract {
   begun = amended.filter(((key, _)) => key.1 <= month.first_day())
   latest = begun.max_by(((key, _)) => key.1) else return @client(client).first_contract
   prove @amendments.row((client, latest.0.1)) == latest.1 and latest.0.1 <= month.first_day()
-  prove every each in begun { each.0.1 <= latest.0.1 }
   latest.1
 }
 

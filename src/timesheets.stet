@@ -99,7 +99,6 @@ fn Timesheet.add_stretch(edit self, state: State, stretch: Stretch) {
 
   scraps = sharing.scraps_of(stretch)
   for i, scrap in scraps {
-    invariant @assigned() == (old self).assigned() + scraps[..i].sum(ticket_seconds)
     invariant every client: Text {
       @seconds_of(client)
         == (old self).seconds_of(client)

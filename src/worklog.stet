@@ -50,7 +50,6 @@ pub fn stretches_on(
   prove every i, stretch in stretches {
     worktime.is_cut(state, person, window.from, stretch.span.from, now)
   } by {
-    prove running_at(state, person, stretch.span.from, now) == stretch.tickets
     prove i == 0
       or running_at(state, person, stretch.span.from - 1, now) == stretches[i - 1].tickets
   }
@@ -82,12 +81,8 @@ pub fn work_on(state: State, tickets: Set<Text>, window: Span, now: Second) -> L
   var found = List<Work>()
   days = days_worked(state, tickets, window, now)
   people = days.keys().sorted()
-  prove people.strictly_sorted((a, b) => a < b)
   for i, person in people {
     invariant found.strictly_sorted(precedes)
-    invariant every work in found {
-      tickets.has(work.ticket) and work.is_right(state, window, now)
-    }
 
     invariant every work in found { i == people.size or work.person < people[i] }
     invariant every done in 0..i {
@@ -331,8 +326,6 @@ proof fn skip_idle_time(
       scraps_on(state, person, ticket, start, to, now)
         == scraps_on(state, person, ticket, start, from, now)
     }
-  } by {
-    worktime.idle_time_adds_no_scrap(state, person, ticket, start, from, to, now)
   }
 }
 
@@ -449,9 +442,6 @@ pub proof fn work_agrees(
   } by {
     worktime.scraps_agree(a, b, person, ticket, window.from, window.to, now)
   }
-
-  prove every work in in_a { in_b.has(work) }
-  prove every work in in_b { in_a.has(work) }
 
   same_members_sorted(in_a, in_b, precedes)
 }

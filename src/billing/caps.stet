@@ -60,9 +60,6 @@ pub fn split_each(charges: [Size], contract: Contract, consented: Minutes) -> Li
     invariant splits.sum(each => each.held_minutes) == before.held_minutes
     invariant before.billed_minutes() + before.held_minutes == total
 
-    invariant splits.sum(each => each.included_minutes + each.overage_minutes)
-      == before.billed_minutes()
-
     total += minutes
     after = split(total, contract, consented)
     splits.push(Split {

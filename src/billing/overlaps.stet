@@ -200,10 +200,4 @@ proof fn ends_in_window(stretches: [Stretch], runs: [Run], window: Span, i: Int)
 pub proof fn untangling_is_end_to_end(stretches: [Stretch], runs: [Run], window: Span) {
   require is_untangling(stretches, runs, window.from, window.to)
   claim are_end_to_end(stretches, window)
-
-  prove every i in 0..stretches.size { stretches[i].span.to <= window.to } by {
-    ends_in_window(stretches, runs, window, i)
-  }
-
-  prove every i in 0..stretches.size { stretches[i].span.from >= window.from }
 }

@@ -45,7 +45,6 @@ pub fn scraps_of(stretch: Stretch) -> List<Scrap> {
       scraps.sum(ticket_seconds) == below(span.to, i, of) - below(span.from, i, of)
     }
 
-    proof a_seat_is_fair(span.from, span.to, i, of)
     scraps.push(Scrap { span, seat: Seats { from: i, to: i + 1, of } })
   }
 
@@ -128,18 +127,7 @@ pub proof fn a_second_goes_to_one_client(
     == dealt_before(second, seat, of, shares, at) + if is_theirs { 1 } else { 0 }
 
   turns = below(second, seat + 1, of) - below(second, seat, of)
-  prove turns == second / of + if second % of > seat { 1 } else { 0 }
   prove below(second + 1, seat + 1, of) - below(second + 1, seat, of)
     == turns + if second % of == seat { 1 } else { 0 }
   stakes.a_card_goes_to_its_holder(second / of, shares, at)
-}
-
-proof fn a_seat_is_fair(from: Second, to: Second, seat: Int, of: Int) {
-  require 0 <= seat < of
-
-  spec dealt = below(to, seat + 1, of)
-    - below(to, seat, of)
-    - below(from, seat + 1, of)
-    + below(from, seat, of)
-  claim (dealt * of - (to - from)).abs() < of
 }

@@ -93,8 +93,6 @@ pub proof fn a_card_goes_to_its_holder(card: Int, shares: [Share], at: Int) {
   if shares.size > 1 {
     (half, first) = (shares.size / 2, to_first_half(card, shares))
     prove sites_in(shares) == sites_in(shares[..half]) + sites_in(shares[half..])
-    a_halving_is_fair(card, card + 1, sites_in(shares[..half]), sites_in(shares))
-    prove first <= to_first_half(card + 1, shares) <= first + 1
     if at < half {
       a_card_goes_to_its_holder(first, shares[..half], at)
     } else {
@@ -129,8 +127,6 @@ pub proof fn dealing_is_fair(from: Int, to: Int, shares: [Share], at: Int, halvi
     (half, all) = (shares.size / 2, sites_in(shares))
     (first, second) = (shares[..half], shares[half..])
     (low, high) = (to_first_half(from, shares), to_first_half(to, shares))
-    prove all == sites_in(first) + sites_in(second)
-    a_halving_is_fair(from, to, sites_in(first), all)
     if at < half {
       dealing_is_fair(low, high, first, at, halvings - 1)
       errors_add(dealt, high - low, to - from, shares[at].sites, sites_in(first), all, halvings - 1)
@@ -154,16 +150,6 @@ spec fn is_near(dealt: Int, cards: Int, sites: Int, of: Int, error: Int) -> Bool
   -error * of <= dealt * of - cards * sites <= error * of
 }
 
-proof fn a_halving_is_fair(from: Int, to: Int, sites: Int, of: Int) {
-  require from >= 0, to >= 0, 0 < sites < of
-
-  spec low = from * sites / of
-  spec high = to * sites / of
-  claim 0 <= low <= from and 0 <= high <= to
-  claim is_near(high - low, to - from, sites, of, 1)
-  claim is_near(to - from - (high - low), to - from, of - sites, of, 1)
-}
-
 proof fn errors_add(
   dealt: Int,
   passed_on: Int,
@@ -176,8 +162,4 @@ proof fn errors_add(
   require 0 < own <= half <= all
   require is_near(passed_on, cards, half, all, 1), is_near(dealt, passed_on, own, half, error)
   claim is_near(dealt, cards, own, all, error + 1)
-
-  prove -error * half * all <= (dealt * half - passed_on * own) * all <= error * half * all
-  prove -half * all <= (passed_on * all - cards * half) * own <= half * all
-  prove -(error + 1) * all * half <= (dealt * all - cards * own) * half <= (error + 1) * all * half
 }

@@ -36,10 +36,7 @@ proof fn work_has_the_payers_seconds(
       j == i or not (each.person == person and each.ticket == ticket)
     }
 
-    prove part_of_all(work[..i], state, client, person, ticket) == 0
     prove part_of_all(work[i + 1..], state, client, person, ticket) == 0
-    prove part_of_all(work, state, client, person, ticket)
-      == part_of(work[i], state.tickets.row(ticket), client)
   } else {
     prove part_of_all(work, state, client, person, ticket) == 0
   }
@@ -60,7 +57,6 @@ pub proof fn lines_agree(a: State, b: State, client: Str, month: Month, now: Sec
     (in_a, in_b) = (work_for(a, client, window, now), work_for(b, client, window, now))
     tickets = ticket_ids(a, client)
     prove every id: Text { tickets.has(id) == ticket_ids(b, client).has(id) }
-    prove worklog.is_all_work(in_a, a, tickets, window, now)
     prove worklog.is_all_work(in_b, b, ticket_ids(b, client), window, now)
     prove worklog.is_all_work(in_b, b, tickets, window, now)
     worklog.work_agrees(a, b, in_a, in_b, tickets, window, now)
@@ -68,6 +64,5 @@ pub proof fn lines_agree(a: State, b: State, client: Str, month: Month, now: Sec
     (from_a, from_b) = (lines_by_work(a, client, month, now), lines_by_work(b, client, month, now))
     prove from_a.size == from_b.size
     prove every i in 0..from_a.size { from_a[i] == from_b[i] }
-    prove from_a == from_b
   }
 }

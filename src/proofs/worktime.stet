@@ -20,13 +20,7 @@ pub proof fn steady_time_adds_up(
   if from < to {
     steady_time_adds_up(state, person, client, tickets, start, from, to - 1, now)
     one_more_second(state, person, client, tickets.size, from, to - 1, now)
-  } else {
-    no_time_deals_nothing(state, client, tickets, tickets.size, from)
   }
-}
-
-proof fn no_time_deals_nothing(state: State, client: Str, tickets: [Text], count: Int, at: Int) {
-  claim dealt_to_client(state, client, tickets, count, at, at) == 0
 }
 
 proof fn one_more_second(
@@ -76,8 +70,6 @@ pub proof fn steady_work_adds_up(
 
   if from < to {
     steady_work_adds_up(state, person, tickets, start, from, to - 1, now)
-    prove running_at(state, person, to - 1, now) == tickets
-    prove if tickets.size > 0 { is_timing(state, person, tickets[0], to - 1, now) }
     prove is_working(state, person, to - 1, now) == not tickets.is_empty()
   }
 }
@@ -98,12 +90,8 @@ pub proof fn a_stretch_adds_its_scrap(
     == scraps_on(state, person, ticket, start, stretch.span.from, now)
       + scrap_in(stretch, ticket, until)
 
-  prove running_at(state, person, until - 1, now) == stretch.tickets
-
   if until - 1 > stretch.span.from {
     a_stretch_adds_its_scrap(state, person, ticket, stretch, start, until - 1, now)
-    prove running_at(state, person, until - 2, now) == stretch.tickets
-    prove not is_cut(state, person, start, until - 1, now)
   }
 }
 
@@ -124,7 +112,6 @@ pub proof fn idle_time_adds_no_scrap(
 
   if from < to {
     idle_time_adds_no_scrap(state, person, ticket, start, from, to - 1, now)
-    prove not running_at(state, person, to - 1, now).has(ticket)
   }
 }
 
