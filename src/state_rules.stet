@@ -28,6 +28,9 @@ pub State is saved_state.Stored {
     kept_linked =
       tx.keeps_rule("a timer always has its ticket, and a ticket its clients", is_linked)
     proved require kept_linked
+    if not tx.skips_proof {
+      proved require if before.has_every_timers_ticket() { after.has_every_timers_ticket() }
+    }
 
     // Nobody who works for the agency counts, even if they're listed as a contact.
     by_contact = consents.all_changes(before.consents, ((client, _), _, row) => {
@@ -88,6 +91,8 @@ pub State is saved_state.Stored {
     )
   }
 }
+
+pub proof fn a_new_state_has_every_timers_ticket() { claim State {}.has_every_timers_ticket() }
 
 fn keeps_terms(before: State, after: State, now: Moment) -> Bool {
   keeps_first = after.clients.all_changes(before.clients, (_, was, row) => {
