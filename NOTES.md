@@ -8,6 +8,7 @@
 - **What does a hard cap count?** Charged minutes, after rounding and rates.
 - **How does a warning reach a manager?** They ask for it, at `GET /warnings`. The service sends no mail.
 - **Who vouches for a client's contact?** A manager. The service can't tell if that's really the manager's own second account, so it records who added each contact and who gave each consent.
+- **What may a client learn of work for others?** Showing how raw time became billed time tells them how many of their ticket's seconds went to other tickets and to other clients. From those they can work out about how many tickets ran, and how many sites share a fix, but not whose. All of a shared ticket's clients see its title, so staff shouldn't name one there.
 
 ## Rules that must always hold
 1. Before rounding, the time assigned to clients equals the time that the person really worked.
@@ -19,7 +20,6 @@
 
 ## Other rules
 - Times count in whole seconds. Two of a person's timers on one ticket count once.
-- A client's part of each unbroken scrap of a shared ticket is within 8 seconds of their exact proportion, or 1 second if it has two clients.
 - Work that's entered or corrected by hand is taken as written, so a gap in it stays a gap. It can't end in the future, or begin before 1971-01-02.
 - A running timer counts up to now. After 24 hours it can't just be stopped, and has to be corrected or deleted.
 - A person may start 200 timers in a UTC day, and have 50 running, one for each ticket.
@@ -33,4 +33,4 @@
 - A month can be closed a minute after it ends, once no running timer affects it, and can't be reopened. After that, a timer that has a part in it, or overlaps work that has, can't be added, changed or deleted.
 - A forecast supposes that what's left of every open estimate is worked this month, in office hours. The first warning comes at 80% of the retainer.
 - Whoever adds a client is its first account manager. If an account manager loses their role, every manager gets their warnings.
-- Nobody is both a contact and on the agency's staff. Nobody changes their own role, and no account is deleted.
+- Nobody is both a contact and on the agency's staff. Nobody changes their own role, and no account is deleted. Anyone can find out that an account's name is taken.

@@ -27,6 +27,8 @@ Those two settings add the first manager. `HOST` (127.0.0.1), `PORT` (8080) and 
 
 The statement shows 80 minutes rounded to 90, of which 22 are after hours. That's a charge of 101: 60 included, 30 overage and 11 held.
 
+Builds from before 2027-01-08 divided a shared ticket's seconds differently. Before you upgrade from one, close each month for all of its clients or for none, or the parts that were saved and those still open may not add up.
+
 ## Routes
 
 Anyone can sign up, but sees nothing until a manager gives them a role or makes them a client's contact. Names aren't verified, so ask a person for their id first. A manager can do all that staff can.
@@ -72,20 +74,26 @@ A month is written `2027-01`. Lists take `limit` and `cursor`, and return `items
 
 ## How sure it is
 
-**Proved,** for every call that returns:
-- Untangling, sharing and joining each keep the total: none loses a second that was worked, or adds one.
-- Stopping a timer and restarting it from the same second gives exactly the same untangled time.
-- A statement never bills more than its contract's hard cap, or the total that the client consented to for that month if that's higher.
-- Only an account that's the client's contact, and has no role at the agency, can save a consent. No consent is lowered.
-- Rounding moves a block's whole minutes by less than one increment, unless it's to the minimum.
-- The charges that were saved when a month closed are never edited or removed.
+The numbers are those of the rules in NOTES.md. A proof covers every call that returns, and takes the store's word for what its tables hold. That nothing panics is only tested, and so is the code around each proved function: signing in, passing it the real caller and time, and writing its answer as JSON.
 
-**Checked at every write:** who may change a client or a timer, that a month's terms are fixed once it begins, and that no timer behind a closed month changes.
+| Rule | Proved | Where the proof stops |
+|-|-|-|
+| 1. Time | Each second that a person's stored timers cover is assigned to just one client, of a ticket that was running, and no other second is. A timesheet and an open month's statement have exactly the seconds that are assigned to each client. One month ends where the next begins. | That a month begins at the client's midnight is tested, for 2027 in every time zone. A closed month relies on the checks below. |
+| Fair shares | Tickets that run together get equal time to within a second. A client's part of a ticket's time is within 8 seconds of their proportion of its sites, or 1 second if it has two clients. | Those bounds are for each scrap, which ends when the running tickets change, and at midnight in UTC. Many scraps' errors can add up. |
+| Prices | A statement has the client's contract for its month. Each line of an open month is rounded and rated exactly as that says, given its seconds. The lines add up to the totals. | Which scraps make one block, and which seconds are after hours, are only tested. |
+| 2. Restarts | After a stop and a restart within 60 seconds, every client's statement is just what it would have been if the timer had been left running. | It supposes that nothing else is saved during the pause, that the clock isn't set back, and that the quota allows the new timer. |
+| 3. Caps | A statement never bills more than the hard cap, or the total that the client consented to for that month if that's higher, and holds just the rest. Only an account that's the client's contact, and has no role at the agency, can save a consent. No consent is lowered, and no route changes the terms of a month that has begun. | It can't know who is behind a contact's account. That the latest work is what's held is only tested. |
+| 4. Closing | A month's charges are saved as it closes. They're never edited or removed, and they're what its statement shows. | That the charges which are saved are those it showed while open is only tested. |
+| 5. Warnings | A forecast is this month's charges, plus the client's part of what's left of each open estimate. It calls for a warning just when that's above zero and at least 80% of the retainer. The warning is for the account's manager, or for every manager if that one has lost the role. | That the pages of `GET /warnings` leave out no client is only tested. |
+| 6. Privacy | A contact's request for any statement gets the same reply or refusal, whatever other clients' contracts, consents, closed months, own tickets and separate work are. It can depend on them only through the tickets that they share, and through which tickets a person had running alongside the contact's. | The other routes are only tested, and so is that a statement doesn't show whose the shared or overlapping time was. How long a reply takes isn't covered at all. |
 
-**Only tested:**
-- Finding the timers and passing them through those steps. Generated timers are compared with a model that goes second by second, and show that statements add up to the time worked, and that a restart changes none of them.
-- That a restart within a minute begins at the second of the stop.
-- That parts are equal, which scraps are joined, the direction of rounding, rates, time zones, and which contract a month gets.
-- Forecasts and warnings, who can see what, and surviving crashes and retries.
+It's also proved that no route leaves a timer without its ticket, or a ticket without its clients. src/worktime.stet defines the terms that the claims about time use.
+
+**Checked at every write,** and not proved: who may change a client or a timer, the quotas on timers, that a ticket's clients and rush flag are fixed while it has timers, and that no timer behind a closed month changes.
+
+**How the rest is tested:**
+- Statements' lines, timesheets and forecasts are compared with a model that goes second by second. It has generated contracts, running and day-long timers, and a month's end in three time zones.
+- Scenes are played in two worlds that differ only in another client's affairs, and a contact has to get the same replies in both.
+- Every route is tried by every kind of caller, and logging work is tried with crashes and retries.
 
 With 50 people, 200 clients and 22,000 timers in a month, a statement takes under 10 ms, and the warnings for all 200 clients take about half a second.

@@ -3,14 +3,15 @@
 // and access.stet says who may do what.
 //
 // What must never happen, and what stops it:
-// - Time is lost or assigned twice. See the claims in billing's overlaps, sharing and charges.
-// - A restart raises a charge. See `a_restart_changes_nothing`, and `starting_second` in
-//   timers.stet.
-// - Work beyond a cap is billed without consent. See the claim on `statement`, and `State.rules`.
+// - Time is lost or assigned twice. See the claims on `ledger.lines` and `timesheet`, whose terms
+//   are in worktime.stet.
+// - One client pays for another's part of a shared fix. See `sharing_is_fair`.
+// - A restart raises a charge. See restarts.stet.
+// - Work beyond a cap is billed without consent. See the claims on `statement`, and `State.rules`.
 // - A closed month changes. `State.rules` refuses that, whichever route tries.
-// - A retainer is used up with no warning. See the claim on `outlook`.
-// - A contact sees another client. Their routes go through access.stet, and main.tests tries them
-//   all.
+// - A retainer is used up with no warning. See the claims on `forecast` and `warning_for`.
+// - A contact sees another client. Their routes go through access.stet. privacy.stet has the proof
+//   for statements, and privacy.tests and main.tests try every route.
 
 import cores
 import settings

@@ -95,26 +95,6 @@ pub proof fn a_stretch_adds_its_scrap(
   }
 }
 
-pub proof fn idle_time_adds_no_scrap(
-  state: State,
-  person: Str,
-  ticket: Str,
-  start: Second,
-  from: Second,
-  to: Second,
-  now: Second,
-) {
-  require start <= from <= to,
-    every second in from..to { not is_timing(state, person, ticket, second, now) }
-  decreases to
-  claim scraps_on(state, person, ticket, start, to, now)
-    == scraps_on(state, person, ticket, start, from, now)
-
-  if from < to {
-    idle_time_adds_no_scrap(state, person, ticket, start, from, to - 1, now)
-  }
-}
-
 // A client's part of a ticket's scraps is just the seconds that they're the payer of.
 pub proof fn scraps_hold_the_payers_seconds(
   state: State,
