@@ -1,5 +1,5 @@
 #!/usr/bin/env python3
-"""Runs the built server on a large agency's month, and on the most that one person may log."""
+"""Runs the built server on a large agency's month, on years of history, and on the most that one person may log."""
 import http.client, json, os, random, subprocess, time
 from concurrent.futures import ThreadPoolExecutor
 from datetime import datetime, timedelta, timezone
@@ -52,9 +52,10 @@ def add_client(number):
     return call(mia, "POST", "/clients", {"name": f"Client {number}", "contract": contract})["id"]
 
 
-def add_ticket(clients):
+def add_ticket(clients, estimate_minutes=600):
     shares = [{"client": client, "sites": 1 + i % 3} for i, client in enumerate(clients)]
-    return call(mia, "POST", "/tickets", {"title": "t" * 200, "shares": shares, "estimate_minutes": 600})["id"]
+    ticket = {"title": "t" * 200, "shares": shares, "estimate_minutes": estimate_minutes}
+    return call(mia, "POST", "/tickets", ticket)["id"]
 
 
 def log_work(entry):
@@ -93,6 +94,15 @@ try:
         for person in people for day in range(22) for _ in range(20)
     ])
     check_month("a large agency", people, clients)
+
+    # For the two years before that, everyone spent ten minutes a day on upkeep for all the clients.
+    upkeep = add_ticket(clients, estimate_minutes=1_000_000)
+    in_parallel(log_work, [(person, upkeep, -day, 9 * 3600, 600) for person in people for day in range(1, 731)])
+    began = time.monotonic()
+    warnings = timed("years of upkeep, warnings", mia, "GET", "/warnings?limit=200")
+    assert time.monotonic() - began < 10
+    assert len(warnings["items"]) == 200
+    assert warnings["items"][0] == call(mia, "GET", f"/clients/{warnings['items'][0]['client']}/forecast")
 
     # One person uses their whole quota every day, and each timer overlaps as many others as it can.
     juggler, client = hire("juggler"), add_client(200)
