@@ -43,18 +43,29 @@ fn show(_: Staff<Text>, request: Request, client: Str) -> Forecast {
   })
 }
 
-// The forecasts that need attention, among the caller's own accounts. If an account's manager is no
-// longer a manager, its warnings go to them all.
 fn list_warnings(manager: Manager, request: Request, wanted: Paging) -> Page<Forecast> {
   now = Clock.now()
   people = database.members()
-  database.read(request, state => {
-    page = state.clients.all().page(wanted.cursor, wanted.limit, (id, _) => {
-      warning_for(manager.caller.id, people, state, id, now)
-    })
+  database.read(request, state => warnings(manager.caller.id, people, state, wanted, now))
+}
 
-    Page { items: page.items, next: page.next }
+// The forecasts that need attention, among the manager's own accounts. If an account's manager is
+// no longer a manager, its warnings go to them all.
+fn warnings(
+  manager: Str,
+  people: Members,
+  state: State,
+  wanted: Paging,
+  now: Moment,
+) -> Page<Forecast> {
+  // A ticket's history has no end, so it's read once, however many clients share the ticket.
+  claim seconds_by_ticket.calls.size <= 1
+
+  page = state.clients.all().page(wanted.cursor, wanted.limit, (id, _) => {
+    warning_for(manager, people, state, id, now)
   })
+
+  Page { items: page.items, next: page.next }
 }
 
 fn warning_for(manager: Str, people: Members, state: State, id: Str, now: Moment) -> Forecast? {
