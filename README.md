@@ -96,4 +96,4 @@ It's also proved that no route leaves a timer without its ticket, or a ticket wi
 - Scenes are played in two worlds that differ only in another client's affairs, and a contact has to get the same replies in both.
 - Every route is tried by every kind of caller, and logging work is tried with crashes and retries.
 
-With 50 people, 200 clients and 22,000 timers in a month, a statement takes under 10 ms, and the warnings for all 200 clients take about half a second.
+With 50 people, 200 clients and 22,000 timers in a month, a statement takes about 10 ms. The warnings for all 200 clients take a few seconds, after two years in which everyone worked daily on one ticket for them all. They read every timer of each open ticket that has an estimate, and run out of memory at a little over a million of those, so mark finished tickets done.

@@ -13,7 +13,7 @@ import ./billing/sharing { ticket_seconds }
 import ./billing/spans { Second, Span }
 import ./ledger
 import ./paging { Page, Paging }
-import ./state { database, State }
+import ./state { Client, database, State }
 import ./worklog { Work }
 
 pub fn add_routes(edit router: http.Router<Text>) {
@@ -39,8 +39,14 @@ fn show(_: Staff<Text>, request: Request, client: Str) -> Forecast {
   now = Clock.now()
   database.read(request, state => {
     _ = error.found(state.clients.get(client))
-    forecast(state, client, now)
+    forecast_alone(state, client, now)
   })
+}
+
+fn forecast_alone(state: State, id: Str, now: Moment) -> Forecast {
+  claim before forecast(_, _, given, _) { is_time_spent(given, state, now.seconds()) }
+
+  forecast(state, id, time_spent(state, [id], now.seconds()), now)
 }
 
 fn list_warnings(manager: Manager, request: Request, wanted: Paging) -> Page<Forecast> {
@@ -49,8 +55,7 @@ fn list_warnings(manager: Manager, request: Request, wanted: Paging) -> Page<For
   database.read(request, state => warnings(manager.caller.id, people, state, wanted, now))
 }
 
-// The forecasts that need attention, among the manager's own accounts. If an account's manager is
-// no longer a manager, its warnings go to them all.
+// The forecasts that need attention, among the accounts that the manager answers for.
 fn warnings(
   manager: Str,
   people: Members,
@@ -60,42 +65,56 @@ fn warnings(
 ) -> Page<Forecast> {
   // A ticket's history has no end, so it's read once, however many clients share the ticket.
   claim seconds_by_ticket.calls.size <= 1
+  claim before forecast(_, _, given, _) { is_time_spent(given, state, now.seconds()) }
 
+  accounts = state.clients.all().keys().filter(id => answers_for(manager, people, state.client(id)))
+  spent = time_spent(state, accounts, now.seconds())
   page = state.clients.all().page(wanted.cursor, wanted.limit, (id, _) => {
-    warning_for(manager, people, state, id, now)
+    warning_for(manager, people, state, id, spent, now)
   })
 
   Page { items: page.items, next: page.next }
 }
 
-fn warning_for(manager: Str, people: Members, state: State, id: Str, now: Moment) -> Forecast? {
+// If an account's manager is no longer a manager, its warnings go to them all.
+fn answers_for(manager: Str, people: Members, client: Client) -> Bool {
+  client.account_manager == manager or not access.is_manager(people, client.account_manager)
+}
+
+fn warning_for(
+  manager: Str,
+  people: Members,
+  state: State,
+  id: Str,
+  spent: Spent,
+  now: Moment,
+) -> Forecast? {
   spec theirs = state.client(id).account_manager
   spec is_responsible = manager == theirs or people.get(theirs)?.role != Role.manager.rank
   claim if is_responsible {
-    if forecast(state, id, now).outlook is :on_track {
+    if forecast(state, id, spent, now).outlook is :on_track {
       result is none
     } else {
-      result == forecast(state, id, now)
+      result == forecast(state, id, spent, now)
     }
   } else {
     result is none
   }
 
-  owner = state.client(id).account_manager
-  if owner != manager and access.is_manager(people, owner) { return none }
-  found = forecast(state, id, now)
+  if not answers_for(manager, people, state.client(id)) { return none }
+  found = forecast(state, id, spent, now)
   if found.outlook is :on_track { none } else { some(found) }
 }
 
 // Supposes that every open ticket will be finished this month.
-fn forecast(state: State, id: Str, now: Moment) -> Forecast {
+fn forecast(state: State, id: Str, spent: Spent, now: Moment) -> Forecast {
   claim result.client == id and result.month == calendar.month_at(state.client(id).zone(), now)
 
   spec terms = state.contract(id, result.month)
   claim result.retainer_minutes == terms.retainer_minutes
   claim result.charged_minutes
     == ledger.lines(state, id, result.month, now.seconds()).sum(line => line.charge.charged_minutes)
-  claim result.estimated_minutes == remaining_estimates(state, id, terms, now.seconds())
+  claim result.estimated_minutes == remaining_estimates(state, id, terms, spent)
   claim result.projected_minutes == result.charged_minutes + result.estimated_minutes
   claim (result.outlook is :on_track)
     == (result.projected_minutes == 0 or result.projected_minutes * 5 < terms.retainer_minutes * 4)
@@ -110,7 +129,7 @@ fn forecast(state: State, id: Str, now: Moment) -> Forecast {
   contract = state.contract(id, month)
   charged_minutes =
     ledger.lines(state, id, month, now.seconds()).sum(line => line.charge.charged_minutes)
-  estimated_minutes = remaining_estimates(state, id, contract, now.seconds())
+  estimated_minutes = remaining_estimates(state, id, contract, spent)
   projected_minutes = charged_minutes + estimated_minutes
 
   Forecast {
@@ -128,22 +147,20 @@ fn forecast(state: State, id: Str, now: Moment) -> Forecast {
 
 // What the client would be charged for the rest of their open tickets. Work in any month counts
 // against an estimate, and one ticket's overrun doesn't shrink another's.
-fn remaining_estimates(state: State, client: Str, contract: Contract, now: Second) -> Int {
-  spec done =
-    worklog.work_on(state, Set.of(open_tickets(state, client)), Span { from: 0, to: now }, now)
+fn remaining_estimates(state: State, client: Str, contract: Contract, spent: Spent) -> Int {
+  claim every id in open_tickets(state, client) { spent.has(id) }
   claim result >= 0
   claim result
-    == open_tickets(state, client).sum(id => rest_of_estimate(state, id, client, contract, done))
+    == open_tickets(state, client).sum(id => rest_of_estimate(state, id, client, contract, spent))
 
   open = open_tickets(state, client)
-  spent = seconds_by_ticket(worklog.work_on(state, Set.of(open), Span { from: 0, to: now }, now))
   var total = 0
   for i, id in open {
     invariant total >= 0
-      and total == open[..i].sum(each => rest_of_estimate(state, each, client, contract, done))
+      and total == open[..i].sum(each => rest_of_estimate(state, each, client, contract, spent))
 
     ticket = state.ticket(id)
-    left = max(ticket.estimate_minutes * 60 - (spent.get(id) else 0), 0)
+    left = max(ticket.estimate_minutes * 60 - spent[id], 0)
     total += charges.estimate(left, contract, ticket.stake_of(client), ticket.is_rush)
   }
 
@@ -155,11 +172,11 @@ spec fn rest_of_estimate(
   id: Str,
   client: Str,
   contract: Contract,
-  done: [Work],
+  spent: Spent,
 ) -> Int {
   ticket = state.tickets.row(id) else return 0
   at = ticket.shares.find_where(share => share.client == client) else return 0
-  left = max(ticket.estimate_minutes * 60 - seconds_spent(done, id), 0)
+  left = max(ticket.estimate_minutes * 60 - (spent.get(id) else 0), 0)
   charges.estimated_minutes(left, contract, ticket.shares, ticket.shares[at].sites, ticket.is_rush)
 }
 
@@ -178,14 +195,44 @@ fn open_tickets(state: State, client: Str) -> List<Text> {
   })
 }
 
-fn seconds_by_ticket(done: [Work]) -> Map<Text, Int> {
-  claim every id: Text { (result.get(id) else 0) == seconds_spent(done, id) }
+// The seconds that have gone to some tickets so far, by each one's id.
+type Spent = Map<Text, Int>
 
-  var spent = Map<Text, Int>()
+// Reads the whole history of these clients' open tickets.
+fn time_spent(state: State, clients: [Text], now: Second) -> Spent {
+  claim is_time_spent(result, state, now)
+  claim every client in clients {
+    every id in open_tickets(state, client) { result.has(id) }
+  }
+
+  var tickets = Set<Text>()
+  for client in clients { tickets.extend(open_tickets(state, client)) }
+  seconds_by_ticket(tickets, worklog.work_on(state, tickets, Span { from: 0, to: now }, now))
+}
+
+// Whether each of its tickets has the seconds of all the work that has been done on it.
+spec fn is_time_spent(spent: Spent, state: State, now: Second) -> Bool {
+  any tickets: Set<Text> {
+    any done: List<Work> {
+      worklog.is_all_work(done, state, tickets, Span { from: 0, to: now }, now)
+        and every id, seconds in spent { tickets.has(id) and seconds == seconds_spent(done, id) }
+    }
+  }
+}
+
+fn seconds_by_ticket(tickets: Set<Text>, done: [Work]) -> Spent {
+  claim every id: Text {
+    result.get(id) == if tickets.has(id) { some(seconds_spent(done, id)) } else { none }
+  }
+
+  var spent = Spent()
+  for id in tickets { spent[id] = 0 }
   for i, work in done {
-    invariant every id: Text { (spent.get(id) else 0) == seconds_spent(done[..i], id) }
+    invariant every id: Text {
+      spent.get(id) == if tickets.has(id) { some(seconds_spent(done[..i], id)) } else { none }
+    }
 
-    spent.get_or_insert(work.ticket, 0) += work.scraps.sum(scrap => scrap.seconds())
+    spent[work.ticket] += work.scraps.sum(scrap => scrap.seconds())
   }
 
   spent

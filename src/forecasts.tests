@@ -53,7 +53,12 @@ test "a forecast counts the client's share of what's left of each estimate" with
 type Estimate = Int where 0 <= it <= 3_000
 data Plan { minutes: Estimate, is_done: Bool }
 
-test "a forecast agrees with the model" (world: World, plans: [Plan; 4], customer: Customer) {
+test "a forecast agrees with the model" (
+  world: World,
+  plans: [Plan; 4],
+  customer: Customer,
+  is_alone: Bool,
+) {
   set_time_limit(120s)
   (now, ticks) = (world.now.at(), Person.all.flat_map(person => world.ticks(person)))
   month = customer.month_at(now)
@@ -72,7 +77,11 @@ test "a forecast agrees with the model" (world: World, plans: [Plan; 4], custome
   }
 
   charged = world.lines(customer, month).sum(line => line.charge.charged_minutes)
-  found = forecast(state, customer.name, Moment.from_seconds(model.origin + now))
+
+  // As in a page of warnings, the time spent may have been read for other clients too.
+  clients = Customer.all.filter(client => client == customer or not is_alone)
+  spent = time_spent(state, clients.map(client => client.name), model.origin + now)
+  found = forecast(state, customer.name, spent, Moment.from_seconds(model.origin + now))
   expect (found.month, found.charged_minutes, found.estimated_minutes)
     == (month, charged, estimated)
   expect found.outlook == outlooks.outlook(charged + estimated, contract, 0)
