@@ -1,6 +1,9 @@
 import tasks
+import time
 import server/scenarios { hour, wait }
-import ./agency { hire, id_of, log_work, past_work, start_timer, stop_timer, with_agency }
+import ./agency {
+  add_account, hire, id_of, log_work, past_work, start_timer, stop_timer, with_agency,
+}
 
 with scenarios
 
@@ -86,5 +89,21 @@ test "work is refused if it's too early for any statement to show" {
     expect cast.ann.get("/clients/{cast.acme.id}/statements/1971-01")
         .int_at("lines.0.worked_seconds")
       == 900
+  })
+}
+
+test "work that's entered by hand during the pause doesn't break a restart" {
+  with_agency(cast => {
+    terms = `{"retainer_minutes":600,"join_gap_minutes":0}`
+    (sam, cora) = (cast.sam, add_account(cast.mia, "Cora", terms))
+    first = start_timer(sam, cora.ticket)
+    wait(5m)
+    stop = time.parse(stop_timer(sam, first).text_at("to")) else panic("that isn't a time")
+    wait(50s)
+    call = json.object().put("ticket", cora.ticket).put("from", stop + 10s).put("to", stop + 40s)
+    expect sam.post("/timers", call.finish()).status() == 201
+    _ = start_timer(sam, cora.ticket)
+    wait(5m)
+    expect sam.get("/clients/{cora.id}/statements/2027-03").int_at("charged_minutes") == 15
   })
 }
