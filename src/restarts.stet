@@ -47,7 +47,8 @@ pub fn a_restart_changes_no_statement(
   after == before
 }
 
-// The timer has run for at most a day, and the person's others on its ticket have stopped by then.
+// The timer has run for at most a day, and the person's others on its ticket have ended by the
+// restart. A stop changes no other row, so what's saved during the pause counts as there before it.
 spec fn Restart.is_possible(self, state: State) -> Bool {
   timer = state.timers.row(@id) else return false
   timer.to is none
@@ -58,7 +59,7 @@ spec fn Restart.is_possible(self, state: State) -> Bool {
           and state.timers.row(id) is some(other)
           and other.person == timer.person
           and other.ticket == timer.ticket {
-        other.to is some(end) and end <= @stop
+        other.to is some(end) and end <= @start
       }
     }
 }
