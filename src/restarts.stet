@@ -27,7 +27,7 @@ pub fn a_restart_changes_no_statement(
   was = state.timers.get(restart.id) else return false
   first = timers.save_stop(edit state, restart.id, was, restart.stop)
   prove state.timers.row(restart.id) == first and first.to == restart.stop
-  prove timers.has_timer_to(state, was.person, was.ticket, restart.stop)
+  prove timers.has_stop_at(state, was.person, was.ticket, restart.stop)
   rest = timers.save_start(edit state, restart.new_id, was.person, was.ticket, restart.start)
 
   // The two timers meet, so between them they cover the same seconds as the unbroken one.
@@ -47,8 +47,9 @@ pub fn a_restart_changes_no_statement(
   after == before
 }
 
-// The timer has run for at most a day, and the person's others on its ticket have ended by the
-// restart. A stop changes no other row, so what's saved during the pause counts as there before it.
+// The timer has run for at most a day, and the person's others on its ticket have ended, none by
+// a later stop. A stop changes no other row, so what's saved during the pause counts as there
+// before it.
 spec fn Restart.is_possible(self, state: State) -> Bool {
   timer = state.timers.row(@id) else return false
   timer.to is none
@@ -59,7 +60,7 @@ spec fn Restart.is_possible(self, state: State) -> Bool {
           and state.timers.row(id) is some(other)
           and other.person == timer.person
           and other.ticket == timer.ticket {
-        other.to is some(end) and end <= @start
+        other.to is some(end) and (end <= @stop or not other.was_stopped)
       }
     }
 }

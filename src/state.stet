@@ -78,9 +78,13 @@ pub const longest_timer = spans.day_seconds
 // A restart within this many seconds of a stop counts as immediate.
 pub const restart_grace = 60
 
-// `to` is none while it runs.
-pub data Timer { person: Text, ticket: Text, from: Second, to: Second? }
-  where from <= (to else from) <= from + longest_timer
+pub data Timer {
+  person: Text,
+  ticket: Text,
+  from: Second,
+  to: Second?,                // none while it runs
+  was_stopped: Bool = false,  // whether `to` came from a stop, and wasn't written by hand
+} where from <= (to else from) <= from + longest_timer
 
 // The time that it has run so far, which is none at all if the clock was set back past its start.
 pub fn Timer.span(self, now: Second) -> Span { Span { from: @from, to: @to else max(now, @from) } }
@@ -136,14 +140,14 @@ pub State is store.Tables
 
 pub const database = saved_state.Database<State>.new()
 
-// Returns each of the person's timers that ran at any time in from..=to, and maybe some others.
+// Returns each of the person's timers that ran at any time in from..=to, each that's still running,
+// and maybe some others.
 pub fn State.timers_near(self, person: Str, from: Int, to: Int) -> List<Timer> {
   claim every timer in result { timer.person == person and @has_timer(timer) }
   claim every id: Text {
     if @timers.row(id) is some(timer)
         and timer.person == person
-        and timer.from <= to
-        and from <= (timer.to else from) {
+        and if timer.to is some(end) { timer.from <= to and from <= end } {
       result.has(timer)
     }
   }

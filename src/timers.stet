@@ -23,7 +23,7 @@ data TimerView { id: Text, person: Text, ticket: Text, from: Moment, to: Moment?
 TimerView is Json { writes_null = true }
 
 fn view_of(id: Str, timer: Timer) -> TimerView {
-  Timer { person, ticket, from, to } = timer
+  Timer { person, ticket, from, to, .. } = timer
   TimerView {
     id,
     person,
@@ -53,12 +53,21 @@ pub fn save_start(edit state: State, id: Str, person: Str, ticket: Str, now: Sec
 fn starting_second(state: State, person: Str, ticket: Str, now: Second) -> Second {
   claim fails == has_timer_to(state, person, ticket, none)
 
-  // It's the latest stop in the last minute, or else now.
+  // It's the latest stop in the last minute, or else the latest end that was written by hand, or
+  // else now.
   claim if succeeds {
     result == now or (now - 60 <= result <= now and has_timer_to(state, person, ticket, result))
   }
 
   claim if succeeds {
+    every second: Second {
+      if now - 60 <= second <= now and has_stop_at(state, person, ticket, second) {
+        second <= result and has_stop_at(state, person, ticket, result)
+      }
+    }
+  }
+
+  claim if succeeds and not has_stop_at(state, person, ticket, result) {
     every second: Second {
       if now - 60 <= second <= now and has_timer_to(state, person, ticket, second) {
         second <= result and has_timer_to(state, person, ticket, result)
@@ -72,18 +81,51 @@ fn starting_second(state: State, person: Str, ticket: Str, now: Second) -> Secon
     fail error.conflict("your timer for this ticket is already running", code: "already_running")
   }
 
-  stops = recent.filter_map(timer => timer.to)
+  stopped = recent.filter(timer => timer.was_stopped)
+  prove every timer in recent { has_timer_to(state, person, ticket, timer.to) }
+  prove every timer in stopped {
+    if timer.to is some(end) { has_stop_at(state, person, ticket, end) }
+  }
+
   prove every second: Second {
     if now - 60 <= second <= now and has_timer_to(state, person, ticket, second) {
-      stops.has(second)
+      any timer in recent { timer.to == second }
     }
   }
 
-  prove every second in stops { has_timer_to(state, person, ticket, second) }
-  stops.filter(second => now - restart_grace <= second <= now).max() else now
+  prove every second: Second {
+    if now - 60 <= second <= now and has_stop_at(state, person, ticket, second) {
+      any timer in stopped { timer.to == second }
+    }
+  }
+
+  latest_end(stopped, now) else latest_end(recent, now) else now
 }
 
-// Whether the person has a timer on the ticket that stopped then, or with none, that's running.
+// The last time that one of these ended, if that's recent enough for a restart.
+fn latest_end(timers: [Timer], now: Second) -> Second? {
+  claim if result is some(end) {
+    now - 60 <= end <= now and any timer in timers { timer.to == end }
+  }
+
+  claim every timer in timers {
+    if timer.to is some(end) and now - 60 <= end <= now { result is some(latest) and end <= latest }
+  }
+
+  timers.filter_map(timer => timer.to).filter(end => now - restart_grace <= end <= now).max()
+}
+
+pub spec fn has_stop_at(state: State, person: Str, ticket: Str, second: Second) -> Bool {
+  any id: Text {
+    state.timers.row(id) is some(timer)
+      and timer.person == person
+      and timer.ticket == ticket
+      and timer.to == second
+      and timer.was_stopped
+  }
+}
+
+// Whether the person has a timer on the ticket that ended then, or with none, that's running.
 pub spec fn has_timer_to(state: State, person: Str, ticket: Str, to: Second?) -> Bool {
   any id: Text {
     state.timers.row(id) is some(timer)
@@ -102,6 +144,7 @@ fn stop(caller: Staff<Text>, request: Request, timer: Str) -> Response {
 }
 
 pub fn save_stop(edit state: State, id: Str, was: Timer, now: Second) -> Timer {
+  if was.to is not none { return was }
   span = was.span(now)
   if span.seconds() > longest_timer {
     fail error.conflict(
@@ -110,7 +153,7 @@ pub fn save_stop(edit state: State, id: Str, was: Timer, now: Second) -> Timer {
     )
   }
 
-  stopped = Timer { ..was, to: span.to }
+  stopped = Timer { ..was, to: span.to, was_stopped: true }
   state.timers.put(id, stopped)
   stopped
 }
@@ -143,7 +186,9 @@ fn add_past(caller: Staff<Text>, request: Request, work: PastWork) -> Response {
 fn correct(caller: Staff<Text>, request: Request, timer: Str, work: PastWork) -> Response {
   database.write(request, caller, (state, tx) => {
     was = access.timer(state, caller, timer)
-    corrected = work.to_timer(state, was.person, tx.now)
+    written = work.to_timer(state, was.person, tx.now)
+    keeps_stop = was.was_stopped and (written.ticket, written.to) == (was.ticket, was.to)
+    corrected = Timer { ..written, was_stopped: keeps_stop }
     state.timers.put(timer, corrected)
     http.json_of(200, view_of(timer, corrected))
   })

@@ -107,3 +107,50 @@ test "work that's entered by hand during the pause doesn't break a restart" {
     expect sam.get("/clients/{cora.id}/statements/2027-03").int_at("charged_minutes") == 15
   })
 }
+
+test "a restart carries on from the stop, whatever is then written by hand around it" {
+  with_agency(cast => {
+    (sam, logo) = (cast.sam, cast.acme.ticket)
+    first = start_timer(sam, logo)
+    wait(10s)
+    stopped = stop_timer(sam, first).text_at("to")
+    stop = time.parse(stopped) else panic("that isn't a time")
+    wait(20s)
+    if each(false, true) {
+      expect sam.put("/timers/{first.text_at("id")}", work_until(logo, stop)).status() == 200
+    }
+
+    // Stopping an entry that has already ended doesn't make its end a stop.
+    entry = sam.post("/timers", work_until(logo, stop + 1s * each(-20, 0, 15)))
+    expect stop_timer(sam, entry).body == entry.body
+    expect start_timer(sam, logo).text_at("from") == stopped
+  })
+}
+
+test "another ticket's stop doesn't count, even if its timer is then moved to this one" {
+  with_agency(cast => {
+    (sam, logo) = (cast.sam, cast.acme.ticket)
+    stopped = stop_timer(sam, start_timer(sam, logo))
+    wait(10s)
+    other = start_timer(sam, cast.bolt.ticket)
+    wait(10s)
+    end = time.parse(stop_timer(sam, other).text_at("to")) else panic("that isn't a time")
+    expect sam.put("/timers/{other.text_at("id")}", work_until(logo, end)).status() == 200
+    expect start_timer(sam, logo).text_at("from") == stopped.text_at("to")
+  })
+}
+
+test "with no stop in the last minute, a start carries on from an end that was written by hand" {
+  with_agency(cast => {
+    (sam, logo) = (cast.sam, cast.acme.ticket)
+    first = start_timer(sam, logo)
+    began = time.parse(first.text_at("from")) else panic("that isn't a time")
+    wait(5m)
+    corrected = sam.put("/timers/{first.text_at("id")}", work_until(logo, began + 270s))
+    expect start_timer(sam, logo).text_at("from") == corrected.text_at("to")
+  })
+}
+
+fn work_until(ticket: Str, to: Moment) -> Text {
+  json.object().put("ticket", ticket).put("from", to - 5s).put("to", to).finish()
+}
