@@ -1,8 +1,8 @@
 import tasks
 import server/scenarios { move_clock, Reply, TestClient, wait }
 import ./agency {
-  add_account, add_ticket, contact_of, id_of, hire, log_in, log_work, past_work, start_timer,
-  stop_timer, with_agency,
+  add_account, add_ticket, contact_of, id_of, hire, log_in, log_work, past_work, set_role, sign_up,
+  start_timer, stop_timer, with_agency,
 }
 import ./billing/stakes { Share }
 
@@ -204,5 +204,26 @@ test "a timer can't start in a closed month, even if the clock is set back" {
     expect start_timer(cast.sam, cast.bolt.ticket).status() == 201
     move_clock(10h)
     expect start_timer(cast.sam, cast.acme.ticket).status() == 201
+  })
+}
+
+test "a statement shows who consented and who vouched for them, whatever happens later" {
+  with_agency(cast => {
+    (mia, path) = (cast.mia, february(cast.acme.id))
+    ned = sign_up("ned")
+    _ = set_role(mia, ned, "manager")
+    _ = log_work(cast.sam, cast.acme.ticket, "02-01T09:00", 300)
+
+    // Ned lifts the cap through a second account of his own, and then covers his tracks.
+    puppet = contact_of(ned, cast.acme.id, "ned2")
+    contact = "/clients/{cast.acme.id}/contacts/{id_of(puppet)}"
+    expect mia.put(contact, "").status() == 204
+    expect puppet.put("{path}/consent", up_to(240)).status() == 200
+    expect ned.delete(contact).status() == 204
+    expect cast.ann.put("{path}/consent", up_to(each(240, 300))).status() == 200
+
+    reply = cast.ann.get(path)
+    expect [cast.ann, puppet, ned].map(person => reply.contains(id_of(person)))
+      == [true, true, true]
   })
 }
