@@ -227,3 +227,65 @@ test "a statement shows who consented and who vouched for them, whatever happens
       == [true, true, true]
   })
 }
+
+type Voucher = mia | ned
+type Speaker = bea | cal
+type Total = Int where 200 <= it <= 202
+type Step = add(Voucher, Speaker) | remove(Speaker) | consent(Speaker, Total)
+type Steps = List<Step> where it.size <= 12
+
+data Record { up_to_minutes: Int, given_by: Text, vouched_by: Text }
+
+fn record_at(reply: Reply, path: Str) -> Record {
+  Record {
+    up_to_minutes: reply.int_at("{path}.up_to_minutes"),
+    given_by: reply.text_at("{path}.given_by"),
+    vouched_by: reply.text_at("{path}.vouched_by"),
+  }
+}
+
+test "a statement lists each consent that was accepted, with who vouched for its giver" (
+  steps: Steps,
+) {
+  with_agency(cast => {
+    (mia, path) = (cast.mia, february(cast.acme.id))
+    (managers, speakers) = ([mia, sign_up("ned")], [sign_up("bea"), sign_up("cal")])
+    _ = set_role(mia, managers[1], "manager")
+    contacts = speakers.map(speaker => "/clients/{cast.acme.id}/contacts/{id_of(speaker)}")
+    var vouchers: [Text?; 2] = [none, none], expected = List<Record>()
+    opening: List<Step> = [:add(:ned, :bea), :consent(:bea, 200), :add(:mia, :cal)]
+    for step in opening + steps {
+      match step {
+        :add(by, who) => {
+          expect managers[Int(by)].put(contacts[Int(who)], "").status() == 204
+          if vouchers[Int(who)] is none { vouchers[Int(who)] = id_of(managers[Int(by)]) }
+        }
+        :remove(who) => {
+          _ = mia.delete(contacts[Int(who)])
+          vouchers[Int(who)] = none
+        }
+        :consent(who, total) => {
+          status = speakers[Int(who)].put("{path}/consent", up_to(total)).status()
+          expect (status == 200)
+            == (vouchers[Int(who)] is not none
+              and expected.all(each => each.up_to_minutes <= total))
+          if status != 200 { continue }
+          vouched_by = vouchers[Int(who)] else panic("only a contact gets this far")
+          expected.push(Record {
+            up_to_minutes: total,
+            given_by: id_of(speakers[Int(who)]),
+            vouched_by,
+          })
+        }
+      }
+    }
+
+    expected.dedup()  // A repeat is the same consent.
+    reply = cast.ann.get(path)
+    earlier = List.filled_by(
+      reply.int_at("consent.earlier.size"),
+      i => record_at(reply, "consent.earlier.{i}"),
+    )
+    expect earlier + [record_at(reply, "consent")] == expected
+  })
+}
