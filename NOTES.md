@@ -7,7 +7,7 @@
 - **Do rush and after-hours rates multiply?** No. The higher one applies.
 - **What does a hard cap count?** Charged minutes, after rounding and rates.
 - **How does a warning reach a manager?** They ask for it, at `GET /warnings`. The service sends no mail.
-- **Who vouches for a client's contact?** A manager. The service can't tell if that's really the manager's own second account, so it records who added each contact and who gave each consent.
+- **Who vouches for a client's contact?** A manager. The service can't tell if that's really the manager's own second account, or a colleague whose role was taken away for the occasion. So a statement lists each consent, with who gave it and which manager had added them. The alternative is that only an existing contact may add another.
 - **What may a client learn of work for others?** Showing how raw time became billed time tells them how many of their ticket's seconds went to other tickets and to other clients. From those they can work out about how many tickets ran, and how many sites share a fix, but not whose. All of a shared ticket's clients see its title, so staff shouldn't name one there.
 
 ## Rules that must always hold
@@ -29,7 +29,7 @@
 - Unused retainer minutes don't roll over, and held minutes stay in their own month.
 - A client's first contract covers all time before its first amendment.
 - A ticket's clients and its rush flag are fixed while it has timers. To mend one, move its timers to a new ticket.
-- The latest work is what's held. Consent may come before the work or after the month has closed.
+- The latest work is what's held. Consent may come before the work or after the month has closed. A month may have 1,000 consents, and repeating the last one changes nothing.
 - A month can be closed a minute after it ends, once no running timer affects it, and can't be reopened. After that, a timer that has a part in it, or overlaps work that has, can't be added, changed or deleted.
 - A forecast supposes that what's left of every open estimate is worked this month, in office hours. The first warning comes at 80% of the retainer.
 - Whoever adds a client is its first account manager. If an account manager loses their role, every manager gets their warnings.

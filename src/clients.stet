@@ -125,7 +125,10 @@ fn add_contact(manager: Manager, request: Request, client: Str, person: Str) -> 
       fail error.conflict("the agency's own people can't be contacts", code: "on_both_sides")
     }
 
-    state.contacts.put((client, person), Contact { added_by: tx.user_id })
+    if not state.contacts.has((client, person)) {
+      state.contacts.insert((client, person), Contact { added_by: tx.user_id })
+    }
+
     http.empty(204)
   })
 }

@@ -108,8 +108,31 @@ pub TimerIndexes is store.Indexes<Text, Timer> {
 pub data Line { ticket: Text, title: Text, person: Text, charge: Charge }
 
 // A contact's agreement to be billed up to this total for a month, despite the hard cap.
-pub data Consent { up_to_minutes: Minutes, given_by: Text, given_at: Moment }
+pub data Consent {
+  up_to_minutes: Minutes,
+  given_by: Text,
+  given_at: Moment,
+  vouched_by: Text? = none,  // the manager who had added that contact, unless an old build saved it
+  earlier: EarlierConsents = [],  // those that it replaced, from the first on
+}
+
 pub Consent is Json
+
+pub data PastConsent { up_to_minutes: Minutes, given_by: Text, given_at: Moment, vouched_by: Text? }
+
+// The whole list is written again with each consent, so it needs a limit.
+pub type EarlierConsents = List<PastConsent> where it.size < 1_000
+
+// All of the month's consents, up to and including this one.
+pub fn Consent.history(self) -> List<PastConsent> {
+  claim result.size == @earlier.size + 1 and result[..@earlier.size] == @earlier
+  claim result.last() is some(last)
+    and (last.up_to_minutes, last.given_by, last.given_at, last.vouched_by)
+      == (@up_to_minutes, @given_by, @given_at, @vouched_by)
+
+  Consent { up_to_minutes, given_by, given_at, vouched_by, earlier } = self
+  earlier + [PastConsent { up_to_minutes, given_by, given_at, vouched_by }]
+}
 
 // A manager's word that a client's month, which is `span`, is final.
 pub data Closing { span: Span, closed_by: Text, closed_at: Moment }

@@ -38,6 +38,8 @@ fn consent(edit state: State, given_by: Str, up_to_minutes: Minutes) {
     up_to_minutes,
     given_by,
     given_at: Moment.epoch(),
+    vouched_by: "mia",
+    earlier: state.consents.get(("acme", first_of(2)))?.history() else [],
   })
 }
 
@@ -107,6 +109,24 @@ test "only a client's own contact gives consent, and it's never taken back" {
   expect not is_allowed("ann", :outsider, state => consent(edit state, "bob", 91))
   expect not is_allowed("bob", :outsider, state => consent(edit state, "bob", 91))
   expect not is_allowed("mia", :manager, state => consent(edit state, "mia", 91))
+}
+
+test "every consent is kept, with who vouched for it" {
+  key = ("acme", first_of(2))
+  expect not is_allowed("ann", :outsider, state => {
+    consent(edit state, "ann", 91)
+    _ = state.consents.update(key, row => row.earlier = [])
+  })
+
+  expect not is_allowed("ann", :outsider, state => {
+    consent(edit state, "ann", 91)
+    _ = state.consents.update(key, row => row.vouched_by = "ned")
+  })
+
+  (person, added_by) = (each("ann", "bob"), each("ned", "oli"))
+  expect is_allowed("ned", :manager, state => state.contacts.put(("acme", person), Contact {
+    added_by,
+  })) == (person == "bob" and added_by == "ned")
 }
 
 test "a closed month and its timers never change" {

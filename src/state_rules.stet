@@ -49,6 +49,23 @@ pub State is saved_state.Stored {
     kept_only_rises = tx.keeps_rule("consent is never taken back", only_rises)
     proved require kept_only_rises
 
+    // A contact may be a manager's second account, so this record is the client's only recourse.
+    is_traceable = contacts.all_changes(before.contacts, (_, was, row) => {
+      row is none or (was is none and row?.added_by == tx.user_id)
+    })
+      and consents.all_changes(before.consents, ((client, _), was, row) => {
+        row is some(consent)
+          and consent.vouched_by == before.contacts.get((client, tx.user_id))?.added_by
+          and if was is some(last) {
+            consent.earlier == last.history()
+          } else {
+            consent.earlier.is_empty()
+          }
+      })
+
+    kept_traceable = tx.keeps_rule("every consent is kept, with who vouched for it", is_traceable)
+    proved require kept_traceable
+
     stays_closed = closings.all_old_rows(before.closings, _ => false)
       and closed_lines.all_old_rows(before.closed_lines, _ => false)
     kept_stays_closed = tx.keeps_rule("a closed month's charges never change", stays_closed)

@@ -11,7 +11,7 @@ import ./billing/charges { Charge }
 import ./billing/contracts { Contract, Minutes }
 import ./billing/spans { Second }
 import ./ledger
-import ./state { Closing, Consent, database, Line, MonthKey, restart_grace, State }
+import ./state { Closing, Consent, database, EarlierConsents, Line, MonthKey, restart_grace, State }
 import ./worklog
 
 pub fn add_routes(edit router: http.Router<Text>) {
@@ -149,11 +149,26 @@ fn give_consent(
     }
 
     key: MonthKey = (client, month.first_day())
-    if state.consents.get(key) is some(earlier) and new.up_to_minutes < earlier.up_to_minutes {
-      fail error.conflict("consent has already been given for more", code: "already_given")
+    vouched_by = state.contacts.get((client, tx.user_id))?.added_by
+    var consent = Consent {
+      up_to_minutes: new.up_to_minutes,
+      given_by: tx.user_id,
+      given_at: tx.now,
+      vouched_by,
     }
 
-    consent = Consent { up_to_minutes: new.up_to_minutes, given_by: tx.user_id, given_at: tx.now }
+    if state.consents.get(key) is some(last) {
+      if new.up_to_minutes < last.up_to_minutes {
+        fail error.conflict("consent has already been given for more", code: "already_given")
+      }
+
+      is_repeat = (last.up_to_minutes, last.given_by, last.vouched_by)
+        == (consent.up_to_minutes, consent.given_by, vouched_by)
+      if is_repeat { return http.json_of(200, last) }
+      consent.earlier = EarlierConsents.of(last.history())
+        else fail error.conflict("a month may have 1,000 consents", code: "too_many")
+    }
+
     state.consents.put(key, consent)
     http.json_of(200, consent)
   })

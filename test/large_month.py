@@ -16,7 +16,7 @@ def start():
     return child
 
 
-def call(person, method, path, body=None):
+def call(person, method, path, body=None, refusal=None):
     headers = {"content-type": "application/json"}
     if person:
         headers["authorization"] = "Bearer " + person["token"]
@@ -25,7 +25,7 @@ def call(person, method, path, body=None):
     reply = connection.getresponse()
     text = reply.read()
     connection.close()
-    assert reply.status < 300, (method, path, reply.status, text)
+    assert reply.status == refusal if refusal else reply.status < 300, (method, path, reply.status, text)
     return json.loads(text) if text else None
 
 
@@ -111,6 +111,14 @@ try:
         (juggler, ticket, day, i * 432, 86_400 - 200) for day in range(31) for i, ticket in enumerate(tickets)
     ])
     check_month("a full quota", [juggler], [client])
+
+    # A contact consents as often as a month allows.
+    ann, consent = call(None, "POST", "/join", {"name": "ann", "password": PASSWORD}), statement_path(clients[0]) + "/consent"
+    call(mia, "PUT", f"/clients/{clients[0]}/contacts/{ann['id']}")
+    for total in range(1, 1_000):
+        call(ann, "PUT", consent, {"up_to_minutes": total})
+    assert len(call(ann, "PUT", consent, {"up_to_minutes": 1_000})["earlier"]) == 999
+    assert call(ann, "PUT", consent, {"up_to_minutes": 1_001}, refusal=409)["error"] == "too_many"
 
     before = call(mia, "GET", statement_path(clients[0]))
     server.kill()
