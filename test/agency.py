@@ -1,0 +1,72 @@
+"""The steps that the scripts in this folder share."""
+import http.client, json, os, subprocess, time
+from concurrent.futures import ThreadPoolExecutor
+from datetime import datetime, timedelta, timezone
+
+MONTH, FIRST_DAY = "2025-01", datetime(2025, 1, 1, tzinfo=timezone.utc)
+PASSWORD = "a long password"
+
+
+def start():
+    settings = dict(os.environ, MANAGER_NAME="mia", MANAGER_PASSWORD=PASSWORD)
+    with open("server.log", "a") as log:
+        child = subprocess.Popen([os.environ["PROGRAM"]], env=settings, stdout=subprocess.PIPE, stderr=log)
+    assert child.stdout.readline(), "the server didn't start"
+    return child
+
+
+def call(person, method, path, body=None, refusal=None):
+    headers = {"content-type": "application/json"}
+    if person:
+        headers["authorization"] = "Bearer " + person["token"]
+    connection = http.client.HTTPConnection("127.0.0.1", int(os.environ["PORT"]), timeout=60)
+    connection.request(method, path, body and json.dumps(body), headers)
+    reply = connection.getresponse()
+    text = reply.read()
+    connection.close()
+    assert reply.status == refusal if refusal else reply.status < 300, (method, path, reply.status, text)
+    return json.loads(text) if text else None
+
+
+def timed(label, *request):
+    began = time.monotonic()
+    reply = call(*request)
+    print(f"{label}: {time.monotonic() - began:.3f} s", flush=True)
+    return reply
+
+
+def in_parallel(action, items):
+    with ThreadPoolExecutor(16) as pool:
+        return list(pool.map(action, items))
+
+
+def log_in():
+    return call(None, "POST", "/login", {"name": "mia", "password": PASSWORD})
+
+
+def hire(mia, name):
+    person = call(None, "POST", "/join", {"name": name, "password": PASSWORD})
+    call(mia, "PUT", f"/people/{person['id']}/role", {"role": "staff"})
+    return person
+
+
+def add_client(mia, number):
+    contract = {"retainer_minutes": 600, "hard_cap_minutes": 900, "after_hours_percent": 150}
+    return call(mia, "POST", "/clients", {"name": f"Client {number}", "contract": contract})["id"]
+
+
+def add_ticket(mia, clients, estimate_minutes=600):
+    shares = [{"client": client, "sites": 1 + i % 3} for i, client in enumerate(clients)]
+    ticket = {"title": "t" * 200, "shares": shares, "estimate_minutes": estimate_minutes}
+    return call(mia, "POST", "/tickets", ticket)["id"]
+
+
+def log_work(entry):
+    person, ticket, day, second, length = entry
+    began = FIRST_DAY + timedelta(days=day, seconds=second)
+    ended = began + timedelta(seconds=length)
+    call(person, "POST", "/timers", {"ticket": ticket, "from": began.isoformat(), "to": ended.isoformat()})
+
+
+def statement_path(client):
+    return f"/clients/{client}/statements/{MONTH}"
