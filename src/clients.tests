@@ -1,4 +1,4 @@
-import server/scenarios { anonymous }
+import server/scenarios { anonymous, wait }
 import ./agency { add_client, contact_of, hire, id_of, log_in, set_role, sign_up, with_server }
 
 with scenarios
@@ -67,5 +67,16 @@ test "nobody both speaks for a client and works for the agency" {
     acme = add_client(mia, "Acme", terms)
     expect set_role(mia, contact_of(mia, acme, "ann"), "staff").text_at("error") == "on_both_sides"
     expect mia.put("/clients/{acme}/contacts/{id_of(mia)}", "").text_at("error") == "on_both_sides"
+  })
+}
+
+// The route and the proved rule both ask `Client.has_begun`, so only a test would see it slip.
+test "a month's terms are fixed from the client's own midnight" {
+  with_server(() => {
+    (zone, is_in_time) = each(("Asia/Tokyo", false), ("UTC", false), ("America/New_York", true))
+    client = add_client(log_in("mia"), "Acme", terms, zone)
+    wait(24h * 30 + if zone == "Asia/Tokyo" { 6h } else { 15h })  // midnight in Tokyo, or in UTC
+    reply = log_in("mia").put("/clients/{client}/contracts/2027-04", terms)
+    expect reply.status() == if is_in_time { 200 } else { 409 }
   })
 }
