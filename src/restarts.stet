@@ -27,7 +27,6 @@ pub fn a_restart_changes_no_statement(
   was = state.timers.get(restart.id) else return false
   first = timers.save_stop(edit state, restart.id, was, restart.stop)
   prove state.timers.row(restart.id) == first and first.to == restart.stop
-  prove timers.has_stop_at(state, was.person, was.ticket, restart.stop)
   rest = timers.save_start(edit state, restart.new_id, was.person, was.ticket, restart.start)
 
   // The two timers meet, so between them they cover the same seconds as the unbroken one.

@@ -82,15 +82,8 @@ fn starting_second(state: State, person: Str, ticket: Str, now: Second) -> Secon
   }
 
   stopped = recent.filter(timer => timer.was_stopped)
-  prove every timer in recent { has_timer_to(state, person, ticket, timer.to) }
   prove every timer in stopped {
     if timer.to is some(end) { has_stop_at(state, person, ticket, end) }
-  }
-
-  prove every second: Second {
-    if now - 60 <= second <= now and has_timer_to(state, person, ticket, second) {
-      any timer in recent { timer.to == second }
-    }
   }
 
   prove every second: Second {

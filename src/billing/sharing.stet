@@ -126,8 +126,5 @@ pub proof fn a_second_goes_to_one_client(
   claim dealt_before(second + 1, seat, of, shares, at)
     == dealt_before(second, seat, of, shares, at) + if is_theirs { 1 } else { 0 }
 
-  turns = below(second, seat + 1, of) - below(second, seat, of)
-  prove below(second + 1, seat + 1, of) - below(second + 1, seat, of)
-    == turns + if second % of == seat { 1 } else { 0 }
   stakes.a_card_goes_to_its_holder(second / of, shares, at)
 }

@@ -92,7 +92,6 @@ pub proof fn a_card_goes_to_its_holder(card: Int, shares: [Share], at: Int) {
 
   if shares.size > 1 {
     (half, first) = (shares.size / 2, to_first_half(card, shares))
-    prove sites_in(shares) == sites_in(shares[..half]) + sites_in(shares[half..])
     if at < half {
       a_card_goes_to_its_holder(first, shares[..half], at)
     } else {

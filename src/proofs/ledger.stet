@@ -35,8 +35,6 @@ proof fn work_has_the_payers_seconds(
     prove every j, each in work {
       j == i or not (each.person == person and each.ticket == ticket)
     }
-
-    prove part_of_all(work[i + 1..], state, client, person, ticket) == 0
   } else {
     prove part_of_all(work, state, client, person, ticket) == 0
   }
