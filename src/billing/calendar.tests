@@ -51,3 +51,9 @@ test "in every time zone, a month has just its own seconds and its own office ho
     }
   }
 }
+
+test "an hour that the clocks repeat is office time again, if it's before closing" {
+  office = OfficeHours { days: [:sun], opens: clock("00:00"), closes: clock("02:30") }
+  open = office.spans_in(zone_named("Europe/Berlin"), YearMonth { year: 2027, month: 10 })
+  expect open[4..].map(shown) == ["2027-10-30T22:00:00.000Z 150", "2027-10-31T01:00:00.000Z 30"]
+}
