@@ -57,3 +57,36 @@ test "an hour that the clocks repeat is office time again, if it's before closin
   open = office.spans_in(zone_named("Europe/Berlin"), YearMonth { year: 2027, month: 10 })
   expect open[4..].map(shown) == ["2027-10-30T22:00:00.000Z 150", "2027-10-31T01:00:00.000Z 30"]
 }
+
+test "around every change of the clocks, the office is open just when they show its hours" {
+  set_time_limit(120s)
+  hours = [
+    ("00:00", "23:59"),
+    ("00:15", "01:30"),
+    ("01:30", "02:30"),
+    ("02:15", "02:45"),
+    ("02:30", "03:30"),
+    ("03:15", "23:15"),
+    ("23:15", "23:45"),
+  ]
+  year = span_of(Zone.new_utc(), YearMonth { year: 2027, month: 1 }).from
+  for name in tzdata.names() {
+    local = zone_named(name)
+    var change = Moment.from_seconds(year)
+    for _ in 0..2 {
+      change = local.next_change(change) else break
+      month = month_at(local, change)
+      for (opens, closes) in hours {
+        office = OfficeHours { days: Weekday.all, opens: clock(opens), closes: clock(closes) }
+        open = office.spans_in(local, month)
+        for quarter in -10..=10 {
+          moment = change + 15m * quarter
+          if month_at(local, moment) != month { continue }
+          shows = local.to_local(moment).time.ms_since_midnight()
+          is_open = office.opens.ms_since_midnight() <= shows < office.closes.ms_since_midnight()
+          expect open.count(span => span.has(moment.seconds())) == if is_open { 1 } else { 0 }
+        }
+      }
+    }
+  }
+}
