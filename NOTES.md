@@ -25,11 +25,12 @@
 
 ## Other rules
 - Times count in whole seconds. Two of a person's timers on one ticket count once.
-- Work that's entered or corrected by hand is taken as written, so a gap in it stays a gap. A start within 60 seconds of its end carries on from it, unless there's a stop to carry on from. It can't end in the future, or begin before 1971-01-02.
+- Work that's entered or corrected by hand is taken as written, so a gap in it stays a gap. A start within 60 seconds of its end carries on from it, unless there's a stop to carry on from. Such work can't end in the future, or begin before 1971-01-02.
 - A running timer counts up to now. After 24 hours it can't just be stopped, and has to be corrected or deleted.
 - A person may start 200 timers in a UTC day, and have 50 running, one for each ticket.
 - A block goes to the nearest minute before the contract's rounding, so one under 30 seconds is free.
 - A block that's partly after hours has its rounded minutes divided in the same proportion. Fractions of a minute go to the client.
+- Office hours go by what the client's clocks show, even in an hour that they repeat.
 - Months begin at midnight in the client's time zone, which can't be changed. A block that crosses into a new month is rounded in each. A timesheet's month is in UTC.
 - Unused retainer minutes don't roll over, and held minutes stay in their own month.
 - A client's first contract covers all time before its first amendment.

@@ -1,7 +1,7 @@
 // When a client's month and office hours begin and end, in the client's own time zone.
 import json { Json }
 import time { Date, TimeOfDay, YearMonth }
-import zone { LocalTime, Zone }
+import zone { Zone }
 import ./spans { Span }
 
 // The years at each end are left out, so that a month is all Seconds in any time zone.
@@ -36,19 +36,29 @@ pub fn span_of(local: Zone, month: Month) -> Span {
   spans.between(local.start_of_day(month.first_day()), local.start_of_day(next.first_day()))
 }
 
-// The times in the month when the office is open.
+// The times in the month when the client's clocks show that the office is open. They may skip or
+// repeat an hour, so this goes from one change of the clocks to the next.
 pub fn OfficeHours.spans_in(self, local: Zone, month: Month) -> List<Span> {
   dates = month.first_day().through(month.last_day()).filter(date => @is_open_on(date))
-  dates.map(date => {
-    spans.between(first_reached(local, date, @opens), first_reached(local, date, @closes))
-  })
+  whole = span_of(local, month)
+  var open = List<Span>(), from = whole.from
+  while from < whole.to {
+    start = Moment.from_seconds(from)
+    steady = Span { from, to: min(local.next_change(start)?.seconds() else whole.to, whole.to) }
+    ahead = local.offset_at(start).seconds
+    open.append(dates.filter_map(date => @span_on(date, ahead).overlap(steady)))
+    from = steady.to
+  }
+
+  open
 }
 
-// When the clocks first show this time, or jump over it.
-fn first_reached(local: Zone, date: Date, clock: TimeOfDay) -> Moment {
-  match local.to_moment(LocalTime { date, time: clock }) {
-    :unique(moment) | :ambiguous(moment, _) => moment
-    :skipped(earlier, _) => local.next_change(earlier) else panic("the clocks jump after this")
+// The day's hours, on a clock that's this many seconds ahead of UTC.
+fn OfficeHours.span_on(self, date: Date, ahead: Int) -> Span {
+  midnight = date.start_of_day().seconds() - ahead
+  Span {
+    from: midnight + @opens.ms_since_midnight() / 1_000,
+    to: midnight + @closes.ms_since_midnight() / 1_000,
   }
 }
 
