@@ -2,7 +2,7 @@
 // after 09:00 UTC.
 import json
 import time
-import server/scenarios { Reply, TestClient, anonymous, as_user }
+import server/scenarios { Reply, TestClient, anonymous, as_user, move_clock }
 import ./billing/stakes { Share }
 import ./main
 
@@ -99,4 +99,24 @@ pub fn past_work(ticket: Str, start: Str, minutes: Int) -> Text {
 
 pub fn log_work(person: TestClient, ticket: Str, start: Str, minutes: Int) -> Reply {
   person.post("/timers", past_work(ticket, start, minutes))
+}
+
+// Sets the server's clock to a time such as "2031-03-04T00:00:00Z". Sessions may have ended by
+// then.
+pub fn set_clock(to: Str) {
+  move_clock(
+    (time.parse(to) else panic("that isn't a time")) - Moment.from_ms(scenarios.checkpoint().at)
+  )
+}
+
+// Skips ahead to log work from 00:00 to 17:00 on 2031-03-03, and returns that month's statement.
+pub fn after_long_day_in_2031(account: Account) -> Reply {
+  set_clock("2031-03-04T00:00:00Z")
+  mia = log_in("mia")
+  work = json.object()
+    .put("ticket", account.ticket)
+    .put("from", "2031-03-03T00:00:00Z")
+    .put("to", "2031-03-03T17:00:00Z")
+  expect mia.post("/timers", work.finish()).status() == 201
+  mia.get("/clients/{account.id}/statements/2031-03")
 }

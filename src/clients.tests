@@ -1,5 +1,8 @@
-import server/scenarios { anonymous, wait }
-import ./agency { add_client, contact_of, hire, id_of, log_in, set_role, sign_up, with_server }
+import server/scenarios { anonymous, TestClient, wait }
+import ./agency {
+  add_account, add_client, after_long_day_in_2031, contact_of, hire, id_of, log_in, set_role,
+  sign_up, with_server,
+}
 
 with scenarios
 
@@ -78,5 +81,35 @@ test "a month's terms are fixed from the client's own midnight" {
     wait(24h * 30 + if zone == "Asia/Tokyo" { 6h } else { 15h })  // midnight in Tokyo, or in UTC
     reply = log_in("mia").put("/clients/{client}/contracts/2027-04", terms)
     expect reply.status() == if is_in_time { 200 } else { 409 }
+  })
+}
+
+fn amend(manager: TestClient, client: Str, month: Str, body: Str) -> scenarios.Reply {
+  manager.put("/clients/{client}/contracts/{month}", body)
+}
+
+fn contract_in(person: TestClient, client: Str, month: Str) -> Contract {
+  shown = person.get("/clients/{client}/statements/{month}").json_at("contract")
+  json.decode<Contract>(shown) catch _ { panic("that isn't a contract") }
+}
+
+const capped = Contract {
+  retainer_minutes: 600,
+  hard_cap_minutes: 900,
+  rush_percent: 200,
+  increment_minutes: 6,
+}
+
+test "work beyond the cap is still held after the retainer is amended" {
+  with_server(() => {
+    mia = log_in("mia")
+    acme = add_account(mia, "Acme", json.encode(capped))
+    expect amend(mia, acme.id, "2031-03", `{"retainer_minutes":700}`).status() == 200
+    amended = contract_in(mia, acme.id, "2031-03")
+
+    march = after_long_day_in_2031(acme)
+    expect ["charged", "included", "overage", "held"].map(kind => march.int_at("{kind}_minutes"))
+      == [1_020, 700, 200, 120]
+    expect amended == Contract { ..capped, retainer_minutes: 700 }
   })
 }
