@@ -113,3 +113,75 @@ test "work beyond the cap is still held after the retainer is amended" {
     expect amended == Contract { ..capped, retainer_minutes: 700 }
   })
 }
+
+type Term =
+  | retainer_minutes
+  | hard_cap_minutes
+  | join_gap_minutes
+  | increment_minutes
+  | rounding
+  | minimum_minutes
+  | shared_work
+  | rush_percent
+  | after_hours_percent
+  | days
+  | opens
+  | closes
+  | holidays
+
+// Gives a term the value that it has in `source`, or null if it has none.
+fn Term.copy_into(self, edit target: json.Tree, source: json.Tree) {
+  if self is :days | :opens | :closes | :holidays {
+    if target.get("office_hours") is none { _ = target.put("office_hours", tree_of(`{}`)) }
+    _ = target.put_at(["office_hours", @name], source.get("office_hours")?.get(@name) else :null)
+  } else {
+    _ = target.put(@name, source.get(@name) else :null)
+  }
+}
+
+fn tree_of(text: Str) -> json.Tree { json.Tree.read_json(text) else panic("that isn't JSON") }
+
+// March has begun, and the others haven't.
+type MonthNumber = Int where 3 <= it <= 6
+
+// An amendment that names some of the terms of `source`.
+data Proposal { month: MonthNumber, source: Contract, named: List<Term> }
+type Proposals = List<Proposal> where it.size <= 6
+
+test "an amendment changes just the terms that it names, until the next one that's saved" (
+  first: Contract,
+  proposals: Proposals,
+) {
+  with_server(() => {
+    mia = log_in("mia")
+    client = add_client(mia, "Acme", json.encode(first))
+    var by_month = List.filled(8, first), is_amended = [false; 8]
+    for proposal in proposals {
+      Proposal { month, source, named } = proposal
+      var body = tree_of(`{}`), whole = tree_of(json.encode(by_month[month]))
+      values = tree_of(json.encode(source))
+      for term in named {
+        term.copy_into(edit body, values)
+        term.copy_into(edit whole, values)
+      }
+
+      status = amend(mia, client, "2027-0{month}", body.json()).status()
+      match json.try_decode<Contract>(whole.json()) {
+        none => expect status == 400
+        some(_) if month == 3 => expect status == 409
+        some(contract) => {
+          expect status == 200
+          is_amended[month] = true
+          for later in month..8 {
+            if later > month and is_amended[later] { break }
+            by_month[later] = contract
+          }
+        }
+      }
+
+      for each in 2..8 {
+        expect contract_in(mia, client, "2027-0{each}") == by_month[each]
+      }
+    }
+  })
+}
