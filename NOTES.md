@@ -11,6 +11,7 @@ None.
 5. My account manager is warned before estimates outrun my retainer.
 6. No other client sees my contract, my work or my charges.
 7. Once my month has begun, its terms never change and my consent for it never falls. Every consent that was given stays on record.
+8. An amendment changes no term of my contract that it doesn't name.
 
 ## Other rules
 - Times count in whole seconds. Two of a person's timers on one ticket count once.

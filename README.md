@@ -27,7 +27,7 @@ Those two settings add the first manager. `HOST` (127.0.0.1), `PORT` (8080) and 
 
 The statement shows 80 minutes rounded to 90, of which 22 are after hours. That's a charge of 101: 60 included, 30 overage and 11 held.
 
-An older build can't open data that this one has saved, so take a backup first. Builds from before 2027-01-08 divided a shared ticket's seconds differently. Before you upgrade from one, close each month for all of its clients or for none, or the parts that were saved and those still open may not add up.
+An older build can't open data that this one has saved, so take a backup first. Builds from before 2027-01-08 divided a shared ticket's seconds differently. Before you upgrade from one, close each month for all of its clients or for none, or the parts that were saved and those still open may not add up. In older builds, an amendment also dropped the cap and reset any other term that it left out. Those stay as they were saved, so check each client's `amendments`.
 
 ## Routes
 
@@ -43,7 +43,7 @@ Anyone can sign up, but sees nothing until a manager gives them a role or makes 
 | `POST /clients` | manager | `name`, `contract`, `time_zone` (UTC) |
 | `GET /clients`, `GET /clients/:client` | staff, contact | |
 | `PATCH /clients/:client` | manager | `name`, `account_manager` |
-| `PUT /clients/:client/contracts/:month` | manager | the contract from that future month on |
+| `PUT /clients/:client/contracts/:month` | manager | an amendment: the terms that change from that future month on |
 | `PUT`, `DELETE /clients/:client/contacts/:person` | manager | |
 | `POST /tickets`, `PATCH /tickets/:ticket` | staff | `title`, `shares`: `[{client, sites}]`, `is_rush`, `estimate_minutes`, `is_done` |
 | `GET /tickets?client=`, `GET /tickets/:ticket` | staff | |
@@ -72,6 +72,10 @@ A statement's `consent` is the latest one, with `given_by`, `vouched_by` (the ma
 | `rush_percent`, `after_hours_percent` | 100 | 150 is time and a half |
 | `office_hours` | `mon` to `fri`, `09:00` to `17:00` | `days`, `opens`, `closes` and `holidays`, in the client's time zone |
 
+An amendment changes only the terms that it names. The others stay as they were for that month, and so does each field that's left out of `office_hours`. A list replaces the old list. Only `"hard_cap_minutes":null` removes a cap. Any other null gets 400, as does a result that isn't valid, such as a retainer above the cap that was kept.
+
+An amendment that's already saved for a later month stays exactly as it is, with all of its terms. So if you amend May, and then add a cap from March, the cap covers just March and April until you amend May again.
+
 ## How sure it is
 
 The numbers are those of the rules in NOTES.md. A proof covers every call that returns, and takes the store's word for what its tables hold. That nothing panics is only tested, and so is the code around each proved function: signing in, passing it the real caller and time, and writing its answer as JSON.
@@ -93,6 +97,7 @@ It's also proved that no route leaves a timer without its ticket, or a ticket wi
 
 **How the rest is tested:**
 - Statements' lines, timesheets and forecasts are compared with a model that goes second by second. It has generated contracts, running and day-long timers, and a month's end in three time zones.
+- That an amendment changes only what it names (rule 8) is tested on generated contracts and runs of amendments, and isn't proved.
 - Scenes are played in two worlds that differ only in another client's affairs, and a contact has to get the same replies in both.
 - Every route is tried by every kind of caller, and logging work is tried with crashes and retries.
 

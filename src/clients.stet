@@ -105,10 +105,13 @@ fn amend_contract(
   request: Request,
   client: Str,
   month: Month,
-  contract: Contract,
+  patch: http.Patch<Contract>,
 ) -> Response {
   database.write(request, manager.caller, (state, tx) => {
     row = access.client(state, manager.caller, client)
+
+    // allow(mass-assignment): a manager sets every term of a contract
+    contract = patch.applied_to(state.contract(client, month))
     if row.has_begun(month.first_day(), tx.now) {
       fail error.conflict("a contract can only change from a future month", code: "month_begun")
     }

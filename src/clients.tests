@@ -1,3 +1,4 @@
+import tasks
 import server/scenarios { anonymous, TestClient, wait }
 import ./agency {
   add_account, add_client, after_long_day_in_2031, contact_of, hire, id_of, log_in, set_role,
@@ -114,6 +115,59 @@ test "work beyond the cap is still held after the retainer is amended" {
   })
 }
 
+test "amendments of one month add up, and only a null removes the cap" {
+  with_server(() => {
+    mia = log_in("mia")
+    acme = add_client(mia, "Acme", json.encode(capped))
+    for body in [`{"retainer_minutes":700}`, `{"rush_percent":150}`] {
+      expect amend(mia, acme, "2031-03", body).status() == 200
+    }
+
+    amended = Contract { ..capped, retainer_minutes: 700, rush_percent: 150 }
+    for body in [`{"retainer_minutes":1000}`, `{"rush_percent":null}`] {
+      expect amend(mia, acme, "2031-03", body).status() == 400
+      expect contract_in(mia, acme, "2031-03") == amended
+    }
+
+    uncapped = `{"retainer_minutes":1000,"hard_cap_minutes":null}`
+    expect amend(mia, acme, "2031-03", uncapped).status() == 200
+    expect contract_in(mia, acme, "2031-03")
+      == Contract { ..amended, retainer_minutes: 1_000, hard_cap_minutes: none }
+    expect contract_in(mia, acme, "2031-02") == capped
+  })
+}
+
+test "office hours are amended field by field, and a later amendment stays as it was saved" {
+  with_server(() => {
+    mia = log_in("mia")
+    hours = `{"days":["mon"],"opens":"08:00","closes":"16:00","holidays":["2031-12-25"]}`
+    acme = add_client(mia, "Acme", `{"retainer_minutes":600,"office_hours":` + hours + `}`)
+    first = contract_in(mia, acme, "2031-02")
+    var may = copy first
+    may.office_hours.opens.hour = 7
+
+    expect amend(mia, acme, "2031-05", `{"office_hours":{"opens":"07:00"}}`).status() == 200
+    expect contract_in(mia, acme, "2031-05") == may
+
+    expect amend(mia, acme, "2031-03", `{"retainer_minutes":700}`).status() == 200
+    march = Contract { ..first, retainer_minutes: 700 }
+    expect [3, 4, 5].map(month => contract_in(mia, acme, "2031-0{month}")) == [march, march, may]
+  })
+}
+
+test "amendments that are sent at the same time all count" {
+  with_server(() => {
+    mia = log_in("mia")
+    acme = add_client(mia, "Acme", json.encode(capped))
+    bodies = [`{"retainer_minutes":700}`, `{"hard_cap_minutes":800}`, `{"rush_percent":150}`]
+    replies =
+      simulate(only: [], () => tasks.map_index(3, i => amend(mia, acme, "2031-03", bodies[i])))
+    expect replies.all(reply => reply.status() == 200)
+    expect contract_in(mia, acme, "2031-03")
+      == Contract { ..capped, retainer_minutes: 700, hard_cap_minutes: 800, rush_percent: 150 }
+  })
+}
+
 type Term =
   | retainer_minutes
   | hard_cap_minutes
@@ -140,6 +194,34 @@ fn Term.copy_into(self, edit target: json.Tree, source: json.Tree) {
 }
 
 fn tree_of(text: Str) -> json.Tree { json.Tree.read_json(text) else panic("that isn't JSON") }
+
+test "a null for any term but the cap is refused, as is a term that makes no sense" {
+  with_server(() => {
+    mia = log_in("mia")
+    acme = add_client(mia, "Acme", json.encode(capped))
+    for term in Term.all.filter(term => term is not :hard_cap_minutes) {
+      var body = tree_of(`{}`)
+      term.copy_into(edit body, tree_of(`{}`))
+      expect amend(mia, acme, "2031-03", body.json()).status() == 400
+    }
+
+    for body in [
+      `null`,
+      `[]`,
+      `{"office_hours":null}`,
+      `{"office_hours":{"opens":"18:00"}}`,
+      `{"office_hours":{"days":[null]}}`,
+      `{"hard_cap":null}`,
+      `{"hard_cap_minutes":599}`,
+      `{"hard_cap_minutes":{}}`,
+      `{"increment_minutes":0}`,
+    ] {
+      expect amend(mia, acme, "2031-03", body).status() == 400
+    }
+
+    expect mia.get("/clients/{acme}").int_at("amendments.size") == 0
+  })
+}
 
 // March has begun, and the others haven't.
 type MonthNumber = Int where 3 <= it <= 6

@@ -30,7 +30,7 @@ test "a contact can't tell that another client exists, or has work, consent or a
       path = "/clients/{account.id}"
       replies = [
         log_work(sam, account.ticket, "02-01T09:20", 5),
-        mia.put("{path}/contracts/2027-04", `{"retainer_minutes":77}`),
+        mia.put("{path}/contracts/2027-04", `{"retainer_minutes":77,"hard_cap_minutes":null}`),
         mia.put("{path}/contacts/{id_of(cy)}", ""),
         cy.put("{path}/statements/2027-02/consent", `{"up_to_minutes":999}`),
         mia.post("{path}/statements/2027-02/close", ""),
