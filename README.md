@@ -27,7 +27,7 @@ Those two settings add the first manager. `HOST` (127.0.0.1), `PORT` (8080) and 
 
 The statement shows 80 minutes rounded to 90, of which 22 are after hours. That's a charge of 101: 60 included, 30 overage and 11 held.
 
-An older build can't open data that this one has saved, so take a backup first. Builds from before 2027-01-08 divided a shared ticket's seconds differently. Before you upgrade from one, close each month for all of its clients or for none, or the parts that were saved and those still open may not add up. In older builds, an amendment also dropped the cap and reset any other term that it left out. Those stay as they were saved, so check each client's `amendments`.
+An older build can't open data that this one has saved, so take a backup first. Builds from before 2027-01-08 divided a shared ticket's seconds differently. Before you upgrade from one, close each month for all of its clients or for none, or the parts that were saved and those still open may not add up. In older builds, an amendment also dropped the cap and reset any other term that it left out. Those stay as they were saved, so check each client's `amendments`. A contract that got `rounded`, the old default for `shared_work`, keeps it until an amendment names `exact`.
 
 ## Routes
 
@@ -68,9 +68,11 @@ A statement's `consent` is the latest one, with `given_by`, `vouched_by` (the ma
 | `join_gap_minutes` | 10 | the longest gap inside a block |
 | `increment_minutes`, `rounding` | 15, `up` | or `nearest`, or `down` |
 | `minimum_minutes` | 0 | for each block |
-| `shared_work` | `rounded` | `exact` charges a part of a shared fix to the minute |
+| `shared_work` | `exact` | or `rounded`: how the client's part of a shared fix is charged |
 | `rush_percent`, `after_hours_percent` | 100 | 150 is time and a half |
 | `office_hours` | `mon` to `fri`, `09:00` to `17:00` | `days`, `opens`, `closes` and `holidays`, in the client's time zone |
+
+Each kind of `shared_work` has its limit. `exact` takes each part to the nearest minute, with no increment or minimum, so a part under 30 seconds is free. `rounded` treats each part like any other block, so it can charge many times the work: a 20-minute fix for 20 clients costs each of them 15 minutes, or 300 in all.
 
 An amendment changes only the terms that it names. The others stay as they were for that month, and so does each field that's left out of `office_hours`. A list replaces the old list. Only `"hard_cap_minutes":null` removes a cap. Any other null gets 400, as does a result that isn't valid, such as a retainer above the cap that was kept.
 

@@ -70,8 +70,8 @@ pub fn add_account(
   Account { id, ticket: add_ticket(manager, "{name}'s site", [id]) }
 }
 
-const acme_terms =
-  `{"retainer_minutes":120,"hard_cap_minutes":180,"after_hours_percent":150,"rush_percent":200}`
+const acme_terms = `{"retainer_minutes":120,"hard_cap_minutes":180,"shared_work":"rounded",`
+  + `"after_hours_percent":150,"rush_percent":200}`
 
 const bolt_terms = `{"retainer_minutes":600,"increment_minutes":6,"shared_work":"exact"}`
 

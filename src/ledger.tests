@@ -40,6 +40,7 @@ fn state_with(timers: [Timer]) -> State {
     retainer_minutes: 10,
     join_gap_minutes: 1,
     increment_minutes: 2,
+    shared_work: :rounded,
     rush_percent: 120,
     after_hours_percent: 150,
     office_hours: OfficeHours {

@@ -5,7 +5,12 @@ import ./model { Customer, Entry, Instant, Landmark, Terms, World }
 test "a restart across the end of a day or a month changes no statement" {
   start = Instant { landmark: each(Landmark.all), offset: -1_800 }
   terms = Terms {
-    first: Contract { retainer_minutes: 10, join_gap_minutes: 0, minimum_minutes: 30 },
+    first: Contract {
+      retainer_minutes: 10,
+      join_gap_minutes: 0,
+      minimum_minutes: 30,
+      shared_work: :rounded,
+    },
     amendment: none,
   }
 

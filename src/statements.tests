@@ -1,8 +1,8 @@
 import tasks
 import server/scenarios { move_clock, Reply, TestClient, wait }
 import ./agency {
-  add_account, add_ticket, contact_of, id_of, hire, log_in, log_work, past_work, set_role, sign_up,
-  start_timer, stop_timer, with_agency,
+  add_account, add_client, add_ticket, contact_of, id_of, hire, log_in, log_work, past_work,
+  set_role, sign_up, start_timer, stop_timer, with_agency, with_server,
 }
 import ./billing/stakes { Share }
 
@@ -52,6 +52,20 @@ test "a short fix for many sites is divided in proportion, whenever it's done" {
     _ = log_work(sam, ticket.text_at("id"), each("02-01T10:00", "02-01T10:15"), 15)
     for client in clients {
       expect column(sam.get(february(client)), "worked_seconds") == [450]
+    }
+  })
+}
+
+test "a shared fix is charged to the minute, except to a client who chose to have it rounded" {
+  with_server(() => {
+    (mia, plain) = (log_in("mia"), `{"retainer_minutes":600}`)
+    (terms, minutes) = each((plain, 1), (`{"retainer_minutes":600,"shared_work":"rounded"}`, 15))
+    clients =
+      List.filled_by(20, i => add_client(mia, "Shop {i}", if i == 0 { terms } else { plain }))
+    _ = log_work(mia, add_ticket(mia, "Patch", clients), "01-04T10:00", 20)
+    for i, client in clients {
+      expect mia.get("/clients/{client}/statements/2027-01").int_at("charged_minutes")
+        == if i == 0 { minutes } else { 1 }
     }
   })
 }

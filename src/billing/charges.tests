@@ -4,7 +4,14 @@ import ./stakes { Share }
 const shares: List<Share> = [Share { client: "a" }, Share { client: "b" }]
 const alone = Seats { from: 0, to: 1, of: 1 }
 const half = Seats { from: 0, to: 1, of: 2 }
-const contract = Contract { retainer_minutes: 600, after_hours_percent: 150, rush_percent: 200 }
+
+const contract = Contract {
+  retainer_minutes: 600,
+  shared_work: :rounded,
+  after_hours_percent: 150,
+  rush_percent: 200,
+}
+
 const office: List<Span> = [Span { from: 0, to: 100 * 60 }]
 
 fn tariff() -> Tariff {

@@ -22,7 +22,7 @@ pub data Contract {
   increment_minutes: Increment = 15,
   rounding: Rounding = :up,
   minimum_minutes: MinutesOfDay = 0,
-  shared_work: SharedWork = :rounded,
+  shared_work: SharedWork = :exact,
   rush_percent: Rate = 100,
   after_hours_percent: Rate = 100,
   office_hours: OfficeHours = OfficeHours {},

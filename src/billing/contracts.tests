@@ -21,7 +21,7 @@ test "exact shared work has no increment and no minimum" {
   contract = Contract { ..plain, minimum_minutes: 30, shared_work: :exact }
   expect contract.round(7 * 60, true) == 7
   expect contract.round(7 * 60, false) == 30
-  expect plain.round(7 * 60, true) == 15
+  expect Contract { ..plain, shared_work: :rounded }.round(7 * 60, true) == 15
 }
 
 test "rush work after hours gets the higher rate, and not both" {

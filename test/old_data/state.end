@@ -1,0 +1,2 @@
+
+3702948431 11988 30 2 5478
