@@ -54,7 +54,7 @@ Anyone can sign up, but sees nothing until a manager gives them a role or makes 
 | `GET /timers/running`, `GET /people/:person/timers` | owner, manager | |
 | `GET /people/:person/timesheets/:month` | owner, manager | the time worked, and each client's part |
 | `GET /clients/:client/statements/:month` | staff, contact | each step from raw to billed time |
-| `PUT /clients/:client/statements/:month/consent` | contact | `up_to_minutes`: the month's total that may be billed |
+| `PUT /clients/:client/statements/:month/consent` | contact | `up_to_minutes`: the month's total that may be billed. It can be lowered until the month begins |
 | `POST /clients/:client/statements/:month/close` | manager | makes the charges final |
 | `GET /clients/:client/forecast` | staff | this month's charges plus open estimates |
 | `GET /warnings` | manager | their forecasts that are `near_retainer`, `over_retainer` or `over_cap` |
@@ -88,10 +88,11 @@ The numbers are those of the rules in NOTES.md. A proof covers every call that r
 | Fair shares | Tickets that run together get equal time to within a second. A client's part of a ticket's time is within 8 seconds of their proportion of its sites, or 1 second if it has two clients. | Those bounds are for each scrap, which ends when the running tickets change, and at midnight in UTC. Many scraps' errors can add up. |
 | Prices | A statement has the client's contract for its month. Each line of an open month is rounded and rated exactly as that says, given its seconds. The lines add up to the totals. | Which scraps make one block, and which seconds are after hours, are only tested. |
 | 2. Restarts | After a stop and a restart within 60 seconds, every client's statement is just what it would have been if the timer had been left running. | Other work may be saved during the pause. It supposes that the stopped timer isn't corrected or deleted meanwhile, that the clock isn't set back, and that the quota allows the new timer. |
-| 3. Caps | A statement never bills more than the hard cap, or the total that the client consented to for that month if that's higher, and holds just the rest. Only an account that's the client's contact, and has no role at the agency, can save a consent. No consent is lowered or lost, and each names the manager who had added that contact. No route changes the terms of a month that has begun. | It can't know who is behind a contact's account, and a manager can change the cap of a later month. Which lines are held, and that terms are fixed from the client's midnight, are only tested. |
+| 3. Caps | A statement never bills more than the hard cap, or the client's latest consent for that month if that's higher, and holds just the rest. Only an account that's the client's contact, and has no role at the agency, can save a consent. Each names the manager who had added that contact. | It can't know who is behind a contact's account, and a manager can change the cap of a later month. Which lines are held is only tested. |
 | 4. Closing | A month's charges are saved as it closes. They're never edited or removed, and they're what its statement shows. | That the charges which are saved are those it showed while open is only tested. |
 | 5. Warnings | A forecast is this month's charges, plus the client's part of what's left of each open estimate. It calls for a warning just when that's above zero and at least 80% of the retainer. The warning is for the account's manager, or for every manager if that one has lost the role. | That the pages of `GET /warnings` leave out no client is only tested. |
 | 6. Privacy | A contact's request for any statement gets the same reply or refusal, whatever other clients' contracts, consents, closed months, own tickets and separate work are. It can depend on them only through the tickets that they share, and through which tickets a person had running alongside the contact's. | The other routes are only tested, and so is that a statement doesn't show whose the shared or overlapping time was. How long a reply takes isn't covered at all. |
+| 7. Months that have begun | No route changes the terms of a month that has begun, or lowers its consent. No consent for any month is lost: one that's replaced stays in `earlier`. | Whether a month has begun goes by the server's clock, even if that's set back. That it begins at the client's midnight, and that a consent can be lowered until then, are only tested. |
 
 It's also proved that no route leaves a timer without its ticket, or a ticket without its clients. src/worktime.stet defines the terms that the claims about time use.
 

@@ -10,6 +10,7 @@
 // - Work beyond a cap is billed without consent. See the claims on `statement`, and `State.rules`.
 // - An amendment changes a term that it doesn't name. Its body is an `http.Patch`, which
 //   clients.tests tries on every term.
+// - A month's terms change, or its consent falls, after it has begun. See `State.rules`.
 // - A consent can't be traced to who gave it and who vouched for them. See `State.rules`.
 // - A closed month changes. `State.rules` refuses that, whichever route tries.
 // - A retainer is used up with no warning. See the claims on `forecast` and `warning_for`.

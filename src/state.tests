@@ -21,7 +21,7 @@ fn sample() -> State {
     state.contacts.insert(("acme", person), Contact { added_by: "mia" })
   }
 
-  consent(edit state, "ann", 90)
+  for month in 2..=4 { consent(edit state, "ann", 90, month) }
   span = calendar.span_of(Zone.new_utc(), first_of(1).year_month())
   state.closings.insert(("acme", first_of(1)), Closing {
     span,
@@ -33,13 +33,13 @@ fn sample() -> State {
   state
 }
 
-fn consent(edit state: State, given_by: Str, up_to_minutes: Minutes) {
-  state.consents.put(("acme", first_of(2)), Consent {
+fn consent(edit state: State, given_by: Str, up_to_minutes: Minutes, month: time.Month = 2) {
+  state.consents.put(("acme", first_of(month)), Consent {
     up_to_minutes,
     given_by,
     given_at: Moment.epoch(),
     vouched_by: "mia",
-    earlier: state.consents.get(("acme", first_of(2)))?.history() else [],
+    earlier: state.consents.get(("acme", first_of(month)))?.history() else [],
   })
 }
 
@@ -103,12 +103,19 @@ test "a person's timers are within their quota" {
   expect may_add(50, running) and not may_add(51, running)
 }
 
-test "only a client's own contact gives consent, and it's never taken back" {
+test "only a client's own contact gives consent" {
   expect is_allowed("ann", :outsider, state => consent(edit state, "ann", 91))
-  expect not is_allowed("ann", :outsider, state => consent(edit state, "ann", 89))
   expect not is_allowed("ann", :outsider, state => consent(edit state, "bob", 91))
   expect not is_allowed("bob", :outsider, state => consent(edit state, "bob", 91))
   expect not is_allowed("mia", :manager, state => consent(edit state, "mia", 91))
+}
+
+test "consent never falls once its month begins, and is never removed" {
+  (month, total) = (each(2, 3, 4), each(0, 89))
+  expect is_allowed("ann", :outsider, state => consent(edit state, "ann", total, month))
+    == (month == 4)
+  expect not is_allowed("mia", :manager, state => consent(edit state, "mia", total, month))
+  expect not is_allowed("ann", :outsider, state => state.consents.remove(("acme", first_of(month))))
 }
 
 test "every consent is kept, with who vouched for it" {

@@ -42,11 +42,13 @@ pub State is saved_state.Stored {
     kept_by_contact = tx.keeps_rule("only a client's own contact gives consent", by_contact)
     proved require kept_by_contact
 
-    only_rises = consents.all_changes(before.consents, (_, was, row) => {
-      row is some(consent) and consent.up_to_minutes >= (was?.up_to_minutes else 0)
+    only_rises = consents.all_changes(before.consents, (month, was, row) => {
+      row is some(consent)
+        and (consent.up_to_minutes >= (was?.up_to_minutes else 0)
+          or is_yet_to_begin(before, month, tx.now))
     })
 
-    kept_only_rises = tx.keeps_rule("consent is never taken back", only_rises)
+    kept_only_rises = tx.keeps_rule("consent never falls once its month begins", only_rises)
     proved require kept_only_rises
 
     // A contact may be a manager's second account, so this record is the client's only recourse.
@@ -116,9 +118,14 @@ fn keeps_terms(before: State, after: State, now: Moment) -> Bool {
     was is none or (row?.first_contract == was?.first_contract and row?.time_zone == was?.time_zone)
   })
 
-  keeps_first and after.amendments.all_changes(before.amendments, ((id, first_day), _, _) => {
-    after.clients.get(id) is some(client) and not client.has_begun(first_day, now)
+  keeps_first and after.amendments.all_changes(before.amendments, (month, _, _) => {
+    is_yet_to_begin(after, month, now)
   })
+}
+
+fn is_yet_to_begin(state: State, month: MonthKey, now: Moment) -> Bool {
+  (id, first_day) = month
+  state.clients.get(id) is some(client) and not client.has_begun(first_day, now)
 }
 
 fn is_within_quota(state: State, person: Str, started: Second) -> Bool {

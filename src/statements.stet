@@ -133,8 +133,8 @@ pub proof fn statements_agree(a: State, b: State, client: Str, month: Month, now
 data NewConsent is Json { up_to_minutes: Minutes }
 
 // Consent names a total, so it can't be stretched by a repeated request, or by work that was logged
-// after the contact looked. It can't be lowered, since work may have been done on the strength of
-// it.
+// after the contact looked. Once the month has begun it can't be lowered, since work may have been
+// done on the strength of it.
 fn give_consent(
   caller: SignedIn<Text>,
   request: Request,
@@ -143,7 +143,7 @@ fn give_consent(
   new: NewConsent,
 ) -> Response {
   database.write(request, caller, (state, tx) => {
-    _ = access.client(state, caller, client)
+    row = access.client(state, caller, client)
     if not access.may_consent(state, tx, client) {
       fail error.forbidden("only the client can consent", code: "not_a_contact")
     }
@@ -158,7 +158,7 @@ fn give_consent(
     }
 
     if state.consents.get(key) is some(last) {
-      if new.up_to_minutes < last.up_to_minutes {
+      if new.up_to_minutes < last.up_to_minutes and row.has_begun(month.first_day(), tx.now) {
         fail error.conflict("consent has already been given for more", code: "already_given")
       }
 

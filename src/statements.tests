@@ -1,8 +1,9 @@
 import tasks
 import server/scenarios { move_clock, Reply, TestClient, wait }
 import ./agency {
-  add_account, add_client, add_ticket, contact_of, id_of, hire, log_in, log_work, past_work,
-  set_role, sign_up, start_timer, stop_timer, with_agency, with_server,
+  add_account, add_client, add_ticket, after_long_day_in_2031, contact_of, id_of, hire, log_in,
+  log_work, past_work, set_clock, set_role, sign_up, start_timer, stop_timer, with_agency,
+  with_server,
 }
 import ./billing/stakes { Share }
 
@@ -140,6 +141,61 @@ test "neither the agency nor another client can consent" {
   })
 }
 
+test "a contact can take back a removed contact's consent for a future month" {
+  with_server(() => {
+    mia = log_in("mia")
+    acme = add_account(mia, "Acme", `{"retainer_minutes":600,"hard_cap_minutes":900}`)
+    (ann, bea) = (contact_of(mia, acme.id, "ann"), contact_of(mia, acme.id, "bea"))
+    path = "/clients/{acme.id}/statements/2031-03/consent"
+    given = Record { up_to_minutes: 6_000, given_by: id_of(ann), vouched_by: id_of(mia) }
+    lowered = Record { ..given, up_to_minutes: 0, given_by: id_of(bea) }
+    expect ann.put(path, up_to(6_000)).status() == 200
+    expect mia.delete("/clients/{acme.id}/contacts/{id_of(ann)}").status() == 204
+    expect [mia, ann, bea].map(each => each.put(path, up_to(0)).status()) == [403, 404, 200]
+
+    reply = after_long_day_in_2031(acme)
+    expect consents_in(reply) == [given, lowered]
+    expect billed_and_held(reply) == (900, 120)
+  })
+}
+
+// The route and the proved rule both ask `Client.has_begun`, so only a test would see it slip.
+test "a consent can be lowered until the client's own midnight" {
+  with_server(() => {
+    (zone, last_second, midnight) = each(
+      ("Pacific/Auckland", "2031-02-28T10:59:59Z", "2031-02-28T11:00:00Z"),
+      ("America/New_York", "2031-03-01T04:59:59Z", "2031-03-01T05:00:00Z"),
+    )
+
+    set_clock("2031-02-28T10:00:00Z")
+    mia = log_in("mia")
+    client = add_client(mia, "Acme", `{"retainer_minutes":600}`, zone)
+    (ann, path) = (contact_of(mia, client, "ann"), "/clients/{client}/statements/2031-03/consent")
+    expect ann.put(path, up_to(6_000)).status() == 200
+
+    set_clock(last_second)
+    expect ann.put(path, up_to(2_000)).status() == 200
+
+    set_clock(midnight)
+    late = ann.put(path, up_to(1_000))
+    expect late.status() == 409 and late.text_at("error") == "already_given"
+    expect ann.put(path, up_to(3_000)).status() == 200
+  })
+}
+
+test "contacts who lower a consent at the same time are all on record" {
+  with_agency(cast => {
+    path = "/clients/{cast.acme.id}/statements/2031-03"
+    others = ["bea", "cal"].map(name => contact_of(cast.mia, cast.acme.id, name))
+    _ = cast.ann.put("{path}/consent", up_to(6_000))
+    replies =
+      simulate(only: [], () => tasks.map_index(2, i => others[i].put("{path}/consent", up_to(i))))
+    expect replies.all(reply => reply.status() == 200)
+    expect consents_in(cast.ann.get(path)).map(each => each.up_to_minutes) is [6_000, 0, 1]
+      | [6_000, 1, 0]
+  })
+}
+
 fn close_month(manager: TestClient, path: Str) -> Reply { manager.post("{path}/close", "") }
 
 test "closing a month bills nothing that's held, and consent can still follow" {
@@ -258,11 +314,21 @@ fn record_at(reply: Reply, path: Str) -> Record {
   }
 }
 
+// All of a statement's consents, from the first on.
+fn consents_in(reply: Reply) -> List<Record> {
+  earlier = List.filled_by(
+    reply.int_at("consent.earlier.size"),
+    i => record_at(reply, "consent.earlier.{i}"),
+  )
+  earlier + [record_at(reply, "consent")]
+}
+
 test "a statement lists each consent that was accepted, with who vouched for its giver" (
   steps: Steps,
 ) {
   with_agency(cast => {
-    (mia, path) = (cast.mia, february(cast.acme.id))
+    (month, has_begun) = each(("2027-02", true), ("2027-04", false))
+    (mia, path) = (cast.mia, "/clients/{cast.acme.id}/statements/{month}")
     (managers, speakers) = ([mia, sign_up("ned")], [sign_up("bea"), sign_up("cal")])
     _ = set_role(mia, managers[1], "manager")
     contacts = speakers.map(speaker => "/clients/{cast.acme.id}/contacts/{id_of(speaker)}")
@@ -282,7 +348,7 @@ test "a statement lists each consent that was accepted, with who vouched for its
           status = speakers[Int(who)].put("{path}/consent", up_to(total)).status()
           expect (status == 200)
             == (vouchers[Int(who)] is not none
-              and expected.all(each => each.up_to_minutes <= total))
+              and (not has_begun or expected.all(each => each.up_to_minutes <= total)))
           if status != 200 { continue }
           vouched_by = vouchers[Int(who)] else panic("only a contact gets this far")
           expected.push(Record {
@@ -295,11 +361,6 @@ test "a statement lists each consent that was accepted, with who vouched for its
     }
 
     expected.dedup()  // A repeat is the same consent.
-    reply = cast.ann.get(path)
-    earlier = List.filled_by(
-      reply.int_at("consent.earlier.size"),
-      i => record_at(reply, "consent.earlier.{i}"),
-    )
-    expect earlier + [record_at(reply, "consent")] == expected
+    expect consents_in(cast.ann.get(path)) == expected
   })
 }

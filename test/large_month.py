@@ -48,6 +48,12 @@ try:
     assert len(call(ann, "PUT", consent, {"up_to_minutes": 1_000})["earlier"]) == 999
     assert call(ann, "PUT", consent, {"up_to_minutes": 1_001}, refusal=409)["error"] == "too_many"
 
+    # Lowering one counts toward that too.
+    consent = f"/clients/{clients[0]}/statements/9998-12/consent"
+    for total in range(1_000, 0, -1):
+        call(ann, "PUT", consent, {"up_to_minutes": total})
+    assert call(ann, "PUT", consent, {"up_to_minutes": 0}, refusal=409)["error"] == "too_many"
+
     before = call(mia, "GET", statement_path(clients[0]))
     server.kill()
     server.wait()
