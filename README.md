@@ -27,7 +27,9 @@ Those two settings add the first manager. `HOST` (127.0.0.1), `PORT` (8080) and 
 
 The statement shows 80 minutes rounded to 90, of which 22 are after hours. That's a charge of 101: 60 included, 30 overage and 11 held.
 
-An older build can't open data that this one has saved, so take a backup first. Builds from before 2027-01-08 divided a shared ticket's seconds differently. Before you upgrade from one, close each month for all of its clients or for none, or the parts that were saved and those still open may not add up. In older builds, an amendment also dropped the cap and reset any other term that it left out. Those stay as they were saved, so check each client's `amendments`. A contract that got `rounded`, the old default for `shared_work`, keeps it until an amendment names `exact`.
+An older build can't open data that this one has saved, so take a backup first. Builds from before 2027-01-08 divided a shared ticket's seconds differently. Before you upgrade from one, close each month for all of its clients or for none, or the parts that were saved and those still open may not add up.
+
+An upgrade changes no saved contract. An amendment that an earlier build saved has the default for each term that it left out, so check each client's `amendments` for a missing cap. A contract that got `rounded`, the old default for `shared_work`, keeps it until an amendment names `exact`.
 
 ## Routes
 
