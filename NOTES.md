@@ -6,12 +6,15 @@ None.
 ## Rules that must always hold
 1. Before rounding, the time assigned to clients equals the time that the person really worked.
 2. Stopping and immediately restarting a timer never raises a charge.
-3. Work beyond my hard cap is held, unless my latest consent for that month covers it. No staff or manager's account can consent for me. I can see who gave each consent.
+3. Work beyond my hard cap is held, unless it's written off or my latest consent for that month covers it. No staff or manager's account can consent for me. I can see who gave each consent.
 4. Once my month is closed, its charges don't change.
 5. My account manager is warned before estimates outrun my retainer.
 6. No other client sees my contract, my work or my charges.
 7. Once my month has begun, its terms never change and my consent for it never falls. Every consent that was given stays on record.
 8. An amendment changes no term of my contract that it doesn't name.
+9. Each minute that I'm charged is exactly one of written off, included, overage or held. Giving me a write-off never raises what I'm billed or what's due, and changes nothing that another client sees.
+10. Each minute of my credit is either used once or still available.
+11. No write-off changes what a closed month charged, billed or has due.
 
 ## Other rules
 - Times count in whole seconds. Two of a person's timers on one ticket count once.
@@ -28,7 +31,7 @@ None.
 - Months begin at midnight in the client's time zone, which can't be changed. A block that crosses into a new month is rounded in each. A timesheet's month is in UTC.
 - Unused retainer minutes don't roll over, and held minutes stay in their own month.
 - A client's first contract covers all time before its first amendment.
-- A hard cap counts charged minutes, after rounding and rates. A manager may raise or remove a later month's cap by naming it in an amendment, which the client doesn't have to accept.
+- A hard cap counts charged minutes, after rounding and rates, that aren't written off. A manager may raise or remove a later month's cap by naming it in an amendment, which the client doesn't have to accept.
 - A new client's contract that leaves out `shared_work` gets `exact`. A contract or amendment that's already saved keeps its value, even one that it got by default.
 - A ticket's clients and its rush flag are fixed while it has timers. To mend one, move its timers to a new ticket.
 - The blocks that began last are the ones held. Consent may come before the work or after the month has closed.
@@ -37,6 +40,11 @@ None.
 - A manager vouches for a client's contacts. The service can't tell who is behind an account, so a statement lists each consent, with who gave it and which manager had added them.
 - A contact may see how many of their ticket's seconds went to other tickets and to other clients, and a shared ticket's title, but never whose the other time was. So staff shouldn't name a client in that title.
 - A month can be closed a minute after it ends, once no running timer affects it, and can't be reopened. After that, a timer that has a part in it, or overlaps work that has, can't be added, changed or deleted.
+- A write-off is refused for the first of these that applies: the caller's role, its body, an unknown client or ticket, `more_than_charged`, and `too_many`. Credited minutes count toward `more_than_charged`, so no minute is credited twice.
+- A write-off stays with its client and month, and can still be withdrawn, if its ticket is emptied of timers and given to another client.
+- In a closed month, even repeating an earlier withdrawal gets 409 `month_closed`. An id that isn't of that client and month gets 404.
+- Once a client has had credit, their months close in order for good, even empty ones, and even after the credit is used up. A month from before their first credit can be closed at any time, and never has credit.
+- An open month's use of credit can still change. Work, a consent or a write-off there changes what's carried to later months.
 - A forecast supposes that what's left of every open estimate is worked this month, in office hours. The first warning comes at 80% of the retainer. A manager asks for warnings at `GET /warnings`, and the service sends no mail.
 - Whoever adds a client is its first account manager. If an account manager loses their role, every manager gets their warnings.
 - Nobody is both a contact and on the agency's staff. Nobody changes their own role, and no account is deleted. Anyone can find out that an account's name is taken.
