@@ -101,6 +101,10 @@ pub fn log_work(person: TestClient, ticket: Str, start: Str, minutes: Int) -> Re
   person.post("/timers", past_work(ticket, start, minutes))
 }
 
+pub fn write_off_body(ticket: Str, minutes: Int, reason: Str = "Our mistake") -> Text {
+  json.object().put("ticket", ticket).put("minutes", minutes).put("reason", reason).finish()
+}
+
 // Sets the server's clock to a time such as "2031-03-04T00:00:00Z". Sessions may have ended by
 // then.
 pub fn set_clock(to: Str) {

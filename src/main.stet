@@ -36,6 +36,7 @@ import ./timers
 import ./timesheets
 import ./forecasts
 import ./statements
+import ./write_offs
 import ./state { database }
 
 fn add_routes(edit router: http.Router<Text>) {
@@ -46,6 +47,7 @@ fn add_routes(edit router: http.Router<Text>) {
   timers.add_routes(edit router)
   timesheets.add_routes(edit router)
   statements.add_routes(edit router)
+  write_offs.add_routes(edit router)
   forecasts.add_routes(edit router)
   router.health("/healthz", () => true)
 }

@@ -6,7 +6,7 @@ import server/request_search
 import server/scenarios { Reply }
 import ./agency {
   add_account, add_client, Agency, add_ticket, contact_of, hire, id_of, log_in, log_work, past_work,
-  sign_up, start_timer, stop_timer, ticket_body, with_agency, with_server,
+  sign_up, start_timer, stop_timer, ticket_body, with_agency, with_server, write_off_body,
 }
 
 fn log_hour(cast: Agency, i: Int) -> Reply {
@@ -34,7 +34,7 @@ test "whatever fails, acknowledged work is kept and a retry doesn't save it twic
   })
 }
 
-// A client with two contacts, a closed month, held work and a running timer.
+// A client with two contacts, a closed month, held work, write-offs and a running timer.
 fn set_up_customer(name: Str) -> Customer {
   mia = log_in("mia")
   worker = hire(mia, "{name}-worker")
@@ -66,6 +66,8 @@ fn set_up_customer(name: Str) -> Customer {
   _ = mia.get("/people/{id_of(worker)}/timesheets/2027-02")
   _ = contact.get("{path}/statements/2027-02")
   _ = contact.put("{path}/statements/2027-02/consent", `{"up_to_minutes":45}`)
+  write_offs = "{path}/statements/2027-02/write-offs"
+  _ = mia.post(write_offs, write_off_body(account.ticket, 1, "{name}'s outage"))
 
   Customer {
     people: [contact],
@@ -81,6 +83,7 @@ fn set_up_customer(name: Str) -> Customer {
       "/clients/:client/contacts/*",
       "/clients/:client/forecast",
       "/clients/:client/statements/:month/close",
+      "/clients/:client/statements/:month/write-offs/*",
     ],
     refused: [(worker, "POST PUT PATCH DELETE /clients/*"), (worker, "PUT /people/*")],
     leavers: [(spare, mia.new_request("DELETE", "{path}/contacts/{id_of(spare)}", ""))],

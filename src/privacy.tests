@@ -4,16 +4,19 @@ import server/scenarios { anonymous, Reply, TestClient }
 import server/two_worlds
 import ./agency {
   add_account, add_ticket, id_of, log_work, new_agency, sign_up, start_timer, with_server,
+  write_off_body,
 }
 
 with scenarios
 
 // Adds the requests that two_worlds wouldn't find by itself.
-fn pry(edit worlds: two_worlds.Worlds, contact: TestClient, clients: [Text]) {
+fn pry(edit worlds: two_worlds.Worlds, contact: TestClient, ticket: Str, clients: [Text]) {
   _ = contact.put("/me/password", `{"password":"a wrong one","new_password":"something longer"}`)
   worlds.also_get(["/clients?limit=1"])
   for client in clients {
     _ = contact.put("/clients/{client}/contracts/2027-04", `{"retainer_minutes":77}`)
+    write_offs = "/clients/{client}/statements/2027-02/write-offs"
+    _ = contact.post(write_offs, write_off_body(ticket, 5))
     worlds.also_get(["2027-02", "2027-03"].map(month => "/clients/{client}/statements/{month}"))
   }
 }
@@ -33,6 +36,7 @@ test "a contact can't tell that another client exists, or has work, consent or a
         mia.put("{path}/contracts/2027-04", `{"retainer_minutes":77,"hard_cap_minutes":null}`),
         mia.put("{path}/contacts/{id_of(cy)}", ""),
         cy.put("{path}/statements/2027-02/consent", `{"up_to_minutes":999}`),
+        mia.post("{path}/statements/2027-02/write-offs", write_off_body(account.ticket, 5)),
         mia.post("{path}/statements/2027-02/close", ""),
         start_timer(sam, account.ticket),
       ]
@@ -43,7 +47,7 @@ test "a contact can't tell that another client exists, or has work, consent or a
 
     _ = log_work(sam, cast.acme.ticket, "02-01T09:25", 240)
     _ = log_work(sam, add_ticket(sam, "Logo", [cast.acme.id]), "03-01T08:00", 15)
-    pry(edit worlds, cast.ann, [cast.acme.id, cora.text_at("id")])
+    pry(edit worlds, cast.ann, cast.acme.ticket, [cast.acme.id, cora.text_at("id")])
   })
 }
 
@@ -65,7 +69,7 @@ test "a contact can't tell who had the overlapping time, or the rest of a shared
     reply = cast.ann.get("/clients/{acme.id}/statements/2027-02")
     expect (reply.int_at("lines.0.overlap_seconds"), reply.int_at("lines.1.shared_seconds"))
       == (900, 600)
-    pry(edit worlds, cast.ann, [acme.id, cast.bolt.id, cora.id])
+    pry(edit worlds, cast.ann, fix, [acme.id, cast.bolt.id, cora.id])
   })
 }
 

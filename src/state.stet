@@ -134,6 +134,23 @@ pub fn Consent.history(self) -> List<PastConsent> {
   earlier + [PastConsent { up_to_minutes, given_by, given_at, vouched_by }]
 }
 
+pub type WriteOffMinutes = Int where 1 <= it <= 10_000_000
+
+// A manager's word that a client needn't pay for some of a ticket's charged minutes in one month.
+pub data WriteOff {
+  id: Text,
+  ticket: Text,
+  minutes: WriteOffMinutes,
+  reason: Name,
+  given_by: Text,
+  given_at: Moment,
+}
+
+pub WriteOff is Json
+
+// One month's, oldest first.
+pub type WriteOffs = List<WriteOff> where it.size <= 1_000
+
 // A manager's word that a client's month, which is `span`, is final.
 pub data Closing { span: Span, closed_by: Text, closed_at: Moment }
 
@@ -153,6 +170,7 @@ pub data State {
   tickets: store.Table<Text, Ticket, store.InMemory, TicketIndexes> = store.Table(),
   timers: store.Table<Text, Timer, store.InMemory, TimerIndexes> = store.Table(),
   consents: store.Table<MonthKey, Consent> = store.Table(),
+  write_offs: store.Table<MonthKey, WriteOffs> = store.Table(),
   closings: store.Table<MonthKey, Closing, store.InMemory, ClosingIndexes> = store.Table(),
 
   // These are saved so that not even a later release, or new time zone data, reprices a month.
@@ -308,6 +326,10 @@ pub proof fn contracts_agree(a: State, b: State, client: Str, month: Month) {
 
 pub fn State.consented(self, client: Str, month: Month) -> Minutes {
   @consents.get((client, month.first_day()))?.up_to_minutes else 0
+}
+
+pub fn State.write_offs_in(self, client: Str, month: Month) -> List<WriteOff> {
+  @write_offs.get((client, month.first_day())) else []
 }
 
 pub fn State.has_timers(self, ticket: Str) -> Bool {

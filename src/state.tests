@@ -175,3 +175,22 @@ test "a month's charges are saved just as it closes" {
     if saves { state.closed_lines.put(("acme", first_of(2)), []) }
   })
 }
+
+const mistake = WriteOff {
+  id: "first",
+  ticket: "logo",
+  minutes: 10,
+  reason: "Our mistake",
+  given_by: "mia",
+  given_at: Moment.epoch(),
+}
+
+fn write_off(edit state: State, month: time.Month, new: WriteOff) {
+  key = ("acme", first_of(month))
+  state.write_offs.put(key, (state.write_offs.get(key) else []) + [new])
+}
+
+test "only a manager changes a write-off" {
+  role = each(Role.all)
+  expect is_allowed("mia", role, state => write_off(edit state, 2, mistake)) == (role is :manager)
+}

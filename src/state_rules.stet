@@ -5,8 +5,18 @@ pub State is saved_state.Stored {
   keeps_members = true
 
   fn rules(before: State, after: State, edit tx: Tx) {
-    State { clients, amendments, contacts, tickets, timers, consents, closings, closed_lines } =
-      after
+    State {
+      clients,
+      amendments,
+      contacts,
+      tickets,
+      timers,
+      consents,
+      write_offs,
+      closings,
+      closed_lines,
+    } = after
+
     is_manager = tx.role >= Role.manager.rank
 
     tx.guard_rule(
@@ -67,6 +77,11 @@ pub State is saved_state.Stored {
 
     kept_traceable = tx.keeps_rule("every consent is kept, with who vouched for it", is_traceable)
     proved require kept_traceable
+
+    tx.guard_rule(
+      "only a manager changes a write-off",
+      write_offs.all_changes(before.write_offs, (_, _, _) => is_manager),
+    )
 
     stays_closed = closings.all_old_rows(before.closings, _ => false)
       and closed_lines.all_old_rows(before.closed_lines, _ => false)

@@ -10,8 +10,11 @@ import ./billing/caps { Split }
 import ./billing/charges { Charge }
 import ./billing/contracts { Contract, Minutes }
 import ./billing/spans { Second }
+import ./bills { Bill }
 import ./ledger
-import ./state { Closing, Consent, database, EarlierConsents, Line, MonthKey, restart_grace, State }
+import ./state {
+  Closing, Consent, database, EarlierConsents, Line, MonthKey, restart_grace, State, WriteOff,
+}
 import ./worklog
 
 pub fn add_routes(edit router: http.Router<Text>) {
@@ -32,6 +35,7 @@ pub data LineView {
   title: Text,
   person: Text,
   charge: Flat<Charge>,
+  written_off_minutes: Int,
   split: Flat<Split>,
 }
 
@@ -44,7 +48,9 @@ pub data Statement is Json {
   closed_at: Moment?,
   contract: Contract,
   consent: Consent?,
+  write_offs: List<WriteOff>,
   charged_minutes: Int,
+  written_off_minutes: Int,
   split: Flat<Split>,
   billed_minutes: Int,
   lines: List<LineView>,
@@ -85,35 +91,42 @@ pub fn statement(state: State, client: Str, month: Month, now: Second) -> Statem
       and result.billed_minutes == max(cap, result.consent?.up_to_minutes else 0)
   }
 
-  claim whole.included_minutes == min(result.charged_minutes, result.contract.retainer_minutes)
+  claim whole.included_minutes
+    == min(result.charged_minutes - result.written_off_minutes, result.contract.retainer_minutes)
   claim result.billed_minutes == whole.included_minutes + whole.overage_minutes
-  claim result.charged_minutes == result.billed_minutes + whole.held_minutes
+  claim result.charged_minutes
+    == result.written_off_minutes + result.billed_minutes + whole.held_minutes
 
   // The lines are the ledger's, and add up to the totals.
   claim result.lines.map(line => line.unsplit()) == ledger.lines(state, client, month, now)
   claim result.lines.sum(line => line.charge.value.charged_minutes) == result.charged_minutes
+  claim result.lines.sum(line => line.written_off_minutes) == result.written_off_minutes
   claim result.lines.sum(line => line.split.value.included_minutes) == whole.included_minutes
   claim result.lines.sum(line => line.split.value.overage_minutes) == whole.overage_minutes
   claim result.lines.sum(line => line.split.value.held_minutes) == whole.held_minutes
 
-  contract = state.contract(client, month)
-  consented = state.consented(client, month)
-  lines = ledger.lines(state, client, month, now)
-  charged = lines.map(line => line.charge.charged_minutes)
-  total = caps.split(charged.sum(), contract, consented)
-  splits = caps.split_each(charged, contract, consented)
+  Bill { lines, written_off, splits, total } = bills.bill(state, client, month, now)
 
   Statement {
     month,
     closed_at: state.closings.get((client, month.first_day()))?.closed_at,
-    contract,
+    contract: state.contract(client, month),
     consent: state.consents.get((client, month.first_day())),
-    charged_minutes: charged.sum(),
+    write_offs: state.write_offs_in(client, month),
+    charged_minutes: lines.sum(line => line.charge.charged_minutes),
+    written_off_minutes: written_off.sum(),
     split: Flat(total),
     billed_minutes: total.billed_minutes(),
     lines: List.filled_by(lines.size, i => {
       Line { ticket, title, person, charge } = lines[i]
-      LineView { ticket, title, person, charge: Flat(charge), split: Flat(splits[i]) }
+      LineView {
+        ticket,
+        title,
+        person,
+        charge: Flat(charge),
+        written_off_minutes: written_off[i],
+        split: Flat(splits[i]),
+      }
     }),
   }
 }

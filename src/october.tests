@@ -1,0 +1,61 @@
+// The scene that the tests of write-offs and credit share. It's 2027-01-08, and Acme has a retainer
+// of 600 and a cap of 900. Its October has 1,020 minutes: 120 and 60 of Bug, and then 840 of Shop.
+import json
+import server/scenarios { Reply, TestClient }
+import ./agency { add_client, add_ticket, contact_of, hire, log_in, set_clock, with_server }
+
+// Mia is the manager, Sam is on the staff, and Ann is Acme's contact.
+pub data Acme {
+  mia: TestClient,
+  sam: TestClient,
+  ann: TestClient,
+  id: Text,
+  bug: Text,
+  shop: Text,
+  timers: List<Text> = [],
+}
+
+pub fn with_october(scene: fn(Acme)) {
+  with_server(() => {
+    set_clock("2027-01-08T12:00:00Z")
+    mia = log_in("mia")
+    id = add_client(mia, "Acme", `{"retainer_minutes":600,"hard_cap_minutes":900}`)
+    (bug, shop) = (add_ticket(mia, "Bug", [id]), add_ticket(mia, "Shop", [id]))
+    var acme = Acme { mia, sam: hire(mia, "sam"), ann: contact_of(mia, id, "ann"), id, bug, shop }
+    acme.timers = [
+      acme.work(bug, "2026-10-05", "09:00", "11:00"),
+      acme.work(bug, "2026-10-06", "09:00", "10:00"),
+      acme.work(shop, "2026-10-07", "00:00", "14:00"),
+    ]
+
+    scene(acme)
+  })
+}
+
+// Returns the new timer's id.
+pub fn Acme.work(self, ticket: Str, day: Str, from: Str, to: Str) -> Text {
+  body =
+    json.object().put("ticket", ticket).put("from", "{day}T{from}:00Z").put("to", "{day}T{to}:00Z")
+  @sam.post("/timers", body.finish()).text_at("id")
+}
+
+pub fn Acme.path(self, month: Str) -> Text { "/clients/{@id}/statements/{month}" }
+
+pub fn Acme.statement(self, month: Str) -> Reply { @ann.get(@path(month)) }
+
+pub fn Acme.write_off(self, month: Str, ticket: Str, minutes: Int) -> Reply {
+  @mia.post("{@path(month)}/write-offs", agency.write_off_body(ticket, minutes))
+}
+
+// The reply's figures, as in `minutes_in(reply, "billed held")`.
+pub fn minutes_in(reply: Reply, names: Str) -> List<Int> {
+  names.words().map(name => reply.int_at("{name}_minutes"))
+}
+
+pub fn Acme.minutes(self, month: Str, names: Str) -> List<Int> {
+  minutes_in(@statement(month), names)
+}
+
+pub fn is_conflict(reply: Reply, code: Str) -> Bool {
+  reply.status() == 409 and reply.text_at("error") == code
+}

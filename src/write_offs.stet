@@ -1,0 +1,64 @@
+// The routes for writing off work that a client shouldn't pay for.
+import error
+import json { Json }
+import server/http { Created, Reply, Request, Response }
+import server/verbs { Verbs }
+import ./access { Manager }
+import ./billing/calendar { Month }
+import ./bills
+import ./state { database, Name, State, WriteOff, WriteOffMinutes, WriteOffs }
+
+pub fn add_routes(edit router: http.Router<Text>) {
+  // This prices a whole month inside its change, as closing one does.
+  router.with(http.Options { cpu: 10s }, group => {
+    group.write("POST /clients/:client/statements/:month/write-offs", give)
+  })
+}
+
+pub data NewWriteOff { ticket: Text, minutes: WriteOffMinutes, reason: Name }
+NewWriteOff is Json
+
+fn give(
+  manager: Manager,
+  request: Request,
+  client: Str,
+  month: Month,
+  new: NewWriteOff,
+) -> Response {
+  database.write(request, manager.caller, (state, tx) => {
+    _ = access.client(state, manager.caller, client)
+    ticket = error.found(state.tickets.get(new.ticket))
+    if not ticket.shares.any(share => share.client == client) { fail error.not_found() }
+
+    id = tx.new_id()
+    Created(save(edit state, client, month, new, id, tx.user_id, tx.now)).respond()
+  })
+}
+
+pub fn save(
+  edit state: State,
+  client: Str,
+  month: Month,
+  new: NewWriteOff,
+  id: Str,
+  given_by: Str,
+  now: Moment,
+) -> WriteOff {
+  NewWriteOff { ticket, minutes, reason } = new
+  bill = bills.bill(state, client, month, now.seconds())
+  earlier = state.write_offs_in(client, month)
+  standing = earlier.sum(each => if each.ticket == ticket { each.minutes } else { 0 })
+  if standing + minutes > bill.charged_for(ticket) {
+    fail error.conflict("that's more than the ticket was charged", code: "more_than_charged")
+  }
+
+  if state.closings.has((client, month.first_day())) {
+    fail error.conflict("the month has been closed", code: "month_closed")
+  }
+
+  write_off = WriteOff { id, ticket, minutes, reason, given_by, given_at: now }
+  all = WriteOffs.of(earlier + [write_off])
+    else fail error.conflict("a month may have 1,000 write-offs", code: "too_many")
+  state.write_offs.put((client, month.first_day()), all)
+  write_off
+}

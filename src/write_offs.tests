@@ -1,0 +1,84 @@
+import tasks
+import server/scenarios
+import ./agency { add_client, add_ticket, id_of, write_off_body }
+import ./october { is_conflict, minutes_in, with_october }
+
+with scenarios
+
+const parts = "written_off included overage held"
+
+fn parts_of_line(reply: scenarios.Reply, line: Int) -> List<Int> {
+  parts.words().map(name => reply.int_at("lines.{line}.{name}_minutes"))
+}
+
+test "a write-off comes off its ticket's last line first, and brings held work under the cap" {
+  with_october(acme => {
+    given = acme.write_off("2026-10", acme.bug, 90)
+    expect given.status() == 201 and given.int_at("minutes") == 90
+    expect given.text_at("ticket") == acme.bug and given.text_at("given_by") == id_of(acme.mia)
+    expect given.text_at("given_at").starts_with("2027-01-08T12:00")
+
+    reply = acme.statement("2026-10")
+    expect reply.json_at("write_offs") == "[{given.body}]"
+    expect minutes_in(reply, "charged {parts}") == [1_020, 90, 600, 300, 30]
+    expect parts_of_line(reply, 0) == [30, 90, 0, 0]
+    expect parts_of_line(reply, 1) == [60, 0, 0, 0]
+    expect parts_of_line(reply, 2) == [0, 510, 300, 30]
+
+    expect is_conflict(acme.write_off("2026-10", acme.bug, 91), "more_than_charged")
+    second = acme.write_off("2026-10", acme.bug, 90)
+    expect second.status() == 201
+    expect acme.statement("2026-10").json_at("write_offs") == "[{given.body},{second.body}]"
+    expect acme.minutes("2026-10", "{parts} billed") == [180, 600, 240, 0, 840]
+    expect acme.sam.get("/people/{id_of(acme.sam)}/timesheets/2026-10").int_at("worked_seconds")
+      == 61_200
+  })
+}
+
+test "a write-off of a shared fix is limited to the client's part, and leaves the other's alone" {
+  with_october(acme => {
+    bolt = add_client(acme.mia, "Bolt", `{"retainer_minutes":600}`)
+    fix = add_ticket(acme.mia, "Fix", [acme.id, bolt])
+    _ = acme.work(fix, "2026-09-07", "10:00", "11:00")
+    before = acme.mia.get("/clients/{bolt}/statements/2026-09")
+    expect before.int_at("billed_minutes") == 30
+
+    expect is_conflict(acme.write_off("2026-09", fix, 31), "more_than_charged")
+    expect acme.write_off("2026-09", fix, 30).status() == 201
+    expect acme.minutes("2026-09", "billed") == [0]
+    expect acme.mia.get("/clients/{bolt}/statements/2026-09").body == before.body
+  })
+}
+
+test "a write-off needs a manager, a good body and one of the client's own tickets" {
+  with_october(acme => {
+    (mia, path) = (acme.mia, "{acme.path("2026-10")}/write-offs")
+    body = write_off_body(acme.bug, 30, "é".repeat(100))
+    expect [acme.sam, acme.ann].map(each => each.post(path, body).status()) == [403, 403]
+    for minutes in [-1, 0, 10_000_001] {
+      expect mia.post(path, write_off_body(acme.bug, minutes)).status() == 400
+    }
+
+    for reason in ["", " \t", "é".repeat(101)] {
+      expect mia.post(path, write_off_body(acme.bug, 30, reason)).status() == 400
+    }
+
+    for client in [add_client(mia, "Bolt", `{"retainer_minutes":600}`), "nobody"] {
+      expect mia.post("/clients/{client}/statements/2026-10/write-offs", body).status() == 404
+    }
+
+    expect acme.write_off("2026-10", "nothing", 30).status() == 404
+    expect is_conflict(acme.write_off("2026-10", acme.bug, 10_000_000), "more_than_charged")
+    expect is_conflict(acme.write_off("2031-03", acme.bug, 1), "more_than_charged")
+    expect mia.post(path, body).status() == 201
+  })
+}
+
+test "write-offs that are given at the same time can't add up to more than was charged" {
+  with_october(acme => {
+    replies =
+      simulate(only: [], () => tasks.map_index(3, _ => acme.write_off("2026-10", acme.bug, 70)))
+    expect replies.map(reply => reply.status()).sorted() == [201, 201, 409]
+    expect acme.minutes("2026-10", "written_off") == [140]
+  })
+}
