@@ -38,7 +38,10 @@ pub fn spread(lines: [Line], write_offs: [WriteOff]) -> List<Size> {
 
 fn minutes_by_ticket(write_offs: [WriteOff]) -> Map<Text, Size> {
   var minutes = Map<Text, Size>()
-  for each in write_offs { minutes.get_or_insert(each.ticket, 0) += each.minutes }
+  for each in write_offs {
+    if each.stands() { minutes.get_or_insert(each.ticket, 0) += each.minutes }
+  }
+
   minutes
 }
 

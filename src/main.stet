@@ -64,7 +64,7 @@ pub fn main() {
   http_config = http.Config {
     max_body: 65_536,
     staff_role: Role.staff.rank,
-    logged_params: ["person", "client", "ticket", "timer", "month"],
+    logged_params: ["person", "client", "ticket", "timer", "month", "write_off"],
   }
 
   // Check the settings first, since opening the data may upgrade it, and that can't be undone.

@@ -68,6 +68,8 @@ fn set_up_customer(name: Str) -> Customer {
   _ = contact.put("{path}/statements/2027-02/consent", `{"up_to_minutes":45}`)
   write_offs = "{path}/statements/2027-02/write-offs"
   _ = mia.post(write_offs, write_off_body(account.ticket, 1, "{name}'s outage"))
+  slip = mia.post(write_offs, write_off_body(account.ticket, 1, "{name}'s typo")).text_at("id")
+  _ = mia.delete("{write_offs}/{slip}")
 
   Customer {
     people: [contact],

@@ -43,8 +43,14 @@ pub fn Acme.path(self, month: Str) -> Text { "/clients/{@id}/statements/{month}"
 
 pub fn Acme.statement(self, month: Str) -> Reply { @ann.get(@path(month)) }
 
+pub fn Acme.close(self, month: Str) -> Reply { @mia.post("{@path(month)}/close", "") }
+
 pub fn Acme.write_off(self, month: Str, ticket: Str, minutes: Int) -> Reply {
   @mia.post("{@path(month)}/write-offs", agency.write_off_body(ticket, minutes))
+}
+
+pub fn Acme.withdraw(self, month: Str, given: Reply) -> Reply {
+  @mia.delete("{@path(month)}/write-offs/{given.text_at("id")}")
 }
 
 // The reply's figures, as in `minutes_in(reply, "billed held")`.

@@ -9,21 +9,32 @@ import ./agency {
 
 with scenarios
 
+// two_worlds would try every word of the scene in each of this route's three inputs, which is over
+// 400,000 requests. So `pry` sends it instead.
+const withdrawal = "DELETE /clients/:client/statements/:month/write-offs/:write_off"
+
+fn in_two_worlds(scene: concurrent fn(edit two_worlds.Worlds)) {
+  two_worlds.run(with_server, scene, except: [withdrawal])
+}
+
 // Adds the requests that two_worlds wouldn't find by itself.
-fn pry(edit worlds: two_worlds.Worlds, contact: TestClient, ticket: Str, clients: [Text]) {
+fn pry(edit worlds: two_worlds.Worlds, cast: agency.Agency, clients: [Text]) {
+  (contact, write_off) = (cast.ann, write_off_body(cast.acme.ticket, 5))
+  given = cast.mia.post("/clients/{cast.acme.id}/statements/2027-02/write-offs", write_off)
   _ = contact.put("/me/password", `{"password":"a wrong one","new_password":"something longer"}`)
   worlds.also_get(["/clients?limit=1"])
   for client in clients {
     _ = contact.put("/clients/{client}/contracts/2027-04", `{"retainer_minutes":77}`)
     write_offs = "/clients/{client}/statements/2027-02/write-offs"
-    _ = contact.post(write_offs, write_off_body(ticket, 5))
+    _ = contact.post(write_offs, write_off)
+    _ = contact.delete("{write_offs}/{given.text_at("id")}")
     worlds.also_get(["2027-02", "2027-03"].map(month => "/clients/{client}/statements/{month}"))
   }
 }
 
 test "a contact can't tell that another client exists, or has work, consent or a closed month" {
   set_time_limit(5m)
-  two_worlds.run(with_server, worlds => {
+  in_two_worlds(worlds => {
     cast = new_agency()
     (mia, sam) = (cast.mia, cast.sam)
     cy = sign_up("cy")  // That a name is taken is no secret, but whose contact it is has to be.
@@ -47,13 +58,13 @@ test "a contact can't tell that another client exists, or has work, consent or a
 
     _ = log_work(sam, cast.acme.ticket, "02-01T09:25", 240)
     _ = log_work(sam, add_ticket(sam, "Logo", [cast.acme.id]), "03-01T08:00", 15)
-    pry(edit worlds, cast.ann, cast.acme.ticket, [cast.acme.id, cora.text_at("id")])
+    pry(edit worlds, cast, [cast.acme.id, cora.text_at("id")])
   })
 }
 
 test "a contact can't tell who had the overlapping time, or the rest of a shared fix" {
   set_time_limit(5m)
-  two_worlds.run(with_server, worlds => {
+  in_two_worlds(worlds => {
     cast = new_agency()
     (sam, acme) = (cast.sam, cast.acme)
     cora =
@@ -69,7 +80,7 @@ test "a contact can't tell who had the overlapping time, or the rest of a shared
     reply = cast.ann.get("/clients/{acme.id}/statements/2027-02")
     expect (reply.int_at("lines.0.overlap_seconds"), reply.int_at("lines.1.shared_seconds"))
       == (900, 600)
-    pry(edit worlds, cast.ann, fix, [acme.id, cast.bolt.id, cora.id])
+    pry(edit worlds, cast, [acme.id, cast.bolt.id, cora.id])
   })
 }
 

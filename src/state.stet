@@ -144,9 +144,13 @@ pub data WriteOff {
   reason: Name,
   given_by: Text,
   given_at: Moment,
+  withdrawn_by: Text? = none,
+  withdrawn_at: Moment? = none,
 }
 
 pub WriteOff is Json
+
+pub fn WriteOff.stands(self) -> Bool { @withdrawn_at is none }
 
 // One month's, oldest first.
 pub type WriteOffs = List<WriteOff> where it.size <= 1_000

@@ -22,6 +22,7 @@ fn sample() -> State {
   }
 
   for month in 2..=4 { consent(edit state, "ann", 90, month) }
+  for month in 1..=2 { write_off(edit state, month, mistake) }
   span = calendar.span_of(Zone.new_utc(), first_of(1).year_month())
   state.closings.insert(("acme", first_of(1)), Closing {
     span,
@@ -193,4 +194,21 @@ fn write_off(edit state: State, month: time.Month, new: WriteOff) {
 test "only a manager changes a write-off" {
   role = each(Role.all)
   expect is_allowed("mia", role, state => write_off(edit state, 2, mistake)) == (role is :manager)
+}
+
+fn may_replace_write_offs(month: time.Month, all: WriteOffs) -> Bool {
+  is_allowed("mia", :manager, state => state.write_offs.put(("acme", first_of(month)), all))
+}
+
+test "a write-off is kept, and is final once its month is closed" {
+  month = each(1, 2)
+  withdrawn = WriteOff { ..mistake, withdrawn_by: "mia", withdrawn_at: Moment.epoch() }
+  expect may_replace_write_offs(month, [withdrawn]) == (month == 2)
+  expect not may_replace_write_offs(month, [WriteOff { ..mistake, minutes: 9 }])
+  expect not may_replace_write_offs(month, [])
+  expect not is_allowed(
+    "mia",
+    :manager,
+    state => state.write_offs.remove(("acme", first_of(month))),
+  )
 }

@@ -83,6 +83,14 @@ pub State is saved_state.Stored {
       write_offs.all_changes(before.write_offs, (_, _, _) => is_manager),
     )
 
+    is_on_record = write_offs.all_changes(before.write_offs, (month, was, row) => {
+      row is some(all) and keeps_write_offs(was else [], all, before.closings.has(month))
+    })
+
+    kept_on_record =
+      tx.keeps_rule("a write-off is kept, and is final once its month is closed", is_on_record)
+    proved require kept_on_record
+
     stays_closed = closings.all_old_rows(before.closings, _ => false)
       and closed_lines.all_old_rows(before.closed_lines, _ => false)
     kept_stays_closed = tx.keeps_rule("a closed month's charges never change", stays_closed)
@@ -141,6 +149,18 @@ fn keeps_terms(before: State, after: State, now: Moment) -> Bool {
 fn is_yet_to_begin(state: State, month: MonthKey, now: Moment) -> Bool {
   (id, first_day) = month
   state.clients.get(id) is some(client) and not client.has_begun(first_day, now)
+}
+
+// The only change to a write-off is to withdraw it, once, while its month is open.
+fn keeps_write_offs(before: [WriteOff], after: [WriteOff], is_closed: Bool) -> Bool {
+  if after.size < before.size { return false }
+  for i, was in before {
+    WriteOff { withdrawn_by, withdrawn_at, .. } = after[i]
+    if after[i] != (WriteOff { ..was, withdrawn_by, withdrawn_at }) { return false }
+    if after[i] != was and (is_closed or not was.stands()) { return false }
+  }
+
+  true
 }
 
 fn is_within_quota(state: State, person: Str, started: Second) -> Bool {

@@ -6,13 +6,15 @@ import server/verbs { Verbs }
 import ./access { Manager }
 import ./billing/calendar { Month }
 import ./bills
-import ./state { database, Name, State, WriteOff, WriteOffMinutes, WriteOffs }
+import ./state { database, MonthKey, Name, State, WriteOff, WriteOffMinutes, WriteOffs }
 
 pub fn add_routes(edit router: http.Router<Text>) {
   // This prices a whole month inside its change, as closing one does.
   router.with(http.Options { cpu: 10s }, group => {
     group.write("POST /clients/:client/statements/:month/write-offs", give)
   })
+
+  router.write("DELETE /clients/:client/statements/:month/write-offs/:write_off", withdraw)
 }
 
 pub data NewWriteOff { ticket: Text, minutes: WriteOffMinutes, reason: Name }
@@ -47,7 +49,8 @@ pub fn save(
   NewWriteOff { ticket, minutes, reason } = new
   bill = bills.bill(state, client, month, now.seconds())
   earlier = state.write_offs_in(client, month)
-  standing = earlier.sum(each => if each.ticket == ticket { each.minutes } else { 0 })
+  standing =
+    earlier.sum(each => if each.ticket == ticket and each.stands() { each.minutes } else { 0 })
   if standing + minutes > bill.charged_for(ticket) {
     fail error.conflict("that's more than the ticket was charged", code: "more_than_charged")
   }
@@ -61,4 +64,29 @@ pub fn save(
     else fail error.conflict("a month may have 1,000 write-offs", code: "too_many")
   state.write_offs.put((client, month.first_day()), all)
   write_off
+}
+
+// It stays on the statement, since the client may have seen it.
+fn withdraw(
+  manager: Manager,
+  request: Request,
+  client: Str,
+  month: Month,
+  write_off: Str,
+) -> Response {
+  database.write(request, manager.caller, (state, tx) => {
+    key: MonthKey = (client, month.first_day())
+    var all = state.write_offs_in(client, month)
+    at = error.found(all.find_where(each => each.id == write_off))
+    if state.closings.has(key) {
+      fail error.conflict("a write-off in a closed month is final", code: "month_closed")
+    }
+
+    if all[at].stands() {
+      all[at] = WriteOff { ..all[at], withdrawn_by: tx.user_id, withdrawn_at: tx.now }
+      state.write_offs.put(key, all)
+    }
+
+    http.empty(204)
+  })
 }

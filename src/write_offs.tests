@@ -1,6 +1,6 @@
 import tasks
-import server/scenarios
-import ./agency { add_client, add_ticket, id_of, write_off_body }
+import server/scenarios { wait }
+import ./agency { add_client, add_ticket, id_of, ticket_body, write_off_body }
 import ./october { is_conflict, minutes_in, with_october }
 
 with scenarios
@@ -80,5 +80,65 @@ test "write-offs that are given at the same time can't add up to more than was c
       simulate(only: [], () => tasks.map_index(3, _ => acme.write_off("2026-10", acme.bug, 70)))
     expect replies.map(reply => reply.status()).sorted() == [201, 201, 409]
     expect acme.minutes("2026-10", "written_off") == [140]
+  })
+}
+
+test "only what's charged is written off, and the excess waits for that ticket's charges" {
+  with_october(acme => {
+    _ = acme.write_off("2026-10", acme.bug, 180)
+    _ = acme.sam.delete("/timers/{acme.timers[1]}")
+    _ = acme.work(acme.bug, "2026-11-02", "09:00", "10:00")
+    expect acme.minutes("2026-10", "charged {parts}") == [960, 120, 600, 240, 0]
+    expect acme.minutes("2026-11", "charged written_off") == [60, 0]
+
+    _ = acme.work(acme.bug, "2026-10-20", "09:00", "11:00")
+    expect acme.minutes("2026-10", "charged {parts}") == [1_080, 180, 600, 300, 0]
+  })
+}
+
+test "a withdrawn write-off counts for nothing, and stays listed" {
+  with_october(acme => {
+    given = acme.write_off("2026-10", acme.bug, 180)
+    _ = acme.sam.delete("/timers/{acme.timers[1]}")
+    wait(5m)
+    expect acme.withdraw("2026-10", given).status() == 204
+    reply = acme.statement("2026-10")
+    expect minutes_in(reply, parts) == [0, 600, 300, 60]
+    expect reply.text_at("write_offs.0.reason") == "Our mistake"
+    expect reply.text_at("write_offs.0.withdrawn_by") == id_of(acme.mia)
+    expect reply.text_at("write_offs.0.withdrawn_at").starts_with("2027-01-08T12:05")
+
+    wait(5m)
+    expect acme.withdraw("2026-10", given).status() == 204
+    expect acme.statement("2026-10").body == reply.body
+    expect acme.write_off("2026-10", acme.bug, 120).status() == 201
+  })
+}
+
+test "only a manager withdraws a write-off, by its own client and month" {
+  with_october(acme => {
+    given = acme.write_off("2026-10", acme.shop, 60)
+    rest = "statements/2026-10/write-offs/{given.text_at("id")}"
+    expect each(acme.sam, acme.ann).delete("/clients/{acme.id}/{rest}").status() == 403
+    expect acme.withdraw("2026-11", given).status() == 404
+
+    // The ticket goes to Bolt, and its write-off doesn't.
+    bolt = add_client(acme.mia, "Bolt", `{"retainer_minutes":600}`)
+    _ = acme.sam.delete("/timers/{acme.timers[2]}")
+    _ = acme.sam.patch("/tickets/{acme.shop}", ticket_body("Shop", [bolt]))
+    _ = acme.work(acme.shop, "2026-10-07", "09:00", "10:00")
+    expect acme.sam.get("/clients/{bolt}/statements/2026-10").int_at("billed_minutes") == 60
+    expect acme.mia.delete("/clients/{bolt}/{rest}").status() == 404
+    expect acme.withdraw("2026-10", given).status() == 204
+  })
+}
+
+test "closing a month makes its write-offs final" {
+  with_october(acme => {
+    given = [60, 30].map(minutes => acme.write_off("2026-10", acme.bug, minutes))
+    _ = acme.withdraw("2026-10", given[1])
+    expect acme.close("2026-10").status() == 204
+    expect given.all(each => is_conflict(acme.withdraw("2026-10", each), "month_closed"))
+    expect acme.minutes("2026-10", parts) == [60, 600, 300, 60]
   })
 }
