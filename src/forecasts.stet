@@ -11,6 +11,7 @@ import ./billing/contracts { Contract }
 import ./billing/outlooks { Outlook }
 import ./billing/sharing { ticket_seconds }
 import ./billing/spans { Second, Span }
+import ./bills
 import ./ledger
 import ./paging { Page, Paging }
 import ./state { Client, database, State }
@@ -31,6 +32,7 @@ data Forecast is Json {
   retainer_minutes: Int,
   hard_cap_minutes: Int?,
   charged_minutes: Int,
+  written_off_minutes: Int,
   estimated_minutes: Int,
   projected_minutes: Int,
 }
@@ -115,22 +117,24 @@ fn forecast(state: State, id: Str, spent: Spent, now: Moment) -> Forecast {
   claim result.charged_minutes
     == ledger.lines(state, id, result.month, now.seconds()).sum(line => line.charge.charged_minutes)
   claim result.estimated_minutes == remaining_estimates(state, id, terms, spent)
-  claim result.projected_minutes == result.charged_minutes + result.estimated_minutes
+  claim result.projected_minutes
+    == result.charged_minutes - result.written_off_minutes + result.estimated_minutes
   claim (result.outlook is :on_track)
     == (result.projected_minutes == 0 or result.projected_minutes * 5 < terms.retainer_minutes * 4)
 
   // No overrun on one ticket can hide what has already been charged.
-  claim if result.charged_minutes > terms.retainer_minutes {
+  claim if result.charged_minutes - result.written_off_minutes > terms.retainer_minutes {
     result.outlook is :over_retainer | :over_cap
   }
 
   client = state.client(id)
   month = calendar.month_at(client.zone(), now)
   contract = state.contract(id, month)
-  charged_minutes =
-    ledger.lines(state, id, month, now.seconds()).sum(line => line.charge.charged_minutes)
+  lines = ledger.lines(state, id, month, now.seconds())
+  charged_minutes = lines.sum(line => line.charge.charged_minutes)
+  written_off_minutes = bills.spread(lines, state.write_offs_in(id, month)).sum()
   estimated_minutes = remaining_estimates(state, id, contract, spent)
-  projected_minutes = charged_minutes + estimated_minutes
+  projected_minutes = charged_minutes - written_off_minutes + estimated_minutes
 
   Forecast {
     client: id,
@@ -140,6 +144,7 @@ fn forecast(state: State, id: Str, spent: Spent, now: Moment) -> Forecast {
     retainer_minutes: contract.retainer_minutes,
     hard_cap_minutes: contract.hard_cap_minutes,
     charged_minutes,
+    written_off_minutes,
     estimated_minutes,
     projected_minutes,
   }

@@ -3,6 +3,7 @@ import ./agency {
   add_account, add_ticket, id_of, log_in, log_work, set_role, sign_up, with_agency, with_server,
 }
 import ./model { Customer, Job, Person, World }
+import ./october { Acme, minutes_in, with_october }
 
 test "the account manager is warned by an estimate, before any work is done" with scenarios {
   with_agency(cast => {
@@ -47,6 +48,27 @@ test "a forecast counts the client's share of what's left of each estimate" with
     expect reply.int_at("charged_minutes") == 22 + 45  // 15 and 30 minutes, after hours
     expect reply.int_at("estimated_minutes") == (180 - 60 - 30) / 2
     expect reply.text_at("outlook") == "near_retainer"
+  })
+}
+
+test "written-off work leaves the projection, and still uses up its estimate" with scenarios {
+  with_october(acme => {
+    (mia, account) = (acme.mia, add_account(acme.mia, "Cora", `{"retainer_minutes":600}`))
+    (cora, path) = (Acme { ..acme, id: account.id }, "/clients/{account.id}/forecast")
+    figures = "charged written_off estimated projected"
+    _ = mia.patch("/tickets/{account.ticket}", `{"estimate_minutes":540}`)
+    timer = cora.work(account.ticket, "2027-01-04", "09:00", "17:00")
+    expect minutes_in(mia.get(path), figures) == [480, 0, 60, 540]
+    expect mia.get("/warnings").text_at("items.0.outlook") == "near_retainer"
+
+    _ = cora.write_off("2027-01", account.ticket, 120)
+    expect minutes_in(mia.get(path), figures) == [480, 120, 60, 420]
+    expect mia.get(path).text_at("outlook") == "on_track"
+    expect mia.get("/warnings").int_at("items.size") == 0
+
+    // A write-off with no charges behind it can't hide an estimate.
+    _ = mia.delete("/timers/{timer}")
+    expect minutes_in(mia.get(path), figures) == [0, 0, 540, 540]
   })
 }
 

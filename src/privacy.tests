@@ -1,6 +1,6 @@
 // Each scene is played in two worlds, and Acme's contact has to get the same replies in both, from
 // every route.
-import server/scenarios { anonymous, Reply, TestClient }
+import server/scenarios { anonymous, Reply }
 import server/two_worlds
 import ./agency {
   add_account, add_ticket, id_of, log_work, new_agency, sign_up, start_timer, with_server,
