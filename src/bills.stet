@@ -36,10 +36,13 @@ pub fn spread(lines: [Line], write_offs: [WriteOff]) -> List<Size> {
   taken
 }
 
+// Credited minutes are left out, since they stay billed.
 fn minutes_by_ticket(write_offs: [WriteOff]) -> Map<Text, Size> {
   var minutes = Map<Text, Size>()
   for each in write_offs {
-    if each.stands() { minutes.get_or_insert(each.ticket, 0) += each.minutes }
+    if each.stands() {
+      minutes.get_or_insert(each.ticket, 0) += each.minutes - each.credited_minutes
+    }
   }
 
   minutes
@@ -47,4 +50,13 @@ fn minutes_by_ticket(write_offs: [WriteOff]) -> Map<Text, Size> {
 
 pub fn Bill.charged_for(self, ticket: Str) -> Int {
   @lines.sum(line => if line.ticket == ticket { line.charge.charged_minutes } else { 0 })
+}
+
+pub fn Bill.held_for(self, ticket: Str) -> Int {
+  var held = 0
+  for i, line in @lines {
+    if line.ticket == ticket { held += @splits[i].held_minutes }
+  }
+
+  held
 }

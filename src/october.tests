@@ -45,6 +45,11 @@ pub fn Acme.statement(self, month: Str) -> Reply { @ann.get(@path(month)) }
 
 pub fn Acme.close(self, month: Str) -> Reply { @mia.post("{@path(month)}/close", "") }
 
+pub fn Acme.consent(self, month: Str, minutes: Int) {
+  body = json.object().put("up_to_minutes", minutes).finish()
+  expect @ann.put("{@path(month)}/consent", body).status() == 200
+}
+
 pub fn Acme.write_off(self, month: Str, ticket: Str, minutes: Int) -> Reply {
   @mia.post("{@path(month)}/write-offs", agency.write_off_body(ticket, minutes))
 }

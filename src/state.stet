@@ -144,9 +144,10 @@ pub data WriteOff {
   reason: Name,
   given_by: Text,
   given_at: Moment,
+  credited_minutes: Minutes,  // the part that a closed month had already billed
   withdrawn_by: Text? = none,
   withdrawn_at: Moment? = none,
-}
+} where credited_minutes <= minutes
 
 pub WriteOff is Json
 

@@ -184,6 +184,7 @@ const mistake = WriteOff {
   reason: "Our mistake",
   given_by: "mia",
   given_at: Moment.epoch(),
+  credited_minutes: 0,
 }
 
 fn write_off(edit state: State, month: time.Month, new: WriteOff) {

@@ -55,11 +55,10 @@ pub fn save(
     fail error.conflict("that's more than the ticket was charged", code: "more_than_charged")
   }
 
-  if state.closings.has((client, month.first_day())) {
-    fail error.conflict("the month has been closed", code: "month_closed")
-  }
-
-  write_off = WriteOff { id, ticket, minutes, reason, given_by, given_at: now }
+  // A ticket's held minutes are its last ones, so `bills.spread` takes just those.
+  is_closed = state.closings.has((client, month.first_day()))
+  credited_minutes = if is_closed { max(minutes - bill.held_for(ticket), 0) } else { 0 }
+  write_off = WriteOff { id, ticket, minutes, reason, given_by, given_at: now, credited_minutes }
   all = WriteOffs.of(earlier + [write_off])
     else fail error.conflict("a month may have 1,000 write-offs", code: "too_many")
   state.write_offs.put((client, month.first_day()), all)

@@ -15,6 +15,7 @@ test "a write-off comes off its ticket's last line first, and brings held work u
   with_october(acme => {
     given = acme.write_off("2026-10", acme.bug, 90)
     expect given.status() == 201 and given.int_at("minutes") == 90
+    expect given.int_at("credited_minutes") == 0
     expect given.text_at("ticket") == acme.bug and given.text_at("given_by") == id_of(acme.mia)
     expect given.text_at("given_at").starts_with("2027-01-08T12:00")
 
@@ -140,5 +141,34 @@ test "closing a month makes its write-offs final" {
     expect acme.close("2026-10").status() == 204
     expect given.all(each => is_conflict(acme.withdraw("2026-10", each), "month_closed"))
     expect acme.minutes("2026-10", parts) == [60, 600, 300, 60]
+  })
+}
+
+test "in a closed month, a write-off takes what's held for good, and the rest is credited" {
+  with_october(acme => {
+    _ = acme.close("2026-10")
+    given = acme.write_off("2026-10", acme.shop, 200)
+    expect given.status() == 201 and given.int_at("credited_minutes") == 80
+    expect acme.minutes("2026-10", "charged {parts} billed") == [1_020, 120, 600, 300, 0, 900]
+    acme.consent("2026-10", 2_000)
+    expect acme.minutes("2026-10", "charged {parts} billed") == [1_020, 120, 600, 300, 0, 900]
+    expect is_conflict(acme.withdraw("2026-10", given), "month_closed")
+
+    expect is_conflict(acme.write_off("2026-10", acme.shop, 641), "more_than_charged")
+    expect acme.write_off("2026-10", acme.shop, 640).int_at("credited_minutes") == 640
+  })
+}
+
+test "in a closed month, a write-off leaves another ticket's held minutes, and released ones" {
+  with_october(acme => {
+    _ = acme.close("2026-10")
+    closed = acme.statement("2026-10")
+    expect acme.write_off("2026-10", acme.bug, 60).int_at("credited_minutes") == 60
+    expect acme.statement("2026-10").json_at("lines") == closed.json_at("lines")
+
+    expect acme.write_off("2026-10", acme.shop, 20).int_at("credited_minutes") == 0
+    acme.consent("2026-10", 970)
+    expect acme.write_off("2026-10", acme.shop, 50).int_at("credited_minutes") == 20
+    expect acme.minutes("2026-10", parts) == [50, 600, 370, 0]
   })
 }
