@@ -90,6 +90,12 @@ fn work_for(state: State, client: Str, window: Span, now: Second) -> List<Work> 
   work
 }
 
+// When the client's last work ends, or now if that's later, as it is unless the clock was set back.
+pub fn end_of_work(state: State, client: Str, now: Second) -> Second {
+  ahead = work_for(state, client, Span { from: now, to: spans.last_second }, now)
+  ahead.filter_map(work => work.scraps.last()?.span.to).max() else now
+}
+
 // The lines for each person's work on each ticket.
 fn lines_by_work(state: State, client: Str, month: Month, now: Second) -> List<List<Line>> {
   spec span = calendar.span_of(state.client(client).zone(), month)

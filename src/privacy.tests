@@ -49,6 +49,7 @@ test "a contact can't tell that another client exists, or has work, consent or a
         cy.put("{path}/statements/2027-02/consent", `{"up_to_minutes":999}`),
         mia.post("{path}/statements/2027-02/write-offs", write_off_body(account.ticket, 5)),
         mia.post("{path}/statements/2027-02/close", ""),
+        mia.post("{path}/statements/2027-02/write-offs", write_off_body(account.ticket, 5)),
         start_timer(sam, account.ticket),
       ]
 

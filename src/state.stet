@@ -13,6 +13,7 @@ import ./billing/charges { Charge }
 import ./billing/contracts { Contract, Minutes }
 import ./billing/spans { Second, Span }
 import ./billing/stakes { Share, Stake }
+import ./credit
 
 pub type Name = Text where not it.is_blank() and it.size <= 200, "must be 1 to 200 bytes"
 
@@ -156,8 +157,16 @@ pub fn WriteOff.stands(self) -> Bool { @withdrawn_at is none }
 // One month's, oldest first.
 pub type WriteOffs = List<WriteOff> where it.size <= 1_000
 
+// The minutes of credit that a month had, and how many of them paid for its overage.
+pub data CreditUse { available: Size = 0, used: Size = 0 } where used <= available
+
 // A manager's word that a client's month, which is `span`, is final.
-pub data Closing { span: Span, closed_by: Text, closed_at: Moment }
+pub data Closing {
+  span: Span,
+  closed_by: Text,
+  closed_at: Moment,
+  credit: CreditUse = CreditUse {},
+}
 
 pub data ClosingIndexes { end: store.Index<(Text, Int)> }
 

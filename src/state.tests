@@ -213,3 +213,18 @@ test "a write-off is kept, and is final once its month is closed" {
     state => state.write_offs.remove(("acme", first_of(month))),
   )
 }
+
+test "months close in order once there's credit" {
+  (credited_minutes, month) = (each(0, 10), each(2, 3))
+  var before = sample()
+  var tx = saved_state.fake_tx("mia", first_of(5).start_of_day(), Role.manager.rank)
+  write_off(edit before, 1, WriteOff { ..mistake, credited_minutes })
+
+  var after = copy before
+  span = calendar.span_of(Zone.new_utc(), first_of(month).year_month())
+  closing = Closing { span, closed_by: "mia", closed_at: tx.now }
+  after.closings.put(("acme", first_of(month)), closing)
+  after.closed_lines.put(("acme", first_of(month)), [])
+  saved_state.run_rules(before, after, edit tx)
+  expect (tx.broken_rule is none) == (credited_minutes == 0 or month == 2)
+}

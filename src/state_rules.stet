@@ -101,6 +101,14 @@ pub State is saved_state.Stored {
     kept_saved = tx.keeps_rule("a month's charges are saved just as it closes", is_saved)
     proved require kept_saved
 
+    // Otherwise a later month could take credit that an open one is using.
+    is_in_order = closings.all_changes(before.closings, ((client, first_day), _, _) => {
+      not credit.would_skip(before, client, first_day.year_month())
+    })
+
+    kept_in_order = tx.keeps_rule("months close in order once there's credit", is_in_order)
+    proved require kept_in_order
+
     // Otherwise time that one client has been billed for could be assigned again to another.
     tx.guard_rule(
       "the timers behind a closed month never change",

@@ -11,6 +11,7 @@ import ./billing/charges { Charge }
 import ./billing/contracts { Contract, Minutes }
 import ./billing/spans { Second }
 import ./bills { Bill }
+import ./credit
 import ./ledger
 import ./state {
   Closing, Consent, database, EarlierConsents, Line, MonthKey, restart_grace, State, WriteOff,
@@ -53,6 +54,9 @@ pub data Statement is Json {
   written_off_minutes: Int,
   split: Flat<Split>,
   billed_minutes: Int,
+  credit_available_minutes: Int,
+  credit_used_minutes: Int,
+  due_minutes: Int,
   lines: List<LineView>,
 }
 
@@ -106,6 +110,7 @@ pub fn statement(state: State, client: Str, month: Month, now: Second) -> Statem
   claim result.lines.sum(line => line.split.value.held_minutes) == whole.held_minutes
 
   Bill { lines, written_off, splits, total } = bills.bill(state, client, month, now)
+  paid = credit.use_in(state, client, month, total.overage_minutes, now)
 
   Statement {
     month,
@@ -117,6 +122,9 @@ pub fn statement(state: State, client: Str, month: Month, now: Second) -> Statem
     written_off_minutes: written_off.sum(),
     split: Flat(total),
     billed_minutes: total.billed_minutes(),
+    credit_available_minutes: paid.available,
+    credit_used_minutes: paid.used,
+    due_minutes: total.overage_minutes - paid.used,
     lines: List.filled_by(lines.size, i => {
       Line { ticket, title, person, charge } = lines[i]
       LineView {
@@ -187,7 +195,8 @@ fn give_consent(
   })
 }
 
-// Makes the month's charges final. What's held stays held, and the client can still consent to it.
+// Makes the month's charges and its use of credit final. What's held stays held, and the client can
+// still consent to it.
 fn close(manager: Manager, request: Request, client: Str, month: Month) -> Response {
   database.write(request, manager.caller, (state, tx) => {
     span = calendar.span_of(access.client(state, manager.caller, client).zone(), month)
@@ -200,10 +209,23 @@ fn close(manager: Manager, request: Request, client: Str, month: Month) -> Respo
       fail error.conflict("the month isn't over", code: "month_not_over")
     }
 
+    skips = credit.would_skip(state, client, month)
     state.closed_lines.insert(key, ledger.lines(state, client, month, now))
-    state.closings.insert(key, Closing { span, closed_by: tx.user_id, closed_at: tx.now })
+    overage = bills.bill(state, client, month, now).total.overage_minutes
+    paid = credit.use_at_close(state, client, month, overage)
+    state.closings.insert(key, Closing {
+      span,
+      closed_by: tx.user_id,
+      closed_at: tx.now,
+      credit: paid,
+    })
+
     if state.running_timers().any(timer => state.touches_closed_month(timer)) {
       fail error.conflict("a timer from that month is still running", code: "timer_running")
+    }
+
+    if skips {
+      fail error.conflict("an earlier month has to be closed first", code: "earlier_month_open")
     }
 
     http.empty(204)

@@ -30,7 +30,7 @@ test "a write-off comes off its ticket's last line first, and brings held work u
     second = acme.write_off("2026-10", acme.bug, 90)
     expect second.status() == 201
     expect acme.statement("2026-10").json_at("write_offs") == "[{given.body},{second.body}]"
-    expect acme.minutes("2026-10", "{parts} billed") == [180, 600, 240, 0, 840]
+    expect acme.minutes("2026-10", "{parts} billed due") == [180, 600, 240, 0, 840, 240]
     expect acme.sam.get("/people/{id_of(acme.sam)}/timesheets/2026-10").int_at("worked_seconds")
       == 61_200
   })

@@ -1,0 +1,111 @@
+import tasks
+import server/scenarios
+import ./agency { log_in, set_clock, start_timer }
+import ./october { Acme, is_conflict, with_october }
+
+with scenarios
+
+const figures = "overage credit_available credit_used due"
+
+test "credit pays for later overage, earliest month first, and months then close in order" {
+  with_october(acme => {
+    _ = acme.close("2026-10")
+    _ = acme.write_off("2026-10", acme.shop, 200)
+    acme.consent("2026-10", 2_000)
+    expect acme.minutes("2026-09", figures) == [0, 0, 0, 0]
+    expect acme.minutes("2026-10", figures) == [300, 0, 0, 300]
+    expect acme.minutes("2026-11", figures) == [0, 80, 0, 0]
+
+    _ = acme.work(acme.shop, "2026-11-02", "00:00", "10:30")
+    _ = acme.work(acme.shop, "2026-12-01", "00:00", "12:00")
+    expect acme.minutes("2026-11", figures) == [30, 80, 30, 0]
+    expect acme.minutes("2026-12", figures) == [120, 50, 50, 70]
+    expect is_conflict(acme.close("2026-12"), "earlier_month_open")
+    expect acme.close("2026-11").status() == 204
+
+    november = acme.statement("2026-11")
+    expect acme.write_off("2026-10", acme.bug, 60).int_at("credited_minutes") == 60
+    expect acme.statement("2026-11").body == november.body
+    expect acme.minutes("2026-11", figures) == [30, 80, 30, 0]
+    expect acme.minutes("2026-12", figures) == [120, 110, 110, 10]
+    expect acme.close("2026-12").status() == 204
+    expect acme.minutes("2026-12", figures) == [120, 110, 110, 10]
+    expect acme.minutes("2027-01", figures) == [0, 0, 0, 0]
+  })
+}
+
+test "overage that's released after a close is due, and unused credit never expires" {
+  with_october(acme => {
+    _ = acme.close("2026-10")
+    expect acme.write_off("2026-10", acme.shop, 500).int_at("credited_minutes") == 380
+    _ = acme.work(acme.shop, "2026-11-02", "00:00", "17:00")
+    expect acme.minutes("2026-11", "held {figures}") == [120, 300, 380, 300, 0]
+
+    _ = acme.close("2026-11")
+    acme.consent("2026-11", 1_020)
+    expect acme.minutes("2026-11", "held {figures}") == [0, 420, 380, 300, 120]
+    for month in ["2026-12", "2031-03", "9998-12"] {
+      expect acme.minutes(month, figures) == [0, 80, 0, 0]
+    }
+  })
+}
+
+test "a month from before the first credit has none, and can be closed at any time" {
+  with_october(acme => {
+    _ = acme.work(acme.shop, "2026-11-02", "00:00", "10:30")
+    _ = acme.close("2026-10")
+
+    // This takes only held minutes, so there's no credit yet.
+    _ = acme.write_off("2026-10", acme.shop, 120)
+    expect acme.close("2026-12").status() == 204
+    _ = acme.write_off("2026-10", acme.shop, 80)
+    for _ in 0..2 {
+      expect acme.minutes("2026-11", figures) == [30, 0, 0, 30]
+      expect acme.minutes("2027-01", figures) == [0, 80, 0, 0]
+      expect acme.close("2026-11").status() == 204
+    }
+  })
+}
+
+test "a close that would skip a month is first refused for the older reasons" {
+  with_october(acme => {
+    _ = acme.close("2026-10")
+    _ = acme.write_off("2026-10", acme.bug, 60)
+    expect is_conflict(acme.close("2027-01"), "month_not_over")
+
+    set_clock("2026-12-31T12:00:00Z")
+    _ = start_timer(acme.sam, acme.bug)
+    set_clock("2027-01-08T13:00:00Z")
+    expect is_conflict(acme.close("2026-12"), "timer_running")
+  })
+}
+
+test "credit changes no forecast, and isn't used twice even if the clock is set back" {
+  with_october(acme => {
+    _ = acme.work(acme.shop, "2026-12-01", "00:00", "10:30")
+    _ = acme.work(acme.shop, "2027-01-04", "00:00", "12:00")
+    _ = acme.close("2026-10")
+    forecast = acme.mia.get("/clients/{acme.id}/forecast")
+    _ = acme.write_off("2026-10", acme.bug, 180)
+    expect acme.mia.get("/clients/{acme.id}/forecast").body == forecast.body
+
+    set_clock(each("2027-01-08T13:00:00Z", "2026-11-15T00:00:00Z", "2026-09-15T00:00:00Z"))
+    again = Acme { ..acme, ann: log_in("ann") }  // A session from the future isn't valid.
+    expect again.minutes("2027-01", figures) == [120, 150, 120, 0]
+    expect again.minutes("2027-02", figures) == [0, 30, 0, 0]
+  })
+}
+
+test "a write-off that's given as its month closes is either taken off or credited" {
+  with_october(acme => {
+    replies = simulate(only: [], () => tasks.map_index(2, i => {
+      if i == 0 { acme.close("2026-10") } else { acme.write_off("2026-10", acme.shop, 200) }
+    }))
+
+    expect replies.map(reply => reply.status()) == [204, 201]
+    credited = replies[1].int_at("credited_minutes")
+    expect credited is 0 | 80
+    expect acme.minutes("2026-10", "due") == [220 + credited]
+    expect acme.minutes("2026-11", "credit_available") == [credited]
+  })
+}
