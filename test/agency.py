@@ -70,3 +70,7 @@ def log_work(entry):
 
 def statement_path(client):
     return f"/clients/{client}/statements/{MONTH}"
+
+
+def write_off(ticket, minutes):
+    return {"ticket": ticket, "minutes": minutes, "reason": "r" * 200}

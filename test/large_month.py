@@ -37,7 +37,21 @@ try:
     in_parallel(log_work, [
         (juggler, ticket, day, i * 432, 86_400 - 200) for day in range(31) for i, ticket in enumerate(tickets)
     ])
+    write_offs = statement_path(client) + "/write-offs"
+    given = timed("a full quota, write-off", mia, "POST", write_offs, write_off(tickets[0], 1))
+    call(mia, "DELETE", f"{write_offs}/{given['id']}")
     check_month("a full quota", [juggler], [client])
+
+    # That month gets as many write-offs as it may have, counting the one that was withdrawn.
+    in_parallel(lambda i: call(mia, "POST", write_offs, write_off(tickets[i % 200], 1)), range(999))
+    assert call(mia, "POST", write_offs, write_off(tickets[0], 1), refusal=409)["error"] == "too_many"
+    full = timed("1,000 write-offs, statement", mia, "GET", statement_path(client))
+    last = timed("1,000 write-offs, the last month", mia, "GET", f"/clients/{client}/statements/9998-12")
+    assert len(full["write_offs"]) == 1_000 and full["billed_minutes"] == 900
+
+    # The last day's timers run into February, whose overage uses some of the credit.
+    used = call(mia, "GET", f"/clients/{client}/statements/2025-02")["credit_used_minutes"]
+    assert used > 0 and full["written_off_minutes"] + used + last["credit_available_minutes"] == 999
 
     # A contact consents as often as a month allows.
     ann = call(None, "POST", "/join", {"name": "ann", "password": PASSWORD})

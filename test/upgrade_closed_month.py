@@ -1,0 +1,51 @@
+#!/usr/bin/env python3
+"""Credits a month that was closed before there were write-offs.
+
+The build of commit ca88b29 wrote old_closed_month/. It has Acme's October, as src/october.tests
+describes it, and that month is closed.
+"""
+import shutil
+from pathlib import Path
+from agency import *
+
+FIGURES = "charged written_off included overage held billed credit_available credit_used due"
+
+
+def figures(month):
+    statement = call(mia, "GET", f"/clients/{acme}/statements/{month}")
+    return [statement[name + "_minutes"] for name in FIGURES.split()]
+
+
+def check_credited():
+    assert figures("2026-09") == [0] * 9
+    assert figures("2026-10") == [1020, 120, 600, 300, 0, 900, 0, 0, 300]
+    assert figures("2026-11") == [0, 0, 0, 0, 0, 0, 80, 0, 0]
+    assert call(mia, "GET", october)["write_offs"] == [given]
+
+
+shutil.copytree(Path(__file__).parent / "old_closed_month", "data")
+server = start()
+try:
+    mia = log_in()
+    acme = call(mia, "GET", "/clients")["items"][0]["id"]
+    [shop] = [each["id"] for each in call(mia, "GET", "/tickets")["items"] if each["title"] == "Shop"]
+    october = f"/clients/{acme}/statements/2026-10"
+    assert figures("2026-10") == [1020, 0, 600, 300, 120, 900, 0, 0, 300]
+    assert call(mia, "GET", october)["write_offs"] == []
+
+    given = call(mia, "POST", october + "/write-offs", write_off(shop, 200))
+    assert given["credited_minutes"] == 80
+    check_credited()
+
+    ann = call(None, "POST", "/join", {"name": "ann", "password": PASSWORD})
+    call(mia, "PUT", f"/clients/{acme}/contacts/{ann['id']}")
+    call(ann, "PUT", october + "/consent", {"up_to_minutes": 2000})
+    assert call(mia, "DELETE", f"{october}/write-offs/{given['id']}", refusal=409)["error"] == "month_closed"
+    check_credited()
+
+    server.terminate()
+    assert server.wait(30) == 0
+    server = start()
+    check_credited()
+finally:
+    server.kill()
