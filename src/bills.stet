@@ -1,6 +1,9 @@
 // Takes a month's write-offs off its charges, and sets the rest against the retainer and the cap.
+part proofs/bills
+
 import ./billing/calendar { Month }
 import ./billing/caps { Split }
+import ./billing/contracts { Contract, Minutes }
 import ./billing/spans { Second }
 import ./ledger
 import ./state { Line, State, WriteOff }
@@ -11,9 +14,40 @@ pub data Bill { lines: List<Line>, written_off: List<Size>, splits: List<Split>,
 pub fn bill(state: State, client: Str, month: Month, now: Second) -> Bill {
   (contract, consented) = (state.contract(client, month), state.consented(client, month))
   lines = ledger.lines(state, client, month, now)
-  written_off = spread(lines, state.write_offs_in(client, month))
+  settle(lines, state.write_offs_in(client, month), contract, consented)
+}
+
+fn settle(
+  take lines: List<Line>,
+  write_offs: [WriteOff],
+  contract: Contract,
+  consented: Minutes,
+) -> Bill {
+  spec given = old lines
+  claim result.lines == given and result.written_off == spread(given, write_offs)
+  claim result.written_off.size == given.size and result.splits.size == given.size
+  claim result.written_off.sum() == taken_from_all(given, write_offs)
+  claim every i, split in result.splits {
+    result.written_off[i] + split.included_minutes + split.overage_minutes + split.held_minutes
+      == given[i].charge.charged_minutes
+  }
+
+  // Written-off minutes use neither the retainer nor the cap.
+  spec rest = given.sum(line => line.charge.charged_minutes) - result.written_off.sum()
+  spec total = result.total
+  claim total.included_minutes == min(rest, contract.retainer_minutes)
+  claim total.included_minutes + total.overage_minutes
+    == caps.billable_of(rest, contract, consented)
+  claim total.included_minutes + total.overage_minutes + total.held_minutes == rest
+
+  claim result.splits.sum(split => split.included_minutes) == total.included_minutes
+  claim result.splits.sum(split => split.overage_minutes) == total.overage_minutes
+  claim result.splits.sum(split => split.held_minutes) == total.held_minutes
+
+  written_off = spread(lines, write_offs)
   left: List<Size> =
     List.filled_by(lines.size, i => lines[i].charge.charged_minutes - written_off[i])
+  prove left.sum() == lines.sum(line => line.charge.charged_minutes) - written_off.sum()
 
   Bill {
     lines,
@@ -26,8 +60,23 @@ pub fn bill(state: State, client: Str, month: Month, now: Second) -> Bill {
 // The minutes that are written off each line. A ticket's last line goes first, and what its lines
 // can't take goes nowhere.
 pub fn spread(lines: [Line], write_offs: [WriteOff]) -> List<Size> {
+  claim result.size == lines.size
+  claim every i, line in lines { result[i] == taken_from(line, lines[i + 1..], write_offs) }
+  claim result.sum() == taken_from_all(lines, write_offs)
+
   var left = minutes_by_ticket(write_offs), taken: List<Size> = List.filled(lines.size, 0)
   for i, line in reverse lines {
+    invariant taken.size == lines.size and every j in 0..i { taken[j] == 0 }
+    invariant taken.sum() == taken_from_all(lines[i..], write_offs)
+    invariant every j in i..lines.size {
+      taken[j] == taken_from(lines[j], lines[j + 1..], write_offs)
+    }
+
+    invariant every ticket: Text {
+      (left.get(ticket) else 0)
+        == max(uncredited(write_offs, ticket) - charged_to(lines[i..], ticket), 0)
+    }
+
     edit wanted = left.get(line.ticket) else continue
     taken[i] = min(wanted, line.charge.charged_minutes)
     wanted -= taken[i]
@@ -36,10 +85,40 @@ pub fn spread(lines: [Line], write_offs: [WriteOff]) -> List<Size> {
   taken
 }
 
+spec fn taken_from(line: Line, later: [Line], write_offs: [WriteOff]) -> Int {
+  left = uncredited(write_offs, line.ticket) - charged_to(later, line.ticket)
+  min(max(left, 0), line.charge.charged_minutes)
+}
+
+spec fn taken_from_all(lines: [Line], write_offs: [WriteOff]) -> Int {
+  first = lines.first() else return 0
+  taken_from(first, lines[1..], write_offs) + taken_from_all(lines[1..], write_offs)
+}
+
+spec fn charged_to(lines: [Line], ticket: Str) -> Int {
+  lines.sum(line => if line.ticket == ticket { line.charge.charged_minutes } else { 0 })
+}
+
+spec fn uncredited(write_offs: [WriteOff], ticket: Str) -> Int {
+  write_offs.sum(each => if each.ticket == ticket and each.withdrawn_at is none {
+    each.minutes - each.credited_minutes
+  } else {
+    0
+  })
+}
+
 // Credited minutes are left out, since they stay billed.
 fn minutes_by_ticket(write_offs: [WriteOff]) -> Map<Text, Size> {
+  claim every ticket: Text {
+    (result.get(ticket) else 0) == uncredited(write_offs, ticket)
+  }
+
   var minutes = Map<Text, Size>()
-  for each in write_offs {
+  for i, each in write_offs {
+    invariant every ticket: Text {
+      (minutes.get(ticket) else 0) == uncredited(write_offs[..i], ticket)
+    }
+
     if each.stands() {
       minutes.get_or_insert(each.ticket, 0) += each.minutes - each.credited_minutes
     }

@@ -1,5 +1,7 @@
 // Sets a client's credit against their overage. No balance is saved: it's what write-offs have
 // credited, less what closed months have used.
+part proofs/credit
+
 import time { Date, YearMonth }
 import ./billing/calendar { Month }
 import ./billing/spans { Second }
@@ -10,9 +12,7 @@ import ./state { CreditUse, State }
 // The credit that a month with this much overage has, and uses.
 pub fn use_in(state: State, client: Str, month: Month, overage: Size, now: Second) -> CreditUse {
   if state.closings.get((client, month.first_day())) is some(closing) { return closing.credit }
-  left = left_by_closed_months(state, client, month) else return CreditUse {}
-  earlier = overages_between(state, client, left, month, now)
-  pay(overage, max(left.minutes - earlier.sum(), 0))
+  pay(overage, carried_to(state, client, month, now))
 }
 
 // The same for a month that's being closed, which has no open month to share the credit with.
@@ -27,6 +27,13 @@ pub fn would_skip(state: State, client: Str, month: YearMonth) -> Bool {
 
 fn pay(overage: Size, available: Size) -> CreditUse {
   CreditUse { available, used: min(available, overage) }
+}
+
+// What's left of the credit for an open month, once earlier ones have paid for their overage.
+fn carried_to(state: State, client: Str, month: Month, now: Second) -> Size {
+  left = left_by_closed_months(state, client, month) else return 0
+  end = ledger.end_of_work(state, client, now)
+  max(left.minutes - overages_between(state, client, left, month, end, now).sum(), 0)
 }
 
 data Balance { minutes: Size, last_closed: YearMonth }
@@ -53,12 +60,52 @@ fn balance(state: State, client: Str) -> Balance? {
 data ClosedMonth { first_day: Date, credited: Size, used: Size }
 
 fn closed_months(state: State, client: Str) -> List<ClosedMonth> {
-  state.closings.all().under(client).to_list().map(((key, closing)) => ClosedMonth {
-    first_day: key.1,
-    credited: state.write_offs.read(key, all => all.sum(each => each.credited_minutes)) else 0,
-    used: closing.credit.used,
+  claim closed_days(state, client) returns _
+  claim result.size == closed_days(state, client).size
+  claim every i, day in closed_days(state, client) {
+    result[i].first_day == day
+      and result[i].credited == credited_in(state, client, day)
+      and result[i].used == used_in(state, client, day)
+  }
+
+  closed_days(state, client).map(day => ClosedMonth {
+    first_day: day,
+    credited: state.write_offs.read((client, day), all => all.sum(each => each.credited_minutes))
+      else 0,
+    used: state.closings.get((client, day))?.credit.used else panic("it's closed"),
   })
 }
+
+spec fn credited_in(state: State, client: Str, day: Date) -> Int {
+  all = state.write_offs.row((client, day)) else return 0
+  all.sum(each => each.credited_minutes)
+}
+
+spec fn used_in(state: State, client: Str, day: Date) -> Int {
+  state.closings.row((client, day))?.credit.used else 0
+}
+
+// The first day of each closed month. A proof doesn't know a table's order, so they're sorted here.
+fn closed_days(state: State, client: Str) -> List<Date> {
+  claim every day: Date {
+    result.has(day) == (state.closings.row((client, day)) is not none)
+  }
+
+  claim result.strictly_sorted(is_earlier)
+
+  keys = state.closings.all().under(client).keys()
+  prove every key in keys { key.0 == client }
+  prove every day: Date {
+    keys.has((client, day)) == (state.closings.row((client, day)) is not none)
+  }
+
+  days = keys.map(key => key.1)
+  prove days.all_distinct(day => day)
+  prove every day: Date { days.has(day) == keys.has((client, day)) }
+  days.sorted()
+}
+
+spec fn is_earlier(a: Date, b: Date) -> Bool { a < b }
 
 // The overage of each month after the last closed one and before this one, which may be thousands
 // of years on. So it stops once the credit is used up, or there's no more work.
@@ -67,17 +114,48 @@ fn overages_between(
   client: Str,
   left: Balance,
   month: Month,
+  end: Second,
   now: Second,
 ) -> List<Size> {
-  (zone, end) = (state.client(client).zone(), ledger.end_of_work(state, client, now))
+  spec last = left.last_closed
+  claim result.size <= max(last.months_until(month) - 1, 0)
+  claim every i, overage in result {
+    overage_after(state, client, last, i, end, now) returns _
+      and overage_after(state, client, last, i, end, now) == overage
+  }
+
+  claim if result.size < last.months_until(month) - 1 and result.sum() < left.minutes {
+    overage_after(state, client, last, result.size, end, now) returns _
+      and overage_after(state, client, last, result.size, end, now) is none
+  }
+
   var overages = List<Size>(), total = 0
-  for ahead in 1..left.last_closed.months_until(month) {
-    earlier: Month = left.last_closed.plus_months(ahead) else panic("it's between two months")
-    if total >= left.minutes or calendar.span_of(zone, earlier).from >= end { break }
-    overage = bills.bill(state, client, earlier, now).total.overage_minutes
-    overages.push(overage)
-    total += overage
+  while total < left.minutes and overages.size < left.last_closed.months_until(month) - 1 {
+    invariant total == overages.sum() and overages.size <= max(last.months_until(month) - 1, 0)
+    invariant every i, overage in overages {
+      overage_after(state, client, last, i, end, now) returns _
+        and overage_after(state, client, last, i, end, now) == overage
+    }
+
+    next = overage_after(state, client, left.last_closed, overages.size, end, now) else break
+    overages.push(next)
+    total += next
   }
 
   overages
+}
+
+// The overage of the month that follows `closed` and then `skipped` others. Returns none if that
+// month begins after the end of the client's work.
+fn overage_after(
+  state: State,
+  client: Str,
+  closed: YearMonth,
+  skipped: Int,
+  end: Second,
+  now: Second,
+) -> Size? {
+  month: Month = closed.plus_months(skipped + 1) else panic("it's between two months")
+  if calendar.span_of(state.client(client).zone(), month).from >= end { return none }
+  bills.bill(state, client, month, now).total.overage_minutes
 }

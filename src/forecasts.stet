@@ -116,6 +116,11 @@ fn forecast(state: State, id: Str, spent: Spent, now: Moment) -> Forecast {
   claim result.retainer_minutes == terms.retainer_minutes
   claim result.charged_minutes
     == ledger.lines(state, id, result.month, now.seconds()).sum(line => line.charge.charged_minutes)
+  claim result.written_off_minutes
+    == bills.spread(
+      ledger.lines(state, id, result.month, now.seconds()),
+      state.write_offs_in(id, result.month),
+    ).sum()
   claim result.estimated_minutes == remaining_estimates(state, id, terms, spent)
   claim result.projected_minutes
     == result.charged_minutes - result.written_off_minutes + result.estimated_minutes

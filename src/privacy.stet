@@ -45,12 +45,15 @@ pub fn other_clients_change_no_reply(
 }
 
 // They may differ in which other clients exist, in those clients' contracts, contacts, consents,
-// closed months and own tickets, and in any work that doesn't overlap work for this contact.
+// write-offs, closed months and own tickets, and in any work that doesn't overlap work for this
+// contact.
 spec fn agree_for(contact: Str, a: State, b: State, now: Second) -> Bool {
   every client: Text {
     a.contacts.has((client, contact)) == b.contacts.has((client, contact))
       and if a.contacts.has((client, contact)) {
-        a.has_same_account(b, client) and ledger.has_same_work(a, b, client, now)
+        a.has_same_account(b, client)
+          and a.has_same_write_offs(b, client)
+          and ledger.has_same_work(a, b, client, now)
       }
   }
 }

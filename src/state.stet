@@ -332,6 +332,21 @@ pub spec fn State.has_same_account(self, other: State, client: Str) -> Bool {
   }
 }
 
+pub spec fn State.has_same_write_offs(self, other: State, client: Str) -> Bool {
+  every day: Date {
+    @write_offs.row((client, day)) == other.write_offs.row((client, day))
+  }
+}
+
+// Whether each of the client's months has the earlier State's write-offs, and maybe more.
+pub spec fn State.keeps_write_offs_of(self, earlier: State, client: Str) -> Bool {
+  every day: Date {
+    if earlier.write_offs.row((client, day)) is some(was) {
+      @write_offs.row((client, day)) is some(all) and was.is_prefix_of(all)
+    }
+  }
+}
+
 pub proof fn contracts_agree(a: State, b: State, client: Str, month: Month) {
   require a.has_same_account(b, client)
   require a.contract(client, month) returns _, b.contract(client, month) returns _

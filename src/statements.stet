@@ -143,12 +143,15 @@ pub fn statement(state: State, client: Str, month: Month, now: Second) -> Statem
 // person had running while they were on one of those. So it shows nothing else of other clients.
 pub proof fn statements_agree(a: State, b: State, client: Str, month: Month, now: Second) {
   require a.clients.row(client) is not none
-  require a.has_same_account(b, client), ledger.has_same_work(a, b, client, now)
+  require a.has_same_account(b, client), a.has_same_write_offs(b, client)
+  require ledger.has_same_work(a, b, client, now)
   require statement(a, client, month, now) returns _, statement(b, client, month, now) returns _
   claim statement(a, client, month, now) == statement(b, client, month, now)
 
   state.contracts_agree(a, b, client, month)
-  ledger.lines_agree(a, b, client, month, now)
+  bills.bills_agree(a, b, client, month, now)
+  overage = bills.bill(a, client, month, now).total.overage_minutes
+  credit.uses_agree(a, b, client, month, overage, now)
 }
 
 data NewConsent is Json { up_to_minutes: Minutes }

@@ -74,6 +74,6 @@ pub fn split_each(charges: [Size], contract: Contract, consented: Minutes) -> Li
   splits
 }
 
-spec fn billable_of(charged: Int, contract: Contract, consented: Minutes) -> Int {
+pub spec fn billable_of(charged: Int, contract: Contract, consented: Minutes) -> Int {
   if contract.hard_cap_minutes is some(cap) { min(charged, max(cap, consented)) } else { charged }
 }

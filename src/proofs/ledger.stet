@@ -64,3 +64,17 @@ pub proof fn lines_agree(a: State, b: State, client: Str, month: Month, now: Sec
     prove every i in 0..from_a.size { from_a[i] == from_b[i] }
   }
 }
+
+pub proof fn ends_agree(a: State, b: State, client: Str, now: Second) {
+  require has_same_work(a, b, client, now)
+  require end_of_work(a, client, now) returns _, end_of_work(b, client, now) returns _
+  claim end_of_work(a, client, now) == end_of_work(b, client, now)
+
+  window = Span { from: now, to: spans.last_second }
+  (in_a, in_b) = (work_for(a, client, window, now), work_for(b, client, window, now))
+  tickets = ticket_ids(a, client)
+  prove every id: Text { tickets.has(id) == ticket_ids(b, client).has(id) }
+  prove worklog.is_all_work(in_b, b, ticket_ids(b, client), window, now)
+  prove worklog.is_all_work(in_b, b, tickets, window, now)
+  worklog.work_agrees(a, b, in_a, in_b, tickets, window, now)
+}
