@@ -95,11 +95,11 @@ spec fn taken_from_all(lines: [Line], write_offs: [WriteOff]) -> Int {
   taken_from(first, lines[1..], write_offs) + taken_from_all(lines[1..], write_offs)
 }
 
-spec fn charged_to(lines: [Line], ticket: Str) -> Int {
+pub spec fn charged_to(lines: [Line], ticket: Str) -> Int {
   lines.sum(line => if line.ticket == ticket { line.charge.charged_minutes } else { 0 })
 }
 
-spec fn uncredited(write_offs: [WriteOff], ticket: Str) -> Int {
+pub spec fn uncredited(write_offs: [WriteOff], ticket: Str) -> Int {
   write_offs.sum(each => if each.ticket == ticket and each.withdrawn_at is none {
     each.minutes - each.credited_minutes
   } else {
@@ -128,12 +128,19 @@ fn minutes_by_ticket(write_offs: [WriteOff]) -> Map<Text, Size> {
 }
 
 pub fn Bill.charged_for(self, ticket: Str) -> Int {
+  claim result == charged_to(@lines, ticket)
+
   @lines.sum(line => if line.ticket == ticket { line.charge.charged_minutes } else { 0 })
 }
 
 pub fn Bill.held_for(self, ticket: Str) -> Int {
+  require @splits.size == @lines.size
+  claim 0 <= result <= @splits.sum(split => split.held_minutes)
+
   var held = 0
   for i, line in @lines {
+    invariant 0 <= held <= @splits[..i].sum(split => split.held_minutes)
+
     if line.ticket == ticket { held += @splits[i].held_minutes }
   }
 

@@ -17,6 +17,13 @@ pub fn use_in(state: State, client: Str, month: Month, overage: Size, now: Secon
 
 // The same for a month that's being closed, which has no open month to share the credit with.
 pub fn use_at_close(state: State, client: Str, month: Month, overage: Size) -> CreditUse {
+  claim result.used == min(result.available, overage)
+  claim every now: Second {
+    if carried_to(state, client, month, now) returns shown {
+      would_skip(state, client, month) or result.available == shown
+    }
+  }
+
   pay(overage, left_by_closed_months(state, client, month)?.minutes else 0)
 }
 
@@ -30,10 +37,64 @@ fn pay(overage: Size, available: Size) -> CreditUse {
 }
 
 // What's left of the credit for an open month, once earlier ones have paid for their overage.
-fn carried_to(state: State, client: Str, month: Month, now: Second) -> Size {
+pub fn carried_to(state: State, client: Str, month: Month, now: Second) -> Size {
+  // The month after the last closed one has all that was credited and hasn't been used.
+  spec closed = closed_days(state, client)
+  spec credited = closed.sum(day => credited_in(state, client, day))
+  claim if credited == 0 { result == 0 }
+  claim if credited > 0
+      and closed.last() is some(last)
+      and last.year_month().months_until(month) == 1 {
+    result == credited - closed.sum(day => used_in(state, client, day))
+  }
+
   left = left_by_closed_months(state, client, month) else return 0
   end = ledger.end_of_work(state, client, now)
   max(left.minutes - overages_between(state, client, left, month, end, now).sum(), 0)
+}
+
+// What an open month doesn't use goes to the next.
+pub proof fn credit_is_carried_forward(
+  state: State,
+  client: Str,
+  month: Month,
+  next: Month,
+  now: Second,
+) {
+  require month.months_until(next) == 1
+  require closed_days(state, client).last() is some(last)
+    and last.year_month().months_until(month) > 0
+  require calendar.span_of(state.client(client).zone(), month).from
+    < ledger.end_of_work(state, client, now)
+  require carried_to(state, client, month, now) returns _,
+    carried_to(state, client, next, now) returns _
+  require bills.bill(state, client, month, now) returns _
+
+  spec available = carried_to(state, client, month, now)
+  spec used = min(available, bills.bill(state, client, month, now).total.overage_minutes)
+  claim carried_to(state, client, next, now) == available - used
+
+  if balance(state, client) is some(left) {
+    end = ledger.end_of_work(state, client, now)
+    prove left.last_closed.plus_months(left.last_closed.months_until(month)) == month
+    shorter = overages_between(state, client, left, month, end, now)
+    longer = overages_between(state, client, left, next, end, now)
+    prove if shorter.size <= longer.size {
+      longer[..shorter.size] == shorter
+    } else {
+      shorter[..longer.size] == longer
+    }
+
+    prove if shorter.size <= longer.size {
+      shorter.sum() <= longer.sum()
+    } else {
+      longer.sum() <= shorter.sum()
+    }
+
+    prove if longer.size == shorter.size + 1 {
+      longer.sum() == shorter.sum() + longer[shorter.size]
+    }
+  }
 }
 
 data Balance { minutes: Size, last_closed: YearMonth }
@@ -47,6 +108,16 @@ fn left_by_closed_months(state: State, client: Str, open: YearMonth) -> Balance?
 
 // Returns none if the client has never had credit.
 fn balance(state: State, client: Str) -> Balance? {
+  spec days = closed_days(state, client)
+  spec given = days.sum(day => credited_in(state, client, day))
+  claim if result is some(left) {
+    given > 0
+      and left.minutes == given - days.sum(day => used_in(state, client, day))
+      and days.last()?.year_month() == left.last_closed
+  } else {
+    given == 0
+  }
+
   closed = closed_months(state, client)
   credited = closed.sum(each => each.credited)
   if credited == 0 { return none }

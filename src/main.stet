@@ -13,6 +13,12 @@
 // - A month's terms change, or its consent falls, after it has begun. See `State.rules`.
 // - A consent can't be traced to who gave it and who vouched for them. See `State.rules`.
 // - A closed month changes. `State.rules` refuses that, whichever route tries.
+// - A charged minute is counted twice or not at all. See the claims on `statement`.
+// - A write-off raises a bill, changes what a closed month billed, or reaches another client. See
+//   relief.stet.
+// - A write-off is lost, or is withdrawn once its month is closed. See `State.rules`.
+// - Credit is lost or used twice. See the claims in credit.stet. `State.rules` keeps months closing
+//   in order.
 // - A retainer is used up with no warning. See the claims on `forecast` and `warning_for`.
 // - A contact sees another client. Their routes go through access.stet. privacy.stet has the proof
 //   for statements, and privacy.tests and main.tests try every route.
@@ -30,6 +36,7 @@ import ./accounts
 import ./clients
 import ./people
 import ./privacy
+import ./relief
 import ./restarts
 import ./tickets
 import ./timers

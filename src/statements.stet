@@ -36,7 +36,7 @@ pub data LineView {
   title: Text,
   person: Text,
   charge: Flat<Charge>,
-  written_off_minutes: Int,
+  written_off_minutes: Size,
   split: Flat<Split>,
 }
 
@@ -100,6 +100,24 @@ pub fn statement(state: State, client: Str, month: Month, now: Second) -> Statem
   claim result.billed_minutes == whole.included_minutes + whole.overage_minutes
   claim result.charged_minutes
     == result.written_off_minutes + result.billed_minutes + whole.held_minutes
+
+  // Credit pays for as much overage as it can, until the month closes.
+  spec available = result.credit_available_minutes
+  spec used = result.credit_used_minutes
+  claim result.due_minutes == whole.overage_minutes - used
+  claim if state.closings.row((client, month.first_day())) is some(closing) {
+    available == closing.credit.available and used == closing.credit.used
+  } else {
+    available == credit.carried_to(state, client, month, now)
+      and used == min(available, whole.overage_minutes)
+  }
+
+  // Each charged minute is of just one kind.
+  claim every line in result.lines {
+    Split { included_minutes, overage_minutes, held_minutes } = line.split.value
+    line.written_off_minutes + included_minutes + overage_minutes + held_minutes
+      == line.charge.value.charged_minutes
+  }
 
   // The lines are the ledger's, and add up to the totals.
   claim result.lines.map(line => line.unsplit()) == ledger.lines(state, client, month, now)

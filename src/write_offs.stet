@@ -5,7 +5,7 @@ import server/http { Created, Reply, Request, Response }
 import server/verbs { Verbs }
 import ./access { Manager }
 import ./billing/calendar { Month }
-import ./bills
+import ./bills { Bill }
 import ./state { database, MonthKey, Name, State, WriteOff, WriteOffMinutes, WriteOffs }
 
 pub fn add_routes(edit router: http.Router<Text>) {
@@ -49,9 +49,7 @@ pub fn save(
   NewWriteOff { ticket, minutes, reason } = new
   bill = bills.bill(state, client, month, now.seconds())
   earlier = state.write_offs_in(client, month)
-  standing =
-    earlier.sum(each => if each.ticket == ticket and each.stands() { each.minutes } else { 0 })
-  if standing + minutes > bill.charged_for(ticket) {
+  if not fits(new, earlier, bill) {
     fail error.conflict("that's more than the ticket was charged", code: "more_than_charged")
   }
 
@@ -63,6 +61,17 @@ pub fn save(
     else fail error.conflict("a month may have 1,000 write-offs", code: "too_many")
   state.write_offs.put((client, month.first_day()), all)
   write_off
+}
+
+// Credited minutes count too, or they could be credited again.
+fn fits(new: NewWriteOff, earlier: [WriteOff], bill: Bill) -> Bool {
+  claim if result {
+    bills.uncredited(earlier, new.ticket) + new.minutes <= bills.charged_to(bill.lines, new.ticket)
+  }
+
+  standing =
+    earlier.sum(each => if each.ticket == new.ticket and each.stands() { each.minutes } else { 0 })
+  standing + new.minutes <= bill.charged_for(new.ticket)
 }
 
 // It stays on the statement, since the client may have seen it.

@@ -50,6 +50,15 @@ proof fn takes_at_most_what_is_added(lines: [Line], earlier: [WriteOff], added: 
   }
 }
 
+pub proof fn takes_all_that_fits(lines: [Line], earlier: [WriteOff], new: WriteOff) {
+  require new.withdrawn_at is none
+  require uncredited(earlier, new.ticket) + new.minutes <= charged_to(lines, new.ticket)
+  claim taken_from_all(lines, earlier + [new])
+    == taken_from_all(lines, earlier) + new.minutes - new.credited_minutes
+
+  one_more_takes(lines, earlier, new)
+}
+
 proof fn one_more_takes(lines: [Line], earlier: [WriteOff], new: WriteOff) {
   spec charged = charged_to(lines, new.ticket)
   claim taken_from_all(lines, earlier + [new]) - taken_from_all(lines, earlier)

@@ -1,0 +1,64 @@
+// Proves that a write-off can only help its client, and touches no other. Nothing calls this.
+import ./billing/calendar { Month }
+import ./billing/spans { Second }
+import ./bills
+import ./credit
+import ./ledger
+import ./state { State }
+import ./statements { statement }
+import ./write_offs { NewWriteOff }
+
+pub data Giving { client: Text, month: Month, new: NewWriteOff, id: Text, by: Text, at: Moment }
+
+// Compares any client's statement for any month, just before and just after a write-off is given.
+pub fn a_write_off_harms_nobody(
+  edit state: State,
+  giving: Giving,
+  client: Str,
+  month: Month,
+) -> Bool {
+  proved require state.clients.has(client)
+  claim if succeeds { result }
+
+  spec was = state
+  now: Second = giving.at.seconds()
+  before = statement(state, client, month, now)
+  given = write_offs.save(
+    edit state,
+    giving.client,
+    giving.month,
+    giving.new,
+    giving.id,
+    giving.by,
+    giving.at,
+  )
+  after = statement(state, client, month, now)
+
+  prove was.has_same_account(state, client) and ledger.has_same_work(was, state, client, now)
+  if client != giving.client {
+    proof statements.statements_agree(was, state, client, month, now)
+    return after == before
+  }
+
+  prove state.keeps_write_offs_of(was, client)
+  proof bills.bills_no_more(was, state, client, month, now)
+  if after.charged_minutes != before.charged_minutes { return false }
+
+  // Each of its minutes is either written off or credited.
+  if month == giving.month {
+    proof bills.takes_all_that_fits(
+      ledger.lines(was, client, month, now),
+      was.write_offs_in(client, month),
+      given,
+    )
+    taken = after.written_off_minutes - before.written_off_minutes
+    if taken + given.credited_minutes != giving.new.minutes { return false }
+  }
+
+  if before.closed_at is not none {
+    return (after.billed_minutes, after.due_minutes) == (before.billed_minutes, before.due_minutes)
+  }
+
+  proof credit.carries_no_less(was, state, client, month, now)
+  after.billed_minutes <= before.billed_minutes and after.due_minutes <= before.due_minutes
+}
