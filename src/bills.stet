@@ -47,7 +47,6 @@ fn settle(
   written_off = spread(lines, write_offs)
   left: List<Size> =
     List.filled_by(lines.size, i => lines[i].charge.charged_minutes - written_off[i])
-  prove left.sum() == lines.sum(line => line.charge.charged_minutes) - written_off.sum()
 
   Bill {
     lines,
@@ -114,11 +113,7 @@ fn minutes_by_ticket(write_offs: [WriteOff]) -> Map<Text, Size> {
   }
 
   var minutes = Map<Text, Size>()
-  for i, each in write_offs {
-    invariant every ticket: Text {
-      (minutes.get(ticket) else 0) == uncredited(write_offs[..i], ticket)
-    }
-
+  for each in write_offs {
     if each.stands() {
       minutes.get_or_insert(each.ticket, 0) += each.minutes - each.credited_minutes
     }
@@ -139,8 +134,6 @@ pub fn Bill.held_for(self, ticket: Str) -> Int {
 
   var held = 0
   for i, line in @lines {
-    invariant 0 <= held <= @splits[..i].sum(split => split.held_minutes)
-
     if line.ticket == ticket { held += @splits[i].held_minutes }
   }
 

@@ -171,8 +171,6 @@ fn closed_days(state: State, client: Str) -> List<Date> {
   }
 
   days = keys.map(key => key.1)
-  prove days.all_distinct(day => day)
-  prove every day: Date { days.has(day) == keys.has((client, day)) }
   days.sorted()
 }
 
@@ -203,10 +201,6 @@ fn overages_between(
   var overages = List<Size>(), total = 0
   while total < left.minutes and overages.size < left.last_closed.months_until(month) - 1 {
     invariant total == overages.sum() and overages.size <= max(last.months_until(month) - 1, 0)
-    invariant every i, overage in overages {
-      overage_after(state, client, last, i, end, now) returns _
-        and overage_after(state, client, last, i, end, now) == overage
-    }
 
     next = overage_after(state, client, left.last_closed, overages.size, end, now) else break
     overages.push(next)

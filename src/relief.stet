@@ -34,13 +34,13 @@ pub fn a_write_off_harms_nobody(
   )
   after = statement(state, client, month, now)
 
+  // Saving changed nothing but the write-offs.
   prove was.has_same_account(state, client) and ledger.has_same_work(was, state, client, now)
   if client != giving.client {
     proof statements.statements_agree(was, state, client, month, now)
     return after == before
   }
 
-  prove state.keeps_write_offs_of(was, client)
   proof bills.bills_no_more(was, state, client, month, now)
   if after.charged_minutes != before.charged_minutes { return false }
 

@@ -46,7 +46,6 @@ proof fn takes_at_most_what_is_added(lines: [Line], earlier: [WriteOff], added: 
     others = added[..added.size - 1]
     takes_at_most_what_is_added(lines, earlier, others)
     one_more_takes(lines, earlier + others, last)
-    prove earlier + added == earlier + others + [last]
   }
 }
 

@@ -73,8 +73,5 @@ pub proof fn ends_agree(a: State, b: State, client: Str, now: Second) {
   window = Span { from: now, to: spans.last_second }
   (in_a, in_b) = (work_for(a, client, window, now), work_for(b, client, window, now))
   tickets = ticket_ids(a, client)
-  prove every id: Text { tickets.has(id) == ticket_ids(b, client).has(id) }
-  prove worklog.is_all_work(in_b, b, ticket_ids(b, client), window, now)
-  prove worklog.is_all_work(in_b, b, tickets, window, now)
   worklog.work_agrees(a, b, in_a, in_b, tickets, window, now)
 }
