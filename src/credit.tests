@@ -109,3 +109,15 @@ test "a write-off that's given as its month closes is either taken off or credit
     expect acme.minutes("2026-11", "credit_available") == [credited]
   })
 }
+
+test "whatever fails, an acknowledged write-off is kept and a retry doesn't credit it twice" {
+  with_october(acme => {
+    _ = acme.close("2026-10")
+    retrying = Acme { ..acme, mia: acme.mia.with_header("idempotency-key", "outage") }
+    reply = simulate(() => retrying.write_off("2026-10", acme.bug, 60))
+    if reply.end is :status(201) { expect acme.minutes("2026-11", "credit_available") == [60] }
+
+    expect retrying.write_off("2026-10", acme.bug, 60).status() == 201
+    expect acme.minutes("2026-11", "credit_available") == [60]
+  })
+}
