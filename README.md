@@ -6,7 +6,8 @@ An HTTP service that turns one agency's overlapping staff timers into fair charg
 2. **Share.** A ticket's time is divided among its clients, by how many of their sites it benefits.
 3. **Join.** A person's nearby scraps on one ticket become one block. The gaps aren't charged.
 4. **Round and rate.** Each block is rounded, and then gets the rush or after-hours rate.
-5. **Cap.** Charges use the retainer, then become overage, and beyond the hard cap are held until the client consents.
+5. **Cap.** Charges that aren't written off use the retainer, then become overage, and beyond the hard cap are held until the client consents.
+6. **Credit.** What's written off after it was billed pays for later overage. The rest of the overage is due.
 
 ## Running it
 
@@ -25,7 +26,11 @@ Those two settings add the first manager. `HOST` (127.0.0.1), `PORT` (8080) and 
     call /clients/$ACME/statements/2027-01
     call /warnings
 
-The statement shows 80 minutes rounded to 90, of which 22 are after hours. That's a charge of 101: 60 included, 30 overage and 11 held.
+The statement shows 80 minutes rounded to 90, of which 22 are after hours. That's a charge of 101: 60 included, 30 overage and 11 held. To write off 20 of those minutes:
+
+    call /clients/$ACME/statements/2027-01/write-offs '{"ticket":"'$LOGO'","minutes":20,"reason":"We drew the wrong logo"}'
+
+It still has 101 charged, but now 20 are written off, 60 included and 21 overage, so 21 are due and none held.
 
 An older build can't open data that this one has saved, so take a backup first. Builds from before 2027-01-08 divided a shared ticket's seconds differently. Before you upgrade from one, close each month for all of its clients or for none, or the parts that were saved and those still open may not add up.
 
@@ -57,8 +62,10 @@ Anyone can sign up, but sees nothing until a manager gives them a role or makes 
 | `GET /people/:person/timesheets/:month` | owner, manager | the time worked, and each client's part |
 | `GET /clients/:client/statements/:month` | staff, contact | each step from raw to billed time |
 | `PUT /clients/:client/statements/:month/consent` | contact | `up_to_minutes`: the month's total that may be billed. It can be lowered until the month begins |
-| `POST /clients/:client/statements/:month/close` | manager | makes the charges final |
-| `GET /clients/:client/forecast` | staff | this month's charges plus open estimates |
+| `POST /clients/:client/statements/:month/close` | manager | makes the charges and the use of credit final |
+| `POST /clients/:client/statements/:month/write-offs` | manager | `ticket`, `minutes` (as charged), `reason`, which contacts see |
+| `DELETE /clients/:client/statements/:month/write-offs/:id` | manager | withdraws one, while its month is open |
+| `GET /clients/:client/forecast` | staff | this month's charges, less write-offs, plus open estimates |
 | `GET /warnings` | manager | their forecasts that are `near_retainer`, `over_retainer` or `over_cap` |
 
 A statement's `consent` is the latest one, with `given_by`, `vouched_by` (the manager who had added that contact) and the `earlier` ones. A month is written `2027-01`. Lists take `limit` and `cursor`, and return `items` and `next`. A write may be retried safely with the same `Idempotency-Key` header.
@@ -80,6 +87,14 @@ An amendment changes only the terms that it names. The others stay as they were 
 
 An amendment that's already saved for a later month stays exactly as it is, with all of its terms. So if you amend May, and then add a cap from March, the cap covers just March and April until you amend May again.
 
+## Write-offs and credit
+
+A write-off comes off its ticket's last line first. It shows in `written_off_minutes`, and leaves `charged_minutes`, timers and timesheets alone. A ticket's standing write-offs can't be taken above its charges for that client and month (409 `more_than_charged`). If its charges fall later, only what's charged is written off. A statement's `write_offs` lists them all, even withdrawn ones, and may have 1,000 (409 `too_many`).
+
+**A write-off in a closed month is final.** Withdrawing it gets 409 `month_closed`, whenever it was given. A new one there first takes its ticket's held minutes, which no later consent bills. The rest stays billed on that statement, and is the write-off's `credited_minutes`.
+
+That credit is first available in the month after the client's latest closed one. It pays for overage, earliest month first, and never expires. A statement shows `credit_available_minutes`, `credit_used_minutes` and `due_minutes`, which is the overage less the credit used. Closing a month fixes the first two, so overage that a later consent releases there is due. From the first month in which a client has credit, their months must be closed in order (409 `earlier_month_open`).
+
 ## How sure it is
 
 The numbers are those of the rules in NOTES.md. A proof covers every call that returns, and takes the store's word for what its tables hold. That nothing panics is only tested, and so is the code around each proved function: signing in, passing it the real caller and time, and writing its answer as JSON.
@@ -90,20 +105,23 @@ The numbers are those of the rules in NOTES.md. A proof covers every call that r
 | Fair shares | Tickets that run together get equal time to within a second. A client's part of a ticket's time is within 8 seconds of their proportion of its sites, or 1 second if it has two clients. | Those bounds are for each scrap, which ends when the running tickets change, and at midnight in UTC. Many scraps' errors can add up. |
 | Prices | A statement has the client's contract for its month. Each line of an open month is rounded and rated exactly as that says, given its seconds. The lines add up to the totals. | Which scraps make one block, and which seconds are after hours, are only tested. |
 | 2. Restarts | After a stop and a restart within 60 seconds, every client's statement is just what it would have been if the timer had been left running. | Other work may be saved during the pause. It supposes that the stopped timer isn't corrected or deleted meanwhile, that the clock isn't set back, and that the quota allows the new timer. |
-| 3. Caps | A statement never bills more than the hard cap, or the client's latest consent for that month if that's higher, and holds just the rest. Only an account that's the client's contact, and has no role at the agency, can save a consent. Each names the manager who had added that contact. | It can't know who is behind a contact's account, and a manager can change the cap of a later month. Which lines are held is only tested. |
+| 3. Caps | A statement never bills more than the hard cap, or the client's latest consent for that month if that's higher, and holds just the rest of what isn't written off. Only an account that's the client's contact, and has no role at the agency, can save a consent. Each names the manager who had added that contact. | It can't know who is behind a contact's account, and a manager can change the cap of a later month. Which lines are held is only tested. |
 | 4. Closing | A month's charges are saved as it closes. They're never edited or removed, and they're what its statement shows. | That the charges which are saved are those it showed while open is only tested. |
-| 5. Warnings | A forecast is this month's charges, plus the client's part of what's left of each open estimate. It calls for a warning just when that's above zero and at least 80% of the retainer. The warning is for the account's manager, or for every manager if that one has lost the role. | That the pages of `GET /warnings` leave out no client is only tested. |
-| 6. Privacy | A contact's request for any statement gets the same reply or refusal, whatever other clients' contracts, consents, closed months, own tickets and separate work are. It can depend on them only through the tickets that they share, and through which tickets a person had running alongside the contact's. | The other routes are only tested, and so is that a statement doesn't show whose the shared or overlapping time was. How long a reply takes isn't covered at all. |
+| 5. Warnings | A forecast is this month's charges, less what's written off, plus the client's part of what's left of each open estimate. It calls for a warning just when that's above zero and at least 80% of the retainer. The warning is for the account's manager, or for every manager if that one has lost the role. | That the pages of `GET /warnings` leave out no client is only tested. |
+| 6. Privacy | A contact's request for any statement gets the same reply or refusal, whatever other clients' contracts, consents, write-offs, closed months, own tickets and separate work are. It can depend on them only through the tickets that they share, and through which tickets a person had running alongside the contact's. | The other routes are only tested, and so is that a statement doesn't show whose the shared or overlapping time was. How long a reply takes isn't covered at all. |
 | 7. Months that have begun | No route changes the terms of a month that has begun, or lowers its consent. No consent for any month is lost: one that's replaced stays in `earlier`. | Whether a month has begun goes by the server's clock, even if that's set back. That it begins at the client's midnight, and that a consent can be lowered until then, are only tested. |
+| 9 and 11. Write-offs | Each charged minute of a line is written off, included, overage or held. Giving a write-off writes off or credits each of its minutes. It changes no month's charges, and raises neither what any month bills nor what it has due. In a closed month it doesn't lower those either, and every other client's statements stay exactly the same. No route loses or edits a write-off, except to withdraw it once while its month is open. | That a closed month's write-off takes its own ticket's held minutes, and credits only the rest, is only tested. So are which write-offs are refused, and that other clients' other routes are unchanged. |
+| 10. Credit | The month after the latest closed one has all that was credited, less what closed months used. An open month uses as much as its overage needs, and the next gets the rest. A closed month shows the credit that was saved as it closed. Once a client has credit, no route closes a month that's more than one past their latest closed one. | Carrying credit on from a future month with no work is only tested, and so is that the credit which is saved is what the month showed. If the clock is set back to before a closed month, its terms or consent can change (rule 7), and it could then show less than 0 due. |
 
 It's also proved that no route leaves a timer without its ticket, or a ticket without its clients. src/worktime.stet defines the terms that the claims about time use.
 
-**Checked at every write,** and not proved: who may change a client or a timer, the quotas on timers, that a ticket's clients and rush flag are fixed while it has timers, and that no timer behind a closed month changes.
+**Checked at every write,** and not proved: who may change a client, a timer or a write-off, the quotas on timers, that a ticket's clients and rush flag are fixed while it has timers, and that no timer behind a closed month changes.
 
 **How the rest is tested:**
 - Statements' lines, timesheets and forecasts are compared with a model that goes second by second. It has generated contracts, running and day-long timers, and a month's end in three time zones.
 - That an amendment changes only what it names (rule 8) is tested on generated contracts and runs of amendments, and isn't proved.
+- Generated runs of work, write-offs, withdrawals, consents and closings are compared with a model that marks each minute.
 - Scenes are played in two worlds that differ only in another client's affairs, and a contact has to get the same replies in both.
-- Every route is tried by every kind of caller, and logging work is tried with crashes and retries.
+- Every route is tried by every kind of caller, and logging work and giving a write-off are tried with crashes and retries.
 
-With 50 people, 200 clients and 22,000 timers in a month, a statement takes about 10 ms. The warnings for all 200 clients take a few seconds, after two years in which everyone worked daily on one ticket for them all. They read every timer of each open ticket that has an estimate, and run out of memory at a little over a million of those, so mark finished tickets done.
+With 50 people, 200 clients and 22,000 timers in a month, a statement takes about 10 ms. While a client has credit left, their statement also prices each open month since their latest closed one, which takes about 0.3 s for two years of work. The warnings for all 200 clients take a few seconds, after two years in which everyone worked daily on one ticket for them all. They read every timer of each open ticket that has an estimate, and run out of memory at a little over a million of those, so mark finished tickets done.
