@@ -1,7 +1,7 @@
 # Notes
 
 ## Open questions about the spec
-None.
+- Should a correction of a ticket reach a closed month? It's meant to count "from the start", but rule 4 fixes a closed month's charges, and by rule 1 its time can't also go to someone else. Those rules win for now. So a change of clients or sites that would move a closed month's time is refused, and a new rush flag reprices only open months.
 
 ## Rules that must always hold
 1. Before rounding, the time assigned to clients equals the time that the person really worked.
@@ -15,6 +15,8 @@ None.
 9. Each minute that I'm charged is exactly one of written off, included, overage or held. Giving me a write-off never raises what I'm billed or what's due, and changes nothing that another client sees.
 10. Each minute of my credit is either used once or still available.
 11. No write-off changes what a closed month charged, billed or has due.
+12. Only a manager changes the clients or the rush flag of a ticket that has timers.
+13. Correcting a ticket that isn't mine, either before or after, changes none of my statements.
 
 ## Other rules
 - Times count in whole seconds. Two of a person's timers on one ticket count once.
@@ -33,7 +35,9 @@ None.
 - A client's first contract covers all time before its first amendment.
 - A hard cap counts charged minutes, after rounding and rates, that aren't written off. A manager may raise or remove a later month's cap by naming it in an amendment, which the client doesn't have to accept.
 - A new client's contract that leaves out `shared_work` gets `exact`. A contract or amendment that's already saved keeps its value, even one that it got by default.
-- A ticket's clients and its rush flag are fixed while it has timers. To mend one, move its timers to a new ticket.
+- A correction gets 409 `month_closed` if the ticket has work in a client's closed month, and it would add that client, remove them, or change their part of any scrap there by even a second. A running timer counts as work. The other clients' parts can still be corrected.
+- A corrected rush flag leaves each closed month at the rate that it was closed with.
+- The order of a ticket's `shares` decides who gets an odd second, so reordering them is a correction too.
 - The blocks that began last are the ones held. Consent may come before the work or after the month has closed.
 - Until a month begins, at the client's midnight, any of their current contacts may lower its consent, even to 0. After that, lowering gets 409 `already_given`. A consent below the cap doesn't lower the cap.
 - A month may have 1,000 consents, lowerings included, so the 1,000th can't be changed. A contact who repeats their own consent, while it's the latest, changes nothing.
@@ -41,7 +45,7 @@ None.
 - A contact may see how many of their ticket's seconds went to other tickets and to other clients, and a shared ticket's title, but never whose the other time was. So staff shouldn't name a client in that title.
 - A month can be closed a minute after it ends, once no running timer affects it, and can't be reopened. After that, a timer that has a part in it, or overlaps work that has, can't be added, changed or deleted.
 - A write-off is refused for the first of these that applies: the caller's role, its body, an unknown client or ticket, `more_than_charged`, and `too_many`. Credited minutes count toward `more_than_charged`, so no minute is credited twice.
-- A write-off stays with its client and month, and can still be withdrawn, if its ticket is emptied of timers and given to another client.
+- A write-off stays with its client and month, and can still be withdrawn, if its ticket is given to another client.
 - In a closed month, even repeating an earlier withdrawal gets 409 `month_closed`. An id that isn't of that client and month gets 404.
 - Once a client has had credit, their months close in order for good, even empty ones, and even after the credit is used up. A month from before their first credit can be closed at any time, and never has credit.
 - An open month's use of credit can still change. Work, a consent or a write-off there changes what's carried to later months.
