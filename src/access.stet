@@ -42,6 +42,11 @@ pub fn timer(state: State, caller: Staff<Text>, id: Str) -> Timer {
   found
 }
 
+// Whether the caller may change the clients or the rush flag of this ticket.
+pub fn may_reprice(state: State, tx: Tx, ticket_id: Str) -> Bool {
+  tx.role >= Role.manager.rank or not state.has_timers(ticket_id)
+}
+
 // Nobody who works for the agency may consent, even if they're listed as a contact.
 pub fn may_consent(state: State, tx: Tx, client_id: Str) -> Bool {
   tx.role == Role.outsider.rank and state.contacts.has((client_id, tx.user_id))

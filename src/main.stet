@@ -13,6 +13,9 @@
 // - A month's terms change, or its consent falls, after it has begun. See `State.rules`.
 // - A consent can't be traced to who gave it and who vouched for them. See `State.rules`.
 // - A closed month changes. `State.rules` refuses that, whichever route tries.
+// - Anyone but a manager reprices a ticket that has timers. See `State.rules`.
+// - A correction moves time into or out of a closed month, so that it's charged twice or never. See
+//   corrections.stet, which `State.rules` asks.
 // - A charged minute is counted twice or not at all. See the claims on `statement`.
 // - A write-off raises a bill, changes what a closed month billed, or reaches another client. See
 //   relief.stet.

@@ -13,6 +13,7 @@ import ./billing/charges { Charge }
 import ./billing/contracts { Contract, Minutes }
 import ./billing/spans { Second, Span }
 import ./billing/stakes { Share, Stake }
+import ./corrections
 import ./credit
 
 pub type Name = Text where not it.is_blank() and it.size <= 200, "must be 1 to 200 bytes"
@@ -56,9 +57,7 @@ pub fn Ticket.is_priced_like(self, other: Ticket) -> Bool {
 }
 
 pub fn Ticket.stake_of(self, client: Str) -> Stake {
-  at = @shares.find_where(share => share.client == client)
-    else panic("it isn't this client's ticket")
-  Stake { shares: @shares, at }
+  stakes.find(@shares, client) else panic("it isn't this client's ticket")
 }
 
 pub data TicketIndexes { client: store.Index<Text> }

@@ -81,10 +81,31 @@ test "a month's terms are fixed once it begins" {
   })
 }
 
-test "a ticket's clients and rate are fixed once it has timers" {
-  expect not is_allowed("mia", :manager, state => {
-    _ = state.tickets.update("logo", ticket => ticket.is_rush = true)
+test "only a manager changes a ticket's clients or rate once it has timers" {
+  (role, id, changes_rate) = (each(Role.all), each("logo", "spare"), each(false, true))
+  expect (role is :manager or id == "spare") == is_allowed("mia", role, state => {
+    _ = state.tickets.update(id, ticket => {
+      if changes_rate {
+        ticket.is_rush = true
+      } else {
+        ticket.shares = [Share { client: "acme", sites: 2 }]
+      }
+    })
   })
+}
+
+test "a correction moves no time into or out of a closed month" {
+  (month, (from, to)) = (each(1, 2), each(("acme", "bolt"), ("bolt", "acme")))
+  var before = sample()
+  var tx = saved_state.fake_tx("mia", first_of(3).start_of_day(), Role.manager.rank)
+  before.clients.insert("bolt", before.client("acme"))
+  before.tickets.insert("fix", Ticket { title: "Fix", shares: [Share { client: from }] })
+  before.timers.insert("tia's", hour_of("tia", "fix", month))
+
+  var after = copy before
+  _ = after.tickets.update("fix", ticket => ticket.shares = [Share { client: to }])
+  saved_state.run_rules(before, after, edit tx)
+  expect (tx.broken_rule is none) == (month == 2)
 }
 
 test "only its owner or a manager changes a timer" {

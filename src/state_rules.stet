@@ -119,11 +119,21 @@ pub State is saved_state.Stored {
     )
 
     tx.guard_rule(
-      "a ticket's clients and rate are fixed once it has timers",
-      tickets.all_changes(before.tickets, (id, was, row) => {
-        not before.has_timers(id) or (was is some(a) and row is some(b) and a.is_priced_like(b))
+      "a correction moves no time into or out of a closed month",
+      tickets.all_changes(before.tickets, (id, _, row) => {
+        row is some(ticket) and not corrections.moves_closed_time(before, id, ticket.shares)
       }),
     )
+
+    by_manager = is_manager or tickets.all_changes(before.tickets, (id, was, row) => {
+      not before.has_timers(id) or (was is some(a) and row is some(b) and a.is_priced_like(b))
+    })
+
+    tx.guard_rule(
+      "only a manager changes a ticket's clients or rate once it has timers",
+      by_manager,
+    )
+
     tx.guard_rule(
       "only its owner or a manager changes a timer",
       is_manager or timers.all_changes(before.timers, (_, was, row) => {

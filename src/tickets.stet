@@ -4,6 +4,8 @@ import format
 import json { Json }
 import server/http { Created, Reply, Request, Response, Staff }
 import server/verbs { Verbs }
+import ./access
+import ./corrections
 import ./paging { Page, Paging }
 import ./state { database, Shares, State, Ticket }
 
@@ -13,8 +15,11 @@ pub fn add_routes(edit router: http.Router<Text>) {
   router.read("GET /tickets", list)
   router.read("GET /tickets/:ticket", show)
 
-  // allow(mass-assignment): staff set every field of a ticket
-  router.write("PATCH /tickets/:ticket", change)
+  // This may untangle the ticket's work in closed months, inside its change.
+  router.with(http.Options { cpu: 10s }, group => {
+    // allow(mass-assignment): staff set every field of a ticket
+    group.write("PATCH /tickets/:ticket", change)
+  })
 }
 
 data TicketView is Json { id: Text, ticket: format.Flat<Ticket> }
@@ -63,17 +68,25 @@ fn change(
   ticket: Str,
   patch: http.Patch<Ticket>,
 ) -> Response {
-  database.write(request, caller, (state, _) => {
+  database.write(request, caller, (state, tx) => {
     was = error.found(state.tickets.get(ticket))
 
     // allow(mass-assignment): staff set every field of a ticket
     row = patch.applied_to(was)
     check_clients(state, row.shares)
-    if state.has_timers(ticket) and not row.is_priced_like(was) {
-      fail error.conflict("its clients and rate are fixed, since it has timers", code: "work_begun")
+    if not row.is_priced_like(was) and not access.may_reprice(state, tx, ticket) {
+      fail error.conflict("only a manager can change its clients or rate now", code: "work_begun")
     }
 
-    state.tickets.put(ticket, row)
+    save_change(edit state, ticket, row)
     http.json_of(200, view_of(ticket, row))
   })
+}
+
+pub fn save_change(edit state: State, id: Str, row: Ticket) {
+  if corrections.moves_closed_time(state, id, row.shares) {
+    fail error.conflict("that would change a closed month's part of it", code: "month_closed")
+  }
+
+  state.tickets.put(id, row)
 }

@@ -69,7 +69,7 @@ test "a timer is for its owner and the managers" {
   })
 }
 
-test "once a ticket has timers, its clients and its rate are fixed" {
+test "once a ticket has timers, staff can't change its clients or its rate" {
   with_agency(cast => {
     (sam, path) = (cast.sam, "/tickets/{cast.acme.ticket}")
     expect sam.patch(path, `{"is_rush":true}`).status() == 200

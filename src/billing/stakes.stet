@@ -15,6 +15,10 @@ pub Share is Json
 // One client's place among a ticket's shares.
 pub data Stake { shares: [Share], at: Size } where at < shares.size
 
+pub fn find(shares: [Share], client: Str) -> Stake? {
+  Stake { shares, at: try shares.find_where(share => share.client == client) }
+}
+
 pub fn Stake.is_shared(self) -> Bool { @shares.size > 1 }
 
 // The client's proportion of some seconds, rounded down.
