@@ -13,11 +13,20 @@ import ./worklog
 pub fn moves_closed_time(state: State, ticket: Str, new: [Share]) -> Bool {
   was = state.tickets.get(ticket)?.shares else return false
   if was == new { return false }
-  closed_spans(state, Set.of((was + new).map(share => share.client))).any((span, clients) => {
+  closed_spans(state, affected_clients(was, new)).any((span, clients) => {
     worklog.work_on(state, Set.of([ticket]), span, spans.last_second).any(work => {
       not clients.all(client => keeps_part(client, work.scraps, was, new))
     })
   })
+}
+
+// Those whose part may change. Leaving the rest out can spare reading years of closed months.
+fn affected_clients(was: [Share], new: [Share]) -> Set<Text> {
+  Set.of((was + new).map(share => share.client).filter(client => {
+    before = stakes.find(was, client) else return true
+    after = stakes.find(new, client) else return true
+    not before.is_dealt_like(after)
+  }))
 }
 
 // Which of these clients have closed each span, so that its work is untangled once for them all.

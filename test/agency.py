@@ -55,9 +55,12 @@ def add_client(mia, number):
     return call(mia, "POST", "/clients", {"name": f"Client {number}", "contract": contract})["id"]
 
 
+def shares(clients, times=1):
+    return [{"client": client, "sites": times * (1 + i % 3)} for i, client in enumerate(clients)]
+
+
 def add_ticket(mia, clients, estimate_minutes=600):
-    shares = [{"client": client, "sites": 1 + i % 3} for i, client in enumerate(clients)]
-    ticket = {"title": "t" * 200, "shares": shares, "estimate_minutes": estimate_minutes}
+    ticket = {"title": "t" * 200, "shares": shares(clients), "estimate_minutes": estimate_minutes}
     return call(mia, "POST", "/tickets", ticket)["id"]
 
 

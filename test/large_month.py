@@ -53,6 +53,12 @@ try:
     used = call(mia, "GET", f"/clients/{client}/statements/2025-02")["credit_used_minutes"]
     assert used > 0 and full["written_off_minutes"] + used + last["credit_available_minutes"] == 999
 
+    # A correction is checked against that closed month.
+    correction = (mia, "PATCH", f"/tickets/{tickets[0]}")
+    timed("a full quota, correction", *correction, {"shares": shares([client], 2), "is_rush": True})
+    refused = timed("a full quota, refused correction", *correction, {"shares": shares([client] + clients[1:])}, 409)
+    assert refused["error"] == "month_closed" and call(mia, "GET", statement_path(client)) == full
+
     # A contact consents as often as a month allows.
     ann = call(None, "POST", "/join", {"name": "ann", "password": PASSWORD})
     consent = statement_path(clients[0]) + "/consent"

@@ -47,3 +47,16 @@ test "each second goes to one ticket in turn, and to one of its clients" (
     expect (scrap.seconds() * tickets - seconds).abs() < tickets  // within a second of equal
   }
 }
+
+fn are_dealt_alike(sites: [SiteCount], at: Size, other_sites: [SiteCount], other_at: Size) -> Bool {
+  shares = sites.map(count => Share { client: "", sites: count })
+  others = other_sites.map(count => Share { client: "", sites: count })
+  Stake { shares, at }.is_dealt_like(Stake { shares: others, at: other_at })
+}
+
+test "a client gets the same cards if they keep their side and proportion in each halving" {
+  expect are_dealt_alike([1], 0, [9], 0) and are_dealt_alike([3, 2], 0, [6, 1, 3], 0)
+  expect are_dealt_alike([2, 1, 3], 2, [1, 1, 1, 3], 3)
+  expect not are_dealt_alike([1], 0, [1, 1], 0) and not are_dealt_alike([1, 1], 0, [1, 1], 1)
+  expect not are_dealt_alike([2, 1, 3], 2, [2, 2, 2], 2)
+}

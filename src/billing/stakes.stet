@@ -48,6 +48,26 @@ pub fn Stake.dealt(self, cards: Second) -> Second {
   left
 }
 
+// Whether each halving puts both on the same side, with the same proportion. Then they get the very
+// same cards.
+pub fn Stake.is_dealt_like(self, other: Stake) -> Bool {
+  if not @is_shared() or not other.is_shared() { return @shares.size == other.shares.size }
+  (mine, theirs) = (@own_half(), other.own_half())
+  @is_in_first_half() == other.is_in_first_half()
+    and mine.all_sites() * other.all_sites() == theirs.all_sites() * @all_sites()
+    and mine.is_dealt_like(theirs)
+}
+
+fn Stake.all_sites(self) -> Int { @shares.sum(share => share.sites) }
+
+fn Stake.is_in_first_half(self) -> Bool { @at < @shares.size / 2 }
+
+fn Stake.own_half(self) -> Stake {
+  half = @shares.size / 2
+  if @is_in_first_half() { return Stake { shares: @shares[..half], at: @at } }
+  Stake { shares: @shares[half..], at: @at - half }
+}
+
 spec fn sites_in(shares: [Share]) -> Int {
   claim result >= shares.size
 
