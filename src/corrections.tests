@@ -1,4 +1,5 @@
 import json
+import tasks
 import server/scenarios { kill, Reply, start, TestClient, wait }
 import ./agency {
   add_client, add_ticket, contact_of, hire, id_of, log_in, log_work, set_clock, start_timer,
@@ -261,5 +262,32 @@ test "a rush flag reprices open months, and leaves closed ones as they were" {
     expect mia.patch(scene.path(), `{"is_rush":true}`).status() == 200
     expect scene.october(acme).body == closed
     expect mia.get("/clients/{acme}/statements/2027-01").int_at("charged_minutes") == 90
+  })
+}
+
+test "credit follows the overage that a correction brings or takes away" {
+  with_fix(scene => {
+    Scene { mia, acme, cask, .. } = scene
+    (logo, september) = (add_ticket(mia, "Logo", [cask]), "/clients/{cask}/statements/2026-09")
+    scene.work_on(logo, "09-07T10:00:00", "09-07T10:30:00")
+    _ = mia.post("{september}/close", "")
+    _ = mia.post("{september}/write-offs", write_off_body(logo, 10))
+
+    _ = scene.share([(cask, 1)])
+    expect scene.minutes(cask, "credit_available credit_used due held") == [10, 10, 5, 15]
+    _ = scene.share([(acme, 1)])
+    expect scene.minutes(cask, "credit_available credit_used due held") == [10, 0, 0, 0]
+  })
+}
+
+test "a correction that's sent as a month closes is either charged or refused" {
+  with_fix(scene => {
+    closing = "{october_of(each(scene.acme, scene.bolt))}/close"
+    replies = simulate(only: [], () => tasks.map_index(2, i => {
+      if i == 0 { scene.mia.post(closing, "") } else { scene.share([(scene.bolt, 1)]) }
+    }))
+
+    expect replies[0].status() == 204
+    expect (replies[1].status(), scene.charged()) is (200, [0, 60, 0]) | (409, [60, 0, 0])
   })
 }

@@ -63,6 +63,7 @@ fn set_up_customer(name: Str) -> Customer {
   _ = stop_timer(worker, start_timer(worker, account.ticket))
   _ = start_timer(worker, account.ticket)
   _ = mia.post("{path}/statements/2027-01/close", "")
+  _ = mia.patch("/tickets/{account.ticket}", `{"is_rush":true}`)
   _ = mia.get("/people/{id_of(worker)}/timesheets/2027-02")
   _ = contact.get("{path}/statements/2027-02")
   _ = contact.put("{path}/statements/2027-02/consent", `{"up_to_minutes":45}`)
