@@ -16,6 +16,7 @@
 // - Anyone but a manager reprices a ticket that has timers. See `State.rules`.
 // - A correction moves time into or out of a closed month, so that it's charged twice or never. See
 //   corrections.stet, which `State.rules` asks.
+// - A correction changes a statement of a client who isn't on the ticket. See bystanders.stet.
 // - A charged minute is counted twice or not at all. See the claims on `statement`.
 // - A write-off raises a bill, changes what a closed month billed, or reaches another client. See
 //   relief.stet.
@@ -36,6 +37,7 @@ import server/members
 import server/saved_state
 import ./access { Role }
 import ./accounts
+import ./bystanders
 import ./clients
 import ./people
 import ./privacy

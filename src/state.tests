@@ -81,7 +81,7 @@ test "a month's terms are fixed once it begins" {
   })
 }
 
-test "only a manager changes a ticket's clients or rate once it has timers" {
+test "only a manager reprices a ticket that has timers" {
   (role, id, changes_rate) = (each(Role.all), each("logo", "spare"), each(false, true))
   expect (role is :manager or id == "spare") == is_allowed("mia", role, state => {
     _ = state.tickets.update(id, ticket => {

@@ -126,13 +126,12 @@ pub State is saved_state.Stored {
     )
 
     by_manager = is_manager or tickets.all_changes(before.tickets, (id, was, row) => {
-      not before.has_timers(id) or (was is some(a) and row is some(b) and a.is_priced_like(b))
+      entered = was else return true
+      not before.has_timers(id) or (row is some(ticket) and ticket.is_priced_like(entered))
     })
 
-    tx.guard_rule(
-      "only a manager changes a ticket's clients or rate once it has timers",
-      by_manager,
-    )
+    kept_by_manager = tx.keeps_rule("only a manager reprices a ticket that has timers", by_manager)
+    proved require kept_by_manager
 
     tx.guard_rule(
       "only its owner or a manager changes a timer",

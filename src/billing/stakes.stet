@@ -51,21 +51,77 @@ pub fn Stake.dealt(self, cards: Second) -> Second {
 // Whether each halving puts both on the same side, with the same proportion. Then they get the very
 // same cards.
 pub fn Stake.is_dealt_like(self, other: Stake) -> Bool {
+  decreases @shares.size
+  claim if result {
+    every cards: Int { cards < 0 or @gets(cards) == other.gets(cards) }
+  }
+
   if not @is_shared() or not other.is_shared() { return @shares.size == other.shares.size }
+  if @is_in_first_half() != other.is_in_first_half() { return false }
+  if not are_halved_alike(@shares, other.shares) { return false }
+
   (mine, theirs) = (@own_half(), other.own_half())
-  @is_in_first_half() == other.is_in_first_half()
-    and mine.all_sites() * other.all_sites() == theirs.all_sites() * @all_sites()
-    and mine.is_dealt_like(theirs)
+  if not mine.is_dealt_like(theirs) { return false }
+  prove every cards: Int {
+    if cards >= 0 { @gets(cards) == other.gets(cards) }
+  } by {
+    prove 0 <= @passed_on(cards) and @passed_on(cards) == other.passed_on(cards)
+    prove mine.gets(@passed_on(cards)) == theirs.gets(@passed_on(cards))
+    prove @gets(cards) == mine.gets(@passed_on(cards))
+    prove other.gets(cards) == theirs.gets(other.passed_on(cards))
+  }
+
+  true
 }
 
-fn Stake.all_sites(self) -> Int { @shares.sum(share => share.sites) }
+fn are_halved_alike(a: [Share], b: [Share]) -> Bool {
+  require a.size > 0, b.size > 0
+  claim if result {
+    every cards: Int {
+      cards < 0 or to_first_half(cards, a) == to_first_half(cards, b)
+    }
+  }
+
+  (a_first, a_all) = (a[..a.size / 2].sum(share => share.sites), a.sum(share => share.sites))
+  (b_first, b_all) = (b[..b.size / 2].sum(share => share.sites), b.sum(share => share.sites))
+  if a_first * b_all != b_first * a_all { return false }
+  prove every cards: Int {
+    if cards >= 0 { to_first_half(cards, a) == to_first_half(cards, b) }
+  } by {
+    equal_fractions_round_alike(cards, a_first, a_all, b_first, b_all)
+  }
+
+  true
+}
+
+proof fn equal_fractions_round_alike(cards: Int, a: Int, a_all: Int, b: Int, b_all: Int) {
+  require cards >= 0, a >= 0, b >= 0, a_all > 0, b_all > 0, a * b_all == b * a_all
+  claim cards * a / a_all == cards * b / b_all
+
+  part = cards * a / a_all
+  prove cards * a * b_all == cards * b * a_all
+  prove part * a_all * b_all <= cards * a * b_all < (part + 1) * a_all * b_all
+  prove part * b_all <= cards * b < (part + 1) * b_all
+}
 
 fn Stake.is_in_first_half(self) -> Bool { @at < @shares.size / 2 }
 
 fn Stake.own_half(self) -> Stake {
+  require @is_shared()
+  claim result.shares.size < @shares.size
+  claim every cards: Int { @gets(cards) == result.gets(@passed_on(cards)) }
+
   half = @shares.size / 2
   if @is_in_first_half() { return Stake { shares: @shares[..half], at: @at } }
   Stake { shares: @shares[half..], at: @at - half }
+}
+
+pub spec fn Stake.gets(self, cards: Int) -> Int { cards_for(cards, @shares, @at) }
+
+// How many of the cards go to the client's half.
+spec fn Stake.passed_on(self, cards: Int) -> Int {
+  first = to_first_half(cards, @shares)
+  if @at < @shares.size / 2 { first } else { cards - first }
 }
 
 spec fn sites_in(shares: [Share]) -> Int {
