@@ -78,9 +78,6 @@ fn closed_spans(state: State, clients: Set<Text>) -> Map<Span, List<Text>> {
 
     spec earlier = closed
     closings = state.closings.all().under(client).values()
-    prove every day: Date {
-      if state.closings.row((client, day)) is some(closing) { closings.has(closing) }
-    }
 
     for i, closing in closings {
       invariant every done in closings[..i] { is_listed(closed, done.span, client) }

@@ -67,8 +67,6 @@ pub fn Stake.is_dealt_like(self, other: Stake) -> Bool {
   } by {
     prove 0 <= @passed_on(cards) and @passed_on(cards) == other.passed_on(cards)
     prove mine.gets(@passed_on(cards)) == theirs.gets(@passed_on(cards))
-    prove @gets(cards) == mine.gets(@passed_on(cards))
-    prove other.gets(cards) == theirs.gets(other.passed_on(cards))
   }
 
   true
@@ -99,9 +97,7 @@ proof fn equal_fractions_round_alike(cards: Int, a: Int, a_all: Int, b: Int, b_a
   claim cards * a / a_all == cards * b / b_all
 
   part = cards * a / a_all
-  prove cards * a * b_all == cards * b * a_all
   prove part * a_all * b_all <= cards * a * b_all < (part + 1) * a_all * b_all
-  prove part * b_all <= cards * b < (part + 1) * b_all
 }
 
 fn Stake.is_in_first_half(self) -> Bool { @at < @shares.size / 2 }
