@@ -52,7 +52,7 @@ Anyone can sign up, but sees nothing until a manager gives them a role or makes 
 | `PATCH /clients/:client` | manager | `name`, `account_manager` |
 | `PUT /clients/:client/contracts/:month` | manager | an amendment: the terms that change from that future month on |
 | `PUT`, `DELETE /clients/:client/contacts/:person` | manager | |
-| `POST /tickets`, `PATCH /tickets/:ticket` | staff | `title`, `shares`: `[{client, sites}]`, `is_rush`, `estimate_minutes`, `is_done` |
+| `POST /tickets`, `PATCH /tickets/:ticket` | staff | `title`, `shares`: `[{client, sites}]`, `is_rush`, `estimate_minutes`, `is_done`. Once it has timers, only a manager changes `shares` or `is_rush` |
 | `GET /tickets?client=`, `GET /tickets/:ticket` | staff | |
 | `POST /tickets/:ticket/start` | staff | the new timer |
 | `POST /timers` | staff | past work: `ticket`, `from`, `to` |
@@ -87,6 +87,20 @@ An amendment changes only the terms that it names. The others stay as they were 
 
 An amendment that's already saved for a later month stays exactly as it is, with all of its terms. So if you amend May, and then add a cap from March, the cap covers just March and April until you amend May again.
 
+## Correcting a ticket
+
+A manager corrects a ticket's clients, their sites or its rush flag by `PATCH /tickets/:ticket`, even after work has begun. `shares` replaces the whole list:
+
+    BOLT=$(call /clients '{"name":"Bolt","contract":{"retainer_minutes":600}}' | field id)
+    curl -s -X PATCH 127.0.0.1:8080/tickets/$LOGO -H "Authorization: Bearer $TOKEN" \
+      --json '{"shares":[{"client":"'$ACME'","sites":3},{"client":"'$BOLT'","sites":2}],"is_rush":true}'
+
+In every open month, its work is then divided and priced as if it had been entered that way. Its timers stay as they are, even running ones, and write-offs stay with their own client and month. A client who is added sees the title, so check that it names no other. Other staff get 409 `work_begun` for such a change, and a refused request changes nothing.
+
+**Correct a ticket before you close its months.** A closed month keeps its charges, so:
+- A change of `shares` gets 409 `month_closed` if it would move any of the ticket's time into or out of a client's closed month. That time would be charged twice, or to nobody. You can still correct the other clients' parts, so long as the closed ones stay the same to the second, as they do if you put one client in another's place. Otherwise, move the timers of open months to a new ticket.
+- A change of `is_rush` is accepted, and reprices only open months. To give back what a closed month overcharged, write it off.
+
 ## Write-offs and credit
 
 A write-off comes off its ticket's last line first. It shows in `written_off_minutes`, and leaves `charged_minutes`, timers and timesheets alone. A ticket's standing write-offs can't be taken above its charges for that client and month (409 `more_than_charged`). If its charges fall later, only what's charged is written off. A statement's `write_offs` lists them all, even withdrawn ones, and may have 1,000 (409 `too_many`).
@@ -112,16 +126,20 @@ The numbers are those of the rules in NOTES.md. A proof covers every call that r
 | 7. Months that have begun | No route changes the terms of a month that has begun, or lowers its consent. No consent for any month is lost: one that's replaced stays in `earlier`. | Whether a month has begun goes by the server's clock, even if that's set back. That it begins at the client's midnight, and that a consent can be lowered until then, are only tested. |
 | 9 and 11. Write-offs | Each charged minute of a line is written off, included, overage or held. Giving a write-off writes off or credits each of its minutes. It changes no month's charges, and raises neither what any month bills nor what it has due. In a closed month it doesn't lower those either, and every other client's statements stay exactly the same. No route loses or edits a write-off, except to withdraw it once while its month is open. | That a closed month's write-off takes its own ticket's held minutes, and credits only the rest, is only tested. So are which write-offs are refused, and that other clients' other routes are unchanged. |
 | 10. Credit | The month after the latest closed one has all that was credited, less what closed months used. An open month uses as much as its overage needs, and the next gets the rest. A closed month shows the credit that was saved as it closed. Once a client has credit, no route closes a month that's more than one past their latest closed one. | Carrying credit on from a future month with no work is only tested, and so is that the credit which is saved is what the month showed. If the clock is set back to before a closed month, its terms or consent can change (rule 7), and it could then show less than 0 due. |
+| 12 and 13. Corrections | No route lets anyone but a manager change the shares or the rush flag of a ticket that has timers. A correction changes no statement of a client who is on the ticket neither before nor after. One that's accepted leaves each client the same seconds of the ticket's work in each month that they've closed. | That a correction is accepted when it should be, and that the result matches a ticket that was always right, are only tested. |
 
 It's also proved that no route leaves a timer without its ticket, or a ticket without its clients. src/worktime.stet defines the terms that the claims about time use.
 
-**Checked at every write,** and not proved: who may change a client, a timer or a write-off, the quotas on timers, that a ticket's clients and rush flag are fixed while it has timers, and that no timer behind a closed month changes.
+**Checked at every write,** and not proved: who may change a client, a timer or a write-off, the quotas on timers, and that no timer behind a closed month changes. Every write to a ticket also has to pass the proved check on closed months' time.
 
 **How the rest is tested:**
 - Statements' lines, timesheets and forecasts are compared with a model that goes second by second. It has generated contracts, running and day-long timers, and a month's end in three time zones.
 - That an amendment changes only what it names (rule 8) is tested on generated contracts and runs of amendments, and isn't proved.
 - Generated runs of work, write-offs, withdrawals, consents and closings are compared with a model that marks each minute.
+- Generated agencies have a ticket entered wrongly and some months closed. Once it's corrected, they're compared with the same agency that had it right.
 - Scenes are played in two worlds that differ only in another client's affairs, and a contact has to get the same replies in both.
 - Every route is tried by every kind of caller, and logging work and giving a write-off are tried with crashes and retries.
 
 With 50 people, 200 clients and 22,000 timers in a month, a statement takes about 10 ms. While a client has credit left, their statement also prices each open month since their latest closed one, which takes about 0.3 s for two years of work. The warnings for all 200 clients take a few seconds, after two years in which everyone worked daily on one ticket for them all. They read every timer of each open ticket that has an estimate, and run out of memory at a little over a million of those, so mark finished tickets done.
+
+A correction usually takes a few milliseconds. If it may change a closed month's part, it reads the ticket's work there while other writes wait, and is refused after 10 s of that. Reordering that ticket's 200 clients, with both years closed, takes about 5 s (slow/closed_history.py).
