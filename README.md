@@ -98,7 +98,7 @@ A manager corrects a ticket's clients, their sites or its rush flag by `PATCH /t
 In every open month, its work is then divided and priced as if it had been entered that way. Its timers stay as they are, even running ones, and write-offs stay with their own client and month. A client who is added sees the title, so check that it names no other. Other staff get 409 `work_begun` for such a change, and a refused request changes nothing.
 
 **Correct a ticket before you close its months.** A closed month keeps its charges, so:
-- A change of `shares` gets 409 `month_closed` if it would move any of the ticket's time into or out of a client's closed month. That time would be charged twice, or to nobody. You can still correct the other clients' parts, so long as the closed ones stay the same to the second, as they do if you put one client in another's place. Otherwise, move the timers of open months to a new ticket.
+- A change of `shares` gets 409 `month_closed` if it would move any of the ticket's time into or out of a client's closed month. That time would be charged twice, or to nobody. You can still correct the other clients' parts, so long as the closed ones stay the same to the second, as they do if you replace a client whose months are open, in the same place and with the same sites. Otherwise, move the timers of open months to a new ticket.
 - A change of `is_rush` is accepted, and reprices only open months. To give back what a closed month overcharged, write it off.
 
 ## Write-offs and credit
