@@ -142,4 +142,4 @@ It's also proved that no route leaves a timer without its ticket, or a ticket wi
 
 With 50 people, 200 clients and 22,000 timers in a month, a statement takes about 10 ms. While a client has credit left, their statement also prices each open month since their latest closed one, which takes about 0.3 s for two years of work. The warnings for all 200 clients take a few seconds, after two years in which everyone worked daily on one ticket for them all. They read every timer of each open ticket that has an estimate, and run out of memory at a little over a million of those, so mark finished tickets done.
 
-A correction usually takes a few milliseconds. If it may change a closed month's part, it reads the ticket's work there while other writes wait, and is refused after 10 s of that. Reordering that ticket's 200 clients, with both years closed, takes about 5 s (slow/closed_history.py).
+A correction usually takes a few milliseconds. If it may change a closed month's part, it reads the ticket's work there while other writes wait, and is refused after 10 s of that. Reordering that ticket's 200 clients, with both years closed, takes 5 to 7 s (slow/closed_history.py).
