@@ -111,26 +111,33 @@ That credit is first available in the month after the client's latest closed one
 
 ## How sure it is
 
-The numbers are those of the rules in NOTES.md. A proof covers every call that returns, and takes the store's word for what its tables hold. That nothing panics is only tested, and so is the code around each proved function: signing in, passing it the real caller and time, and writing its answer as JSON.
+The numbers are those of the rules in NOTES.md. The proofs start from what's saved, and trust the store to keep it. For every rule, these are only tested:
+- That a request is answered, and doesn't panic or run out of time.
+- That a route accepts what it should, and saves just what was sent, such as a timer's times or a consent's minutes.
+- Signing in, passing on the real caller and time, and writing the answer as JSON.
+- Which month a moment falls in. That months begin at the client's midnight is tested for 2027 in every time zone.
 
 | Rule | Proved | Where the proof stops |
 |-|-|-|
-| 1. Time | Each second that a person's stored timers cover is assigned to just one client, of a ticket that was running, and no other second is. A timesheet and an open month's statement have exactly the seconds that are assigned to each client. One month ends where the next begins. | That a month begins at the client's midnight is tested, for 2027 in every time zone. A closed month relies on the checks below. |
-| Fair shares | Tickets that run together get equal time to within a second. A client's part of a ticket's time is within 8 seconds of their proportion of its sites, or 1 second if it has two clients. | Those bounds are for each scrap, which ends when the running tickets change, and at midnight in UTC. Many scraps' errors can add up. |
+| 1. Time | Each second that a person's timers cover is assigned to just one client, of a ticket that was running, and no other second is. A timesheet and an open month's statement have exactly the seconds that are assigned to each client. One month ends where the next begins. | A closed month relies on the checks at every write, below. |
+| Fair shares | Tickets that run together get equal time to within a second. A client's part of a ticket's time is within 8 seconds of their proportion of its sites, or 1 second if it has two clients. | Those bounds are for each scrap of work, which ends when the running tickets change, and at midnight in UTC. Many scraps' errors can add up. |
 | Prices | A statement has the client's contract for its month. Each line of an open month is rounded and rated exactly as that says, given its seconds. The lines add up to the totals. | Which scraps make one block, and which seconds are after hours, are only tested. |
-| 2. Restarts | After a stop and a restart within 60 seconds, every client's statement is just what it would have been if the timer had been left running. | Other work may be saved during the pause. It supposes that the stopped timer isn't corrected or deleted meanwhile, that the clock isn't set back, and that the quota allows the new timer. |
-| 3. Caps | A statement never bills more than the hard cap, or the client's latest consent for that month if that's higher, and holds just the rest of what isn't written off. Only an account that's the client's contact, and has no role at the agency, can save a consent. Each names the manager who had added that contact. | It can't know who is behind a contact's account, and a manager can change the cap of a later month. Which lines are held is only tested. |
-| 4. Closing | A month's charges are saved as it closes. They're never edited or removed, and they're what its statement shows. | That the charges which are saved are those it showed while open is only tested. |
-| 5. Warnings | A forecast is this month's charges, less what's written off, plus the client's part of what's left of each open estimate. It calls for a warning just when that's above zero and at least 80% of the retainer. The warning is for the account's manager, or for every manager if that one has lost the role. | That the pages of `GET /warnings` leave out no client is only tested. |
+| 2. Restarts | After a stop and a restart within 60 seconds, every client's statement is just what it would have been if the timer had been left running. So the pause counts as work. | It supposes that the stopped timer isn't corrected or deleted meanwhile, that the clock isn't set back, and that the quota allows the new timer. |
+| 3. Caps | A statement never bills more than the hard cap, or the client's latest consent for that month if that's higher. It holds just what's beyond that, after write-offs. Only an account that's the client's contact, and has no role at the agency, can save a consent. Each consent names the manager who had added that contact. | It can't know who is behind a contact's account, and a manager can change the cap of a later month. Which lines are held is only tested. |
+| 4. Closing | A month's charges are saved as it closes. They're never edited or removed, and they're what its statement shows. | That it saves the charges which it showed while open is only tested. A later consent can still bill what was held. |
+| 5. Warnings | A forecast is the month's charges, less what's written off, plus the client's part of what's left of each open estimate, priced as one block in office hours. It calls for a warning just when that's above zero and at least 80% of the retainer. The warning is for the account's manager, or for every manager if that one has lost the role. | That `GET /warnings` lists every such warning is only tested. In a large agency it can time out (REVIEWS.md). |
 | 6. Privacy | A contact's request for any statement gets the same reply or refusal, whatever other clients' contracts, consents, write-offs, closed months, own tickets and separate work are. It can depend on them only through the tickets that they share, and through which tickets a person had running alongside the contact's. | The other routes are only tested, and so is that a statement doesn't show whose the shared or overlapping time was. How long a reply takes isn't covered at all. |
-| 7. Months that have begun | No route changes the terms of a month that has begun, or lowers its consent. No consent for any month is lost: one that's replaced stays in `earlier`. | Whether a month has begun goes by the server's clock, even if that's set back. That it begins at the client's midnight, and that a consent can be lowered until then, are only tested. |
-| 9 and 11. Write-offs | Each charged minute of a line is written off, included, overage or held. Giving a write-off writes off or credits each of its minutes. It changes no month's charges, and raises neither what any month bills nor what it has due. In a closed month it doesn't lower those either, and every other client's statements stay exactly the same. No route loses or edits a write-off, except to withdraw it once while its month is open. | That a closed month's write-off takes its own ticket's held minutes, and credits only the rest, is only tested. So are which write-offs are refused, and that other clients' other routes are unchanged. |
-| 10. Credit | The month after the latest closed one has all that was credited, less what closed months used. An open month uses as much as its overage needs, and the next gets the rest. A closed month shows the credit that was saved as it closed. Once a client has credit, no route closes a month that's more than one past their latest closed one. | Carrying credit on from a future month with no work is only tested, and so is that the credit which is saved is what the month showed. If the clock is set back to before a closed month, its terms or consent can change (rule 7), and it could then show less than 0 due. |
-| 12 and 13. Corrections | No route lets anyone but a manager change the shares or the rush flag of a ticket that has timers. A correction changes no statement of a client who is on the ticket neither before nor after. One that's accepted leaves each client the same seconds of the ticket's work in each month that they've closed. | That a correction is accepted when it should be, and that the result matches a ticket that was always right, are only tested. |
+| 7. Months that have begun | No route changes the terms of a month that has begun, or lowers its consent. No consent for any month is lost: one that's replaced stays in `earlier`. | Telling whether a month has begun is only tested. It goes by the server's clock, so setting that back lets a past month's terms or consent change. A closed month could then show less than 0 due. |
+| 9 and 11. Write-offs | Each charged minute is just one of written off, included, overage or held. Each minute of a new write-off is either taken off or credited. Giving one changes no month's charges, and never raises what's billed or due. It leaves what a closed month billed and has due alone, and every other client's statements too. No route loses or edits a write-off, except to withdraw it once while its month is open. | That a closed month's write-off takes its own ticket's held minutes, and credits only the rest, is only tested. So are which write-offs are refused, and that other clients see no change outside their statements. |
+| 10. Credit | The month after the latest closed one has all that was credited, less what closed months used. From there on, each month uses as much as its overage needs, and the next gets the rest. A closed month shows the credit that was saved as it closed. Once a client has credit, no route closes a month that's more than one past their latest closed one. | That no credit is lost or used twice also needs three things that are only tested: an open month before the latest closed one gets none, closing saves the credit that the month showed, and a future month with no work passes it all on. |
+| 12 and 13. Corrections | Once a ticket is found to have timers, no route lets anyone but a manager reprice it. A correction changes no statement of a client who is on the ticket neither before nor after. | Finding those timers is only tested, and so is that every change of `shares` or `is_rush` counts as repricing. That the result matches a ticket that was always right is only tested too. |
 
 It's also proved that no route leaves a timer without its ticket, or a ticket without its clients. src/worktime.stet defines the terms that the claims about time use.
 
-**Checked at every write,** and not proved: who may change a client, a timer or a write-off, the quotas on timers, and that no timer behind a closed month changes. Every write to a ticket also has to pass the proved check on closed months' time.
+**Checked at every write,** and not proved for each route:
+- Who may change a client, a timer or a write-off, and the quotas on timers.
+- That no timer behind a closed month changes.
+- That a correction moves none of a ticket's time into or out of a client's closed month. It's proved that this check misses no such move.
 
 **How the rest is tested:**
 - Statements' lines, timesheets and forecasts are compared with a model that goes second by second. It has generated contracts, running and day-long timers, and a month's end in three time zones.
@@ -140,6 +147,6 @@ It's also proved that no route leaves a timer without its ticket, or a ticket wi
 - Scenes are played in two worlds that differ only in another client's affairs, and a contact has to get the same replies in both.
 - Every route is tried by every kind of caller, and logging work and giving a write-off are tried with crashes and retries.
 
-With 50 people, 200 clients and 22,000 timers in a month, a statement takes about 10 ms. While a client has credit left, their statement also prices each open month since their latest closed one, which takes about 0.3 s for two years of work. The warnings for all 200 clients take a few seconds, after two years in which everyone worked daily on one ticket for them all. They read every timer of each open ticket that has an estimate, and run out of memory at a little over a million of those, so mark finished tickets done.
+With 50 people, 200 clients and 22,000 timers in a month, a statement takes about 10 ms, or 0.3 s if all that work is shared by all the clients. While a client has credit left, their statement also prices each open month since their latest closed one, which takes about 0.3 s for two years of work. The warnings for all 200 clients take a few seconds, after two years in which everyone worked daily on one ticket for them all. With 22,000 timers in the current month, they take 13 s if one in 20 is on that ticket, and can get 504 after 30 s if all the work is shared. They read every timer of each open ticket that has an estimate, and run out of memory at a little over a million of those, so mark finished tickets done.
 
 A correction usually takes a few milliseconds. If it may change a closed month's part, it reads the ticket's work there while other writes wait, and is refused after 10 s of that. Reordering that ticket's 200 clients, with both years closed, takes 5 to 7 s (slow/closed_history.py).
