@@ -27,3 +27,41 @@ I saw each of these. They follow README.md or NOTES.md, but could hurt someone.
 - README.md's examples, and odd times, zones, office hours, text, patches and cursors.
 - Strangers, both quotas, retried write-offs, two managers demoting each other, and a correction racing a close and two write-offs.
 - A kill during writes, which lost nothing that was acknowledged. A data file that's cut short is refused after a clean stop. After a kill, the store opens what's left of it, and logs a line.
+
+## 2027-01-08, again, at 19aab1f
+Two more bugs, of which the second needs a large agency. I found no wrong charge, leak or lost write. The code is as it was for the review above, so that bug stands too.
+
+### Bug: if a contract rounds down or to the nearest, a warning can come only after the retainer is gone
+- **Input.** Acme's contract is `{"retainer_minutes":600,"increment_minutes":60,"rounding":"down"}`. Twelve people each have an open ticket of Acme's, with an estimate of 60. Each logs the last 59 minutes on theirs, in office hours, and starts its timer. The manager asks for `GET /warnings`.
+- **Right answer.** A warning for Acme, by SPEC.md and rule 5. NOTES.md has a forecast suppose that the rest of each estimate is worked in office hours. Doing just that charges 720, with no ticket over its estimate.
+- **What it did.** No warning, and the forecast was `on_track`, with 0 charged and 0 projected. A minute later, 720 were charged and 120 due. As I entered each ticket after work had begun on the last, there had been no warning at any point. If all twelve are entered first, there is one, but it goes away once each has a minute's work.
+- **Nearby.** With `down`, the default increment and a retainer of 300, seven 45-minute tickets that are each 20 minutes in are `on_track` at 210, and end at 315. With `nearest` and an increment of 60, twelve such tickets go from 0 to 720. Rounding `up` erred only on the high side. The forecast's claims permit all this, and README.md gives the formula, but not that it can fall short.
+
+### Bug: closing months of shared work fills memory, until the server can't start again
+- **Input.** The server has 2 GB (`STET_MEMORY=2G`). There are 200 clients, who all share 20 tickets with titles of 40 bytes. On 22 days of October and of November, 50 people each log 25 minutes on every ticket, with no overlap. That's README.md's 22,000 timers a month, all shared. The manager closes each month for each client, and then stops and starts the server.
+- **Right answer.** The months close, and the server starts on what it saved. README.md gives timings for an agency of this size, and doesn't say that closing needs memory. With October's timers, the server takes 27 MB.
+- **What it did.** Closing October took it to 1.3 GB, and 149 of November's closings got 507. Then starting a timer, consenting and signing up got 507 too, and a contact's statement got 503. After a clean stop it wouldn't start: "the loaded data leaves no room to serve requests". No route gives that memory back. It did start with 4 GB.
+- **Nearby.** With no limit set, it grew by 1.3 GB for each month. If those 50 people spend just ten minutes a day on one shared ticket, as in test/long_history.py, it's 90 MB a month. With 2 GB, closings and consents then get 507 from the 17th month.
+
+### For the owner to decide
+I saw each of these too, and the numbers go on from the list above.
+
+11. **A manager can consent for a client, who can't tell.** Mia made the manager Bob an outsider and Acme's contact. He consented, and she gave him his role back. Acme's 120 held minutes were billed, and their real contact got 409 on lowering that. The statement shows only ids, which no route turns into names for a contact. Is that enough for rule 3's "I can see who gave each consent"?
+12. **A holiday can end a cap.** Add a holiday to May, and then a cap from March. From May on there's no cap, though May's amendment never named one. You chose that, but nothing warns the manager, and an amendment can't be deleted.
+13. **A retry after a day is done twice.** README.md says that a retry with the same `Idempotency-Key` is safe, and gives no limit. After 23 hours it was. After 25, a closed month's write-off of 45 gave 90 of credit, which can't be withdrawn.
+14. **Closing a month also freezes work outside it.** A timer ran from 23:30 on 30 November to 09:30. Once November is closed, its end can't be corrected to 00:30, so open December stays at 570 instead of 30. Nor can two hours be logged for one client if a minute of them overlaps another's closed work.
+15. **A slip in a new client's terms can't be mended.** A retainer that's typed as 60 for 600 stands for this month, and a wrong time zone for good, even before there's any work. The client can't be deleted. Office hours can't close at 24:00 or run overnight.
+16. **Nobody is warned of work that's logged late.** Logging 1,020 minutes for December in January left 300 due and 120 held, and `GET /warnings` was empty.
+17. **Parallel timers multiply the rounding.** Five minutes with ten of one client's tickets running are charged 150, on the default terms.
+18. **Nothing checks README.md's advice on upgrading.** On the first release (4b247d5), two clients with 1,000 sites each shared a 15-minute fix, and one closed the month with all 900 seconds. After the upgrade the other had 450 as well, and went from 0 charged to 22.
+19. **A contact can use up memory for good.** The limit of 1,000 consents is for each month, up to the year 9998. One contact saved 745,000 in six minutes, which took over 100 MB.
+20. **A very old running timer can't be removed.** With 14,600 later timers of its owner's on tickets for 200 clients, correcting or deleting it got 422 `over_cpu`. With half as many, correcting it took 0.8 s.
+
+### What I tried
+- Forecasts part of the way through a job, under each kind of rounding.
+- Closing a large month for all 200 clients, in turn and at once, with restarts and memory limits. Also 60 large statements at once, 30,000 clients, 20,000 tickets for one client, and 240 amendments with 1,000 holidays each.
+- Sessions after a new password and a kill, look-alike names, respelled ids, a role in a sign-up, repeats after losing a role, and a role racing a contact. Of eight starts at once, one was saved.
+- Two servers on one folder, also through a link, a folder replaced while in use, and a file that can't grow. Each was refused, and nothing acknowledged was lost.
+- Six random agencies that the first release saved. Their lines and bills were the same after the upgrade, but for item 18. Going back to that release was refused, and harmed nothing.
+
+Item 13 ran in a scene with a simulated clock. For item 20, a scratch build saved the timers, so that one could start in the past, and the committed program then opened that data.
