@@ -7,12 +7,17 @@ MONTH, FIRST_DAY = "2025-01", datetime(2025, 1, 1, tzinfo=timezone.utc)
 PASSWORD = "a long password"
 
 
-def start():
-    settings = dict(os.environ, MANAGER_NAME="mia", MANAGER_PASSWORD=PASSWORD)
+def start(**more_settings):
+    settings = dict(os.environ, MANAGER_NAME="mia", MANAGER_PASSWORD=PASSWORD, **more_settings)
     with open("server.log", "a") as log:
         child = subprocess.Popen([os.environ["PROGRAM"]], env=settings, stdout=subprocess.PIPE, stderr=log)
     assert child.stdout.readline(), "the server didn't start"
     return child
+
+
+def stop(server):
+    server.terminate()
+    assert server.wait(30) == 0
 
 
 def call(person, method, path, body=None, refusal=None):

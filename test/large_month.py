@@ -79,7 +79,6 @@ try:
     server.wait()
     server = start()
     assert call(mia, "GET", statement_path(clients[0])) == before
-    server.terminate()
-    assert server.wait(30) == 0
+    stop(server)
 finally:
     server.kill()

@@ -43,8 +43,7 @@ try:
     assert call(mia, "DELETE", f"{october}/write-offs/{given['id']}", refusal=409)["error"] == "month_closed"
     check_credited()
 
-    server.terminate()
-    assert server.wait(30) == 0
+    stop(server)
     server = start()
     check_credited()
 finally:
