@@ -34,6 +34,8 @@ It still has 101 charged, but now 20 are written off, 60 included and 21 overage
 
 An older build can't open data that this one has saved, so take a backup first. Builds from before 2027-01-08 divided a shared ticket's seconds differently. Before you upgrade from one, close each month for all of its clients or for none, or the parts that were saved and those still open may not add up.
 
+Closed months' lines are kept on disk, under `DATA`. Earlier builds kept them in memory, so **the first start on their data needs more memory,** while it moves them. Give it twice the `STET_MEMORY` that the old build had. Then stop it, and start it again with the usual amount.
+
 An upgrade changes no saved contract. An amendment that an earlier build saved has the default for each term that it left out, so check each client's `amendments` for a missing cap. A contract that got `rounded`, the old default for `shared_work`, keeps it until an amendment names `exact`.
 
 ## Routes

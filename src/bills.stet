@@ -4,16 +4,14 @@ part proofs/bills
 import ./billing/calendar { Month }
 import ./billing/caps { Split }
 import ./billing/contracts { Contract, Minutes }
-import ./billing/spans { Second }
-import ./ledger
 import ./state { Line, State, WriteOff }
 
 // `written_off` and `splits` have an item for each line.
 pub data Bill { lines: List<Line>, written_off: List<Size>, splits: List<Split>, total: Split }
 
-pub fn bill(state: State, client: Str, month: Month, now: Second) -> Bill {
+// `lines` are the ledger's, for the same client and month.
+pub fn bill(state: State, client: Str, month: Month, take lines: List<Line>) -> Bill {
   (contract, consented) = (state.contract(client, month), state.consented(client, month))
-  lines = ledger.lines(state, client, month, now)
   settle(lines, state.write_offs_in(client, month), contract, consented)
 }
 

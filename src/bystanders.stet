@@ -22,6 +22,6 @@ pub fn a_correction_changes_no_other_statement(
   before = statement(state, client, month, now)
   tickets.save_change(edit state, id, corrected)
   after = statement(state, client, month, now)
-  proof statements.statements_agree(was, state, client, month, now)
+  proof statements.statements_agree(was, state, before, after, client, month, now)
   after == before
 }

@@ -68,10 +68,10 @@ pub proof fn credit_is_carried_forward(
     < ledger.end_of_work(state, client, now)
   require carried_to(state, client, month, now) returns _,
     carried_to(state, client, next, now) returns _
-  require bills.bill(state, client, month, now) returns _
+  require open_overage(state, client, month, now) returns _
 
   spec available = carried_to(state, client, month, now)
-  spec used = min(available, bills.bill(state, client, month, now).total.overage_minutes)
+  spec used = min(available, open_overage(state, client, month, now))
   claim carried_to(state, client, next, now) == available - used
 
   if balance(state, client) is some(left) {
@@ -222,5 +222,14 @@ fn overage_after(
 ) -> Size? {
   month: Month = closed.plus_months(skipped + 1) else panic("it's between two months")
   if calendar.span_of(state.client(client).zone(), month).from >= end { return none }
-  bills.bill(state, client, month, now).total.overage_minutes
+  open_overage(state, client, month, now)
+}
+
+fn open_overage(state: State, client: Str, month: Month, now: Second) -> Size {
+  bills.bill(
+    state,
+    client,
+    month,
+    ledger.open_lines(state, client, month, now),
+  ).total.overage_minutes
 }

@@ -14,7 +14,7 @@ import ./billing/spans { Second, Span }
 import ./bills
 import ./ledger
 import ./paging { Page, Paging }
-import ./state { Client, database, State }
+import ./state { Client, database, Line, State }
 import ./worklog { Work }
 
 pub fn add_routes(edit router: http.Router<Text>) {
@@ -94,10 +94,9 @@ fn warning_for(
   spec theirs = state.client(id).account_manager
   spec is_responsible = manager == theirs or people.get(theirs)?.role != Role.manager.rank
   claim if is_responsible {
-    if forecast(state, id, spent, now).outlook is :on_track {
-      result is none
-    } else {
-      result == forecast(state, id, spent, now)
+    any right: Forecast {
+      right.is_for(state, id, spent, now)
+        and if right.outlook is :on_track { result is none } else { result == right }
     }
   } else {
     result is none
@@ -108,19 +107,29 @@ fn warning_for(
   if found.outlook is :on_track { none } else { some(found) }
 }
 
-// Supposes that every open ticket will be finished this month.
 fn forecast(state: State, id: Str, spent: Spent, now: Moment) -> Forecast {
-  claim result.client == id and result.month == calendar.month_at(state.client(id).zone(), now)
+  claim result.is_for(state, id, spent, now)
 
-  spec terms = state.contract(id, result.month)
+  month = calendar.month_at(state.client(id).zone(), now)
+  forecast_of(state, id, month, ledger.lines(state, id, month, now.seconds()), spent)
+}
+
+// Whether it's what `forecast_of` makes of the ledger's lines for the client's current month.
+spec fn Forecast.is_for(self, state: State, id: Str, spent: Spent, now: Moment) -> Bool {
+  @month == calendar.month_at(state.client(id).zone(), now) and any lines: List<Line> {
+    ledger.are_lines(lines, state, id, @month, now.seconds())
+      and self == forecast_of(state, id, @month, lines, spent)
+  }
+}
+
+// Supposes that every open ticket will be finished this month.
+fn forecast_of(state: State, id: Str, month: Month, lines: [Line], spent: Spent) -> Forecast {
+  claim result.client == id and result.month == month
+
+  spec terms = state.contract(id, month)
   claim result.retainer_minutes == terms.retainer_minutes
-  claim result.charged_minutes
-    == ledger.lines(state, id, result.month, now.seconds()).sum(line => line.charge.charged_minutes)
-  claim result.written_off_minutes
-    == bills.spread(
-      ledger.lines(state, id, result.month, now.seconds()),
-      state.write_offs_in(id, result.month),
-    ).sum()
+  claim result.charged_minutes == lines.sum(line => line.charge.charged_minutes)
+  claim result.written_off_minutes == bills.spread(lines, state.write_offs_in(id, month)).sum()
   claim result.estimated_minutes == remaining_estimates(state, id, terms, spent)
   claim result.projected_minutes
     == result.charged_minutes - result.written_off_minutes + result.estimated_minutes
@@ -132,10 +141,7 @@ fn forecast(state: State, id: Str, spent: Spent, now: Moment) -> Forecast {
     result.outlook is :over_retainer | :over_cap
   }
 
-  client = state.client(id)
-  month = calendar.month_at(client.zone(), now)
   contract = state.contract(id, month)
-  lines = ledger.lines(state, id, month, now.seconds())
   charged_minutes = lines.sum(line => line.charge.charged_minutes)
   written_off_minutes = bills.spread(lines, state.write_offs_in(id, month)).sum()
   estimated_minutes = remaining_estimates(state, id, contract, spent)
@@ -143,7 +149,7 @@ fn forecast(state: State, id: Str, spent: Spent, now: Moment) -> Forecast {
 
   Forecast {
     client: id,
-    name: client.name,
+    name: state.client(id).name,
     month,
     outlook: outlooks.outlook(projected_minutes, contract, state.consented(id, month)),
     retainer_minutes: contract.retainer_minutes,

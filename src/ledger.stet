@@ -12,29 +12,37 @@ import ./worktime { Payer, seconds_for_payer }
 
 // The month's lines, from the earliest to the latest.
 pub fn lines(state: State, client: Str, month: Month, now: Second) -> List<Line> {
-  // A closed month shows what was saved, whatever has happened since.
-  spec closed = state.closed_lines.row((client, month.first_day()))
-  claim if closed is some(saved) { result == saved }
+  claim are_lines(result, state, client, month, now)
 
-  // An open month has just the seconds in it that this client is the payer of.
-  claim if closed is none {
-    has_seconds(result, state, client, calendar.span_of(state.client(client).zone(), month), now)
-  }
+  state.closed_lines.get((client, month.first_day())) else open_lines(state, client, month, now)
+}
+
+// A closed month shows what was saved, whatever has happened since. `lines` reads that from the
+// disk, so claims can't call it, and say this instead.
+pub spec fn are_lines(found: [Line], state: State, client: Str, month: Month, now: Second) -> Bool {
+  if state.closed_lines.row((client, month.first_day())) is some(saved) { return found == saved }
+  open_lines(state, client, month, now) returns _ and found == open_lines(state, client, month, now)
+}
+
+// The lines of a month that hasn't been closed.
+pub fn open_lines(state: State, client: Str, month: Month, now: Second) -> List<Line> {
+  // It has just the seconds in it that this client is the payer of.
+  claim has_seconds(
+    result,
+    state,
+    client,
+    calendar.span_of(state.client(client).zone(), month),
+    now,
+  )
 
   // They're rounded and rated by the client's contract for the month.
-  claim if closed is none {
-    every line in result { follows(line, state, state.contract(client, month)) }
-  }
+  claim every line in result { follows(line, state, state.contract(client, month)) }
+  claim every i in 1..result.size { result[i - 1].charge.from <= result[i].charge.from }
 
-  claim if closed is none {
-    every i in 1..result.size { result[i - 1].charge.from <= result[i].charge.from }
-  }
+  // `open_lines_agree` needs these two, to compare one call with another.
+  claim lines_by_work(state, client, month, now) returns _
+  claim result == merged(lines_by_work(state, client, month, now))
 
-  // `lines_agree` needs these two, to compare one call with another.
-  claim if closed is none { lines_by_work(state, client, month, now) returns _ }
-  claim if closed is none { result == merged(lines_by_work(state, client, month, now)) }
-
-  if state.closed_lines.get((client, month.first_day())) is some(saved) { return saved }
   merged(lines_by_work(state, client, month, now))
 }
 

@@ -13,6 +13,7 @@
 // - A month's terms change, or its consent falls, after it has begun. See `State.rules`.
 // - A consent can't be traced to who gave it and who vouched for them. See `State.rules`.
 // - A closed month changes. `State.rules` refuses that, whichever route tries.
+// - Closed months fill memory. Their lines are on disk, which test/closed_memory.py checks.
 // - Anyone but a manager reprices a ticket that has timers. See `State.rules`.
 // - A correction moves time into or out of a closed month, so that it's charged twice or never. See
 //   corrections.stet, which `State.rules` asks.
@@ -35,6 +36,7 @@ import server/config
 import server/http
 import server/members
 import server/saved_state
+import server/saved_state_disk
 import ./access { Role }
 import ./accounts
 import ./bystanders
@@ -81,7 +83,7 @@ pub fn main() {
 
   // Check the settings first, since opening the data may upgrade it, and that can't be undone.
   http_config.validate(host)
-  with saved_state.Store = database.open() {
+  with saved_state.Store = saved_state_disk.open(database) {
     members.add_admin_from_env("MANAGER_NAME", "MANAGER_PASSWORD", database, Role.manager.rank)
     cores.each(config.core_count(port), _ => {
       http.serve(

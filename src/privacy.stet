@@ -37,8 +37,8 @@ pub fn other_clients_change_no_reply(
   claim result
 
   (from_a, from_b) = (outcome(caller, a, asked, month, now), outcome(caller, b, asked, month, now))
-  if from_a is :replied(_) and from_b is :replied(_) {
-    proof statements.statements_agree(a, b, asked, month, now)
+  if from_a is :replied(in_a) and from_b is :replied(in_b) {
+    proof statements.statements_agree(a, b, in_a, in_b, asked, month, now)
   }
 
   proof_only(identical(from_a, from_b))

@@ -37,20 +37,18 @@ pub fn a_write_off_harms_nobody(
   // Saving changed nothing but the write-offs.
   prove was.has_same_account(state, client) and ledger.has_same_work(was, state, client, now)
   if client != giving.client {
-    proof statements.statements_agree(was, state, client, month, now)
+    proof statements.statements_agree(was, state, before, after, client, month, now)
     return after == before
   }
 
-  proof bills.bills_no_more(was, state, client, month, now)
+  spec lines = before.ledger_lines()
+  proof ledger.lines_agree(was, state, lines, after.ledger_lines(), client, month, now)
+  proof bills.bills_no_more(was, state, client, month, lines)
   if after.charged_minutes != before.charged_minutes { return false }
 
   // Each of its minutes is either written off or credited.
   if month == giving.month {
-    proof bills.takes_all_that_fits(
-      ledger.lines(was, client, month, now),
-      was.write_offs_in(client, month),
-      given,
-    )
+    proof bills.takes_all_that_fits(lines, was.write_offs_in(client, month), given)
     taken = after.written_off_minutes - before.written_off_minutes
     if taken + given.credited_minutes != giving.new.minutes { return false }
   }

@@ -42,7 +42,7 @@ pub fn a_restart_changes_no_statement(
   }
 
   after = statement(state, client, month, now)
-  proof statements.statements_agree(state, unbroken, client, month, now)
+  proof statements.statements_agree(state, unbroken, after, before, client, month, now)
   after == before
 }
 

@@ -187,7 +187,8 @@ pub data State {
   closings: store.Table<MonthKey, Closing, store.InMemory, ClosingIndexes> = store.Table(),
 
   // These are saved so that not even a later release, or new time zone data, reprices a month.
-  closed_lines: store.Table<MonthKey, List<Line>> = store.Table(),
+  // Each client has their own line for a shared block, so they would soon fill memory.
+  closed_lines: store.Table<MonthKey, List<Line>, store.OnDisk> = store.Table(),
 }
 
 pub State is store.Tables

@@ -78,6 +78,28 @@ pub fn statement_for(
 }
 
 pub fn statement(state: State, client: Str, month: Month, now: Second) -> Statement {
+  claim result.is_for(state, client, month, now)
+
+  statement_of(state, client, month, ledger.lines(state, client, month, now), now)
+}
+
+// Whether it's what `statement_of` makes of the ledger's lines.
+pub spec fn Statement.is_for(self, state: State, client: Str, month: Month, now: Second) -> Bool {
+  lines = @ledger_lines()
+  ledger.are_lines(lines, state, client, month, now)
+    and statement_of(state, client, month, lines, now) returns _
+    and self == statement_of(state, client, month, lines, now)
+}
+
+pub spec fn Statement.ledger_lines(self) -> List<Line> { @lines.map(line => line.unsplit()) }
+
+fn statement_of(
+  state: State,
+  client: Str,
+  month: Month,
+  take charged: List<Line>,
+  now: Second,
+) -> Statement {
   claim result.month == month and state.is_contract_for(client, month, result.contract)
   claim result.consent == state.consents.row((client, month.first_day()))
 
@@ -119,15 +141,15 @@ pub fn statement(state: State, client: Str, month: Month, now: Second) -> Statem
       == line.charge.value.charged_minutes
   }
 
-  // The lines are the ledger's, and add up to the totals.
-  claim result.lines.map(line => line.unsplit()) == ledger.lines(state, client, month, now)
+  // The lines are those that were charged, and add up to the totals.
+  claim result.ledger_lines() == old charged
   claim result.lines.sum(line => line.charge.value.charged_minutes) == result.charged_minutes
   claim result.lines.sum(line => line.written_off_minutes) == result.written_off_minutes
   claim result.lines.sum(line => line.split.value.included_minutes) == whole.included_minutes
   claim result.lines.sum(line => line.split.value.overage_minutes) == whole.overage_minutes
   claim result.lines.sum(line => line.split.value.held_minutes) == whole.held_minutes
 
-  Bill { lines, written_off, splits, total } = bills.bill(state, client, month, now)
+  Bill { lines, written_off, splits, total } = bills.bill(state, client, month, charged)
   paid = credit.use_in(state, client, month, total.overage_minutes, now)
 
   Statement {
@@ -159,16 +181,26 @@ pub fn statement(state: State, client: Str, month: Month, now: Second) -> Statem
 
 // A statement depends only on the client's own account and tickets, and on which other tickets a
 // person had running while they were on one of those. So it shows nothing else of other clients.
-pub proof fn statements_agree(a: State, b: State, client: Str, month: Month, now: Second) {
+pub proof fn statements_agree(
+  a: State,
+  b: State,
+  in_a: Statement,
+  in_b: Statement,
+  client: Str,
+  month: Month,
+  now: Second,
+) {
   require a.clients.row(client) is not none
   require a.has_same_account(b, client), a.has_same_write_offs(b, client)
   require ledger.has_same_work(a, b, client, now)
-  require statement(a, client, month, now) returns _, statement(b, client, month, now) returns _
-  claim statement(a, client, month, now) == statement(b, client, month, now)
+  require in_a.is_for(a, client, month, now), in_b.is_for(b, client, month, now)
+  claim in_a == in_b
 
+  lines = in_a.ledger_lines()
+  ledger.lines_agree(a, b, lines, in_b.ledger_lines(), client, month, now)
   state.contracts_agree(a, b, client, month)
-  bills.bills_agree(a, b, client, month, now)
-  overage = bills.bill(a, client, month, now).total.overage_minutes
+  bills.bills_agree(a, b, client, month, lines)
+  overage = bills.bill(a, client, month, lines).total.overage_minutes
   credit.uses_agree(a, b, client, month, overage, now)
 }
 
@@ -231,9 +263,9 @@ fn close(manager: Manager, request: Request, client: Str, month: Month) -> Respo
     }
 
     skips = credit.would_skip(state, client, month)
-    state.closed_lines.insert(key, ledger.lines(state, client, month, now))
-    overage = bills.bill(state, client, month, now).total.overage_minutes
-    paid = credit.use_at_close(state, client, month, overage)
+    bill = bills.bill(state, client, month, ledger.lines(state, client, month, now))
+    paid = credit.use_at_close(state, client, month, bill.total.overage_minutes)
+    state.closed_lines.insert(key, bill.lines)
     state.closings.insert(key, Closing {
       span,
       closed_by: tx.user_id,

@@ -6,6 +6,7 @@ import server/verbs { Verbs }
 import ./access { Manager }
 import ./billing/calendar { Month }
 import ./bills { Bill }
+import ./ledger
 import ./state { database, MonthKey, Name, State, WriteOff, WriteOffMinutes, WriteOffs }
 
 pub fn add_routes(edit router: http.Router<Text>) {
@@ -47,7 +48,7 @@ pub fn save(
   now: Moment,
 ) -> WriteOff {
   NewWriteOff { ticket, minutes, reason } = new
-  bill = bills.bill(state, client, month, now.seconds())
+  bill = bills.bill(state, client, month, ledger.lines(state, client, month, now.seconds()))
   earlier = state.write_offs_in(client, month)
   if not fits(new, earlier, bill) {
     fail error.conflict("that's more than the ticket was charged", code: "more_than_charged")

@@ -1,27 +1,26 @@
 // Lemmas that compare a client's bill in two States.
 part of bills
 
-pub proof fn bills_agree(a: State, b: State, client: Str, month: Month, now: Second) {
-  require a.clients.row(client) is not none, ledger.has_same_work(a, b, client, now)
+pub proof fn bills_agree(a: State, b: State, client: Str, month: Month, lines: List<Line>) {
+  require a.clients.row(client) is not none
   require a.has_same_account(b, client), a.has_same_write_offs(b, client)
-  require bill(a, client, month, now) returns _, bill(b, client, month, now) returns _
-  claim bill(a, client, month, now) == bill(b, client, month, now)
+  require bill(a, client, month, lines) returns _, bill(b, client, month, lines) returns _
+  claim bill(a, client, month, lines) == bill(b, client, month, lines)
 
   state.contracts_agree(a, b, client, month)
-  ledger.lines_agree(a, b, client, month, now)
 }
 
 // Further write-offs never raise the overage or what's billed, and change neither if they take no
 // more than was held.
-pub proof fn bills_no_more(a: State, b: State, client: Str, month: Month, now: Second) {
-  require a.clients.row(client) is not none, ledger.has_same_work(a, b, client, now)
+pub proof fn bills_no_more(a: State, b: State, client: Str, month: Month, lines: List<Line>) {
+  require a.clients.row(client) is not none
   require a.has_same_account(b, client), b.keeps_write_offs_of(a, client)
-  require bill(a, client, month, now) returns _, bill(b, client, month, now) returns _
+  require bill(a, client, month, lines) returns _, bill(b, client, month, lines) returns _
 
-  spec was = bill(a, client, month, now).total
-  spec total = bill(b, client, month, now).total
+  spec was = bill(a, client, month, lines).total
+  spec total = bill(b, client, month, lines).total
   spec added = b.write_offs_in(client, month)[a.write_offs_in(client, month).size..]
-  claim bill(a, client, month, now).lines == bill(b, client, month, now).lines
+  claim bill(a, client, month, lines).lines == bill(b, client, month, lines).lines
   claim total.included_minutes <= was.included_minutes
     and total.overage_minutes <= was.overage_minutes
   claim if added.sum(each => each.minutes - each.credited_minutes) <= was.held_minutes {
@@ -29,13 +28,8 @@ pub proof fn bills_no_more(a: State, b: State, client: Str, month: Month, now: S
   }
 
   state.contracts_agree(a, b, client, month)
-  ledger.lines_agree(a, b, client, month, now)
   prove b.write_offs_in(client, month) == a.write_offs_in(client, month) + added
-  takes_at_most_what_is_added(
-    ledger.lines(a, client, month, now),
-    a.write_offs_in(client, month),
-    added,
-  )
+  takes_at_most_what_is_added(lines, a.write_offs_in(client, month), added)
 }
 
 proof fn takes_at_most_what_is_added(lines: [Line], earlier: [WriteOff], added: [WriteOff]) {

@@ -89,6 +89,7 @@ proof fn overage_is_no_more(
 
   if overage_after(b, client, closed, skipped, end, now) is not none
       and closed.plus_months(skipped + 1) is some(month) {
-    bills.bills_no_more(a, b, client, month, now)
+    ledger.open_lines_agree(a, b, client, month, now)
+    bills.bills_no_more(a, b, client, month, ledger.open_lines(a, client, month, now))
   }
 }

@@ -40,29 +40,47 @@ proof fn work_has_the_payers_seconds(
   }
 }
 
-pub proof fn lines_agree(a: State, b: State, client: Str, month: Month, now: Second) {
+pub proof fn lines_agree(
+  a: State,
+  b: State,
+  in_a: [Line],
+  in_b: [Line],
+  client: Str,
+  month: Month,
+  now: Second,
+) {
   require a.clients.row(client) is not none
   require a.has_same_account(b, client), has_same_work(a, b, client, now)
-  require lines(a, client, month, now) returns _, lines(b, client, month, now) returns _
-  claim lines(a, client, month, now) == lines(b, client, month, now)
+  require are_lines(in_a, a, client, month, now), are_lines(in_b, b, client, month, now)
+  claim in_a == in_b
 
   if a.closed_lines.row((client, month.first_day())) is none {
-    prove lines_by_work(a, client, month, now) returns _
-    prove lines_by_work(b, client, month, now) returns _
-    prove a.client(client) == b.client(client)
-    state.contracts_agree(a, b, client, month)
-    window = calendar.span_of(a.client(client).zone(), month)
-    (in_a, in_b) = (work_for(a, client, window, now), work_for(b, client, window, now))
-    tickets = ticket_ids(a, client)
-    prove every id: Text { tickets.has(id) == ticket_ids(b, client).has(id) }
-    prove worklog.is_all_work(in_b, b, ticket_ids(b, client), window, now)
-    prove worklog.is_all_work(in_b, b, tickets, window, now)
-    worklog.work_agrees(a, b, in_a, in_b, tickets, window, now)
-    prove every work in in_a { a.tickets.row(work.ticket) == b.tickets.row(work.ticket) }
-    (from_a, from_b) = (lines_by_work(a, client, month, now), lines_by_work(b, client, month, now))
-    prove from_a.size == from_b.size
-    prove every i in 0..from_a.size { from_a[i] == from_b[i] }
+    open_lines_agree(a, b, client, month, now)
   }
+}
+
+pub proof fn open_lines_agree(a: State, b: State, client: Str, month: Month, now: Second) {
+  require a.clients.row(client) is not none
+  require a.has_same_account(b, client), has_same_work(a, b, client, now)
+  require open_lines(a, client, month, now) returns _, open_lines(b, client, month, now) returns _
+  claim open_lines(a, client, month, now) == open_lines(b, client, month, now)
+
+  prove lines_by_work(a, client, month, now) returns _
+  prove lines_by_work(b, client, month, now) returns _
+  prove a.client(client) == b.client(client)
+
+  state.contracts_agree(a, b, client, month)
+  window = calendar.span_of(a.client(client).zone(), month)
+  (in_a, in_b) = (work_for(a, client, window, now), work_for(b, client, window, now))
+  tickets = ticket_ids(a, client)
+  prove every id: Text { tickets.has(id) == ticket_ids(b, client).has(id) }
+  prove worklog.is_all_work(in_b, b, ticket_ids(b, client), window, now)
+  prove worklog.is_all_work(in_b, b, tickets, window, now)
+  worklog.work_agrees(a, b, in_a, in_b, tickets, window, now)
+  prove every work in in_a { a.tickets.row(work.ticket) == b.tickets.row(work.ticket) }
+  (from_a, from_b) = (lines_by_work(a, client, month, now), lines_by_work(b, client, month, now))
+  prove from_a.size == from_b.size
+  prove every i in 0..from_a.size { from_a[i] == from_b[i] }
 }
 
 pub proof fn ends_agree(a: State, b: State, client: Str, now: Second) {
