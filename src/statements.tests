@@ -1,4 +1,5 @@
 import tasks
+import time
 import server/scenarios { move_clock, Reply, TestClient, wait }
 import ./agency {
   add_account, add_client, add_ticket, after_long_day_in_2031, contact_of, id_of, hire, log_in,
@@ -68,6 +69,71 @@ test "a shared fix is charged to the minute, except to a client who chose to hav
       expect mia.get("/clients/{client}/statements/2027-01").int_at("charged_minutes")
         == if i == 0 { minutes } else { 1 }
     }
+  })
+}
+
+// Logs some jobs, the first at 10:00 on 2026-10-05. The people take turns.
+fn log_jobs(
+  people: [TestClient],
+  ticket: Str,
+  count: Int,
+  length: Duration,
+  period: Duration,
+) -> List<Text> {
+  first = time.parse("2026-10-05T10:00:00Z") else panic("that isn't a time")
+  List.filled_by(count, i => {
+    from = first + period * i
+    body = json.object().put("ticket", ticket).put("from", from).put("to", from + length)
+    people[i % people.size].post("/timers", body.finish()).text_at("id")
+  })
+}
+
+fn october(client: Str) -> Text { "/clients/{client}/statements/2026-10" }
+
+fn sixty_clients(manager: TestClient) -> List<Text> {
+  List.filled_by(60, i => add_client(manager, "Client {i}", `{"retainer_minutes":600}`))
+}
+
+test "widely shared work isn't free" {
+  with_server(() => {
+    mia = log_in("mia")
+    clients = sixty_clients(mia)
+    _ = log_jobs([mia], add_ticket(mia, "Patch", clients), 120, 25m, 2h)
+    for client in clients {
+      expect mia.get(october(client)).int_at("charged_minutes") == 50
+    }
+  })
+}
+
+test "a client's parts of one shared ticket add up over the month, whoever worked" {
+  with_server(() => {
+    mia = log_in("mia")
+    (clients, people) = (sixty_clients(mia), [hire(mia, "sam"), hire(mia, "tia")])
+    timers = log_jobs(people, add_ticket(mia, "Patch", clients), 5, 25m, 24h)
+    for client in clients {
+      reply = mia.get(october(client))
+      expect column(reply, "worked_seconds") == [25, 25, 25, 25, 25]
+      expect column(reply, "rounded_minutes") == [0, 1, 0, 1, 0]
+      expect column(reply, "charged_minutes") == [0, 1, 0, 1, 0]
+    }
+
+    expect mia.delete("/timers/{timers[0]}").status() == 204
+    expect column(mia.get(october(clients[0])), "charged_minutes") == [0, 1, 0, 1]
+
+    _ = log_jobs(people, add_ticket(mia, "Other", clients), 1, 25m, 24h)
+    expect column(mia.get(october(clients[0])), "charged_minutes") == [0, 0, 1, 0, 1]
+  })
+}
+
+test "half a minute of a running total goes up, and a rounded contract has no such total" {
+  with_server(() => {
+    mia = log_in("mia")
+    acme = add_client(mia, "Acme", `{"retainer_minutes":600}`)
+    bolt = add_client(mia, "Bolt", `{"retainer_minutes":600,"shared_work":"rounded"}`)
+    _ = log_jobs([mia], add_ticket(mia, "Fix", [acme, bolt]), 3, 3m, 24h)
+    expect column(mia.get(october(acme)), "worked_seconds") == [90, 90, 90]
+    expect column(mia.get(october(acme)), "charged_minutes") == [2, 1, 2]
+    expect column(mia.get(october(bolt)), "charged_minutes") == [15, 15, 15]
   })
 }
 

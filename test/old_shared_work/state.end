@@ -1,0 +1,2 @@
+
+3059614320 9224 18 2 5803
