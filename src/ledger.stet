@@ -35,6 +35,13 @@ pub fn open_lines(state: State, client: Str, month: Month, now: Second) -> List<
     now,
   )
 
+  // Under `exact`, rounding moves a shared ticket's month by half a minute at most.
+  claim every ticket: Text {
+    if is_exact(state, ticket, state.contract(client, month)) {
+      (rounded_on(result, ticket) * 60 - worked_on(result, ticket)).abs() <= 30
+    }
+  }
+
   // They're rounded and rated by the client's contract for the month.
   claim every line in result { follows(line, state, state.contract(client, month)) }
   claim every i in 1..result.size { result[i - 1].charge.from <= result[i].charge.from }
@@ -61,6 +68,18 @@ spec fn seconds_on(found: [Line], person: Str, ticket: Str) -> Int {
   } else {
     0
   })
+}
+
+spec fn worked_on(found: [Line], ticket: Str) -> Int {
+  found.sum(line => if line.ticket == ticket { line.charge.worked_seconds } else { 0 })
+}
+
+spec fn rounded_on(found: [Line], ticket: Str) -> Int {
+  found.sum(line => if line.ticket == ticket { line.charge.rounded_minutes } else { 0 })
+}
+
+spec fn is_exact(state: State, ticket: Str, contract: Contract) -> Bool {
+  contract.shared_work is :exact and state.tickets.row(ticket) is some(row) and row.shares.size > 1
 }
 
 spec fn follows(line: Line, state: State, contract: Contract) -> Bool {

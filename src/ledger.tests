@@ -157,6 +157,38 @@ test "every figure agrees with the model, across months, time zones and contract
   }
 }
 
+type FewSeconds = Int where 1 <= it <= 200
+data ShortJob { person: model.Person, job: model.Job, seconds: FewSeconds }
+
+// A generated World seldom has several blocks on one shared ticket.
+test "under `exact`, many short jobs agree with the model, and are neither free nor padded" (
+  jobs: [ShortJob; 10],
+  landmark: model.Landmark,
+  contract: Contract,
+) {
+  entries = List.filled_by(jobs.size, i => {
+    ShortJob { person, job, seconds } = jobs[i]
+    start = model.Instant { landmark, offset: 300 * i - 1_800 }
+    model.Entry { person, job, start, length: :short(seconds) }
+  })
+
+  terms = model.Terms {
+    first: Contract { ..contract, shared_work: :exact, join_gap_minutes: 1 },
+    amendment: none,
+  }
+
+  world = World { entries, terms: [terms, terms, terms], now: entries[0].start }
+  for customer in model.Customer.all {
+    for month in [model.october, model.november] {
+      found = lines(world.state(), customer.name, month, model.origin)
+      expect found == world.lines(customer, month)
+
+      shared = found.filter(line => line.ticket == "d").map(line => line.charge)
+      expect shared.sum(each => each.rounded_minutes * 60 - each.worked_seconds).abs() <= 30
+    }
+  }
+}
+
 test "each second worked is on one statement, though the clients' months end at different times" (
   world: World,
   person: model.Person,

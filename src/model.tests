@@ -159,34 +159,45 @@ pub fn World.ticks(self, person: Person) -> List<Tick> {
   ticks
 }
 
-data Block { from: Int, to: Int, overlap: Int = 0, shared: Int = 0, worked: Int = 0, late: Int = 0 }
+data Block { person: Person, job: Job, from: Int, to: Int, overlap: Int = 0, shared: Int = 0, worked: Int = 0, late: Int = 0 }
 
 pub fn World.lines(self, customer: Customer, month: YearMonth) -> List<Line> {
   contract = @contract(customer, month)
   var lines = List<Line>()
+  for block in @blocks(customer, month) {
+    Block { person, job, worked, .. } = block
+    earlier = lines.filter(line => line.ticket == job.name).map(line => line.charge)
+    minutes = if job.is_exact(contract) {
+      (earlier.sum(each => each.worked_seconds) + worked + 30) / 60 - earlier.sum(each => each.rounded_minutes)
+    } else {
+      job.rounded_minutes(worked, contract)
+    }
+
+    charge = block.charge(minutes, contract)
+    lines.push(Line { ticket: job.name, title: "Job {job}", person: person.name, charge })
+  }
+
+  lines
+}
+
+fn World.blocks(self, customer: Customer, month: YearMonth) -> List<Block> {
+  var blocks = List<Block>()
   for person in Person.all {
     ticks = @ticks(person).filter(tick => customer.month_at(tick.at) == month)
     for job in Job.all.filter(each => each.sites[Int(customer)] > 0) {
-      for block in blocks_of(ticks, job, customer, contract) {
-        lines.push(Line {
-          ticket: job.name,
-          title: "Job {job}",
-          person: person.name,
-          charge: block.charge(job, contract),
-        })
-      }
+      blocks.append(blocks_of(ticks, person, job, customer, @contract(customer, month)))
     }
   }
 
-  lines.sorted_by(line => (line.charge.from, line.ticket[..], line.person[..]))
+  blocks.sorted_by(block => (block.from, Int(block.job), Int(block.person)))
 }
 
-fn blocks_of(ticks: [Tick], job: Job, customer: Customer, contract: Contract) -> List<Block> {
+fn blocks_of(ticks: [Tick], person: Person, job: Job, customer: Customer, contract: Contract) -> List<Block> {
   var blocks = List<Block>()
   for tick in ticks {
     if not tick.is_running[Int(job)] { continue }
     is_joined = blocks.last() is some(last) and tick.at - last.to <= contract.join_gap_minutes * 60
-    if not is_joined { blocks.push(Block { from: tick.at, to: tick.at }) }
+    if not is_joined { blocks.push(Block { person, job, from: tick.at, to: tick.at }) }
     edit block = blocks[blocks.size - 1]
     block.to = tick.at + 1
     if tick.job != job {
@@ -214,10 +225,13 @@ fn is_office_time(contract: Contract, local_time: Int) -> Bool {
     and not office.holidays.has(dates[local_time / day])
 }
 
+fn Job.is_exact(self, contract: Contract) -> Bool {
+  @sites.count(sites => sites > 0) > 1 and contract.shared_work is :exact
+}
+
 pub fn Job.rounded_minutes(self, seconds: Int, contract: Contract) -> Int {
   (minutes, step) = ((seconds + 30) / 60, contract.increment_minutes)
-  is_shared = @sites.count(sites => sites > 0) > 1
-  if minutes == 0 or (is_shared and contract.shared_work is :exact) { return minutes }
+  if minutes == 0 or @is_exact(contract) { return minutes }
   (down, up) = (minutes - minutes % step, minutes.round_up(step))
   max(contract.minimum_minutes, match contract.rounding {
     :up => up
@@ -230,11 +244,10 @@ pub fn Job.percent(self, contract: Contract) -> Int {
   if @is_rush { contract.rush_percent } else { 100 }
 }
 
-fn Block.charge(self, job: Job, contract: Contract) -> Charge {
-  minutes = job.rounded_minutes(@worked, contract)
+fn Block.charge(self, minutes: Int, contract: Contract) -> Charge {
   late = if @worked == 0 { 0 } else { minutes * @late / @worked }
   (office, after_hours) =
-    (job.percent(contract), max(job.percent(contract), contract.after_hours_percent))
+    (@job.percent(contract), max(@job.percent(contract), contract.after_hours_percent))
   Charge {
     from: Moment.from_seconds(origin + @from),
     to: Moment.from_seconds(origin + @to),
