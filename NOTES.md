@@ -17,6 +17,7 @@
 11. No write-off changes what a closed month charged, billed or has due.
 12. Only a manager changes the clients or the rush flag of a ticket that has timers.
 13. Correcting a ticket that isn't mine, either before or after, changes none of my statements.
+14. Under `exact`, my rounded minutes for a shared ticket in an open month are within 30 seconds of the time that I was assigned.
 
 ## Other rules
 - Times count in whole seconds. Two of a person's timers on one ticket count once.
@@ -26,7 +27,7 @@
 - A running timer counts up to now, until someone corrects it, even if it's forgotten or its owner has lost their role. After 24 hours it can't just be stopped, and has to be corrected or deleted.
 - A person may start 200 timers in a UTC day, and have 50 running, one for each ticket. A restart counts toward the 200, so it can be refused.
 - A shared fix is divided before it's rounded, and each client's part goes by their own contract.
-- A block goes to the nearest minute before the contract's rounding, so one under 30 seconds is free.
+- A block goes to the nearest minute before the contract's rounding, so one under 30 seconds is free, unless it's shared work under `exact`.
 - A block that's partly after hours has its rounded minutes divided in the same proportion. Fractions of a minute go to the client.
 - Rush and after-hours rates don't multiply. The higher one applies.
 - Office hours go by what the client's clocks show, even in an hour that they repeat.

@@ -83,7 +83,9 @@ A statement's `consent` is the latest one, with `given_by`, `vouched_by` (the ma
 | `rush_percent`, `after_hours_percent` | 100 | 150 is time and a half |
 | `office_hours` | `mon` to `fri`, `09:00` to `17:00` | `days`, `opens`, `closes` and `holidays`, in the client's time zone |
 
-Each kind of `shared_work` has its limit. `exact` takes each part to the nearest minute, with no increment or minimum, so a part under 30 seconds is free. `rounded` treats each part like any other block, so it can charge many times the work: a 20-minute fix for 20 clients costs each of them 15 minutes, or 300 in all.
+Each kind of `shared_work` has its limit. Under `exact`, a client's parts of one shared ticket add up over the month, whoever worked, with no increment or minimum. Each line's `rounded_minutes` is that ticket's running total of `worked_seconds`, to the nearest minute, less its earlier lines' minutes. Half a minute goes up, so five parts of 25 seconds are charged 0, 1, 0, 1 and 0. `rounded` treats each part like any other block, so it can charge many times the work: a 20-minute fix for 20 clients costs each of them 15 minutes, or 300 in all.
+
+**Some work can still be free.** Under `exact`, that's the last 29 seconds at most of a client's month on each shared ticket, since nothing carries to another ticket or month. Any other block is rounded alone, however many there are. So it's free if it's under 30 seconds, as a widely shared one may be under `rounded`, or if `down` or `nearest` takes it to 0 and there's no minimum.
 
 An amendment changes only the terms that it names. The others stay as they were for that month, and so does each field that's left out of `office_hours`. A list replaces the old list. Only `"hard_cap_minutes":null` removes a cap. Any other null gets 400, as does a result that isn't valid, such as a retainer above the cap that was kept.
 

@@ -2,10 +2,11 @@
 part proofs/ledger
 
 import ./billing/calendar { Month }
-import ./billing/charges { is_priced_right, Tariff }
+import ./billing/charges { is_priced_right, is_rated_right, Tariff }
 import ./billing/contracts { Contract }
 import ./billing/sharing { client_seconds }
 import ./billing/spans { Second, Span }
+import ./running_totals { rounded_on, worked_on }
 import ./state { Line, State, Ticket }
 import ./worklog { Work }
 import ./worktime { Payer, seconds_for_payer }
@@ -27,13 +28,8 @@ pub spec fn are_lines(found: [Line], state: State, client: Str, month: Month, no
 // The lines of a month that hasn't been closed.
 pub fn open_lines(state: State, client: Str, month: Month, now: Second) -> List<Line> {
   // It has just the seconds in it that this client is the payer of.
-  claim has_seconds(
-    result,
-    state,
-    client,
-    calendar.span_of(state.client(client).zone(), month),
-    now,
-  )
+  spec window = calendar.span_of(state.client(client).zone(), month)
+  claim has_seconds(result, state, client, window, now)
 
   // Under `exact`, rounding moves a shared ticket's month by half a minute at most.
   claim every ticket: Text {
@@ -43,14 +39,19 @@ pub fn open_lines(state: State, client: Str, month: Month, now: Second) -> List<
   }
 
   // They're rounded and rated by the client's contract for the month.
-  claim every line in result { follows(line, state, state.contract(client, month)) }
+  claim every i, line in result {
+    follows(line, result[..i], state, state.contract(client, month))
+  }
+
   claim every i in 1..result.size { result[i - 1].charge.from <= result[i].charge.from }
 
-  // `open_lines_agree` needs these two, to compare one call with another.
-  claim lines_by_work(state, client, month, now) returns _
-  claim result == merged(lines_by_work(state, client, month, now))
+  // `open_lines_agree` needs these, to compare one call with another.
+  claim work_for(state, client, window, now) returns _
+  claim price_month(state, client, month, work_for(state, client, window, now)) returns _
+  claim result == price_month(state, client, month, work_for(state, client, window, now))
 
-  merged(lines_by_work(state, client, month, now))
+  work = work_for(state, client, calendar.span_of(state.client(client).zone(), month), now)
+  price_month(state, client, month, work)
 }
 
 spec fn has_seconds(found: [Line], state: State, client: Str, window: Span, now: Second) -> Bool {
@@ -70,19 +71,18 @@ spec fn seconds_on(found: [Line], person: Str, ticket: Str) -> Int {
   })
 }
 
-spec fn worked_on(found: [Line], ticket: Str) -> Int {
-  found.sum(line => if line.ticket == ticket { line.charge.worked_seconds } else { 0 })
-}
-
-spec fn rounded_on(found: [Line], ticket: Str) -> Int {
-  found.sum(line => if line.ticket == ticket { line.charge.rounded_minutes } else { 0 })
-}
-
 spec fn is_exact(state: State, ticket: Str, contract: Contract) -> Bool {
   contract.shared_work is :exact and state.tickets.row(ticket) is some(row) and row.shares.size > 1
 }
 
-spec fn follows(line: Line, state: State, contract: Contract) -> Bool {
+spec fn follows(line: Line, earlier: [Line], state: State, contract: Contract) -> Bool {
+  if not is_exact(state, line.ticket, contract) { return is_priced_alone(line, state, contract) }
+  line.charge.rounded_minutes == running_totals.minutes_due(line, earlier)
+    and state.tickets.row(line.ticket) is some(ticket)
+    and is_rated_right(line.charge, contract, ticket.is_rush)
+}
+
+spec fn is_priced_alone(line: Line, state: State, contract: Contract) -> Bool {
   state.tickets.row(line.ticket) is some(ticket)
     and is_priced_right(line.charge, contract, ticket.shares.size > 1, ticket.is_rush)
 }
@@ -123,42 +123,79 @@ pub fn end_of_work(state: State, client: Str, now: Second) -> Second {
   ahead.filter_map(work => work.scraps.last()?.span.to).max() else now
 }
 
-// The lines for each person's work on each ticket.
-fn lines_by_work(state: State, client: Str, month: Month, now: Second) -> List<List<Line>> {
-  spec span = calendar.span_of(state.client(client).zone(), month)
+// Prices the month's work on the client's tickets.
+fn price_month(state: State, client: Str, month: Month, work: [Work]) -> List<Line> {
   spec terms = state.contract(client, month)
-  spec open = terms.office_hours.spans_in(state.client(client).zone(), month)
-  claim calendar.span_of(state.client(client).zone(), month) returns _
-  claim work_for(state, client, span, now) returns _
-  claim result.size == work_for(state, client, span, now).size
-  claim every i, each in work_for(state, client, span, now) {
+  claim every i, line in result { follows(line, result[..i], state, terms) }
+  claim every i in 1..result.size { result[i - 1].charge.from <= result[i].charge.from }
+  claim every ticket: Text {
+    if is_exact(state, ticket, terms) {
+      rounded_on(result, ticket) == (worked_on(result, ticket) + 30) / 60
+    }
+  }
+
+  claim every person: Text {
+    every ticket: Text {
+      seconds_on(result, person, ticket) == part_of_all(work, state, client, person, ticket)
+    }
+  }
+
+  contract = state.contract(client, month)
+  office = contract.office_hours.spans_in(state.client(client).zone(), month)
+  alone = merged(lines_by_work(state, client, contract, office, work))
+  exact = exact_tickets(state, contract, work)
+  prove every line in alone {
+    is_priced_alone(line, state, contract)
+      and exact.has(line.ticket) == is_exact(state, line.ticket, contract)
+  }
+
+  spec was = alone
+  found = running_totals.round(alone, exact)
+  proof totals_follow_the_contract(was, found, exact, state, contract)
+  found
+}
+
+// Those of the work's tickets that are shared, if the contract charges them to the minute.
+fn exact_tickets(state: State, contract: Contract, work: [Work]) -> List<Text> {
+  claim result == work.map(each => each.ticket).filter(id => is_exact(state, id, contract))
+  claim every each in work {
+    result.has(each.ticket) == is_exact(state, each.ticket, contract)
+  }
+
+  work.map(each => each.ticket).filter(id => {
+    contract.shared_work is :exact
+      and state.tickets.read(id, ticket => ticket.shares.size > 1) == true
+  })
+}
+
+// The lines for each person's work on each ticket, with each block rounded alone.
+fn lines_by_work(
+  state: State,
+  client: Str,
+  contract: Contract,
+  office: [Span],
+  work: [Work],
+) -> List<List<Line>> {
+  claim result.size == work.size
+  claim every i, each in work {
     state.tickets.row(each.ticket) is some(row)
-      and result[i] == price(each, row, client, terms, open)
+      and result[i] == price(each, row, client, contract, office)
   }
 
   claim every part in result {
-    every line in part { follows(line, state, state.contract(client, month)) }
+    every line in part {
+      is_priced_alone(line, state, contract) and work.any(each => each.ticket == line.ticket)
+    }
   }
 
   claim every person: Text {
     every ticket: Text {
       result.sum(part => seconds_on(part, person, ticket))
-        == seconds_for_payer(state, person, Payer { client, ticket }, span.from, span.to, now)
-    }
-  }
-
-  (zone, contract) = (state.client(client).zone(), state.contract(client, month))
-  office = contract.office_hours.spans_in(zone, month)
-  work = work_for(state, client, calendar.span_of(zone, month), now)
-  parts = work.map(each => price(each, state.ticket(each.ticket), client, contract, office))
-  prove every person: Text {
-    every ticket: Text {
-      parts.sum(part => seconds_on(part, person, ticket))
         == part_of_all(work, state, client, person, ticket)
     }
   }
 
-  parts
+  work.map(each => price(each, state.ticket(each.ticket), client, contract, office))
 }
 
 fn merged(parts: [List<Line>]) -> List<Line> {

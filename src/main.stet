@@ -3,9 +3,10 @@
 // and access.stet says who may do what.
 //
 // What must never happen, and what stops it:
-// - Time is lost or assigned twice. See the claims on `ledger.lines` and `timesheet`, whose terms
-//   are in worktime.stet.
+// - Time is lost or assigned twice. See the claims on `ledger.open_lines` and `timesheet`, whose
+//   terms are in worktime.stet.
 // - One client pays for another's part of a shared fix. See `sharing_is_fair`.
+// - Small parts of a shared fix are all rounded away. See the claims on `ledger.open_lines`.
 // - A restart raises a charge. See restarts.stet.
 // - Work beyond a cap is billed without consent. See the claims on `statement`, and `State.rules`.
 // - An amendment changes a term that it doesn't name. Its body is an `http.Patch`, which

@@ -159,7 +159,16 @@ pub fn World.ticks(self, person: Person) -> List<Tick> {
   ticks
 }
 
-data Block { person: Person, job: Job, from: Int, to: Int, overlap: Int = 0, shared: Int = 0, worked: Int = 0, late: Int = 0 }
+data Block {
+  person: Person,
+  job: Job,
+  from: Int,
+  to: Int,
+  overlap: Int = 0,
+  shared: Int = 0,
+  worked: Int = 0,
+  late: Int = 0,
+}
 
 pub fn World.lines(self, customer: Customer, month: YearMonth) -> List<Line> {
   contract = @contract(customer, month)
@@ -168,7 +177,8 @@ pub fn World.lines(self, customer: Customer, month: YearMonth) -> List<Line> {
     Block { person, job, worked, .. } = block
     earlier = lines.filter(line => line.ticket == job.name).map(line => line.charge)
     minutes = if job.is_exact(contract) {
-      (earlier.sum(each => each.worked_seconds) + worked + 30) / 60 - earlier.sum(each => each.rounded_minutes)
+      (earlier.sum(each => each.worked_seconds) + worked + 30) / 60
+        - earlier.sum(each => each.rounded_minutes)
     } else {
       job.rounded_minutes(worked, contract)
     }
@@ -192,12 +202,21 @@ fn World.blocks(self, customer: Customer, month: YearMonth) -> List<Block> {
   blocks.sorted_by(block => (block.from, Int(block.job), Int(block.person)))
 }
 
-fn blocks_of(ticks: [Tick], person: Person, job: Job, customer: Customer, contract: Contract) -> List<Block> {
+fn blocks_of(
+  ticks: [Tick],
+  person: Person,
+  job: Job,
+  customer: Customer,
+  contract: Contract,
+) -> List<Block> {
   var blocks = List<Block>()
   for tick in ticks {
     if not tick.is_running[Int(job)] { continue }
     is_joined = blocks.last() is some(last) and tick.at - last.to <= contract.join_gap_minutes * 60
-    if not is_joined { blocks.push(Block { person, job, from: tick.at, to: tick.at }) }
+    if not is_joined {
+      blocks.push(Block { person, job, from: tick.at, to: tick.at })
+    }
+
     edit block = blocks[blocks.size - 1]
     block.to = tick.at + 1
     if tick.job != job {

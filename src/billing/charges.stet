@@ -64,14 +64,32 @@ pub spec fn is_priced_right(
   is_shared: Bool,
   is_rush: Bool,
 ) -> Bool {
+  charge.rounded_minutes == contract.round(charge.worked_seconds, is_shared)
+    and is_rated_right(charge, contract, is_rush)
+}
+
+// The same for every figure but the rounded minutes.
+pub spec fn is_rated_right(charge: Charge, contract: Contract, is_rush: Bool) -> Bool {
   Charge { worked_seconds, rounded_minutes, after_hours_minutes, percent, .. } = charge
   office_minutes = rounded_minutes - after_hours_minutes
   charge.timer_seconds == charge.overlap_seconds + charge.shared_seconds + worked_seconds
-    and rounded_minutes == contract.round(worked_seconds, is_shared)
     and after_hours_minutes == rounded_minutes * charge.after_hours_seconds / max(worked_seconds, 1)
     and percent == contract.rates(is_rush)
     and charge.charged_minutes
       == (office_minutes * percent.office + after_hours_minutes * percent.after_hours) / 100
+}
+
+// The same block with these rounded minutes, and the charge that follows from them.
+pub fn Charge.rounded_to(self, rounded_minutes: Size) -> Charge {
+  claim every contract: Contract {
+    every is_rush: Bool {
+      if is_rated_right(self, contract, is_rush) { is_rated_right(result, contract, is_rush) }
+    }
+  }
+
+  after_hours_minutes = rounded_minutes * @after_hours_seconds / max(@worked_seconds, 1)
+  charged_minutes = @percent.charge(rounded_minutes - after_hours_minutes, after_hours_minutes)
+  Charge { ..self, rounded_minutes, after_hours_minutes, charged_minutes }
 }
 
 fn Tariff.price(self, block: [Scrap]) -> Charge {
@@ -84,29 +102,21 @@ fn Tariff.price(self, block: [Scrap]) -> Charge {
   timer_seconds = block.sum(scrap => scrap.span.seconds())
   ticket_seconds = block.sum(scrap => scrap.seconds())
   worked_seconds = block.sum(scrap => scrap.seconds_for(@stake))
-  after_hours_seconds = worked_seconds - block.sum(scrap => @office_seconds(scrap))
-  rounded_minutes = @contract.round(worked_seconds, @stake.is_shared())
-  after_hours_minutes = if worked_seconds == 0 {
-    0
-  } else {
-    rounded_minutes * after_hours_seconds / worked_seconds
-  }
-
-  percent = @contract.rates(@is_rush)
-
-  Charge {
+  unrounded = Charge {
     from: Moment.from_seconds(block[0].span.from),
     to: Moment.from_seconds(block[block.size - 1].span.to),
     timer_seconds,
     overlap_seconds: timer_seconds - ticket_seconds,
     shared_seconds: ticket_seconds - worked_seconds,
     worked_seconds,
-    after_hours_seconds,
-    rounded_minutes,
-    after_hours_minutes,
-    percent,
-    charged_minutes: percent.charge(rounded_minutes - after_hours_minutes, after_hours_minutes),
+    after_hours_seconds: worked_seconds - block.sum(scrap => @office_seconds(scrap)),
+    rounded_minutes: 0,
+    after_hours_minutes: 0,
+    percent: @contract.rates(@is_rush),
+    charged_minutes: 0,
   }
+
+  unrounded.rounded_to(@contract.round(worked_seconds, @stake.is_shared()))
 }
 
 fn Tariff.office_seconds(self, scrap: Scrap) -> Int {

@@ -12,7 +12,7 @@ pub type Rate = Int where 100 <= it <= 1_000
 pub type Rounding = up | nearest | down
 
 // Whether the client's part of a fix that's shared with other clients is rounded like any other
-// work, or charged to the minute with no minimum.
+// work, or added up over the ticket's month and charged to the minute, with no minimum.
 pub type SharedWork = rounded | exact
 
 pub data Contract {

@@ -40,6 +40,47 @@ proof fn work_has_the_payers_seconds(
   }
 }
 
+proof fn totals_follow_the_contract(
+  was: [Line],
+  found: [Line],
+  exact: [Text],
+  state: State,
+  contract: Contract,
+) {
+  require running_totals.are_rounded_from(found, was, exact)
+  require every line in was {
+    is_priced_alone(line, state, contract)
+      and exact.has(line.ticket) == is_exact(state, line.ticket, contract)
+  }
+
+  claim every i, line in found { follows(line, found[..i], state, contract) }
+  claim every ticket: Text {
+    if is_exact(state, ticket, contract) {
+      rounded_on(found, ticket) == (worked_on(found, ticket) + 30) / 60
+    }
+  }
+
+  claim every person: Text {
+    every ticket: Text {
+      seconds_on(found, person, ticket) == seconds_on(was, person, ticket)
+    }
+  }
+
+  prove every i, line in found {
+    line.ticket == was[i].ticket
+      and line.person == was[i].person
+      and line.charge.worked_seconds == was[i].charge.worked_seconds
+  }
+
+  prove every ticket: Text {
+    if is_exact(state, ticket, contract) and not exact.has(ticket) {
+      rounded_on(found, ticket) == 0 and worked_on(found, ticket) == 0
+    }
+  } by {
+    prove every line in found { line.ticket != ticket }
+  }
+}
+
 pub proof fn lines_agree(
   a: State,
   b: State,
@@ -65,11 +106,8 @@ pub proof fn open_lines_agree(a: State, b: State, client: Str, month: Month, now
   require open_lines(a, client, month, now) returns _, open_lines(b, client, month, now) returns _
   claim open_lines(a, client, month, now) == open_lines(b, client, month, now)
 
-  prove lines_by_work(a, client, month, now) returns _
-  prove lines_by_work(b, client, month, now) returns _
   prove a.client(client) == b.client(client)
 
-  state.contracts_agree(a, b, client, month)
   window = calendar.span_of(a.client(client).zone(), month)
   (in_a, in_b) = (work_for(a, client, window, now), work_for(b, client, window, now))
   tickets = ticket_ids(a, client)
@@ -77,10 +115,33 @@ pub proof fn open_lines_agree(a: State, b: State, client: Str, month: Month, now
   prove worklog.is_all_work(in_b, b, ticket_ids(b, client), window, now)
   prove worklog.is_all_work(in_b, b, tickets, window, now)
   worklog.work_agrees(a, b, in_a, in_b, tickets, window, now)
-  prove every work in in_a { a.tickets.row(work.ticket) == b.tickets.row(work.ticket) }
-  (from_a, from_b) = (lines_by_work(a, client, month, now), lines_by_work(b, client, month, now))
+  prices_agree(a, b, client, month, in_a)
+}
+
+proof fn prices_agree(a: State, b: State, client: Str, month: Month, work: [Work]) {
+  require a.clients.row(client) is not none, a.has_same_account(b, client)
+  require every each in work { a.tickets.row(each.ticket) == b.tickets.row(each.ticket) }
+  require price_month(a, client, month, work) returns _,
+    price_month(b, client, month, work) returns _
+  claim price_month(a, client, month, work) == price_month(b, client, month, work)
+
+  prove a.client(client) == b.client(client)
+
+  state.contracts_agree(a, b, client, month)
+  contract = a.contract(client, month)
+  office = contract.office_hours.spans_in(a.client(client).zone(), month)
+  from_a = lines_by_work(a, client, contract, office, work)
+  from_b = lines_by_work(b, client, contract, office, work)
   prove from_a.size == from_b.size
   prove every i in 0..from_a.size { from_a[i] == from_b[i] }
+  exact_tickets_agree(a, b, contract, work.map(each => each.ticket))
+}
+
+proof fn exact_tickets_agree(a: State, b: State, contract: Contract, ids: [Text]) {
+  require every id in ids { a.tickets.row(id) == b.tickets.row(id) }
+  claim ids.filter(id => is_exact(a, id, contract)) == ids.filter(id => is_exact(b, id, contract))
+
+  if ids.size > 0 { exact_tickets_agree(a, b, contract, ids[..ids.size - 1]) }
 }
 
 pub proof fn ends_agree(a: State, b: State, client: Str, now: Second) {
