@@ -1,5 +1,5 @@
 import tasks
-import server/scenarios { anonymous, TestClient, wait }
+import server/scenarios { anonymous, kill, start, TestClient, wait }
 import ./agency {
   add_account, add_client, after_long_day_in_2031, contact_of, hire, id_of, log_in, set_role,
   sign_up, with_server,
@@ -137,7 +137,7 @@ test "amendments of one month add up, and only a null removes the cap" {
   })
 }
 
-test "office hours are amended field by field, and a later amendment stays as it was saved" {
+test "office hours are amended field by field, and the other terms follow the month before" {
   with_server(() => {
     mia = log_in("mia")
     hours = `{"days":["mon"],"opens":"08:00","closes":"16:00","holidays":["2031-12-25"]}`
@@ -151,7 +151,55 @@ test "office hours are amended field by field, and a later amendment stays as it
 
     expect amend(mia, acme, "2031-03", `{"retainer_minutes":700}`).status() == 200
     march = Contract { ..first, retainer_minutes: 700 }
+    may.retainer_minutes = 700
     expect [3, 4, 5].map(month => contract_in(mia, acme, "2031-0{month}")) == [march, march, may]
+  })
+}
+
+test "a cap lasts through a later holiday, unless that month has named the cap too" {
+  with_server(() => {
+    (is_lifted, restarts) = (each(false, true), each(false, true))
+    mia = log_in("mia")
+    acme = add_client(mia, "Acme", terms)
+    if is_lifted {
+      expect amend(mia, acme, "2031-05", `{"hard_cap_minutes":null}`).status() == 200
+    }
+
+    holiday = `{"office_hours":{"holidays":["2031-05-01"]}}`
+    expect amend(mia, acme, "2031-05", holiday).status() == 200
+    if restarts {
+      kill()
+      start([])
+    }
+
+    cap = `{"hard_cap_minutes":900,"office_hours":{"opens":"08:00"}}`
+    reply = amend(mia, acme, "2031-03", cap)
+    months = [2, 3, 4, 5, 6].map(month => contract_in(mia, acme, "2031-0{month}"))
+    expect months.map(each => each.hard_cap_minutes else -1)
+      == if is_lifted { [-1, 900, 900, -1, -1] } else { [-1, 900, 900, 900, 900] }
+    expect months.map(each => Int(each.office_hours.opens.hour)) == [9, 8, 8, 8, 8]
+    expect months.map(each => each.office_hours.holidays.size) == [0, 0, 0, 1, 1]
+    expect reply.json_at("amendments.1.contract") == json.encode(months[3])
+  })
+}
+
+test "an amendment is refused if it would make a later month's contract invalid" {
+  with_server(() => {
+    mia = log_in("mia")
+    acme = add_client(mia, "Acme", terms)
+    expect amend(mia, acme, "2031-05", `{"retainer_minutes":1000}`).status() == 200
+    saved = amend(mia, acme, "2031-07", `{"office_hours":{"closes":"10:00"}}`).body
+    for body in [`{"hard_cap_minutes":900}`, `{"office_hours":{"opens":"10:00"}}`] {
+      expect amend(mia, acme, "2031-03", body).status() == 400
+      expect amend(mia, acme, "2027-03", body).text_at("error") == "month_begun"
+      expect mia.get("/clients/{acme}").body == saved
+    }
+
+    valid = `{"retainer_minutes":700,"hard_cap_minutes":1200}`
+    expect amend(mia, acme, "2031-03", valid).status() == 200
+    march = Contract { retainer_minutes: 700, hard_cap_minutes: 1_200 }
+    expect contract_in(mia, acme, "2031-03") == march
+    expect contract_in(mia, acme, "2031-05") == Contract { ..march, retainer_minutes: 1_000 }
   })
 }
 
