@@ -275,42 +275,48 @@ test "a null for any term but the cap is refused, as is a term that makes no sen
 type MonthNumber = Int where 3 <= it <= 6
 
 // An amendment that names some of the terms of `source`.
-data Proposal { month: MonthNumber, source: Contract, named: List<Term> }
-type Proposals = List<Proposal> where it.size <= 6
+data Proposal { month: MonthNumber, source: Contract, names: [Bool; 13] }
 
-test "an amendment changes just the terms that it names, until the next one that's saved" (
+fn Proposal.copy_into(self, edit target: json.Tree) {
+  values = tree_of(json.encode(@source))
+  for term in Term.all.filter(each => @names[Int(each)]) { term.copy_into(edit target, values) }
+}
+
+// Each term has the value that it was last given, in the latest month that has named it.
+fn model_contract(first: Contract, accepted: [Proposal], month: Int) -> Contract? {
+  var whole = tree_of(json.encode(first))
+  for proposal in accepted.sorted_by(each => each.month) {
+    if proposal.month <= month { proposal.copy_into(edit whole) }
+  }
+
+  json.try_decode<Contract>(whole.json())
+}
+
+test "a term lasts until an amendment names it, whatever order they're sent in" (
   first: Contract,
-  proposals: Proposals,
+  proposals: [Proposal; 6],
 ) {
   with_server(() => {
     mia = log_in("mia")
     client = add_client(mia, "Acme", json.encode(first))
-    var by_month = List.filled(8, first), is_amended = [false; 8]
+    months = [2, 3, 4, 5, 6, 7]
+    var accepted = List<Proposal>()
     for proposal in proposals {
-      Proposal { month, source, named } = proposal
-      var body = tree_of(`{}`), whole = tree_of(json.encode(by_month[month]))
-      values = tree_of(json.encode(source))
-      for term in named {
-        term.copy_into(edit body, values)
-        term.copy_into(edit whole, values)
+      var body = tree_of(`{}`)
+      proposal.copy_into(edit body)
+      status = amend(mia, client, "2027-0{proposal.month}", body.json()).status()
+      invalid = months.filter(month => model_contract(first, accepted + [proposal], month) is none)
+      if proposal.month == 3 and not invalid.has(3) {
+        expect status == 409
+      } else if invalid.is_empty() {
+        expect status == 200
+        accepted.push(proposal)
+      } else {
+        expect status == 400
       }
 
-      status = amend(mia, client, "2027-0{month}", body.json()).status()
-      match json.try_decode<Contract>(whole.json()) {
-        none => expect status == 400
-        some(_) if month == 3 => expect status == 409
-        some(contract) => {
-          expect status == 200
-          is_amended[month] = true
-          for later in month..8 {
-            if later > month and is_amended[later] { break }
-            by_month[later] = contract
-          }
-        }
-      }
-
-      for each in 2..8 {
-        expect contract_in(mia, client, "2027-0{each}") == by_month[each]
+      for month in months {
+        expect contract_in(mia, client, "2027-0{month}") == model_contract(first, accepted, month)
       }
     }
   })
