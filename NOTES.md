@@ -11,7 +11,7 @@
 5. My account manager is warned before estimates outrun my retainer.
 6. No other client sees my contract, my work or my charges.
 7. Once my month has begun, its terms never change and my consent for it never falls. Every consent that was given stays on record.
-8. An amendment changes no term of my contract that it doesn't name.
+8. A term of my contract lasts until an amendment names it.
 9. Each minute that I'm charged is exactly one of written off, included, overage or held. Giving me a write-off never raises what I'm billed or what's due, and changes nothing that another client sees.
 10. Each minute of my credit is either used once or still available.
 11. No write-off changes what a closed month charged, billed or has due.
@@ -34,6 +34,7 @@
 - Months begin at midnight in the client's time zone, which can't be changed. A block that crosses into a new month is rounded in each. A timesheet's month is in UTC.
 - Unused retainer minutes don't roll over, and held minutes stay in their own month.
 - A client's first contract covers all time before its first amendment.
+- A month that has named a term can change its value, but can't go back to following the month before. An amendment for a month that has begun gets 409 `month_begun`, whatever it would do to later months.
 - A hard cap counts charged minutes, after rounding and rates, that aren't written off. A manager may raise or remove a later month's cap by naming it in an amendment, which the client doesn't have to accept.
 - A new client's contract that leaves out `shared_work` gets `exact`. A contract or amendment that's already saved keeps its value, even one that it got by default.
 - A correction gets 409 `month_closed` if the ticket has work in a client's closed month, and it would add that client, remove them, or change their part of any scrap there by even a second. A running timer counts as work. The other clients' parts can still be corrected.

@@ -36,7 +36,7 @@ An older build can't open data that this one has saved, so take a backup first. 
 
 Closed months' lines are kept on disk, under `DATA`. Earlier builds kept them in memory, so **the first start on their data needs more memory,** while it moves them. Give it twice the `STET_MEMORY` that the old build had. Then stop it, and start it again with the usual amount.
 
-An upgrade changes no saved contract. An amendment that an earlier build saved has the default for each term that it left out, so check each client's `amendments` for a missing cap. A contract that got `rounded`, the old default for `shared_work`, keeps it until an amendment names `exact`.
+An upgrade changes no saved contract. An amendment that an earlier build saved counts as naming every term, so a cap that's added before it still ends there. The oldest builds also gave it the default for each term that it left out. So check each client's `amendments` for a missing cap. A contract that got `rounded`, the old default for `shared_work`, keeps it until an amendment names `exact`.
 
 ## Routes
 
@@ -87,9 +87,9 @@ Each kind of `shared_work` has its limit. Under `exact`, a client's parts of one
 
 **Some work can still be free.** Under `exact`, that's the last 29 seconds at most of a client's month on each shared ticket, since nothing carries to another ticket or month. Any other block is rounded alone, however many there are. So it's free if it's under 30 seconds, as a widely shared one may be under `rounded`, or if `down` or `nearest` takes it to 0 and there's no minimum.
 
-An amendment changes only the terms that it names. The others stay as they were for that month, and so does each field that's left out of `office_hours`. A list replaces the old list. Only `"hard_cap_minutes":null` removes a cap. Any other null gets 400, as does a result that isn't valid, such as a retainer above the cap that was kept.
+An amendment fixes only the terms that accepted requests for its month have named, even at an unchanged value. Every other term follows the month before, even if that's amended afterwards. So if you add a holiday to May, and then a cap from March, May has both. Each field of `office_hours` is a term, and a list replaces the old list. A client's `amendments` show each one's whole contract.
 
-An amendment that's already saved for a later month stays exactly as it is, with all of its terms. So if you amend May, and then add a cap from March, the cap covers just March and April until you amend May again.
+Only `"hard_cap_minutes":null` removes a cap, and any other null gets 400. So does an amendment that would make any month's contract invalid, such as a cap below a later month's retainer, and nothing is saved.
 
 ## Correcting a ticket
 

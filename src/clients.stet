@@ -1,13 +1,16 @@
 // The routes for clients, their contracts and their contacts.
 import error
 import json { Json }
+import time { Date }
 import server/http { Created, Reply, Request, Response, SignedIn }
+import server/store
 import server/verbs { Verbs }
 import ./access { Manager, Role }
+import ./amendments { Amendment }
 import ./billing/calendar { Month }
 import ./billing/contracts { Contract }
 import ./paging { Page, Paging }
-import ./state { Client, Contact, database, Name, State, ZoneName }
+import ./state { Client, Contact, database, MonthKey, Name, State, ZoneName }
 
 pub fn add_routes(edit router: http.Router<Text>) {
   // allow(mass-assignment): a manager sets every term of a contract
@@ -22,7 +25,7 @@ pub fn add_routes(edit router: http.Router<Text>) {
   router.write("DELETE /clients/:client/contacts/:person", remove_contact)
 }
 
-data Amendment { from: Month, contract: Contract }
+data AmendmentView { from: Month, contract: Contract }
 
 data ClientView is Json {
   id: Text,
@@ -30,7 +33,7 @@ data ClientView is Json {
   account_manager: Text,
   time_zone: Text,
   contract: Contract,
-  amendments: List<Amendment>,
+  amendments: List<AmendmentView>,
   contacts: List<Text>,
 }
 
@@ -42,7 +45,7 @@ fn view_of(state: State, id: Str, client: Client) -> ClientView {
     time_zone: client.time_zone,
     contract: client.first_contract,
     amendments: state.amendments.all().under(id).map(row => {
-      Amendment { from: row.key().1.year_month(), contract: row.value() }
+      AmendmentView { from: row.key().1.year_month(), contract: row.value().contract }
     }),
     contacts: state.contacts.all().under(id).map(row => row.key().1),
   }
@@ -106,19 +109,64 @@ fn amend_contract(
   client: Str,
   month: Month,
   patch: http.Patch<Contract>,
+  body: http.Later<json.Doc>,
 ) -> Response {
   database.write(request, manager.caller, (state, tx) => {
     row = access.client(state, manager.caller, client)
 
     // allow(mass-assignment): a manager sets every term of a contract
     contract = patch.applied_to(state.contract(client, month))
-    if row.has_begun(month.first_day(), tx.now) {
-      fail error.conflict("a contract can only change from a future month", code: "month_begun")
-    }
+    check_not_begun(row, month.first_day(), tx.now)
 
-    state.amendments.put((client, month.first_day()), contract)
+    key: MonthKey = (client, month.first_day())
+    named = amendments.named_so_far(state.amendments.get(key)?.named else [], body.read())
+    later = amended_after(state, key, contract)
+    save_amendments(
+      edit state.amendments,
+      client,
+      row,
+      [(month.first_day(), Amendment { contract, named })] + later,
+      tx.now,
+    )
     http.json_of(200, view_of(state, client, row))
   })
+}
+
+// Each month is checked, since a proof doesn't know that they begin in order.
+fn save_amendments(
+  edit saved: store.Table<MonthKey, Amendment>,
+  id: Str,
+  client: Client,
+  new: [(Date, Amendment)],
+  now: Moment,
+) {
+  claim every key: MonthKey {
+    identical(saved.row(key), (old saved).row(key))
+      or (key.0 == id and not client.has_begun(key.1, now))
+  }
+
+  for (first_day, amendment) in new {
+    check_not_begun(client, first_day, now)
+    saved.put((id, first_day), amendment)
+  }
+}
+
+// What the client's later amendments become, once this month has this contract.
+fn amended_after(state: State, month: MonthKey, contract: Contract) -> List<(Date, Amendment)> {
+  var amended = List<(Date, Amendment)>(), terms = contract
+  for (key, later) in state.amendments.all().under(month.0).after(month).to_list() {
+    terms = later.applied_to(terms)
+      else fail error.bad_request("that would make a later month's contract invalid")
+    amended.push((key.1, Amendment { ..later, contract: terms }))
+  }
+
+  amended
+}
+
+fn check_not_begun(client: Client, first_day: Date, now: Moment) {
+  if client.has_begun(first_day, now) {
+    fail error.conflict("a contract can only change from a future month", code: "month_begun")
+  }
 }
 
 fn add_contact(manager: Manager, request: Request, client: Str, person: Str) -> Response {

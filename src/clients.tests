@@ -216,6 +216,21 @@ test "amendments that are sent at the same time all count" {
   })
 }
 
+test "amendments of different months that are sent at the same time all count" {
+  with_server(() => {
+    mia = log_in("mia")
+    acme = add_client(mia, "Acme", json.encode(capped))
+    bodies = [`{"retainer_minutes":700}`, `{"hard_cap_minutes":800}`, `{"rush_percent":150}`]
+    replies = simulate(
+      only: [],
+      () => tasks.map_index(3, i => amend(mia, acme, "2031-0{5 - i}", bodies[i])),
+    )
+    expect replies.all(reply => reply.status() == 200)
+    expect contract_in(mia, acme, "2031-05")
+      == Contract { ..capped, retainer_minutes: 700, hard_cap_minutes: 800, rush_percent: 150 }
+  })
+}
+
 type Term =
   | retainer_minutes
   | hard_cap_minutes
@@ -242,6 +257,14 @@ fn Term.copy_into(self, edit target: json.Tree, source: json.Tree) {
 }
 
 fn tree_of(text: Str) -> json.Tree { json.Tree.read_json(text) else panic("that isn't JSON") }
+
+test "every field of a contract is a term" {
+  whole = tree_of(json.encode(capped))
+  var rebuilt = tree_of(`{}`)
+  for term in Term.all { term.copy_into(edit rebuilt, whole) }
+  expect rebuilt == whole
+  expect amendments.Term.all.map(term => term.name) == Term.all.map(term => term.name)
+}
 
 test "a null for any term but the cap is refused, as is a term that makes no sense" {
   with_server(() => {

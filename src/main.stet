@@ -9,8 +9,8 @@
 // - Small parts of a shared fix are all rounded away. See the claims on `ledger.open_lines`.
 // - A restart raises a charge. See restarts.stet.
 // - Work beyond a cap is billed without consent. See the claims on `statement`, and `State.rules`.
-// - An amendment changes a term that it doesn't name. Its body is an `http.Patch`, which
-//   clients.tests tries on every term.
+// - An amendment changes or ends a term that it doesn't name. See amendments.stet, which
+//   `State.rules` asks.
 // - A month's terms change, or its consent falls, after it has begun. See `State.rules`.
 // - A consent can't be traced to who gave it and who vouched for them. See `State.rules`.
 // - A closed month changes. `State.rules` refuses that, whichever route tries.

@@ -4,6 +4,7 @@
 // It covers Saturday 2027-10-30 to Monday 2027-11-01, so a month ends at a different moment for
 // each client, and Berlin's clocks go back. Times are in seconds from the start of that, in UTC.
 import time { Date, YearMonth }
+import ./amendments
 import ./billing/charges { Charge }
 import ./billing/contracts { Contract, Rates }
 import ./billing/stakes { Share }
@@ -112,7 +113,7 @@ pub fn World.state(self) -> State {
     })
 
     if terms.amendment is some(contract) {
-      state.amendments.put((name, november.first_day()), contract)
+      state.amendments.put((name, november.first_day()), amendments.of_every_term(contract))
     }
   }
 

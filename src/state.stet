@@ -8,6 +8,7 @@ import zone { Zone }
 import server/saved_state { Tx }
 import server/store
 import ./access { Role }
+import ./amendments { Amendment }
 import ./billing/calendar { Month }
 import ./billing/charges { Charge }
 import ./billing/contracts { Contract, Minutes }
@@ -178,7 +179,7 @@ pub type MonthKey = (Text, Date)
 
 pub data State {
   clients: store.Table<Text, Client> = store.Table(),
-  amendments: store.Table<MonthKey, Contract> = store.Table(),  // the terms from that month on
+  amendments: store.Table<MonthKey, Amendment> = store.Table(),
   contacts: store.Table<(Text, Text), Contact, store.InMemory, ContactIndexes> = store.Table(),
   tickets: store.Table<Text, Ticket, store.InMemory, TicketIndexes> = store.Table(),
   timers: store.Table<Text, Timer, store.InMemory, TimerIndexes> = store.Table(),
@@ -304,7 +305,7 @@ pub fn State.contract(self, client: Str, month: Month) -> Contract {
   begun = amended.filter(((key, _)) => key.1 <= month.first_day())
   latest = begun.max_by(((key, _)) => key.1) else return @client(client).first_contract
   prove @amendments.row((client, latest.0.1)) == latest.1 and latest.0.1 <= month.first_day()
-  latest.1
+  latest.1.contract
 }
 
 // A month gets the client's latest amendment that isn't from a later month, or else their first
@@ -316,7 +317,7 @@ pub spec fn State.is_contract_for(self, client: Str, month: Month, contract: Con
   }
 
   any from: Date {
-    from <= begins and @amendments.row((client, from)) == contract and every day: Date {
+    from <= begins and @amendments.row((client, from))?.contract == contract and every day: Date {
       if from < day <= begins { @amendments.row((client, day)) is none }
     }
   }

@@ -70,15 +70,36 @@ test "only a manager changes a client" {
 
 test "a month's terms are fixed once it begins" {
   uncapped = Contract { retainer_minutes: 60 }
-  expect is_allowed("mia", :manager, state => state.amendments.put(("acme", first_of(4)), uncapped))
+  lifting = amendments.of_every_term(uncapped)
+  expect is_allowed("mia", :manager, state => state.amendments.put(("acme", first_of(4)), lifting))
   expect not is_allowed(
     "mia",
     :manager,
-    state => state.amendments.put(("acme", first_of(3)), uncapped),
+    state => state.amendments.put(("acme", first_of(3)), lifting),
   )
   expect not is_allowed("mia", :manager, state => {
     _ = state.clients.update("acme", client => client.first_contract = uncapped)
   })
+}
+
+test "a term lasts until an amendment names it" {
+  april = ("acme", first_of(4))
+  may = ("acme", first_of(5))
+  lifting = Amendment { contract: Contract { retainer_minutes: 60 }, named: [:hard_cap_minutes] }
+  silent = Amendment { ..lifting, named: [:holidays] }
+  expect is_allowed("mia", :manager, state => state.amendments.put(april, lifting))
+  expect not is_allowed("mia", :manager, state => state.amendments.put(april, silent))
+
+  // Here April gets its cap back, and May is left without one.
+  var before = sample()
+  var tx = saved_state.fake_tx("mia", first_of(3).start_of_day(), Role.manager.rank)
+  before.amendments.put(april, lifting)
+  before.amendments.put(may, silent)
+
+  var after = copy before
+  after.amendments.put(april, Amendment { ..lifting, contract: terms })
+  saved_state.run_rules(before, after, edit tx)
+  expect tx.broken_rule is not none
 }
 
 test "only a manager reprices a ticket that has timers" {

@@ -30,6 +30,11 @@ pub State is saved_state.Stored {
       tx.keeps_rule("a month's terms are fixed once it begins", keeps_terms(before, after, tx.now))
     proved require kept_terms
 
+    tx.guard_rule(
+      "a term lasts until an amendment names it",
+      amendments.all_changes(before.amendments, (month, _, _) => passes_terms_on(after, month)),
+    )
+
     // Otherwise a person's time could be assigned to nobody. `keeps_terms` keeps every client.
     is_linked = tickets.all_changes(before.tickets, (_, _, row) => {
       row is some(ticket) and ticket.shares.all(share => clients.has(share.client))
@@ -161,6 +166,18 @@ fn keeps_terms(before: State, after: State, now: Moment) -> Bool {
   keeps_first and after.amendments.all_changes(before.amendments, (month, _, _) => {
     is_yet_to_begin(after, month, now)
   })
+}
+
+// A change to this month can only break the first two amendments from it on.
+fn passes_terms_on(state: State, month: MonthKey) -> Bool {
+  (client, _) = month
+  previous = state.amendments.all().under(client).before(month).reversed().limit(1).values()
+  earlier = previous.first()?.contract else state.client(client).first_contract
+  match state.amendments.all().under(client).from(month).limit(2).values() {
+    [] => true
+    [only] => only.follows(earlier)
+    [first, second, ..] => first.follows(earlier) and second.follows(first.contract)
+  }
 }
 
 fn is_yet_to_begin(state: State, month: MonthKey, now: Moment) -> Bool {
