@@ -1,7 +1,9 @@
 import server/scenarios { TestClient }
 import ./agency {
-  add_account, add_ticket, id_of, log_in, log_work, set_role, sign_up, with_agency, with_server,
+  add_account, add_client, add_ticket, hire, id_of, log_in, log_work, set_clock, set_role, sign_up,
+  with_agency, with_server,
 }
+import ./billing/contracts { Rounding }
 import ./model { Customer, Job, Person, World }
 import ./october { Acme, minutes_in, with_october }
 
@@ -69,6 +71,77 @@ test "written-off work leaves the projection, and still uses up its estimate" wi
     // A write-off with no charges behind it can't hide an estimate.
     _ = mia.delete("/timers/{timer}")
     expect minutes_in(mia.get(path), figures) == [0, 0, 540, 540]
+  })
+}
+
+test "a warning comes before half-done jobs outrun the retainer, however they're rounded"
+    with scenarios {
+  (rounding, increment_minutes, retainer_minutes, jobs, estimate, worked, figures) = each(
+    (Rounding.down, 60, 600, 12, 60, 59, [0, 720, 720]),
+    (Rounding.nearest, 60, 600, 12, 45, 20, [0, 720, 720]),
+    (Rounding.down, 15, 300, 7, 45, 20, [105, 210, 315]),
+    (Rounding.up, 15, 300, 7, 45, 20, [210, 210, 420]),
+  )
+
+  with_server(() => {
+    set_clock("2027-01-08T12:00:00Z")
+    mia = log_in("mia")
+    acme = add_client(mia, "Acme", json.encode(Contract {
+      retainer_minutes,
+      increment_minutes,
+      rounding,
+    }))
+
+    for i in 0..jobs {
+      ticket = add_ticket(mia, "Job {i}", [acme])
+      set_estimate(mia, ticket, estimate)
+      expect log_work(hire(mia, "person{i}"), ticket, "01-04T10:00", worked).status() == 201
+    }
+
+    reply = mia.get("/clients/{acme}/forecast")
+    expect minutes_in(reply, "charged estimated projected") == figures
+    expect reply.text_at("outlook") == "over_retainer"
+    expect mia.get("/warnings").json_at("items.0") == reply.body
+  })
+}
+
+fn set_estimate(person: TestClient, ticket: Str, minutes: Int) {
+  body = json.object().put("estimate_minutes", minutes).finish()
+  expect person.patch("/tickets/{ticket}", body).status() == 200
+}
+
+test "what's left joins the block this month to which it would add the most" with scenarios {
+  with_server(() => {
+    set_clock("2027-02-08T12:00:00Z")
+    mia = log_in("mia")
+    terms = Contract {
+      retainer_minutes: 600,
+      increment_minutes: 60,
+      rounding: :down,
+      after_hours_percent: 200,
+    }
+
+    acme = add_account(mia, "Acme", json.encode(terms))
+    (sam, tia) = (hire(mia, "sam"), hire(mia, "tia"))
+    (day, estimate, estimated) = each(("02-01", 90, 60), ("02-01", 50, 0), ("01-04", 90, 0))
+    set_estimate(mia, acme.ticket, estimate)
+    timers = [
+      log_work(tia, acme.ticket, "{day}T10:00", 40),
+      log_work(sam, acme.ticket, "{day}T11:00", 10),
+    ]
+    path = "/clients/{acme.id}/forecast"
+    expect minutes_in(mia.get(path), "charged estimated") == [0, estimated]
+
+    // The block's time after hours keeps its rate.
+    for timer in timers { _ = mia.delete("/timers/{timer.text_at("id")}") }
+    set_estimate(mia, acme.ticket, 60)
+    _ = log_work(sam, acme.ticket, "02-01T08:30", 30)
+    expect minutes_in(mia.get(path), "charged estimated") == [0, 90]
+
+    // Only a person's latest block counts.
+    _ = log_work(sam, acme.ticket, "02-02T10:00", 5)
+    set_estimate(mia, acme.ticket, 65)
+    expect minutes_in(mia.get(path), "charged estimated") == [0, 0]
   })
 }
 
