@@ -4,8 +4,10 @@ import ./agency {
   with_agency, with_server,
 }
 import ./billing/contracts { Rounding }
+import ./billing/stakes { Share }
 import ./model { Customer, Job, Person, World }
 import ./october { Acme, minutes_in, with_october }
+import ./state { Ticket, Timer }
 
 test "the account manager is warned by an estimate, before any work is done" with scenarios {
   with_agency(cast => {
@@ -145,6 +147,69 @@ test "what's left joins the block this month to which it would add the most" wit
   })
 }
 
+type FewMinutes = Int where 0 <= it <= 180
+
+// Two people, who have no other job, have each done some of it, and one of them will do the rest.
+data HalfDone {
+  done: [FewMinutes; 2],
+  left: FewMinutes,
+  finisher: Person,
+  takes_break: Bool,
+  is_rush: Bool,
+  is_shared: Bool,
+}
+
+// Monday 2027-01-04 at 10:00 UTC, so the work that's done may have begun before the office opened.
+const monday = 1_799_056_800
+
+test "finishing every estimate in office hours is charged no more than was projected" (
+  drawn: Contract,
+  jobs: [HalfDone; 3],
+) {
+  // A shared ticket under `exact` may fall short by a minute, as NOTES.md says.
+  first_contract = Contract {
+    ..drawn,
+    shared_work: :rounded,
+    office_hours: calendar.OfficeHours {},
+  }
+
+  var state = State {}, rest = List<Timer>()
+  for name in ["acme", "bolt"] {
+    state.clients.put(name, Client {
+      name,
+      account_manager: "mia",
+      time_zone: "UTC",
+      first_contract,
+    })
+  }
+
+  for i, job in jobs {
+    ticket = "job {i}"
+    shares = ["acme", "bolt"].first_items(if job.is_shared { 2 } else { 1 })
+      .map(client => Share { client })
+    estimate_minutes = job.done.sum() + job.left
+    state.tickets.put(ticket, Ticket {
+      title: ticket,
+      shares,
+      is_rush: job.is_rush,
+      estimate_minutes,
+    })
+
+    for person in Person.all {
+      from = monday - job.done[Int(person)] * 60
+      state.timers.put("{person} {i}", Timer { person: "{person} {i}", ticket, from, to: monday })
+    }
+
+    from = monday + if job.takes_break { 2 * spans.day_seconds } else { 0 }
+    rest.push(Timer { person: "{job.finisher} {i}", ticket, from, to: from + job.left * 60 })
+  }
+
+  projected = forecast_alone(state, "acme", Moment.from_seconds(monday)).projected_minutes
+  for timer in rest { state.timers.put(timer.ticket, timer) }
+  finished = forecast_alone(state, "acme", Moment.from_seconds(monday) + 72h)
+  expect finished.estimated_minutes == 0 and finished.charged_minutes <= projected
+}
+
 type Estimate = Int where 0 <= it <= 3_000
 data Plan { minutes: Estimate, is_done: Bool }
 
@@ -168,7 +233,8 @@ test "a forecast agrees with the model" (
     if is_done { continue }
     left = max(minutes * 60 - ticks.count(tick => tick.job == job and tick.at < now), 0)
     part = left * job.sites[Int(customer)] / job.sites.sum()
-    estimated += job.rounded_minutes(part, contract) * job.percent(contract) / 100
+    alone = job.rounded_minutes(part, contract) * job.percent(contract) / 100
+    estimated += max(alone, world.most_added(customer, month, job, part))
   }
 
   charged = world.lines(customer, month).sum(line => line.charge.charged_minutes)

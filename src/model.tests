@@ -191,6 +191,25 @@ pub fn World.lines(self, customer: Customer, month: YearMonth) -> List<Line> {
   lines
 }
 
+// The most that these seconds in office hours would add to anyone's latest block on the job.
+pub fn World.most_added(self, customer: Customer, month: YearMonth, job: Job, seconds: Int) -> Int {
+  contract = @contract(customer, month)
+  if seconds == 0 or job.is_exact(contract) { return 0 }
+  blocks = @blocks(customer, month)
+  var most = 0
+  for person in Person.all {
+    latest = blocks.last_where(block => block.job == job and block.person == person) else continue
+    longer = Block { ..latest, worked: latest.worked + seconds }
+    most = max(most, longer.charged_alone(contract) - latest.charged_alone(contract))
+  }
+
+  most
+}
+
+fn Block.charged_alone(self, contract: Contract) -> Int {
+  @charge(@job.rounded_minutes(@worked, contract), contract).charged_minutes
+}
+
 fn World.blocks(self, customer: Customer, month: YearMonth) -> List<Block> {
   var blocks = List<Block>()
   for person in Person.all {
