@@ -1,14 +1,17 @@
 # Notes
 
 ## Open questions about the spec
-- Should a correction of a ticket reach a closed month? It's meant to count "from the start", but rule 4 fixes a closed month's charges, and by rule 1 its time can't also go to someone else. Those rules win for now. So a change of clients or sites that would move a closed month's time is refused, and a new rush flag reprices only open months.
+- Should a forecast allow for more than the two figures that you gave it? Rule 5 can still fail in three ways, even in office hours:
+  - Several people may each finish part of one ticket. With `down` and an increment of 60, twelve who are each 59 minutes into one estimate of 720 show 60 projected. One more minute each charges 720.
+  - A shared ticket under `exact` keeps its old figure, which ignores the running total. So each can be a minute short, before rates.
+  - A client's part of what's left is taken as their proportion. Under `rounded`, an odd second more can tip a block into the next increment.
 
 ## Rules that must always hold
 1. Before rounding, the time assigned to clients equals the time that the person really worked.
 2. Stopping and immediately restarting a timer never raises a charge.
 3. Work beyond my hard cap is held, unless it's written off or my latest consent for that month covers it. No staff or manager's account can consent for me. I can see who gave each consent.
 4. Once my month is closed, its charges don't change.
-5. My account manager is warned before estimates outrun my retainer.
+5. My account manager is warned before estimates outrun my retainer, however my contract rounds.
 6. No other client sees my contract, my work or my charges.
 7. Once my month has begun, its terms never change and my consent for it never falls. Every consent that was given stays on record.
 8. A term of my contract lasts until an amendment names it.
@@ -37,7 +40,7 @@
 - A month that has named a term can change its value, but can't go back to following the month before. An amendment for a month that has begun gets 409 `month_begun`, whatever it would do to later months.
 - A hard cap counts charged minutes, after rounding and rates, that aren't written off. A manager may raise or remove a later month's cap by naming it in an amendment, which the client doesn't have to accept.
 - A new client's contract that leaves out `shared_work` gets `exact`. A contract or amendment that's already saved keeps its value, even one that it got by default.
-- A correction gets 409 `month_closed` if the ticket has work in a client's closed month, and it would add that client, remove them, or change their part of any scrap there by even a second. A running timer counts as work. The other clients' parts can still be corrected.
+- A correction never reaches a closed month. It gets 409 `month_closed` if the ticket has work in a client's closed month, and it would add that client, remove them, or change their part of any scrap there by even a second. A running timer counts as work. The other clients' parts can still be corrected.
 - A corrected rush flag leaves each closed month at the rate that it was closed with.
 - The order of a ticket's `shares` decides who gets an odd second, so reordering them is a correction too.
 - The blocks that began last are the ones held. Consent may come before the work or after the month has closed.

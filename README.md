@@ -105,6 +105,10 @@ In every open month, its work is then divided and priced as if it had been enter
 - A change of `shares` gets 409 `month_closed` if it would move any of the ticket's time into or out of a client's closed month. That time would be charged twice, or to nobody. You can still correct the other clients' parts, so long as the closed ones stay the same to the second, as they do if you replace a client whose months are open, in the same place and with the same sites. Otherwise, move the timers of open months to a new ticket.
 - A change of `is_rush` is accepted, and reprices only open months. To give back what a closed month overcharged, write it off.
 
+## Forecasts
+
+A forecast adds the client's part of what's left of each open estimate to this month's charges, less write-offs. Each counts the higher of two figures, both as time in office hours. One is its charge as a new block. The other is the most that it would add to any one person's latest block on that ticket this month. A shared ticket under `exact` counts just the first. The real charge can be higher if the rest is done after hours or in several blocks (NOTES.md).
+
 ## Write-offs and credit
 
 A write-off comes off its ticket's last line first. It shows in `written_off_minutes`, and leaves `charged_minutes`, timers and timesheets alone. A ticket's standing write-offs can't be taken above its charges for that client and month (409 `more_than_charged`). If its charges fall later, only what's charged is written off. A statement's `write_offs` lists them all, even withdrawn ones, and may have 1,000 (409 `too_many`).

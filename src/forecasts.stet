@@ -6,7 +6,7 @@ import server/members { Members }
 import server/verbs { Verbs }
 import ./access { Manager, Role }
 import ./billing/calendar { Month }
-import ./billing/charges
+import ./billing/charges { Charge }
 import ./billing/contracts { Contract }
 import ./billing/outlooks { Outlook }
 import ./billing/sharing { ticket_seconds }
@@ -130,7 +130,8 @@ fn forecast_of(state: State, id: Str, month: Month, lines: [Line], spent: Spent)
   claim result.retainer_minutes == terms.retainer_minutes
   claim result.charged_minutes == lines.sum(line => line.charge.charged_minutes)
   claim result.written_off_minutes == bills.spread(lines, state.write_offs_in(id, month)).sum()
-  claim result.estimated_minutes == remaining_estimates(state, id, terms, spent)
+  claim result.estimated_minutes
+    == remaining_estimates(state, id, terms, spent, latest_blocks(lines))
   claim result.projected_minutes
     == result.charged_minutes - result.written_off_minutes + result.estimated_minutes
   claim (result.outlook is :on_track)
@@ -144,7 +145,7 @@ fn forecast_of(state: State, id: Str, month: Month, lines: [Line], spent: Spent)
   contract = state.contract(id, month)
   charged_minutes = lines.sum(line => line.charge.charged_minutes)
   written_off_minutes = bills.spread(lines, state.write_offs_in(id, month)).sum()
-  estimated_minutes = remaining_estimates(state, id, contract, spent)
+  estimated_minutes = remaining_estimates(state, id, contract, spent, latest_blocks(lines))
   projected_minutes = charged_minutes - written_off_minutes + estimated_minutes
 
   Forecast {
@@ -163,21 +164,29 @@ fn forecast_of(state: State, id: Str, month: Month, lines: [Line], spent: Spent)
 
 // What the client would be charged for the rest of their open tickets. Work in any month counts
 // against an estimate, and one ticket's overrun doesn't shrink another's.
-fn remaining_estimates(state: State, client: Str, contract: Contract, spent: Spent) -> Int {
+fn remaining_estimates(
+  state: State,
+  client: Str,
+  contract: Contract,
+  spent: Spent,
+  latest: LatestBlocks,
+) -> Int {
   claim every id in open_tickets(state, client) { spent.has(id) }
   claim result >= 0
-  claim result
-    == open_tickets(state, client).sum(id => rest_of_estimate(state, id, client, contract, spent))
+  claim result == open_tickets(state, client)
+    .sum(id => rest_of_estimate(state, id, client, contract, spent, latest))
 
   open = open_tickets(state, client)
   var total = 0
   for i, id in open {
     invariant total >= 0
-      and total == open[..i].sum(each => rest_of_estimate(state, each, client, contract, spent))
+      and total
+        == open[..i].sum(each => rest_of_estimate(state, each, client, contract, spent, latest))
 
     ticket = state.ticket(id)
     left = max(ticket.estimate_minutes * 60 - spent[id], 0)
-    total += charges.estimate(left, contract, ticket.stake_of(client), ticket.is_rush)
+    blocks = latest.get(id)?.values() else []
+    total += charges.estimate(left, blocks, contract, ticket.stake_of(client), ticket.is_rush)
   }
 
   total
@@ -189,11 +198,50 @@ spec fn rest_of_estimate(
   client: Str,
   contract: Contract,
   spent: Spent,
+  latest: LatestBlocks,
 ) -> Int {
   ticket = state.tickets.row(id) else return 0
   at = ticket.shares.find_where(share => share.client == client) else return 0
   left = max(ticket.estimate_minutes * 60 - (spent.get(id) else 0), 0)
-  charges.estimated_minutes(left, contract, ticket.shares, ticket.shares[at].sites, ticket.is_rush)
+  blocks = latest.get(id)?.values() else []
+  charges.estimated_minutes(
+    left,
+    blocks,
+    contract,
+    ticket.shares,
+    ticket.shares[at].sites,
+    ticket.is_rush,
+  )
+}
+
+// Each person's latest block on each ticket, by the ticket's id and then the person's.
+type LatestBlocks = Map<Text, Map<Text, Charge>>
+
+fn latest_blocks(lines: [Line]) -> LatestBlocks {
+  claim are_latest(result, lines)
+
+  var latest = LatestBlocks()
+  for i, line in lines {
+    invariant are_latest(latest, lines[..i])
+
+    latest.get_or_insert(line.ticket, Map())[line.person] = line.charge
+  }
+
+  latest
+}
+
+spec fn are_latest(latest: LatestBlocks, lines: [Line]) -> Bool {
+  every ticket: Text {
+    every person: Text {
+      latest.get(ticket)?.get(person) == last_block(lines, ticket, person)
+    }
+  }
+}
+
+spec fn last_block(lines: [Line], ticket: Str, person: Str) -> Charge? {
+  last = try lines.last()
+  if last.ticket == ticket and last.person == person { return last.charge }
+  last_block(lines[..lines.size - 1], ticket, person)
 }
 
 fn open_tickets(state: State, client: Str) -> List<Text> {

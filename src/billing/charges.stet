@@ -126,22 +126,69 @@ fn Tariff.office_seconds(self, scrap: Scrap) -> Int {
   })
 }
 
-// The charge for a client's part of some work, if it were done in one block, in office hours.
-pub fn estimate(seconds: Size, contract: Contract, stake: Stake, is_rush: Bool) -> Size {
-  claim result
-    == estimated_minutes(seconds, contract, stake.shares, stake.shares[stake.at].sites, is_rush)
+// The most that a client's part of some work would add to their charges, if it were done in one go
+// in office hours, either as a block of its own or as part of one of the `latest`.
+pub fn estimate(
+  seconds: Size,
+  latest: [Charge],
+  contract: Contract,
+  stake: Stake,
+  is_rush: Bool,
+) -> Size {
+  claim result == estimated_minutes(
+    seconds,
+    latest,
+    contract,
+    stake.shares,
+    stake.shares[stake.at].sites,
+    is_rush,
+  )
 
-  contract.rates(is_rush).charge(contract.round(stake.part_of(seconds), stake.is_shared()), 0)
+  part = stake.part_of(seconds)
+  alone = contract.rates(is_rush).charge(contract.round(part, stake.is_shared()), 0)
+  if part == 0 or (stake.is_shared() and contract.shared_work is :exact) { return alone }
+  var most = 0
+  for i, block in latest {
+    invariant most == most_added(part, latest[..i], contract)
+
+    most = max(most, block.with_office_time(part, contract).charged_minutes - block.charged_minutes)
+  }
+
+  max(alone, most)
+}
+
+// The same block with more work in it, rounded by the contract's increment.
+fn Charge.with_office_time(self, seconds: Size, contract: Contract) -> Charge {
+  claim result.charged_minutes == charged_with(seconds, self, contract)
+
+  (timer_seconds, worked_seconds) = (@timer_seconds + seconds, @worked_seconds + seconds)
+  Charge { ..self, timer_seconds, worked_seconds }.rounded_to(contract.round(worked_seconds, false))
 }
 
 pub spec fn estimated_minutes(
   seconds: Int,
+  latest: [Charge],
   contract: Contract,
   shares: [Share],
   sites: Int,
   is_rush: Bool,
 ) -> Int {
   part = seconds * sites / max(shares.sum(share => share.sites), 1)
-  contract.rounded(part, shares.size > 1) * (if is_rush { contract.rush_percent } else { 100 })
-    / 100
+  percent = if is_rush { contract.rush_percent } else { 100 }
+  alone = contract.rounded(part, shares.size > 1) * percent / 100
+  if part == 0 or (shares.size > 1 and contract.shared_work is :exact) { return alone }
+  max(alone, most_added(part, latest, contract))
+}
+
+spec fn most_added(seconds: Int, blocks: [Charge], contract: Contract) -> Int {
+  last = blocks.last() else return 0
+  added = charged_with(seconds, last, contract) - last.charged_minutes
+  max(most_added(seconds, blocks[..blocks.size - 1], contract), added)
+}
+
+spec fn charged_with(seconds: Int, block: Charge, contract: Contract) -> Int {
+  worked = block.worked_seconds + seconds
+  minutes = contract.rounded(worked, false)
+  after_hours = minutes * block.after_hours_seconds / max(worked, 1)
+  ((minutes - after_hours) * block.percent.office + after_hours * block.percent.after_hours) / 100
 }
