@@ -67,6 +67,9 @@ fn warnings(
 ) -> Page<Forecast> {
   // A ticket's history has no end, so it's read once, however many clients share the ticket.
   claim seconds_by_ticket.calls.size <= 1
+
+  // Nor is this month's work untangled again for each of them.
+  claim ledger.open_lines never called
   claim before forecast(_, _, given, _) { is_time_spent(given, state, now.seconds()) }
 
   accounts = state.clients.all().keys().filter(id => answers_for(manager, people, state.client(id)))

@@ -1,6 +1,6 @@
 #!/usr/bin/env python3
 """Asks for warnings in a month with 21,980 overlapping timers, which 200 clients all share."""
-import sys
+import random, sys
 from pathlib import Path
 from agency import *
 
@@ -10,7 +10,8 @@ WEEK = 7 * 86_400
 now = datetime.now(timezone.utc)
 month_began = now.replace(day=1, hour=0, minute=0, second=0, microsecond=0)
 scale = min((now - month_began).total_seconds() / WEEK, 1)
-if (now - timedelta(hours=1)).month != (now + timedelta(minutes=10)).month:
+local_times = [now + timedelta(hours=ahead) for ahead in range(-12, 15)]
+if scale * WEEK < 3600 or any(each.month != (each + timedelta(minutes=5)).month for each in local_times):
     Path(os.environ["SKIP_FILE"]).write_text("a month has just begun, or is about to")
     sys.exit()
 
@@ -19,15 +20,34 @@ def this_month(person, ticket, second, length):
     return person, ticket, (month_began - FIRST_DAY).days, int(second * scale), int(length * scale)
 
 
-def warnings_in_time(label):
+def warnings_in_time(label, manager):
     began = time.monotonic()
-    page = timed(label, mia, "GET", "/warnings?limit=200")
+    page = timed(label, manager, "GET", "/warnings?limit=200")
     assert time.monotonic() - began < 10 and page["next"] is None
     return page["items"]
 
 
 def forecast(client):
     return call(mia, "GET", f"/clients/{client}/forecast")
+
+
+def random_client(rng):
+    contract = {
+        "retainer_minutes": rng.choice([600, 6_000, 10_000_000]),
+        "rounding": rng.choice(["up", "nearest", "down"]),
+        "shared_work": rng.choice(["exact", "rounded"]),
+        "after_hours_percent": rng.randrange(100, 300),
+    }
+    return {"name": "Client", "time_zone": f"Etc/GMT{rng.randrange(-14, 13):+}", "contract": contract}
+
+
+def random_ticket(rng, clients):
+    sharers = rng.sample(clients, rng.randrange(190, 201))
+    return {
+        "title": "t" * 200,
+        "shares": [{"client": client, "sites": rng.randrange(1, 1_001)} for client in sharers],
+        "estimate_minutes": rng.randrange(100_000),
+    }
 
 
 server = start()
@@ -44,7 +64,21 @@ try:
         for person in people for day in range(7) for i, ticket in enumerate(tickets)
     ])
 
-    [warning] = warnings_in_time("one time zone")
+    [warning] = warnings_in_time("one time zone", mia)
     assert warning == forecast(clients[-1]) and warning["outlook"] == "over_retainer"
+
+    # The same work goes to another manager's clients, who have as little in common as they can.
+    rng = random.Random(1)
+    ned = hire(mia, "ned")
+    call(mia, "PUT", f"/people/{ned['id']}/role", {"role": "manager"})
+    clients = [call(ned, "POST", "/clients", random_client(rng))["id"] for _ in range(200)]
+    for ticket in tickets:
+        call(ned, "PATCH", f"/tickets/{ticket}", random_ticket(rng, clients))
+
+    warned = {each["client"]: each for each in warnings_in_time("many time zones", ned)}
+    assert 0 < len(warned) < 200
+    for client in rng.sample(clients, 30):
+        own = forecast(client)
+        assert warned.get(client) == (None if own["outlook"] == "on_track" else own)
 finally:
     server.kill()
