@@ -12,7 +12,7 @@ import ./billing/outlooks { Outlook }
 import ./billing/sharing { ticket_seconds }
 import ./billing/spans { Second, Span }
 import ./bills
-import ./ledger
+import ./ledger { Workload }
 import ./paging { Page, Paging }
 import ./state { Client, database, Line, State }
 import ./worklog { Work }
@@ -46,9 +46,9 @@ fn show(_: Staff<Text>, request: Request, client: Str) -> Forecast {
 }
 
 fn forecast_alone(state: State, id: Str, now: Moment) -> Forecast {
-  claim before forecast(_, _, given, _) { is_time_spent(given, state, now.seconds()) }
+  claim before forecasts(_, _, given, _) { is_time_spent(given, state, now.seconds()) }
 
-  forecast(state, id, time_spent(state, [id], now.seconds()), now)
+  forecasts(state, [id], time_spent(state, [id], now.seconds()), now)[id]
 }
 
 fn list_warnings(manager: Manager, request: Request, wanted: Paging) -> Page<Forecast> {
@@ -70,12 +70,12 @@ fn warnings(
 
   // Nor is this month's work untangled again for each of them.
   claim ledger.open_lines never called
-  claim before forecast(_, _, given, _) { is_time_spent(given, state, now.seconds()) }
+  claim before forecasts(_, _, given, _) { is_time_spent(given, state, now.seconds()) }
 
   accounts = state.clients.all().keys().filter(id => answers_for(manager, people, state.client(id)))
-  spent = time_spent(state, accounts, now.seconds())
+  found = forecasts(state, accounts, time_spent(state, accounts, now.seconds()), now)
   page = state.clients.all().page(wanted.cursor, wanted.limit, (id, _) => {
-    warning_for(manager, people, state, id, spent, now)
+    warning_for(manager, people, state, id, found)
   })
 
   Page { items: page.items, next: page.next }
@@ -91,36 +91,55 @@ fn warning_for(
   people: Members,
   state: State,
   id: Str,
-  spent: Spent,
-  now: Moment,
+  found: Map<Text, Forecast>,
 ) -> Forecast? {
   spec theirs = state.client(id).account_manager
   spec is_responsible = manager == theirs or people.get(theirs)?.role != Role.manager.rank
   claim if is_responsible {
-    any right: Forecast {
-      right.is_for(state, id, spent, now)
-        and if right.outlook is :on_track { result is none } else { result == right }
-    }
+    if found[id].outlook is :on_track { result is none } else { result == found[id] }
   } else {
     result is none
   }
 
   if not answers_for(manager, people, state.client(id)) { return none }
-  found = forecast(state, id, spent, now)
-  if found.outlook is :on_track { none } else { some(found) }
+  if found[id].outlook is :on_track { none } else { some(found[id]) }
 }
 
-fn forecast(state: State, id: Str, spent: Spent, now: Moment) -> Forecast {
+// Each client of a batch looks through all of its work, so a larger one would slow them all down.
+const batch_size = 200
+
+// Each of these clients' forecasts, by their id.
+fn forecasts(state: State, clients: [Text], spent: Spent, now: Moment) -> Map<Text, Forecast> {
+  claim every id, each in result { each.is_for(state, id, spent, now) }
+
+  by_window = clients.group_by(id => {
+    zone = state.client(id).zone()
+    calendar.span_of(zone, calendar.month_at(zone, now))
+  })
+
+  var found = Map<Text, Forecast>()
+  for window, group in by_window {
+    for batch in group.chunks(batch_size) {
+      workload = ledger.workload(state, batch, window, now.seconds())
+      for id in batch { found[id] = forecast(state, id, workload, spent, now) }
+    }
+  }
+
+  found
+}
+
+fn forecast(state: State, id: Str, workload: Workload, spent: Spent, now: Moment) -> Forecast {
+  proved require workload.is_right(state, now.seconds())
   claim result.is_for(state, id, spent, now)
 
   month = calendar.month_at(state.client(id).zone(), now)
-  forecast_of(state, id, month, ledger.lines(state, id, month, now.seconds()), spent)
+  forecast_of(state, id, month, workload.lines(state, id, month), spent)
 }
 
 // Whether it's what `forecast_of` makes of the ledger's lines for the client's current month.
 spec fn Forecast.is_for(self, state: State, id: Str, spent: Spent, now: Moment) -> Bool {
   @month == calendar.month_at(state.client(id).zone(), now) and any lines: List<Line> {
-    ledger.are_lines(lines, state, id, @month, now.seconds())
+    ledger.match_lines(lines, state, id, @month, now.seconds())
       and self == forecast_of(state, id, @month, lines, spent)
   }
 }

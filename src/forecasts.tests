@@ -239,10 +239,11 @@ test "a forecast agrees with the model" (
 
   charged = world.lines(customer, month).sum(line => line.charge.charged_minutes)
 
-  // As in a page of warnings, the time spent may have been read for other clients too.
+  // As in a page of warnings, the work may have been read for other clients too.
   clients = Customer.all.filter(client => client == customer or not is_alone)
-  spent = time_spent(state, clients.map(client => client.name), model.origin + now)
-  found = forecast(state, customer.name, spent, Moment.from_seconds(model.origin + now))
+  ids: List<Text> = clients.map(client => client.name)
+  spent = time_spent(state, ids, model.origin + now)
+  found = forecasts(state, ids, spent, Moment.from_seconds(model.origin + now))[customer.name]
   expect (found.month, found.charged_minutes, found.estimated_minutes)
     == (month, charged, estimated)
   expect found.outlook == outlooks.outlook(charged + estimated, contract, 0)

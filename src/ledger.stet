@@ -54,6 +54,66 @@ pub fn open_lines(state: State, client: Str, month: Month, now: Second) -> List<
   price_month(state, client, month, work)
 }
 
+// All the work on some tickets in one window, untangled once for the clients who share it.
+pub data Workload { tickets: Set<Text>, window: Span, work: List<Work> }
+
+pub spec fn Workload.is_right(self, state: State, now: Second) -> Bool {
+  worklog.is_all_work(@work, state, @tickets, @window, now)
+}
+
+pub fn workload(state: State, clients: [Text], window: Span, now: Second) -> Workload {
+  claim result.is_right(state, now)
+
+  var tickets = Set<Text>()
+  for client in clients { tickets.extend(state.tickets_of(client)) }
+  Workload { tickets, window, work: worklog.work_on(state, tickets, window, now) }
+}
+
+// The same as `lines`, for one of the workload's clients.
+pub fn Workload.lines(self, state: State, client: Str, month: Month) -> List<Line> {
+  require @window == calendar.span_of(state.client(client).zone(), month)
+  require @tickets.has_all(ticket_ids(state, client))
+  claim every now: Second {
+    if @is_right(state, now) { match_lines(result, state, client, month, now) }
+  }
+
+  if state.closed_lines.get((client, month.first_day())) is some(saved) { return saved }
+  tickets = ticket_ids(state, client)
+  work = @work.filter(each => tickets.has(each.ticket))
+  found = price_month(state, client, month, work)
+  prove every now: Second {
+    if @is_right(state, now) and open_lines(state, client, month, now) returns _ {
+      found == open_lines(state, client, month, now)
+    }
+  } by {
+    worklog.some_of_the_work(@work, state, @tickets, tickets, @window, now)
+    worklog.work_agrees(
+      state,
+      state,
+      work,
+      work_for(state, client, @window, now),
+      tickets,
+      @window,
+      now,
+    )
+  }
+
+  found
+}
+
+// Whether these are what `lines` returns, if it returns at all.
+pub spec fn match_lines(
+  found: [Line],
+  state: State,
+  client: Str,
+  month: Month,
+  now: Second,
+) -> Bool {
+  every own: List<Line> {
+    if are_lines(own, state, client, month, now) { found == own }
+  }
+}
+
 spec fn has_seconds(found: [Line], state: State, client: Str, window: Span, now: Second) -> Bool {
   every person: Text {
     every ticket: Text {

@@ -445,3 +445,15 @@ pub proof fn work_agrees(
 
   same_members_sorted(in_a, in_b, precedes)
 }
+
+pub proof fn some_of_the_work(
+  all: [Work],
+  state: State,
+  tickets: Set<Text>,
+  fewer: Set<Text>,
+  window: Span,
+  now: Second,
+) {
+  require is_all_work(all, state, tickets, window, now), tickets.has_all(fewer)
+  claim is_all_work(all.filter(each => fewer.has(each.ticket)), state, fewer, window, now)
+}
