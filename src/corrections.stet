@@ -129,7 +129,7 @@ fn keeps_part(client: Str, scraps: [Scrap], was: [Share], new: [Share]) -> Bool 
     every scrap in scraps { part_of(scrap, was, client) == part_of(scrap, new, client) }
   }
 
-  before = stakes.find(was, client) else return false
-  after = stakes.find(new, client) else return false
+  before = stakes.find(was, client)?.hand() else return false
+  after = stakes.find(new, client)?.hand() else return false
   scraps.all(scrap => scrap.seconds_for(before) == scrap.seconds_for(after))
 }

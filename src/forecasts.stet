@@ -138,9 +138,13 @@ fn forecast(state: State, id: Str, workload: Workload, spent: Spent, now: Moment
 
 // Whether it's what `forecast_of` makes of the ledger's lines for the client's current month.
 spec fn Forecast.is_for(self, state: State, id: Str, spent: Spent, now: Moment) -> Bool {
-  @month == calendar.month_at(state.client(id).zone(), now) and any lines: List<Line> {
-    ledger.match_lines(lines, state, id, @month, now.seconds())
-      and self == forecast_of(state, id, @month, lines, spent)
+  if @month != calendar.month_at(state.client(id).zone(), now) { return false }
+  if state.closed_lines.row((id, @month.first_day())) is some(saved) {
+    return self == forecast_of(state, id, @month, saved, spent)
+  }
+
+  if ledger.open_lines(state, id, @month, now.seconds()) returns lines {
+    self == forecast_of(state, id, @month, lines, spent)
   }
 }
 

@@ -109,9 +109,8 @@ pub spec fn match_lines(
   month: Month,
   now: Second,
 ) -> Bool {
-  every own: List<Line> {
-    if are_lines(own, state, client, month, now) { found == own }
-  }
+  if state.closed_lines.row((client, month.first_day())) is some(saved) { return found == saved }
+  if open_lines(state, client, month, now) returns own { found == own }
 }
 
 spec fn has_seconds(found: [Line], state: State, client: Str, window: Span, now: Second) -> Bool {
@@ -255,24 +254,58 @@ fn lines_by_work(
     }
   }
 
-  work.map(each => price(each, state.ticket(each.ticket), client, contract, office))
+  // `State.ticket` would copy all of a ticket's shares each time.
+  work.map(each => {
+    state.tickets.read(each.ticket, row => price(each, row, client, contract, office))
+      else panic("no ticket is ever removed")
+  })
 }
 
-fn merged(parts: [List<Line>]) -> List<Line> {
+fn merged(take parts: List<List<Line>>) -> List<Line> {
   claim every line in result {
-    any part in parts { part.has(line) }
+    any part in old parts { part.has(line) }
   }
 
   claim every i in 1..result.size { result[i - 1].charge.from <= result[i].charge.from }
-  claim every person: Text {
-    every ticket: Text {
-      seconds_on(result, person, ticket) == parts.sum(part => seconds_on(part, person, ticket))
-    }
+  claim has_seconds_of(result, old parts)
+
+  // Lines that begin together go by ticket and then person, which are the same throughout a part.
+  parts.sort_by(part => if part.first() is some(line) {
+    (line.ticket[..], line.person[..])
+  } else {
+    ("", "")
+  })
+
+  var all = joined(parts)
+  all.sort_by_int(line => line.charge.from.micros())
+  all
+}
+
+// Unlike `flat_map`, this copies no line.
+fn joined(take parts: List<List<Line>>) -> List<Line> {
+  claim every line in result {
+    any part in old parts { part.has(line) }
   }
 
-  parts
-    .flat_map(part => part)
-    .sorted_by(line => (line.charge.from, line.ticket[..], line.person[..]))
+  claim has_seconds_of(result, old parts)
+
+  var all = List<Line>()
+  all.reserve(parts.sum(part => part.size))
+  for i, part in take parts {
+    invariant has_seconds_of(all, (old parts)[..i])
+
+    all.append(part)
+  }
+
+  all
+}
+
+spec fn has_seconds_of(found: [Line], parts: [List<Line>]) -> Bool {
+  every person: Text {
+    every ticket: Text {
+      seconds_on(found, person, ticket) == parts.sum(part => seconds_on(part, person, ticket))
+    }
+  }
 }
 
 fn price(work: Work, row: Ticket, client: Str, contract: Contract, office: [Span]) -> List<Line> {
@@ -292,7 +325,7 @@ fn price(work: Work, row: Ticket, client: Str, contract: Contract, office: [Span
     }
   }
 
-  tariff = Tariff { contract, office, stake: row.stake_of(client), is_rush: row.is_rush }
+  tariff = Tariff { contract, office, hand: row.stake_of(client).hand(), is_rush: row.is_rush }
   tariff.charges(work.scraps).map(charge => {
     Line { ticket: work.ticket, title: row.title, person: work.person, charge }
   })

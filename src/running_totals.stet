@@ -7,6 +7,7 @@ pub fn round(take lines: List<Line>, tickets: [Text]) -> List<Line> {
   claim are_rounded_from(result, given, tickets)
 
   var totals = Map.of(tickets, ticket => (ticket, 0)), done = List<Line>()
+  done.reserve(lines.size)
   for i, line in take lines {
     invariant done.size == i
     invariant every j, each in done { is_rounded_from(each, given[j], done[..j], tickets) }

@@ -127,7 +127,9 @@ fn Timesheet.add_scrap(edit self, scrap: Scrap, shares: Shares) {
       @seconds_of(client) == (old self).seconds_of(client) + part_of(client, scrap, shares, at)
     }
 
-    @seconds_by_client.get_or_insert(share.client, 0) += scrap.seconds_for(Stake { shares, at })
+    @seconds_by_client.get_or_insert(share.client, 0) += scrap.seconds_for(
+      Stake { shares, at }.hand()
+    )
   }
 }
 

@@ -3,7 +3,7 @@ import json { Json }
 import ./contracts { Contract, Rates }
 import ./sharing { client_seconds, Scrap }
 import ./spans { Span }
-import ./stakes { Share, Stake }
+import ./stakes { Hand, Share, Stake }
 
 // Each step from one block's raw time to its charge.
 pub data Charge {
@@ -23,15 +23,15 @@ pub data Charge {
 pub Charge is Json
 
 // What one client pays for one ticket in one month.
-pub data Tariff { contract: read Contract, office: [Span], stake: Stake, is_rush: Bool }
+pub data Tariff { contract: read Contract, office: [Span], hand: Hand, is_rush: Bool }
 
 // `scraps` are one person's, in order of time.
 pub fn Tariff.charges(self, scraps: [Scrap]) -> List<Charge> {
   // Joining neither loses a second nor charges for a gap.
   claim result.sum(charge => charge.worked_seconds)
-    == scraps.sum(scrap => client_seconds(scrap, @stake.shares, @stake.at))
+    == scraps.sum(scrap => client_seconds(scrap, @hand.stake.shares, @hand.stake.at))
   claim every charge in result {
-    is_priced_right(charge, @contract, @stake.shares.size > 1, @is_rush)
+    is_priced_right(charge, @contract, @hand.stake.shares.size > 1, @is_rush)
   }
 
   // Work is only rounded separately if it's further apart than the contract's gap.
@@ -44,7 +44,7 @@ pub fn Tariff.charges(self, scraps: [Scrap]) -> List<Charge> {
   for i, scrap in scraps {
     invariant 0 <= first <= i and (first == i or i < scraps.size)
     invariant charges.sum(charge => charge.worked_seconds)
-      == scraps[..first].sum(each => client_seconds(each, @stake.shares, @stake.at))
+      == scraps[..first].sum(each => client_seconds(each, @hand.stake.shares, @hand.stake.at))
     invariant if charges.last() is some(last) and first < scraps.size {
       scraps[first].span.from - last.to.seconds() > gap
     }
@@ -94,14 +94,15 @@ pub fn Charge.rounded_to(self, rounded_minutes: Size) -> Charge {
 
 fn Tariff.price(self, block: [Scrap]) -> Charge {
   require block.size > 0
-  claim result.worked_seconds == block.sum(scrap => client_seconds(scrap, @stake.shares, @stake.at))
+  claim result.worked_seconds
+    == block.sum(scrap => client_seconds(scrap, @hand.stake.shares, @hand.stake.at))
   claim result.from.seconds() == block[0].span.from
   claim result.to.seconds() == block[block.size - 1].span.to
-  claim is_priced_right(result, @contract, @stake.shares.size > 1, @is_rush)
+  claim is_priced_right(result, @contract, @hand.stake.shares.size > 1, @is_rush)
 
   timer_seconds = block.sum(scrap => scrap.span.seconds())
   ticket_seconds = block.sum(scrap => scrap.seconds())
-  worked_seconds = block.sum(scrap => scrap.seconds_for(@stake))
+  worked_seconds = block.sum(scrap => scrap.seconds_for(@hand))
   unrounded = Charge {
     from: Moment.from_seconds(block[0].span.from),
     to: Moment.from_seconds(block[block.size - 1].span.to),
@@ -109,20 +110,26 @@ fn Tariff.price(self, block: [Scrap]) -> Charge {
     overlap_seconds: timer_seconds - ticket_seconds,
     shared_seconds: ticket_seconds - worked_seconds,
     worked_seconds,
-    after_hours_seconds: worked_seconds - block.sum(scrap => @office_seconds(scrap)),
+    after_hours_seconds: worked_seconds - @office_seconds(block, worked_seconds),
     rounded_minutes: 0,
     after_hours_minutes: 0,
     percent: @contract.rates(@is_rush),
     charged_minutes: 0,
   }
 
-  unrounded.rounded_to(@contract.round(worked_seconds, @stake.is_shared()))
+  unrounded.rounded_to(@contract.round(worked_seconds, @hand.stake.is_shared()))
 }
 
-fn Tariff.office_seconds(self, scrap: Scrap) -> Int {
+fn Tariff.office_seconds(self, block: [Scrap], worked_seconds: Int) -> Int {
+  whole = Span { from: block[0].span.from, to: block[block.size - 1].span.to }
   @office.sum(open => {
-    span = scrap.span.overlap(open) else return 0
-    Scrap { ..scrap, span }.seconds_for(@stake)
+    // Dealing is slow, so only a block that's partly in office hours is dealt again.
+    inside = whole.overlap(open) else return 0
+    if inside == whole { return worked_seconds }
+    block.sum(scrap => {
+      span = scrap.span.overlap(open) else return 0
+      Scrap { ..scrap, span }.seconds_for(@hand)
+    })
   })
 }
 

@@ -15,7 +15,7 @@ const contract = Contract {
 const office: List<Span> = [Span { from: 0, to: 100 * 60 }]
 
 fn tariff() -> Tariff {
-  Tariff { contract, office, stake: Stake { shares: shares[..1], at: 0 }, is_rush: false }
+  Tariff { contract, office, hand: Stake { shares: shares[..1], at: 0 }.hand(), is_rush: false }
 }
 
 fn minutes(from: u16, to: u16, seat: Seats = alone) -> Scrap {
@@ -39,7 +39,7 @@ test "a block that runs past closing time is rounded once, and charged in propor
 }
 
 test "a charge shows what went to other tickets and other clients" {
-  shared_rush = Tariff { ..tariff(), stake: Stake { shares, at: 0 }, is_rush: true }
+  shared_rush = Tariff { ..tariff(), hand: Stake { shares, at: 0 }.hand(), is_rush: true }
   [charge] =
     shared_rush.charges([minutes(0, 20), minutes(20, 60, half)]) else panic("that's one block")
   expect (charge.timer_seconds, charge.overlap_seconds, charge.shared_seconds)

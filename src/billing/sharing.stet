@@ -5,7 +5,7 @@
 // time, doesn't move a second from one client to another.
 import ./overlaps { Stretch }
 import ./spans { Second, Span }
-import ./stakes { cards_for, Share, Stake }
+import ./stakes { cards_for, Hand, Share }
 
 // The seats from..to at a table that has `of` seats in all.
 pub data Seats { from: Size, to: Size, of: Size } where from <= to <= of and of > 0
@@ -59,10 +59,10 @@ pub fn Scrap.seconds(self) -> Int {
 }
 
 // Those of the ticket's seconds that go to one client.
-pub fn Scrap.seconds_for(self, stake: Stake) -> Int {
-  claim result == client_seconds(self, stake.shares, stake.at)
+pub fn Scrap.seconds_for(self, hand: Hand) -> Int {
+  claim result == client_seconds(self, hand.stake.shares, hand.stake.at)
 
-  stake.dealt(@seat.dealt(@span.to)) - stake.dealt(@seat.dealt(@span.from))
+  hand.dealt(@seat.dealt(@span.to)) - hand.dealt(@seat.dealt(@span.from))
 }
 
 // A ticket's clients get all of its seconds, and each is within 8 of their exact proportion, or

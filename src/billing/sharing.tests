@@ -1,4 +1,4 @@
-import ./stakes { SiteCount }
+import ./stakes { SiteCount, Stake }
 
 fn stretch(from: Second, seconds: Second, tickets: Size) -> Stretch {
   Stretch { span: Span { from, to: from + seconds }, tickets: List.filled_by(tickets, i => "t{i}") }
@@ -11,7 +11,7 @@ test "an hour on three tickets gives each twenty minutes, whenever it starts" {
 
 fn parts(scrap: Scrap, sites: [SiteCount]) -> List<Int> {
   shares = sites.map(count => Share { client: "", sites: count })
-  List.filled_by(shares.size, at => scrap.seconds_for(Stake { shares, at }))
+  List.filled_by(shares.size, at => scrap.seconds_for(Stake { shares, at }.hand()))
 }
 
 test "a shared fix is divided by the number of sites" {

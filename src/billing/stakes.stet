@@ -26,26 +26,52 @@ pub fn Stake.part_of(self, seconds: Size) -> Size {
   seconds * @shares[@at].sites / @shares.sum(share => share.sites)
 }
 
+// One halving of some clients, and whether the client is in the first half.
+data Halving { first_sites: Size, sites: Size, is_first: Bool } where sites > 0
+
+// A stake with its halvings worked out, so that dealing needn't add up every client's sites.
+pub type Hand { pub readonly stake: Stake, halvings: List<Halving> }
+  claim every cards: Int { left_after(cards, @halvings) == @stake.gets(cards) }
+
+pub fn Stake.hand(self) -> Hand {
+  claim result.stake == self
+
+  var halvings = List<Halving>(), rest = self
+  while rest.is_shared() {
+    invariant every cards: Int { rest.gets(left_after(cards, halvings)) == @gets(cards) }
+
+    halvings.push(Halving {
+      first_sites: rest.shares[..rest.shares.size / 2].sum(share => share.sites),
+      sites: rest.shares.sum(share => share.sites),
+      is_first: rest.is_in_first_half(),
+    })
+
+    rest = rest.own_half()
+  }
+
+  Hand { stake: self, halvings }
+}
+
 // How many of the first `cards` go to this client.
-pub fn Stake.dealt(self, cards: Second) -> Second {
-  claim result == cards_for(cards, @shares, @at)
+pub fn Hand.dealt(self, cards: Second) -> Second {
+  claim result == cards_for(cards, @stake.shares, @stake.at)
 
-  var left = cards, from = 0, to = @shares.size, sites = @shares.sum(share => share.sites)
-  while to - from > 1 {
-    invariant 0 <= from <= @at < to <= @shares.size and sites == sites_in(@shares[from..to])
-    invariant cards_for(left, @shares[from..to], @at - from) == cards_for(cards, @shares, @at)
+  var left = cards
+  for i, halving in @halvings {
+    invariant left == left_after(cards, @halvings[..i])
 
-    middle = from + (to - from) / 2
-    first_sites = @shares[from..middle].sum(share => share.sites)
-    first_cards = left * first_sites / sites
-    if @at < middle {
-      (left, sites, to) = (first_cards, first_sites, middle)
-    } else {
-      (left, sites, from) = (left - first_cards, sites - first_sites, middle)
-    }
+    first_cards = left * halving.first_sites / halving.sites
+    left = if halving.is_first { first_cards } else { left - first_cards }
   }
 
   left
+}
+
+spec fn left_after(cards: Int, halvings: [Halving]) -> Int {
+  last = halvings.last() else return cards
+  before = left_after(cards, halvings[..halvings.size - 1])
+  first_cards = before * last.first_sites / last.sites
+  if last.is_first { first_cards } else { before - first_cards }
 }
 
 // Whether each halving puts both on the same side, with the same proportion. Then they get the very
