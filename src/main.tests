@@ -34,6 +34,20 @@ test "whatever fails, acknowledged work is kept and a retry doesn't save it twic
   })
 }
 
+test "whatever fails, a month that was acknowledged as closed has all its lines" with scenarios {
+  with_agency(cast => {
+    for i in 0..2 { _ = log_hour(cast, i) }
+    path = "/clients/{cast.acme.id}/statements/2027-02"
+    lines = cast.ann.get(path).json_at("lines")
+    reply = simulate(() => cast.mia.post("{path}/close", ""))
+    if reply.end is not :status(204) { expect cast.mia.post("{path}/close", "").status() == 204 }
+
+    // This would double the charges of an open month.
+    expect cast.mia.patch("/tickets/{cast.acme.ticket}", `{"is_rush":true}`).status() == 200
+    expect cast.ann.get(path).json_at("lines") == lines
+  })
+}
+
 // A client with two contacts, a closed month, held work, write-offs and a running timer.
 fn set_up_customer(name: Str) -> Customer {
   mia = log_in("mia")
