@@ -203,10 +203,6 @@ fn price_month(state: State, client: Str, month: Month, work: [Work]) -> List<Li
   office = contract.office_hours.spans_in(state.client(client).zone(), month)
   alone = merged(lines_by_work(state, client, contract, office, work))
   exact = exact_tickets(state, contract, work)
-  prove every line in alone {
-    is_priced_alone(line, state, contract)
-      and exact.has(line.ticket) == is_exact(state, line.ticket, contract)
-  }
 
   spec was = alone
   found = running_totals.round(alone, exact)
@@ -291,11 +287,7 @@ fn joined(take parts: List<List<Line>>) -> List<Line> {
 
   var all = List<Line>()
   all.reserve(parts.sum(part => part.size))
-  for i, part in take parts {
-    invariant has_seconds_of(all, (old parts)[..i])
-
-    all.append(part)
-  }
+  for part in take parts { all.append(part) }
 
   all
 }

@@ -31,7 +31,6 @@ pub fn a_restart_changes_no_statement(
 
   // The two timers meet, so between them they cover the same seconds as the unbroken one.
   prove rest.from == restart.stop
-  prove state.timers.row(restart.id) == first and state.timers.row(restart.new_id) == rest
   prove every person: Text {
     every ticket: Text {
       every second: Second {

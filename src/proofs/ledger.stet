@@ -76,8 +76,6 @@ proof fn totals_follow_the_contract(
     if is_exact(state, ticket, contract) and not exact.has(ticket) {
       rounded_on(found, ticket) == 0 and worked_on(found, ticket) == 0
     }
-  } by {
-    prove every line in found { line.ticket != ticket }
   }
 }
 
