@@ -120,14 +120,8 @@ fn amend_contract(
 
     key: MonthKey = (client, month.first_day())
     named = amendments.named_so_far(state.amendments.get(key)?.named else [], body.read())
-    later = amended_after(state, key, contract)
-    save_amendments(
-      edit state.amendments,
-      client,
-      row,
-      [(month.first_day(), Amendment { contract, named })] + later,
-      tx.now,
-    )
+    new = [(key.1, Amendment { contract, named })] + amended_after(state, key, contract)
+    save_amendments(edit state.amendments, client, row, new, tx.now)
     http.json_of(200, view_of(state, client, row))
   })
 }

@@ -74,7 +74,7 @@ pub fn Workload.lines(self, state: State, client: Str, month: Month) -> List<Lin
   require @window == calendar.span_of(state.client(client).zone(), month)
   require @tickets.has_all(ticket_ids(state, client))
   claim every now: Second {
-    if @is_right(state, now) { match_lines(result, state, client, month, now) }
+    if @is_right(state, now) { agree_with_lines(result, state, client, month, now) }
   }
 
   if state.closed_lines.get((client, month.first_day())) is some(saved) { return saved }
@@ -102,7 +102,7 @@ pub fn Workload.lines(self, state: State, client: Str, month: Month) -> List<Lin
 }
 
 // Whether these are what `lines` returns, if it returns at all.
-pub spec fn match_lines(
+pub spec fn agree_with_lines(
   found: [Line],
   state: State,
   client: Str,

@@ -8,7 +8,7 @@
 // - One client pays for another's part of a shared fix. See `sharing_is_fair`.
 // - Small parts of a shared fix are all rounded away. See the claims on `ledger.open_lines`.
 // - A restart raises a charge. See restarts.stet.
-// - Work beyond a cap is billed without consent. See the claims on `statement`, and `State.rules`.
+// - Work beyond a cap is billed without consent. See `statement_of`, and `State.rules`.
 // - An amendment changes or ends a term that it doesn't name. See amendments.stet, which
 //   `State.rules` asks.
 // - A month's terms change, or its consent falls, after it has begun. See `State.rules`.
@@ -19,13 +19,14 @@
 // - A correction moves time into or out of a closed month, so that it's charged twice or never. See
 //   corrections.stet, which `State.rules` asks.
 // - A correction changes a statement of a client who isn't on the ticket. See bystanders.stet.
-// - A charged minute is counted twice or not at all. See the claims on `statement`.
+// - A charged minute is counted twice or not at all. See the claims on `statement_of`.
 // - A write-off raises a bill, changes what a closed month billed, or reaches another client. See
 //   relief.stet.
 // - A write-off is lost, or is withdrawn once its month is closed. See `State.rules`.
 // - Credit is lost or used twice. See the claims in credit.stet. `State.rules` keeps months closing
 //   in order.
-// - A retainer is used up with no warning. See the claims on `forecast` and `warning_for`.
+// - A retainer is used up with no warning. See the claims on `forecast_of` and `warning_for`.
+// - Warnings take too long to arrive. See the claims on `warnings`, and test/busy_warnings.py.
 // - A contact sees another client. Their routes go through access.stet. privacy.stet has the proof
 //   for statements, and privacy.tests and main.tests try every route.
 
