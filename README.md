@@ -70,7 +70,7 @@ Anyone can sign up, but sees nothing until a manager gives them a role or makes 
 | `GET /clients/:client/forecast` | staff | this month's charges, less write-offs, plus open estimates |
 | `GET /warnings` | manager | their forecasts that are `near_retainer`, `over_retainer` or `over_cap` |
 
-A statement's `consent` is the latest one, with `given_by`, `vouched_by` (the manager who had added that contact) and the `earlier` ones. A month is written `2027-01`. Lists take `limit` and `cursor`, and return `items` and `next`. A write may be retried safely with the same `Idempotency-Key` header.
+A statement's `consent` is the latest one, with `given_by`, `vouched_by` (the manager who had added that contact) and the `earlier` ones. A month is written `2027-01`. Lists take `limit` and `cursor`, and return `items` and `next`. A write may be retried safely with the same `Idempotency-Key` header, but **a key lasts only a day.** After that, a retry is done again, even if it gives credit.
 
 | A contract's term | Default | Meaning |
 |-|-|-|
@@ -129,13 +129,14 @@ The numbers are those of the rules in NOTES.md. The proofs start from what's sav
 |-|-|-|
 | 1. Time | Each second that a person's timers cover is assigned to just one client, of a ticket that was running, and no other second is. A timesheet and an open month's statement have exactly the seconds that are assigned to each client. One month ends where the next begins. | A closed month relies on the checks at every write, below. |
 | Fair shares | Tickets that run together get equal time to within a second. A client's part of a ticket's time is within 8 seconds of their proportion of its sites, or 1 second if it has two clients. | Those bounds are for each scrap of work, which ends when the running tickets change, and at midnight in UTC. Many scraps' errors can add up. |
-| Prices | A statement has the client's contract for its month. Each line of an open month is rounded and rated exactly as that says, given its seconds. The lines add up to the totals. | Which scraps make one block, and which seconds are after hours, are only tested. |
+| Prices, and 14 | A statement has the client's contract for its month. Each line of an open month is rounded and rated exactly as that says, given its seconds and the earlier lines. Under `exact`, a shared ticket's rounded minutes there are within 30 seconds of the client's time. The lines add up to the totals. | Which scraps make one block, which seconds are after hours, and the order of lines that begin together are only tested. |
 | 2. Restarts | After a stop and a restart within 60 seconds, every client's statement is just what it would have been if the timer had been left running. So the pause counts as work. | It supposes that the stopped timer isn't corrected or deleted meanwhile, that the clock isn't set back, and that the quota allows the new timer. |
 | 3. Caps | A statement never bills more than the hard cap, or the client's latest consent for that month if that's higher. It holds just what's beyond that, after write-offs. Only an account that's the client's contact, and has no role at the agency, can save a consent. Each consent names the manager who had added that contact. | It can't know who is behind a contact's account, and a manager can change the cap of a later month. Which lines are held is only tested. |
 | 4. Closing | A month's charges are saved as it closes. They're never edited or removed, and they're what its statement shows. | That it saves the charges which it showed while open is only tested. A later consent can still bill what was held. |
-| 5. Warnings | A forecast is the month's charges, less what's written off, plus the client's part of what's left of each open estimate, priced as one block in office hours. It calls for a warning just when that's above zero and at least 80% of the retainer. The warning is for the account's manager, or for every manager if that one has lost the role. | That `GET /warnings` lists every such warning is only tested. In a large agency it can time out (REVIEWS.md). |
+| 5. Warnings | A forecast is the month's charges, less what's written off, plus the higher of the two figures for each open estimate. Its charges are the statement's, whether it's asked for alone or among the warnings. It calls for a warning just when that's above zero and at least 80% of the retainer. The warning is for the account's manager, or for every manager if that one has lost the role. | That `GET /warnings` lists every such warning is only tested. So is that finishing each ticket in one go, in office hours, costs no more than was projected. NOTES.md has the cases where it can. |
 | 6. Privacy | A contact's request for any statement gets the same reply or refusal, whatever other clients' contracts, consents, write-offs, closed months, own tickets and separate work are. It can depend on them only through the tickets that they share, and through which tickets a person had running alongside the contact's. | The other routes are only tested, and so is that a statement doesn't show whose the shared or overlapping time was. How long a reply takes isn't covered at all. |
 | 7. Months that have begun | No route changes the terms of a month that has begun, or lowers its consent. No consent for any month is lost: one that's replaced stays in `earlier`. | Telling whether a month has begun is only tested. It goes by the server's clock, so setting that back lets a past month's terms or consent change. A closed month could then show less than 0 due. |
+| 8. Amendments | When a later amendment is worked out again, it keeps each term that it names, and takes every other from the contract before it. | That this is done for each one is checked at every write. Which terms a request names, and which amendments are refused as invalid, are only tested. |
 | 9 and 11. Write-offs | Each charged minute is just one of written off, included, overage or held. Each minute of a new write-off is either taken off or credited. Giving one changes no month's charges, and never raises what's billed or due. It leaves what a closed month billed and has due alone, and every other client's statements too. No route loses or edits a write-off, except to withdraw it once while its month is open. | That a closed month's write-off takes its own ticket's held minutes, and credits only the rest, is only tested. So are which write-offs are refused, and that other clients see no change outside their statements. |
 | 10. Credit | The month after the latest closed one has all that was credited, less what closed months used. From there on, each month uses as much as its overage needs, and the next gets the rest. A closed month shows the credit that was saved as it closed. Once a client has credit, no route closes a month that's more than one past their latest closed one. | That no credit is lost or used twice also needs three things that are only tested: an open month before the latest closed one gets none, closing saves the credit that the month showed, and a future month with no work passes it all on. |
 | 12 and 13. Corrections | Once a ticket is found to have timers, no route lets anyone but a manager reprice it. A correction changes no statement of a client who is on the ticket neither before nor after. | Finding those timers is only tested, and so is that every change of `shares` or `is_rush` counts as repricing. That the result matches a ticket that was always right is only tested too. |
@@ -144,17 +145,20 @@ It's also proved that no route leaves a timer without its ticket, or a ticket wi
 
 **Checked at every write,** and not proved for each route:
 - Who may change a client, a timer or a write-off, and the quotas on timers.
+- That each amendment has the month before's value for every term that it doesn't name.
 - That no timer behind a closed month changes.
 - That a correction moves none of a ticket's time into or out of a client's closed month. It's proved that this check misses no such move.
 
 **How the rest is tested:**
 - Statements' lines, timesheets and forecasts are compared with a model that goes second by second. It has generated contracts, running and day-long timers, and a month's end in three time zones.
-- That an amendment changes only what it names (rule 8) is tested on generated contracts and runs of amendments, and isn't proved.
+- Generated runs of amendments are compared with a model that takes each term from the latest month that named it.
 - Generated runs of work, write-offs, withdrawals, consents and closings are compared with a model that marks each minute.
 - Generated agencies have a ticket entered wrongly and some months closed. Once it's corrected, they're compared with the same agency that had it right.
 - Scenes are played in two worlds that differ only in another client's affairs, and a contact has to get the same replies in both.
-- Every route is tried by every kind of caller, and logging work and giving a write-off are tried with crashes and retries.
+- Every route is tried by every kind of caller, and logging work, giving a write-off and closing a month are tried with crashes and retries.
 
-With 50 people, 200 clients and 22,000 timers in a month, a statement takes about 10 ms, or 0.3 s if all that work is shared by all the clients. While a client has credit left, their statement also prices each open month since their latest closed one, which takes about 0.3 s for two years of work. The warnings for all 200 clients take a few seconds, after two years in which everyone worked daily on one ticket for them all. With 22,000 timers in the current month, they take 13 s if one in 20 is on that ticket, and can get 504 after 30 s if all the work is shared. They read every timer of each open ticket that has an estimate, and run out of memory at a little over a million of those, so mark finished tickets done.
+With 50 people, 200 clients and 22,000 timers in a month, a statement takes about 10 ms, or 0.3 s if all that work is shared by all the clients. While a client has credit left, their statement also prices each open month since their latest closed one, which takes about 0.3 s for two years of work. The warnings for all 200 clients take under a second, after two years in which everyone worked daily on one ticket for them all. With 22,000 timers in the current month, they take 0.5 s if one in 20 is on that ticket, and 4 to 5 s if all the work is shared. That rises to 7 to 9 s if the clients are also spread over every time zone, and the tickets have the longest titles (slow/varied_warnings.py). Each page takes that long, so ask for `limit=200`. They read every timer of each open ticket that has an estimate, and run out of memory at a little over a million of those, so mark finished tickets done.
 
-A correction usually takes a few milliseconds. If it may change a closed month's part, it reads the ticket's work there while other writes wait, and is refused after 10 s of that. Reordering that ticket's 200 clients, with both years closed, takes 5 to 7 s (slow/closed_history.py).
+A closed month's lines take no memory. With all that work shared, they take about 130 MB of disk a month, and a server with 2 GB closes a quarter for all 200 clients (slow/closed_quarter.py). Timers stay in memory, and it starts again on that quarter in about 55 MB.
+
+A correction usually takes a few milliseconds. If it may change a closed month's part, it reads the ticket's work there while other writes wait, and is refused after 10 s of that. Reordering that ticket's 200 clients, with both years closed, takes about 2 s (slow/closed_history.py).
