@@ -1,17 +1,11 @@
 # Notes
 
-## Open questions about the spec
-- Should a forecast allow for more than the two figures that you gave it? Rule 5 can still fail in three ways, even in office hours:
-  - Several people may each finish part of one ticket. With `down` and an increment of 60, twelve who are each 59 minutes into one estimate of 720 show 60 projected. One more minute each charges 720.
-  - A shared ticket under `exact` keeps its old figure, which ignores the running total. So each can be a minute short, before rates.
-  - A client's part of what's left is taken as their proportion. Under `rounded`, an odd second more can tip a block into the next increment.
-
 ## Rules that must always hold
 1. Before rounding, the time assigned to clients equals the time that the person really worked.
 2. Stopping and immediately restarting a timer never raises a charge.
 3. Work beyond my hard cap is held, unless it's written off or my latest consent for that month covers it. No staff or manager's account can consent for me. I can see who gave each consent.
 4. Once my month is closed, its charges don't change.
-5. My account manager is warned before estimates outrun my retainer, however my contract rounds.
+5. My account manager is warned before estimates outrun my retainer, however my contract rounds, apart from the three shortfalls of a forecast in [README.md's limits](README.md#limits).
 6. No other client sees my contract, my work or my charges.
 7. Once my month has begun, its terms never change and my consent for it never falls. Every consent that was given stays on record.
 8. A term of my contract lasts until an amendment names it.

@@ -107,7 +107,7 @@ In every open month, its work is then divided and priced as if it had been enter
 
 ## Forecasts
 
-A forecast adds the client's part of what's left of each open estimate to this month's charges, less write-offs. Each counts the higher of two figures, both as time in office hours. One is its charge as a new block. The other is the most that it would add to any one person's latest block on that ticket this month. A shared ticket under `exact` counts just the first. The real charge can be higher if the rest is done after hours or in several blocks (NOTES.md).
+A forecast adds the client's part of what's left of each open estimate to this month's charges, less write-offs. Each counts the higher of two figures, both as time in office hours. One is its charge as a new block. The other is the most that it would add to any one person's latest block on that ticket this month. A shared ticket under `exact` counts just the first.
 
 ## Write-offs and credit
 
@@ -116,6 +116,13 @@ A write-off comes off its ticket's last line first. It shows in `written_off_min
 **A write-off in a closed month is final.** Withdrawing it gets 409 `month_closed`, whenever it was given. A new one there first takes its ticket's held minutes, which no later consent bills. The rest stays billed on that statement, and is the write-off's `credited_minutes`.
 
 That credit is first available in the month after the client's latest closed one. It pays for overage, earliest month first, and never expires. A statement shows `credit_available_minutes`, `credit_used_minutes` and `due_minutes`, which is the overage less the credit used. Closing a month fixes the first two, so overage that a later consent releases there is due. From the first month in which a client has credit, their months must be closed in order (409 `earlier_month_open`).
+
+## Limits
+
+- **A forecast can fall short,** so a warning can come late. Work may be done after hours or in several blocks, and there are three shortfalls even in office hours:
+  - Several people may each finish part of one ticket. With `down` and an increment of 60, twelve people who are each 59 minutes into one estimate of 720 show 60 projected. One more minute each charges 720.
+  - A shared ticket under `exact` is forecast without its running total, so each one can be a minute short, before rates.
+  - A client's part of what's left is taken to be their proportion. Under `rounded`, an odd second more can tip a block into the next increment.
 
 ## How sure it is
 
@@ -133,7 +140,7 @@ The numbers are those of the rules in NOTES.md. The proofs start from what's sav
 | 2. Restarts | After a stop and a restart within 60 seconds, every client's statement is just what it would have been if the timer had been left running. So the pause counts as work. | It supposes that the stopped timer isn't corrected or deleted meanwhile, that the clock isn't set back, and that the quota allows the new timer. |
 | 3. Caps | A statement never bills more than the hard cap, or the client's latest consent for that month if that's higher. It holds just what's beyond that, after write-offs. Only an account that's the client's contact, and has no role at the agency, can save a consent. Each consent names the manager who had added that contact. | It can't know who is behind a contact's account, and a manager can change the cap of a later month. Which lines are held is only tested. |
 | 4. Closing | A month's charges are saved as it closes. They're never edited or removed, and they're what its statement shows. | That it saves the charges which it showed while open is only tested. A later consent can still bill what was held. |
-| 5. Warnings | A forecast is the month's charges, less what's written off, plus the higher of the two figures for each open estimate. Its charges are the statement's, whether it's asked for alone or among the warnings. It calls for a warning just when that's above zero and at least 80% of the retainer. The warning is for the account's manager, or for every manager if that one has lost the role. | That `GET /warnings` lists every such warning is only tested. So is that finishing each ticket in one go, in office hours, costs no more than was projected. NOTES.md has the cases where it can. |
+| 5. Warnings | A forecast is the month's charges, less what's written off, plus the higher of the two figures for each open estimate. Its charges are the statement's, whether it's asked for alone or among the warnings. It calls for a warning just when that's above zero and at least 80% of the retainer. The warning is for the account's manager, or for every manager if that one has lost the role. | That `GET /warnings` lists every such warning is only tested. So is that finishing each ticket in one go, in office hours, costs no more than was projected. The limits above have the cases where it can. |
 | 6. Privacy | A contact's request for any statement gets the same reply or refusal, whatever other clients' contracts, consents, write-offs, closed months, own tickets and separate work are. It can depend on them only through the tickets that they share, and through which tickets a person had running alongside the contact's. | The other routes are only tested, and so is that a statement doesn't show whose the shared or overlapping time was. How long a reply takes isn't covered at all. |
 | 7. Months that have begun | No route changes the terms of a month that has begun, or lowers its consent. No consent for any month is lost: one that's replaced stays in `earlier`. | Telling whether a month has begun is only tested. It goes by the server's clock, so setting that back lets a past month's terms or consent change. A closed month could then show less than 0 due. |
 | 8. Amendments | When a later amendment is worked out again, it keeps each term that it names, and takes every other from the contract before it. | That this is done for each one is checked at every write. Which terms a request names, and which amendments are refused as invalid, are only tested. |
