@@ -91,36 +91,37 @@ pub fn stop_timer(person: TestClient, started: Reply) -> Reply {
   person.post("/timers/{started.text_at("id")}/stop", "")
 }
 
-// `start` is a time in 2027, in UTC, such as "02-01T09:00".
-pub fn past_work(ticket: Str, start: Str, minutes: Int) -> Text {
-  from = time.parse("2027-{start}:00Z") else panic("that isn't a time")
-  json.object().put("ticket", ticket).put("from", from).put("to", from + 1m * minutes).finish()
+// Reads a time such as "2027-02-01T09:00", which may have seconds too.
+pub fn utc(text: Str) -> Moment {
+  time.parse("{text}Z") else time.parse("{text}:00Z") else panic("that isn't a time")
 }
 
-pub fn log_work(person: TestClient, ticket: Str, start: Str, minutes: Int) -> Reply {
-  person.post("/timers", past_work(ticket, start, minutes))
+pub fn timer_body(ticket: Str, from: Moment, length: Duration) -> Text {
+  json.object().put("ticket", ticket).put("from", from).put("to", from + length).finish()
+}
+
+pub fn log_work(person: TestClient, ticket: Str, from: Moment, length: Duration) -> Reply {
+  person.post("/timers", timer_body(ticket, from, length))
+}
+
+// Logs work that has to be accepted, and returns the new timer's id.
+pub fn add_timer(person: TestClient, ticket: Str, from: Moment, length: Duration) -> Text {
+  reply = log_work(person, ticket, from, length)
+  expect reply.status() == 201
+  reply.text_at("id")
 }
 
 pub fn write_off_body(ticket: Str, minutes: Int, reason: Str = "Our mistake") -> Text {
   json.object().put("ticket", ticket).put("minutes", minutes).put("reason", reason).finish()
 }
 
-// Sets the server's clock to a time such as "2031-03-04T00:00:00Z". Sessions may have ended by
-// then.
-pub fn set_clock(to: Str) {
-  move_clock(
-    (time.parse(to) else panic("that isn't a time")) - Moment.from_ms(scenarios.checkpoint().at)
-  )
-}
+// Sets the server's clock. Sessions may have ended by then.
+pub fn set_clock(to: Moment) { move_clock(to - Moment.from_ms(scenarios.checkpoint().at)) }
 
 // Skips ahead to log work from 00:00 to 17:00 on 2031-03-03, and returns that month's statement.
 pub fn after_long_day_in_2031(account: Account) -> Reply {
-  set_clock("2031-03-04T00:00:00Z")
+  set_clock(utc("2031-03-04T00:00"))
   mia = log_in("mia")
-  work = json.object()
-    .put("ticket", account.ticket)
-    .put("from", "2031-03-03T00:00:00Z")
-    .put("to", "2031-03-03T17:00:00Z")
-  expect mia.post("/timers", work.finish()).status() == 201
+  _ = add_timer(mia, account.ticket, utc("2031-03-03T00:00"), 17h)
   mia.get("/clients/{account.id}/statements/2031-03")
 }

@@ -1,6 +1,7 @@
 // Compares the server with a slow model of write-offs and credit, which marks each minute. Unlike
 // the server, it saves a closed month's marks and edits them, and dates each credit as it's given.
 import server/scenarios { Reply }
+import ./agency { add_timer, utc }
 import ./october { Acme, is_conflict, minutes_in, with_october }
 
 table Period | text: Str {
@@ -100,7 +101,7 @@ fn Model.play(edit self, acme: Acme, step: Step) {
   match step.action {
     :work(job, hours) => if is_open {
       day = "{month}-{(book.blocks.size + 5).zero_pad(2)}"
-      timer = acme.work(ticket_of(acme, job), day, "00:00", "{hours.zero_pad(2)}:00")
+      timer = add_timer(acme.sam, ticket_of(acme, job), utc("{day}T00:00"), 1h * hours)
       book.blocks.push(Block { job, minutes: hours * 60, timer })
     }
     :undo_work => if is_open and book.blocks.pop() is some(block) {

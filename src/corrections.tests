@@ -2,8 +2,8 @@ import json
 import tasks
 import server/scenarios { kill, Reply, start, TestClient, wait }
 import ./agency {
-  add_client, add_ticket, contact_of, hire, id_of, log_in, log_work, set_clock, start_timer,
-  stop_timer, ticket_body, with_server, write_off_body,
+  add_client, add_ticket, add_timer, contact_of, hire, id_of, log_in, log_work, set_clock,
+  start_timer, stop_timer, ticket_body, utc, with_server, write_off_body,
 }
 import ./october { is_conflict, minutes_in }
 
@@ -14,21 +14,16 @@ data Scene { mia: TestClient, sam: TestClient, acme: Text, bolt: Text, cask: Tex
 
 fn with_fix(play: fn(Scene)) {
   with_server(() => {
-    set_clock("2027-01-08T12:00:00Z")
+    set_clock(utc("2027-01-08T12:00"))
     mia = log_in("mia")
     acme = add_client(mia, "Acme", `{"retainer_minutes":600,"rush_percent":150}`)
     bolt = add_client(mia, "Bolt", `{"retainer_minutes":600}`)
     cask = add_client(mia, "Cask", `{"retainer_minutes":30,"hard_cap_minutes":45}`)
     fix = add_ticket(mia, "Fix", [acme])
     scene = Scene { mia, sam: hire(mia, "sam"), acme, bolt, cask, fix }
-    scene.work_on(fix)
+    _ = add_timer(scene.sam, fix, utc("2026-10-05T10:00"), 50m)
     play(scene)
   })
-}
-
-fn Scene.work_on(self, ticket: Str, from: Str = "10-05T10:00:00", to: Str = "10-05T10:50:00") {
-  body = json.object().put("ticket", ticket).put("from", "2026-{from}Z").put("to", "2026-{to}Z")
-  expect @sam.post("/timers", body.finish()).status() == 201
 }
 
 fn Scene.path(self) -> Text { "/tickets/{@fix}" }
@@ -137,7 +132,7 @@ test "a write-off stays with its client, while the ticket comes and goes" {
 test "a correction leaves the client of an overlapping ticket alone, even if their month is closed" {
   with_fix(scene => {
     Scene { mia, acme, bolt, cask, .. } = scene
-    scene.work_on(add_ticket(mia, "Logo", [cask]))
+    _ = add_timer(scene.sam, add_ticket(mia, "Logo", [cask]), utc("2026-10-05T10:00"), 50m)
     if each(false, true) { scene.close(cask) }
     before = scene.october(cask).body
     expect scene.charged() == [30, 0, 30]
@@ -151,7 +146,7 @@ test "forecasts and warnings follow a correction" {
     Scene { mia, sam, acme, bolt, .. } = scene
     shop = add_ticket(mia, "Shop", [acme])
     _ = mia.patch("/tickets/{shop}", `{"estimate_minutes":540}`)
-    _ = log_work(sam, shop, "01-04T09:00", 480)
+    _ = log_work(sam, shop, utc("2027-01-04T09:00"), 480m)
     expect mia.get("/warnings").text_at("items.0.outlook") == "near_retainer"
 
     _ = mia.patch("/tickets/{shop}", ticket_body("Shop", [acme, bolt]))
@@ -217,8 +212,8 @@ test "the rest of a ticket can be corrected, if each closed month keeps its part
 test "reordering the clients is refused just if it moves a closed month's odd second" {
   with_fix(scene => {
     Scene { acme, bolt, fix, .. } = scene
-    (end, status) = each(("10-06T10:00:01", 409), ("10-06T10:00:02", 200))
-    scene.work_on(fix, "10-06T10:00:00", end)
+    (length, status) = each((1s, 409), (2s, 200))
+    _ = add_timer(scene.sam, fix, utc("2026-10-06T10:00"), length)
     _ = scene.share([(acme, 1), (bolt, 1)])
     scene.close(acme)
     expect scene.share([(bolt, 1), (acme, 1)]).status() == status
@@ -229,9 +224,9 @@ test "a closed month only matters if the ticket has work in it, by that client's
   with_fix(scene => {
     Scene { mia, acme, .. } = scene
     kobe = add_client(mia, "Kobe", `{"retainer_minutes":600}`, "Asia/Tokyo")
-    (from, status) = each(("10-31T14:59:59", 409), ("10-31T15:00:00", 200))
+    (from, status) = each((utc("2026-10-31T14:59:59"), 409), (utc("2026-10-31T15:00"), 200))
     logo = add_ticket(mia, "Logo", [acme])
-    scene.work_on(logo, from, "10-31T16:00:00")
+    _ = add_timer(scene.sam, logo, from, utc("2026-10-31T16:00") - from)
     scene.close(kobe)
     expect mia.patch("/tickets/{logo}", ticket_body("Logo", [kobe])).status() == status
   })
@@ -241,11 +236,11 @@ test "a closed month only matters if the ticket has work in it, by that client's
 test "a running timer can't be taken into a closed month, even one that would get none of it" {
   with_fix(scene => {
     Scene { mia, sam, acme, bolt, fix, .. } = scene
-    set_clock("2027-01-31T23:59:59Z")
+    set_clock(utc("2027-01-31T23:59:59"))
     timer = start_timer(sam, fix)
     wait(10m)
     expect mia.post("/clients/{bolt}/statements/2027-01/close", "").status() == 204
-    if each(false, true) { set_clock("2027-01-31T23:00:00Z") }
+    if each(false, true) { set_clock(utc("2027-01-31T23:00")) }
 
     body = ticket_body("Fix", each([acme, bolt], [bolt, acme]))
     expect is_conflict(mia.patch(scene.path(), body), "month_closed")
@@ -256,7 +251,7 @@ test "a running timer can't be taken into a closed month, even one that would ge
 test "a rush flag reprices open months, and leaves closed ones as they were" {
   with_fix(scene => {
     Scene { mia, sam, acme, fix, .. } = scene
-    _ = log_work(sam, fix, "01-04T10:00", 60)
+    _ = log_work(sam, fix, utc("2027-01-04T10:00"), 60m)
     scene.close(acme)
     closed = scene.october(acme).body
     expect mia.patch(scene.path(), `{"is_rush":true}`).status() == 200
@@ -269,7 +264,7 @@ test "credit follows the overage that a correction brings or takes away" {
   with_fix(scene => {
     Scene { mia, acme, cask, .. } = scene
     (logo, september) = (add_ticket(mia, "Logo", [cask]), "/clients/{cask}/statements/2026-09")
-    scene.work_on(logo, "09-07T10:00:00", "09-07T10:30:00")
+    _ = add_timer(scene.sam, logo, utc("2026-09-07T10:00"), 30m)
     _ = mia.post("{september}/close", "")
     _ = mia.post("{september}/write-offs", write_off_body(logo, 10))
 

@@ -1,6 +1,6 @@
 import tasks
 import server/scenarios
-import ./agency { log_in, set_clock, start_timer }
+import ./agency { add_timer, log_in, set_clock, start_timer, utc }
 import ./october { Acme, is_conflict, with_october }
 
 with scenarios
@@ -16,8 +16,8 @@ test "credit pays for later overage, earliest month first, and months then close
     expect acme.minutes("2026-10", figures) == [300, 0, 0, 300]
     expect acme.minutes("2026-11", figures) == [0, 80, 0, 0]
 
-    _ = acme.work(acme.shop, "2026-11-02", "00:00", "10:30")
-    _ = acme.work(acme.shop, "2026-12-01", "00:00", "12:00")
+    _ = add_timer(acme.sam, acme.shop, utc("2026-11-02T00:00"), 630m)
+    _ = add_timer(acme.sam, acme.shop, utc("2026-12-01T00:00"), 720m)
     expect acme.minutes("2026-11", figures) == [30, 80, 30, 0]
     expect acme.minutes("2026-12", figures) == [120, 50, 50, 70]
     expect is_conflict(acme.close("2026-12"), "earlier_month_open")
@@ -38,7 +38,7 @@ test "overage that's released after a close is due, and unused credit never expi
   with_october(acme => {
     _ = acme.close("2026-10")
     expect acme.write_off("2026-10", acme.shop, 500).int_at("credited_minutes") == 380
-    _ = acme.work(acme.shop, "2026-11-02", "00:00", "17:00")
+    _ = add_timer(acme.sam, acme.shop, utc("2026-11-02T00:00"), 1020m)
     expect acme.minutes("2026-11", "held {figures}") == [120, 300, 380, 300, 0]
 
     _ = acme.close("2026-11")
@@ -52,7 +52,7 @@ test "overage that's released after a close is due, and unused credit never expi
 
 test "a month from before the first credit has none, and can be closed at any time" {
   with_october(acme => {
-    _ = acme.work(acme.shop, "2026-11-02", "00:00", "10:30")
+    _ = add_timer(acme.sam, acme.shop, utc("2026-11-02T00:00"), 630m)
     _ = acme.close("2026-10")
 
     // This takes only held minutes, so there's no credit yet.
@@ -73,23 +73,23 @@ test "a close that would skip a month is first refused for the older reasons" {
     _ = acme.write_off("2026-10", acme.bug, 60)
     expect is_conflict(acme.close("2027-01"), "month_not_over")
 
-    set_clock("2026-12-31T12:00:00Z")
+    set_clock(utc("2026-12-31T12:00"))
     _ = start_timer(acme.sam, acme.bug)
-    set_clock("2027-01-08T13:00:00Z")
+    set_clock(utc("2027-01-08T13:00"))
     expect is_conflict(acme.close("2026-12"), "timer_running")
   })
 }
 
 test "credit changes no forecast, and isn't used twice even if the clock is set back" {
   with_october(acme => {
-    _ = acme.work(acme.shop, "2026-12-01", "00:00", "10:30")
-    _ = acme.work(acme.shop, "2027-01-04", "00:00", "12:00")
+    _ = add_timer(acme.sam, acme.shop, utc("2026-12-01T00:00"), 630m)
+    _ = add_timer(acme.sam, acme.shop, utc("2027-01-04T00:00"), 720m)
     _ = acme.close("2026-10")
     forecast = acme.mia.get("/clients/{acme.id}/forecast")
     _ = acme.write_off("2026-10", acme.bug, 180)
     expect acme.mia.get("/clients/{acme.id}/forecast").body == forecast.body
 
-    set_clock(each("2027-01-08T13:00:00Z", "2026-11-15T00:00:00Z", "2026-09-15T00:00:00Z"))
+    set_clock(utc(each("2027-01-08T13:00", "2026-11-15T00:00", "2026-09-15T00:00")))
     again = Acme { ..acme, ann: log_in("ann") }  // A session from the future isn't valid.
     expect again.minutes("2027-01", figures) == [120, 150, 120, 0]
     expect again.minutes("2027-02", figures) == [0, 30, 0, 0]

@@ -1,7 +1,7 @@
 import server/scenarios { TestClient }
 import ./agency {
-  add_account, add_client, add_ticket, hire, id_of, log_in, log_work, set_clock, set_role, sign_up,
-  with_agency, with_server,
+  add_account, add_client, add_ticket, add_timer, hire, id_of, log_in, log_work, set_clock,
+  set_role, sign_up, utc, with_agency, with_server,
 }
 import ./billing/contracts { Rounding }
 import ./billing/stakes { Share }
@@ -44,9 +44,9 @@ test "a forecast counts the client's share of what's left of each estimate" with
     upgrade = add_ticket(sam, "Upgrade", [acme.id, cast.bolt.id])
     _ = sam.patch("/tickets/{upgrade}", `{"estimate_minutes":180}`)
     _ = sam.patch("/tickets/{acme.ticket}", `{"estimate_minutes":5}`)
-    _ = log_work(sam, upgrade, "02-01T09:00", 60)
-    _ = log_work(sam, upgrade, "03-01T07:00", 60)
-    _ = log_work(sam, acme.ticket, "03-01T07:00", 60)
+    _ = log_work(sam, upgrade, utc("2027-02-01T09:00"), 60m)
+    _ = log_work(sam, upgrade, utc("2027-03-01T07:00"), 60m)
+    _ = log_work(sam, acme.ticket, utc("2027-03-01T07:00"), 60m)
 
     reply = sam.get("/clients/{acme.id}/forecast")
     expect reply.int_at("charged_minutes") == 22 + 45  // 15 and 30 minutes, after hours
@@ -61,7 +61,7 @@ test "written-off work leaves the projection, and still uses up its estimate" wi
     (cora, path) = (Acme { ..acme, id: account.id }, "/clients/{account.id}/forecast")
     figures = "charged written_off estimated projected"
     _ = mia.patch("/tickets/{account.ticket}", `{"estimate_minutes":540}`)
-    timer = cora.work(account.ticket, "2027-01-04", "09:00", "17:00")
+    timer = add_timer(acme.sam, account.ticket, utc("2027-01-04T09:00"), 480m)
     expect minutes_in(mia.get(path), figures) == [480, 0, 60, 540]
     expect mia.get("/warnings").text_at("items.0.outlook") == "near_retainer"
 
@@ -86,7 +86,7 @@ test "a warning comes before half-done jobs outrun the retainer, however they're
   )
 
   with_server(() => {
-    set_clock("2027-01-08T12:00:00Z")
+    set_clock(utc("2027-01-08T12:00"))
     mia = log_in("mia")
     acme = add_client(mia, "Acme", json.encode(Contract {
       retainer_minutes,
@@ -97,7 +97,8 @@ test "a warning comes before half-done jobs outrun the retainer, however they're
     for i in 0..jobs {
       ticket = add_ticket(mia, "Job {i}", [acme])
       set_estimate(mia, ticket, estimate)
-      expect log_work(hire(mia, "person{i}"), ticket, "01-04T10:00", worked).status() == 201
+      expect log_work(hire(mia, "person{i}"), ticket, utc("2027-01-04T10:00"), 1m * worked).status()
+        == 201
     }
 
     reply = mia.get("/clients/{acme}/forecast")
@@ -114,7 +115,7 @@ fn set_estimate(person: TestClient, ticket: Str, minutes: Int) {
 
 test "what's left joins the block this month to which it would add the most" with scenarios {
   with_server(() => {
-    set_clock("2027-02-08T12:00:00Z")
+    set_clock(utc("2027-02-08T12:00"))
     mia = log_in("mia")
     terms = Contract {
       retainer_minutes: 600,
@@ -128,8 +129,8 @@ test "what's left joins the block this month to which it would add the most" wit
     (day, estimate, estimated) = each(("02-01", 90, 60), ("02-01", 50, 0), ("01-04", 90, 0))
     set_estimate(mia, acme.ticket, estimate)
     timers = [
-      log_work(tia, acme.ticket, "{day}T10:00", 40),
-      log_work(sam, acme.ticket, "{day}T11:00", 10),
+      log_work(tia, acme.ticket, utc("2027-{day}T10:00"), 40m),
+      log_work(sam, acme.ticket, utc("2027-{day}T11:00"), 10m),
     ]
     path = "/clients/{acme.id}/forecast"
     expect minutes_in(mia.get(path), "charged estimated") == [0, estimated]
@@ -137,11 +138,11 @@ test "what's left joins the block this month to which it would add the most" wit
     // The block's time after hours keeps its rate.
     for timer in timers { _ = mia.delete("/timers/{timer.text_at("id")}") }
     set_estimate(mia, acme.ticket, 60)
-    _ = log_work(sam, acme.ticket, "02-01T08:30", 30)
+    _ = log_work(sam, acme.ticket, utc("2027-02-01T08:30"), 30m)
     expect minutes_in(mia.get(path), "charged estimated") == [0, 90]
 
     // Only a person's latest block counts.
-    _ = log_work(sam, acme.ticket, "02-02T10:00", 5)
+    _ = log_work(sam, acme.ticket, utc("2027-02-02T10:00"), 5m)
     set_estimate(mia, acme.ticket, 65)
     expect minutes_in(mia.get(path), "charged estimated") == [0, 0]
   })

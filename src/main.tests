@@ -5,16 +5,16 @@ import server/access_test { Customer }
 import server/request_search
 import server/scenarios { Reply }
 import ./agency {
-  add_account, add_client, Agency, add_ticket, contact_of, hire, id_of, log_in, log_work, past_work,
-  sign_up, start_timer, stop_timer, ticket_body, with_agency, with_server, write_off_body,
+  add_account, add_client, add_ticket, Agency, contact_of, hire, id_of, log_in, log_work, sign_up,
+  start_timer, stop_timer, ticket_body, timer_body, utc, with_agency, with_server, write_off_body,
 }
 
 fn log_hour(cast: Agency, i: Int) -> Reply {
   log_work(
     cast.sam.with_header("idempotency-key", "key-{i}"),
     cast.acme.ticket,
-    "02-0{i + 1}T09:00",
-    60,
+    utc("2027-02-0{i + 1}T09:00"),
+    60m,
   )
 }
 
@@ -72,8 +72,8 @@ fn set_up_customer(name: Str) -> Customer {
     add_client(mia, "{name}'s shop", terms),
   ]))
   _ = mia.put("{path}/contracts/2027-06", terms)
-  timer = log_work(worker, account.ticket, "02-01T09:00", 90).text_at("id")
-  _ = worker.put("/timers/{timer}", past_work(account.ticket, "02-01T09:00", 60))
+  timer = log_work(worker, account.ticket, utc("2027-02-01T09:00"), 90m).text_at("id")
+  _ = worker.put("/timers/{timer}", timer_body(account.ticket, utc("2027-02-01T09:00"), 60m))
   _ = stop_timer(worker, start_timer(worker, account.ticket))
   _ = start_timer(worker, account.ticket)
   _ = mia.post("{path}/statements/2027-01/close", "")

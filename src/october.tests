@@ -2,7 +2,9 @@
 // of 600 and a cap of 900. Its October has 1,020 minutes: 120 and 60 of Bug, and then 840 of Shop.
 import json
 import server/scenarios { Reply, TestClient }
-import ./agency { add_client, add_ticket, contact_of, hire, log_in, set_clock, with_server }
+import ./agency {
+  add_client, add_ticket, add_timer, contact_of, hire, log_in, set_clock, utc, with_server,
+}
 
 // Mia is the manager, Sam is on the staff, and Ann is Acme's contact.
 pub data Acme {
@@ -17,26 +19,19 @@ pub data Acme {
 
 pub fn with_october(scene: fn(Acme)) {
   with_server(() => {
-    set_clock("2027-01-08T12:00:00Z")
+    set_clock(utc("2027-01-08T12:00"))
     mia = log_in("mia")
     id = add_client(mia, "Acme", `{"retainer_minutes":600,"hard_cap_minutes":900}`)
     (bug, shop) = (add_ticket(mia, "Bug", [id]), add_ticket(mia, "Shop", [id]))
     var acme = Acme { mia, sam: hire(mia, "sam"), ann: contact_of(mia, id, "ann"), id, bug, shop }
     acme.timers = [
-      acme.work(bug, "2026-10-05", "09:00", "11:00"),
-      acme.work(bug, "2026-10-06", "09:00", "10:00"),
-      acme.work(shop, "2026-10-07", "00:00", "14:00"),
+      add_timer(acme.sam, bug, utc("2026-10-05T09:00"), 120m),
+      add_timer(acme.sam, bug, utc("2026-10-06T09:00"), 60m),
+      add_timer(acme.sam, shop, utc("2026-10-07T00:00"), 840m),
     ]
 
     scene(acme)
   })
-}
-
-// Returns the new timer's id.
-pub fn Acme.work(self, ticket: Str, day: Str, from: Str, to: Str) -> Text {
-  body =
-    json.object().put("ticket", ticket).put("from", "{day}T{from}:00Z").put("to", "{day}T{to}:00Z")
-  @sam.post("/timers", body.finish()).text_at("id")
 }
 
 pub fn Acme.path(self, month: Str) -> Text { "/clients/{@id}/statements/{month}" }

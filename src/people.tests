@@ -1,6 +1,6 @@
 import tasks
 import server/scenarios
-import ./agency { hire, id_of, log_in, set_role, sign_up, with_server }
+import ./agency { hire, log_in, set_role, sign_up, with_server }
 
 with scenarios
 

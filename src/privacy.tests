@@ -3,7 +3,7 @@
 import server/scenarios { anonymous, Reply }
 import server/two_worlds
 import ./agency {
-  add_account, add_ticket, id_of, log_work, new_agency, sign_up, start_timer, with_server,
+  add_account, add_ticket, id_of, log_work, new_agency, sign_up, start_timer, utc, with_server,
   write_off_body,
 }
 
@@ -38,12 +38,12 @@ test "a contact can't tell that another client exists, or has work, consent or a
     cast = new_agency()
     (mia, sam) = (cast.mia, cast.sam)
     cy = sign_up("cy")  // That a name is taken is no secret, but whose contact it is has to be.
-    _ = log_work(sam, cast.acme.ticket, "02-01T09:00", 20)
+    _ = log_work(sam, cast.acme.ticket, utc("2027-02-01T09:00"), 20m)
     cora = worlds.secretly(owner: mia, outsiders: [cast.ann, anonymous()], () => {
       account = add_account(mia, "Cora", `{"retainer_minutes":0,"hard_cap_minutes":0}`)
       path = "/clients/{account.id}"
       replies = [
-        log_work(sam, account.ticket, "02-01T09:20", 5),
+        log_work(sam, account.ticket, utc("2027-02-01T09:20"), 5m),
         mia.put("{path}/contracts/2027-04", `{"retainer_minutes":77,"hard_cap_minutes":null}`),
         mia.put("{path}/contacts/{id_of(cy)}", ""),
         cy.put("{path}/statements/2027-02/consent", `{"up_to_minutes":999}`),
@@ -57,8 +57,8 @@ test "a contact can't tell that another client exists, or has work, consent or a
       mia.get(path)
     })
 
-    _ = log_work(sam, cast.acme.ticket, "02-01T09:25", 240)
-    _ = log_work(sam, add_ticket(sam, "Logo", [cast.acme.id]), "03-01T08:00", 15)
+    _ = log_work(sam, cast.acme.ticket, utc("2027-02-01T09:25"), 240m)
+    _ = log_work(sam, add_ticket(sam, "Logo", [cast.acme.id]), utc("2027-03-01T08:00"), 15m)
     pry(edit worlds, cast, [cast.acme.id, cora.text_at("id")])
   })
 }
@@ -71,7 +71,7 @@ test "a contact can't tell who had the overlapping time, or the rest of a shared
     cora =
       add_account(cast.mia, "Cora", `{"retainer_minutes":5,"minimum_minutes":90}`, "Asia/Tokyo")
     fix = add_ticket(sam, "Upgrade", [acme.id])
-    _ = log_work(sam, acme.ticket, "02-01T09:00", 60)
+    _ = log_work(sam, acme.ticket, utc("2027-02-01T09:00"), 60m)
     _ = worlds.secretly_either(
       owner: cast.mia,
       outsiders: [cast.ann],
@@ -87,6 +87,6 @@ test "a contact can't tell who had the overlapping time, or the rest of a shared
 
 fn work_alongside(cast: agency.Agency, fix: Str, other: agency.Account) -> Reply {
   _ = cast.sam.patch("/tickets/{fix}", agency.ticket_body("Upgrade", [cast.acme.id, other.id]))
-  _ = log_work(cast.sam, fix, "02-02T09:00", 20)
-  log_work(cast.sam, other.ticket, "02-01T09:30", 60)
+  _ = log_work(cast.sam, fix, utc("2027-02-02T09:00"), 20m)
+  log_work(cast.sam, other.ticket, utc("2027-02-01T09:30"), 60m)
 }

@@ -1,10 +1,9 @@
 import tasks
-import time
 import server/scenarios { move_clock, Reply, TestClient, wait }
 import ./agency {
-  add_account, add_client, add_ticket, after_long_day_in_2031, contact_of, id_of, hire, log_in,
-  log_work, past_work, set_clock, set_role, sign_up, start_timer, stop_timer, with_agency,
-  with_server,
+  add_account, add_client, add_ticket, add_timer, after_long_day_in_2031, contact_of, hire, id_of,
+  log_in, log_work, set_clock, set_role, sign_up, start_timer, stop_timer, timer_body, utc,
+  with_agency, with_server,
 }
 import ./billing/stakes { Share }
 
@@ -24,11 +23,11 @@ test "a client sees how raw time became billed time, and nothing of other client
     (sam, acme, bolt) = (cast.sam, cast.acme, cast.bolt)
     upgrade = add_ticket(sam, "Upgrade", [acme.id, bolt.id])
     _ = sam.patch("/tickets/{upgrade}", `{"is_rush":true}`)
-    _ = log_work(sam, acme.ticket, "02-01T10:00", 20)
-    _ = log_work(sam, bolt.ticket, "02-01T10:10", 15)
-    _ = log_work(sam, acme.ticket, "02-01T10:25", 5)
-    _ = log_work(sam, upgrade, "02-01T14:00", 14)
-    _ = log_work(sam, acme.ticket, "02-01T16:45", 30)
+    _ = log_work(sam, acme.ticket, utc("2027-02-01T10:00"), 20m)
+    _ = log_work(sam, bolt.ticket, utc("2027-02-01T10:10"), 15m)
+    _ = log_work(sam, acme.ticket, utc("2027-02-01T10:25"), 5m)
+    _ = log_work(sam, upgrade, utc("2027-02-01T14:00"), 14m)
+    _ = log_work(sam, acme.ticket, utc("2027-02-01T16:45"), 30m)
 
     reply = cast.ann.get(february(acme.id))
     expect column(reply, "timer_seconds") == [1_500, 840, 1_800]
@@ -51,7 +50,7 @@ test "a short fix for many sites is divided in proportion, whenever it's done" {
     shares = clients.map(client => Share { client, sites: 900 })
     ticket =
       sam.post("/tickets", json.object().put("title", "Patch").put("shares", shares).finish())
-    _ = log_work(sam, ticket.text_at("id"), each("02-01T10:00", "02-01T10:15"), 15)
+    _ = log_work(sam, ticket.text_at("id"), utc(each("2027-02-01T10:00", "2027-02-01T10:15")), 15m)
     for client in clients {
       expect column(sam.get(february(client)), "worked_seconds") == [450]
     }
@@ -64,7 +63,7 @@ test "a shared fix is charged to the minute, except to a client who chose to hav
     (terms, minutes) = each((plain, 1), (`{"retainer_minutes":600,"shared_work":"rounded"}`, 15))
     clients =
       List.filled_by(20, i => add_client(mia, "Shop {i}", if i == 0 { terms } else { plain }))
-    _ = log_work(mia, add_ticket(mia, "Patch", clients), "01-04T10:00", 20)
+    _ = log_work(mia, add_ticket(mia, "Patch", clients), utc("2027-01-04T10:00"), 20m)
     for i, client in clients {
       expect mia.get("/clients/{client}/statements/2027-01").int_at("charged_minutes")
         == if i == 0 { minutes } else { 1 }
@@ -80,11 +79,8 @@ fn log_jobs(
   length: Duration,
   period: Duration,
 ) -> List<Text> {
-  first = time.parse("2026-10-05T10:00:00Z") else panic("that isn't a time")
   List.filled_by(count, i => {
-    from = first + period * i
-    body = json.object().put("ticket", ticket).put("from", from).put("to", from + length)
-    people[i % people.size].post("/timers", body.finish()).text_at("id")
+    add_timer(people[i % people.size], ticket, utc("2026-10-05T10:00") + period * i, length)
   })
 }
 
@@ -140,7 +136,7 @@ test "half a minute of a running total goes up, and a rounded contract has no su
 test "work is divided between months at the client's midnight" {
   with_agency(cast => {
     kobe = add_account(cast.mia, "Kobe", `{"retainer_minutes":600}`, "Asia/Tokyo")
-    _ = log_work(cast.sam, kobe.ticket, "02-28T14:45", 60)
+    _ = log_work(cast.sam, kobe.ticket, utc("2027-02-28T14:45"), 60m)
     expect cast.sam.get(february(kobe.id)).int_at("billed_minutes") == 15
     expect cast.sam.get(march(kobe.id)).int_at("billed_minutes") == 45
   })
@@ -183,7 +179,7 @@ fn up_to(minutes: Int) -> Text { json.object().put("up_to_minutes", minutes).fin
 test "work beyond the cap is held, and consent releases only what it names" {
   with_agency(cast => {
     (ann, path) = (cast.ann, february(cast.acme.id))
-    _ = log_work(cast.sam, cast.acme.ticket, "02-01T09:00", 240)
+    _ = log_work(cast.sam, cast.acme.ticket, utc("2027-02-01T09:00"), 240m)
     expect billed_and_held(ann.get(path)) == (180, 60)
 
     _ = ann.put("{march(cast.acme.id)}/consent", up_to(1_000))
@@ -192,7 +188,7 @@ test "work beyond the cap is held, and consent releases only what it names" {
     for _ in 0..2 { expect ann.put("{path}/consent", up_to(240)).status() == 200 }
     expect billed_and_held(ann.get(path)) == (240, 0)
 
-    _ = log_work(cast.sam, cast.acme.ticket, "02-02T09:00", 30)
+    _ = log_work(cast.sam, cast.acme.ticket, utc("2027-02-02T09:00"), 30m)
     expect column(ann.get(path), "held_minutes") == [0, 30]
     expect ann.put("{path}/consent", up_to(239)).text_at("error") == "already_given"
   })
@@ -229,20 +225,20 @@ test "a contact can take back a removed contact's consent for a future month" {
 test "a consent can be lowered until the client's own midnight" {
   with_server(() => {
     (zone, last_second, midnight) = each(
-      ("Pacific/Auckland", "2031-02-28T10:59:59Z", "2031-02-28T11:00:00Z"),
-      ("America/New_York", "2031-03-01T04:59:59Z", "2031-03-01T05:00:00Z"),
+      ("Pacific/Auckland", "2031-02-28T10:59:59", "2031-02-28T11:00"),
+      ("America/New_York", "2031-03-01T04:59:59", "2031-03-01T05:00"),
     )
 
-    set_clock("2031-02-28T10:00:00Z")
+    set_clock(utc("2031-02-28T10:00"))
     mia = log_in("mia")
     client = add_client(mia, "Acme", `{"retainer_minutes":600}`, zone)
     (ann, path) = (contact_of(mia, client, "ann"), "/clients/{client}/statements/2031-03/consent")
     expect ann.put(path, up_to(6_000)).status() == 200
 
-    set_clock(last_second)
+    set_clock(utc(last_second))
     expect ann.put(path, up_to(2_000)).status() == 200
 
-    set_clock(midnight)
+    set_clock(utc(midnight))
     late = ann.put(path, up_to(1_000))
     expect late.status() == 409 and late.text_at("error") == "already_given"
     expect ann.put(path, up_to(3_000)).status() == 200
@@ -267,7 +263,7 @@ fn close_month(manager: TestClient, path: Str) -> Reply { manager.post("{path}/c
 test "closing a month bills nothing that's held, and consent can still follow" {
   with_agency(cast => {
     (ann, path) = (cast.ann, february(cast.acme.id))
-    _ = log_work(cast.sam, cast.acme.ticket, "02-01T09:00", 240)
+    _ = log_work(cast.sam, cast.acme.ticket, utc("2027-02-01T09:00"), 240m)
     expect close_month(cast.sam, path).status() == 403
     open = ann.get(path)
     for _ in 0..2 { expect close_month(cast.mia, path).status() == 204 }
@@ -282,19 +278,21 @@ test "closing a month bills nothing that's held, and consent can still follow" {
 test "time in a closed month can't be changed, or assigned again to another client" {
   with_agency(cast => {
     (sam, acme, bolt) = (cast.sam, cast.acme, cast.bolt)
-    billed = log_work(sam, acme.ticket, "02-01T09:00", 60).text_at("id")
-    overlapping = log_work(sam, bolt.ticket, "02-01T09:00", 10).text_at("id")
+    billed = log_work(sam, acme.ticket, utc("2027-02-01T09:00"), 60m).text_at("id")
+    overlapping = log_work(sam, bolt.ticket, utc("2027-02-01T09:00"), 10m).text_at("id")
     _ = close_month(cast.mia, february(acme.id))
     closed = sam.get(february(acme.id))
 
-    expect log_work(sam, acme.ticket, "02-28T23:59", 60).status() == 409
-    expect log_work(sam, bolt.ticket, "02-01T09:59", 60).status() == 409
-    expect sam.put("/timers/{billed}", past_work(acme.ticket, "03-01T01:00", 60)).status() == 409
+    expect log_work(sam, acme.ticket, utc("2027-02-28T23:59"), 60m).status() == 409
+    expect log_work(sam, bolt.ticket, utc("2027-02-01T09:59"), 60m).status() == 409
+    expect sam.put("/timers/{billed}", timer_body(acme.ticket, utc("2027-03-01T01:00"), 60m))
+        .status()
+      == 409
     expect sam.delete("/timers/{overlapping}").status() == 409
 
-    expect log_work(sam, bolt.ticket, "02-01T10:00", 60).status() == 201
-    expect log_work(sam, acme.ticket, "01-31T23:00", 60).status() == 201
-    expect log_work(sam, acme.ticket, "03-01T00:00", 60).status() == 201
+    expect log_work(sam, bolt.ticket, utc("2027-02-01T10:00"), 60m).status() == 201
+    expect log_work(sam, acme.ticket, utc("2027-01-31T23:00"), 60m).status() == 201
+    expect log_work(sam, acme.ticket, utc("2027-03-01T00:00"), 60m).status() == 201
     expect sam.patch("/tickets/{acme.ticket}", `{"title":"Renamed"}`).status() == 200
     expect sam.get(february(acme.id)).body == closed.body
   })
@@ -306,7 +304,7 @@ test "a month can't be closed until it's over, and the timers that affect it hav
     expect close_month(cast.mia, path).text_at("error") == "month_not_over"
     forgotten = start_timer(cast.sam, each(cast.acme.ticket, cast.bolt.ticket)).text_at("id")
     wait(1h)
-    _ = log_work(cast.sam, cast.acme.ticket, "03-01T09:30", 15)
+    _ = log_work(cast.sam, cast.acme.ticket, utc("2027-03-01T09:30"), 15m)
     wait(24h * 31)
     mia = log_in("mia")
     expect close_month(mia, path).text_at("error") == "timer_running"
@@ -322,7 +320,7 @@ test "work that's logged as the month closes is either charged or refused" {
       if i == 0 {
         close_month(cast.mia, path)
       } else {
-        log_work(cast.sam, cast.acme.ticket, "02-01T09:00", 60)
+        log_work(cast.sam, cast.acme.ticket, utc("2027-02-01T09:00"), 60m)
       }
     }))
 
@@ -348,7 +346,7 @@ test "a statement shows who consented and who vouched for them, whatever happens
     (mia, path) = (cast.mia, february(cast.acme.id))
     ned = sign_up("ned")
     _ = set_role(mia, ned, "manager")
-    _ = log_work(cast.sam, cast.acme.ticket, "02-01T09:00", 300)
+    _ = log_work(cast.sam, cast.acme.ticket, utc("2027-02-01T09:00"), 300m)
 
     // Ned lifts the cap through a second account of his own, and then covers his tracks.
     puppet = contact_of(ned, cast.acme.id, "ned2")

@@ -2,7 +2,7 @@ import tasks
 import time
 import server/scenarios { hour, wait }
 import ./agency {
-  add_account, hire, id_of, log_work, past_work, start_timer, stop_timer, with_agency,
+  add_account, hire, id_of, log_work, start_timer, stop_timer, timer_body, utc, with_agency,
 }
 
 with scenarios
@@ -36,7 +36,8 @@ test "a timer that was forgotten for over a day has to be corrected" {
     timer = start_timer(sam, logo)
     wait(hour * 25)
     expect stop_timer(sam, timer).text_at("error") == "too_long"
-    expect sam.put("/timers/{timer.text_at("id")}", past_work(logo, "03-01T09:00", 60)).status()
+    expect sam.put("/timers/{timer.text_at("id")}", timer_body(logo, utc("2027-03-01T09:00"), 60m))
+        .status()
       == 200
     expect sam.get("/timers/running").int_at("items.size") == 0
   })
@@ -45,12 +46,12 @@ test "a timer that was forgotten for over a day has to be corrected" {
 test "work that can't have happened is refused" {
   with_agency(cast => {
     (sam, logo) = (cast.sam, cast.acme.ticket)
-    expect log_work(sam, logo, "03-01T09:00", 60).text_at("error") == "in_future"
-    expect log_work(sam, logo, "02-01T09:00", -5).text_at("error") == "out_of_order"
-    expect log_work(sam, logo, "02-01T09:00", 1_441).text_at("error") == "too_long"
-    expect log_work(sam, "nothing", "02-01T09:00", 5).text_at("error") == "unknown_ticket"
-    expect sam.post("/timers", past_work(logo, "02-01T09:00", 5).replace("2027", "1969")).status()
-      == 400
+    expect log_work(sam, logo, utc("2027-03-01T09:00"), 60m).text_at("error") == "in_future"
+    expect log_work(sam, logo, utc("2027-02-01T09:00"), 0s - 5m).text_at("error") == "out_of_order"
+    expect log_work(sam, logo, utc("2027-02-01T09:00"), 1_441m).text_at("error") == "too_long"
+    expect log_work(sam, "nothing", utc("2027-02-01T09:00"), 5m).text_at("error")
+      == "unknown_ticket"
+    expect log_work(sam, logo, utc("1969-02-01T09:00"), 5m).status() == 400
   })
 }
 
@@ -81,11 +82,9 @@ test "once a ticket has timers, staff can't change its clients or its rate" {
 
 test "work is refused if it's too early for any statement to show" {
   with_agency(cast => {
-    work = past_work(cast.acme.ticket, "01-01T09:00", 15).replace("2027", each("1970", "1971"))
-    expect cast.sam.post("/timers", work).status() == 400
-
-    first = past_work(cast.acme.ticket, "01-02T00:00", 15).replace("2027", "1971")
-    expect cast.sam.post("/timers", first).status() == 201
+    (sam, logo) = (cast.sam, cast.acme.ticket)
+    expect log_work(sam, logo, utc("{each(1970, 1971)}-01-01T09:00"), 15m).status() == 400
+    expect log_work(sam, logo, utc("1971-01-02T00:00"), 15m).status() == 201
     expect cast.ann.get("/clients/{cast.acme.id}/statements/1971-01")
         .int_at("lines.0.worked_seconds")
       == 900
@@ -100,8 +99,7 @@ test "work that's entered by hand during the pause doesn't break a restart" {
     wait(5m)
     stop = time.parse(stop_timer(sam, first).text_at("to")) else panic("that isn't a time")
     wait(50s)
-    call = json.object().put("ticket", cora.ticket).put("from", stop + 10s).put("to", stop + 40s)
-    expect sam.post("/timers", call.finish()).status() == 201
+    expect log_work(sam, cora.ticket, stop + 10s, 30s).status() == 201
     _ = start_timer(sam, cora.ticket)
     wait(5m)
     expect sam.get("/clients/{cora.id}/statements/2027-03").int_at("charged_minutes") == 15
@@ -117,11 +115,13 @@ test "a restart carries on from the stop, whatever is then written by hand aroun
     stop = time.parse(stopped) else panic("that isn't a time")
     wait(20s)
     if each(false, true) {
-      expect sam.put("/timers/{first.text_at("id")}", work_until(logo, stop)).status() == 200
+      expect sam.put("/timers/{first.text_at("id")}", timer_body(logo, stop - 5s, 5s)).status()
+        == 200
     }
 
     // Stopping an entry that has already ended doesn't make its end a stop.
-    entry = sam.post("/timers", work_until(logo, stop + 1s * each(-20, 0, 15)))
+    end = stop + 1s * each(-20, 0, 15)
+    entry = log_work(sam, logo, end - 5s, 5s)
     expect stop_timer(sam, entry).body == entry.body
     expect start_timer(sam, logo).text_at("from") == stopped
   })
@@ -135,7 +135,7 @@ test "another ticket's stop doesn't count, even if its timer is then moved to th
     other = start_timer(sam, cast.bolt.ticket)
     wait(10s)
     end = time.parse(stop_timer(sam, other).text_at("to")) else panic("that isn't a time")
-    expect sam.put("/timers/{other.text_at("id")}", work_until(logo, end)).status() == 200
+    expect sam.put("/timers/{other.text_at("id")}", timer_body(logo, end - 5s, 5s)).status() == 200
     expect start_timer(sam, logo).text_at("from") == stopped.text_at("to")
   })
 }
@@ -146,11 +146,7 @@ test "with no stop in the last minute, a start carries on from an end that was w
     first = start_timer(sam, logo)
     began = time.parse(first.text_at("from")) else panic("that isn't a time")
     wait(5m)
-    corrected = sam.put("/timers/{first.text_at("id")}", work_until(logo, began + 270s))
+    corrected = sam.put("/timers/{first.text_at("id")}", timer_body(logo, began + 265s, 5s))
     expect start_timer(sam, logo).text_at("from") == corrected.text_at("to")
   })
-}
-
-fn work_until(ticket: Str, to: Moment) -> Text {
-  json.object().put("ticket", ticket).put("from", to - 5s).put("to", to).finish()
 }

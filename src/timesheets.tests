@@ -1,14 +1,14 @@
 import server/scenarios { wait }
-import ./agency { add_ticket, hire, id_of, log_work, start_timer, with_agency }
+import ./agency { add_ticket, hire, id_of, log_work, start_timer, utc, with_agency }
 import ./model { Customer, Person, World }
 
 test "the time assigned to clients is the time worked, however the timers overlap" with scenarios {
   with_agency(cast => {
     (sam, acme, bolt) = (cast.sam, cast.acme, cast.bolt)
-    _ = log_work(sam, acme.ticket, "02-01T23:00", 120)
-    _ = log_work(sam, acme.ticket, "02-01T23:10", 20)
-    _ = log_work(sam, bolt.ticket, "02-01T23:30", 60)
-    _ = log_work(sam, add_ticket(sam, "Upgrade", [acme.id, bolt.id]), "02-02T00:00", 30)
+    _ = log_work(sam, acme.ticket, utc("2027-02-01T23:00"), 120m)
+    _ = log_work(sam, acme.ticket, utc("2027-02-01T23:10"), 20m)
+    _ = log_work(sam, bolt.ticket, utc("2027-02-01T23:30"), 60m)
+    _ = log_work(sam, add_ticket(sam, "Upgrade", [acme.id, bolt.id]), utc("2027-02-02T00:00"), 30m)
 
     path = "/people/{id_of(sam)}/timesheets/2027-02"
     sheet = sam.get(path)

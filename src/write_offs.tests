@@ -1,6 +1,6 @@
 import tasks
 import server/scenarios { wait }
-import ./agency { add_client, add_ticket, id_of, ticket_body, write_off_body }
+import ./agency { add_client, add_ticket, add_timer, id_of, ticket_body, utc, write_off_body }
 import ./october { is_conflict, minutes_in, with_october }
 
 with scenarios
@@ -40,7 +40,7 @@ test "a write-off of a shared fix is limited to the client's part, and leaves th
   with_october(acme => {
     bolt = add_client(acme.mia, "Bolt", `{"retainer_minutes":600}`)
     fix = add_ticket(acme.mia, "Fix", [acme.id, bolt])
-    _ = acme.work(fix, "2026-09-07", "10:00", "11:00")
+    _ = add_timer(acme.sam, fix, utc("2026-09-07T10:00"), 60m)
     before = acme.mia.get("/clients/{bolt}/statements/2026-09")
     expect before.int_at("billed_minutes") == 30
 
@@ -88,11 +88,11 @@ test "only what's charged is written off, and the excess waits for that ticket's
   with_october(acme => {
     _ = acme.write_off("2026-10", acme.bug, 180)
     _ = acme.sam.delete("/timers/{acme.timers[1]}")
-    _ = acme.work(acme.bug, "2026-11-02", "09:00", "10:00")
+    _ = add_timer(acme.sam, acme.bug, utc("2026-11-02T09:00"), 60m)
     expect acme.minutes("2026-10", "charged {parts}") == [960, 120, 600, 240, 0]
     expect acme.minutes("2026-11", "charged written_off") == [60, 0]
 
-    _ = acme.work(acme.bug, "2026-10-20", "09:00", "11:00")
+    _ = add_timer(acme.sam, acme.bug, utc("2026-10-20T09:00"), 120m)
     expect acme.minutes("2026-10", "charged {parts}") == [1_080, 180, 600, 300, 0]
   })
 }
@@ -127,7 +127,7 @@ test "only a manager withdraws a write-off, by its own client and month" {
     bolt = add_client(acme.mia, "Bolt", `{"retainer_minutes":600}`)
     _ = acme.sam.delete("/timers/{acme.timers[2]}")
     _ = acme.sam.patch("/tickets/{acme.shop}", ticket_body("Shop", [bolt]))
-    _ = acme.work(acme.shop, "2026-10-07", "09:00", "10:00")
+    _ = add_timer(acme.sam, acme.shop, utc("2026-10-07T09:00"), 60m)
     expect acme.sam.get("/clients/{bolt}/statements/2026-10").int_at("billed_minutes") == 60
     expect acme.mia.delete("/clients/{bolt}/{rest}").status() == 404
     expect acme.withdraw("2026-10", given).status() == 204
