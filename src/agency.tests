@@ -111,6 +111,14 @@ pub fn add_timer(person: TestClient, ticket: Str, from: Moment, length: Duration
   reply.text_at("id")
 }
 
+pub fn statement_path(client: Str, month: Str) -> Text { "/clients/{client}/statements/{month}" }
+
+pub fn close_month(person: TestClient, client: Str, month: Str) -> Reply {
+  person.post("{statement_path(client, month)}/close", "")
+}
+
+pub fn up_to(minutes: Int) -> Text { json.object().put("up_to_minutes", minutes).finish() }
+
 pub fn write_off_body(ticket: Str, minutes: Int, reason: Str = "Our mistake") -> Text {
   json.object().put("ticket", ticket).put("minutes", minutes).put("reason", reason).finish()
 }
@@ -123,5 +131,19 @@ pub fn after_long_day_in_2031(account: Account) -> Reply {
   set_clock(utc("2031-03-04T00:00"))
   mia = log_in("mia")
   _ = add_timer(mia, account.ticket, utc("2031-03-03T00:00"), 17h)
-  mia.get("/clients/{account.id}/statements/2031-03")
+  mia.get(statement_path(account.id, "2031-03"))
+}
+
+// The reply's figures, as in `minutes_in(reply, "billed held")`.
+pub fn minutes_in(reply: Reply, names: Str) -> List<Int> {
+  names.words().map(name => reply.int_at("{name}_minutes"))
+}
+
+// One field of each of a statement's lines.
+pub fn column(reply: Reply, field: Str) -> List<Int> {
+  List.filled_by(reply.int_at("lines.size"), i => reply.int_at("lines.{i}.{field}"))
+}
+
+pub fn is_conflict(reply: Reply, code: Str) -> Bool {
+  reply.status() == 409 and reply.text_at("error") == code
 }

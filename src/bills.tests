@@ -1,8 +1,8 @@
 // Compares the server with a slow model of write-offs and credit, which marks each minute. Unlike
 // the server, it saves a closed month's marks and edits them, and dates each credit as it's given.
 import server/scenarios { Reply }
-import ./agency { add_timer, utc }
-import ./october { Acme, is_conflict, minutes_in, with_october }
+import ./agency { add_timer, is_conflict, minutes_in, statement_path, utc }
+import ./october { Acme, with_october }
 
 table Period | text: Str {
   september  | "2026-09"
@@ -109,7 +109,7 @@ fn Model.play(edit self, acme: Acme, step: Step) {
     }
     :withdraw(choice) => if not book.given.is_empty() {
       at = Int(choice) % book.given.size
-      reply = acme.mia.delete("{acme.path(month)}/write-offs/{book.given[at].id}")
+      reply = acme.mia.delete("{statement_path(acme.id, month)}/write-offs/{book.given[at].id}")
       expect if is_open { reply.status() == 204 } else { is_conflict(reply, "month_closed") }
       if is_open { book.given[at].stands = false }
     }

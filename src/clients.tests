@@ -1,8 +1,8 @@
 import tasks
 import server/scenarios { anonymous, kill, start, TestClient, wait }
 import ./agency {
-  add_account, add_client, after_long_day_in_2031, contact_of, hire, id_of, log_in, set_role,
-  sign_up, with_server,
+  add_account, add_client, after_long_day_in_2031, contact_of, hire, id_of, log_in, minutes_in,
+  set_role, sign_up, statement_path, with_server,
 }
 
 with scenarios
@@ -90,7 +90,7 @@ fn amend(manager: TestClient, client: Str, month: Str, body: Str) -> scenarios.R
 }
 
 fn contract_in(person: TestClient, client: Str, month: Str) -> Contract {
-  shown = person.get("/clients/{client}/statements/{month}").json_at("contract")
+  shown = person.get(statement_path(client, month)).json_at("contract")
   json.decode<Contract>(shown) catch _ { panic("that isn't a contract") }
 }
 
@@ -109,8 +109,7 @@ test "work beyond the cap is still held after the retainer is amended" {
     amended = contract_in(mia, acme.id, "2031-03")
 
     march = after_long_day_in_2031(acme)
-    expect ["charged", "included", "overage", "held"].map(kind => march.int_at("{kind}_minutes"))
-      == [1_020, 700, 200, 120]
+    expect minutes_in(march, "charged included overage held") == [1_020, 700, 200, 120]
     expect amended == Contract { ..capped, retainer_minutes: 700 }
   })
 }

@@ -2,10 +2,10 @@ import json
 import tasks
 import server/scenarios { kill, Reply, start, TestClient, wait }
 import ./agency {
-  add_client, add_ticket, add_timer, contact_of, hire, id_of, log_in, log_work, set_clock,
-  start_timer, stop_timer, ticket_body, utc, with_server, write_off_body,
+  add_client, add_ticket, add_timer, close_month, contact_of, hire, id_of, is_conflict, log_in,
+  log_work, minutes_in, set_clock, start_timer, statement_path, stop_timer, ticket_body, utc,
+  with_server, write_off_body,
 }
-import ./october { is_conflict, minutes_in }
 
 with scenarios
 
@@ -34,9 +34,7 @@ fn Scene.share(self, sites: [(Text, Int)]) -> Reply {
   @mia.patch(@path(), json.object().put("shares", shares).finish())
 }
 
-fn october_of(client: Str) -> Text { "/clients/{client}/statements/2026-10" }
-
-fn Scene.october(self, client: Str) -> Reply { @mia.get(october_of(client)) }
+fn Scene.october(self, client: Str) -> Reply { @mia.get(statement_path(client, "2026-10")) }
 
 fn Scene.minutes(self, client: Str, names: Str) -> List<Int> { minutes_in(@october(client), names) }
 
@@ -45,9 +43,7 @@ fn Scene.charged(self) -> List<Int> {
   [@acme, @bolt, @cask].map(client => @october(client).int_at("charged_minutes"))
 }
 
-fn Scene.close(self, client: Str) {
-  expect @mia.post("{october_of(client)}/close", "").status() == 204
-}
+fn Scene.close(self, client: Str) { expect close_month(@mia, client, "2026-10").status() == 204 }
 
 test "a correction divides the work again, outlasts a restart, and can be undone" {
   with_fix(scene => {
@@ -114,7 +110,7 @@ test "a write-off stays with its client, while the ticket comes and goes" {
   with_fix(scene => {
     Scene { mia, acme, bolt, fix, .. } = scene
     figures = "charged written_off billed"
-    _ = mia.post("{october_of(acme)}/write-offs", write_off_body(fix, 45))
+    _ = mia.post("{statement_path(acme, "2026-10")}/write-offs", write_off_body(fix, 45))
     _ = scene.share([(acme, 1), (bolt, 1)])
     expect scene.minutes(acme, figures) == [25, 25, 0]
     expect scene.minutes(bolt, figures) == [25, 0, 25]
@@ -239,7 +235,7 @@ test "a running timer can't be taken into a closed month, even one that would ge
     set_clock(utc("2027-01-31T23:59:59"))
     timer = start_timer(sam, fix)
     wait(10m)
-    expect mia.post("/clients/{bolt}/statements/2027-01/close", "").status() == 204
+    expect close_month(mia, bolt, "2027-01").status() == 204
     if each(false, true) { set_clock(utc("2027-01-31T23:00")) }
 
     body = ticket_body("Fix", each([acme, bolt], [bolt, acme]))
@@ -256,16 +252,16 @@ test "a rush flag reprices open months, and leaves closed ones as they were" {
     closed = scene.october(acme).body
     expect mia.patch(scene.path(), `{"is_rush":true}`).status() == 200
     expect scene.october(acme).body == closed
-    expect mia.get("/clients/{acme}/statements/2027-01").int_at("charged_minutes") == 90
+    expect mia.get(statement_path(acme, "2027-01")).int_at("charged_minutes") == 90
   })
 }
 
 test "credit follows the overage that a correction brings or takes away" {
   with_fix(scene => {
     Scene { mia, acme, cask, .. } = scene
-    (logo, september) = (add_ticket(mia, "Logo", [cask]), "/clients/{cask}/statements/2026-09")
+    (logo, september) = (add_ticket(mia, "Logo", [cask]), statement_path(cask, "2026-09"))
     _ = add_timer(scene.sam, logo, utc("2026-09-07T10:00"), 30m)
-    _ = mia.post("{september}/close", "")
+    _ = close_month(mia, cask, "2026-09")
     _ = mia.post("{september}/write-offs", write_off_body(logo, 10))
 
     _ = scene.share([(cask, 1)])
@@ -277,9 +273,13 @@ test "credit follows the overage that a correction brings or takes away" {
 
 test "a correction that's sent as a month closes is either charged or refused" {
   with_fix(scene => {
-    closing = "{october_of(each(scene.acme, scene.bolt))}/close"
+    client = each(scene.acme, scene.bolt)
     replies = simulate(only: [], () => tasks.map_index(2, i => {
-      if i == 0 { scene.mia.post(closing, "") } else { scene.share([(scene.bolt, 1)]) }
+      if i == 0 {
+        close_month(scene.mia, client, "2026-10")
+      } else {
+        scene.share([(scene.bolt, 1)])
+      }
     }))
 
     expect replies[0].status() == 204

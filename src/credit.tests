@@ -1,7 +1,7 @@
 import tasks
 import server/scenarios
-import ./agency { add_timer, log_in, set_clock, start_timer, utc }
-import ./october { Acme, is_conflict, with_october }
+import ./agency { add_timer, is_conflict, log_in, set_clock, start_timer, utc }
+import ./october { Acme, with_october }
 
 with scenarios
 

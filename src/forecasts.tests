@@ -1,12 +1,12 @@
 import server/scenarios { TestClient }
 import ./agency {
-  add_account, add_client, add_ticket, add_timer, hire, id_of, log_in, log_work, set_clock,
-  set_role, sign_up, utc, with_agency, with_server,
+  add_account, add_client, add_ticket, add_timer, hire, id_of, log_in, log_work, minutes_in,
+  set_clock, set_role, sign_up, utc, with_agency, with_server,
 }
 import ./billing/contracts { Rounding }
 import ./billing/stakes { Share }
 import ./model { Customer, Job, Person, World }
-import ./october { Acme, minutes_in, with_october }
+import ./october { Acme, with_october }
 import ./state { Ticket, Timer }
 
 test "the account manager is warned by an estimate, before any work is done" with scenarios {

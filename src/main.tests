@@ -5,8 +5,9 @@ import server/access_test { Customer }
 import server/request_search
 import server/scenarios { Reply }
 import ./agency {
-  add_account, add_client, add_ticket, Agency, contact_of, hire, id_of, log_in, log_work, sign_up,
-  start_timer, stop_timer, ticket_body, timer_body, utc, with_agency, with_server, write_off_body,
+  add_account, add_client, add_ticket, Agency, close_month, contact_of, hire, id_of, log_in,
+  log_work, sign_up, start_timer, statement_path, stop_timer, ticket_body, timer_body, utc,
+  with_agency, with_server, write_off_body,
 }
 
 fn log_hour(cast: Agency, i: Int) -> Reply {
@@ -29,18 +30,19 @@ test "whatever fails, acknowledged work is kept and a retry doesn't save it twic
 
     expect tasks.map_index(3, i => log_hour(cast, i)).all(reply => reply.status() == 201)
     expect cast.sam.get(path).int_at("items.size") == 3
-    expect cast.ann.get("/clients/{cast.acme.id}/statements/2027-02").int_at("billed_minutes")
-      == 180
+    expect cast.ann.get(statement_path(cast.acme.id, "2027-02")).int_at("billed_minutes") == 180
   })
 }
 
 test "whatever fails, a month that was acknowledged as closed has all its lines" with scenarios {
   with_agency(cast => {
     for i in 0..2 { _ = log_hour(cast, i) }
-    path = "/clients/{cast.acme.id}/statements/2027-02"
+    path = statement_path(cast.acme.id, "2027-02")
     lines = cast.ann.get(path).json_at("lines")
-    reply = simulate(() => cast.mia.post("{path}/close", ""))
-    if reply.end is not :status(204) { expect cast.mia.post("{path}/close", "").status() == 204 }
+    reply = simulate(() => close_month(cast.mia, cast.acme.id, "2027-02"))
+    if reply.end is not :status(204) {
+      expect close_month(cast.mia, cast.acme.id, "2027-02").status() == 204
+    }
 
     // This would double the charges of an open month.
     expect cast.mia.patch("/tickets/{cast.acme.ticket}", `{"is_rush":true}`).status() == 200
@@ -76,12 +78,13 @@ fn set_up_customer(name: Str) -> Customer {
   _ = worker.put("/timers/{timer}", timer_body(account.ticket, utc("2027-02-01T09:00"), 60m))
   _ = stop_timer(worker, start_timer(worker, account.ticket))
   _ = start_timer(worker, account.ticket)
-  _ = mia.post("{path}/statements/2027-01/close", "")
+  _ = close_month(mia, account.id, "2027-01")
   _ = mia.patch("/tickets/{account.ticket}", `{"is_rush":true}`)
   _ = mia.get("/people/{id_of(worker)}/timesheets/2027-02")
-  _ = contact.get("{path}/statements/2027-02")
-  _ = contact.put("{path}/statements/2027-02/consent", `{"up_to_minutes":45}`)
-  write_offs = "{path}/statements/2027-02/write-offs"
+  statement = statement_path(account.id, "2027-02")
+  _ = contact.get(statement)
+  _ = contact.put("{statement}/consent", `{"up_to_minutes":45}`)
+  write_offs = "{statement}/write-offs"
   _ = mia.post(write_offs, write_off_body(account.ticket, 1, "{name}'s outage"))
   slip = mia.post(write_offs, write_off_body(account.ticket, 1, "{name}'s typo")).text_at("id")
   _ = mia.delete("{write_offs}/{slip}")

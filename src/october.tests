@@ -1,9 +1,9 @@
 // The scene that the tests of write-offs and credit share. It's 2027-01-08, and Acme has a retainer
 // of 600 and a cap of 900. Its October has 1,020 minutes: 120 and 60 of Bug, and then 840 of Shop.
-import json
 import server/scenarios { Reply, TestClient }
 import ./agency {
-  add_client, add_ticket, add_timer, contact_of, hire, log_in, set_clock, utc, with_server,
+  add_client, add_ticket, add_timer, close_month, contact_of, hire, log_in, minutes_in, set_clock,
+  statement_path, up_to, utc, with_server, write_off_body,
 }
 
 // Mia is the manager, Sam is on the staff, and Ann is Acme's contact.
@@ -34,34 +34,22 @@ pub fn with_october(scene: fn(Acme)) {
   })
 }
 
-pub fn Acme.path(self, month: Str) -> Text { "/clients/{@id}/statements/{month}" }
+pub fn Acme.statement(self, month: Str) -> Reply { @ann.get(statement_path(@id, month)) }
 
-pub fn Acme.statement(self, month: Str) -> Reply { @ann.get(@path(month)) }
-
-pub fn Acme.close(self, month: Str) -> Reply { @mia.post("{@path(month)}/close", "") }
+pub fn Acme.close(self, month: Str) -> Reply { close_month(@mia, @id, month) }
 
 pub fn Acme.consent(self, month: Str, minutes: Int) {
-  body = json.object().put("up_to_minutes", minutes).finish()
-  expect @ann.put("{@path(month)}/consent", body).status() == 200
+  expect @ann.put("{statement_path(@id, month)}/consent", up_to(minutes)).status() == 200
 }
 
 pub fn Acme.write_off(self, month: Str, ticket: Str, minutes: Int) -> Reply {
-  @mia.post("{@path(month)}/write-offs", agency.write_off_body(ticket, minutes))
+  @mia.post("{statement_path(@id, month)}/write-offs", write_off_body(ticket, minutes))
 }
 
 pub fn Acme.withdraw(self, month: Str, given: Reply) -> Reply {
-  @mia.delete("{@path(month)}/write-offs/{given.text_at("id")}")
-}
-
-// The reply's figures, as in `minutes_in(reply, "billed held")`.
-pub fn minutes_in(reply: Reply, names: Str) -> List<Int> {
-  names.words().map(name => reply.int_at("{name}_minutes"))
+  @mia.delete("{statement_path(@id, month)}/write-offs/{given.text_at("id")}")
 }
 
 pub fn Acme.minutes(self, month: Str, names: Str) -> List<Int> {
   minutes_in(@statement(month), names)
-}
-
-pub fn is_conflict(reply: Reply, code: Str) -> Bool {
-  reply.status() == 409 and reply.text_at("error") == code
 }

@@ -3,8 +3,8 @@
 import server/scenarios { anonymous, Reply }
 import server/two_worlds
 import ./agency {
-  add_account, add_ticket, id_of, log_work, new_agency, sign_up, start_timer, utc, with_server,
-  write_off_body,
+  add_account, add_ticket, close_month, id_of, log_work, new_agency, sign_up, start_timer,
+  statement_path, utc, with_server, write_off_body,
 }
 
 with scenarios
@@ -20,15 +20,15 @@ fn in_two_worlds(scene: concurrent fn(edit two_worlds.Worlds)) {
 // Adds the requests that two_worlds wouldn't find by itself.
 fn pry(edit worlds: two_worlds.Worlds, cast: agency.Agency, clients: [Text]) {
   (contact, write_off) = (cast.ann, write_off_body(cast.acme.ticket, 5))
-  given = cast.mia.post("/clients/{cast.acme.id}/statements/2027-02/write-offs", write_off)
+  given = cast.mia.post("{statement_path(cast.acme.id, "2027-02")}/write-offs", write_off)
   _ = contact.put("/me/password", `{"password":"a wrong one","new_password":"something longer"}`)
   worlds.also_get(["/clients?limit=1"])
   for client in clients {
     _ = contact.put("/clients/{client}/contracts/2027-04", `{"retainer_minutes":77}`)
-    write_offs = "/clients/{client}/statements/2027-02/write-offs"
+    write_offs = "{statement_path(client, "2027-02")}/write-offs"
     _ = contact.post(write_offs, write_off)
     _ = contact.delete("{write_offs}/{given.text_at("id")}")
-    worlds.also_get(["2027-02", "2027-03"].map(month => "/clients/{client}/statements/{month}"))
+    worlds.also_get(["2027-02", "2027-03"].map(month => statement_path(client, month)))
   }
 }
 
@@ -41,15 +41,15 @@ test "a contact can't tell that another client exists, or has work, consent or a
     _ = log_work(sam, cast.acme.ticket, utc("2027-02-01T09:00"), 20m)
     cora = worlds.secretly(owner: mia, outsiders: [cast.ann, anonymous()], () => {
       account = add_account(mia, "Cora", `{"retainer_minutes":0,"hard_cap_minutes":0}`)
-      path = "/clients/{account.id}"
+      (path, statement) = ("/clients/{account.id}", statement_path(account.id, "2027-02"))
       replies = [
         log_work(sam, account.ticket, utc("2027-02-01T09:20"), 5m),
         mia.put("{path}/contracts/2027-04", `{"retainer_minutes":77,"hard_cap_minutes":null}`),
         mia.put("{path}/contacts/{id_of(cy)}", ""),
-        cy.put("{path}/statements/2027-02/consent", `{"up_to_minutes":999}`),
-        mia.post("{path}/statements/2027-02/write-offs", write_off_body(account.ticket, 5)),
-        mia.post("{path}/statements/2027-02/close", ""),
-        mia.post("{path}/statements/2027-02/write-offs", write_off_body(account.ticket, 5)),
+        cy.put("{statement}/consent", `{"up_to_minutes":999}`),
+        mia.post("{statement}/write-offs", write_off_body(account.ticket, 5)),
+        close_month(mia, account.id, "2027-02"),
+        mia.post("{statement}/write-offs", write_off_body(account.ticket, 5)),
         start_timer(sam, account.ticket),
       ]
 
@@ -78,7 +78,7 @@ test "a contact can't tell who had the overlapping time, or the rest of a shared
       () => work_alongside(cast, fix, cast.bolt),
       () => work_alongside(cast, fix, cora),
     )
-    reply = cast.ann.get("/clients/{acme.id}/statements/2027-02")
+    reply = cast.ann.get(statement_path(acme.id, "2027-02"))
     expect (reply.int_at("lines.0.overlap_seconds"), reply.int_at("lines.1.shared_seconds"))
       == (900, 600)
     pry(edit worlds, cast, [acme.id, cast.bolt.id, cora.id])

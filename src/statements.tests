@@ -1,22 +1,13 @@
 import tasks
 import server/scenarios { move_clock, Reply, TestClient, wait }
 import ./agency {
-  add_account, add_client, add_ticket, add_timer, after_long_day_in_2031, contact_of, hire, id_of,
-  log_in, log_work, set_clock, set_role, sign_up, start_timer, stop_timer, timer_body, utc,
-  with_agency, with_server,
+  add_account, add_client, add_ticket, add_timer, after_long_day_in_2031, close_month, column,
+  contact_of, hire, id_of, log_in, log_work, set_clock, set_role, sign_up, start_timer,
+  statement_path, stop_timer, timer_body, up_to, utc, with_agency, with_server,
 }
 import ./billing/stakes { Share }
 
 with scenarios
-
-fn february(client: Str) -> Text { "/clients/{client}/statements/2027-02" }
-
-fn march(client: Str) -> Text { "/clients/{client}/statements/2027-03" }
-
-// One field of each line.
-fn column(reply: Reply, field: Str) -> List<Int> {
-  List.filled_by(reply.int_at("lines.size"), i => reply.int_at("lines.{i}.{field}"))
-}
 
 test "a client sees how raw time became billed time, and nothing of other clients" {
   with_agency(cast => {
@@ -29,7 +20,7 @@ test "a client sees how raw time became billed time, and nothing of other client
     _ = log_work(sam, upgrade, utc("2027-02-01T14:00"), 14m)
     _ = log_work(sam, acme.ticket, utc("2027-02-01T16:45"), 30m)
 
-    reply = cast.ann.get(february(acme.id))
+    reply = cast.ann.get(statement_path(acme.id, "2027-02"))
     expect column(reply, "timer_seconds") == [1_500, 840, 1_800]
     expect column(reply, "overlap_seconds") == [300, 0, 0]
     expect column(reply, "shared_seconds") == [0, 420, 0]
@@ -39,8 +30,8 @@ test "a client sees how raw time became billed time, and nothing of other client
     expect reply.int_at("billed_minutes") == 97
     expect not reply.contains(bolt.id) and not reply.contains(bolt.ticket)
 
-    expect cast.ann.get(february(bolt.id)).status() == 404
-    expect column(sam.get(february(bolt.id)), "charged_minutes") == [12, 7]
+    expect cast.ann.get(statement_path(bolt.id, "2027-02")).status() == 404
+    expect column(sam.get(statement_path(bolt.id, "2027-02")), "charged_minutes") == [12, 7]
   })
 }
 
@@ -52,7 +43,7 @@ test "a short fix for many sites is divided in proportion, whenever it's done" {
       sam.post("/tickets", json.object().put("title", "Patch").put("shares", shares).finish())
     _ = log_work(sam, ticket.text_at("id"), utc(each("2027-02-01T10:00", "2027-02-01T10:15")), 15m)
     for client in clients {
-      expect column(sam.get(february(client)), "worked_seconds") == [450]
+      expect column(sam.get(statement_path(client, "2027-02")), "worked_seconds") == [450]
     }
   })
 }
@@ -65,7 +56,7 @@ test "a shared fix is charged to the minute, except to a client who chose to hav
       List.filled_by(20, i => add_client(mia, "Shop {i}", if i == 0 { terms } else { plain }))
     _ = log_work(mia, add_ticket(mia, "Patch", clients), utc("2027-01-04T10:00"), 20m)
     for i, client in clients {
-      expect mia.get("/clients/{client}/statements/2027-01").int_at("charged_minutes")
+      expect mia.get(statement_path(client, "2027-01")).int_at("charged_minutes")
         == if i == 0 { minutes } else { 1 }
     }
   })
@@ -84,8 +75,6 @@ fn log_jobs(
   })
 }
 
-fn october(client: Str) -> Text { "/clients/{client}/statements/2026-10" }
-
 fn sixty_clients(manager: TestClient) -> List<Text> {
   List.filled_by(60, i => add_client(manager, "Client {i}", `{"retainer_minutes":600}`))
 }
@@ -96,7 +85,7 @@ test "widely shared work isn't free" {
     clients = sixty_clients(mia)
     _ = log_jobs([mia], add_ticket(mia, "Patch", clients), 120, 25m, 2h)
     for client in clients {
-      expect mia.get(october(client)).int_at("charged_minutes") == 50
+      expect mia.get(statement_path(client, "2026-10")).int_at("charged_minutes") == 50
     }
   })
 }
@@ -107,17 +96,18 @@ test "a client's parts of one shared ticket add up over the month, whoever worke
     (clients, people) = (sixty_clients(mia), [hire(mia, "sam"), hire(mia, "tia")])
     timers = log_jobs(people, add_ticket(mia, "Patch", clients), 5, 25m, 24h)
     for client in clients {
-      reply = mia.get(october(client))
+      reply = mia.get(statement_path(client, "2026-10"))
       expect column(reply, "worked_seconds") == [25, 25, 25, 25, 25]
       expect column(reply, "rounded_minutes") == [0, 1, 0, 1, 0]
       expect column(reply, "charged_minutes") == [0, 1, 0, 1, 0]
     }
 
     expect mia.delete("/timers/{timers[0]}").status() == 204
-    expect column(mia.get(october(clients[0])), "charged_minutes") == [0, 1, 0, 1]
+    expect column(mia.get(statement_path(clients[0], "2026-10")), "charged_minutes") == [0, 1, 0, 1]
 
     _ = log_jobs(people, add_ticket(mia, "Other", clients), 1, 25m, 24h)
-    expect column(mia.get(october(clients[0])), "charged_minutes") == [0, 0, 1, 0, 1]
+    expect column(mia.get(statement_path(clients[0], "2026-10")), "charged_minutes")
+      == [0, 0, 1, 0, 1]
   })
 }
 
@@ -127,9 +117,9 @@ test "half a minute of a running total goes up, and a rounded contract has no su
     acme = add_client(mia, "Acme", `{"retainer_minutes":600}`)
     bolt = add_client(mia, "Bolt", `{"retainer_minutes":600,"shared_work":"rounded"}`)
     _ = log_jobs([mia], add_ticket(mia, "Fix", [acme, bolt]), 3, 3m, 24h)
-    expect column(mia.get(october(acme)), "worked_seconds") == [90, 90, 90]
-    expect column(mia.get(october(acme)), "charged_minutes") == [2, 1, 2]
-    expect column(mia.get(october(bolt)), "charged_minutes") == [15, 15, 15]
+    expect column(mia.get(statement_path(acme, "2026-10")), "worked_seconds") == [90, 90, 90]
+    expect column(mia.get(statement_path(acme, "2026-10")), "charged_minutes") == [2, 1, 2]
+    expect column(mia.get(statement_path(bolt, "2026-10")), "charged_minutes") == [15, 15, 15]
   })
 }
 
@@ -137,8 +127,8 @@ test "work is divided between months at the client's midnight" {
   with_agency(cast => {
     kobe = add_account(cast.mia, "Kobe", `{"retainer_minutes":600}`, "Asia/Tokyo")
     _ = log_work(cast.sam, kobe.ticket, utc("2027-02-28T14:45"), 60m)
-    expect cast.sam.get(february(kobe.id)).int_at("billed_minutes") == 15
-    expect cast.sam.get(march(kobe.id)).int_at("billed_minutes") == 45
+    expect cast.sam.get(statement_path(kobe.id, "2027-02")).int_at("billed_minutes") == 15
+    expect cast.sam.get(statement_path(kobe.id, "2027-03")).int_at("billed_minutes") == 45
   })
 }
 
@@ -147,7 +137,8 @@ test "an amendment applies from its month on" {
     path = "/clients/{cast.acme.id}"
     _ = cast.mia.put("{path}/contracts/2027-04", `{"retainer_minutes":4}`)
     _ = cast.mia.put("{path}/contracts/2027-06", `{"retainer_minutes":6}`)
-    replies = [3, 4, 5, 6, 7].map(month => cast.ann.get("{path}/statements/2027-0{month}"))
+    replies =
+      [3, 4, 5, 6, 7].map(month => cast.ann.get(statement_path(cast.acme.id, "2027-0{month}")))
     expect replies.map(reply => reply.int_at("contract.retainer_minutes")) == [120, 4, 4, 6, 6]
   })
 }
@@ -165,8 +156,8 @@ test "restarting a timer again and again raises nobody's charge" {
       if restarts { timer = start_timer(sam, acme.ticket) }
     }
 
-    expect column(sam.get(march(acme.id)), "charged_minutes") == [30]
-    expect column(sam.get(march(bolt.id)), "charged_minutes") == [30]
+    expect column(sam.get(statement_path(acme.id, "2027-03")), "charged_minutes") == [30]
+    expect column(sam.get(statement_path(bolt.id, "2027-03")), "charged_minutes") == [30]
   })
 }
 
@@ -174,15 +165,13 @@ fn billed_and_held(reply: Reply) -> (Int, Int) {
   (reply.int_at("billed_minutes"), reply.int_at("held_minutes"))
 }
 
-fn up_to(minutes: Int) -> Text { json.object().put("up_to_minutes", minutes).finish() }
-
 test "work beyond the cap is held, and consent releases only what it names" {
   with_agency(cast => {
-    (ann, path) = (cast.ann, february(cast.acme.id))
+    (ann, path) = (cast.ann, statement_path(cast.acme.id, "2027-02"))
     _ = log_work(cast.sam, cast.acme.ticket, utc("2027-02-01T09:00"), 240m)
     expect billed_and_held(ann.get(path)) == (180, 60)
 
-    _ = ann.put("{march(cast.acme.id)}/consent", up_to(1_000))
+    _ = ann.put("{statement_path(cast.acme.id, "2027-03")}/consent", up_to(1_000))
     expect billed_and_held(ann.get(path)) == (180, 60)
 
     for _ in 0..2 { expect ann.put("{path}/consent", up_to(240)).status() == 200 }
@@ -196,7 +185,7 @@ test "work beyond the cap is held, and consent releases only what it names" {
 
 test "neither the agency nor another client can consent" {
   with_agency(cast => {
-    (mia, path) = (cast.mia, "{february(cast.acme.id)}/consent")
+    (mia, path) = (cast.mia, "{statement_path(cast.acme.id, "2027-02")}/consent")
     _ = mia.put("/clients/{cast.acme.id}/contacts/{id_of(mia)}", "")
     callers = [mia, cast.sam, contact_of(mia, cast.bolt.id, "bob")]
     expect callers.map(each => each.put(path, up_to(500)).status()) == [403, 403, 404]
@@ -208,7 +197,7 @@ test "a contact can take back a removed contact's consent for a future month" {
     mia = log_in("mia")
     acme = add_account(mia, "Acme", `{"retainer_minutes":600,"hard_cap_minutes":900}`)
     (ann, bea) = (contact_of(mia, acme.id, "ann"), contact_of(mia, acme.id, "bea"))
-    path = "/clients/{acme.id}/statements/2031-03/consent"
+    path = "{statement_path(acme.id, "2031-03")}/consent"
     given = Record { up_to_minutes: 6_000, given_by: id_of(ann), vouched_by: id_of(mia) }
     lowered = Record { ..given, up_to_minutes: 0, given_by: id_of(bea) }
     expect ann.put(path, up_to(6_000)).status() == 200
@@ -232,7 +221,7 @@ test "a consent can be lowered until the client's own midnight" {
     set_clock(utc("2031-02-28T10:00"))
     mia = log_in("mia")
     client = add_client(mia, "Acme", `{"retainer_minutes":600}`, zone)
-    (ann, path) = (contact_of(mia, client, "ann"), "/clients/{client}/statements/2031-03/consent")
+    (ann, path) = (contact_of(mia, client, "ann"), "{statement_path(client, "2031-03")}/consent")
     expect ann.put(path, up_to(6_000)).status() == 200
 
     set_clock(utc(last_second))
@@ -247,7 +236,7 @@ test "a consent can be lowered until the client's own midnight" {
 
 test "contacts who lower a consent at the same time are all on record" {
   with_agency(cast => {
-    path = "/clients/{cast.acme.id}/statements/2031-03"
+    path = statement_path(cast.acme.id, "2031-03")
     others = ["bea", "cal"].map(name => contact_of(cast.mia, cast.acme.id, name))
     _ = cast.ann.put("{path}/consent", up_to(6_000))
     replies =
@@ -258,18 +247,19 @@ test "contacts who lower a consent at the same time are all on record" {
   })
 }
 
-fn close_month(manager: TestClient, path: Str) -> Reply { manager.post("{path}/close", "") }
-
 test "closing a month bills nothing that's held, and consent can still follow" {
   with_agency(cast => {
-    (ann, path) = (cast.ann, february(cast.acme.id))
+    (ann, path) = (cast.ann, statement_path(cast.acme.id, "2027-02"))
     _ = log_work(cast.sam, cast.acme.ticket, utc("2027-02-01T09:00"), 240m)
-    expect close_month(cast.sam, path).status() == 403
+    expect close_month(cast.sam, cast.acme.id, "2027-02").status() == 403
     open = ann.get(path)
-    for _ in 0..2 { expect close_month(cast.mia, path).status() == 204 }
+    for _ in 0..2 {
+      expect close_month(cast.mia, cast.acme.id, "2027-02").status() == 204
+    }
+
     expect ann.get(path).json_at("lines") == open.json_at("lines")
     expect ann.get(path).contains("closed_at") and billed_and_held(ann.get(path)) == (180, 60)
-    expect billed_and_held(ann.get(march(cast.acme.id))) == (0, 0)
+    expect billed_and_held(ann.get(statement_path(cast.acme.id, "2027-03"))) == (0, 0)
     _ = ann.put("{path}/consent", up_to(200))
     expect billed_and_held(ann.get(path)) == (200, 40)
   })
@@ -280,8 +270,8 @@ test "time in a closed month can't be changed, or assigned again to another clie
     (sam, acme, bolt) = (cast.sam, cast.acme, cast.bolt)
     billed = log_work(sam, acme.ticket, utc("2027-02-01T09:00"), 60m).text_at("id")
     overlapping = log_work(sam, bolt.ticket, utc("2027-02-01T09:00"), 10m).text_at("id")
-    _ = close_month(cast.mia, february(acme.id))
-    closed = sam.get(february(acme.id))
+    _ = close_month(cast.mia, acme.id, "2027-02")
+    closed = sam.get(statement_path(acme.id, "2027-02"))
 
     expect log_work(sam, acme.ticket, utc("2027-02-28T23:59"), 60m).status() == 409
     expect log_work(sam, bolt.ticket, utc("2027-02-01T09:59"), 60m).status() == 409
@@ -294,31 +284,30 @@ test "time in a closed month can't be changed, or assigned again to another clie
     expect log_work(sam, acme.ticket, utc("2027-01-31T23:00"), 60m).status() == 201
     expect log_work(sam, acme.ticket, utc("2027-03-01T00:00"), 60m).status() == 201
     expect sam.patch("/tickets/{acme.ticket}", `{"title":"Renamed"}`).status() == 200
-    expect sam.get(february(acme.id)).body == closed.body
+    expect sam.get(statement_path(acme.id, "2027-02")).body == closed.body
   })
 }
 
 test "a month can't be closed until it's over, and the timers that affect it have stopped" {
   with_agency(cast => {
-    path = march(cast.acme.id)
-    expect close_month(cast.mia, path).text_at("error") == "month_not_over"
+    expect close_month(cast.mia, cast.acme.id, "2027-03").text_at("error") == "month_not_over"
     forgotten = start_timer(cast.sam, each(cast.acme.ticket, cast.bolt.ticket)).text_at("id")
     wait(1h)
     _ = log_work(cast.sam, cast.acme.ticket, utc("2027-03-01T09:30"), 15m)
     wait(24h * 31)
     mia = log_in("mia")
-    expect close_month(mia, path).text_at("error") == "timer_running"
+    expect close_month(mia, cast.acme.id, "2027-03").text_at("error") == "timer_running"
     _ = mia.delete("/timers/{forgotten}")
-    expect close_month(mia, path).status() == 204
+    expect close_month(mia, cast.acme.id, "2027-03").status() == 204
   })
 }
 
 test "work that's logged as the month closes is either charged or refused" {
   with_agency(cast => {
-    path = february(cast.acme.id)
+    path = statement_path(cast.acme.id, "2027-02")
     replies = simulate(only: [], () => tasks.map_index(2, i => {
       if i == 0 {
-        close_month(cast.mia, path)
+        close_month(cast.mia, cast.acme.id, "2027-02")
       } else {
         log_work(cast.sam, cast.acme.ticket, utc("2027-02-01T09:00"), 60m)
       }
@@ -332,7 +321,7 @@ test "work that's logged as the month closes is either charged or refused" {
 
 test "a timer can't start in a closed month, even if the clock is set back" {
   with_agency(cast => {
-    _ = close_month(cast.mia, february(cast.acme.id))
+    _ = close_month(cast.mia, cast.acme.id, "2027-02")
     move_clock(0s - 10h)
     expect start_timer(cast.sam, cast.acme.ticket).status() == 409
     expect start_timer(cast.sam, cast.bolt.ticket).status() == 201
@@ -343,7 +332,7 @@ test "a timer can't start in a closed month, even if the clock is set back" {
 
 test "a statement shows who consented and who vouched for them, whatever happens later" {
   with_agency(cast => {
-    (mia, path) = (cast.mia, february(cast.acme.id))
+    (mia, path) = (cast.mia, statement_path(cast.acme.id, "2027-02"))
     ned = sign_up("ned")
     _ = set_role(mia, ned, "manager")
     _ = log_work(cast.sam, cast.acme.ticket, utc("2027-02-01T09:00"), 300m)
@@ -392,7 +381,7 @@ test "a statement lists each consent that was accepted, with who vouched for its
 ) {
   with_agency(cast => {
     (month, has_begun) = each(("2027-02", true), ("2027-04", false))
-    (mia, path) = (cast.mia, "/clients/{cast.acme.id}/statements/{month}")
+    (mia, path) = (cast.mia, statement_path(cast.acme.id, month))
     (managers, speakers) = ([mia, sign_up("ned")], [sign_up("bea"), sign_up("cal")])
     _ = set_role(mia, managers[1], "manager")
     contacts = speakers.map(speaker => "/clients/{cast.acme.id}/contacts/{id_of(speaker)}")

@@ -2,7 +2,8 @@ import tasks
 import time
 import server/scenarios { hour, wait }
 import ./agency {
-  add_account, hire, id_of, log_work, start_timer, stop_timer, timer_body, utc, with_agency,
+  add_account, hire, id_of, log_work, start_timer, statement_path, stop_timer, timer_body, utc,
+  with_agency,
 }
 
 with scenarios
@@ -85,8 +86,7 @@ test "work is refused if it's too early for any statement to show" {
     (sam, logo) = (cast.sam, cast.acme.ticket)
     expect log_work(sam, logo, utc("{each(1970, 1971)}-01-01T09:00"), 15m).status() == 400
     expect log_work(sam, logo, utc("1971-01-02T00:00"), 15m).status() == 201
-    expect cast.ann.get("/clients/{cast.acme.id}/statements/1971-01")
-        .int_at("lines.0.worked_seconds")
+    expect cast.ann.get(statement_path(cast.acme.id, "1971-01")).int_at("lines.0.worked_seconds")
       == 900
   })
 }
@@ -102,7 +102,7 @@ test "work that's entered by hand during the pause doesn't break a restart" {
     expect log_work(sam, cora.ticket, stop + 10s, 30s).status() == 201
     _ = start_timer(sam, cora.ticket)
     wait(5m)
-    expect sam.get("/clients/{cora.id}/statements/2027-03").int_at("charged_minutes") == 15
+    expect sam.get(statement_path(cora.id, "2027-03")).int_at("charged_minutes") == 15
   })
 }
 

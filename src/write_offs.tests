@@ -1,7 +1,10 @@
 import tasks
 import server/scenarios { wait }
-import ./agency { add_client, add_ticket, add_timer, id_of, ticket_body, utc, write_off_body }
-import ./october { is_conflict, minutes_in, with_october }
+import ./agency {
+  add_client, add_ticket, add_timer, id_of, is_conflict, minutes_in, statement_path, ticket_body,
+  utc, write_off_body,
+}
+import ./october { with_october }
 
 with scenarios
 
@@ -41,19 +44,19 @@ test "a write-off of a shared fix is limited to the client's part, and leaves th
     bolt = add_client(acme.mia, "Bolt", `{"retainer_minutes":600}`)
     fix = add_ticket(acme.mia, "Fix", [acme.id, bolt])
     _ = add_timer(acme.sam, fix, utc("2026-09-07T10:00"), 60m)
-    before = acme.mia.get("/clients/{bolt}/statements/2026-09")
+    before = acme.mia.get(statement_path(bolt, "2026-09"))
     expect before.int_at("billed_minutes") == 30
 
     expect is_conflict(acme.write_off("2026-09", fix, 31), "more_than_charged")
     expect acme.write_off("2026-09", fix, 30).status() == 201
     expect acme.minutes("2026-09", "billed") == [0]
-    expect acme.mia.get("/clients/{bolt}/statements/2026-09").body == before.body
+    expect acme.mia.get(statement_path(bolt, "2026-09")).body == before.body
   })
 }
 
 test "a write-off needs a manager, a good body and one of the client's own tickets" {
   with_october(acme => {
-    (mia, path) = (acme.mia, "{acme.path("2026-10")}/write-offs")
+    (mia, path) = (acme.mia, "{statement_path(acme.id, "2026-10")}/write-offs")
     body = write_off_body(acme.bug, 30, "é".repeat(100))
     expect [acme.sam, acme.ann].map(each => each.post(path, body).status()) == [403, 403]
     for minutes in [-1, 0, 10_000_001] {
@@ -65,7 +68,7 @@ test "a write-off needs a manager, a good body and one of the client's own ticke
     }
 
     for client in [add_client(mia, "Bolt", `{"retainer_minutes":600}`), "nobody"] {
-      expect mia.post("/clients/{client}/statements/2026-10/write-offs", body).status() == 404
+      expect mia.post("{statement_path(client, "2026-10")}/write-offs", body).status() == 404
     }
 
     expect acme.write_off("2026-10", "nothing", 30).status() == 404
@@ -119,8 +122,9 @@ test "a withdrawn write-off counts for nothing, and stays listed" {
 test "only a manager withdraws a write-off, by its own client and month" {
   with_october(acme => {
     given = acme.write_off("2026-10", acme.shop, 60)
-    rest = "statements/2026-10/write-offs/{given.text_at("id")}"
-    expect each(acme.sam, acme.ann).delete("/clients/{acme.id}/{rest}").status() == 403
+    id = given.text_at("id")
+    path = "{statement_path(acme.id, "2026-10")}/write-offs/{id}"
+    expect each(acme.sam, acme.ann).delete(path).status() == 403
     expect acme.withdraw("2026-11", given).status() == 404
 
     // The ticket goes to Bolt, and its write-off doesn't.
@@ -128,8 +132,8 @@ test "only a manager withdraws a write-off, by its own client and month" {
     _ = acme.sam.delete("/timers/{acme.timers[2]}")
     _ = acme.sam.patch("/tickets/{acme.shop}", ticket_body("Shop", [bolt]))
     _ = add_timer(acme.sam, acme.shop, utc("2026-10-07T09:00"), 60m)
-    expect acme.sam.get("/clients/{bolt}/statements/2026-10").int_at("billed_minutes") == 60
-    expect acme.mia.delete("/clients/{bolt}/{rest}").status() == 404
+    expect acme.sam.get(statement_path(bolt, "2026-10")).int_at("billed_minutes") == 60
+    expect acme.mia.delete("{statement_path(bolt, "2026-10")}/write-offs/{id}").status() == 404
     expect acme.withdraw("2026-10", given).status() == 204
   })
 }
