@@ -1,6 +1,9 @@
 import tasks
 import server/scenarios
-import ./agency { add_timer, is_conflict, log_in, set_clock, start_timer, utc }
+import ./agency {
+  add_account, add_timer, close_month, is_conflict, log_in, minutes_in, set_clock, start_timer,
+  statement_path, utc, with_server, write_off_body,
+}
 import ./october { Acme, with_october }
 
 with scenarios
@@ -31,6 +34,23 @@ test "credit pays for later overage, earliest month first, and months then close
     expect acme.close("2026-12").status() == 204
     expect acme.minutes("2026-12", figures) == [120, 110, 110, 10]
     expect acme.minutes("2027-01", figures) == [0, 0, 0, 0]
+  })
+}
+
+test "writing off included minutes earns credit after a close, and none before it" {
+  with_server(() => {
+    mia = log_in("mia")
+    acme = add_account(mia, "Acme", `{"retainer_minutes":600}`)
+    _ = add_timer(mia, acme.ticket, utc("2026-10-05T10:00"), 1h)
+
+    october = statement_path(acme.id, "2026-10")
+    before = mia.post("{october}/write-offs", write_off_body(acme.ticket, 20))
+    expect close_month(mia, acme.id, "2026-10").status() == 204
+    after = mia.post("{october}/write-offs", write_off_body(acme.ticket, 15))
+
+    expect [before, after].map(given => given.int_at("credited_minutes")) == [0, 15]
+    expect minutes_in(mia.get(october), "charged written_off included due") == [60, 20, 40, 0]
+    expect mia.get(statement_path(acme.id, "2026-11")).int_at("credit_available_minutes") == 15
   })
 }
 

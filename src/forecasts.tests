@@ -97,8 +97,7 @@ test "a warning comes before half-done jobs outrun the retainer, however they're
     for i in 0..jobs {
       ticket = add_ticket(mia, "Job {i}", [acme])
       set_estimate(mia, ticket, estimate)
-      expect log_work(hire(mia, "person{i}"), ticket, utc("2027-01-04T10:00"), 1m * worked).status()
-        == 201
+      _ = add_timer(hire(mia, "person{i}"), ticket, utc("2027-01-04T10:00"), 1m * worked)
     }
 
     reply = mia.get("/clients/{acme}/forecast")
@@ -148,6 +147,36 @@ test "what's left joins the block this month to which it would add the most" wit
   })
 }
 
+// README.md lists this among the limits.
+test "a forecast falls short if several people each finish part of one ticket" with scenarios {
+  with_server(() => {
+    set_clock(utc("2027-01-08T12:00"))
+    mia = log_in("mia")
+    terms = `{"retainer_minutes":600,"increment_minutes":60,"rounding":"down"}`
+    acme = add_account(mia, "Acme", terms)
+    people = List.filled_by(12, i => hire(mia, "person{i}"))
+    path = "/clients/{acme.id}/forecast"
+
+    set_estimate(mia, acme.ticket, 720)
+    expect minutes_in(mia.get(path), "charged estimated") == [0, 720]
+    expect mia.get(path).text_at("outlook") == "over_retainer"
+
+    for person in people {
+      _ = add_timer(person, acme.ticket, utc("2027-01-04T10:00"), 59m)
+    }
+
+    expect minutes_in(mia.get(path), "charged estimated") == [0, 60]
+    expect mia.get(path).text_at("outlook") == "on_track"
+
+    for person in people {
+      _ = add_timer(person, acme.ticket, utc("2027-01-04T10:59"), 1m)
+    }
+
+    expect minutes_in(mia.get(path), "charged estimated") == [720, 0]
+    expect mia.get(path).text_at("outlook") == "over_retainer"
+  })
+}
+
 type FewMinutes = Int where 0 <= it <= 180
 
 // Two people, who have no other job, have each done some of it, and one of them will do the rest.
@@ -167,7 +196,7 @@ test "finishing every estimate in office hours is charged no more than was proje
   drawn: Contract,
   jobs: [HalfDone; 3],
 ) {
-  // A shared ticket under `exact` may fall short by a minute, as NOTES.md says.
+  // A shared ticket under `exact` may fall short by a minute, as README.md's limits say.
   first_contract = Contract {
     ..drawn,
     shared_work: :rounded,
@@ -287,5 +316,29 @@ test "each warning reaches its account's manager, or else every manager" (situat
 
     _ = set_role(mia, managers[2], "staff")
     expect managers[..2].map(manager => warned_of(manager)) == expected
+  })
+}
+
+test "a manager with more clients than fit a page is warned of each one once" with scenarios {
+  with_server(() => {
+    mia = log_in("mia")
+    accounts = List.filled_by(201, i => add_account(mia, "Client {i}", `{"retainer_minutes":600}`))
+    for account in accounts { set_estimate(mia, account.ticket, 601) }
+
+    first = mia.get("/warnings?limit=200")
+    last = mia.get("/warnings?limit=200&cursor={first.text_at("next")}")
+    expect [first, last].map(page => page.int_at("items.size")) == [200, 1]
+    expect last.json_at("next") == "null"
+
+    var warned = List<Text>()
+    for page in [first, last] {
+      for i in 0..page.int_at("items.size") {
+        expect page.text_at("items.{i}.outlook") == "over_retainer"
+        expect page.int_at("items.{i}.projected_minutes") == 615
+        warned.push(page.text_at("items.{i}.client"))
+      }
+    }
+
+    expect warned.sorted() == accounts.map(account => account.id).sorted()
   })
 }

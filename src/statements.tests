@@ -2,8 +2,8 @@ import tasks
 import server/scenarios { move_clock, Reply, TestClient, wait }
 import ./agency {
   add_account, add_client, add_ticket, add_timer, after_long_day_in_2031, close_month, column,
-  contact_of, hire, id_of, log_in, log_work, set_clock, set_role, sign_up, start_timer,
-  statement_path, stop_timer, timer_body, up_to, utc, with_agency, with_server,
+  contact_of, hire, id_of, is_conflict, log_in, log_work, set_clock, set_role, sign_up, start_timer,
+  statement_path, stop_timer, timer_body, up_to, utc, with_agency, with_server, write_off_body,
 }
 import ./billing/stakes { Share }
 
@@ -120,6 +120,30 @@ test "half a minute of a running total goes up, and a rounded contract has no su
     expect column(mia.get(statement_path(acme, "2026-10")), "worked_seconds") == [90, 90, 90]
     expect column(mia.get(statement_path(acme, "2026-10")), "charged_minutes") == [2, 1, 2]
     expect column(mia.get(statement_path(bolt, "2026-10")), "charged_minutes") == [15, 15, 15]
+  })
+}
+
+test "a running total is rounded before its rate, and begins again each month" {
+  with_server(() => {
+    mia = log_in("mia")
+    acme = add_client(mia, "Acme", `{"retainer_minutes":600,"rush_percent":200}`)
+    bolt = add_client(mia, "Bolt", `{"retainer_minutes":600}`)
+    fix = add_ticket(mia, "Fix", [acme, bolt])
+    _ = mia.patch("/tickets/{fix}", `{"is_rush":true}`)
+    for day in ["10-05", "10-06", "10-07", "11-02"] {
+      _ = add_timer(mia, fix, utc("2026-{day}T10:00"), 3m)
+    }
+
+    october = statement_path(acme, "2026-10")
+    expect column(mia.get(october), "rounded_minutes") == [2, 1, 2]
+    expect column(mia.get(october), "charged_minutes") == [4, 2, 4]
+    expect column(mia.get(statement_path(bolt, "2026-10")), "charged_minutes") == [2, 1, 2]
+
+    november = mia.get(statement_path(acme, "2026-11"))
+    expect column(november, "rounded_minutes") == [2] and column(november, "charged_minutes") == [4]
+
+    expect mia.post("{october}/write-offs", write_off_body(fix, 5)).status() == 201
+    expect column(mia.get(october), "written_off_minutes") == [0, 1, 4]
   })
 }
 
@@ -285,6 +309,24 @@ test "time in a closed month can't be changed, or assigned again to another clie
     expect log_work(sam, acme.ticket, utc("2027-03-01T00:00"), 60m).status() == 201
     expect sam.patch("/tickets/{acme.ticket}", `{"title":"Renamed"}`).status() == 200
     expect sam.get(statement_path(acme.id, "2027-02")).body == closed.body
+  })
+}
+
+test "a closed month keeps its titles, and freezes the whole of a timer that crosses into it" {
+  with_server(() => {
+    mia = log_in("mia")
+    acme = add_client(mia, "Acme", `{"retainer_minutes":600}`)
+    (fix, from) = (add_ticket(mia, "Fix", [acme]), utc("2026-11-30T23:30"))
+    timer = add_timer(mia, fix, from, 10h)
+    expect close_month(mia, acme, "2026-11").status() == 204
+    expect is_conflict(mia.put("/timers/{timer}", timer_body(fix, from, 1h)), "conflict")
+    expect mia.patch("/tickets/{fix}", `{"title":"Patch"}`).status() == 200
+
+    for (month, title, charged) in [("2026-11", "Fix", 30), ("2026-12", "Patch", 570)] {
+      reply = mia.get(statement_path(acme, month))
+      expect reply.text_at("lines.0.title") == title
+      expect column(reply, "charged_minutes") == [charged]
+    }
   })
 }
 

@@ -1,8 +1,8 @@
 import tasks
 import server/scenarios { wait }
 import ./agency {
-  add_client, add_ticket, add_timer, id_of, is_conflict, minutes_in, statement_path, ticket_body,
-  utc, write_off_body,
+  add_account, add_client, add_ticket, add_timer, id_of, is_conflict, log_in, minutes_in,
+  statement_path, ticket_body, timer_body, utc, with_server, write_off_body,
 }
 import ./october { with_october }
 
@@ -97,6 +97,22 @@ test "only what's charged is written off, and the excess waits for that ticket's
 
     _ = add_timer(acme.sam, acme.bug, utc("2026-10-20T09:00"), 120m)
     expect acme.minutes("2026-10", "charged {parts}") == [1_080, 180, 600, 300, 0]
+  })
+}
+
+test "a write-off stays behind when its timer is moved to another ticket" {
+  with_server(() => {
+    mia = log_in("mia")
+    acme = add_account(mia, "Acme", `{"retainer_minutes":600}`)
+    (november, from) = (statement_path(acme.id, "2026-11"), utc("2026-11-02T10:00"))
+    timer = add_timer(mia, acme.ticket, from, 1h)
+    given = mia.post("{november}/write-offs", write_off_body(acme.ticket, 60))
+    other = add_ticket(mia, "Other", [acme.id])
+    expect mia.put("/timers/{timer}", timer_body(other, from, 1h)).status() == 200
+
+    reply = mia.get(november)
+    expect minutes_in(reply, "charged written_off billed") == [60, 0, 60]
+    expect reply.json_at("write_offs") == "[{given.body}]" and given.int_at("minutes") == 60
   })
 }
 
