@@ -40,12 +40,12 @@ spec fn has_same_time(
 ) -> Bool {
   every person: Text {
     every scrap in scraps_on(state, person, ticket, span.from, span.to, spans.last_second) {
-      part_of(scrap, was, client) == part_of(scrap, new, client)
+      part_of_scrap(scrap, was, client) == part_of_scrap(scrap, new, client)
     }
   }
 }
 
-spec fn part_of(scrap: Scrap, shares: [Share], client: Str) -> Int {
+spec fn part_of_scrap(scrap: Scrap, shares: [Share], client: Str) -> Int {
   at = shares.find_where(share => share.client == client) else return 0
   client_seconds(scrap, shares, at)
 }
@@ -53,8 +53,9 @@ spec fn part_of(scrap: Scrap, shares: [Share], client: Str) -> Int {
 // Those whose part may change. Leaving the rest out can spare reading years of closed months.
 fn affected_clients(was: [Share], new: [Share]) -> Set<Text> {
   claim every client: Text {
-    result.has(client)
-      or every scrap: Scrap { part_of(scrap, was, client) == part_of(scrap, new, client) }
+    result.has(client) or every scrap: Scrap {
+      part_of_scrap(scrap, was, client) == part_of_scrap(scrap, new, client)
+    }
   }
 
   Set.of((was + new).map(share => share.client).filter(client => {
@@ -126,7 +127,9 @@ fn keeps_parts_in(
 // Whether the client is in both lists, and gets as many seconds of each scrap by either.
 fn keeps_part(client: Str, scraps: [Scrap], was: [Share], new: [Share]) -> Bool {
   claim if result {
-    every scrap in scraps { part_of(scrap, was, client) == part_of(scrap, new, client) }
+    every scrap in scraps {
+      part_of_scrap(scrap, was, client) == part_of_scrap(scrap, new, client)
+    }
   }
 
   before = stakes.find(was, client)?.hand() else return false

@@ -157,7 +157,7 @@ fn work_for(state: State, client: Str, window: Span, now: Second) -> List<Work> 
   claim worklog.is_all_work(result, state, ticket_ids(state, client), window, now)
   claim every person: Text {
     every ticket: Text {
-      part_of_all(result, state, client, person, ticket)
+      part_of_all_work(result, state, client, person, ticket)
         == seconds_for_payer(state, person, Payer { client, ticket }, window.from, window.to, now)
     }
   }
@@ -166,7 +166,7 @@ fn work_for(state: State, client: Str, window: Span, now: Second) -> List<Work> 
   work = worklog.work_on(state, tickets, window, now)
   prove every person: Text {
     every ticket: Text {
-      part_of_all(work, state, client, person, ticket)
+      part_of_all_work(work, state, client, person, ticket)
         == seconds_for_payer(state, person, Payer { client, ticket }, window.from, window.to, now)
     }
   } by {
@@ -195,7 +195,7 @@ fn price_month(state: State, client: Str, month: Month, work: [Work]) -> List<Li
 
   claim every person: Text {
     every ticket: Text {
-      seconds_on(result, person, ticket) == part_of_all(work, state, client, person, ticket)
+      seconds_on(result, person, ticket) == part_of_all_work(work, state, client, person, ticket)
     }
   }
 
@@ -246,7 +246,7 @@ fn lines_by_work(
   claim every person: Text {
     every ticket: Text {
       result.sum(part => seconds_on(part, person, ticket))
-        == part_of_all(work, state, client, person, ticket)
+        == part_of_all_work(work, state, client, person, ticket)
     }
   }
 
@@ -310,7 +310,7 @@ fn price(work: Work, row: Ticket, client: Str, contract: Contract, office: [Span
     every ticket: Text {
       seconds_on(result, person, ticket)
         == if work.person == person and work.ticket == ticket {
-          part_of(work, row, client)
+          part_of_work(work, row, client)
         } else {
           0
         }
@@ -324,15 +324,15 @@ fn price(work: Work, row: Ticket, client: Str, contract: Contract, office: [Span
 }
 
 // The client's seconds of this work.
-spec fn part_of(work: Work, ticket: Ticket?, client: Str) -> Int {
+spec fn part_of_work(work: Work, ticket: Ticket?, client: Str) -> Int {
   shares = ticket?.shares else return 0
   at = shares.find_where(share => share.client == client) else return 0
   work.scraps.sum(scrap => client_seconds(scrap, shares, at))
 }
 
-spec fn part_of_all(work: [Work], state: State, client: Str, person: Str, ticket: Str) -> Int {
+spec fn part_of_all_work(work: [Work], state: State, client: Str, person: Str, ticket: Str) -> Int {
   work.sum(each => if each.person == person and each.ticket == ticket {
-    part_of(each, state.tickets.row(ticket), client)
+    part_of_work(each, state.tickets.row(ticket), client)
   } else {
     0
   })

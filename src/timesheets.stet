@@ -115,7 +115,7 @@ fn Timesheet.add_scrap(edit self, scrap: Scrap, shares: Shares) {
   claim @assigned() == (old self).assigned() + ticket_seconds(scrap)
   claim every client: Text {
     @seconds_of(client)
-      == (old self).seconds_of(client) + part_of(client, scrap, shares, shares.size)
+      == (old self).seconds_of(client) + part_added_so_far(client, scrap, shares, shares.size)
   }
 
   proof sharing.sharing_is_fair(scrap, shares, 0)
@@ -124,7 +124,8 @@ fn Timesheet.add_scrap(edit self, scrap: Scrap, shares: Shares) {
     invariant @assigned()
       == (old self).assigned() + range_list(0, at).sum(i => client_seconds(scrap, shares, i))
     invariant every client: Text {
-      @seconds_of(client) == (old self).seconds_of(client) + part_of(client, scrap, shares, at)
+      @seconds_of(client)
+        == (old self).seconds_of(client) + part_added_so_far(client, scrap, shares, at)
     }
 
     @seconds_by_client.get_or_insert(share.client, 0) += scrap.seconds_for(
@@ -134,7 +135,7 @@ fn Timesheet.add_scrap(edit self, scrap: Scrap, shares: Shares) {
 }
 
 // The client's part of the scrap, if they're among the first `count` shares.
-spec fn part_of(client: Str, scrap: Scrap, shares: Shares, count: Int) -> Int {
+spec fn part_added_so_far(client: Str, scrap: Scrap, shares: Shares, count: Int) -> Int {
   at = shares.find_where(share => share.client == client) else return 0
   if at < count { client_seconds(scrap, shares, at) } else { 0 }
 }

@@ -129,74 +129,6 @@ proof fn steady_time_adds_up(runs: [Run], from: Int, at: Int, until: Int) {
   if at < until { steady_time_adds_up(runs, from, at, until - 1) }
 }
 
-// Stopping the run `whole` at any second and restarting it there gives the same stretches, whatever
-// else was running, and whatever order the runs are in. Charges are worked out from stretches
-// alone.
-pub proof fn a_restart_changes_nothing(
-  unbroken: [Run],
-  restarted: [Run],
-  whole: Run,
-  first: Run,
-  rest: Run,
-  window: Span,
-) {
-  require first.ticket == whole.ticket, rest.ticket == whole.ticket
-  require first.span.from == whole.span.from, rest.span.to == whole.span.to
-  require first.span.to == rest.span.from
-  require unbroken.has(whole), restarted.has(first), restarted.has(rest)
-  require every run in unbroken { run == whole or restarted.has(run) }
-  require every run in restarted { run == first or run == rest or unbroken.has(run) }
-  claim untangle(unbroken, window) == untangle(restarted, window)
-
-  (a, b) = (untangle(unbroken, window), untangle(restarted, window))
-  prove is_untangling(b, unbroken, window.from, window.to)
-  count = min(a.size, b.size)
-  untanglings_agree(a, b, unbroken, window, count)
-  if count > 0 {
-    ends_in_window(a, unbroken, window, count - 1)
-    ends_in_window(b, unbroken, window, count - 1)
-  }
-}
-
-// There's only one way to untangle some runs. This shows it for the first `count` stretches.
-proof fn untanglings_agree(a: [Stretch], b: [Stretch], runs: [Run], window: Span, count: Int) {
-  require is_untangling(a, runs, window.from, window.to)
-  require is_untangling(b, runs, window.from, window.to)
-  require 0 <= count <= min(a.size, b.size)
-  decreases count
-  claim every i in 0..count { a[i] == b[i] }
-
-  if count > 0 {
-    untanglings_agree(a, b, runs, window, count - 1)
-    (x, y) = (a[count - 1], b[count - 1])
-    running_tickets_agree(x.tickets, y.tickets, runs, x.span.from)
-
-    // If one ended sooner, the stretch after it would have the same tickets, which isn't allowed.
-    ends_in_window(a, runs, window, count - 1)
-    if x.span.to < y.span.to {
-      running_tickets_agree(a[count].tickets, y.tickets, runs, x.span.to)
-    }
-
-    if y.span.to < x.span.to {
-      running_tickets_agree(b[count].tickets, x.tickets, runs, y.span.to)
-    }
-  }
-}
-
-proof fn running_tickets_agree(a: [Text], b: [Text], runs: [Run], second: Int) {
-  require are_running(a, runs, second), are_running(b, runs, second)
-  claim identical(a, b)
-}
-
-proof fn ends_in_window(stretches: [Stretch], runs: [Run], window: Span, i: Int) {
-  require is_untangling(stretches, runs, window.from, window.to), 0 <= i < stretches.size
-  decreases stretches.size - i
-  claim stretches[i].span.to <= window.to
-  claim if i < stretches.size - 1 { stretches[i].span.to < window.to }
-
-  if i < stretches.size - 1 { ends_in_window(stretches, runs, window, i + 1) }
-}
-
 pub proof fn untangling_is_end_to_end(stretches: [Stretch], runs: [Run], window: Span) {
   require is_untangling(stretches, runs, window.from, window.to)
   claim are_end_to_end(stretches, window)

@@ -14,7 +14,7 @@ proof fn work_has_the_payers_seconds(
   require worklog.is_all_work(work, state, tickets, window, now)
   require tickets.has(ticket)
     == (state.tickets.row(ticket) is some(row) and row.shares.any(share => share.client == client))
-  claim part_of_all(work, state, client, person, ticket)
+  claim part_of_all_work(work, state, client, person, ticket)
     == seconds_for_payer(state, person, Payer { client, ticket }, window.from, window.to, now)
 
   if state.tickets.row(ticket) is some(row)
@@ -36,7 +36,7 @@ proof fn work_has_the_payers_seconds(
       j == i or not (each.person == person and each.ticket == ticket)
     }
   } else {
-    prove part_of_all(work, state, client, person, ticket) == 0
+    prove part_of_all_work(work, state, client, person, ticket) == 0
   }
 }
 
