@@ -10,7 +10,7 @@ import ./amendments { Amendment }
 import ./billing/calendar { Month }
 import ./billing/contracts { Contract }
 import ./paging { Page, Paging }
-import ./state { Client, Contact, database, MonthKey, Name, State, ZoneName }
+import ./state { Client, Contact, database, month_key, MonthKey, Name, State, ZoneName }
 
 pub fn add_routes(edit router: http.Router<Text>) {
   // allow(mass-assignment): a manager sets every term of a contract
@@ -118,7 +118,7 @@ fn amend_contract(
     contract = patch.applied_to(state.contract(client, month))
     check_not_begun(row, month.first_day(), tx.now)
 
-    key: MonthKey = (client, month.first_day())
+    key = month_key(client, month)
     named = amendments.named_so_far(state.amendments.get(key)?.named else [], body.read())
     new = [(key.1, Amendment { contract, named })] + amended_after(state, key, contract)
     save_amendments(edit state.amendments, client, row, new, tx.now)

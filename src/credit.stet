@@ -7,11 +7,11 @@ import ./billing/calendar { Month }
 import ./billing/spans { Second }
 import ./bills
 import ./ledger
-import ./state { CreditUse, State }
+import ./state { CreditUse, month_key, State }
 
 // The credit that a month with this much overage has, and uses.
 pub fn use_in(state: State, client: Str, month: Month, overage: Size, now: Second) -> CreditUse {
-  if state.closings.get((client, month.first_day())) is some(closing) { return closing.credit }
+  if state.closings.get(month_key(client, month)) is some(closing) { return closing.credit }
   pay(overage, carried_to(state, client, month, now))
 }
 

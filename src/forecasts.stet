@@ -14,7 +14,7 @@ import ./billing/spans { Second, Span }
 import ./bills
 import ./ledger { Workload }
 import ./paging { Page, Paging }
-import ./state { Client, database, Line, State }
+import ./state { Client, database, Line, month_key, State }
 import ./worklog { Work }
 
 pub fn add_routes(edit router: http.Router<Text>) {
@@ -139,7 +139,7 @@ fn forecast(state: State, id: Str, workload: Workload, spent: Spent, now: Moment
 // Whether it's what `forecast_of` makes of the ledger's lines for the client's current month.
 spec fn Forecast.is_for(self, state: State, id: Str, spent: Spent, now: Moment) -> Bool {
   if @month != calendar.month_at(state.client(id).zone(), now) { return false }
-  if state.closed_lines.row((id, @month.first_day())) is some(saved) {
+  if state.closed_lines.row(month_key(id, @month)) is some(saved) {
     return self == forecast_of(state, id, @month, saved, spent)
   }
 

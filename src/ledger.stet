@@ -7,7 +7,7 @@ import ./billing/contracts { Contract }
 import ./billing/sharing { client_seconds }
 import ./billing/spans { Second, Span }
 import ./running_totals { rounded_on, worked_on }
-import ./state { Line, State, Ticket }
+import ./state { Line, month_key, State, Ticket }
 import ./worklog { Work }
 import ./worktime { Payer, seconds_for_payer }
 
@@ -15,13 +15,13 @@ import ./worktime { Payer, seconds_for_payer }
 pub fn lines(state: State, client: Str, month: Month, now: Second) -> List<Line> {
   claim are_lines(result, state, client, month, now)
 
-  state.closed_lines.get((client, month.first_day())) else open_lines(state, client, month, now)
+  state.closed_lines.get(month_key(client, month)) else open_lines(state, client, month, now)
 }
 
 // A closed month shows what was saved, whatever has happened since. `lines` reads that from the
 // disk, so claims can't call it, and say this instead.
 pub spec fn are_lines(found: [Line], state: State, client: Str, month: Month, now: Second) -> Bool {
-  if state.closed_lines.row((client, month.first_day())) is some(saved) { return found == saved }
+  if state.closed_lines.row(month_key(client, month)) is some(saved) { return found == saved }
   open_lines(state, client, month, now) returns _ and found == open_lines(state, client, month, now)
 }
 
@@ -77,7 +77,7 @@ pub fn Workload.lines(self, state: State, client: Str, month: Month) -> List<Lin
     if @is_right(state, now) { agree_with_lines(result, state, client, month, now) }
   }
 
-  if state.closed_lines.get((client, month.first_day())) is some(saved) { return saved }
+  if state.closed_lines.get(month_key(client, month)) is some(saved) { return saved }
   tickets = ticket_ids(state, client)
   work = @work.filter(each => tickets.has(each.ticket))
   found = price_month(state, client, month, work)
@@ -109,7 +109,7 @@ pub spec fn agree_with_lines(
   month: Month,
   now: Second,
 ) -> Bool {
-  if state.closed_lines.row((client, month.first_day())) is some(saved) { return found == saved }
+  if state.closed_lines.row(month_key(client, month)) is some(saved) { return found == saved }
   if open_lines(state, client, month, now) returns own { found == own }
 }
 

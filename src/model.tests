@@ -8,7 +8,7 @@ import ./amendments
 import ./billing/charges { Charge }
 import ./billing/contracts { Contract, Rates }
 import ./billing/stakes { Share }
-import ./state { Client, Line, State, Ticket, Timer }
+import ./state { Client, Line, month_key, State, Ticket, Timer }
 
 pub const origin = 1_824_854_400
 const hour = 3_600
@@ -113,7 +113,7 @@ pub fn World.state(self) -> State {
     })
 
     if terms.amendment is some(contract) {
-      state.amendments.put((name, november.first_day()), amendments.of_every_term(contract))
+      state.amendments.put(month_key(name, november), amendments.of_every_term(contract))
     }
   }
 

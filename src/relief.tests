@@ -1,6 +1,6 @@
 import ./billing/contracts { Contract }
 import ./model { Customer, Entry, Instant, Terms, World }
-import ./state { Closing }
+import ./state { Closing, month_key }
 
 // This shows that real write-offs are accepted, and that the proof's calls return.
 test "a write-off of a shared fix harms nobody, whether its month is open or closed" {
@@ -10,7 +10,7 @@ test "a write-off of a shared fix harms nobody, whether its month is open or clo
   var state = World { entries: [entry], terms: [terms, terms, terms], now: start }.state()
 
   (at, is_closed) = (model.november.last_day().start_of_day(), each(false, true))
-  key = ("acme", model.october.first_day())
+  key = month_key("acme", model.october)
   if is_closed {
     span = calendar.span_of(state.client("acme").zone(), model.october)
     state.closed_lines.insert(key, ledger.lines(state, "acme", model.october, at.seconds()))

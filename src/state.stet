@@ -177,6 +177,13 @@ pub ClosingIndexes is store.Indexes<MonthKey, Closing> {
 // A client's id, and the first day of a month.
 pub type MonthKey = (Text, Date)
 
+pub fn month_key(client: Str, month: Month) -> MonthKey {
+  // Other claims look rows up by this too, so they wouldn't notice a slip here.
+  claim result.0 == client and result.1 == month.first_day()
+
+  (client, month.first_day())
+}
+
 pub data State {
   clients: store.Table<Text, Client> = store.Table(),
   amendments: store.Table<MonthKey, Amendment> = store.Table(),
@@ -355,11 +362,11 @@ pub proof fn contracts_agree(a: State, b: State, client: Str, month: Month) {
 }
 
 pub fn State.consented(self, client: Str, month: Month) -> Minutes {
-  @consents.get((client, month.first_day()))?.up_to_minutes else 0
+  @consents.get(month_key(client, month))?.up_to_minutes else 0
 }
 
 pub fn State.write_offs_in(self, client: Str, month: Month) -> List<WriteOff> {
-  @write_offs.get((client, month.first_day())) else []
+  @write_offs.get(month_key(client, month)) else []
 }
 
 pub fn State.has_timers(self, ticket: Str) -> Bool {

@@ -14,7 +14,7 @@ import ./bills { Bill }
 import ./credit
 import ./ledger
 import ./state {
-  Closing, Consent, database, EarlierConsents, Line, MonthKey, restart_grace, State, WriteOff,
+  Closing, Consent, database, EarlierConsents, Line, month_key, restart_grace, State, WriteOff,
 }
 import ./worklog
 
@@ -101,12 +101,12 @@ fn statement_of(
   now: Second,
 ) -> Statement {
   claim result.month == month and state.is_contract_for(client, month, result.contract)
-  claim result.consent == state.consents.row((client, month.first_day()))
+  claim result.consent == state.consents.row(month_key(client, month))
 
   // Whatever the timers say, nothing beyond the cap is billed unless the client has consented to
   // it.
   claim if result.contract.hard_cap_minutes is some(cap) and result.billed_minutes > cap {
-    state.consents.row((client, month.first_day())) is some(given)
+    state.consents.row(month_key(client, month)) is some(given)
       and result.billed_minutes <= given.up_to_minutes
   }
 
@@ -127,7 +127,7 @@ fn statement_of(
   spec available = result.credit_available_minutes
   spec used = result.credit_used_minutes
   claim result.due_minutes == whole.overage_minutes - used
-  claim if state.closings.row((client, month.first_day())) is some(closing) {
+  claim if state.closings.row(month_key(client, month)) is some(closing) {
     available == closing.credit.available and used == closing.credit.used
   } else {
     available == credit.carried_to(state, client, month, now)
@@ -154,9 +154,9 @@ fn statement_of(
 
   Statement {
     month,
-    closed_at: state.closings.get((client, month.first_day()))?.closed_at,
+    closed_at: state.closings.get(month_key(client, month))?.closed_at,
     contract: state.contract(client, month),
-    consent: state.consents.get((client, month.first_day())),
+    consent: state.consents.get(month_key(client, month)),
     write_offs: state.write_offs_in(client, month),
     charged_minutes: lines.sum(line => line.charge.charged_minutes),
     written_off_minutes: written_off.sum(),
@@ -222,7 +222,7 @@ fn give_consent(
       fail error.forbidden("only the client can consent", code: "not_a_contact")
     }
 
-    key: MonthKey = (client, month.first_day())
+    key = month_key(client, month)
     vouched_by = state.contacts.get((client, tx.user_id))?.added_by
     var consent = Consent {
       up_to_minutes: new.up_to_minutes,
@@ -253,7 +253,7 @@ fn give_consent(
 fn close(manager: Manager, request: Request, client: Str, month: Month) -> Response {
   database.write(request, manager.caller, (state, tx) => {
     span = calendar.span_of(access.client(state, manager.caller, client).zone(), month)
-    key: MonthKey = (client, month.first_day())
+    key = month_key(client, month)
     if state.closings.has(key) { return http.empty(204) }
 
     // Until then, a restart could reach back into the month.

@@ -6,7 +6,7 @@ import ./billing/spans { Second }
 import ./billing/stakes { Share }
 import ./ledger
 import ./model { Customer, Job, World }
-import ./state { Closing, Line, MonthKey }
+import ./state { Closing, Line, month_key }
 
 const terms = `{"retainer_minutes":600}`
 
@@ -58,7 +58,7 @@ fn Slip.apply(self, edit state: State, now: Second) {
   for period in @closed {
     (client, month) = (period.customer.name, period.month())
     span = calendar.span_of(state.client(client).zone(), month)
-    key: MonthKey = (client, month.first_day())
+    key = month_key(client, month)
     state.closed_lines.put(key, period.lines(state, now))
     state.closings.put(key, Closing { span, closed_by: "mia", closed_at: Moment.epoch() })
   }

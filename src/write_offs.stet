@@ -7,7 +7,7 @@ import ./access { Manager }
 import ./billing/calendar { Month }
 import ./bills { Bill }
 import ./ledger
-import ./state { database, MonthKey, Name, State, WriteOff, WriteOffMinutes, WriteOffs }
+import ./state { database, month_key, Name, State, WriteOff, WriteOffMinutes, WriteOffs }
 
 pub fn add_routes(edit router: http.Router<Text>) {
   // This prices a whole month inside its change, as closing one does.
@@ -55,12 +55,12 @@ pub fn save(
   }
 
   // A ticket's held minutes are its last ones, so `bills.spread` takes just those.
-  is_closed = state.closings.has((client, month.first_day()))
+  is_closed = state.closings.has(month_key(client, month))
   credited_minutes = if is_closed { max(minutes - bill.held_for(ticket), 0) } else { 0 }
   write_off = WriteOff { id, ticket, minutes, reason, given_by, given_at: now, credited_minutes }
   all = WriteOffs.of(earlier + [write_off])
     else fail error.conflict("a month may have 1,000 write-offs", code: "too_many")
-  state.write_offs.put((client, month.first_day()), all)
+  state.write_offs.put(month_key(client, month), all)
   write_off
 }
 
@@ -84,7 +84,7 @@ fn withdraw(
   write_off: Str,
 ) -> Response {
   database.write(request, manager.caller, (state, tx) => {
-    key: MonthKey = (client, month.first_day())
+    key = month_key(client, month)
     var all = state.write_offs_in(client, month)
     at = error.found(all.find_where(each => each.id == write_off))
     if state.closings.has(key) {

@@ -8,7 +8,7 @@ pub proof fn uses_agree(a: State, b: State, client: Str, month: Month, overage: 
   require use_in(b, client, month, overage, now) returns _
   claim use_in(a, client, month, overage, now) == use_in(b, client, month, overage, now)
 
-  if a.closings.row((client, month.first_day())) is none {
+  if a.closings.row(month_key(client, month)) is none {
     carries_no_less(a, b, client, month, now)
     carries_no_less(b, a, client, month, now)
   }

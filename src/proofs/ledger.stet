@@ -93,7 +93,7 @@ pub proof fn lines_agree(
   require are_lines(in_a, a, client, month, now), are_lines(in_b, b, client, month, now)
   claim in_a == in_b
 
-  if a.closed_lines.row((client, month.first_day())) is none {
+  if a.closed_lines.row(month_key(client, month)) is none {
     open_lines_agree(a, b, client, month, now)
   }
 }
