@@ -11,7 +11,7 @@ import ./worklog
 import ./worktime { scraps_on }
 
 // Whether giving the ticket these shares would move any of its time into or out of a closed month.
-// A running timer is taken to run forever, as in `State.touches_closed_month`.
+// A running timer is taken to run forever, as in `State.touches`.
 pub fn moves_closed_time(state: State, ticket: Str, new: [Share]) -> Bool {
   claim if not result and state.tickets.row(ticket) is some(row) {
     every client: Text {

@@ -373,14 +373,22 @@ pub fn State.has_timers(self, ticket: Str) -> Bool {
   @timers.all_by(it => it.ticket).under(ticket).count() > 0
 }
 
-// Whether the timer has a part in any closed month, by its own ticket or one that it overlaps.
-// A running one is taken to run forever, since it would grow into a month that the clock has been
-// set back past.
 pub fn State.touches_closed_month(self, timer: Timer) -> Bool {
+  @touches(timer, (client, span) => @is_closed_during(client, span))
+}
+
+pub fn State.touches_month(self, timer: Timer, client: Str, month: Span) -> Bool {
+  @touches(timer, (id, span) => id == client and span.overlap(month) is not none)
+}
+
+// Whether the timer has a part in any client's time that `matters`, by its own ticket or one that
+// it overlaps. A running one is taken to run forever, since it would grow into a month that the
+// clock has been set back past.
+fn State.touches(self, timer: Timer, matters: fn(Str, Span) -> Bool) -> Bool {
   span = timer.span(spans.last_second)
   (@timers_near(timer.person, span.from, span.to) + [timer]).any(other => {
     both = other.span(spans.last_second).overlap(span) else return false
-    @ticket(other.ticket).shares.any(share => @is_closed_during(share.client, both))
+    @ticket(other.ticket).shares.any(share => matters(share.client, both))
   })
 }
 

@@ -262,7 +262,16 @@ fn close(manager: Manager, request: Request, client: Str, month: Month) -> Respo
       fail error.conflict("the month isn't over", code: "month_not_over")
     }
 
-    skips = credit.would_skip(state, client, month)
+    // Closing would freeze it, so that it could never be stopped.
+    if state.running_timers().any(timer => state.touches_month(timer, client, span)) {
+      fail error.conflict("a timer from that month is still running", code: "timer_running")
+    }
+
+    // Otherwise this month could take credit that an open one is using.
+    if credit.would_skip(state, client, month) {
+      fail error.conflict("an earlier month has to be closed first", code: "earlier_month_open")
+    }
+
     bill = bills.bill(state, client, month, ledger.lines(state, client, month, now))
     paid = credit.use_at_close(state, client, month, bill.total.overage_minutes)
     state.closed_lines.insert(key, bill.lines)
@@ -272,14 +281,6 @@ fn close(manager: Manager, request: Request, client: Str, month: Month) -> Respo
       closed_at: tx.now,
       credit: paid,
     })
-
-    if state.running_timers().any(timer => state.touches_closed_month(timer)) {
-      fail error.conflict("a timer from that month is still running", code: "timer_running")
-    }
-
-    if skips {
-      fail error.conflict("an earlier month has to be closed first", code: "earlier_month_open")
-    }
 
     http.empty(204)
   })
