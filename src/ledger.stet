@@ -2,11 +2,11 @@
 part proofs/ledger
 
 import ./billing/calendar { Month }
-import ./billing/charges { is_priced_right, is_rated_right, Tariff }
+import ./billing/charges { is_rated_right, Tariff }
 import ./billing/contracts { Contract }
 import ./billing/sharing { client_seconds }
 import ./billing/spans { Second, Span }
-import ./running_totals { rounded_on, worked_on }
+import ./rounding { is_to_the_minute, rounded_on, worked_on }
 import ./state { Line, month_key, State, Ticket }
 import ./worklog { Work }
 import ./worktime { Payer, seconds_for_payer }
@@ -135,15 +135,14 @@ spec fn is_exact(state: State, ticket: Str, contract: Contract) -> Bool {
 }
 
 spec fn follows(line: Line, earlier: [Line], state: State, contract: Contract) -> Bool {
-  if not is_exact(state, line.ticket, contract) { return is_priced_alone(line, state, contract) }
-  line.charge.rounded_minutes == running_totals.minutes_due(line, earlier)
-    and state.tickets.row(line.ticket) is some(ticket)
-    and is_rated_right(line.charge, contract, ticket.is_rush)
+  line.charge.rounded_minutes
+      == rounding.minutes_due(line, earlier, contract, is_exact(state, line.ticket, contract))
+    and has_right_rates(line, state, contract)
 }
 
-spec fn is_priced_alone(line: Line, state: State, contract: Contract) -> Bool {
+spec fn has_right_rates(line: Line, state: State, contract: Contract) -> Bool {
   state.tickets.row(line.ticket) is some(ticket)
-    and is_priced_right(line.charge, contract, ticket.shares.size > 1, ticket.is_rush)
+    and is_rated_right(line.charge, contract, ticket.is_rush)
 }
 
 fn ticket_ids(state: State, client: Str) -> Set<Text> {
@@ -188,9 +187,7 @@ fn price_month(state: State, client: Str, month: Month, work: [Work]) -> List<Li
   claim every i, line in result { follows(line, result[..i], state, terms) }
   claim every i in 1..result.size { result[i - 1].charge.from <= result[i].charge.from }
   claim every ticket: Text {
-    if is_exact(state, ticket, terms) {
-      rounded_on(result, ticket) == (worked_on(result, ticket) + 30) / 60
-    }
+    if is_exact(state, ticket, terms) { is_to_the_minute(result, ticket) }
   }
 
   claim every person: Text {
@@ -201,16 +198,16 @@ fn price_month(state: State, client: Str, month: Month, work: [Work]) -> List<Li
 
   contract = state.contract(client, month)
   office = contract.office_hours.spans_in(state.client(client).zone(), month)
-  alone = merged(lines_by_work(state, client, contract, office, work))
+  unrounded = merged(lines_by_work(state, client, contract, office, work))
   exact = exact_tickets(state, contract, work)
 
-  spec was = alone
-  found = running_totals.round(alone, exact)
-  proof totals_follow_the_contract(was, found, exact, state, contract)
+  spec was = unrounded
+  found = rounding.round(unrounded, contract, exact)
+  proof rounding_follows_the_contract(was, found, exact, state, contract)
   found
 }
 
-// Those of the work's tickets that are shared, if the contract charges them to the minute.
+// Those of the work's tickets that are rounded by their running total.
 fn exact_tickets(state: State, contract: Contract, work: [Work]) -> List<Text> {
   claim result == work.map(each => each.ticket).filter(id => is_exact(state, id, contract))
   claim every each in work {
@@ -218,12 +215,11 @@ fn exact_tickets(state: State, contract: Contract, work: [Work]) -> List<Text> {
   }
 
   work.map(each => each.ticket).filter(id => {
-    contract.shared_work is :exact
-      and state.tickets.read(id, ticket => ticket.shares.size > 1) == true
+    state.tickets.read(id, ticket => contract.has_running_total(ticket.shares.size > 1)) == true
   })
 }
 
-// The lines for each person's work on each ticket, with each block rounded alone.
+// The unrounded lines for each person's work on each ticket.
 fn lines_by_work(
   state: State,
   client: Str,
@@ -234,12 +230,12 @@ fn lines_by_work(
   claim result.size == work.size
   claim every i, each in work {
     state.tickets.row(each.ticket) is some(row)
-      and result[i] == price(each, row, client, contract, office)
+      and result[i] == unrounded_lines(each, row, client, contract, office)
   }
 
   claim every part in result {
     every line in part {
-      is_priced_alone(line, state, contract) and work.any(each => each.ticket == line.ticket)
+      has_right_rates(line, state, contract) and work.any(each => each.ticket == line.ticket)
     }
   }
 
@@ -252,7 +248,7 @@ fn lines_by_work(
 
   // `State.ticket` would copy all of a ticket's shares each time.
   work.map(each => {
-    state.tickets.read(each.ticket, row => price(each, row, client, contract, office))
+    state.tickets.read(each.ticket, row => unrounded_lines(each, row, client, contract, office))
       else panic("no ticket is ever removed")
   })
 }
@@ -300,10 +296,15 @@ spec fn has_seconds_of(found: [Line], parts: [List<Line>]) -> Bool {
   }
 }
 
-fn price(work: Work, row: Ticket, client: Str, contract: Contract, office: [Span]) -> List<Line> {
+fn unrounded_lines(
+  work: Work,
+  row: Ticket,
+  client: Str,
+  contract: Contract,
+  office: [Span],
+) -> List<Line> {
   claim every line in result {
-    line.ticket == work.ticket
-      and is_priced_right(line.charge, contract, row.shares.size > 1, row.is_rush)
+    line.ticket == work.ticket and is_rated_right(line.charge, contract, row.is_rush)
   }
 
   claim every person: Text {
@@ -318,7 +319,7 @@ fn price(work: Work, row: Ticket, client: Str, contract: Contract, office: [Span
   }
 
   tariff = Tariff { contract, office, hand: row.stake_of(client).hand(), is_rush: row.is_rush }
-  tariff.charges(work.scraps).map(charge => {
+  tariff.unrounded_blocks(work.scraps).map(charge => {
     Line { ticket: work.ticket, title: row.title, person: work.person, charge }
   })
 }

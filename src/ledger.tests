@@ -2,7 +2,7 @@
 // second.
 import time { TimeOfDay, YearMonth }
 import ./billing/calendar { OfficeHours }
-import ./billing/contracts { Contract }
+import ./billing/contracts { Contract, SharedWork }
 import ./billing/stakes { Share }
 import ./model { World }
 import ./state { Client, Ticket, Timer }
@@ -155,6 +155,22 @@ test "every figure agrees with the model, across months, time zones and contract
     expect lines(world.state(), customer.name, month, model.origin + world.now.at())
       == world.lines(customer, month)
   }
+}
+
+test "exact shared work has no increment and no minimum" {
+  (job, seconds, shared_work, minimum_minutes, rounded) = each(
+    (Job.c, 1_470, SharedWork.exact, 30, 7),
+    (Job.a, 420, SharedWork.exact, 30, 30),
+    (Job.c, 1_470, SharedWork.rounded, 0, 15),
+  )
+
+  timer = Timer { person: "sam", ticket: job.name, from: origin, to: origin + seconds }
+  first_contract = Contract { retainer_minutes: 600, minimum_minutes, shared_work }
+  var state = state_with([timer])
+  state.clients.put("acme", Client { ..state.client("acme"), first_contract })
+
+  [line] = lines(state, "acme", february, origin + horizon) else panic("that's one block")
+  expect (line.charge.worked_seconds, line.charge.rounded_minutes) == (7 * 60, rounded)
 }
 
 type FewSeconds = Int where 1 <= it <= 200

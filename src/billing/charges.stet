@@ -1,6 +1,6 @@
 // Joins a person's scraps of work on one ticket into blocks, and prices each block for a client.
 import json { Json }
-import ./contracts { Contract, Rates }
+import ./contracts { Contract, nearest_minute, Rates, rounded_to_minute }
 import ./sharing { client_seconds, Scrap }
 import ./spans { Span }
 import ./stakes { Hand, Share, Stake }
@@ -25,14 +25,13 @@ pub Charge is Json
 // What one client pays for one ticket in one month.
 pub data Tariff { contract: read Contract, office: [Span], hand: Hand, is_rush: Bool }
 
-// `scraps` are one person's, in order of time.
-pub fn Tariff.charges(self, scraps: [Scrap]) -> List<Charge> {
+// `scraps` are one person's, in order of time. The blocks have no minutes until they're rounded,
+// since that may depend on other people's blocks.
+pub fn Tariff.unrounded_blocks(self, scraps: [Scrap]) -> List<Charge> {
   // Joining neither loses a second nor charges for a gap.
   claim result.sum(charge => charge.worked_seconds)
     == scraps.sum(scrap => client_seconds(scrap, @hand.stake.shares, @hand.stake.at))
-  claim every charge in result {
-    is_priced_right(charge, @contract, @hand.stake.shares.size > 1, @is_rush)
-  }
+  claim every charge in result { is_rated_right(charge, @contract, @is_rush) }
 
   // Work is only rounded separately if it's further apart than the contract's gap.
   claim every i in 1..result.size {
@@ -50,25 +49,14 @@ pub fn Tariff.charges(self, scraps: [Scrap]) -> List<Charge> {
     }
 
     if scraps.get(i + 1) is some(next) and next.span.from - scrap.span.to <= gap { continue }
-    charges.push(@price(scraps[first..i + 1]))
+    charges.push(@unrounded_block(scraps[first..i + 1]))
     first = i + 1
   }
 
   charges
 }
 
-// Whether each figure follows from those before it, by this contract's rounding and rates.
-pub spec fn is_priced_right(
-  charge: Charge,
-  contract: Contract,
-  is_shared: Bool,
-  is_rush: Bool,
-) -> Bool {
-  charge.rounded_minutes == contract.round(charge.worked_seconds, is_shared)
-    and is_rated_right(charge, contract, is_rush)
-}
-
-// The same for every figure but the rounded minutes.
+// Whether each figure but the rounded minutes follows from the others, by this contract's rates.
 pub spec fn is_rated_right(charge: Charge, contract: Contract, is_rush: Bool) -> Bool {
   Charge { worked_seconds, rounded_minutes, after_hours_minutes, percent, .. } = charge
   office_minutes = rounded_minutes - after_hours_minutes
@@ -92,18 +80,18 @@ pub fn Charge.rounded_to(self, rounded_minutes: Size) -> Charge {
   Charge { ..self, rounded_minutes, after_hours_minutes, charged_minutes }
 }
 
-fn Tariff.price(self, block: [Scrap]) -> Charge {
+fn Tariff.unrounded_block(self, block: [Scrap]) -> Charge {
   require block.size > 0
   claim result.worked_seconds
     == block.sum(scrap => client_seconds(scrap, @hand.stake.shares, @hand.stake.at))
   claim result.from.seconds() == block[0].span.from
   claim result.to.seconds() == block[block.size - 1].span.to
-  claim is_priced_right(result, @contract, @hand.stake.shares.size > 1, @is_rush)
+  claim is_rated_right(result, @contract, @is_rush)
 
   timer_seconds = block.sum(scrap => scrap.span.seconds())
   ticket_seconds = block.sum(scrap => scrap.seconds())
   worked_seconds = block.sum(scrap => scrap.seconds_for(@hand))
-  unrounded = Charge {
+  Charge {
     from: Moment.from_seconds(block[0].span.from),
     to: Moment.from_seconds(block[block.size - 1].span.to),
     timer_seconds,
@@ -116,8 +104,6 @@ fn Tariff.price(self, block: [Scrap]) -> Charge {
     percent: @contract.rates(@is_rush),
     charged_minutes: 0,
   }
-
-  unrounded.rounded_to(@contract.round(worked_seconds, @hand.stake.is_shared()))
 }
 
 fn Tariff.office_seconds(self, block: [Scrap], worked_seconds: Int) -> Int {
@@ -151,9 +137,13 @@ pub fn estimate(
     is_rush,
   )
 
-  part = stake.part_of(seconds)
-  alone = contract.rates(is_rush).charge(contract.round(part, stake.is_shared()), 0)
-  if part == 0 or (stake.is_shared() and contract.shared_work is :exact) { return alone }
+  (part, rates) = (stake.part_of(seconds), contract.rates(is_rush))
+
+  // This leaves out the running total so far, so it may be a minute short.
+  if contract.has_running_total(stake.is_shared()) { return rates.charge(nearest_minute(part), 0) }
+
+  alone = rates.charge(contract.round_alone(part), 0)
+  if part == 0 { return alone }
   var most = 0
   for i, block in latest {
     invariant most == most_added(part, latest[..i], contract)
@@ -164,12 +154,12 @@ pub fn estimate(
   max(alone, most)
 }
 
-// The same block with more work in it, rounded by the contract's increment.
+// The same block with more work in it, on a ticket that has no running total.
 fn Charge.with_office_time(self, seconds: Size, contract: Contract) -> Charge {
   claim result.charged_minutes == charged_with(seconds, self, contract)
 
   (timer_seconds, worked_seconds) = (@timer_seconds + seconds, @worked_seconds + seconds)
-  Charge { ..self, timer_seconds, worked_seconds }.rounded_to(contract.round(worked_seconds, false))
+  Charge { ..self, timer_seconds, worked_seconds }.rounded_to(contract.round_alone(worked_seconds))
 }
 
 pub spec fn estimated_minutes(
@@ -182,8 +172,12 @@ pub spec fn estimated_minutes(
 ) -> Int {
   part = seconds * sites / max(shares.sum(share => share.sites), 1)
   percent = if is_rush { contract.rush_percent } else { 100 }
-  alone = contract.rounded(part, shares.size > 1) * percent / 100
-  if part == 0 or (shares.size > 1 and contract.shared_work is :exact) { return alone }
+  if shares.size > 1 and contract.shared_work is :exact {
+    return rounded_to_minute(part) * percent / 100
+  }
+
+  alone = contract.rounded_alone(part) * percent / 100
+  if part == 0 { return alone }
   max(alone, most_added(part, latest, contract))
 }
 
@@ -195,7 +189,7 @@ spec fn most_added(seconds: Int, blocks: [Charge], contract: Contract) -> Int {
 
 spec fn charged_with(seconds: Int, block: Charge, contract: Contract) -> Int {
   worked = block.worked_seconds + seconds
-  minutes = contract.rounded(worked, false)
+  minutes = contract.rounded_alone(worked)
   after_hours = minutes * block.after_hours_seconds / max(worked, 1)
   ((minutes - after_hours) * block.percent.office + after_hours * block.percent.after_hours) / 100
 }

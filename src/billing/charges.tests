@@ -22,8 +22,13 @@ fn minutes(from: u16, to: u16, seat: Seats = alone) -> Scrap {
   Scrap { span: Span { from: Int(from) * 60, to: Int(to) * 60 }, seat }
 }
 
+fn priced(by: Tariff, scraps: [Scrap]) -> List<Charge> {
+  blocks = by.unrounded_blocks(scraps)
+  blocks.map(block => block.rounded_to(contract.round_alone(block.worked_seconds)))
+}
+
 fn charged(scraps: [Scrap]) -> List<Size> {
-  tariff().charges(scraps).map(each => each.charged_minutes)
+  priced(tariff(), scraps).map(each => each.charged_minutes)
 }
 
 test "scraps within the gap are rounded once, and the gap isn't charged" {
@@ -33,7 +38,7 @@ test "scraps within the gap are rounded once, and the gap isn't charged" {
 }
 
 test "a block that runs past closing time is rounded once, and charged in proportion" {
-  [charge] = tariff().charges([minutes(92, 108)]) else panic("that's one block")
+  [charge] = priced(tariff(), [minutes(92, 108)]) else panic("that's one block")
   expect (charge.after_hours_seconds, charge.rounded_minutes) == (480, 30)
   expect (charge.after_hours_minutes, charge.charged_minutes) == (15, 37)
 }
@@ -41,7 +46,7 @@ test "a block that runs past closing time is rounded once, and charged in propor
 test "a charge shows what went to other tickets and other clients" {
   shared_rush = Tariff { ..tariff(), hand: Stake { shares, at: 0 }.hand(), is_rush: true }
   [charge] =
-    shared_rush.charges([minutes(0, 20), minutes(20, 60, half)]) else panic("that's one block")
+    priced(shared_rush, [minutes(0, 20), minutes(20, 60, half)]) else panic("that's one block")
   expect (charge.timer_seconds, charge.overlap_seconds, charge.shared_seconds)
     == (3_600, 1_200, 1_200)
   expect (charge.worked_seconds, charge.rounded_minutes, charge.charged_minutes) == (1_200, 30, 60)

@@ -32,13 +32,28 @@ pub data Contract {
 
 pub Contract is Json
 
-// Rounds a block of work. It goes to the nearest minute first, so that a stray second doesn't cost
-// a whole increment, and a timer that was started by mistake costs nothing.
-pub fn Contract.round(self, seconds: Size, is_shared: Bool) -> Size {
-  spec worked = (seconds + 30) / 60
-  spec is_exact = worked == 0 or (is_shared and @shared_work is :exact)
-  claim if is_exact { result == worked } else { result >= @minimum_minutes }
-  claim is_exact or result == @minimum_minutes or result % @increment_minutes == 0
+// Whether a ticket's blocks are rounded by their running total, and not each alone. rounding.stet
+// does both.
+pub fn Contract.has_running_total(self, is_shared: Bool) -> Bool {
+  is_shared and @shared_work is :exact
+}
+
+// Half a minute goes up.
+pub fn nearest_minute(seconds: Size) -> Size {
+  claim -30 < result * 60 - seconds <= 30
+  claim result == rounded_to_minute(seconds)
+
+  (seconds + 30) / 60
+}
+
+pub spec fn rounded_to_minute(seconds: Int) -> Int { (seconds + 30) / 60 }
+
+// Rounds a block whose ticket has no running total. It goes to the nearest minute first, so that a
+// stray second doesn't cost a whole increment, and a timer that was started by mistake is free.
+pub fn Contract.round_alone(self, seconds: Size) -> Size {
+  spec worked = rounded_to_minute(seconds)
+  claim if worked == 0 { result == 0 } else { result >= @minimum_minutes }
+  claim result == @minimum_minutes or result % @increment_minutes == 0
 
   // Apart from the minimum, neither side gains as much as one increment.
   claim result > worked - @increment_minutes
@@ -52,10 +67,10 @@ pub fn Contract.round(self, seconds: Size, is_shared: Bool) -> Size {
       and (2 * (result - worked) <= @increment_minutes or result == @minimum_minutes)
   }
 
-  claim result == @rounded(seconds, is_shared)
+  claim result == @rounded_alone(seconds)
 
-  minutes = (seconds + 30) / 60
-  if minutes == 0 or (is_shared and @shared_work is :exact) { return minutes }
+  minutes = nearest_minute(seconds)
+  if minutes == 0 { return 0 }
   step = @increment_minutes
   steps = match @rounding {
     :up => minutes.ceil_div(step)
@@ -67,9 +82,9 @@ pub fn Contract.round(self, seconds: Size, is_shared: Bool) -> Size {
 }
 
 // The same rule in exact arithmetic, by what's over the last whole increment.
-pub spec fn Contract.rounded(self, seconds: Int, is_shared: Bool) -> Int {
-  minutes = (seconds + 30) / 60
-  if minutes == 0 or (is_shared and @shared_work is :exact) { return minutes }
+pub spec fn Contract.rounded_alone(self, seconds: Int) -> Int {
+  minutes = rounded_to_minute(seconds)
+  if minutes == 0 { return 0 }
   over = minutes % @increment_minutes
   goes_up = match @rounding {
     :up => over > 0
@@ -80,14 +95,10 @@ pub spec fn Contract.rounded(self, seconds: Int, is_shared: Bool) -> Int {
   max(minutes - over + if goes_up { @increment_minutes } else { 0 }, @minimum_minutes)
 }
 
-pub proof fn less_work_never_rounds_to_more(
-  contract: Contract,
-  less: Size,
-  more: Size,
-  is_shared: Bool,
-) {
+pub proof fn less_work_never_rounds_to_more(contract: Contract, less: Size, more: Size) {
   require less <= more
-  claim contract.round(less, is_shared) <= contract.round(more, is_shared)
+  claim contract.round_alone(less) <= contract.round_alone(more)
+  claim nearest_minute(less) <= nearest_minute(more)
 }
 
 pub data Rates { office: Rate, after_hours: Rate }

@@ -1,7 +1,7 @@
 const plain = Contract { retainer_minutes: 600 }
 
 fn rounded(contract: Contract, minutes: [Size]) -> List<Size> {
-  minutes.map(each => contract.round(each * 60, false))
+  minutes.map(each => contract.round_alone(each * 60))
 }
 
 test "work is rounded up, down or to the nearest increment" {
@@ -12,16 +12,9 @@ test "work is rounded up, down or to the nearest increment" {
 }
 
 test "stray seconds don't cost an increment or a minimum" {
-  expect plain.round(15 * 60 + 29, false) == 15
-  expect plain.round(15 * 60 + 30, false) == 30
-  expect Contract { ..plain, minimum_minutes: 60 }.round(29, false) == 0
-}
-
-test "exact shared work has no increment and no minimum" {
-  contract = Contract { ..plain, minimum_minutes: 30, shared_work: :exact }
-  expect contract.round(7 * 60, true) == 7
-  expect contract.round(7 * 60, false) == 30
-  expect Contract { ..plain, shared_work: :rounded }.round(7 * 60, true) == 15
+  expect plain.round_alone(15 * 60 + 29) == 15
+  expect plain.round_alone(15 * 60 + 30) == 30
+  expect Contract { ..plain, minimum_minutes: 60 }.round_alone(29) == 0
 }
 
 test "rush work after hours gets the higher rate, and not both" {

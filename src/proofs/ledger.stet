@@ -40,24 +40,22 @@ proof fn work_has_the_payers_seconds(
   }
 }
 
-proof fn totals_follow_the_contract(
+proof fn rounding_follows_the_contract(
   was: [Line],
   found: [Line],
   exact: [Text],
   state: State,
   contract: Contract,
 ) {
-  require running_totals.are_rounded_from(found, was, exact)
+  require rounding.are_rounded_from(found, was, contract, exact)
   require every line in was {
-    is_priced_alone(line, state, contract)
+    has_right_rates(line, state, contract)
       and exact.has(line.ticket) == is_exact(state, line.ticket, contract)
   }
 
   claim every i, line in found { follows(line, found[..i], state, contract) }
   claim every ticket: Text {
-    if is_exact(state, ticket, contract) {
-      rounded_on(found, ticket) == (worked_on(found, ticket) + 30) / 60
-    }
+    if is_exact(state, ticket, contract) { is_to_the_minute(found, ticket) }
   }
 
   claim every person: Text {
