@@ -8,6 +8,7 @@ import ./billing/spans { Second }
 import ./bills
 import ./ledger
 import ./state { CreditUse, month_key, State }
+import ./workloads
 
 // The credit that a month with this much overage has, and uses.
 pub fn use_in(state: State, client: Str, month: Month, overage: Size, now: Second) -> CreditUse {
@@ -49,7 +50,7 @@ pub fn carried_to(state: State, client: Str, month: Month, now: Second) -> Size 
   }
 
   left = left_by_closed_months(state, client, month) else return 0
-  end = ledger.end_of_work(state, client, now)
+  end = workloads.end_of_work(state, client, now)
   max(left.minutes - overages_between(state, client, left, month, end, now).sum(), 0)
 }
 
@@ -65,7 +66,7 @@ pub proof fn credit_is_carried_forward(
   require closed_days(state, client).last() is some(last)
     and last.year_month().months_until(month) > 0
   require calendar.span_of(state.client(client).zone(), month).from
-    < ledger.end_of_work(state, client, now)
+    < workloads.end_of_work(state, client, now)
   require carried_to(state, client, month, now) returns _,
     carried_to(state, client, next, now) returns _
   require open_overage(state, client, month, now) returns _
@@ -75,7 +76,7 @@ pub proof fn credit_is_carried_forward(
   claim carried_to(state, client, next, now) == available - used
 
   if balance(state, client) is some(left) {
-    end = ledger.end_of_work(state, client, now)
+    end = workloads.end_of_work(state, client, now)
     prove left.last_closed.plus_months(left.last_closed.months_until(month)) == month
     shorter = overages_between(state, client, left, month, end, now)
     longer = overages_between(state, client, left, next, end, now)

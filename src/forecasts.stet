@@ -12,9 +12,10 @@ import ./billing/outlooks { Outlook }
 import ./billing/sharing { ticket_seconds }
 import ./billing/spans { Second, Span }
 import ./bills
-import ./ledger { Workload }
+import ./ledger
 import ./paging { Page, Paging }
 import ./state { Client, database, Line, month_key, State }
+import ./workloads { Workload }
 import ./worklog { Work }
 
 pub fn add_routes(edit router: http.Router<Text>) {
@@ -69,7 +70,7 @@ fn warnings(
   claim seconds_by_ticket.calls.size <= 1
 
   // Nor is this month's work untangled again for each of them.
-  claim ledger.open_lines never called
+  claim workloads.work_for never called
   claim before forecasts(_, _, given, _) { is_time_spent(given, state, now.seconds()) }
 
   accounts = state.clients.all().keys().filter(id => answers_for(manager, people, state.client(id)))
@@ -120,7 +121,7 @@ fn forecasts(state: State, clients: [Text], spent: Spent, now: Moment) -> Map<Te
   var found = Map<Text, Forecast>()
   for window, group in by_window {
     for batch in group.chunks(batch_size) {
-      workload = ledger.workload(state, batch, window, now.seconds())
+      workload = workloads.for_clients(state, batch, window, now.seconds())
       for id in batch { found[id] = forecast(state, id, workload, spent, now) }
     }
   }
@@ -133,18 +134,16 @@ fn forecast(state: State, id: Str, workload: Workload, spent: Spent, now: Moment
   claim result.is_for(state, id, spent, now)
 
   month = calendar.month_at(state.client(id).zone(), now)
-  forecast_of(state, id, month, workload.lines(state, id, month), spent)
+  forecast_of(state, id, month, ledger.lines(state, id, month, now.seconds(), workload), spent)
 }
 
 // Whether it's what `forecast_of` makes of the ledger's lines for the client's current month.
 spec fn Forecast.is_for(self, state: State, id: Str, spent: Spent, now: Moment) -> Bool {
   if @month != calendar.month_at(state.client(id).zone(), now) { return false }
-  if state.closed_lines.row(month_key(id, @month)) is some(saved) {
-    return self == forecast_of(state, id, @month, saved, spent)
-  }
-
-  if ledger.open_lines(state, id, @month, now.seconds()) returns lines {
-    self == forecast_of(state, id, @month, lines, spent)
+  any lines: List<Line> {
+    ledger.are_lines(lines, state, id, @month, now.seconds())
+      and forecast_of(state, id, @month, lines, spent) returns _
+      and self == forecast_of(state, id, @month, lines, spent)
   }
 }
 

@@ -1,12 +1,12 @@
 // Turns an agency's staff timers into charges against its clients' monthly hours.
-// src/billing has the arithmetic, worklog.stet and ledger.stet apply it to the data in state.stet,
-// and access.stet says who may do what.
+// state.stet has the data, src/billing has the arithmetic, and access.stet says who may do what.
+// Timers become a statement by way of worklog, workloads, pricing, ledger and bills, in that order.
 //
 // What must never happen, and what stops it:
-// - Time is lost or assigned twice. See the claims on `ledger.open_lines` and `timesheet`, whose
-//   terms are in worktime.stet.
+// - Time is lost or assigned twice. See `ledger.open_lines_are_right` and the claim on `timesheet`,
+//   whose terms are in worktime.stet.
 // - One client pays for another's part of a shared fix. See `sharing_is_fair`.
-// - Small parts of a shared fix are all rounded away. See the claims on `ledger.open_lines`.
+// - Small parts of a shared fix are all rounded away. See `ledger.open_lines_are_right`.
 // - A restart raises a charge. See restarts.stet.
 // - Work beyond a cap is billed without consent. See `statement_of`, and `State.rules`.
 // - An amendment changes or ends a term that it doesn't name. See amendments.stet, which

@@ -4,10 +4,10 @@ part proofs/pricing
 import ./billing/calendar { Month }
 import ./billing/charges { is_rated_right, Tariff }
 import ./billing/contracts { Contract }
-import ./billing/sharing { client_seconds }
 import ./billing/spans { Span }
 import ./rounding { is_to_the_minute, rounded_on, worked_on }
 import ./state { Line, State, Ticket }
+import ./workloads { part_of_all_work, part_of_work }
 import ./worklog { Work }
 
 // `work` is the month's, on the client's tickets.
@@ -150,27 +150,6 @@ fn unrounded_lines(
   tariff = Tariff { contract, office, hand: row.stake_of(client).hand(), is_rush: row.is_rush }
   tariff.unrounded_blocks(work.scraps).map(charge => {
     Line { ticket: work.ticket, title: row.title, person: work.person, charge }
-  })
-}
-
-// The client's seconds of this work.
-spec fn part_of_work(work: Work, ticket: Ticket?, client: Str) -> Int {
-  shares = ticket?.shares else return 0
-  at = shares.find_where(share => share.client == client) else return 0
-  work.scraps.sum(scrap => client_seconds(scrap, shares, at))
-}
-
-pub spec fn part_of_all_work(
-  work: [Work],
-  state: State,
-  client: Str,
-  person: Str,
-  ticket: Str,
-) -> Int {
-  work.sum(each => if each.person == person and each.ticket == ticket {
-    part_of_work(each, state.tickets.row(ticket), client)
-  } else {
-    0
   })
 }
 

@@ -3,9 +3,9 @@ import error
 import server/http { SignedIn }
 import ./billing/calendar { Month }
 import ./billing/spans { Second }
-import ./ledger
 import ./state { State }
 import ./statements { Statement }
+import ./workloads
 
 type Outcome = replied(Statement) | refused(error.Error)
 
@@ -53,7 +53,7 @@ spec fn agree_for(contact: Str, a: State, b: State, now: Second) -> Bool {
       and if a.contacts.has((client, contact)) {
         a.has_same_account(b, client)
           and a.has_same_write_offs(b, client)
-          and ledger.has_same_work(a, b, client, now)
+          and workloads.has_same_work(a, b, client, now)
       }
   }
 }

@@ -6,6 +6,7 @@ import ./credit
 import ./ledger
 import ./state { State }
 import ./statements { statement }
+import ./workloads
 import ./write_offs { NewWriteOff }
 
 pub data Giving { client: Text, month: Month, new: NewWriteOff, id: Text, by: Text, at: Moment }
@@ -35,7 +36,7 @@ pub fn a_write_off_harms_nobody(
   after = statement(state, client, month, now)
 
   // Saving changed nothing but the write-offs.
-  prove was.has_same_account(state, client) and ledger.has_same_work(was, state, client, now)
+  prove was.has_same_account(state, client) and workloads.has_same_work(was, state, client, now)
   if client != giving.client {
     proof statements.statements_agree(was, state, before, after, client, month, now)
     return after == before

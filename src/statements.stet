@@ -16,6 +16,7 @@ import ./ledger
 import ./state {
   Closing, Consent, database, EarlierConsents, Line, month_key, restart_grace, State, WriteOff,
 }
+import ./workloads
 import ./worklog
 
 pub fn add_routes(edit router: http.Router<Text>) {
@@ -192,7 +193,7 @@ pub proof fn statements_agree(
 ) {
   require a.clients.row(client) is not none
   require a.has_same_account(b, client), a.has_same_write_offs(b, client)
-  require ledger.has_same_work(a, b, client, now)
+  require workloads.has_same_work(a, b, client, now)
   require in_a.is_for(a, client, month, now), in_b.is_for(b, client, month, now)
   claim in_a == in_b
 

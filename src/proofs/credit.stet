@@ -2,7 +2,7 @@
 part of credit
 
 pub proof fn uses_agree(a: State, b: State, client: Str, month: Month, overage: Size, now: Second) {
-  require a.clients.row(client) is not none, ledger.has_same_work(a, b, client, now)
+  require a.clients.row(client) is not none, workloads.has_same_work(a, b, client, now)
   require a.has_same_account(b, client), a.has_same_write_offs(b, client)
   require use_in(a, client, month, overage, now) returns _
   require use_in(b, client, month, overage, now) returns _
@@ -16,7 +16,7 @@ pub proof fn uses_agree(a: State, b: State, client: Str, month: Month, overage: 
 
 // Further write-offs never lower the credit that's carried to a month.
 pub proof fn carries_no_less(a: State, b: State, client: Str, month: Month, now: Second) {
-  require a.clients.row(client) is not none, ledger.has_same_work(a, b, client, now)
+  require a.clients.row(client) is not none, workloads.has_same_work(a, b, client, now)
   require a.has_same_account(b, client), b.keeps_write_offs_of(a, client)
   require carried_to(a, client, month, now) returns _, carried_to(b, client, month, now) returns _
   claim carried_to(a, client, month, now) <= carried_to(b, client, month, now)
@@ -24,8 +24,8 @@ pub proof fn carries_no_less(a: State, b: State, client: Str, month: Month, now:
   balance_is_no_less(a, b, client)
   if left_by_closed_months(a, client, month) is some(less)
       and left_by_closed_months(b, client, month) is some(more) {
-    ledger.ends_agree(a, b, client, now)
-    (last, end) = (less.last_closed, ledger.end_of_work(a, client, now))
+    workloads.ends_agree(a, b, client, now)
+    (last, end) = (less.last_closed, workloads.end_of_work(a, client, now))
     in_a = overages_between(a, client, less, month, end, now)
     in_b = overages_between(b, client, more, month, end, now)
     if in_a.sum() < less.minutes {
@@ -77,7 +77,7 @@ proof fn overage_is_no_more(
   end: Second,
   now: Second,
 ) {
-  require a.clients.row(client) is not none, ledger.has_same_work(a, b, client, now)
+  require a.clients.row(client) is not none, workloads.has_same_work(a, b, client, now)
   require a.has_same_account(b, client), b.keeps_write_offs_of(a, client)
   require overage_after(a, client, closed, skipped, end, now) returns _
   require overage_after(b, client, closed, skipped, end, now) returns _
@@ -89,7 +89,16 @@ proof fn overage_is_no_more(
 
   if overage_after(b, client, closed, skipped, end, now) is not none
       and closed.plus_months(skipped + 1) is some(month) {
-    ledger.open_lines_agree(a, b, client, month, now)
-    bills.bills_no_more(a, b, client, month, ledger.open_lines(a, client, month, now))
+    lines = ledger.open_lines(a, client, month, now)
+    ledger.open_lines_agree(
+      a,
+      b,
+      lines,
+      ledger.open_lines(b, client, month, now),
+      client,
+      month,
+      now,
+    )
+    bills.bills_no_more(a, b, client, month, lines)
   }
 }

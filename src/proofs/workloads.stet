@@ -1,19 +1,34 @@
-// Lemmas that tie a month's lines to the work behind them.
-part of ledger
+// Lemmas that tie a client's work to the timers behind it.
+part of workloads
+
+pub proof fn work_has_every_payers_seconds(
+  work: [Work],
+  state: State,
+  client: Str,
+  window: Span,
+  now: Second,
+) {
+  require is_work_for(work, state, client, window, now)
+  claim every person: Text {
+    every ticket: Text {
+      part_of_all_work(work, state, client, person, ticket)
+        == seconds_for_payer(state, person, Payer { client, ticket }, window.from, window.to, now)
+    }
+  } by {
+    work_has_the_payers_seconds(work, state, client, person, ticket, window, now)
+  }
+}
 
 proof fn work_has_the_payers_seconds(
   work: [Work],
   state: State,
-  tickets: Set<Text>,
   client: Str,
   person: Str,
   ticket: Str,
   window: Span,
   now: Second,
 ) {
-  require worklog.is_all_work(work, state, tickets, window, now)
-  require tickets.has(ticket)
-    == (state.tickets.row(ticket) is some(row) and row.shares.any(share => share.client == client))
+  require is_work_for(work, state, client, window, now)
   claim part_of_all_work(work, state, client, person, ticket)
     == seconds_for_payer(state, person, Payer { client, ticket }, window.from, window.to, now)
 
@@ -40,41 +55,24 @@ proof fn work_has_the_payers_seconds(
   }
 }
 
-pub proof fn lines_agree(
+pub proof fn work_for_agrees(
   a: State,
   b: State,
-  in_a: [Line],
-  in_b: [Line],
+  in_a: [Work],
+  in_b: [Work],
   client: Str,
-  month: Month,
+  window: Span,
   now: Second,
 ) {
-  require a.clients.row(client) is not none
-  require a.has_same_account(b, client), has_same_work(a, b, client, now)
-  require are_lines(in_a, a, client, month, now), are_lines(in_b, b, client, month, now)
+  require has_same_work(a, b, client, now)
+  require is_work_for(in_a, a, client, window, now), is_work_for(in_b, b, client, window, now)
   claim in_a == in_b
+  claim every each in in_a { a.tickets.row(each.ticket) == b.tickets.row(each.ticket) }
 
-  if a.closed_lines.row(month_key(client, month)) is none {
-    open_lines_agree(a, b, client, month, now)
-  }
-}
-
-pub proof fn open_lines_agree(a: State, b: State, client: Str, month: Month, now: Second) {
-  require a.clients.row(client) is not none
-  require a.has_same_account(b, client), has_same_work(a, b, client, now)
-  require open_lines(a, client, month, now) returns _, open_lines(b, client, month, now) returns _
-  claim open_lines(a, client, month, now) == open_lines(b, client, month, now)
-
-  prove a.client(client) == b.client(client)
-
-  window = calendar.span_of(a.client(client).zone(), month)
-  (in_a, in_b) = (work_for(a, client, window, now), work_for(b, client, window, now))
   tickets = ticket_ids(a, client)
   prove every id: Text { tickets.has(id) == ticket_ids(b, client).has(id) }
-  prove worklog.is_all_work(in_b, b, ticket_ids(b, client), window, now)
   prove worklog.is_all_work(in_b, b, tickets, window, now)
   worklog.work_agrees(a, b, in_a, in_b, tickets, window, now)
-  pricing.prices_agree(a, b, client, month, in_a)
 }
 
 pub proof fn ends_agree(a: State, b: State, client: Str, now: Second) {
@@ -84,6 +82,5 @@ pub proof fn ends_agree(a: State, b: State, client: Str, now: Second) {
 
   window = Span { from: now, to: spans.last_second }
   (in_a, in_b) = (work_for(a, client, window, now), work_for(b, client, window, now))
-  tickets = ticket_ids(a, client)
-  worklog.work_agrees(a, b, in_a, in_b, tickets, window, now)
+  work_for_agrees(a, b, in_a, in_b, client, window, now)
 }
