@@ -54,6 +54,11 @@ pub fn add_ticket(person: TestClient, title: Str, clients: [Text]) -> Text {
   person.post("/tickets", ticket_body(title, clients)).text_at("id")
 }
 
+pub fn set_estimate(person: TestClient, ticket: Str, minutes: Int) {
+  body = json.object().put("estimate_minutes", minutes).finish()
+  expect person.patch("/tickets/{ticket}", body).status() == 200
+}
+
 // A client, with a ticket of their own.
 pub data Account { id: Text, ticket: Text }
 

@@ -52,6 +52,7 @@ import ./timers
 import ./timesheets
 import ./forecasts
 import ./statements
+import ./warnings
 import ./write_offs
 import ./state { database }
 
@@ -65,6 +66,7 @@ fn add_routes(edit router: http.Router<Text>) {
   statements.add_routes(edit router)
   write_offs.add_routes(edit router)
   forecasts.add_routes(edit router)
+  warnings.add_routes(edit router)
   router.health("/healthz", () => true)
 }
 
