@@ -54,6 +54,17 @@ fn settle(
   }
 }
 
+pub data Totals { charged_minutes: Int, written_off_minutes: Int }
+
+// `written_off` is what `spread` gives these lines. This isn't part of a Bill, since a forecast
+// needs it too, and has no use for every line's split.
+pub fn totals(lines: [Line], written_off: [Size]) -> Totals {
+  Totals {
+    charged_minutes: lines.sum(line => line.charge.charged_minutes),
+    written_off_minutes: written_off.sum(),
+  }
+}
+
 // The minutes that are written off each line. A ticket's last line goes first, and what its lines
 // can't take goes nowhere.
 pub fn spread(lines: [Line], write_offs: [WriteOff]) -> List<Size> {

@@ -5,7 +5,7 @@ import server/http { Request, Staff }
 import server/verbs { Verbs }
 import ./billing/calendar { Month }
 import ./billing/outlooks { Outlook }
-import ./bills
+import ./bills { Totals }
 import ./estimates
 import ./histories { is_time_spent, Spent }
 import ./ledger
@@ -34,60 +34,49 @@ fn show(_: Staff<Text>, request: Request, client: Str) -> Forecast {
   now = Clock.now()
   database.read(request, state => {
     _ = error.found(state.clients.get(client))
-    forecast_alone(state, client, now)
+    for_clients(state, [client], now)[client]
   })
 }
-
-fn forecast_alone(state: State, id: Str, now: Moment) -> Forecast {
-  claim before forecasts(_, _, given, _) { is_time_spent(given, state, now.seconds()) }
-
-  spent = histories.time_spent(state, estimates.all_open_tickets(state, [id]), now.seconds())
-  forecasts(state, [id], spent, now)[id]
-}
-
-// Each client of a batch looks through all of its work, so a larger one would slow them all down.
-const batch_size = 200
 
 // Each of these clients' forecasts, by their id.
-pub fn forecasts(state: State, clients: [Text], spent: Spent, now: Moment) -> Map<Text, Forecast> {
-  claim every id, each in result { each.is_for(state, id, spent, now) }
+pub fn for_clients(state: State, clients: [Text], now: Moment) -> Map<Text, Forecast> {
+  claim every id, each in result { each.is_for(state, id, now) }
 
-  by_window = clients.group_by(id => {
-    zone = state.client(id).zone()
-    calendar.span_of(zone, calendar.month_at(zone, now))
-  })
-
+  spent = histories.time_spent(state, estimates.all_open_tickets(state, clients), now.seconds())
   var found = Map<Text, Forecast>()
-  for window, group in by_window {
-    for batch in group.chunks(batch_size) {
-      workload = workloads.for_clients(state, batch, window, now.seconds())
-      for id in batch { found[id] = forecast(state, id, workload, spent, now) }
-    }
+  for batch in workloads.current_batches(state, clients, now) {
+    workload = workloads.for_batch(state, batch, now.seconds())
+    for id in batch.clients { found[id] = from_workload(state, id, workload, spent, now) }
   }
 
   found
 }
 
-fn forecast(state: State, id: Str, workload: Workload, spent: Spent, now: Moment) -> Forecast {
+fn from_workload(state: State, id: Str, workload: Workload, spent: Spent, now: Moment) -> Forecast {
   proved require workload.is_right(state, now.seconds())
-  claim result.is_for(state, id, spent, now)
+  proved require is_time_spent(spent, state, now.seconds())
+  claim result.is_for(state, id, now)
 
   month = calendar.month_at(state.client(id).zone(), now)
-  forecast_of(state, id, month, ledger.lines(state, id, month, now.seconds(), workload), spent)
+  from_lines(state, id, month, ledger.lines(state, id, month, now.seconds(), workload), spent)
 }
 
-// Whether it's what `forecast_of` makes of the ledger's lines for the client's current month.
-spec fn Forecast.is_for(self, state: State, id: Str, spent: Spent, now: Moment) -> Bool {
-  if @month != calendar.month_at(state.client(id).zone(), now) { return false }
+// Whether it's the client's real forecast, which is what `from_lines` makes of the ledger's lines
+// for their current month, and of all the time that has gone to their open tickets.
+pub spec fn Forecast.is_for(self, state: State, id: Str, now: Moment) -> Bool {
+  if @client != id or @month != calendar.month_at(state.client(id).zone(), now) { return false }
   any lines: List<Line> {
-    ledger.are_lines(lines, state, id, @month, now.seconds())
-      and forecast_of(state, id, @month, lines, spent) returns _
-      and self == forecast_of(state, id, @month, lines, spent)
+    any spent: Spent {
+      ledger.are_lines(lines, state, id, @month, now.seconds())
+        and is_time_spent(spent, state, now.seconds())
+        and from_lines(state, id, @month, lines, spent) returns _
+        and self == from_lines(state, id, @month, lines, spent)
+    }
   }
 }
 
 // Supposes that every open ticket will be finished this month.
-fn forecast_of(state: State, id: Str, month: Month, lines: [Line], spent: Spent) -> Forecast {
+fn from_lines(state: State, id: Str, month: Month, lines: [Line], spent: Spent) -> Forecast {
   claim result.client == id and result.month == month
 
   spec terms = state.contract(id, month)
@@ -107,8 +96,8 @@ fn forecast_of(state: State, id: Str, month: Month, lines: [Line], spent: Spent)
   }
 
   contract = state.contract(id, month)
-  charged_minutes = lines.sum(line => line.charge.charged_minutes)
-  written_off_minutes = bills.spread(lines, state.write_offs_in(id, month)).sum()
+  written_off = bills.spread(lines, state.write_offs_in(id, month))
+  Totals { charged_minutes, written_off_minutes } = bills.totals(lines, written_off)
   estimated_minutes =
     estimates.remaining(state, id, contract, spent, estimates.latest_blocks(lines))
   projected_minutes = charged_minutes - written_off_minutes + estimated_minutes

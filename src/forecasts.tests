@@ -201,9 +201,9 @@ test "finishing every estimate in office hours is charged no more than was proje
     rest.push(Timer { person: "{job.finisher} {i}", ticket, from, to: from + job.left * 60 })
   }
 
-  projected = forecast_alone(state, "acme", Moment.from_seconds(monday)).projected_minutes
+  projected = for_clients(state, ["acme"], Moment.from_seconds(monday))["acme"].projected_minutes
   for timer in rest { state.timers.put(timer.ticket, timer) }
-  finished = forecast_alone(state, "acme", Moment.from_seconds(monday) + 72h)
+  finished = for_clients(state, ["acme"], Moment.from_seconds(monday) + 72h)["acme"]
   expect finished.estimated_minutes == 0 and finished.charged_minutes <= projected
 }
 
@@ -239,8 +239,7 @@ test "a forecast agrees with the model" (
   // As in a page of warnings, the work may have been read for other clients too.
   clients = Customer.all.filter(client => client == customer or not is_alone)
   ids: List<Text> = clients.map(client => client.name)
-  spent = histories.time_spent(state, estimates.all_open_tickets(state, ids), model.origin + now)
-  found = forecasts(state, ids, spent, Moment.from_seconds(model.origin + now))[customer.name]
+  found = for_clients(state, ids, Moment.from_seconds(model.origin + now))[customer.name]
   expect (found.month, found.charged_minutes, found.estimated_minutes)
     == (month, charged, estimated)
   expect found.outlook == outlooks.outlook(charged + estimated, contract, 0)

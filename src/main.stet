@@ -25,7 +25,7 @@
 // - A write-off is lost, or is withdrawn once its month is closed. See `State.rules`.
 // - Credit is lost or used twice. See the claims in credit.stet. `State.rules` keeps months closing
 //   in order.
-// - A retainer is used up with no warning. See the claims on `forecast_of` and `warning_for`.
+// - A retainer is used up with no warning. See the claims in forecasts.stet and warnings.stet.
 // - Warnings take too long to arrive. See the claims on `warnings`, and test/busy_warnings.py.
 // - A contact sees another client. Their routes go through access.stet. privacy.stet has the proof
 //   for statements, and privacy.tests and main.tests try every route.

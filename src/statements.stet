@@ -10,7 +10,7 @@ import ./billing/caps { Split }
 import ./billing/charges { Charge }
 import ./billing/contracts { Contract, Minutes }
 import ./billing/spans { Second }
-import ./bills { Bill }
+import ./bills { Bill, Totals }
 import ./credit
 import ./ledger
 import ./state {
@@ -151,6 +151,7 @@ fn statement_of(
   claim result.lines.sum(line => line.split.value.held_minutes) == whole.held_minutes
 
   Bill { lines, written_off, splits, total } = bills.bill(state, client, month, charged)
+  Totals { charged_minutes, written_off_minutes } = bills.totals(lines, written_off)
   paid = credit.use_in(state, client, month, total.overage_minutes, now)
 
   Statement {
@@ -159,8 +160,8 @@ fn statement_of(
     contract: state.contract(client, month),
     consent: state.consents.get(month_key(client, month)),
     write_offs: state.write_offs_in(client, month),
-    charged_minutes: lines.sum(line => line.charge.charged_minutes),
-    written_off_minutes: written_off.sum(),
+    charged_minutes,
+    written_off_minutes,
     split: Flat(total),
     billed_minutes: total.billed_minutes(),
     credit_available_minutes: paid.available,

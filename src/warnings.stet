@@ -3,9 +3,8 @@ import server/http { Request }
 import server/members { Members }
 import server/verbs { Verbs }
 import ./access { Manager, Role }
-import ./estimates
 import ./forecasts { Forecast }
-import ./histories { is_time_spent }
+import ./histories
 import ./paging { Page, Paging }
 import ./state { Client, database, State }
 import ./workloads
@@ -34,11 +33,9 @@ fn warnings(
 
   // Nor is this month's work untangled again for each of them.
   claim workloads.work_for never called
-  claim before forecasts.forecasts(_, _, given, _) { is_time_spent(given, state, now.seconds()) }
 
   accounts = state.clients.all().keys().filter(id => answers_for(manager, people, state.client(id)))
-  spent = histories.time_spent(state, estimates.all_open_tickets(state, accounts), now.seconds())
-  found = forecasts.forecasts(state, accounts, spent, now)
+  found = forecasts.for_clients(state, accounts, now)
   page = state.clients.all().page(wanted.cursor, wanted.limit, (id, _) => {
     warning_for(manager, people, state, id, found)
   })

@@ -1,6 +1,7 @@
 // Finds the work on a client's tickets, for that client alone or for several who may share it.
 part proofs/workloads
 
+import ./billing/calendar
 import ./billing/sharing { client_seconds }
 import ./billing/spans { Second, Span }
 import ./state { State, Ticket }
@@ -30,6 +31,26 @@ fn ticket_ids(state: State, client: Str) -> Set<Text> {
   Set.of(state.tickets_of(client))
 }
 
+// Some clients whose month is the same window of time.
+pub data Batch { clients: List<Text>, window: Span }
+
+// Each client of a batch looks through all of its work, so a larger one would slow them all down.
+const batch_size = 200
+
+pub fn current_batches(state: State, clients: [Text], now: Moment) -> List<Batch> {
+  by_window = clients.group_by(id => {
+    zone = state.client(id).zone()
+    calendar.span_of(zone, calendar.month_at(zone, now))
+  })
+
+  var batches = List<Batch>()
+  for window, group in by_window {
+    for chunk in group.chunks(batch_size) { batches.push(Batch { clients: chunk, window }) }
+  }
+
+  batches
+}
+
 // All the work on some tickets in one window, untangled once for the clients who share it.
 pub data Workload { tickets: Set<Text>, window: Span, work: List<Work> }
 
@@ -37,12 +58,13 @@ pub spec fn Workload.is_right(self, state: State, now: Second) -> Bool {
   worklog.is_all_work(@work, state, @tickets, @window, now)
 }
 
-pub fn for_clients(state: State, clients: [Text], window: Span, now: Second) -> Workload {
+pub fn for_batch(state: State, batch: Batch, now: Second) -> Workload {
   claim result.is_right(state, now)
 
   var tickets = Set<Text>()
-  for client in clients { tickets.extend(state.tickets_of(client)) }
-  Workload { tickets, window, work: worklog.work_on(state, tickets, window, now) }
+  for client in batch.clients { tickets.extend(state.tickets_of(client)) }
+  work = worklog.work_on(state, tickets, batch.window, now)
+  Workload { tickets, window: batch.window, work }
 }
 
 // The same as `work_for`, for one of the workload's clients.
