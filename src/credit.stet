@@ -222,7 +222,7 @@ fn overage_after(
   now: Second,
 ) -> Size? {
   month: Month = closed.plus_months(skipped + 1) else panic("it's between two months")
-  if calendar.span_of(state.client(client).zone(), month).from >= end { return none }
+  if state.span_of(client, month).from >= end { return none }
   open_overage(state, client, month, now)
 }
 

@@ -40,13 +40,19 @@ fn show(_: Staff<Text>, request: Request, client: Str) -> Forecast {
 
 // Each of these clients' forecasts, by their id.
 pub fn for_clients(state: State, clients: [Text], now: Moment) -> Map<Text, Forecast> {
-  claim every id, each in result { each.is_for(state, id, now) }
+  claim are_real(result, state, now)
 
   spent = histories.time_spent(state, estimates.all_open_tickets(state, clients), now.seconds())
   var found = Map<Text, Forecast>()
   for batch in workloads.current_batches(state, clients, now) {
+    invariant are_real(found, state, now)
+
     workload = workloads.for_batch(state, batch, now.seconds())
-    for id in batch.clients { found[id] = from_workload(state, id, workload, spent, now) }
+    for id in batch.clients {
+      invariant are_real(found, state, now)
+
+      found[id] = from_workload(state, id, workload, spent, now)
+    }
   }
 
   found
@@ -55,16 +61,24 @@ pub fn for_clients(state: State, clients: [Text], now: Moment) -> Map<Text, Fore
 fn from_workload(state: State, id: Str, workload: Workload, spent: Spent, now: Moment) -> Forecast {
   proved require workload.is_right(state, now.seconds())
   proved require is_time_spent(spent, state, now.seconds())
-  claim result.is_for(state, id, now)
+  claim result.client == id and result.is_for(state, id, now)
 
-  month = calendar.month_at(state.client(id).zone(), now)
+  month = state.month_at(id, now)
   from_lines(state, id, month, ledger.lines(state, id, month, now.seconds(), workload), spent)
+}
+
+pub spec fn are_real(found: Map<Text, Forecast>, state: State, now: Moment) -> Bool {
+  every id: Text {
+    if found.get(id) is some(forecast) { forecast.client == id and forecast.is_for(state, id, now) }
+  }
 }
 
 // Whether it's the client's real forecast, which is what `from_lines` makes of the ledger's lines
 // for their current month, and of all the time that has gone to their open tickets.
 pub spec fn Forecast.is_for(self, state: State, id: Str, now: Moment) -> Bool {
-  if @client != id or @month != calendar.month_at(state.client(id).zone(), now) { return false }
+  opaque
+
+  if not (state.month_at(id, now) returns _ and @month == state.month_at(id, now)) { return false }
   any lines: List<Line> {
     any spent: Spent {
       ledger.are_lines(lines, state, id, @month, now.seconds())

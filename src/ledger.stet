@@ -22,7 +22,7 @@ pub fn lines(
 
   if state.closed_lines.get(month_key(client, month)) is some(saved) { return saved }
   workload = untangled else return open_lines(state, client, month, now)
-  window = calendar.span_of(state.client(client).zone(), month)
+  window = state.span_of(client, month)
   price_month(state, client, month, workload.work_for(state, client, window))
 }
 
@@ -30,7 +30,7 @@ pub fn lines(
 pub fn open_lines(state: State, client: Str, month: Month, now: Second) -> List<Line> {
   claim are_open_lines(result, state, client, month, now)
 
-  window = calendar.span_of(state.client(client).zone(), month)
+  window = state.span_of(client, month)
   price_month(state, client, month, workloads.work_for(state, client, window, now))
 }
 
@@ -48,6 +48,8 @@ spec fn are_open_lines(
   month: Month,
   now: Second,
 ) -> Bool {
+  opaque
+
   any work: List<Work> { are_priced_from(found, work, state, client, month, now) }
 }
 
@@ -60,7 +62,8 @@ spec fn are_priced_from(
   month: Month,
   now: Second,
 ) -> Bool {
-  is_work_for(work, state, client, calendar.span_of(state.client(client).zone(), month), now)
+  state.span_of(client, month) returns _
+    and is_work_for(work, state, client, state.span_of(client, month), now)
     and price_month(state, client, month, work) returns _
     and found == price_month(state, client, month, work)
 }
@@ -75,7 +78,7 @@ pub proof fn open_lines_are_right(
   require are_open_lines(found, state, client, month, now)
 
   // They have just the seconds in the month that this client is the payer of.
-  spec window = calendar.span_of(state.client(client).zone(), month)
+  spec window = state.span_of(client, month)
   claim has_seconds(found, state, client, window, now)
 
   // Under `exact`, rounding moves a shared ticket's month by half a minute at most.
@@ -97,7 +100,14 @@ pub proof fn open_lines_are_right(
       has_seconds(found, state, client, window, now)
     }
   } by {
-    workloads.work_has_every_payers_seconds(work, state, client, window, now)
+    prove every person: Text {
+      every ticket: Text {
+        workloads.part_of_all_work(work, state, client, person, ticket)
+          == seconds_for_payer(state, person, Payer { client, ticket }, window.from, window.to, now)
+      }
+    } by {
+      workloads.work_has_the_payers_seconds(work, state, client, person, ticket, window, now)
+    }
   }
 }
 
@@ -145,7 +155,7 @@ pub proof fn open_lines_agree(
 
   prove a.client(client) == b.client(client)
 
-  window = calendar.span_of(a.client(client).zone(), month)
+  window = a.span_of(client, month)
   prove every a_work: List<Work> {
     every b_work: List<Work> {
       if are_priced_from(in_a, a_work, a, client, month, now)

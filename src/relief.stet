@@ -4,7 +4,7 @@ import ./billing/spans { Second }
 import ./bills
 import ./credit
 import ./ledger
-import ./state { State }
+import ./state { Line, State }
 import ./statements { statement }
 import ./workloads
 import ./write_offs { NewWriteOff }
@@ -44,6 +44,14 @@ pub fn a_write_off_harms_nobody(
 
   spec lines = before.ledger_lines()
   proof ledger.lines_agree(was, state, lines, after.ledger_lines(), client, month, now)
+
+  // They're also the lines that `save` checked the write-off against, if it's for this month.
+  prove every checked: List<Line> {
+    if ledger.are_lines(checked, was, client, month, now) { checked == lines }
+  } by {
+    ledger.lines_agree(was, was, checked, lines, client, month, now)
+  }
+
   proof bills.bills_no_more(was, state, client, month, lines)
   if after.charged_minutes != before.charged_minutes { return false }
 

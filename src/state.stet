@@ -286,6 +286,19 @@ pub fn State.client(self, id: Str) -> Client {
   @clients.get(id) else panic("no client is ever removed")
 }
 
+// These two go by the client's time zone. Other claims call them, and wouldn't notice a slip here.
+pub fn State.span_of(self, client: Str, month: Month) -> Span {
+  claim result == calendar.span_of(@client(client).zone(), month)
+
+  calendar.span_of(@client(client).zone(), month)
+}
+
+pub fn State.month_at(self, client: Str, now: Moment) -> Month {
+  claim result == calendar.month_at(@client(client).zone(), now)
+
+  calendar.month_at(@client(client).zone(), now)
+}
+
 pub spec fn State.is_ticket_of(self, client: Str, id: Str) -> Bool {
   @tickets.row(id) is some(ticket) and ticket.shares.any(share => share.client == client)
 }

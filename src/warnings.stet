@@ -28,6 +28,10 @@ fn warnings(
   wanted: Paging,
   now: Moment,
 ) -> Page<Forecast> {
+  // It's a client's real forecast that decides whether to warn, and that's sent as the warning.
+  claim before warning_for(_, _, _, _, given) { forecasts.are_real(given, state, now) }
+  claim every warning in result.items { warning.is_for(state, warning.client, now) }
+
   // A ticket's history has no end, so it's read once, however many clients share the ticket.
   claim histories.time_spent.calls.size <= 1
 

@@ -1,25 +1,7 @@
 // Lemmas that tie a client's work to the timers behind it.
 part of workloads
 
-pub proof fn work_has_every_payers_seconds(
-  work: [Work],
-  state: State,
-  client: Str,
-  window: Span,
-  now: Second,
-) {
-  require is_work_for(work, state, client, window, now)
-  claim every person: Text {
-    every ticket: Text {
-      part_of_all_work(work, state, client, person, ticket)
-        == seconds_for_payer(state, person, Payer { client, ticket }, window.from, window.to, now)
-    }
-  } by {
-    work_has_the_payers_seconds(work, state, client, person, ticket, window, now)
-  }
-}
-
-proof fn work_has_the_payers_seconds(
+pub proof fn work_has_the_payers_seconds(
   work: [Work],
   state: State,
   client: Str,
