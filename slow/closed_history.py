@@ -15,8 +15,7 @@ def equal_shares(clients, sites):
     return {"shares": [{"client": client, "sites": sites} for client in clients]}
 
 
-server = start()
-try:
+with Server():
     mia = log_in()
     wrong, right, *others = in_parallel(partial(add_client, mia), range(201))
     people = [hire(mia, f"person{i}") for i in range(50)]
@@ -38,5 +37,3 @@ try:
     for client, seconds in [(wrong, 0), (right, 3), (others[0], 3)]:
         lines = call(mia, "GET", f"/clients/{client}/statements/2024-12")["lines"]
         assert sum(line["worked_seconds"] for line in lines) == 50 * 31 * seconds
-finally:
-    server.kill()

@@ -10,8 +10,7 @@ from pathlib import Path
 sys.path.append(str(Path(__file__).resolve().parent.parent / "test"))
 from agency import *
 
-server = start(STET_MEMORY="2G")
-try:
+with Server(STET_MEMORY="2G") as server:
     mia = log_in()
     new_client = {"name": "Client", "contract": {"retainer_minutes": 600}}
     clients = [call(mia, "POST", "/clients", new_client)["id"] for _ in range(200)]
@@ -30,9 +29,7 @@ try:
         in_parallel(partial(call, mia, "POST"), [f"/clients/{each}/statements/2026-{month}/close" for each in clients])
     call(people[0], "POST", f"/tickets/{tickets[0]}/start")
 
-    stop(server)
-    server = start(STET_MEMORY="2G")
+    server.stop()
+    server.start()
     after = timed("closed statement", mia, "GET", october)
     assert after.pop("closed_at") and after == before and len(after["lines"]) == 22_000
-finally:
-    server.kill()

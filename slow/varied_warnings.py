@@ -29,8 +29,7 @@ def random_ticket():
     }
 
 
-server = start()
-try:
+with Server():
     rng = random.Random(1)
     mia = log_in()
     clients = [call(mia, "POST", "/clients", random_client())["id"] for _ in range(200)]
@@ -41,5 +40,3 @@ try:
     for client in clients:
         own = forecast(mia, client)
         assert warned.get(client) == (None if own["outlook"] == "on_track" else own)
-finally:
-    server.kill()

@@ -1,23 +1,42 @@
 """The steps that the scripts in this folder share."""
-import http.client, json, os, subprocess, time
+import http.client, json, os, shutil, subprocess, time
 from concurrent.futures import ThreadPoolExecutor
 from datetime import datetime, timedelta, timezone
+from pathlib import Path
 
 MONTH, FIRST_DAY = "2025-01", datetime(2025, 1, 1, tzinfo=timezone.utc)
 PASSWORD = "a long password"
 
 
-def start(**more_settings):
-    settings = dict(os.environ, MANAGER_NAME="mia", MANAGER_PASSWORD=PASSWORD, **more_settings)
-    with open("server.log", "a") as log:
-        child = subprocess.Popen([os.environ["PROGRAM"]], env=settings, stdout=subprocess.PIPE, stderr=log)
-    assert child.stdout.readline(), "the server didn't start"
-    return child
+class Server:
+    """Runs the built program during a `with` block. `data` names a folder here to start from a copy of."""
 
+    def __init__(self, data=None, **settings):
+        self.settings = dict(os.environ, MANAGER_NAME="mia", MANAGER_PASSWORD=PASSWORD, **settings)
+        if data:
+            shutil.copytree(Path(__file__).parent / data, "data")
 
-def stop(server):
-    server.terminate()
-    assert server.wait(30) == 0
+    def __enter__(self):
+        self.start()
+        return self
+
+    def __exit__(self, *_):
+        self.kill()
+
+    def start(self):
+        with open("server.log", "a") as log:
+            self.process = subprocess.Popen(
+                [os.environ["PROGRAM"]], env=self.settings, stdout=subprocess.PIPE, stderr=log
+            )
+        assert self.process.stdout.readline(), "the server didn't start"
+
+    def stop(self):
+        self.process.terminate()
+        assert self.process.wait(30) == 0
+
+    def kill(self):
+        self.process.kill()
+        self.process.wait()
 
 
 def call(person, method, path, body=None, refusal=None):

@@ -2,8 +2,7 @@
 """Asks for warnings in a busy month, whose work 200 clients all share."""
 from busy_month import *
 
-server = start()
-try:
+with Server():
     mia = log_in()
     new_client = {"name": "Client", "contract": {"retainer_minutes": 6_000}}
     clients = [call(mia, "POST", "/clients", new_client)["id"] for _ in range(200)]
@@ -14,5 +13,3 @@ try:
     # The limit is for four cores, and at first the other scripts are using them.
     [warning] = warnings_in_time(mia, tries=4)
     assert warning == forecast(mia, clients[-1]) and warning["outlook"] == "over_retainer"
-finally:
-    server.kill()

@@ -7,8 +7,6 @@ import random
 from functools import partial
 from agency import *
 
-MEMORY = "128M"
-
 
 def check_closed():
     for path, before in kept.items():
@@ -16,8 +14,7 @@ def check_closed():
         assert after.pop("closed_at") and after == before
 
 
-server = start(STET_MEMORY=MEMORY)
-try:
+with Server(STET_MEMORY="128M") as server:
     rng = random.Random(1)
     mia = log_in()
     clients = in_parallel(partial(add_client, mia), range(100))
@@ -39,9 +36,6 @@ try:
     check_closed()
 
     server.kill()
-    server.wait()
-    server = start(STET_MEMORY=MEMORY)
+    server.start()
     check_closed()
     call(people[0], "POST", f"/tickets/{tickets[0]}/start")
-finally:
-    server.kill()

@@ -16,8 +16,7 @@ def check_month(label, people, clients):
     assert all(each["billed_minutes"] == min(each["charged_minutes"], 900) for each in statements)
 
 
-server = start()
-try:
+with Server() as server:
     rng = random.Random(1)
     mia = log_in()
 
@@ -76,9 +75,6 @@ try:
 
     before = call(mia, "GET", statement_path(clients[0]))
     server.kill()
-    server.wait()
-    server = start()
+    server.start()
     assert call(mia, "GET", statement_path(clients[0])) == before
-    stop(server)
-finally:
-    server.kill()
+    server.stop()

@@ -4,8 +4,7 @@ import time
 from functools import partial
 from agency import *
 
-server = start()
-try:
+with Server():
     mia = log_in()
     clients = in_parallel(partial(add_client, mia), range(200))
     people = [hire(mia, f"person{i}") for i in range(50)]
@@ -28,5 +27,3 @@ try:
     began = time.monotonic()
     assert timed("credit", mia, "GET", statements + "/9998-12")["credit_available_minutes"] == 60
     assert time.monotonic() - began < 10
-finally:
-    server.kill()

@@ -4,8 +4,6 @@
 The build of commit ca88b29 wrote old_closed_month/. It has Acme's October, as src/october.tests
 describes it, and that month is closed.
 """
-import shutil
-from pathlib import Path
 from agency import *
 
 FIGURES = "charged written_off included overage held billed credit_available credit_used due"
@@ -23,9 +21,7 @@ def check_credited():
     assert call(mia, "GET", october)["write_offs"] == [given]
 
 
-shutil.copytree(Path(__file__).parent / "old_closed_month", "data")
-server = start()
-try:
+with Server(data="old_closed_month") as server:
     mia = log_in()
     acme = call(mia, "GET", "/clients")["items"][0]["id"]
     [shop] = [each["id"] for each in call(mia, "GET", "/tickets")["items"] if each["title"] == "Shop"]
@@ -43,8 +39,6 @@ try:
     assert call(mia, "DELETE", f"{october}/write-offs/{given['id']}", refusal=409)["error"] == "month_closed"
     check_credited()
 
-    stop(server)
-    server = start()
+    server.stop()
+    server.start()
     check_credited()
-finally:
-    server.kill()

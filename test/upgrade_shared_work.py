@@ -6,8 +6,6 @@ The build of commit 43b12ae wrote old_shared_work/. Acme, on `exact`, and Bolt, 
 three 3-minute jobs in each of October and November 2026. Acme's October is closed, and its 2031-05
 was amended with a holiday.
 """
-import shutil
-from pathlib import Path
 from agency import *
 
 
@@ -19,9 +17,7 @@ def charges(client, month):
     return [line["charged_minutes"] for line in statement(client, month)["lines"]]
 
 
-shutil.copytree(Path(__file__).parent / "old_shared_work", "data")
-server = start()
-try:
+with Server(data="old_shared_work"):
     mia = log_in()
     acme, bolt = [client["id"] for client in call(mia, "GET", "/clients")["items"]]
     assert charges(acme, "2026-10") == [2, 2, 2]
@@ -36,5 +32,3 @@ try:
     call(mia, "PUT", f"/clients/{acme}/contracts/2031-03", cap)
     assert statement(acme, "2031-04")["contract"]["hard_cap_minutes"] == 900
     assert statement(acme, "2031-05")["contract"] == statement(acme, "2031-06")["contract"] == may
-finally:
-    server.kill()

@@ -1,11 +1,9 @@
 #!/usr/bin/env python3
 """Opens data that was saved when `shared_work` was `rounded` by default.
 
-The build of commit b6f8bef wrote old_data/. Twenty clients named only a retainer of 600, and shared
+The build of commit b6f8bef wrote old_rounded_default/. Twenty clients named only a retainer of 600, and shared
 a fix from 10:00 to 10:20 on 2027-01-04. The first was amended to a retainer of 800 from 2031-05.
 """
-import shutil
-from pathlib import Path
 from agency import *
 
 
@@ -15,9 +13,7 @@ def check_month(client, month, charged_minutes):
     assert statement["charged_minutes"] == charged_minutes
 
 
-shutil.copytree(Path(__file__).parent / "old_data", "data")
-server = start()
-try:
+with Server(data="old_rounded_default"):
     mia = log_in()
     clients = [client["id"] for client in call(mia, "GET", "/clients")["items"]]
     assert len(clients) == 20
@@ -27,5 +23,3 @@ try:
         call(mia, "PUT", f"/clients/{client}/contracts/2031-03", {"retainer_minutes": 700})
         check_month(client, "2031-03", 0)
         check_month(client, "2031-05", 0)
-finally:
-    server.kill()
