@@ -10,30 +10,27 @@ sys.path.append(str(Path(__file__).resolve().parent.parent / "test"))
 from busy_month import *
 
 
-def random_client():
+def add_random_client():
     contract = {
         "retainer_minutes": rng.choice([600, 6_000, 10_000_000]),
         "rounding": rng.choice(["up", "nearest", "down"]),
         "shared_work": rng.choice(["exact", "rounded"]),
         "after_hours_percent": rng.randrange(100, 300),
     }
-    return {"name": "Client", "time_zone": f"Etc/GMT{rng.randrange(-14, 13):+}", "contract": contract}
+    return add_client(mia, contract, time_zone=f"Etc/GMT{rng.randrange(-14, 13):+}")
 
 
-def random_ticket():
+def add_random_ticket():
     sharers = rng.sample(clients, rng.randrange(190, 201))
-    return {
-        "title": "t" * 200,
-        "shares": [{"client": client, "sites": rng.randrange(1, 1_001)} for client in sharers],
-        "estimate_minutes": rng.randrange(100_000),
-    }
+    shares = [{"client": client, "sites": rng.randrange(1, 1_001)} for client in sharers]
+    return add_ticket(mia, shares, estimate_minutes=rng.randrange(100_000))
 
 
 with Server():
     rng = random.Random(1)
     mia = log_in()
-    clients = [call(mia, "POST", "/clients", random_client())["id"] for _ in range(200)]
-    log_busy_week(mia, [call(mia, "POST", "/tickets", random_ticket())["id"] for _ in range(20)])
+    clients = [add_random_client() for _ in range(200)]
+    log_busy_week(mia, [add_random_ticket() for _ in range(20)])
 
     warned = {each["client"]: each for each in warnings_in_time(mia)}
     assert 0 < len(warned) < 200

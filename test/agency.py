@@ -1,11 +1,12 @@
-"""The steps that the scripts in this folder share."""
+"""The steps that the scripts in this folder and in slow/ share."""
 import http.client, json, os, shutil, subprocess, time
 from concurrent.futures import ThreadPoolExecutor
 from datetime import datetime, timedelta, timezone
 from pathlib import Path
 
-MONTH, FIRST_DAY = "2025-01", datetime(2025, 1, 1, tzinfo=timezone.utc)
 PASSWORD = "a long password"
+CAPPED = {"retainer_minutes": 600, "hard_cap_minutes": 900, "after_hours_percent": 150}
+SECOND, MINUTE, HOUR, DAY = timedelta(seconds=1), timedelta(minutes=1), timedelta(hours=1), timedelta(days=1)
 
 
 class Server:
@@ -68,35 +69,86 @@ def log_in():
     return call(None, "POST", "/login", {"name": "mia", "password": PASSWORD})
 
 
+def sign_up(name):
+    return call(None, "POST", "/join", {"name": name, "password": PASSWORD})
+
+
 def hire(mia, name):
-    person = call(None, "POST", "/join", {"name": name, "password": PASSWORD})
+    person = sign_up(name)
     call(mia, "PUT", f"/people/{person['id']}/role", {"role": "staff"})
     return person
 
 
-def add_client(mia, number):
-    contract = {"retainer_minutes": 600, "hard_cap_minutes": 900, "after_hours_percent": 150}
-    return call(mia, "POST", "/clients", {"name": f"Client {number}", "contract": contract})["id"]
+def hire_people(mia, count):
+    return [hire(mia, f"person{i}") for i in range(count)]
 
 
-def shares(clients, times=1):
-    return [{"client": client, "sites": times * (1 + i % 3)} for i, client in enumerate(clients)]
+def add_contact(mia, client, name):
+    person = sign_up(name)
+    call(mia, "PUT", f"/clients/{client}/contacts/{person['id']}")
+    return person
 
 
-def add_ticket(mia, clients, estimate_minutes=600):
-    ticket = {"title": "t" * 200, "shares": shares(clients), "estimate_minutes": estimate_minutes}
-    return call(mia, "POST", "/tickets", ticket)["id"]
+def add_client(mia, contract, name="Client", **fields):
+    return call(mia, "POST", "/clients", {"name": name, "contract": contract, **fields})["id"]
 
 
-def log_work(entry):
-    person, ticket, day, second, length = entry
-    began = FIRST_DAY + timedelta(days=day, seconds=second)
-    ended = began + timedelta(seconds=length)
-    call(person, "POST", "/timers", {"ticket": ticket, "from": began.isoformat(), "to": ended.isoformat()})
+def add_clients(mia, count, contract):
+    return in_parallel(lambda i: add_client(mia, contract, f"Client {i}"), range(count))
 
 
-def statement_path(client):
-    return f"/clients/{client}/statements/{MONTH}"
+def equal_shares(clients, sites=1):
+    return [{"client": client, "sites": sites} for client in clients]
+
+
+def uneven_shares(clients):
+    return [{"client": client, "sites": 1 + i % 3} for i, client in enumerate(clients)]
+
+
+def add_ticket(mia, shares, title="t" * 200, **fields):
+    return call(mia, "POST", "/tickets", {"title": title, "shares": shares, **fields})["id"]
+
+
+def add_sharing_clients(mia, contract, title):
+    """Returns 200 clients, and 20 tickets that they all share equally."""
+    clients = add_clients(mia, 200, contract)
+    return clients, [add_ticket(mia, equal_shares(clients), title) for _ in range(20)]
+
+
+def start_of(month):
+    """When a month such as "2025-01" begins, in UTC."""
+    return datetime.strptime(month, "%Y-%m").replace(tzinfo=timezone.utc)
+
+
+def log_work(person, ticket, began, length):
+    call(person, "POST", "/timers", {"ticket": ticket, "from": began.isoformat(), "to": (began + length).isoformat()})
+
+
+def log_all(entries):
+    in_parallel(lambda entry: log_work(*entry), entries)
+
+
+def log_two_years(people, ticket):
+    """Everyone spends ten minutes a day on the ticket, until the end of 2024."""
+    days = [start_of("2025-01") - ago * DAY for ago in range(1, 731)]
+    log_all([(person, ticket, day + 9 * HOUR, 10 * MINUTE) for person in people for day in days])
+
+
+def statement_path(client, month):
+    return f"/clients/{client}/statements/{month}"
+
+
+def statement(person, client, month):
+    return call(person, "GET", statement_path(client, month))
+
+
+def close_months(mia, clients, months):
+    paths = [statement_path(client, month) + "/close" for month in months for client in clients]
+    in_parallel(lambda path: call(mia, "POST", path), paths)
+
+
+def forecast(person, client):
+    return call(person, "GET", f"/clients/{client}/forecast")
 
 
 def write_off(ticket, minutes):

@@ -4,11 +4,9 @@ from busy_month import *
 
 with Server():
     mia = log_in()
-    new_client = {"name": "Client", "contract": {"retainer_minutes": 6_000}}
-    clients = [call(mia, "POST", "/clients", new_client)["id"] for _ in range(200)]
-    new_ticket = {"title": "Upkeep", "shares": [{"client": client} for client in clients]}
-    log_busy_week(mia, [call(mia, "POST", "/tickets", new_ticket)["id"] for _ in range(20)])
-    add_ticket(mia, clients[-1:], estimate_minutes=6_000)
+    clients, tickets = add_sharing_clients(mia, {"retainer_minutes": 6_000}, title="Upkeep")
+    log_busy_week(mia, tickets)
+    add_ticket(mia, equal_shares(clients[-1:]), estimate_minutes=6_000)
 
     # The limit is for four cores, and at first the other scripts are using them.
     [warning] = warnings_in_time(mia, tries=4)

@@ -4,8 +4,11 @@
 However many there are, it has to go on saving, start again, and show each one as it was.
 """
 import random
-from functools import partial
 from agency import *
+
+
+def random_time(month):
+    return start_of(month) + rng.randrange(28) * DAY + rng.randrange(80_000) * SECOND
 
 
 def check_closed():
@@ -17,19 +20,19 @@ def check_closed():
 with Server(STET_MEMORY="128M") as server:
     rng = random.Random(1)
     mia = log_in()
-    clients = in_parallel(partial(add_client, mia), range(100))
-    tickets = [add_ticket(mia, rng.sample(clients, rng.randrange(50, 101))) for _ in range(20)]
-    people = [hire(mia, f"person{i}") for i in range(5)]
+    clients = add_clients(mia, 100, CAPPED)
+    sharers = [rng.sample(clients, rng.randrange(50, 101)) for _ in range(20)]
+    tickets = [add_ticket(mia, uneven_shares(each), estimate_minutes=600) for each in sharers]
+    people = hire_people(mia, 5)
 
     kept = {}
-    for month in range(1, 13):
-        first = (FIRST_DAY.replace(month=month) - FIRST_DAY).days
-        in_parallel(log_work, [
-            (rng.choice(people), rng.choice(tickets), first + rng.randrange(28), rng.randrange(80_000), 1500)
+    for month in [f"2025-{number:02}" for number in range(1, 13)]:
+        log_all([
+            (rng.choice(people), rng.choice(tickets), random_time(month), 25 * MINUTE)
             for _ in range(rng.randrange(500, 2_000))
         ])
 
-        paths = [f"/clients/{client}/statements/2025-{month:02}" for client in clients]
+        paths = [statement_path(client, month) for client in clients]
         kept.update({path: call(mia, "GET", path) for path in rng.sample(paths, 3)})
         for path in paths:
             call(mia, "POST", path + "/close")

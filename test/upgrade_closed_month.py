@@ -10,8 +10,8 @@ FIGURES = "charged written_off included overage held billed credit_available cre
 
 
 def figures(month):
-    statement = call(mia, "GET", f"/clients/{acme}/statements/{month}")
-    return [statement[name + "_minutes"] for name in FIGURES.split()]
+    shown = statement(mia, acme, month)
+    return [shown[name + "_minutes"] for name in FIGURES.split()]
 
 
 def check_credited():
@@ -25,7 +25,7 @@ with Server(data="old_closed_month") as server:
     mia = log_in()
     acme = call(mia, "GET", "/clients")["items"][0]["id"]
     [shop] = [each["id"] for each in call(mia, "GET", "/tickets")["items"] if each["title"] == "Shop"]
-    october = f"/clients/{acme}/statements/2026-10"
+    october = statement_path(acme, "2026-10")
     assert figures("2026-10") == [1020, 0, 600, 300, 120, 900, 0, 0, 300]
     assert call(mia, "GET", october)["write_offs"] == []
 
@@ -33,8 +33,7 @@ with Server(data="old_closed_month") as server:
     assert given["credited_minutes"] == 80
     check_credited()
 
-    ann = call(None, "POST", "/join", {"name": "ann", "password": PASSWORD})
-    call(mia, "PUT", f"/clients/{acme}/contacts/{ann['id']}")
+    ann = add_contact(mia, acme, "ann")
     call(ann, "PUT", october + "/consent", {"up_to_minutes": 2000})
     assert call(mia, "DELETE", f"{october}/write-offs/{given['id']}", refusal=409)["error"] == "month_closed"
     check_credited()

@@ -8,9 +8,9 @@ from agency import *
 
 
 def check_month(client, month, charged_minutes):
-    statement = call(mia, "GET", f"/clients/{client}/statements/{month}")
-    assert statement["contract"]["shared_work"] == "rounded"
-    assert statement["charged_minutes"] == charged_minutes
+    shown = statement(mia, client, month)
+    assert shown["contract"]["shared_work"] == "rounded"
+    assert shown["charged_minutes"] == charged_minutes
 
 
 with Server(data="old_rounded_default"):

@@ -9,12 +9,8 @@ was amended with a holiday.
 from agency import *
 
 
-def statement(client, month):
-    return call(mia, "GET", f"/clients/{client}/statements/{month}")
-
-
 def charges(client, month):
-    return [line["charged_minutes"] for line in statement(client, month)["lines"]]
+    return [line["charged_minutes"] for line in statement(mia, client, month)["lines"]]
 
 
 with Server(data="old_shared_work"):
@@ -26,9 +22,9 @@ with Server(data="old_shared_work"):
 
     # May counts as naming every term, even once it's amended again.
     call(mia, "PUT", f"/clients/{acme}/contracts/2031-05", {"rush_percent": 150})
-    may = statement(acme, "2031-05")["contract"]
+    may = statement(mia, acme, "2031-05")["contract"]
     assert "hard_cap_minutes" not in may and may["office_hours"]["holidays"] == ["2031-05-01"]
     cap = {"hard_cap_minutes": 900, "office_hours": {"opens": "08:00"}}
     call(mia, "PUT", f"/clients/{acme}/contracts/2031-03", cap)
-    assert statement(acme, "2031-04")["contract"]["hard_cap_minutes"] == 900
-    assert statement(acme, "2031-05")["contract"] == statement(acme, "2031-06")["contract"] == may
+    assert statement(mia, acme, "2031-04")["contract"]["hard_cap_minutes"] == 900
+    assert statement(mia, acme, "2031-05")["contract"] == statement(mia, acme, "2031-06")["contract"] == may
