@@ -1,46 +1,46 @@
 # Agency Retainer Hours
 
-An HTTP service that turns one agency's overlapping staff timers into fair charges against its clients' monthly hours. It counts time, not money.
+This is an HTTP service for a web agency whose clients prepay for some hours each month. The agency's staff hop between tickets and leave several timers running. The service turns those timers into a fair monthly statement for each client, and warns account managers before estimates outrun a retainer. It counts time, and not money.
 
-1. **Untangle.** While a person has several tickets running, each gets an equal part of the time.
+A statement is worked out in six steps, and shows each of them to the client.
+
+1. **Untangle.** While a person has several tickets running, each gets an equal part of the time. Each unbroken part is called a *scrap*.
 2. **Share.** A ticket's time is divided among its clients, by how many of their sites it benefits.
-3. **Join.** A person's nearby scraps on one ticket become one block. The gaps aren't charged.
-4. **Round and rate.** Each block is rounded, and then gets the rush or after-hours rate.
-5. **Cap.** Charges that aren't written off use the retainer, then become overage, and beyond the hard cap are held until the client consents.
+3. **Join.** A person's nearby scraps on one ticket become one *block*, which is one line of the statement. The gaps aren't charged.
+4. **Round and rate.** Each block is rounded by the client's own contract, and then gets the rush or after-hours rate.
+5. **Cap.** Charges that aren't written off use the retainer, and then become overage. Beyond the hard cap, they're held until the client consents.
 6. **Credit.** What's written off after it was billed pays for later overage. The rest of the overage is due.
 
 ## Running it
 
+Build the server and start it. The two settings add the first manager.
+
     stet build
     MANAGER_NAME=mia MANAGER_PASSWORD='a long password' tmp/main
 
-Those two settings add the first manager. `HOST` (127.0.0.1), `PORT` (8080) and `DATA` (data/) say where it listens and saves. In another shell:
+It listens on 127.0.0.1:8080 and saves in data/, unless you set `HOST`, `PORT` or `DATA`. In another shell, sign in, add a client and a ticket, log 80 minutes of past work, and read that month's statement.
 
-    call() { curl -s "127.0.0.1:8080$1" -H "Authorization: Bearer $TOKEN" ${2:+--json "$2"}; }
+    call() { curl -s -X "$1" "127.0.0.1:8080$2" -H "Authorization: Bearer $TOKEN" ${3:+--json} ${3:+"$3"}; echo; }
     field() { python3 -c "import json, sys; print(json.load(sys.stdin)['$1'])"; }
 
     TOKEN=$(curl -s 127.0.0.1:8080/login --json '{"name":"mia","password":"a long password"}' | field token)
-    ACME=$(call /clients '{"name":"Acme","contract":{"retainer_minutes":60,"hard_cap_minutes":90,"after_hours_percent":150}}' | field id)
-    LOGO=$(call /tickets '{"title":"Logo","shares":[{"client":"'$ACME'"}],"estimate_minutes":240}' | field id)
-    call /timers '{"ticket":"'$LOGO'","from":"2027-01-04T16:00:00Z","to":"2027-01-04T17:20:00Z"}'
-    call /clients/$ACME/statements/2027-01
-    call /warnings
+    ACME=$(call POST /clients '{"name":"Acme","contract":{"retainer_minutes":60,"hard_cap_minutes":90,"after_hours_percent":150}}' | field id)
+    LOGO=$(call POST /tickets '{"title":"Logo","shares":[{"client":"'$ACME'"}],"estimate_minutes":240}' | field id)
+    call POST /timers '{"ticket":"'$LOGO'","from":"2025-01-06T16:00:00Z","to":"2025-01-06T17:20:00Z"}'
+    call GET /clients/$ACME/statements/2025-01
 
-The statement shows 80 minutes rounded to 90, of which 22 are after hours. That's a charge of 101: 60 included, 30 overage and 11 held. To write off 20 of those minutes:
+The 80 minutes are rounded to 90, of which 22 are after hours. That makes a charge of 101 minutes: 60 are included in the retainer, 30 are overage and 11 are held. Now write off 20 of them, close the month, and ask for your warnings.
 
-    call /clients/$ACME/statements/2027-01/write-offs '{"ticket":"'$LOGO'","minutes":20,"reason":"We drew the wrong logo"}'
+    call POST /clients/$ACME/statements/2025-01/write-offs '{"ticket":"'$LOGO'","minutes":20,"reason":"We drew the wrong logo"}'
+    call POST /clients/$ACME/statements/2025-01/close
+    call GET /clients/$ACME/statements/2025-01
+    call GET /warnings
 
-It still has 101 charged, but now 20 are written off, 60 included and 21 overage, so 21 are due and none held.
-
-An older build can't open data that this one has saved, so take a backup first. Builds from before 2027-01-08 divided a shared ticket's seconds differently. Before you upgrade from one, close each month for all of its clients or for none, or the parts that were saved and those still open may not add up.
-
-Closed months' lines are kept on disk, under `DATA`. Earlier builds kept them in memory, so **the first start on their data needs more memory,** while it moves them. Give it twice the `STET_MEMORY` that the old build had. Then stop it, and start it again with the usual amount.
-
-An upgrade changes no saved contract. An amendment that an earlier build saved counts as naming every term, so a cap that's added before it still ends there. The oldest builds also gave it the default for each term that it left out. So check each client's `amendments` for a missing cap. A contract that got `rounded`, the old default for `shared_work`, keeps it until an amendment names `exact`.
+The statement still has 101 minutes charged, but 21 are now due and none are held. Warnings are always about the current month. The 160 minutes that are left of the estimate would be charged as 165, so Acme is `over_cap`.
 
 ## Routes
 
-Anyone can sign up, but sees nothing until a manager gives them a role or makes them a client's contact. Names aren't verified, so ask a person for their id first. A manager can do all that staff can.
+Anyone can sign up, but sees nothing until a manager gives them a role or makes them a client's *contact*, who speaks for that client. Names aren't verified, so ask a person for their id first. A manager can do all that staff can.
 
 | Route | Who | Body, or what it returns |
 |-|-|-|
@@ -70,7 +70,11 @@ Anyone can sign up, but sees nothing until a manager gives them a role or makes 
 | `GET /clients/:client/forecast` | staff | this month's charges, less write-offs, plus open estimates |
 | `GET /warnings` | manager | their forecasts that are `near_retainer`, `over_retainer` or `over_cap` |
 
-A statement's `consent` is the latest one, with `given_by`, `vouched_by` (the manager who had added that contact) and the `earlier` ones. A month is written `2027-01`. Lists take `limit` and `cursor`, and return `items` and `next`. A write may be retried safely with the same `Idempotency-Key` header, but **a key lasts only a day.** After that, a retry is done again, even if it gives credit.
+A month is written as `2027-01`. Lists take `limit` and `cursor`, and return `items` and `next`. A write may be retried safely with the same `Idempotency-Key` header, but **a key lasts only a day.** After that, a retry is done again, even if it gives credit.
+
+A statement's `consent` is the latest one. It has `given_by`, the `earlier` consents, and `vouched_by`, which is the manager who had added that contact.
+
+## Contracts
 
 | A contract's term | Default | Meaning |
 |-|-|-|
@@ -83,31 +87,19 @@ A statement's `consent` is the latest one, with `given_by`, `vouched_by` (the ma
 | `rush_percent`, `after_hours_percent` | 100 | 150 is time and a half |
 | `office_hours` | `mon` to `fri`, `09:00` to `17:00` | `days`, `opens`, `closes` and `holidays`, in the client's time zone |
 
-Each kind of `shared_work` has its limit. Under `exact`, a client's parts of one shared ticket add up over the month, whoever worked, with no increment or minimum. Each line's `rounded_minutes` is that ticket's running total of `worked_seconds`, to the nearest minute, less its earlier lines' minutes. Half a minute goes up, so five parts of 25 seconds are charged 0, 1, 0, 1 and 0. `rounded` treats each part like any other block, so it can charge many times the work: a 20-minute fix for 20 clients costs each of them 15 minutes, or 300 in all.
+**Shared work** is charged in one of two ways. Under `exact`, a client's parts of one shared ticket add up over the month, whoever worked, with no increment or minimum. Each line gets the ticket's running total to the nearest minute, less its earlier lines' minutes. Half a minute goes up, so five parts of 25 seconds are charged 0, 1, 0, 1 and 0. Under `rounded`, each part is rounded like any other block, which can charge many times the work. A 20-minute fix for 20 clients then costs each of them 15 minutes.
 
-**Some work can still be free.** Under `exact`, that's the last 29 seconds at most of a client's month on each shared ticket, since nothing carries to another ticket or month. Any other block is rounded alone, however many there are. So it's free if it's under 30 seconds, as a widely shared one may be under `rounded`, or if `down` or `nearest` takes it to 0 and there's no minimum.
+**Some work is free.** Under `exact`, that's at most the last 29 seconds of a client's month on each shared ticket, since nothing carries to another ticket or month. Any other block is rounded alone, first to the nearest minute and then by the contract. So it's free if it's under 30 seconds, or if `down` or `nearest` takes it to 0 and there's no minimum.
 
-An amendment fixes only the terms that accepted requests for its month have named, even at an unchanged value. Every other term follows the month before, even if that's amended afterwards. So if you add a holiday to May, and then a cap from March, May has both. Each field of `office_hours` is a term, and a list replaces the old list. A client's `amendments` show each one's whole contract.
+**An amendment** fixes only the terms that have been named for its month, even at an unchanged value. Every other term follows the month before, even if that's amended afterwards. So if you add a holiday to May, and then a cap from March, May has both. Each field of `office_hours` is a term, and a list replaces the old list. A client's `amendments` show each one's whole contract.
 
-Only `"hard_cap_minutes":null` removes a cap, and any other null gets 400. So does an amendment that would make any month's contract invalid, such as a cap below a later month's retainer, and nothing is saved.
+Only `"hard_cap_minutes":null` removes a cap, and any other null gets 400. So does an amendment that would make any month's contract invalid, such as a cap below a later month's retainer.
 
-## Correcting a ticket
+## Forecasts and warnings
 
-A manager corrects a ticket's clients, their sites or its rush flag by `PATCH /tickets/:ticket`, even after work has begun. `shares` replaces the whole list:
+A forecast supposes that what's left of every open estimate will be worked this month, in office hours. It adds the client's part of that to this month's charges, less write-offs. It becomes a warning once it's above zero and reaches 80% of the retainer. Managers have to ask for their warnings, since the service sends no mail.
 
-    BOLT=$(call /clients '{"name":"Bolt","contract":{"retainer_minutes":600}}' | field id)
-    curl -s -X PATCH 127.0.0.1:8080/tickets/$LOGO -H "Authorization: Bearer $TOKEN" \
-      --json '{"shares":[{"client":"'$ACME'","sites":3},{"client":"'$BOLT'","sites":2}],"is_rush":true}'
-
-In every open month, its work is then divided and priced as if it had been entered that way. Its timers stay as they are, even running ones, and write-offs stay with their own client and month. A client who is added sees the title, so check that it names no other. Other staff get 409 `work_begun` for such a change, and a refused request changes nothing.
-
-**Correct a ticket before you close its months.** A closed month keeps its charges, so:
-- A change of `shares` gets 409 `month_closed` if it would move any of the ticket's time into or out of a client's closed month. That time would be charged twice, or to nobody. You can still correct the other clients' parts, so long as the closed ones stay the same to the second, as they do if you replace a client whose months are open, in the same place and with the same sites. Otherwise, move the timers of open months to a new ticket.
-- A change of `is_rush` is accepted, and reprices only open months. To give back what a closed month overcharged, write it off.
-
-## Forecasts
-
-A forecast adds the client's part of what's left of each open estimate to this month's charges, less write-offs. Each counts the higher of two figures, both as time in office hours. One is its charge as a new block. The other is the most that it would add to any one person's latest block on that ticket this month. A shared ticket under `exact` counts just the first.
+Each estimate counts as the higher of two figures. One is its charge as a new block. The other is the most that it would add to any one person's latest block on that ticket this month. A shared ticket under `exact` counts just the first.
 
 ## Write-offs and credit
 
@@ -115,57 +107,92 @@ A write-off comes off its ticket's last line first. It shows in `written_off_min
 
 **A write-off in a closed month is final.** Withdrawing it gets 409 `month_closed`, whenever it was given. A new one there first takes its ticket's held minutes, which no later consent bills. The rest stays billed on that statement, and is the write-off's `credited_minutes`.
 
-That credit is first available in the month after the client's latest closed one. It pays for overage, earliest month first, and never expires. A statement shows `credit_available_minutes`, `credit_used_minutes` and `due_minutes`, which is the overage less the credit used. Closing a month fixes the first two, so overage that a later consent releases there is due. From the first month in which a client has credit, their months must be closed in order (409 `earlier_month_open`).
+That credit is first available in the month after the client's latest closed one. It pays for overage, earliest month first, and never expires. A statement shows `credit_available_minutes`, `credit_used_minutes` and `due_minutes`, which is the overage less the credit used. The first two can change while the month is open, and closing it fixes them, so overage that a later consent releases there is due. From the first month in which a client has credit, their months must be closed in order (409 `earlier_month_open`).
+
+## Correcting a ticket
+
+A manager can correct a ticket's clients, their sites or its rush flag, even after work has begun. Other staff then get 409 `work_begun`. Send the change to `PATCH /tickets/:ticket`, where `shares` replaces the whole list. In every open month, the ticket's work is then divided and priced as if it had been entered that way. Its timers stay as they are, even running ones, and write-offs stay with their own client and month. A client who is added sees the title, so check that it names no other.
+
+**Correct a ticket before you close its months,** because a closed month keeps its charges.
+- A change of `shares` gets 409 `month_closed` if it would move any of the ticket's time into or out of a client's closed month. You can still correct the other clients' parts, so long as the closed ones stay the same to the second. They do if you replace a client whose months are open, in the same place and with the same sites. Otherwise, move the timers of open months to a new ticket.
+- A change of `is_rush` is accepted, and reprices only open months. To give back what a closed month overcharged, write it off.
 
 ## Limits
 
-- **A forecast can fall short,** so a warning can come late. Work may be done after hours or in several blocks, and there are three shortfalls even in office hours:
+A manager needs to know these.
+- **A forecast can fall short,** so a warning can come late. Work may be done after hours or in several blocks, and there are three shortfalls even without that:
   - Several people may each finish part of one ticket. With `down` and an increment of 60, twelve people who are each 59 minutes into one estimate of 720 show 60 projected. One more minute each charges 720.
   - A shared ticket under `exact` is forecast without its running total, so each one can be a minute short, before rates.
   - A client's part of what's left is taken to be their proportion. Under `rounded`, an odd second more can tip a block into the next increment.
+- **Moving timers to another ticket leaves a write-off behind,** so the moved work is billed again.
+- **Writing off included minutes earns credit after a close,** and none before it.
+- **A closed month keeps its titles,** even if a ticket is renamed. It also freezes the whole of a timer that crosses into it. That refusal is a 409 whose code is `conflict`.
+- **Regularly spaced timers can keep giving odd seconds to the same clients** of a shared ticket.
+- **A new client's terms can't be mended for the current month** or earlier ones, and their time zone can never be changed.
 
-## How sure it is
+An operator needs to know these. The figures are for 50 people, 200 clients and 22,000 timers a month.
+- **Disk use can be far above the 130 MB a month** that closed lines take when all that work is shared. After two such months were closed one client at a time, `DATA` held 1.8 to 2.2 GB. After a restart it held about 300 MB.
+- **Timers stay in memory.** A server with 2 GB closes a quarter of that work (slow/closed_quarter.py). Warnings read every timer of each open ticket that has an estimate, and run out of memory at a little over a million, so mark finished tickets done.
+- **Timings depend on the machine.** A statement takes about 10 ms, or 0.3 s if all the work is shared. On one machine with four cores, that busy month's warnings took 6.6 to 8.6 s. With clients in every time zone they took 10.6 to 11.2 s, so slow/varied_warnings.py failed its own limit of 10 s. Each page takes that long, so ask for `limit=200`.
+- **Other writes wait** for a close, a write-off, or a correction that has to read closed months. Each is refused after 10 s. Reordering a ticket's 200 clients, with two years closed, takes 2 to 4 s (slow/closed_history.py).
 
-The numbers are those of the rules in NOTES.md. The proofs start from what's saved, and trust the store to keep it. For every rule, these are only tested:
-- That a request is answered, and doesn't panic or run out of time.
-- That a route accepts what it should, and saves just what was sent, such as a timer's times or a consent's minutes.
-- Signing in, passing on the real caller and time, and writing the answer as JSON.
-- Which month a moment falls in. That months begin at the client's midnight is tested for 2027 in every time zone.
+## What is proved, and what is only tested
 
-| Rule | Proved | Where the proof stops |
-|-|-|-|
-| 1. Time | Each second that a person's timers cover is assigned to just one client, of a ticket that was running, and no other second is. A timesheet and an open month's statement have exactly the seconds that are assigned to each client. One month ends where the next begins. | A closed month relies on the checks at every write, below. |
-| Fair shares | Tickets that run together get equal time to within a second. A client's part of a ticket's time is within 8 seconds of their proportion of its sites, or 1 second if it has two clients. | Those bounds are for each scrap of work, which ends when the running tickets change, and at midnight in UTC. Many scraps' errors can add up. |
-| Prices, and 14 | A statement has the client's contract for its month. Each line of an open month is rounded and rated exactly as that says, given its seconds and the earlier lines. Under `exact`, a shared ticket's rounded minutes there are within 30 seconds of the client's time. The lines add up to the totals. | Which scraps make one block, which seconds are after hours, and the order of lines that begin together are only tested. |
-| 2. Restarts | After a stop and a restart within 60 seconds, every client's statement is just what it would have been if the timer had been left running. So the pause counts as work. | It supposes that the stopped timer isn't corrected or deleted meanwhile, that the clock isn't set back, and that the quota allows the new timer. |
-| 3. Caps | A statement never bills more than the hard cap, or the client's latest consent for that month if that's higher. It holds just what's beyond that, after write-offs. Only an account that's the client's contact, and has no role at the agency, can save a consent. Each consent names the manager who had added that contact. | It can't know who is behind a contact's account, and a manager can change the cap of a later month. Which lines are held is only tested. |
-| 4. Closing | A month's charges are saved as it closes. They're never edited or removed, and they're what its statement shows. | That it saves the charges which it showed while open is only tested. A later consent can still bill what was held. |
-| 5. Warnings | A forecast is the month's charges, less what's written off, plus the higher of the two figures for each open estimate. Its charges are the statement's, whether it's asked for alone or among the warnings. It calls for a warning just when that's above zero and at least 80% of the retainer. The warning is for the account's manager, or for every manager if that one has lost the role. | That `GET /warnings` lists every such warning is only tested. So is that finishing each ticket in one go, in office hours, costs no more than was projected. The limits above have the cases where it can. |
-| 6. Privacy | A contact's request for any statement gets the same reply or refusal, whatever other clients' contracts, consents, write-offs, closed months, own tickets and separate work are. It can depend on them only through the tickets that they share, and through which tickets a person had running alongside the contact's. | The other routes are only tested, and so is that a statement doesn't show whose the shared or overlapping time was. How long a reply takes isn't covered at all. |
-| 7. Months that have begun | No route changes the terms of a month that has begun, or lowers its consent. No consent for any month is lost: one that's replaced stays in `earlier`. | Telling whether a month has begun is only tested. It goes by the server's clock, so setting that back lets a past month's terms or consent change. A closed month could then show less than 0 due. |
-| 8. Amendments | When a later amendment is worked out again, it keeps each term that it names, and takes every other from the contract before it. | That this is done for each one is checked at every write. Which terms a request names, and which amendments are refused as invalid, are only tested. |
-| 9 and 11. Write-offs | Each charged minute is just one of written off, included, overage or held. Each minute of a new write-off is either taken off or credited. Giving one changes no month's charges, and never raises what's billed or due. It leaves what a closed month billed and has due alone, and every other client's statements too. No route loses or edits a write-off, except to withdraw it once while its month is open. | That a closed month's write-off takes its own ticket's held minutes, and credits only the rest, is only tested. So are which write-offs are refused, and that other clients see no change outside their statements. |
-| 10. Credit | The month after the latest closed one has all that was credited, less what closed months used. From there on, each month uses as much as its overage needs, and the next gets the rest. A closed month shows the credit that was saved as it closed. Once a client has credit, no route closes a month that's more than one past their latest closed one. | That no credit is lost or used twice also needs three things that are only tested: an open month before the latest closed one gets none, closing saves the credit that the month showed, and a future month with no work passes it all on. |
-| 12 and 13. Corrections | Once a ticket is found to have timers, no route lets anyone but a manager reprice it. A correction changes no statement of a client who is on the ticket neither before nor after. | Finding those timers is only tested, and so is that every change of `shares` or `is_rush` counts as repricing. That the result matches a ticket that was always right is only tested too. |
+`stet prove` checks the proofs, which hold for every input. They start from the saved data, and trust the store to keep it. `stet test --scripts` runs the tests, which try only some inputs. The top of src/main.stet says where each proof is.
 
-It's also proved that no route leaves a timer without its ticket, or a ticket without its clients. src/worktime.stet defines the terms that the claims about time use.
+### Time and prices
 
-**Checked at every write,** and not proved for each route:
-- Who may change a client, a timer or a write-off, and the quotas on timers.
-- That each amendment has the month before's value for every term that it doesn't name.
-- That no timer behind a closed month changes.
-- That a correction moves none of a ticket's time into or out of a client's closed month. It's proved that this check misses no such move.
+It's proved that each second that a person's timers cover goes to just one client, of a ticket that was running, and that no other second does. A timesheet and an open month's statement have exactly those seconds, and one month ends where the next begins.
 
-**How the rest is tested:**
-- Statements' lines, timesheets and forecasts are compared with a model that goes second by second. It has generated contracts, running and day-long timers, and a month's end in three time zones.
-- Generated runs of amendments are compared with a model that takes each term from the latest month that named it.
-- Generated runs of work, write-offs, withdrawals, consents and closings are compared with a model that marks each minute.
-- Generated agencies have a ticket entered wrongly and some months closed. Once it's corrected, they're compared with the same agency that had it right.
-- Scenes are played in two worlds that differ only in another client's affairs, and a contact has to get the same replies in both.
-- Every route is tried by every kind of caller, and logging work, giving a write-off and closing a month are tried with crashes and retries.
+It's proved that tickets that run together get equal time, to within a second. A client's part of a ticket is within 8 seconds of their proportion, or 1 second if it has two clients. Those bounds are for each scrap, which ends when the running tickets change and at midnight in UTC, so many scraps' errors can add up.
 
-With 50 people, 200 clients and 22,000 timers in a month, a statement takes about 10 ms, or 0.3 s if all that work is shared by all the clients. While a client has credit left, their statement also prices each open month since their latest closed one, which takes about 0.3 s for two years of work. The warnings for all 200 clients take under a second, after two years in which everyone worked daily on one ticket for them all. With 22,000 timers in the current month, they take 0.5 s if one in 20 is on that ticket, and 4 to 5 s if all the work is shared. That rises to 7 to 9 s if the clients are also spread over every time zone, and the tickets have the longest titles (slow/varied_warnings.py). Each page takes that long, so ask for `limit=200`. They read every timer of each open ticket that has an estimate, and run out of memory at a little over a million of those, so mark finished tickets done.
+It's proved that each line of an open month is rounded and rated as that month's contract says, and that the lines add up to the totals. Under `exact`, a shared ticket's rounded minutes are within 30 seconds of the client's time. Which scraps make one block, which seconds are after hours, and the order of lines that begin together are only tested.
 
-A closed month's lines take no memory. With all that work shared, they take about 130 MB of disk a month, and a server with 2 GB closes a quarter for all 200 clients (slow/closed_quarter.py). Timers stay in memory, and it starts again on that quarter in about 55 MB.
+It's proved that after a stop and a restart within 60 seconds, every statement is just what it would have been if the timer had been left running. The proof supposes that nobody changes the stopped timer meanwhile, that the clock isn't set back, and that the person is within their quota of timers.
 
-A correction usually takes a few milliseconds. If it may change a closed month's part, it reads the ticket's work there while other writes wait, and is refused after 10 s of that. Reordering that ticket's 200 clients, with both years closed, takes about 2 s (slow/closed_history.py).
+### Caps and contracts
+
+It's proved that a statement never bills more than the hard cap, or the client's latest consent if that's higher, and that it holds just what's beyond that. Only a client's contact who has no role at the agency can consent. Every consent is kept, with the manager who had added that contact. No proof can tell who is behind an account.
+
+It's proved that no route changes the terms of a month that has begun, or lowers its consent. Telling whether a month has begun is only tested. It goes by the server's clock, so setting that back lets a past month's terms or consent change, and a closed month could then show less than 0 due.
+
+It's proved that when an amendment is worked out again, it keeps each term that it names, and takes every other from the contract before it. Which terms a request names, and which amendments are refused, are only tested.
+
+### Closing, write-offs and credit
+
+It's proved that a month's charges are saved as it closes, that they never change, and that its statement shows them and its saved credit. That closing saves the very charges and credit which the month showed while open is only tested.
+
+It's proved that each charged minute is just one of written off, included, overage or held. Each minute of a new write-off is either taken off or credited. Giving one changes no charge, and never raises what's billed or due. It changes neither what a closed month billed and has due, nor another client's statement. No route loses or edits a write-off, except to withdraw it once while its month is open. Which write-offs are refused, and that one in a closed month takes its own ticket's held minutes first, are only tested.
+
+It's proved that the month after the latest closed one has all the credit that closed months haven't used, and that each open month from there uses what its overage needs and passes on the rest. That an earlier open month gets none, and that a future month with no work passes it all on, are only tested.
+
+### Warnings
+
+It's proved that a forecast is the charges on the month's statement, less what's written off, plus each open estimate's figure. Each warning that's sent is that client's real forecast. A client who is considered for a page gets a warning just when that forecast is above zero and at least 80% of the retainer, and the caller is their account manager or that one has lost the role. That the pages leave no client out is only tested. So is that finishing each ticket in one go, in office hours, costs no more than was projected, apart from the shortfalls above.
+
+### Privacy and corrections
+
+It's proved that a contact's request for any statement gets the same reply or refusal, whatever other clients' affairs are. It depends on them only through the tickets that they share, and through which tickets a person had running alongside. The other routes are only tested, and so is that a statement doesn't show whose the shared or overlapping time was. Nothing checks what a reply's speed gives away.
+
+It's proved that once a ticket is found to have timers, only a manager can reprice it, and that a correction changes no statement of a client who is on the ticket neither before nor after. No route leaves a timer without its ticket, or a ticket without its clients. Finding those timers, telling which changes reprice a ticket, and that the result matches a ticket that was always right are only tested.
+
+### Checked at every write
+
+These rules aren't proved of each route, but the store refuses any write that breaks one.
+- Only the right people change a client, a timer or a write-off, and timers stay within their quotas.
+- Each amendment has the month before's value for every term that it doesn't name.
+- No timer behind a closed month changes.
+- No correction moves time into or out of a closed month. It's proved that this check misses no such move.
+
+### Only tested
+
+For every rule, it's only tested that a request is answered in time, that a route accepts what it should and saves just what was sent, and that signing in and writing JSON work. Which month a moment falls in is tested for 2027 in every time zone.
+
+The tests compare statements, timesheets, forecasts, amendments, write-offs and credit with slow, separate models, on generated agencies. They play scenes in two worlds that differ only in another client's affairs, and expect a contact to get the same replies. They try every route as every kind of caller, and try logging work, giving a write-off and closing a month with crashes and retries.
+
+## Upgrading
+
+Take a backup first, since an older build can't open data that this one has saved.
+- If the old build kept closed months in memory, the first start needs twice its `STET_MEMORY` to move them to disk. Then restart with the usual amount.
+- Builds from before 2027-01-08 divided shared seconds differently. Before you upgrade from one, close each month for all of its clients or for none, or their parts may not add up.
+- No saved contract changes. An old amendment counts as naming every term, and the oldest got the default for each term left out, so check each client's `amendments` for a missing cap. A contract that got `rounded`, the old default for `shared_work`, keeps it until an amendment names `exact`.
