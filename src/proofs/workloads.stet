@@ -32,8 +32,6 @@ pub proof fn work_has_the_payers_seconds(
     prove every j, each in work {
       j == i or not (each.person == person and each.ticket == ticket)
     }
-  } else {
-    prove part_of_all_work(work, state, client, person, ticket) == 0
   }
 }
 
@@ -52,8 +50,6 @@ pub proof fn work_for_agrees(
   claim every each in in_a { a.tickets.row(each.ticket) == b.tickets.row(each.ticket) }
 
   tickets = ticket_ids(a, client)
-  prove every id: Text { tickets.has(id) == ticket_ids(b, client).has(id) }
-  prove worklog.is_all_work(in_b, b, tickets, window, now)
   worklog.work_agrees(a, b, in_a, in_b, tickets, window, now)
 }
 
