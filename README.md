@@ -152,7 +152,7 @@ It's proved that after a stop and a restart within 60 seconds, every statement i
 
 ### Caps and contracts
 
-It's proved that a statement never bills more than the hard cap, or the client's latest consent if that's higher, and that it holds just what's beyond that. Only a client's contact who has no role at the agency can consent. Every consent is kept, with the manager who had added that contact. No proof can tell who is behind an account.
+It's proved that a statement never bills more than the hard cap, or the client's latest consent if that's higher, and that it holds just what's beyond that. Only a client's contact who has no role at the agency can consent. Every consent is kept, with the manager who had added that contact. Which lines are held is only tested, and nothing can tell who is behind a contact's account.
 
 It's proved that no route changes the terms of a month that has begun, or lowers its consent. Telling whether a month has begun is only tested. It goes by the server's clock, so setting that back lets a past month's terms or consent change, and a closed month could then show less than 0 due.
 
@@ -162,9 +162,9 @@ It's proved that when an amendment is worked out again, it keeps each term that 
 
 It's proved that a month's charges are saved as it closes, that they never change, and that its statement shows them and its saved credit. That closing saves the very charges and credit which the month showed while open is only tested.
 
-It's proved that each charged minute is just one of written off, included, overage or held. Each minute of a new write-off is either taken off or credited. Giving one changes no charge, and never raises what's billed or due. It changes neither what a closed month billed and has due, nor another client's statement. No route loses or edits a write-off, except to withdraw it once while its month is open. Which write-offs are refused, and that one in a closed month takes its own ticket's held minutes first, are only tested.
+It's proved that each charged minute is just one of written off, included, overage or held. Each minute of a new write-off is either taken off or credited. Giving one changes no charge, and never raises what's billed or due. It changes neither what a closed month billed and has due, nor another client's statement. No route loses or edits a write-off, except to withdraw it once while its month is open. Which write-offs are refused, and that one in a closed month takes its own ticket's held minutes first, are only tested. So is that other clients see no change outside their statements.
 
-It's proved that the month after the latest closed one has all the credit that closed months haven't used, and that each open month from there uses what its overage needs and passes on the rest. That an earlier open month gets none, and that a future month with no work passes it all on, are only tested.
+It's proved that the month after the latest closed one has all the credit that closed months haven't used, and that each open month from there uses what its overage needs and passes on the rest. Once a client has credit, no route closes a month that's more than one past their latest closed one. That an earlier open month gets no credit, and that a future month with no work passes it all on, are only tested.
 
 ### Warnings
 
